@@ -1,0 +1,16 @@
+// Reads the text out of a saved page. document.py answers the port, with Python's html.parser.
+import glue
+
+// A heading, or a paragraph, list item, table cell or other run of text.
+pub data Block { text: Text, is_heading: Bool = false }
+
+pub data Document {
+  title: Text = "",
+  blocks: List<Block> = [],
+  canonical: Text? = none,  // The href of <link rel="canonical">, as it's written.
+  forwards: Bool = false,   // The page sends its visitors on, with <meta http-equiv="refresh">.
+}
+
+pub port PageReader {
+  parse(page: [u8]) readonly -> Document fails glue.LibraryError
+}

@@ -1,0 +1,57 @@
+fn texts(page: [u8]) -> List<Text> { PageReader.parse(page).blocks.map(block => block.text) }
+
+test "a page has a title, headings and other blocks" {
+  page =
+    "<title> Tea &amp;\n cake </title><h1>Our <em>menu</em></h1><p>Sc<b>one</b>s<br>daily<li>Jam"
+  expect PageReader.parse(page) == Document {
+    title: "Tea & cake",
+    blocks: [
+      Block { text: "Our menu", is_heading: true },
+      Block { text: "Scones daily" },
+      Block { text: "Jam" },
+    ],
+  }
+}
+
+test "code and menus aren't text" {
+  page = `<script>a("<p>")</script><style>p</style><nav><svg><title>x</nav><p>Tea<!-- no --></p>`
+  expect PageReader.parse(page) == Document { blocks: [Block { text: "Tea" }] }
+}
+
+test "broken markup is read as a browser would read it" {
+  expect texts("<p>Tea<![bogus]><![if !IE]> time<![endif]></div>Cake") == ["Tea time", "Cake"]
+  expect PageReader.parse("<h1>Tea<p>Cake").blocks.map(block => block.is_heading) == [true, false]
+}
+
+test "the encoding comes from the bytes, and then from what the page declares" {
+  expect texts("\u{feff}<meta charset=latin1>café") == ["café"]
+  expect texts(concat(["caf", [0xe9, 0x80]])) == ["café€"]
+  expect texts(concat(["<meta charset='windows-1251'>", [0xf7, 0xe0, 0xe9]])) == ["чай"]
+  expect texts(concat(["<meta charset=base64>caf", [0xe9]])) == ["café"]
+  expect texts([0xff, 0xfe, 'h', 0, 'i', 0]) == ["hi"]
+}
+
+test "a page can name its address, or send visitors on" {
+  expect PageReader.parse(`<link rel="Canonical" href=" /tea ">`).canonical == "/tea"
+  expect PageReader.parse(`<meta http-equiv="Refresh" content="0; url=/tea">`).forwards
+  expect not PageReader.parse(`<meta http-equiv="refresh" content="300">`).forwards
+  expect not PageReader.parse(`<noscript><meta http-equiv=refresh content="0;url=/a">`).forwards
+}
+
+table Piece | text: Str {
+  open      | "<"
+  close     | ">"
+  section   | "<!["
+  comment   | "<!--"
+  heading   | "<h1>"
+  menu      | "<nav>"
+  menu_end  | "</nav>"
+  bare_link | "<link rel href>"
+  bare_meta | "<meta http-equiv content>"
+  surrogate | "&#xd800;"
+  word      | "tea"
+}
+
+test "no markup stops the reader" (pieces: List<Piece>, tail: List<u8>) {
+  _ = PageReader.parse(concat([pieces.map(piece => piece.text).join(""), tail]))
+}
