@@ -1,0 +1,57 @@
+// An address on the site, in one spelling, so that `==` tells whether two are the same.
+import system
+
+// Both parts are percent-encoded. The path starts with a slash, and a folder's page is written as
+// /about/, which stands for /about/index.html too.
+pub type Address { pub readonly path: Text, pub readonly query: Text = "" }
+
+pub Address is Equal
+
+// These mean nothing special in a server's configuration, so they needn't be encoded.
+const plain = ascii_set_where(c => c.is_letter() or c.is_digit() or "-._~/,+=&@:!()".has(c))
+
+fn Address.of_bytes(path: [u8], query: [u8]) -> Address {
+  short_path = if path.ends_with("/index.html") {
+    path[..path.size - "index.html".size]
+  } else {
+    path
+  }
+
+  Address { path: short_path.percent_encode(plain), query: query.percent_encode(plain) }
+}
+
+// Returns the address of a file in a saved copy. Wget keeps a page's query in the file's name,
+// where it has to encode any slash.
+pub fn Address.of_file(name: Str) -> Address {
+  bytes = concat(["/", system.raw_name_bytes(name)])
+  (path, query) = bytes.cut('?')
+  Address.of_bytes(path, (query else []).replace("%2F", "/"))
+}
+
+// Reads a path or a whole URL, as a person or a page writes it. The host and fragment are ignored.
+pub fn Address.parse(text: Str) -> Address? {
+  (path, query) = without_host(text.trim().cut('#').0).cut('?')
+  if not path.starts_with("/") { return none }
+  Address.of_bytes(try path.percent_decode(), try (query else "").percent_decode())
+}
+
+fn without_host(link: Str) -> Text {
+  rest =
+    link.strip_prefix("https://") else link.strip_prefix("http://") else link.strip_prefix("//")
+  host_onward = rest else return link
+  "/{host_onward[host_onward.find_in(host_end) else host_onward.size..].trim_prefix("/")}"
+}
+
+const host_end = ascii_set("/?")
+
+pub fn Address.with_path(take path: Text) -> Address { Address { path } }
+
+pub fn Address.has_query(self) -> Bool { not @query.is_empty() }
+
+pub fn Address.without_query(self) -> Address { Address { path: @path } }
+
+pub fn Address.is_home(self) -> Bool { @path == "/" }
+
+pub fn Address.text(self) -> Text {
+  if @has_query() { "{@path}?{@query}" } else { @path }
+}
