@@ -1,0 +1,40 @@
+// A rule for all the pages of one kind in a folder and the folders below it.
+import ./address { Address }
+
+// The paths that are made of `folder`, a name such as 2024/open-day, and `ending`. The ending is a
+// slash, an extension with its dot, or nothing.
+pub data Pattern { folder: Text, ending: Text } where folder.size > 0
+
+pub type Destination =
+  | renamed(Pattern)  // Each page keeps its name.
+  | page(Address)     // They were all combined.
+
+pub data FolderRule { from: Pattern, to: Destination }
+  where not (to is :page(page) and page.is_home())
+
+// A server copies the name from a decoded path into its reply, so a name may only have characters
+// that need no encoding. `index` is left out, since index.html is the folder's own page.
+// server_config.stet has the same test as a regular expression.
+fn is_name(text: Str) -> Bool {
+  text.split('/').all(part => part != "" and part.bytes.all(c => name_chars.has(c)))
+    and text != "index"
+    and not text.ends_with("/index")
+}
+
+const name_chars = ascii_set_where(c => c.is_letter() or c.is_digit() or c is '-' | '_')
+
+pub fn Pattern.name_in(self, path: Str) -> Str? {
+  name = try (try path.strip_prefix(@folder)).strip_suffix(@ending)
+  if name.size > 0 and is_name(name) { name } else { none }
+}
+
+// Returns where the rule sends an address, or none if it doesn't apply.
+pub fn FolderRule.follow(self, place: Address) -> Address? {
+  claim if result is some(target) { not target.is_home() }
+
+  name = try @from.name_in(place.path)
+  match @to {
+    :renamed(pattern) => Address.with_path(pattern.folder + name + pattern.ending)
+    :page(page) => page
+  }
+}

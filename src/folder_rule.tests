@@ -1,0 +1,19 @@
+import ./helpers { at, renaming }
+
+test "a folder rule keeps each page's name" {
+  rule = renaming("/blog/", ".html", "/news/", "/")
+  expect rule.follow(at("/blog/2024/open-day.html?utm=x")) == at("/news/2024/open-day/")
+}
+
+test "a folder rule leaves other folders, other kinds of file and odd names alone" {
+  place =
+    each("/blogs/a.html", "/blog/a.png", "/blog/", "/blog//a.html", "/blog/a b.html", "/blog/.html")
+  expect renaming("/blog/", ".html", "/", "/").follow(at(place)) is none
+  expect renaming("/blog/", "", "/", "").follow(at(each("/blog/a/", "/blog/a.png"))) is none
+  expect renaming("/en/", ".php", "/", ".html").follow(at("/en/index.php")) is none
+}
+
+test "a folder can lead to one page" {
+  rule = FolderRule { from: Pattern { folder: "/team/", ending: "/" }, to: :page(at("/about/")) }
+  expect rule.follow(at("/team/ann/")) == at("/about/")
+}

@@ -1,0 +1,35 @@
+// What should happen at each address, before it's condensed into rules.
+import ./address { Address }
+
+pub type Plan {
+  pub readonly live: Set<Address>,                    // Everything that the new site has.
+  pub readonly moves: Map<Address, Address> = Map(),  // Each accepted address, and its chosen page.
+  pub readonly staying: Set<Address> = Set(),         // The old site's other addresses.
+}
+  claim every from, to in @moves { not @live.has(from) and @live.has(to) }
+  claim every from in @staying { not @moves.has(from) }
+
+pub fn Plan.new(take live: Set<Address>) -> Plan { Plan { live } }
+
+pub fn Plan.move(edit self, from: Address, to: Address) {
+  require not @live.has(from) and @live.has(to) and not @staying.has(from)
+
+  @moves[from] = to
+}
+
+pub fn Plan.leave(edit self, old_address: Address) {
+  require not @moves.has(old_address)
+
+  @staying.add(old_address)
+}
+
+pub fn Plan.knows(self, place: Address) -> Bool {
+  @live.has(place) or @moves.has(place) or @staying.has(place)
+}
+
+// Returns every address of either site. One that both have is listed twice.
+pub fn Plan.addresses(self) -> List<Address> {
+  claim every place: Address { result.has(place) == @knows(place) }
+
+  @moves.keys() + @staying.keys() + @live.keys()
+}

@@ -1,0 +1,33 @@
+import ./helpers { at, plan_of, renaming }
+
+test "exceptions are added just where a folder rule would be wrong" {
+  plan = plan_of(
+    [("/blog/a/", "/news/a/"), ("/blog/b/", "/other/")],
+    live: ["/blog/kept/"],
+    staying: ["/blog/doubtful/", "/gone/"],
+  )
+
+  rules = Rules.carry_out(plan, [renaming("/blog/", "/", "/news/", "/")])
+  expect rules.exceptions == Map.of_pairs([
+    (at("/blog/b/"), Exception.go_to(at("/other/"))),
+    (at("/blog/doubtful/"), Exception.stay),
+    (at("/blog/kept/"), Exception.stay),
+  ])
+
+  expect rules.follow(at("/blog/a/")) == at("/news/a/")
+  expect rules.follow(at("/blog/b/?utm=x")) == at("/other/")
+  expect rules.follow(at("/blog/kept/?utm=x")) is none
+}
+
+test "a page with a query doesn't follow its path" {
+  plan = plan_of([("/p.php?id=1", "/one/"), ("/p.php", "/all/")], staying: ["/p.php?id=2"])
+  rules = Rules.carry_out(plan, [])
+  expect rules.follow(at("/p.php?id=1")) == at("/one/")
+  expect rules.follow(at("/p.php?id=2")) is none
+}
+
+test "an unknown query isn't dumped on the home page" {
+  rules = Rules.carry_out(plan_of([("/index.php", "/")]), [])
+  expect rules.follow(at("/index.php")) == at("/")
+  expect rules.follow(at("/index.php?id=7")) is none
+}
