@@ -32,7 +32,7 @@ pub fn Address.of_file(name: Str) -> Address {
 pub fn Address.parse(text: Str) -> Address? {
   (path, query) = without_host(text.trim().cut('#').0).cut('?')
   if not path.starts_with("/") { return none }
-  Address.of_bytes(try path.percent_decode(), try (query else "").percent_decode())
+  Address.of_bytes(try path.bytes.percent_decode(), try (query else "").bytes.percent_decode())
 }
 
 fn without_host(link: Str) -> Text {

@@ -1,0 +1,128 @@
+// Writes the rules for nginx and for Apache. Both get the same regular expressions, which they try
+// in order on the decoded path, a question mark and the raw query. Together they do what
+// Rules.follow does.
+import ./address { Address }
+import ./folder_rule { FolderRule }
+import ./rules { Exception, Rules }
+
+type Reply =
+  | stay
+  | fixed(Text)
+  | around_name(before: Text, after: Text)  // The expression's one group goes between these.
+
+data Line { expression: Text, reply: Reply }
+
+fn lines_of(rules: Rules) -> List<Line> {
+  // An exception for a query has to come before the one for its path.
+  exceptions =
+    rules.exceptions.entry_list().sorted_by(entry => (not entry.key.has_query(), entry.key.text()))
+  exceptions.map(entry => exception_line(entry.key, entry.value)) + rules.folders.map(folder_line)
+}
+
+fn exception_line(place: Address, exception: Exception) -> Line {
+  covers_queries = not place.has_query() and exception.covers_queries()
+  query = if covers_queries { "" } else { "{match_query(place.query)}$" }
+  Line {
+    expression: "^{match_path(place.path)}{match_index(place.path)}\\?{query}",
+    reply: match exception {
+      :stay => :stay
+      :go_to(target) => :fixed(target.text())
+    },
+  }
+}
+
+fn folder_line(rule: FolderRule) -> Line {
+  name = `([\w-]+(?:/[\w-]+)*)(?<!/index)`
+  ending = rule.from.ending
+  Line {
+    expression: "^{match_path(rule.from.folder)}{name}{match_path(ending)}{match_index(ending)}\\?",
+    reply: match rule.to {
+      :renamed(pattern) => :around_name(pattern.folder, pattern.ending)
+      :page(page) => :fixed(page.text())
+    },
+  }
+}
+
+fn match_index(path: Str) -> Str {
+  if path.ends_with("/") { `(?:index\.html)?` } else { "" }
+}
+
+fn match_path(path: Str) -> Text { decoded(path).map(match_byte).join("") }
+
+// Servers don't decode a query, and a browser may or may not have encoded a character.
+fn match_query(query: Str) -> Text {
+  decoded(query)
+    .map(c => match c {
+      'a'..='z' | 'A'..='Z' | '0'..='9' | '-' | '_' | '.' | '=' | '&' => match_byte(c)
+      else => "(?:{match_byte(c)}|(?i:%{c.hex(2)}))"
+    })
+    .join("")
+}
+
+fn match_byte(c: u8) -> Text {
+  match c {
+    'a'..='z' | 'A'..='Z' | '0'..='9' | '-' | '_' | '/' | '~' | '=' | '&' | ',' => "{Char(c)}"
+    '.' => `\.`
+    else => "\\x{c.hex(2)}"
+  }
+}
+
+fn decoded(text: Str) -> List<u8> {
+  text.bytes.percent_decode() else panic("an Address is encoded")
+}
+
+// A map's plain keys ignore case, so even exact addresses are written as expressions.
+pub fn for_nginx(rules: Rules) -> Text {
+  var text = """
+    # Include this file in nginx's http block, and put this line in the site's server block:
+    #   if ($relaunch_target) \{ return 301 $relaunch_target; }
+    # The first line that matches wins. An empty target means that the address isn't redirected.
+    map "$uri?$args" $relaunch_target \{
+
+    """
+  for line in lines_of(rules) {
+    target = match line.reply {
+      :stay => ""
+      :fixed(link) => link
+      :around_name(before, after) => "{before}$1{after}"
+    }
+
+    text.add("  \"~{line.expression}\" \"{target}\";\n")
+  }
+
+  text + "}\n"
+}
+
+// An address that stays skips the rest of these rules, and goes on to the site's own.
+pub fn for_apache(rules: Rules) -> Text {
+  lines = lines_of(rules)
+  var text = """
+    # Put this at the top of the site's .htaccess, or in its VirtualHost. It needs Apache 2.4.
+    # The first rule that matches wins. A target of - means that the address isn't redirected.
+    RewriteEngine On
+
+    # Leave alone a request that the server has already rewritten, as to a CMS's index.php.
+    RewriteCond %\{ENV:REDIRECT_STATUS} .
+    RewriteRule ^ - [S={lines.size}]
+
+    """
+  for index, line in lines {
+    action = match line.reply {
+      :stay => "- [S={lines.size - index - 1}]"
+      :fixed(link) => "{apache_literal(link)} {redirect_flags}"
+      :around_name(before, after) =>
+        "{apache_literal(before)}%1{apache_literal(after)} {redirect_flags}"
+    }
+
+    text.add("\nRewriteCond %\{REQUEST_URI}?%\{QUERY_STRING} {line.expression}\n")
+    text.add("RewriteRule ^ {action}\n")
+  }
+
+  text
+}
+
+// The target is encoded already (NE), and the visitor's query is dropped (QSD).
+const redirect_flags = "[R=301,NE,QSD,L]"
+
+// Apache would read the %2 of %20 as a group.
+fn apache_literal(link: Str) -> Text { link.replace("%", `\%`) }

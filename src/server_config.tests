@@ -1,0 +1,59 @@
+import ./helpers { plan_of, renaming }
+
+fn sample() -> Rules {
+  plan = plan_of(
+    [
+      ("/blog/a/", "/news/a"),
+      ("/café $.php", "/the café/"),
+      ("/?p=a b", "/news/a"),
+      ("/home", "/"),
+    ],
+    staying: ["/blog/doubtful/"],
+  )
+
+  Rules.carry_out(plan, [renaming("/blog/", "/", "/news/", "")])
+}
+
+fn without_comments(config: Str) -> List<Text> {
+  config.lines().filter(line => not line.starts_with("#") and line != "").map(line => "{line}")
+}
+
+test "nginx gets one map" {
+  expect without_comments(for_nginx(sample())) == [
+    `map "$uri?$args" $relaunch_target {`,
+    `  "~^/(?:index\.html)?\?p=a(?:\x20|(?i:%20))b$" "/news/a";`,
+    `  "~^/blog/doubtful/(?:index\.html)?\?" "";`,
+    `  "~^/caf\xc3\xa9\x20\x24\.php\?" "/the%20caf%C3%A9/";`,
+    `  "~^/home\?$" "/";`,
+    `  "~^/blog/([\w-]+(?:/[\w-]+)*)(?<!/index)/(?:index\.html)?\?" "/news/$1";`,
+    "}",
+  ]
+}
+
+test "Apache skips just these rules for an address that stays" {
+  lines = without_comments(for_apache(sample()))
+  expect lines[3]
+    == `RewriteCond %{REQUEST_URI}?%{QUERY_STRING} ^/(?:index\.html)?\?p=a(?:\x20|(?i:%20))b$`
+  expect lines.filter(line => line.starts_with("RewriteRule")) == [
+    `RewriteRule ^ - [S=5]`,
+    `RewriteRule ^ /news/a [R=301,NE,QSD,L]`,
+    `RewriteRule ^ - [S=3]`,
+    `RewriteRule ^ /the\%20caf\%C3\%A9/ [R=301,NE,QSD,L]`,
+    `RewriteRule ^ / [R=301,NE,QSD,L]`,
+    `RewriteRule ^ /news/%1 [R=301,NE,QSD,L]`,
+  ]
+}
+
+test "no file name can break out of its line" (name: Text) {
+  from = Address.of_file("old/a{name}")
+  to = Address.of_file("new/a{name}")
+  line = exception_line(from, :go_to(to))
+  expect line.reply == :fixed(to.text())
+  expect line.expression.bytes.all(c => c is '!'..='~' and not "\"';\{}#".has(c))
+  expect to.text().bytes.all(c => c is '!'..='~' and not "\"';\{}#$\\".has(c))
+}
+
+test "an address needn't be UTF-8" {
+  expect for_nginx(Rules.carry_out(plan_of([("/caf%E9", "/a")]), []))
+    .contains(`"~^/caf\xe9\?" "/a"`)
+}
