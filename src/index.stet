@@ -1,0 +1,90 @@
+// Records which pages of one site have each feature, such as a phrase or a word of a title, and
+// discounts the features that are repeated.
+
+pub type Percent = Int where 0 <= it <= 100
+
+// `spread` is how many different pages of its site have the feature. It weighs 1 / spread.
+pub data Feature { key: u64, spread: u32 } where spread > 0
+
+pub data Posting { key: u64, page: u32 }
+
+pub type Index {
+  pub readonly pages: List<List<Feature>>,  // Each page's features, sorted by key.
+  postings: List<Posting>,                  // Sorted by key.
+}
+
+pub fn Index.new(take page_keys: List<List<u64>>) -> Index {
+  var postings = List<Posting>(), seen = Set<List<u64>>(), is_first_copy = List<Bool>()
+  page_count = page_keys.size
+  for page, keys in take page_keys {
+    var sorted = keys
+    sorted.sort()
+    sorted.dedup()
+    for key in sorted { postings.push(Posting { key, page: u32(page) }) }
+    is_first_copy.push(not seen.has(sorted))
+    seen.add(sorted)
+  }
+
+  postings.sort_by(posting => posting.key)
+  var pages = List.filled(page_count, List<Feature>())
+  for group in postings.chunks_by(posting => posting.key) {
+    if is_on_most_pages(group.size, page_count) { continue }
+
+    // A page that was saved under several addresses is no less distinctive for that.
+    spread = u32(group.count(posting => is_first_copy[posting.page]))
+    for posting in group {
+      pages[posting.page].push(Feature { key: posting.key, spread })
+    }
+  }
+
+  Index { pages, postings }
+}
+
+// Menus, footers and the site's name say nothing about a page, so they're left out altogether.
+fn is_on_most_pages(count: Size, page_count: Size) -> Bool { count > 1 and count * 2 > page_count }
+
+pub fn Index.pages_with(self, key: u64) -> [Posting] {
+  onward = @postings[@postings.partition_point(posting => posting.key < key)..]
+  onward[..onward.partition_point(posting => posting.key == key)]
+}
+
+// Weights are whole numbers, so that they add up exactly. This is the weight of a unique feature,
+// and every spread up to 16 divides it.
+const full_weight: Int = 720_720_000
+
+pub fn weight(features: [Feature]) -> Int { features.sum(feature => full_weight / feature.spread) }
+
+pub fn share(part: Int, total: Int) -> Percent {
+  require 0 <= part <= total
+
+  if total == 0 { 0 } else { Int(i128(part) * 100 / total) }
+}
+
+pub fn find(features: [Feature], key: u64) -> Feature? {
+  found = try features.get(features.partition_point(feature => feature.key < key))
+  if found.key == key { found } else { none }
+}
+
+pub data Overlap {
+  kept: Percent,   // How much of the old page the new one has.
+  fills: Percent,  // How much of the new page that is.
+  strength: Int,   // How many features they share, where one that's on n pages counts as 1 / n.
+}
+
+pub fn overlap(old_page: [Feature], new_page: [Feature]) -> Overlap {
+  var kept = 0, fills = 0, strength = 0, at = 0
+  for feature in old_page {
+    while at < new_page.size and new_page[at].key < feature.key { at += 1 }
+    if new_page.get(at) is some(other) and other.key == feature.key {
+      kept += full_weight / feature.spread
+      fills += full_weight / other.spread
+      strength += full_weight / max(feature.spread, other.spread)
+    }
+  }
+
+  Overlap {
+    kept: share(kept, weight(old_page)),
+    fills: share(fills, weight(new_page)),
+    strength: strength / full_weight,
+  }
+}

@@ -1,0 +1,36 @@
+fn spreads(features: [Feature]) -> List<(u64, u32)> {
+  features.map(feature => (feature.key, feature.spread))
+}
+
+test "what's on most pages is left out, and what's on half of them is discounted" {
+  index = Index([[9, 2, 1, 1], [9, 2], [9, 3], [4]])
+  expect spreads(index.pages[0]) == [(1, 1), (2, 2)]
+  expect index.pages_with(2).map(posting => posting.page) == [0, 1]
+  expect index.pages_with(5).is_empty()
+}
+
+test "a site of one page keeps its text" { expect Index([[1]]).pages[0].size == 1 }
+
+test "copies of a page count once" {
+  expect spreads(Index([[1], [1], [2], [3]]).pages[1]) == [(1, 1)]
+}
+
+test "a repeated feature weighs less in an overlap" {
+  before = Index([[1, 2, 3], [3], [8], [9]]).pages[0]
+  after = Index([[1, 3, 4, 5]]).pages[0]
+  expect overlap(before, after) == Overlap { kept: 60, fills: 50, strength: 1 }
+  expect overlap([], after) == Overlap { kept: 0, fills: 0, strength: 0 }
+}
+
+type Small = u64 where it < 6
+
+test "a page has just its features that most pages lack" (pages: List<List<Small>>) {
+  index = Index(pages.map(page => page.map(key => u64(key))))
+  for at, page in pages {
+    for key in 0..6 {
+      count = pages.count(other => other.any(item => item == key))
+      is_kept = page.any(item => item == key) and (count == 1 or count <= pages.size - count)
+      expect (find(index.pages[at], u64(key)) is not none) == is_kept
+    }
+  }
+}
