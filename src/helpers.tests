@@ -1,4 +1,6 @@
 import ./address { Address }
+import ./document { Block, Document }
+import ./site { Page }
 import ./folder_rule { FolderRule, Pattern }
 import ./plan { Plan }
 
@@ -16,4 +18,19 @@ pub fn renaming(folder: Str, ending: Str, new_folder: Str, new_ending: Str) -> F
     from: Pattern { folder, ending },
     to: :renamed(Pattern { folder: new_folder, ending: new_ending }),
   }
+}
+
+// Returns a paragraph of 30 words that shares none with another topic's.
+pub fn prose(topic: Str) -> Text { List.filled_by(30, n => "{topic}{n}").join(" ") }
+
+// Returns a page whose heading is its title, with a paragraph on each topic.
+pub fn page(place: Str, title: Str, topics: [Str]) -> Page {
+  var blocks: List<Block> = [Block { text: title, is_heading: true }]
+  for topic in topics { blocks.push(Block { text: prose(topic) }) }
+  Page { address: at(place), document: Document { title, blocks } }
+}
+
+// Adds unrelated pages, so that what a few pages share isn't on most of the site.
+pub fn among_others(pages: [Page], name: Str) -> List<Page> {
+  pages + List.filled_by(8, n => page("/{name}{n}", "{name}{n}", ["{name}{n}x"]))
 }

@@ -1,0 +1,148 @@
+// Finds the new pages that an old page resembles, and measures how closely.
+import ./address { Address }
+import ./document { Document }
+import ./index { Feature, Index, Overlap, Percent }
+import ./site { Page }
+import ./words { Span }
+
+// A feature that's on more new pages than this suggests none of them, though it counts in a score.
+const max_pages_suggested = 50
+
+// This many of the suggested pages are scored.
+const shortlist_size = 30
+
+pub data Candidate {
+  address: Address,
+  title: Text = "",
+  score: Percent,
+  title_match: Percent? = none,    // None if the old page has no title of its own.
+  heading_match: Percent? = none,  // None if it has no headings of its own.
+  text: Overlap,
+  adds: Percent = 0,        // How much of the old text it has that no better candidate has.
+  quotes: List<Text> = [],  // The most distinctive passages that both pages have.
+}
+
+pub type Profile { pages: List<Page>, titles: Index, headings: Index, phrases: Index }
+
+pub fn Profile.new(take pages: List<Page>) -> Profile {
+  titles = Index(pages.map(page => keys(words.words(page.document.title))))
+  headings = Index(pages.map(page => {
+    keys(page.document.blocks.filter_map(block => if block.is_heading {
+      words.whole(block.text)
+    } else {
+      none
+    }))
+  }))
+
+  phrases = Index(
+    pages.map(page => page.document.blocks.flat_map(block => keys(words.phrases(block.text))))
+  )
+  Profile { pages, titles, headings, phrases }
+}
+
+fn keys(spans: [Span]) -> List<u64> { spans.map(span => span.key) }
+
+// Returns the candidates for one of the old pages, best first.
+pub fn candidates(before: Profile, page: Size, after: Profile) -> List<Candidate> {
+  scored = shortlist(before, page, after).map(other => (other, compare(before, page, after, other)))
+  all_text = before.phrases.pages[page]
+  var ranked = List<Candidate>(), unclaimed = copy all_text
+  for (other, candidate) in scored.sorted_by(((_, candidate)) => -candidate.score) {
+    new_text = after.phrases.pages[other]
+    weight_before = index.weight(unclaimed)
+    unclaimed.retain(feature => index.find(new_text, feature.key) is none)
+    adds = index.share(weight_before - index.weight(unclaimed), index.weight(all_text))
+    quotes = if ranked.is_empty() {
+      quotes_from(before.pages[page].document, all_text, new_text)
+    } else {
+      []
+    }
+
+    ranked.push(Candidate { ..candidate, adds, quotes })
+  }
+
+  ranked
+}
+
+fn shortlist(before: Profile, page: Size, after: Profile) -> List<Size> {
+  var votes = Map<Size, F64>()
+  vote(before.titles.pages[page], after.titles, edit votes)
+  vote(before.headings.pages[page], after.headings, edit votes)
+  vote(before.phrases.pages[page], after.phrases, edit votes)
+  votes.entry_list()
+    .sorted_by(entry => (-entry.value, entry.key))
+    .first_items(shortlist_size)
+    .map(entry => entry.key)
+}
+
+fn vote(features: [Feature], new_site: Index, edit votes: Map<Size, F64>) {
+  for feature in features {
+    postings = new_site.pages_with(feature.key)
+    if postings.size > max_pages_suggested { continue }
+    for posting in postings {
+      votes.get_or_insert(posting.page, 0.0) += 1.0 / F64(feature.spread) / F64(features.size)
+    }
+  }
+}
+
+fn compare(before: Profile, page: Size, after: Profile, other: Size) -> Candidate {
+  text = index.overlap(before.phrases.pages[page], after.phrases.pages[other])
+  title_match = overlap_if_any(before.titles.pages[page], after.titles.pages[other])
+    .map(title => Percent((title.kept + title.fills) / 2))
+
+  // A page that others were combined into has their headings too, so extra ones cost nothing.
+  heading_match = overlap_if_any(before.headings.pages[page], after.headings.pages[other])?.kept
+  Candidate {
+    address: after.pages[other].address,
+    title: after.pages[other].document.title,
+    score: score(text, title_match, heading_match),
+    title_match,
+    heading_match,
+    text,
+  }
+}
+
+fn overlap_if_any(old_page: [Feature], new_page: [Feature]) -> Overlap? {
+  if old_page.is_empty() { none } else { index.overlap(old_page, new_page) }
+}
+
+// The text counts for three fifths, and the title and headings for one each, if the page has them.
+fn score(text: Overlap, title_match: Percent?, heading_match: Percent?) -> Percent {
+  var total = 2 * text.kept + text.fills, parts = 3
+  if title_match is some(percent) {
+    total += percent
+    parts += 1
+  }
+
+  if heading_match is some(percent) {
+    total += percent
+    parts += 1
+  }
+
+  total / parts
+}
+
+const quote_count = 2
+const phrases_per_quote = 10
+
+// Quotes the runs of shared phrases that are on the fewest other pages.
+fn quotes_from(document: Document, old_text: [Feature], new_text: [Feature]) -> List<Text> {
+  var runs = List<(Int, Text)>()
+  for block in document.blocks {
+    phrases = words.phrases(block.text).map(span => (span, shared(span, old_text, new_text)))
+    for run in phrases.split_where(((_, feature)) => feature is none) {
+      quoted = run.first_items(phrases_per_quote)
+      if quoted.is_empty() { continue }
+      weight = index.weight(quoted.filter_map(((_, feature)) => feature))
+      runs.push((weight, block.text[quoted[0].0.start..quoted[quoted.size - 1].0.end]))
+    }
+  }
+
+  runs.sort_by(((weight, _)) => -weight)
+  Set.of(runs.map(((_, text)) => text)).keys().first_items(quote_count)
+}
+
+fn shared(phrase: Span, old_text: [Feature], new_text: [Feature]) -> Feature? {
+  _ = try index.find(new_text, phrase.key)
+  index.find(old_text, phrase.key)
+}
