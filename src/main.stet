@@ -1,12 +1,89 @@
+// relaunch OLD NEW OUT
+//
 // Pairs the pages of an old and a new website, and writes redirects and a review sheet.
 import cli
+import io
+import system
+import ./matching
+import ./outcome { Settlement }
+import ./server_config
+import ./sheet
+import ./site { Site }
 
-// Pairs the pages of an old and a new website by content, and writes redirects.
-data Options {}
+// Pairs the pages of an old and a new website by content. Writes the redirects for nginx and for
+// Apache, and review.csv, which has the evidence and the doubtful matches.
+data Options {
+  old_site: cli.File,  // a folder with a saved copy of the old site
+  new_site: cli.File,  // the same for the new site
+  out: cli.File,       // the folder to write to
+}
 
-Options is cli.Cli
+Options is cli.Cli { old_site as "OLD", new_site as "NEW", out as "OUT" }
+
+type Failure = bad_input(Text) | write_failed(Text)
+
+fn load(folder: Path) -> Site {
+  saved = site.load(folder) catch e {
+    fail Failure.bad_input(match e {
+      io.Error(error) => error.unquoted()
+      site.LoadError(:no_pages) => "{folder} has no HTML pages"
+      site.LoadError(:link(name)) => "{folder}/{name} is a link: copy the site with cp -RL first"
+    })
+  }
+
+  for page in saved.pages {
+    if not page.is_readable {
+      io.print_error("relaunch: warning: couldn't parse {page.address.text()} in {folder}")
+    }
+  }
+
+  saved
+}
+
+fn run(old_folder: Path, new_folder: Path, out: Path) {
+  old_site = load(old_folder)
+  new_site = load(new_folder)
+  is_inside = (io.is_within(out, old_folder) or io.is_within(out, new_folder)) catch e {
+    fail Failure.bad_input(e.unquoted())
+  }
+
+  if is_inside { fail Failure.bad_input("{out} is inside one of the sites") }
+  matches = matching.match_pages(old_site.pages, new_site.destinations())
+  settlement = outcome.settle(matches, new_site.live())
+  save(settlement, out) catch e { fail Failure.write_failed(e.unquoted()) }
+  Console.print(summary(settlement, out))
+}
+
+fn save(settlement: Settlement, out: Path) {
+  io.make_folders(out)
+  _lock = io.lock("{out}/")  // Two runs at once would otherwise leave a mix of their files.
+  io.save("{out}/review.csv", sheet.write(settlement.rows))
+  io.save("{out}/redirects.nginx.conf", server_config.for_nginx(settlement.rules))
+  io.save("{out}/redirects.apache.conf", server_config.for_apache(settlement.rules))
+}
+
+fn summary(settlement: Settlement, out: Path) -> Text {
+  rows = settlement.rows
+  folders = settlement.rules.folders.size.with_noun("folder rule", "folder rules")
+  singles = settlement.rules.exceptions.size.with_noun("single address", "single addresses")
+  """
+    {rows.size.with_noun("old address", "old addresses")}
+      redirected:   {rows.count((_, row) => row.outcome is :redirect(_))} ({folders}, {singles})
+      still there:  {rows.count((_, row) => row.outcome is :unchanged)}
+      to review:    {rows.count((_, row) => row.outcome is :review)} (see {out}/review.csv)
+    """
+}
 
 fn main() -> u8 {
-  _ = cli.read<Options>("relaunch") catch e { return cli.report(e) }
+  options = cli.read<Options>("relaunch") catch e { return cli.report(e) }
+  run(options.old_site.path(), options.new_site.path(), options.out.path()) catch failure {
+    (exit_code, message) = match failure {
+      :bad_input(text) => (u8(2), text)
+      :write_failed(text) => (u8(3), text)
+    }
+
+    return io.report(exit_code, "relaunch: {system.unquoted_line(message)}")
+  }
+
   0
 }

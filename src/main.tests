@@ -1,0 +1,99 @@
+// These tests run the real main, and the real Python, on a simulated machine.
+import csv
+import server/scenarios { CommandResult, check_concurrent, read_file, run_command, write_file }
+import ./helpers { prose }
+
+fn save_page(path: Str, title: Str, topics: [Str]) {
+  text = topics.map(topic => "<p>{prose(topic)}").join("")
+  write_file(path, "<title>{title} | Shop</title><h1>{title}</h1>{text}<p>{prose("footer")}")
+}
+
+fn with_sites(scene: fn()) {
+  scenarios.run(main, autostart: false, () => {
+    for name in ["a", "b", "c", "d"] {
+      save_page("old/blog/{name}.html", "Post {name}", [name])
+      save_page("new/news/{name}/index.html", "Post {name}", [name])
+    }
+
+    save_page("old/index.html", "Hello", ["hello"])
+    save_page("new/index.html", "Welcome", ["welcome"])
+    save_page("old/blog/gone.html", "=1+1", ["gone"])
+    save_page("old/menu.html", "Menu", ["tea", "jam"])
+    save_page("new/tea.html", "Tea", ["tea"])
+    save_page("new/jam.html", "Jam", ["jam"])
+    scene()
+  })
+}
+
+fn output(name: Str) -> Text { read_file("out/{name}") else panic("it was written") }
+
+fn cell(place: Str, column: Str) -> Text {
+  text = output("review.csv")
+  var reader = csv.named_reader(text, ',')
+  while reader.next() {
+    if reader.get("old address") == place { return reader.get(column) else panic("no column") }
+  }
+
+  panic("no row")
+}
+
+test "a relaunch gives redirects and a review sheet" with scenarios {
+  with_sites(() => {
+    expect run_command("old new out") == CommandResult {
+      stdout: """
+        7 old addresses
+          redirected:   4 (1 folder rule, 1 single address)
+          still there:  1
+          to review:    2 (see out/review.csv)
+
+        """,
+    }
+
+    expect output("redirects.nginx.conf").lines().last_items(3) == [
+      `  "~^/blog/gone\.html\?" "";`,
+      `  "~^/blog/([\w-]+(?:/[\w-]+)*)(?<!/index)\.html\?" "/news/$1/";`,
+      "}",
+    ]
+
+    expect output("redirects.apache.conf").ends_with("RewriteRule ^ /news/%1/ [R=301,NE,QSD,L]\n")
+    expect cell("/", "status") == "still exists"
+    expect cell("/blog/a.html", "best match") == "/news/a/"
+      and cell("/blog/a.html", "score") == "100"
+    expect cell("/blog/a.html", "shared passages").starts_with("“a0 a1 a2 a3")
+    expect cell("/menu.html", "status") == "review"
+    expect cell("/menu.html", "remarks") == "Split among /jam.html (49%), /tea.html (49%)."
+    expect cell("/blog/gone.html", "old title") == "'=1+1 | Shop"  // It mustn't run as a formula.
+  })
+}
+
+test "an address that was reused isn't redirected, even if it's no longer a page" with scenarios {
+  with_sites(() => {
+    save_page("old/offer", "Offer", ["offer"])
+    write_file("old/offer", "<html>{read_file("old/offer") else ""}")
+    write_file("new/offer", "plain text")
+    save_page("new/deal.html", "Offer", ["offer"])
+    expect run_command("old new out").exit_code == 0
+    expect cell("/offer", "remarks")
+      == "The new site has this address, but the text is now at /deal.html."
+    expect not output("redirects.nginx.conf").contains("offer")
+  })
+}
+
+fn refusal(message: Str) -> CommandResult {
+  CommandResult { exit_code: 2, stderr: "relaunch: {message}\n" }
+}
+
+test "bad arguments write nothing" with scenarios {
+  with_sites(() => {
+    write_file("empty/logo.png", "")
+    expect run_command("nowhere new out") == refusal("nowhere: no such file or folder")
+    expect run_command("old empty out") == refusal("empty has no HTML pages")
+    expect run_command("old new new/out") == refusal("new/out is inside one of the sites")
+    expect run_command("old new").exit_code == 2
+    expect read_file("out/review.csv") is none
+  })
+}
+
+test "two runs at once don't mix their files" with scenarios {
+  with_sites(() => check_concurrent("old new out", "new old out"))
+}

@@ -1,0 +1,87 @@
+// The review sheet: a CSV file with a row for each old address, and the evidence for its match.
+import csv
+import ./address { Address }
+import ./matching
+import ./outcome { Outcome, Row }
+import ./scoring { Candidate }
+
+const columns: List<Text> = [
+  "old address", "status", "finding", "best match", "score", "remarks", "old title", "new title",
+  "title %", "headings %", "old text kept %", "new text filled %", "shared passages", "runners-up",
+]
+
+const max_listed = 5
+
+// The rows that need a person come first.
+table status(outcome: Outcome) -> (Int, Str) {
+  :review      => (0, "review")
+  :redirect(_) => (1, "redirect")
+  :unchanged   => (2, "still exists")
+}
+
+pub fn write(rows: Map<Address, Row>) -> Text {
+  var writer = csv.Writer.for_people(',')
+  writer.write_row(columns)
+  for entry in rows.entry_list()
+      .sorted_by(entry => (status(entry.value.outcome).0, entry.key.text())) {
+    writer.write_row(cells(entry.key, entry.value))
+  }
+
+  "\u{feff}{writer.take_text()}"  // Without this mark, Excel doesn't read the file as UTF-8.
+}
+
+fn cells(place: Address, row: Row) -> List<Text> {
+  found = row.found
+  best = found.candidates.first()
+  runners_up = found.candidates.last_items(max(found.candidates.size - 1, 0)).first_items(2)
+  [
+    place.text(),
+    status(row.outcome).1,
+    found.finding.label,
+    best?.address.text() else "",
+    number(best?.score),
+    remarks(place, row),
+    found.title,
+    best?.title else "",
+    number(best?.title_match),
+    number(best?.heading_match),
+    number(best?.text.kept),
+    number(best?.text.fills),
+    (best?.quotes else []).map(quote => "“{quote}”").join(" "),
+    runners_up.map(other => "{other.address.text()} ({other.score})").join(", "),
+  ]
+}
+
+fn number(value: Int?) -> Text {
+  if value is some(n) { "{n}" } else { "" }
+}
+
+fn remarks(place: Address, row: Row) -> Text {
+  found = row.found
+  if row.outcome is :unchanged and found.finding is not :split {
+    if not found.finding.is_strong { return "" }
+    if found.candidates[0].address != place {
+      return "The new site has this address, but the text is now at {found.candidates[0].address.text()}."
+    }
+  }
+
+  others = listed(found.others.map(other => other.text()))
+  match found.finding {
+    :same => ""
+    :combined => "Combined with {others}."
+    :split => "Split among {listed(found.candidates.filter(matching.is_part).map(part_text))}."
+    :close_call => "Another page matches nearly as well."
+    :lookalike => "The same text is a better match for {others}."
+    :home_only => "The best match is the home page, which isn't the same page."
+    :weak => "The pages share too little distinctive text."
+    :no_match => "No new page shares anything distinctive with it."
+    :unreadable => "The page couldn't be parsed."
+  }
+}
+
+fn part_text(part: Candidate) -> Text { "{part.address.text()} ({part.adds}%)" }
+
+fn listed(items: [Text]) -> Text {
+  shown = items.first_items(max_listed).join(", ")
+  if items.size > max_listed { "{shown} and {items.size - max_listed} more" } else { shown }
+}
