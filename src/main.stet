@@ -4,14 +4,16 @@
 import cli
 import io
 import system
-import ./matching
+import ./decisions
+import ./matching { Match }
 import ./outcome { Settlement }
 import ./server_config
 import ./sheet
 import ./site { Site }
 
 // Pairs the pages of an old and a new website by content. Writes the redirects for nginx and for
-// Apache, and review.csv, which has the evidence and the doubtful matches.
+// Apache, and review.csv, which has the evidence and the doubtful matches. To settle one, write
+// accept, none or an address in its decision column, and run the command again.
 data Options {
   old_site: cli.File,  // a folder with a saved copy of the old site
   new_site: cli.File,  // the same for the new site
@@ -49,17 +51,35 @@ fn run(old_folder: Path, new_folder: Path, out: Path) {
 
   if is_inside { fail Failure.bad_input("{out} is inside one of the sites") }
   matches = matching.match_pages(old_site.pages, new_site.destinations())
-  settlement = outcome.settle(matches, new_site.live())
-  save(settlement, out) catch e { fail Failure.write_failed(e.unquoted()) }
+  settlement = save(matches, old_site, new_site, out) catch e {
+    fail match e {
+      decisions.SheetError(error) => Failure.bad_input("{out}/review.csv: {error.message}")
+      io.Error(error) => Failure.write_failed(error.unquoted())
+    }
+  }
+
   Console.print(summary(settlement, out))
 }
 
-fn save(settlement: Settlement, out: Path) {
+fn save(matches: [Match], old_site: Site, new_site: Site, out: Path) -> Settlement {
   io.make_folders(out)
   _lock = io.lock("{out}/")  // Two runs at once would otherwise leave a mix of their files.
-  io.save("{out}/review.csv", sheet.write(settlement.rows))
+
+  // This starts again if the reviewer saves the sheet meanwhile.
+  var settled: Settlement? = none
+  io.update("{out}/review.csv", earlier => {
+    entries = if earlier is some(bytes) { decisions.read_entries(bytes) } else { Map() }
+    outcome.check_entries(entries, old_site, new_site)
+    settlement = outcome.settle(matches, entries, new_site.live())
+    text = sheet.write(settlement.rows)
+    settled = settlement
+    text.into_bytes()
+  })
+
+  settlement = settled else panic("the sheet was written")
   io.save("{out}/redirects.nginx.conf", server_config.for_nginx(settlement.rules))
   io.save("{out}/redirects.apache.conf", server_config.for_apache(settlement.rules))
+  settlement
 }
 
 fn summary(settlement: Settlement, out: Path) -> Text {
@@ -70,6 +90,7 @@ fn summary(settlement: Settlement, out: Path) -> Text {
     {rows.size.with_noun("old address", "old addresses")}
       redirected:   {rows.count((_, row) => row.outcome is :redirect(_))} ({folders}, {singles})
       still there:  {rows.count((_, row) => row.outcome is :unchanged)}
+      declined:     {rows.count((_, row) => row.outcome is :declined)}
       to review:    {rows.count((_, row) => row.outcome is :review)} (see {out}/review.csv)
     """
 }

@@ -1,6 +1,8 @@
 // These tests run the real main, and the real Python, on a simulated machine.
 import csv
-import server/scenarios { CommandResult, check_concurrent, read_file, run_command, write_file }
+import server/scenarios {
+  CommandResult, check_all_or_nothing, check_concurrent, read_file, run_command, write_file,
+}
 import ./helpers { prose }
 
 fn save_page(path: Str, title: Str, topics: [Str]) {
@@ -44,6 +46,7 @@ test "a relaunch gives redirects and a review sheet" with scenarios {
         7 old addresses
           redirected:   4 (1 folder rule, 1 single address)
           still there:  1
+          declined:     0
           to review:    2 (see out/review.csv)
 
         """,
@@ -96,4 +99,53 @@ test "bad arguments write nothing" with scenarios {
 
 test "two runs at once don't mix their files" with scenarios {
   with_sites(() => check_concurrent("old new out", "new old out"))
+}
+
+fn decide(rows: Str) {
+  write_file("out/review.csv", "old address,best match,decision,note\n{rows}")
+}
+
+test "decisions are carried out, and kept by later runs" with scenarios {
+  with_sites(() => {
+    decide("/menu.html,/tea.html,accept,\"-Ann, by phone\"\n/blog/a.html,/news/a/,none,")
+    for _ in 0..2 {
+      expect run_command("old new out").exit_code == 0
+      expect cell("/menu.html", "decision") == "/tea.html"
+      expect cell("/menu.html", "note") == "'-Ann, by phone"
+      expect cell("/blog/a.html", "status") == "no redirect"
+      expect output("redirects.nginx.conf").lines().filter(line => line.starts_with("  ")) == [
+        `  "~^/blog/b\.html\?" "/news/b/";`,
+        `  "~^/blog/c\.html\?" "/news/c/";`,
+        `  "~^/blog/d\.html\?" "/news/d/";`,
+        `  "~^/menu\.html\?" "/tea.html";`,
+      ]
+    }
+  })
+}
+
+test "a decision that can't be carried out changes nothing" with scenarios {
+  (row, problem) = each(
+    ("/,,/tea.html,", "/ still exists, so it can't be redirected"),
+    (
+      "/menu.html,,/blog/a.html,",
+      "/menu.html can't lead to /blog/a.html, which is missing or forwards elsewhere",
+    ),
+    ("/other,,,a note", "/other isn't an old page, so delete its row"),
+  )
+
+  with_sites(() => {
+    decide(row)
+    expect run_command("old new out") == refusal("out/review.csv: {problem}")
+    expect output("review.csv").ends_with(row) and read_file("out/redirects.nginx.conf") is none
+  })
+}
+
+test "whatever fails, the sheet is the old one or the new one" with scenarios {
+  with_sites(() => {
+    decide("/menu.html,/tea.html,accept,")
+
+    // The rules are saved after the sheet, and the next run makes them again from it.
+    rule_files: List<Text> = ["out/redirects.nginx.conf", "out/redirects.apache.conf"]
+    check_all_or_nothing("old new out", ignored_files: rule_files)
+  })
 }

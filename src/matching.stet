@@ -75,12 +75,7 @@ pub fn is_part(candidate: Candidate) -> Bool {
 
 pub fn Match.new(page: Page, take candidates: List<Candidate>) -> Match {
   finding = if page.is_readable { judge(candidates) } else { Finding.unreadable }
-  Match {
-    addresses: [page.address] + page.aliases,
-    title: page.document.title,
-    candidates,
-    finding,
-  }
+  Match { addresses: page.addresses(), title: page.document.title, candidates, finding }
 }
 
 pub fn match_pages(old_pages: [Page], new_pages: [Page]) -> List<Match> {

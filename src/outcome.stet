@@ -1,39 +1,75 @@
 // Settles what happens to each old address, and makes the rules that carry that out.
 import ./address { Address }
 import ./condense
+import ./decisions { Decision, Entry, SheetError }
 import ./matching { Match }
 import ./plan { Plan }
 import ./rules { Rules }
+import ./site { Site }
 
-pub type Outcome = review | redirect(Address) | unchanged
+pub type Outcome = review | redirect(Address) | declined | unchanged
 
 pub fn Outcome.target(self) -> Address? {
   if self is :redirect(target) { target } else { none }
 }
 
-pub data Row { found: Match, outcome: Outcome }
+pub data Row { found: Match, entry: Entry, outcome: Outcome }
 
 pub data Settlement { rows: Map<Address, Row>, rules: Rules }
 
-fn outcome_of(place: Address, found: Match, live: Set<Address>) -> Outcome {
-  claim (result is :unchanged) == live.has(place)
-  claim (result is :redirect(_)) == (found.finding.is_strong and not live.has(place))
-  claim if result is :redirect(target) { is_accepted(found, target) }
-
-  if live.has(place) { return :unchanged }
-  if found.finding.is_strong { :redirect(found.candidates[0].address) } else { :review }
+// A reviewer chose the target, or else nobody has decided and it's a convincing best match.
+spec fn is_accepted(found: Match, decision: Decision?, target: Address) -> Bool {
+  match decision {
+    some(:redirect(chosen)) => chosen == target
+    some(:no_redirect) => false
+    none => matching.is_convincing(found.candidates) and found.candidates.first()?.address == target
+  }
 }
 
-spec fn is_accepted(found: Match, target: Address) -> Bool {
-  matching.is_convincing(found.candidates) and found.candidates.first()?.address == target
+fn outcome_of(found: Match, decision: Decision?, is_live: Bool) -> Outcome {
+  claim (result is :unchanged) == is_live
+  claim (result is :review) == (not is_live and decision is none and not found.finding.is_strong)
+  claim (result is :declined) == (not is_live and decision is some(:no_redirect))
+  claim if result is :redirect(target) { is_accepted(found, decision, target) }
+
+  if is_live { return :unchanged }
+  match decision {
+    some(:redirect(chosen)) => :redirect(chosen)
+    some(:no_redirect) => :declined
+    none => if found.finding.is_strong { :redirect(found.candidates[0].address) } else { :review }
+  }
 }
 
-pub fn settle(matches: [Match], live: Set<Address>) -> Settlement {
+// Refuses an entry that couldn't be carried out, or that the next sheet would have no row for.
+pub fn check_entries(entries: Map<Address, Entry>, old_site: Site, new_site: Site) {
+  old_addresses = Set.of(old_site.pages.flat_map(page => page.addresses()))
+  live = new_site.live()
+  endpoints = new_site.endpoints()
+  for place, entry in entries {
+    if not old_addresses.has(place) { fail refusal(place, "isn't an old page, so delete its row") }
+    some(:redirect(target)) = entry.decision else continue
+    if live.has(place) {
+      fail refusal(place, "still exists, so it can't be redirected")
+    }
+
+    if not endpoints.has(target) {
+      fail refusal(place, "can't lead to {target.text()}, which is missing or forwards elsewhere")
+    }
+  }
+}
+
+fn refusal(place: Address, problem: Str) -> SheetError {
+  SheetError { message: "{place.text()} {problem}" }
+}
+
+pub fn settle(matches: [Match], entries: Map<Address, Entry>, live: Set<Address>) -> Settlement {
   // The rules do just what the review sheet says, in one step.
   claim every place, row in result.rows { result.rules.follow(place) == row.outcome.target() }
   claim every _, row in result.rows {
     if row.outcome is :redirect(target) {
-      is_accepted(row.found, target) and live.has(target) and result.rules.follow(target) is none
+      is_accepted(row.found, row.entry.decision, target)
+        and live.has(target)
+        and result.rules.follow(target) is none
     }
   }
 
@@ -44,15 +80,33 @@ pub fn settle(matches: [Match], live: Set<Address>) -> Settlement {
     }
   }
 
+  rows = rows_for(matches, entries, live)
+  rules = condense.condense(plan_for(rows, live))
+  Settlement { rows, rules }
+}
+
+fn rows_for(
+  matches: [Match],
+  entries: Map<Address, Entry>,
+  live: Set<Address>,
+) -> Map<Address, Row> {
+  claim every _, row in result {
+    if row.outcome is :redirect(target) { is_accepted(row.found, row.entry.decision, target) }
+  }
+
   var rows = Map<Address, Row>()
   for found in matches {
     for place in found.addresses {
-      rows[place] = Row { found, outcome: outcome_of(place, found, live) }
+      entry = entries.get(place) else Entry {}
+      rows[place] = Row {
+        found,
+        entry,
+        outcome: outcome_of(found, entry.decision, live.has(place)),
+      }
     }
   }
 
-  rules = condense.condense(plan_for(rows, live))
-  Settlement { rows, rules }
+  rows
 }
 
 fn plan_for(rows: Map<Address, Row>, live: Set<Address>) -> Plan {

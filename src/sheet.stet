@@ -6,8 +6,9 @@ import ./outcome { Outcome, Row }
 import ./scoring { Candidate }
 
 const columns: List<Text> = [
-  "old address", "status", "finding", "best match", "score", "remarks", "old title", "new title",
-  "title %", "headings %", "old text kept %", "new text filled %", "shared passages", "runners-up",
+  "old address", "status", "finding", "best match", "score", "remarks", "decision", "note",
+  "old title", "new title", "title %", "headings %", "old text kept %", "new text filled %",
+  "shared passages", "runners-up",
 ]
 
 const max_listed = 5
@@ -16,7 +17,8 @@ const max_listed = 5
 table status(outcome: Outcome) -> (Int, Str) {
   :review      => (0, "review")
   :redirect(_) => (1, "redirect")
-  :unchanged   => (2, "still exists")
+  :declined    => (2, "no redirect")
+  :unchanged   => (3, "still exists")
 }
 
 pub fn write(rows: Map<Address, Row>) -> Text {
@@ -41,6 +43,8 @@ fn cells(place: Address, row: Row) -> List<Text> {
     best?.address.text() else "",
     number(best?.score),
     remarks(place, row),
+    row.entry.decision?.text() else "",
+    row.entry.note,
     found.title,
     best?.title else "",
     number(best?.title_match),

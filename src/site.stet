@@ -11,6 +11,8 @@ pub data Page {
   is_readable: Bool = true,
 }
 
+pub fn Page.addresses(self) -> List<Address> { [@address] + @aliases }
+
 pub data Site {
   pages: List<Page>,
   addresses: Set<Address>,  // These include pictures, downloads and all other files.
@@ -91,6 +93,12 @@ pub fn Site.destinations(self) -> List<Page> {
       and titles.get(stated) == page.document.title
     not is_copy and not page.document.forwards
   })
+}
+
+// Returns the addresses that a reviewer may choose: any file that doesn't send the visitor on.
+pub fn Site.endpoints(self) -> Set<Address> {
+  forwarding = @pages.flat_map(page => if page.document.forwards { page.addresses() } else { [] })
+  @addresses.difference(Set.of(forwarding))
 }
 
 // Returns every address that the site answers at. A server answers /about by sending the visitor to

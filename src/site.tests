@@ -47,6 +47,7 @@ test "no redirect leads to a copy of a page, or to a page that forwards" {
   ])
 
   expect addresses(site.destinations()) == ["/a.html"]
+  expect not site.endpoints().has(at("/moved.html"))
 }
 
 test "a page that Python can't parse is kept, with no text" {

@@ -1,0 +1,61 @@
+// Reads what a reviewer has written in the review sheet.
+import csv
+import ./address { Address }
+
+pub type Decision = redirect(Address) | no_redirect
+
+pub fn Decision.text(self) -> Text {
+  match self {
+    :redirect(target) => target.text()
+    :no_redirect => "none"
+  }
+}
+
+pub data Entry { decision: Decision? = none, note: Text = "" }
+
+pub data SheetError { message: Text }
+
+// Returns the rows that have a decision or a note. A spreadsheet may have sorted the rows, moved
+// the columns or saved the file with semicolons.
+pub fn read_entries(sheet: [u8]) -> Map<Address, Entry> {
+  text = sheet.utf8() else fail SheetError { message: "it has to be saved as UTF-8" }
+  read_rows(text) catch csv.ParseError(e) { fail SheetError { message: "{e}" } }
+}
+
+fn read_rows(text: Str) -> Map<Address, Entry> {
+  var reader = csv.named_reader(text, csv.guess_separator(text)), entries = Map<Address, Entry>()
+  while reader.next() {
+    written = cell(reader, "decision")
+    note = cell(reader, "note")
+    if written == "" and note == "" { continue }
+    place = address_in(reader, "old address")
+    if entries.has(place) { fail at_row(reader, "{place.text()} is filled in twice") }
+    decision: Decision? = match written.lower_ascii()[..] {
+      "" => none
+      "none" => :no_redirect
+      // This is the match that the reviewer saw, even if another would be the best by now.
+      "accept" => :redirect(address_in(reader, "best match"))
+      else => :redirect(
+        Address.parse(written)
+          else fail at_row(reader, "the decision has to be accept, none or an address")
+      )
+    }
+
+    entries[place] = Entry { decision, note }
+  }
+
+  entries
+}
+
+fn cell(reader: csv.Reader, column: Str) -> Text {
+  text = reader.get(column) else fail SheetError { message: "it has no \"{column}\" column" }
+  csv.unescape_formula(text).trim()
+}
+
+fn address_in(reader: csv.Reader, column: Str) -> Address {
+  Address.parse(cell(reader, column)) else fail at_row(reader, "\"{column}\" isn't an address")
+}
+
+fn at_row(reader: csv.Reader, problem: Str) -> SheetError {
+  SheetError { message: "row {reader.row_number}: {problem}" }
+}

@@ -1,0 +1,31 @@
+import ./helpers { at }
+
+const header = "old address,best match,decision,note\n"
+
+test "a decision accepts the match, names another page or declines" {
+  sheet =
+    "{header}/a,/x, Accept ,\n/b,/x,https://tea.example/café,\n/c,/x,NONE,\n/d,/x,,'=ask\n/e,/x,,"
+  expect read_entries(sheet) == Map.of_pairs([
+    (at("/a"), Entry { decision: :redirect(at("/x")) }),
+    (at("/b"), Entry { decision: :redirect(at("/caf%C3%A9")) }),
+    (at("/c"), Entry { decision: :no_redirect }),
+    (at("/d"), Entry { note: "=ask" }),
+  ])
+}
+
+test "a spreadsheet may rearrange the sheet" {
+  expect read_entries("\u{feff}note;decision;old address\r\n;none;/a,b\r\n").keys() == [at("/a,b")]
+}
+
+fn refused(sheet: [u8]) -> Text {
+  _ = read_entries(sheet) catch e { return e.message }
+  "nothing"
+}
+
+test "what can't be understood is refused, and not skipped" {
+  expect refused("{header}/a,/x,yes,") == "row 2: the decision has to be accept, none or an address"
+  expect refused("{header}/a,,accept,") == "row 2: \"best match\" isn't an address"
+  expect refused("{header}/a/,,none,\n/a/index.html,,none,") == "row 3: /a/ is filled in twice"
+  expect refused("old address,note\n/a,") == "it has no \"decision\" column"
+  expect refused(concat([header, "/a,,,caf", [0xe9]])) == "it has to be saved as UTF-8"
+}
