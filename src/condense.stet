@@ -3,7 +3,6 @@
 import ./address { Address }
 import ./folder_rule { FolderRule, Pattern }
 import ./plan { Plan }
-import ./rules { Rules }
 
 // Only the rules that fit the most pages are tried, since each try visits the whole folder.
 const tries_per_folder = 8
@@ -22,16 +21,16 @@ data Folder { entries: List<Entry>, subfolders: List<Folder>, best: Choice? = no
 // A rule for a folder, and how many rules and exceptions the folder needs if it has that one.
 data Choice { rule: FolderRule, lines: Int }
 
-pub fn condense(plan: Plan) -> Rules {
-  var folder_rules = List<FolderRule>()
+pub fn folder_rules(plan: Plan) -> List<FolderRule> {
+  var chosen = List<FolderRule>()
   for ending, entries in entries_of(plan).group_by(entry => ending_of(entry.place.path)) {
     // The site's top gets no rule. One for /*.php, say, would catch the new site's login page.
     for folder in Folder(Pattern { folder: "/", ending }, entries).subfolders {
-      folder.choose_rules(none, edit folder_rules)
+      folder.choose_rules(none, edit chosen)
     }
   }
 
-  Rules.carry_out(plan, folder_rules)
+  chosen
 }
 
 fn entries_of(plan: Plan) -> List<Entry> {

@@ -1,4 +1,7 @@
 import ./helpers { at, plan_of, renaming }
+import ./rules { Rules }
+
+fn condense(plan: Plan) -> Rules { Rules.carry_out(plan, folder_rules(plan)) }
 
 const blog: [(Str, Str)] = [
   ("/blog/2023/a.html", "/news/2023/a/"),

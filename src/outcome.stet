@@ -81,7 +81,8 @@ pub fn settle(matches: [Match], entries: Map<Address, Entry>, live: Set<Address>
   }
 
   rows = rows_for(matches, entries, live)
-  rules = condense.condense(plan_for(rows, live))
+  plan = plan_for(rows, live)
+  rules = Rules.carry_out(plan, condense.folder_rules(plan))
   Settlement { rows, rules }
 }
 
@@ -93,6 +94,13 @@ fn rows_for(
   claim every _, row in result {
     if row.outcome is :redirect(target) { is_accepted(row.found, row.entry.decision, target) }
   }
+
+  // Every old address has a row, which keeps what the reviewer wrote.
+  claim every found in matches {
+    every place in found.addresses { result.has(place) }
+  }
+
+  claim every place, row in result { row.entry == (entries.get(place) else Entry {}) }
 
   var rows = Map<Address, Row>()
   for found in matches {
@@ -110,6 +118,10 @@ fn rows_for(
 }
 
 fn plan_for(rows: Map<Address, Row>, live: Set<Address>) -> Plan {
+  claim identical(result.live, live)
+  claim every place: Address { result.moves.get(place) == rows.get(place)?.outcome.target() }
+  claim every place, row in rows { row.outcome is :redirect(_) or result.staying.has(place) }
+
   var plan = Plan(live)
   for place, row in rows {
     if row.outcome is :redirect(target) { plan.move(place, target) } else { plan.leave(place) }
