@@ -63,6 +63,7 @@ test "a relaunch gives redirects and a review sheet" with scenarios {
     expect cell("/blog/a.html", "best match") == "/news/a/"
       and cell("/blog/a.html", "score") == "100"
     expect cell("/blog/a.html", "shared passages").starts_with("“a0 a1 a2 a3")
+    expect cell("/blog/a.html", "distinctive phrases") == "29"
     expect cell("/menu.html", "status") == "review"
     expect cell("/menu.html", "remarks") == "Split among /jam.html (49%), /tea.html (49%)."
     expect cell("/blog/gone.html", "old title") == "'=1+1 | Shop"  // It mustn't run as a formula.

@@ -12,6 +12,7 @@ pub table Finding | is_strong: Bool | label: Str {
   home_only       | false           | "home page only"
   weak            | false           | "weak"
   no_match        | false           | "no match"
+  forwards        | false           | "forwards"
   unreadable      | false           | "unreadable"
 }
 
@@ -74,7 +75,16 @@ pub fn is_part(candidate: Candidate) -> Bool {
 }
 
 pub fn Match.new(page: Page, take candidates: List<Candidate>) -> Match {
-  finding = if page.is_readable { judge(candidates) } else { Finding.unreadable }
+  // A forwarding page's text, such as "Redirecting…", says nothing about where it should lead.
+  if page.document.forwards { candidates.clear() }
+  finding = if not page.is_readable {
+    Finding.unreadable
+  } else if page.document.forwards {
+    :forwards
+  } else {
+    judge(candidates)
+  }
+
   Match { addresses: page.addresses(), title: page.document.title, candidates, finding }
 }
 

@@ -63,3 +63,10 @@ test "only a page that became the home page leads there" {
   expect finding(page("/offer", "Welcome", ["teaser"]), [home]) == :home_only
   expect finding(page("/home.html", "Welcome", ["hello", "teaser"]), [home]) == :same
 }
+
+test "an old page that only forwards isn't matched by its text" {
+  var stub = page("/a", "Redirecting", ["moved"])
+  stub.document.forwards = true
+  found = matched([stub], [page("/x", "Redirecting", ["moved"])])[0]
+  expect found.finding == :forwards and found.candidates.is_empty()
+}

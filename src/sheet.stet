@@ -6,9 +6,23 @@ import ./outcome { Outcome, Row }
 import ./scoring { Candidate }
 
 const columns: List<Text> = [
-  "old address", "status", "finding", "best match", "score", "remarks", "decision", "note",
-  "old title", "new title", "title %", "headings %", "old text kept %", "new text filled %",
-  "shared passages", "runners-up",
+  "old address",
+  "status",
+  "finding",
+  "best match",
+  "score",
+  "remarks",
+  "decision",
+  "note",
+  "old title",
+  "new title",
+  "title %",
+  "headings %",
+  "old text kept %",
+  "new text filled %",
+  "distinctive phrases",
+  "shared passages",
+  "runners-up",
 ]
 
 const max_listed = 5
@@ -51,6 +65,7 @@ fn cells(place: Address, row: Row) -> List<Text> {
     number(best?.heading_match),
     number(best?.text.kept),
     number(best?.text.fills),
+    number(best?.text.strength),
     (best?.quotes else []).map(quote => "“{quote}”").join(" "),
     runners_up.map(other => "{other.address.text()} ({other.score})").join(", "),
   ]
@@ -79,6 +94,7 @@ fn remarks(place: Address, row: Row) -> Text {
     :home_only => "The best match is the home page, which isn't the same page."
     :weak => "The pages share too little distinctive text."
     :no_match => "No new page shares anything distinctive with it."
+    :forwards => "It only sent visitors on to another page."
     :unreadable => "The page couldn't be parsed."
   }
 }
