@@ -78,8 +78,19 @@ test "an address that was reused isn't redirected, even if it's no longer a page
     save_page("new/deal.html", "Offer", ["offer"])
     expect run_command("old new out").exit_code == 0
     expect cell("/offer", "remarks")
-      == "The new site has this address, but the text is now at /deal.html."
+      == "The new copy has this address, but the text is now at /deal.html."
     expect not output("redirects.nginx.conf").contains("offer")
+  })
+}
+
+test "an address that only gained a slash is left to the server" with scenarios {
+  with_sites(() => {
+    page = "<html><p>{prose("offer")}"
+    write_file("old/offer", page)
+    write_file("new/offer/index.html", page)
+    expect run_command("old new out").exit_code == 0
+    expect cell("/offer", "status") == "still exists"
+    expect cell("/offer", "remarks") == "The server is relied on to add the slash."
   })
 }
 

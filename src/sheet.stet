@@ -79,8 +79,10 @@ fn remarks(place: Address, row: Row) -> Text {
   found = row.found
   if row.outcome is :unchanged and found.finding is not :split {
     if not found.finding.is_strong { return "" }
-    if found.candidates[0].address != place {
-      return "The new site has this address, but the text is now at {found.candidates[0].address.text()}."
+    best = found.candidates[0].address
+    if best.text() == "{place.text()}/" { return "The server is relied on to add the slash." }
+    if best != place {
+      return "The new copy has this address, but the text is now at {best.text()}."
     }
   }
 
