@@ -4,7 +4,7 @@
 - The spec names no web server. The rules are written for both nginx and Apache.
 - The spec doesn't say where a split page should lead. An address can lead to only one page, so a person chooses.
 - The spec doesn't say how a doubtful match gets accepted. The reviewer writes the choice in the review sheet, and runs the command again.
-- "Still exists" is judged by the saved copy of the new site. An address that the copy lacks is unknown to the command.
+- "Still exists" is judged by the saved copy of the new site. An address that the copy lacks is unknown to the command, and a folder rule may catch it.
 
 ## Rules that must always hold
 1. Every accepted old address leads to exactly its chosen page.
@@ -13,3 +13,31 @@
 4. A weak match goes to review, and no rule redirects it until a person decides.
 5. Nothing is dumped on the home page: only an address that was accepted for it leads there.
 6. Every old page is on the review sheet, and running the command again loses no decision.
+
+## Other rules
+Addresses
+- /a/ and /a/index.html are one address. Addresses are case-sensitive, and both sites are taken to be on one host.
+- /a still exists if the new site has /a/, since servers add the slash.
+- A folder's index.htm, index.php, default.asp or default.aspx also has the folder's address, unless another file has it.
+- If a.html gives /a as its canonical address, it has both, and redirects lead to /a.
+- A `?` in a file's name begins a query. Such a page is redirected only for exactly that query. An encoded `&` or `=` in a query is lost when it's saved, so isn't matched.
+- Any other rule also applies when a visitor adds a query, unless it leads to the home page. The query is dropped.
+- The home page is /, and not a language's front page such as /en/.
+
+Pages
+- A page is a file that ends in .html or .htm, or begins like HTML. Other old files get no redirects of their own.
+- A copy that has a symbolic link in it, or no pages, is refused. Its .git folder is ignored.
+- Text in `nav`, `select`, `noscript`, `svg`, `iframe`, `template`, scripts and styles is ignored.
+- No redirect leads to a page that forwards with a meta refresh. None is suggested to a page whose canonical link names another with the same title.
+- A page that can't be parsed gets a warning, and the run goes on.
+
+Folder rules
+- One is used only where it makes the list shorter. It covers one ending, such as .html or a slash, and names of ASCII letters, digits, `-` and `_`. Other addresses get a line each.
+- There's none for the top of the site, and none that would cover a page that only the new site has, or a redirect's target.
+- One that leads to a single page has to be right for most of the pages that it covers.
+
+The sheet
+- A decision may name any file of the new site that doesn't forward, including the home page.
+- Nothing is written if a decision can't be understood or carried out, or if a filled-in row is no longer an old page.
+- `accept` is written back as the address that was accepted, so a later run can't change its meaning.
+- The sheet is saved before the rules. After a crash, run the command again.
