@@ -4,6 +4,8 @@ Pairs the pages of a client's old and new websites by their content. It writes a
     stet build
     tmp/main demo/old demo/new out/demo
 
+That prints:
+
     10 old addresses
       redirected:   6 (2 folder rules, 1 single address)
       still there:  1

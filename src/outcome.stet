@@ -95,11 +95,12 @@ fn rows_for(
     if row.outcome is :redirect(target) { is_accepted(row.found, row.entry.decision, target) }
   }
 
-  // Every old address has a row, which keeps what the reviewer wrote.
+  // Every old address has a row, with its own page's match and what the reviewer wrote.
   claim every found in matches {
     every place in found.addresses { result.has(place) }
   }
 
+  claim every place, row in result { row.found.addresses.has(place) }
   claim every place, row in result { row.entry == (entries.get(place) else Entry {}) }
 
   var rows = Map<Address, Row>()
