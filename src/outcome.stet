@@ -26,6 +26,21 @@ spec fn is_accepted(found: Match, decision: Decision?, target: Address) -> Bool 
   }
 }
 
+// The row has the outcome that it's owed. An address that exists outranks a decision, and a
+// decision outranks a match.
+spec fn is_due(row: Row, is_live: Bool) -> Bool {
+  decision = row.entry.decision
+  is_strong = row.found.finding is :same | :combined
+  match row.outcome {
+    :unchanged => is_live
+    :declined => not is_live and decision is some(:no_redirect)
+    :review => not is_live and decision is none and not is_strong
+    :redirect(target) => not is_live
+      and (decision == some(Decision.redirect(target))
+        or (decision is none and is_strong and row.found.candidates.first()?.address == target))
+  }
+}
+
 fn outcome_of(found: Match, decision: Decision?, is_live: Bool) -> Outcome {
   claim (result is :unchanged) == is_live
   claim (result is :review) == (not is_live and decision is none and not found.finding.is_strong)
@@ -63,6 +78,21 @@ fn refusal(place: Address, problem: Str) -> SheetError {
 }
 
 pub fn settle(matches: [Match], entries: Map<Address, Entry>, live: Set<Address>) -> Settlement {
+  // Every old address has a row, with its own page's match and what the reviewer wrote.
+  claim every found in matches {
+    every place in found.addresses { result.rows.has(place) }
+  }
+
+  claim every place, row in result.rows {
+    matches.has(row.found) and row.found.addresses.has(place)
+  }
+
+  claim every place, row in result.rows { row.entry == (entries.get(place) else Entry {}) }
+
+  // The sheet shows a reviewer's choice or a strong match as redirected, and a weak one as in
+  // review.
+  claim every place, row in result.rows { is_due(row, live.has(place)) }
+
   // The rules do just what the review sheet says, in one step.
   claim every place, row in result.rows { result.rules.follow(place) == row.outcome.target() }
   claim every _, row in result.rows {
@@ -95,12 +125,12 @@ fn rows_for(
     if row.outcome is :redirect(target) { is_accepted(row.found, row.entry.decision, target) }
   }
 
-  // Every old address has a row, with its own page's match and what the reviewer wrote.
+  claim every place, row in result { is_due(row, live.has(place)) }
   claim every found in matches {
     every place in found.addresses { result.has(place) }
   }
 
-  claim every place, row in result { row.found.addresses.has(place) }
+  claim every place, row in result { matches.has(row.found) and row.found.addresses.has(place) }
   claim every place, row in result { row.entry == (entries.get(place) else Entry {}) }
 
   var rows = Map<Address, Row>()
