@@ -31,6 +31,13 @@ pub type Match {
 }
   claim if @finding.is_strong { is_convincing(@candidates) }
 
+  // A convincing match is only held back for a reason that the sheet gives.
+  claim if is_convincing(@candidates) {
+    @finding is :same | :combined | :unreadable
+      or (@finding is :split and @candidates.size > 1)
+      or (@finding is :lookalike and not @others.is_empty())
+  }
+
 // What README.md promises of an accepted match.
 pub spec fn is_convincing(candidates: [Candidate]) -> Bool {
   best = candidates.first() else return false
@@ -44,6 +51,7 @@ pub spec fn is_convincing(candidates: [Candidate]) -> Bool {
 fn judge(candidates: [Candidate]) -> Finding {
   claim if result.is_strong { is_convincing(candidates) }
   claim if is_convincing(candidates) { result is :same | :split }
+  claim if result is :split { candidates.size > 1 }
 
   best = candidates.first() else return :no_match
   if is_split(candidates) { return :split }
@@ -89,6 +97,10 @@ pub fn Match.new(page: Page, take candidates: List<Candidate>) -> Match {
 }
 
 pub fn match_pages(old_pages: [Page], new_pages: [Page]) -> List<Match> {
+  // No old page is left out, and none loses an address.
+  claim result.size == old_pages.size
+  claim every at, page in old_pages { result[at].addresses == [page.address] + page.aliases }
+
   before = Profile(old_pages)
   after = Profile(new_pages)
   var matches = List<Match>(), suitors = Map<Address, List<Suitor>>()
