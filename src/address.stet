@@ -52,6 +52,24 @@ pub fn Address.without_query(self) -> Address { Address { path: @path } }
 
 pub fn Address.is_home(self) -> Bool { @path == "/" }
 
+const index_files = ["index.htm", "index.php", "default.asp", "default.aspx"]
+
+// Returns /shop/?id=1 for /shop/index.php?id=1, and none if the file isn't a folder's index.
+pub fn Address.indexed_folder(self) -> Address? {
+  (folder, name) = @path.cut_last('/')
+  is_index = index_files.any(index => index == (name else "").lower_ascii())
+  if is_index { Address { path: "{folder}/", query: @query } } else { none }
+}
+
+// Returns /shop?id=1 for /shop/?id=1, and none if it isn't a folder below the top.
+pub fn Address.without_slash(self) -> Address? {
+  claim (result is not none) == (@path.ends_with("/") and @path != "/")
+  claim if result is some(bare) { bare.path + "/" == @path and bare.query == @query }
+
+  if @is_home() { return none }
+  Address { path: try @path.strip_suffix("/"), query: @query }
+}
+
 pub fn Address.text(self) -> Text {
   if @has_query() { "{@path}?{@query}" } else { @path }
 }

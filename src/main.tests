@@ -94,6 +94,24 @@ test "an address that only gained a slash is left to the server" with scenarios 
   })
 }
 
+test "another spelling of a file in the new copy isn't redirected" with scenarios {
+  (old_file, new_file, place) = each(
+    ("offer/index.html", "offer/index.php", "/offer/"),
+    ("offer", "offer/default.asp", "/offer"),
+    ("offer?id=1", "offer/index.html?id=1", "/offer?id=1"),
+    ("offer/index.html?id=1", "offer/index.php?id=1", "/offer/?id=1"),
+  )
+
+  with_sites(() => {
+    write_file("old/{old_file}", "<html><p>{prose("offer")}")
+    write_file("new/deal.html", "<html><p>{prose("offer")}")
+    write_file("new/{new_file}", "<?php show();")
+    expect run_command("old new out").exit_code == 0
+    expect cell(place, "finding") == "same page" and cell(place, "status") == "still exists"
+    expect not output("redirects.nginx.conf").contains("offer")
+  })
+}
+
 fn refusal(message: Str) -> CommandResult {
   CommandResult { exit_code: 2, stderr: "relaunch: {message}\n" }
 }

@@ -66,8 +66,6 @@ fn Site.add(edit self, file: Address, take parsed: Document?) {
   @pages.push(page)
 }
 
-const index_files = ["index.htm", "index.php", "default.asp", "default.aspx"]
-
 // Returns the address that visitors know a page by, if its file's name has more than that. The file
 // is either its folder's index, or had .html added by the tool that saved it.
 fn better_address(file: Address, document: Document) -> Address? {
@@ -75,9 +73,7 @@ fn better_address(file: Address, document: Document) -> Address? {
     return stated
   }
 
-  (folder, name) = file.path.cut_last('/')
-  is_index = index_files.any(index => index == (name else "").lower_ascii())
-  if is_index and not file.has_query() { Address.with_path("{folder}/") } else { none }
+  if file.has_query() { none } else { file.indexed_folder() }
 }
 
 fn stated_address(document: Document) -> Address? { Address.parse(try document.canonical) }
@@ -101,13 +97,16 @@ pub fn Site.endpoints(self) -> Set<Address> {
   @addresses.difference(Set.of(forwarding))
 }
 
-// Returns every address that the site answers at. A server answers /about by sending the visitor to
-// /about/, so that one counts too.
+// Returns every address that the site answers at. A server answers /about/ with the folder's index,
+// even one that isn't a page in the copy, and /about by sending the visitor to /about/.
 pub fn Site.live(self) -> Set<Address> {
   var live = copy @addresses
   for place in @addresses {
-    if not place.is_home() and place.path.strip_suffix("/") is some(bare) {
-      live.add(Address.with_path(bare))
+    folder = place.indexed_folder() else place
+    live.add(folder)
+    if folder.without_slash() is some(bare) {
+      live.add(bare)
+      live.add(bare.without_query())
     }
   }
 
