@@ -70,7 +70,7 @@ fn save(matches: [Match], old_site: Site, new_site: Site, out: Path) -> Settleme
   io.update("{out}/review.csv", earlier => {
     entries = if earlier is some(bytes) { decisions.read_entries(bytes) } else { Map() }
     outcome.check_entries(entries, old_site, new_site)
-    settlement = outcome.settle(matches, entries, new_site.live())
+    settlement = outcome.settle(matches, entries, new_site)
     text = sheet.write(settlement.rows)
     settled = settlement
     text.into_bytes()

@@ -77,7 +77,7 @@ fn refusal(place: Address, problem: Str) -> SheetError {
   SheetError { message: "{place.text()} {problem}" }
 }
 
-pub fn settle(matches: [Match], entries: Map<Address, Entry>, live: Set<Address>) -> Settlement {
+pub fn settle(matches: [Match], entries: Map<Address, Entry>, new_site: Site) -> Settlement {
   // Every old address has a row, with its own page's match and what the reviewer wrote.
   claim every found in matches {
     every place in found.addresses { result.rows.has(place) }
@@ -91,25 +91,34 @@ pub fn settle(matches: [Match], entries: Map<Address, Entry>, live: Set<Address>
 
   // The sheet shows a reviewer's choice or a strong match as redirected, and a weak one as in
   // review.
-  claim every place, row in result.rows { is_due(row, live.has(place)) }
+  claim every place, row in result.rows { is_due(row, new_site.live().has(place)) }
 
   // The rules do just what the review sheet says, in one step.
   claim every place, row in result.rows { result.rules.follow(place) == row.outcome.target() }
   claim every _, row in result.rows {
     if row.outcome is :redirect(target) {
       is_accepted(row.found, row.entry.decision, target)
-        and live.has(target)
+        and new_site.live().has(target)
         and result.rules.follow(target) is none
     }
   }
 
-  claim every place in live { result.rules.follow(place) is none }
+  // No file of the new copy is redirected, in any of its spellings.
+  claim every place in new_site.live() { result.rules.follow(place) is none }
+  claim every file in new_site.addresses {
+    every place: Address {
+      if site.is_spelling(place, file) { result.rules.follow(place) is none }
+    }
+  }
+
+  // Nothing is dumped on the home page.
   claim every place: Address {
     if result.rules.follow(place) is some(target) and target.is_home() {
       result.rows.get(place) is some(row) and row.outcome == :redirect(target)
     }
   }
 
+  live = new_site.live()
   rows = rows_for(matches, entries, live)
   plan = plan_for(rows, live)
   rules = Rules.carry_out(plan, condense.folder_rules(plan))

@@ -21,15 +21,28 @@ pub data Site {
 pub type LoadError = no_pages | link(name: Text)
 
 pub fn load(folder: Path) -> Site {
-  var files = List<io.WalkEntry>()
-  for entry in io.walk(folder, enter: below => below != ".git") {
-    // Passing over a link would hide addresses that exist.
-    if entry.stat.kind is :link { fail LoadError.link(entry.name) }
-    if entry.stat.kind is :file { files.push(entry) }
+  // Every file that the walk finds has its address, whether or not it's a page.
+  claim if succeeds {
+    any io.walk(_, _, _) returned walked {
+      every entry in walked {
+        entry.stat.kind is not :link
+          and (entry.stat.kind is not :file or result.addresses.has(Address.of_file(entry.name)))
+      }
+    }
   }
 
-  var site = Site { pages: [], addresses: Set.of(files.map(file => Address.of_file(file.name))) }
+  entries = io.walk(folder, enter: below => below != ".git")
+
+  // Passing over a link would hide addresses that exist.
+  if entries.first_where(entry => entry.stat.kind is :link) is some(link) {
+    fail LoadError.link(link.name)
+  }
+
+  files = entries.filter(entry => entry.stat.kind is :file)
+  var site = Site { pages: [], addresses: addresses_of(files) }
   for file in files {
+    invariant every saved in files { site.addresses.has(Address.of_file(saved.name)) }
+
     if not is_page(file.name, file.path) { continue }
     bytes = io.read(file.path)
     parsed = some(PageReader.parse(bytes)) catch glue.LibraryError(_) { none }
@@ -38,6 +51,12 @@ pub fn load(folder: Path) -> Site {
 
   if site.pages.is_empty() { fail LoadError.no_pages }
   site
+}
+
+fn addresses_of(files: [io.WalkEntry]) -> Set<Address> {
+  claim every file in files { result.has(Address.of_file(file.name)) }
+
+  Set.of(files.map(file => Address.of_file(file.name)))
 }
 
 // A page that was saved under its address may have any extension, or none.
@@ -54,6 +73,8 @@ fn starts_like_html(start: [u8]) -> Bool {
 }
 
 fn Site.add(edit self, file: Address, take parsed: Document?) {
+  claim every place in old @addresses { @addresses.has(place) }
+
   is_readable = parsed is not none
   document = parsed else Document {}
   var page = Page { address: file, document, is_readable }
@@ -97,18 +118,36 @@ pub fn Site.endpoints(self) -> Set<Address> {
   @addresses.difference(Set.of(forwarding))
 }
 
-// Returns every address that the site answers at. A server answers /about/ with the folder's index,
-// even one that isn't a page in the copy, and /about by sending the visitor to /about/.
+// The place is the file's own address or its folder's, with or without the slash.
+pub spec fn is_spelling(place: Address, file: Address) -> Bool {
+  place == file
+    or file.without_slash() == place
+    or (file.indexed_folder() is some(folder)
+      and (place == folder or folder.without_slash() == place))
+}
+
+// A server answers /about/ with the folder's index, even one that isn't a page in the copy, and
+// /about by sending the visitor to /about/.
+fn spellings(file: Address) -> List<Address> {
+  claim every place: Address {
+    if is_spelling(place, file) { result.has(place) }
+  }
+
+  var found: List<Address> = [file]
+  if file.indexed_folder() is some(folder) { found.push(folder) }
+  bare = found.filter_map(place => place.without_slash())
+  found + bare + bare.map(place => place.without_query())
+}
+
+// Returns every address that the site answers at.
 pub fn Site.live(self) -> Set<Address> {
-  var live = copy @addresses
-  for place in @addresses {
-    folder = place.indexed_folder() else place
-    live.add(folder)
-    if folder.without_slash() is some(bare) {
-      live.add(bare)
-      live.add(bare.without_query())
+  claim every file in @addresses {
+    every place: Address {
+      if is_spelling(place, file) { result.has(place) }
     }
   }
 
+  var live = Set<Address>()
+  for file in @addresses { live.extend(spellings(file)) }
   live
 }
