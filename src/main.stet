@@ -51,7 +51,7 @@ fn run(old_folder: Path, new_folder: Path, out: Path) {
 
   if is_inside { fail Failure.bad_input("{out} is inside one of the sites") }
   matches = matching.match_pages(old_site.pages, new_site.destinations())
-  settlement = save(matches, old_site, new_site, out) catch e {
+  settlement = save(matches, new_site, out) catch e {
     fail match e {
       decisions.SheetError(error) => Failure.bad_input("{out}/review.csv: {error.message}")
       io.Error(error) => Failure.write_failed(error.unquoted())
@@ -61,7 +61,9 @@ fn run(old_folder: Path, new_folder: Path, out: Path) {
   Console.print(summary(settlement, out))
 }
 
-fn save(matches: [Match], old_site: Site, new_site: Site, out: Path) -> Settlement {
+fn save(matches: [Match], new_site: Site, out: Path) -> Settlement {
+  proved require outcome.suggests_endpoints(matches, new_site)
+
   io.make_folders(out)
   _lock = io.lock("{out}/")  // Two runs at once would otherwise leave a mix of their files.
 
@@ -69,7 +71,7 @@ fn save(matches: [Match], old_site: Site, new_site: Site, out: Path) -> Settleme
   var settled: Settlement? = none
   io.update("{out}/review.csv", earlier => {
     entries = if earlier is some(bytes) { decisions.read_entries(bytes) } else { Map() }
-    outcome.check_entries(entries, old_site, new_site)
+    outcome.check_entries(entries, matches, new_site)
     settlement = outcome.settle(matches, entries, new_site)
     text = sheet.write(settlement.rows)
     settled = settlement

@@ -100,6 +100,11 @@ pub fn match_pages(old_pages: [Page], new_pages: [Page]) -> List<Match> {
   // No old page is left out, and none loses an address.
   claim result.size == old_pages.size
   claim every at, page in old_pages { result[at].addresses == [page.address] + page.aliases }
+  claim every found in result {
+    every candidate in found.candidates {
+      any page in new_pages { page.address == candidate.address }
+    }
+  }
 
   before = Profile(old_pages)
   after = Profile(new_pages)

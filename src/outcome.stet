@@ -55,9 +55,19 @@ fn outcome_of(found: Match, decision: Decision?, is_live: Bool) -> Outcome {
   }
 }
 
+// The entry is for an old address. If it chooses a page, that's one where a visit ends.
+spec fn is_feasible(place: Address, entry: Entry, matches: [Match], new_site: Site) -> Bool {
+  (any found in matches { found.addresses.has(place) })
+    and (if entry.decision is some(:redirect(target)) {
+      not new_site.live().has(place) and new_site.is_endpoint(target)
+    })
+}
+
 // Refuses an entry that couldn't be carried out, or that the next sheet would have no row for.
-pub fn check_entries(entries: Map<Address, Entry>, old_site: Site, new_site: Site) {
-  old_addresses = Set.of(old_site.pages.flat_map(page => page.addresses()))
+pub fn check_entries(entries: Map<Address, Entry>, matches: [Match], new_site: Site) {
+  claim succeeds == every place, entry in entries { is_feasible(place, entry, matches, new_site) }
+
+  old_addresses = Set.of(matches.flat_map(found => found.addresses))
   live = new_site.live()
   endpoints = new_site.endpoints()
   for place, entry in entries {
@@ -77,7 +87,22 @@ fn refusal(place: Address, problem: Str) -> SheetError {
   SheetError { message: "{place.text()} {problem}" }
 }
 
+pub spec fn suggests_endpoints(matches: [Match], new_site: Site) -> Bool {
+  every found in matches {
+    every candidate in found.candidates { new_site.is_endpoint(candidate.address) }
+  }
+}
+
 pub fn settle(matches: [Match], entries: Map<Address, Entry>, new_site: Site) -> Settlement {
+  proved require every place, entry in entries { is_feasible(place, entry, matches, new_site) }
+  proved require suggests_endpoints(matches, new_site)
+
+  // No decision or note is lost, and a page that a reviewer chose is where the address leads.
+  claim every place, entry in entries {
+    result.rows.get(place)?.entry == entry
+      and (if entry.decision is some(:redirect(chosen)) { result.rules.follow(place) == chosen })
+  }
+
   // Every old address has a row, with its own page's match and what the reviewer wrote.
   claim every found in matches {
     every place in found.addresses { result.rows.has(place) }
@@ -98,7 +123,7 @@ pub fn settle(matches: [Match], entries: Map<Address, Entry>, new_site: Site) ->
   claim every _, row in result.rows {
     if row.outcome is :redirect(target) {
       is_accepted(row.found, row.entry.decision, target)
-        and new_site.live().has(target)
+        and new_site.is_endpoint(target)
         and result.rules.follow(target) is none
     }
   }

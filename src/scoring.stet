@@ -22,9 +22,11 @@ pub data Candidate {
   quotes: List<Text> = [],  // The most distinctive passages that both pages have.
 }
 
-pub type Profile { pages: List<Page>, titles: Index, headings: Index, phrases: Index }
+pub type Profile { pub readonly pages: List<Page>, titles: Index, headings: Index, phrases: Index }
 
 pub fn Profile.new(take pages: List<Page>) -> Profile {
+  claim identical(result.pages, old pages)
+
   titles = Index(pages.map(page => keys(words.words(page.document.title))))
   headings = Index(pages.map(page => {
     keys(page.document.blocks.filter_map(block => if block.is_heading {
@@ -44,6 +46,10 @@ fn keys(spans: [Span]) -> List<u64> { spans.map(span => span.key) }
 
 // Returns the candidates for one of the old pages, best first.
 pub fn candidates(before: Profile, page: Size, after: Profile) -> List<Candidate> {
+  claim every candidate in result {
+    any other in after.pages { other.address == candidate.address }
+  }
+
   scored = shortlist(before, page, after).map(other => (other, compare(before, page, after, other)))
   all_text = before.phrases.pages[page]
   var ranked = List<Candidate>(), unclaimed = copy all_text
@@ -86,6 +92,8 @@ fn vote(features: [Feature], new_site: Index, edit votes: Map<Size, F64>) {
 }
 
 fn compare(before: Profile, page: Size, after: Profile, other: Size) -> Candidate {
+  claim other < after.pages.size and result.address == after.pages[other].address
+
   text = index.overlap(before.phrases.pages[page], after.phrases.pages[other])
   title_match = overlap_if_any(before.titles.pages[page], after.titles.pages[other])
     .map(title => Percent((title.kept + title.fills) / 2))

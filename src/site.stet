@@ -99,21 +99,33 @@ fn better_address(file: Address, document: Document) -> Address? {
 
 fn stated_address(document: Document) -> Address? { Address.parse(try document.canonical) }
 
+// The copy has a file at this address, and it doesn't send the visitor on.
+pub spec fn Site.is_endpoint(self, place: Address) -> Bool {
+  @addresses.has(place) and every page in @pages {
+    if page.document.forwards { page.address != place and not page.aliases.has(place) }
+  }
+}
+
 // Returns the pages that a redirect may lead to. That leaves out a page that would send the visitor
 // on again, and one that says it's a copy of another and has the same title.
 pub fn Site.destinations(self) -> List<Page> {
+  claim every page in result { @is_endpoint(page.address) }
+
+  endpoints = @endpoints()
   titles = Map.of(@pages, page => (page.address, page.document.title))
   @pages.filter(page => {
     is_copy = stated_address(page.document) is some(stated)
       and stated != page.address
       and not stated.is_home()  // Some templates say this on every page.
       and titles.get(stated) == page.document.title
-    not is_copy and not page.document.forwards
+    not is_copy and endpoints.has(page.address)
   })
 }
 
 // Returns the addresses that a reviewer may choose: any file that doesn't send the visitor on.
 pub fn Site.endpoints(self) -> Set<Address> {
+  claim every place: Address { result.has(place) == @is_endpoint(place) }
+
   forwarding = @pages.flat_map(page => if page.document.forwards { page.addresses() } else { [] })
   @addresses.difference(Set.of(forwarding))
 }
