@@ -1,4 +1,5 @@
-import ./helpers { plan_of, renaming }
+import ./folder_rule { Pattern }
+import ./helpers { at, plan_of, renaming }
 
 fn sample() -> Rules {
   plan = plan_of(
@@ -41,6 +42,37 @@ test "Apache skips just these rules for an address that stays" {
     `RewriteRule ^ /the\%20caf\%C3\%A9/ [R=301,NE,QSD,L]`,
     `RewriteRule ^ / [R=301,NE,QSD,L]`,
     `RewriteRule ^ /news/%1 [R=301,NE,QSD,L]`,
+  ]
+}
+
+test "a folder that leads to one page comes after its exceptions, and a query before its path" {
+  plan = plan_of(
+    [("/team/ann.php", "/our café?a=b"), ("/team/bo.php", "/bo/"), ("/team/bo.php?cv", "/")],
+    staying: ["/team/bo.php?old"],
+  )
+
+  from = Pattern { folder: "/team/", ending: ".php" }
+  rules = Rules.carry_out(plan, [FolderRule { from, to: :page(at("/our café?a=b")) }])
+  expect without_comments(for_nginx(rules))[1..] == [
+    `  "~^/team/bo\.php\?cv$" "/";`,
+    `  "~^/team/bo\.php\?old$" "";`,
+    `  "~^/team/bo\.php\?" "/bo/";`,
+    `  "~^/team/([\w-]+(?:/[\w-]+)*)(?<!/index)\.php\?" "/our%20caf%C3%A9?a=b";`,
+    "}",
+  ]
+
+  expect without_comments(for_apache(rules)) == [
+    `RewriteEngine On`,
+    `RewriteCond %{ENV:REDIRECT_STATUS} .`,
+    `RewriteRule ^ - [S=4]`,
+    `RewriteCond %{REQUEST_URI}?%{QUERY_STRING} ^/team/bo\.php\?cv$`,
+    `RewriteRule ^ / [R=301,NE,QSD,L]`,
+    `RewriteCond %{REQUEST_URI}?%{QUERY_STRING} ^/team/bo\.php\?old$`,
+    `RewriteRule ^ - [S=2]`,
+    `RewriteCond %{REQUEST_URI}?%{QUERY_STRING} ^/team/bo\.php\?`,
+    `RewriteRule ^ /bo/ [R=301,NE,QSD,L]`,
+    `RewriteCond %{REQUEST_URI}?%{QUERY_STRING} ^/team/([\w-]+(?:/[\w-]+)*)(?<!/index)\.php\?`,
+    `RewriteRule ^ /our\%20caf\%C3\%A9?a=b [R=301,NE,QSD,L]`,
   ]
 }
 

@@ -7,6 +7,8 @@ import random
 import re
 import subprocess
 import sys
+from collections import Counter
+from dataclasses import dataclass, field
 from pathlib import Path
 from urllib.parse import quote, unquote_to_bytes
 
@@ -39,6 +41,7 @@ def apache(config):
     lines = [line.split() for line in config.splitlines() if line.startswith("Rewrite")][1:]
     guard, *pairs = zip(lines[::2], lines[1::2])
     assert guard[1][3] == f"[S={len(pairs)}]"
+    assert all(condition[1] == "%{REQUEST_URI}?%{QUERY_STRING}" for condition, _ in pairs)
     rules = [(re.compile(expression.encode()), target, flags)
              for (_, _, expression), (_, _, target, flags) in pairs]
 
@@ -49,6 +52,7 @@ def apache(config):
                 if target == "-":
                     assert flags == f"[S={len(rules) - at - 1}]"
                     return None
+                assert flags == "[R=301,NE,QSD,L]"
                 return re.sub(r"\\(.)|%(\d)", lambda n: n[1] or found[int(n[2])].decode(), target)
 
     return follow
@@ -56,25 +60,55 @@ def apache(config):
 
 def link_to(name):
     path, mark, query = name.partition("?")
-    return quote("/" + path, safe="/+") + mark + quote(query, safe="=")
+    return quote("/" + path, safe="/+") + mark + quote(query, safe="=&")
 
 
 def address_of(name):
     return re.sub(r"/index\.html($|\?)", r"/\1", link_to(name))
 
 
+def links_to(name):
+    """The ways in which a visitor may ask for a file."""
+    return {link_to(name), address_of(name)}
+
+
+def live_links(new):
+    """A server adds a folder's slash itself, so /a still exists if /a/ does."""
+    links = {link for name in new for link in links_to(name)}
+    bare = {re.sub(r"(?<=.)/($|\?)", r"\1", link, count=1) for link in links} - links
+    return links | bare | {link.partition("?")[0] for link in bare}
+
+
+@dataclass
+class Relaunch:
+    """Each site maps a file's name to its title and sections. A section is a heading and words."""
+    old: dict = field(default_factory=dict)
+    new: dict = field(default_factory=dict)
+    matches: dict = field(default_factory=dict)  # The new file that has an old file's text.
+    decisions: dict = field(default_factory=dict)  # "accept", "none" or a new file, for an old one.
+    unknown: list = field(default_factory=list)  # Links to try that neither site may have.
+
+
+def article(rng):
+    words = [f"w{rng.randrange(5000)}" for _ in range(rng.randint(80, 600))]
+    title = " ".join(words[:3])
+    return title, [(title, words[3:])]
+
+
+def edited(rng, page):
+    title, [(heading, words)] = page
+    return title, [(heading, [word if rng.random() > 0.05 else "edit" for word in words])]
+
+
 def relaunch(rng, size):
-    """Returns each site's pages, and for each old one, the new page that it should lead to."""
-    vocabulary = [f"w{n}" for n in range(5000)]
+    """Returns a site whose sections moved, and what a reviewer then decides about a few pages."""
+    site = Relaunch(old={"index.html": article(rng)}, new={"index.html": article(rng)})
 
-    def article():
-        title = " ".join(rng.choices(vocabulary, k=3))
-        return title, rng.choices(vocabulary, k=rng.randint(80, 600))
+    def move(source, target):
+        site.old[source] = article(rng)
+        site.new[target] = edited(rng, site.old[source])
+        site.matches[source] = target
 
-    def edited(page):
-        return page[0], [word if rng.random() > 0.05 else "edit" for word in page[1]]
-
-    old, new, wanted = {"index.html": article()}, {"index.html": article()}, {"index.html": None}
     sections = [[rng.choice(part) for part in [FOLDERS, ENDINGS] * 2] for _ in range(6)]
     for number in range(size):
         folder, ending, new_folder, new_ending = rng.choice(sections)
@@ -82,59 +116,187 @@ def relaunch(rng, size):
         if name.endswith("/index") and ".php" in (ending, new_ending):
             name += "es"  # An index.php has two addresses, which the demo covers.
         source, target = folder + name + ending, new_folder + name + new_ending
-        fate = rng.choices(["moved", "renamed", "query", "kept", "gone"], [20, 1, 1, 1, 1])[0]
+        fates = ["moved", "renamed", "query", "kept", "gone", "moved with queries"]
+        fate = rng.choices(fates, [20, 1, 1, 1, 1, 2])[0]
         if fate == "renamed":
             target = f"misc/other-{number}.html"
         elif fate == "query":
             source = f"{folder}view.php?id={number} é"
         elif fate == "kept":
             target = source
-        old[source] = article()
-        if fate != "gone":
-            new[target] = edited(old[source])
-        # A server adds a folder's slash itself, so /a still exists if /a/ does.
-        exists = fate != "gone" and target in (source, source + "/index.html")
-        wanted[source] = None if fate == "gone" or exists else address_of(target)
-    return old, new, wanted
+        if fate == "gone":
+            site.old[source] = article(rng)
+        else:
+            move(source, target)
+        if fate == "moved with queries":
+            move(f"{source}?id=1", f"misc/query-{number}.html")
+            site.old[f"{source}?id=11"] = article(rng)
+            if not source.startswith(target + "/"):  # A disk can't have a file and a folder there.
+                move(f"{source}?id=10", f"{source}?id=10")
+
+    # A folder's pages were combined into one, apart from one that was dropped.
+    ending = rng.choice(ENDINGS)
+    members = [f"staff/member-{number}{ending}" for number in range(rng.randint(3, 5))]
+    combined = rng.choice(["people/index.html", "our café.html", "people.php?team=a b"])
+    for name in members + [f"staff/former{ending}"]:
+        site.old[name] = article(rng)
+    site.new[combined] = "People", [site.old[name][1][0] for name in members]
+    site.matches.update(dict.fromkeys(members, combined))
+
+    # An old page became the home page. A folder rule may cover its address.
+    folder, ending, _, _ = rng.choice(sections)
+    move(f"{folder}welcome{ending}{rng.choice(['', '', '?lang=en'])}", "index.html")
+
+    live = live_links(site.new)
+    for name in rng.sample(sorted(site.old), 8):
+        choices = ["none"]
+        if address_of(name) not in live:
+            choices += ["index.html", rng.choice(sorted(site.new))]
+            choices += ["accept"] if name in site.matches else []
+        site.decisions[name] = rng.choice(choices)
+    return site
+
+
+def crowded_relaunch(rng):
+    """Returns two sites that draw on the same few addresses, and have no text in common. So the
+    reviewer's decisions are the whole plan, and its rules and exceptions overlap in many ways."""
+    folders = ["", "a/", "a/b/", "A/", "c/"]
+    names = ["u", "v", "w", "x", "y", "z", "X", "x/y", "x-y", "x y"]
+    endings = [".html", "/index.html", ".php"]
+    queries = ["?id=1", "?id=10", "?id=1&p=2", "?q=a b", "?q=50%"]
+    site = Relaunch(old={"index.html": article(rng)}, new={"index.html": article(rng)})
+    for _ in range(rng.randint(2, 6)):
+        folder, ending, new_ending = rng.choice(folders), rng.choice(endings), rng.choice(endings)
+        # A folder with new pages gets no rule, so most pages have to move out of these.
+        new_folder = rng.choice(["", "new/", "new/"]) + rng.choice(folders)
+        one_page = rng.choice([None, None, None, "index.html", "all.html", "all.php?id=1"])
+        for name in rng.sample(names, rng.randint(3, len(names))):
+            source, target = folder + name + ending, one_page or new_folder + name + new_ending
+            site.old[source], site.new[target] = article(rng), article(rng)
+            site.decisions[source] = target
+            for query in rng.sample(queries, rng.choice([0, 0, 0, 2])):
+                copies = [[site.old], [site.old, site.new], [site.new]]
+                for pages in rng.choices(copies, [4, 2, 1])[0]:
+                    pages[source + query] = article(rng)
+
+    live = live_links(site.new)
+    for name in site.old:
+        if address_of(name) in live:
+            site.decisions.pop(name, None)
+        elif name not in site.decisions or rng.random() < 0.2:
+            other_page = rng.choice(sorted(site.new))
+            site.decisions[name] = rng.choice(["", "", "none", "none", "index.html", other_page])
+    site.unknown = [link_to(folder + name + ending + query) for folder in folders for name in names
+                    for ending in endings for query in ["", *queries]]
+    return site
 
 
 def save(top, pages):
-    for name, (title, words) in pages.items():
-        paragraphs = "".join(f"<p>{' '.join(words[at:at + 40])}" for at in range(0, len(words), 40))
+    for name, (title, sections) in pages.items():
+        html = f"<html><title>{title} | Shop</title>"
+        for heading, words in sections:
+            html += f"<h1>{heading}</h1>"
+            html += "".join(f"<p>{' '.join(words[at:at + 40])}" for at in range(0, len(words), 40))
         path = Path(top, name)
         path.parent.mkdir(parents=True, exist_ok=True)
-        path.write_text(f"<html><title>{title} | Shop</title><h1>{title}</h1>{paragraphs}"
-                        "<footer>Open every day from nine to five</footer>")
+        path.write_text(html + "<footer>Open every day from nine to five</footer>")
 
 
-def check(seed, size):
-    old, new, wanted = relaunch(random.Random(seed), size)
-    save(f"{seed}/old", old)
-    save(f"{seed}/new", new)
-    subprocess.run([os.environ["PROGRAM"], f"{seed}/old", f"{seed}/new", f"{seed}/out"], check=True)
-
-    with open(f"{seed}/out/review.csv", encoding="utf-8-sig", newline="") as sheet:
-        statuses = {row["old address"]: row["status"] for row in csv.DictReader(sheet)}
-    live = {*new, *(name.removesuffix("/index.html") for name in new)}
-    assert statuses == {
-        address_of(name): "redirect" if target else "still exists" if name in live else "review"
-        for name, target in wanted.items()
-    }
-
-    for server in [nginx, apache]:
-        config = Path(f"{seed}/out/redirects.{server.__name__}.conf").read_text()
-        follow = server(config)
-        for name, target in {**dict.fromkeys(live), **wanted}.items():
-            links = {link_to(name), address_of(name)}
-            if "?" not in name:
-                links.add(address_of(name) + "?utm_source=mail")
-            for link in links:
-                assert follow(link) == target, (seed, server.__name__, link, follow(link), target)
-        for link in ["/wp-login.php", "/blog/logo.png", "/blog//evil.example/", "/blog/a%0D%0Ab.html"]:
-            assert follow(link) is None, (seed, server.__name__, link)
-    return config.count("%1")
+def run(top):
+    """Runs the program, and returns the sheet's rows by their address."""
+    command = [os.environ["PROGRAM"], f"{top}/old", f"{top}/new", f"{top}/out"]
+    subprocess.run(command, check=True, stdout=subprocess.DEVNULL)
+    with open(f"{top}/out/review.csv", encoding="utf-8-sig", newline="") as sheet:
+        return {row["old address"]: row for row in csv.DictReader(sheet)}
 
 
-folder_rules = sum(check(seed, 80) for seed in range(12))
-assert folder_rules >= 12, "these relaunches should try folder rules too"
-check(12, int(sys.argv[1]) if len(sys.argv) > 1 else 1500)
+def fill_in(top, rows, decisions):
+    for name, choice in decisions.items():
+        is_word = choice in ("", "accept", "none")
+        rows[address_of(name)]["decision"] = choice if is_word else link_to(choice)
+    with open(f"{top}/out/review.csv", "w", encoding="utf-8", newline="") as sheet:
+        writer = csv.DictWriter(sheet, rows["/"].keys())
+        writer.writeheader()
+        writer.writerows(rows.values())
+
+
+def expected(site, decisions, live):
+    """Returns each old file's status in the sheet, and the address that it should lead to."""
+    def outcome(name):
+        choice = decisions.get(name) or "accept"
+        if address_of(name) in live:
+            return "still exists", None
+        if choice == "none":
+            return "no redirect", None
+        target = site.matches.get(name) if choice == "accept" else choice
+        return ("redirect", address_of(target)) if target else ("review", None)
+
+    return {name: outcome(name) for name in site.old}
+
+
+def check_output(top, site, rows, decisions):
+    live = live_links(site.new)
+    outcomes = expected(site, decisions, live)
+    statuses = {(address, row["status"]) for address, row in rows.items()}
+    wrong = statuses ^ {(address_of(name), status) for name, (status, _) in outcomes.items()}
+    assert not wrong, (top, wrong)
+
+    wanted = dict.fromkeys(live)
+    for name, (_, target) in outcomes.items():
+        wanted.update(dict.fromkeys(links_to(name), target))
+    unknown = [link for link in site.unknown if link not in wanted]
+    for link, target in list(wanted.items()):
+        if "?" in link:
+            unknown.append(link + "7")
+        elif target == "/":
+            unknown.append(link + "?utm_source=mail")
+        else:
+            wanted[link + "?utm_source=mail"] = target
+    wanted.update(dict.fromkeys(
+        ["/wp-login.php", "/blog/logo.png", "/blog//evil.example/", "/blog/a%0D%0Ab.html"]))
+
+    servers = [server(Path(f"{top}/out/redirects.{server.__name__}.conf").read_text())
+               for server in [nginx, apache]]
+    for link, target in wanted.items():
+        answers = [follow(link) for follow in servers]
+        assert answers == [target, target], (top, link, answers, target)
+
+    # A rule may catch an address that neither site has, but it never sends one home.
+    for link in unknown:
+        first, second = (follow(link) for follow in servers)
+        assert first == second and first != "/", (top, link, first, second)
+
+
+def kinds_of_line(top):
+    """Counts the kinds of line in a run's output, to show that the drawn sites reach them all."""
+    config = Path(f"{top}/out/redirects.nginx.conf").read_text()
+    return Counter(
+        ("folder" if "(?<!" in expression else "path" if expression.endswith("?") else "exact",
+         "renamed" if "$1" in target else {"": "stay", "/": "home"}.get(target, "page"))
+        for expression, target in re.findall(r'^  "~(\S+)" "(\S*)";$', config, re.MULTILINE))
+
+
+def check(top, site):
+    save(f"{top}/old", site.old)
+    save(f"{top}/new", site.new)
+    rows = run(top)
+    check_output(top, site, rows, {})
+    fill_in(top, rows, site.decisions)
+    rows = run(top)
+    check_output(top, site, rows, site.decisions)
+    assert run(top) == rows, (top, "another run changed the sheet")
+    return kinds_of_line(top)
+
+
+def expect_every_kind(counts):
+    kinds = [("folder", "renamed"), ("folder", "page"), ("path", "page"), ("path", "stay"),
+             ("exact", "page"), ("exact", "stay"), ("exact", "home")]
+    assert set(counts) == set(kinds) and min(counts.values()) >= 6, counts
+    assert counts["folder", "renamed"] >= 12, counts
+
+
+expect_every_kind(sum((check(f"site-{seed}", relaunch(random.Random(seed), 80))
+                       for seed in range(12)), Counter()))
+expect_every_kind(sum((check(f"crowded-{seed}", crowded_relaunch(random.Random(seed)))
+                       for seed in range(40)), Counter()))
+check("large", relaunch(random.Random(12), int(sys.argv[1]) if len(sys.argv) > 1 else 1500))
