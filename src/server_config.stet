@@ -54,6 +54,8 @@ fn match_query(query: Str) -> Text {
   decoded(query)
     .map(c => match c {
       'a'..='z' | 'A'..='Z' | '0'..='9' | '-' | '_' | '.' | '=' | '&' => match_byte(c)
+      // Before two hex digits, a bare % would begin the encoding of some other character.
+      '%' => "%(?:25|(?!(?i:[0-9a-f][0-9a-f])))"
       else => "(?:{match_byte(c)}|(?i:%{c.hex(2)}))"
     })
     .join("")

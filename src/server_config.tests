@@ -76,6 +76,12 @@ test "a folder that leads to one page comes after its exceptions, and a query be
   ]
 }
 
+test "a % in a query doesn't match the encoding of another query" {
+  rules = Rules.carry_out(plan_of([("/p?a%2520b", "/x")], live: ["/p?a%20b"]), [])
+  expect without_comments(for_nginx(rules))[1..]
+    == [`  "~^/p\?a%(?:25|(?!(?i:[0-9a-f][0-9a-f])))20b$" "/x";`, "}"]
+}
+
 test "no file name can break out of its line" (name: Text) {
   from = Address.of_file("old/a{name}")
   to = Address.of_file("new/a{name}")

@@ -163,7 +163,7 @@ def crowded_relaunch(rng):
     folders = ["", "a/", "a/b/", "A/", "c/"]
     names = ["u", "v", "w", "x", "y", "z", "X", "x/y", "x-y", "x y"]
     endings = [".html", "/index.html", ".php"]
-    queries = ["?id=1", "?id=10", "?id=1&p=2", "?q=a b", "?q=50%"]
+    queries = ["?id=1", "?id=10", "?id=1&p=2", "?q=a b", "?q=a%20b", "?q=50%"]
     site = Relaunch(old={"index.html": article(rng)}, new={"index.html": article(rng)})
     for _ in range(rng.randint(2, 6)):
         folder, ending, new_ending = rng.choice(folders), rng.choice(endings), rng.choice(endings)
