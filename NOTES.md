@@ -22,7 +22,7 @@ Addresses
 - If a.html gives /a as its canonical address, it has both, and redirects lead to /a.
 - A `?` in a file's name begins a query. Such a page is redirected only for exactly that query. An encoded `&` or `=` in a query is lost when it's saved, so isn't matched.
 - Any other rule also applies when a visitor adds a query, unless it leads to the home page. The query is dropped.
-- The home page is /, and not a language's front page such as /en/.
+- The home page is /, and not a language's front page such as /en/. An index file at the top with no query, such as /index.php, counts as the home page too.
 
 Pages
 - A page is a file that ends in .html or .htm, or begins like HTML. Other old files get no redirects of their own.

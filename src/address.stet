@@ -61,6 +61,13 @@ pub fn Address.indexed_folder(self) -> Address? {
   if is_index { Address { path: "{folder}/", query: @query } } else { none }
 }
 
+// A copy often has the home page a second time, as /index.php or the like.
+pub fn Address.may_be_home(self) -> Bool {
+  claim if @is_home() { result }
+
+  @is_home() or (not @has_query() and @indexed_folder() is some(folder) and folder.is_home())
+}
+
 // Returns /shop?id=1 for /shop/?id=1, and none if it isn't a folder below the top.
 pub fn Address.without_slash(self) -> Address? {
   claim (result is not none) == (@path.ends_with("/") and @path != "/")

@@ -15,6 +15,11 @@ test "every spelling of an address is the same address" {
   expect at("https://tea.example?p=1").text() == "/?p=1"
 }
 
+test "only the top folder's index may be the home page" {
+  expect at(each("/", "/?p=1", "/index.htm", "/Default.asp")).may_be_home()
+  expect not at(each("/en/", "/en/index.php", "/index.php?id=7", "/myindex.php")).may_be_home()
+}
+
 test "other text isn't an address" {
   expect Address.parse(each("", "about", "../a", "/100%", "mailto:a@tea.example")) is none
 }

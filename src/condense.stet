@@ -77,7 +77,7 @@ fn proposals(from: Pattern, entries: [Entry]) -> List<FolderRule> {
       votes.increment(FolderRule { from, to: :renamed(to) })
     }
 
-    if not target.is_home() { votes.increment(FolderRule { from, to: :page(target) }) }
+    if not target.may_be_home() { votes.increment(FolderRule { from, to: :page(target) }) }
   }
 
   // A rule that leads to one page also catches addresses that the copy lacks, so it has to be right

@@ -10,7 +10,7 @@ pub type Destination =
   | page(Address)     // They were all combined.
 
 pub data FolderRule { from: Pattern, to: Destination }
-  where not (to is :page(page) and page.is_home())
+  where not (to is :page(page) and page.may_be_home())
 
 // A server copies the name from a decoded path into its reply, so a name may only have characters
 // that need no encoding. `index` is left out, since index.html is the folder's own page.

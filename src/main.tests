@@ -153,6 +153,22 @@ test "decisions are carried out, and kept by later runs" with scenarios {
   })
 }
 
+test "the home page gets no more than was accepted for it under its file's name" with scenarios {
+  with_sites(() => {
+    write_file("new/index.php", "<html><p>{prose("welcome")}")
+    decide(["a", "b", "c", "d"].map(name => "/blog/{name}.html,,/index.php,").join("\n"))
+    expect run_command("old new out").exit_code == 0
+
+    // There's no rule for the folder, and none for these pages' queries.
+    expect output("redirects.nginx.conf").lines().filter(line => line.starts_with("  ")) == [
+      `  "~^/blog/a\.html\?$" "/index.php";`,
+      `  "~^/blog/b\.html\?$" "/index.php";`,
+      `  "~^/blog/c\.html\?$" "/index.php";`,
+      `  "~^/blog/d\.html\?$" "/index.php";`,
+    ]
+  })
+}
+
 test "a decision that can't be carried out changes nothing" with scenarios {
   (row, problem) = each(
     ("/,,/tea.html,", "/ still exists, so it can't be redirected"),

@@ -45,7 +45,7 @@ pub spec fn is_convincing(candidates: [Candidate]) -> Bool {
     and best.text.kept >= 30
     and best.text.strength >= 10
     and (every other in candidates[1..] { best.score - other.score >= 10 })
-    and (not best.address.is_home() or (best.text.kept >= 70 and best.text.fills >= 70))
+    and (not best.address.may_be_home() or (best.text.kept >= 70 and best.text.fills >= 70))
 }
 
 fn judge(candidates: [Candidate]) -> Finding {
@@ -58,7 +58,7 @@ fn judge(candidates: [Candidate]) -> Finding {
 
   // A home page has teasers for many pages, so it has to be nearly the same text, in both
   // directions.
-  if best.address.is_home() and min(best.text.kept, best.text.fills) < min_home_overlap {
+  if best.address.may_be_home() and min(best.text.kept, best.text.fills) < min_home_overlap {
     return :home_only
   }
 

@@ -59,7 +59,7 @@ test "a dropped product isn't sent to its sister" {
 }
 
 test "only a page that became the home page leads there" {
-  home = page("/", "Welcome", ["hello", "teaser"])
+  home = page(each("/", "/index.php", "/Default.aspx"), "Welcome", ["hello", "teaser"])
   expect finding(page("/offer", "Welcome", ["teaser"]), [home]) == :home_only
   expect finding(page("/home.html", "Welcome", ["hello", "teaser"]), [home]) == :same
 }

@@ -26,7 +26,9 @@ fn Rules.exception_for_path(self, place: Address) -> Exception? {
   if exception.covers_queries() { exception } else { none }
 }
 
-pub fn Exception.covers_queries(self) -> Bool { not (self is :go_to(target) and target.is_home()) }
+pub fn Exception.covers_queries(self) -> Bool {
+  not (self is :go_to(target) and target.may_be_home())
+}
 
 fn follow_folders(folders: [FolderRule], place: Address) -> Address? {
   claim if result is some(target) { not target.is_home() }
