@@ -32,7 +32,7 @@ In the sheet's `decision` column, write `accept`, the address of a better page, 
 | combined | yes | The same, and other old pages fill other parts of that page. |
 | split | no | Its text is spread over several new pages. |
 | close call | no | Another new page matches nearly as well. |
-| lookalike | no | Another old page is a better match for the same text. |
+| lookalike | no | Another old page is a better match for the same text, even if only just. |
 | home page only | no | The best match is the home page, which isn't the same page. |
 | weak, no match | no | Too little distinctive text is shared, or nothing is. |
 | forwards, unreadable | no | The old page only sent visitors on, or couldn't be parsed. |

@@ -69,16 +69,18 @@ pub data Overlap {
   kept: Percent,   // How much of the old page the new one has.
   fills: Percent,  // How much of the new page that is.
   strength: Int,   // How many features they share, where one that's on n pages counts as 1 / n.
+  shared: Int,     // The same, with none discounted.
 }
 
 pub fn overlap(old_page: [Feature], new_page: [Feature]) -> Overlap {
-  var kept = 0, fills = 0, strength = 0, at = 0
+  var kept = 0, fills = 0, strength = 0, shared = 0, at = 0
   for feature in old_page {
     while at < new_page.size and new_page[at].key < feature.key { at += 1 }
     if new_page.get(at) is some(other) and other.key == feature.key {
       kept += full_weight / feature.spread
       fills += full_weight / other.spread
       strength += full_weight / max(feature.spread, other.spread)
+      shared += 1
     }
   }
 
@@ -86,5 +88,17 @@ pub fn overlap(old_page: [Feature], new_page: [Feature]) -> Overlap {
     kept: share(kept, weight(old_page)),
     fills: share(fills, weight(new_page)),
     strength: strength / full_weight,
+    shared,
   }
+}
+
+// Counts the features that all three pages have.
+pub fn shared_by_all(first: [Feature], second: [Feature], third: [Feature]) -> Int {
+  var count = 0, at = 0
+  for feature in first {
+    while at < second.size and second[at].key < feature.key { at += 1 }
+    if second.get(at)?.key == feature.key and find(third, feature.key) is not none { count += 1 }
+  }
+
+  count
 }

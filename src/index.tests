@@ -18,8 +18,13 @@ test "copies of a page count once" {
 test "a repeated feature weighs less in an overlap" {
   before = Index([[1, 2, 3], [3], [8], [9]]).pages[0]
   after = Index([[1, 3, 4, 5]]).pages[0]
-  expect overlap(before, after) == Overlap { kept: 60, fills: 50, strength: 1 }
-  expect overlap([], after) == Overlap { kept: 0, fills: 0, strength: 0 }
+  expect overlap(before, after) == Overlap { kept: 60, fills: 50, strength: 1, shared: 2 }
+  expect overlap([], after) == Overlap { kept: 0, fills: 0, strength: 0, shared: 0 }
+}
+
+test "only what's on all three pages is shared by all" {
+  pages = Index([[1, 2, 3, 5], [2, 3, 4, 5], [1, 3, 4, 5], [7], [8], [9]]).pages
+  expect shared_by_all(pages[0], pages[1], pages[2]) == 2
 }
 
 type Small = u64 where it < 6

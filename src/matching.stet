@@ -21,6 +21,7 @@ const min_kept = 30
 const min_strength = 10
 const min_lead = 10  // Over the next candidate's score.
 const min_home_overlap = 70
+const min_repeated = 80  // A rival with this much of a match's text competes for it.
 
 pub type Match {
   pub readonly addresses: List<Address>,
@@ -108,47 +109,87 @@ pub fn match_pages(old_pages: [Page], new_pages: [Page]) -> List<Match> {
 
   before = Profile(old_pages)
   after = Profile(new_pages)
-  var matches = List<Match>(), suitors = Map<Address, List<Suitor>>()
+  var matches = List<Match>()
   for at, page in old_pages {
-    found = Match(page, scoring.candidates(before, at, after))
-    if found.candidates.first() is some(best) and found.finding.is_strong {
-      suitors.get_or_insert(best.address, [])
-        .push(Suitor { address: page.address, candidate: best })
-    }
-
-    matches.push(found)
+    matches.push(Match(page, scoring.candidates(before, at, after)))
   }
 
-  for edit found in matches {
-    if found.candidates.first() is some(best) and suitors.get(best.address) is some(group) {
-      found.compare_with(group)
-    }
-  }
+  rivals = suitors(matches, (_, _, candidate) => min_score - candidate.score < min_lead)
+  for at, edit found in matches { found.yield_to(rivals, at, before, after) }
 
+  accepted = suitors(matches, (found, rank, _) => found.finding.is_strong and rank == 0)
+  for edit found in matches { found.name_partners(accepted) }
   matches
 }
 
-// An old page that strongly matches a given new one.
-data Suitor { address: Address, candidate: Candidate }
+// An old page, and how well it matches a given new one.
+data Suitor { address: Address, page: Size, candidate: Candidate }
 
-// Several old pages may match one new page. If they fill different parts of it, they were combined.
-// If they compete for the same part, as a product and its dropped sister do, only the better wins.
-fn Match.compare_with(edit self, suitors: [Suitor]) {
+// Returns the old pages that want each new page, going by the candidates that pass the test.
+fn suitors(
+  matches: [Match],
+  counts: fn(Match, Int, Candidate) -> Bool,
+) -> Map<Address, List<Suitor>> {
+  var groups = Map<Address, List<Suitor>>()
+  for page, found in matches {
+    for rank, candidate in found.candidates {
+      if not counts(found, rank, candidate) { continue }
+      groups.get_or_insert(candidate.address, [])
+        .push(Suitor { address: found.addresses[0], page, candidate })
+    }
+  }
+
+  groups
+}
+
+// Old pages may compete for the same text, as a product and its dropped sister do. A page loses to
+// a rival that fits it better, even one that isn't accepted itself.
+fn Match.yield_to(
+  edit self,
+  rivals: Map<Address, List<Suitor>>,
+  page: Size,
+  before: Profile,
+  after: Profile,
+) {
+  claim identical(@addresses, old @addresses) and identical(@candidates, old @candidates)
+
   if not @finding.is_strong { return }
   own = @candidates[0]
-  winner = suitors.first_where(other => {
-    competes(own, other.candidate) and other.candidate.score - own.score >= min_lead
+  group = rivals.get(own.address) else panic("a strong match is among its own rivals")
+  winner = group.first_where(rival => {
+    fits_better(rival.candidate, own)
+      and (overfill(rival.candidate, own)
+        or scoring.also_on(before, page, rival.page, after, own) >= min_repeated)
   })
 
-  partners = suitors.filter(other => other.candidate != own and not competes(own, other.candidate))
-  if winner is some(other) {
-    @others = [other.address]
+  if winner is some(rival) {
+    @others = [rival.address]
     @finding = :lookalike
-  } else if not partners.is_empty() {
+  }
+}
+
+// Twins' scores may be a point apart, or equal, so then anything that sets them apart counts.
+fn fits_better(rival: Candidate, own: Candidate) -> Bool {
+  lead = rival.score - own.score
+  if lead.abs() >= min_lead { return lead > 0 }
+  rival.text.shared > own.text.shared
+    or (rival.title_match else 0) > (own.title_match else 0)
+    or (rival.heading_match else 0) > (own.heading_match else 0)
+}
+
+// Old pages that fill different parts of one new page were combined.
+fn Match.name_partners(edit self, accepted: Map<Address, List<Suitor>>) {
+  claim identical(@addresses, old @addresses) and identical(@candidates, old @candidates)
+
+  if not @finding.is_strong { return }
+  own = @candidates[0]
+  group = accepted.get(own.address) else panic("a strong match is among the accepted")
+  partners = group.filter(other => other.candidate != own and not overfill(own, other.candidate))
+  if not partners.is_empty() {
     @others = partners.map(other => other.address)
     @finding = :combined
   }
 }
 
 // Shares that add up to well over the whole page have to be partly the same text.
-fn competes(a: Candidate, b: Candidate) -> Bool { a.text.fills + b.text.fills > 120 }
+fn overfill(a: Candidate, b: Candidate) -> Bool { a.text.fills + b.text.fills > 120 }

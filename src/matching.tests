@@ -1,5 +1,5 @@
-import ./document { Block }
-import ./helpers { among_others, at, page }
+import ./document { Block, Document }
+import ./helpers { among_others, at, page, prose }
 
 fn matched(old_pages: [Page], new_pages: [Page]) -> List<Match> {
   match_pages(among_others(old_pages, "old"), among_others(new_pages, "new"))
@@ -69,4 +69,92 @@ test "an old page that only forwards isn't matched by its text" {
   stub.document.forwards = true
   found = matched([stub], [page("/x", "Redirecting", ["moved"])])[0]
   expect found.finding == :forwards and found.candidates.is_empty()
+}
+
+// Returns the address that the page would be redirected to without a review.
+fn Match.accepted(self) -> Address? {
+  if @finding.is_strong { @candidates[0].address } else { none }
+}
+
+// Many sites give every page the same title, which is as good as none.
+type Labels = title | heading | title_and_heading | neither
+
+fn labeled(place: Str, name: Str, labels: Labels, paragraphs: [Text]) -> Page {
+  var document = Document {}
+  if labels is :title | :title_and_heading { document.title = name }
+  if labels is :heading | :title_and_heading {
+    document.blocks.push(Block { text: name, is_heading: true })
+  }
+
+  for text in paragraphs { document.blocks.push(Block { text }) }
+  Page { address: at(place), document }
+}
+
+type Fate = dropped | moved | shortened | extended | doubled
+type Fates = List<Fate> where 2 <= it.size <= 5
+type Paragraphs = Int where 1 <= it <= 20
+
+// What tells a family's pages apart, besides their names. In a grid, each page has one of two
+// colors and one of three sizes, so none has a sentence of its own.
+type Difference = name_only | one_word | paragraph | grid
+
+data Family {
+  fates: Fates,
+  shared: Paragraphs,
+  difference: Difference,
+  labels: Labels,
+  has_long_names: Bool,
+}
+
+fn Family.member(self, folder: Str, number: Int, fate: Fate) -> Page {
+  var paragraphs = List.filled_by(@shared, n => prose("care{n}x"))
+  match fate {
+    :dropped | :moved => {}
+    :shortened => paragraphs[0] = paragraphs[0].cut_text(" care0x20").0
+    :extended => paragraphs.push(prose("news{number}x"))
+    :doubled => for n in 0..=@shared { paragraphs.push(prose("news{number}x{n}x")) }
+  }
+
+  name = "{if @has_long_names { "The large glazed clay garden pot" } else { "Pot" }} model{number}"
+  paragraphs.push(match @difference {
+    :name_only => if @labels is :neither { name } else { "In stock" }
+    :one_word => "Its order number is sku{number}"
+    :paragraph => prose("own{number}x")
+    :grid => "It comes in color{number % 2} and is made in size{number % 3}"
+  })
+
+  labeled("/{folder}/{number}", name, @labels, paragraphs)
+}
+
+fn check_family(family: Family) {
+  var old_pages = List<Page>(), new_pages = List<Page>()
+  for number, fate in family.fates {
+    old_pages.push(family.member("shop", number, :moved))
+    if fate is not :dropped { new_pages.push(family.member("store", number, fate)) }
+  }
+
+  found = matched(old_pages, new_pages)
+  for number, fate in family.fates {
+    expect found[number].accepted() is none or found[number].accepted() == at("/store/{number}")
+
+    // A page isn't held back by its dropped twins, if it has enough text to be told from others.
+    if fate is :moved and new_pages.size == 1 and family.shared > 1 {
+      expect found[number].finding == :same
+    }
+  }
+}
+
+test "in a family of near twins, no page is sent to another's address" (family: Family) {
+  check_family(family)
+}
+
+test "a dropped page isn't sent to its only twin, however that changed" {
+  fate = each(Fate.moved, :shortened, :extended, :doubled)
+  check_family(Family {
+    fates: each([Fate.dropped, fate], [fate, Fate.dropped]),
+    shared: each(2, 20),
+    difference: each(Difference.all),
+    labels: each(Labels.all),
+    has_long_names: true,
+  })
 }

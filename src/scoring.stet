@@ -13,6 +13,7 @@ const shortlist_size = 30
 
 pub data Candidate {
   address: Address,
+  page: Size,  // Its position among the new pages.
   title: Text = "",
   score: Percent,
   title_match: Percent? = none,    // None if the old page has no title of its own.
@@ -102,12 +103,26 @@ fn compare(before: Profile, page: Size, after: Profile, other: Size) -> Candidat
   heading_match = overlap_if_any(before.headings.pages[page], after.headings.pages[other])?.kept
   Candidate {
     address: after.pages[other].address,
+    page: other,
     title: after.pages[other].document.title,
     score: score(text, title_match, heading_match),
     title_match,
     heading_match,
     text,
   }
+}
+
+// Returns how much of the text that an old page shares with its candidate is on a second old page.
+pub fn also_on(
+  before: Profile,
+  page: Size,
+  second: Size,
+  after: Profile,
+  candidate: Candidate,
+) -> Percent {
+  old_text = before.phrases.pages
+  count = index.shared_by_all(old_text[page], old_text[second], after.phrases.pages[candidate.page])
+  index.share(count, candidate.text.shared)
 }
 
 fn overlap_if_any(old_page: [Feature], new_page: [Feature]) -> Overlap? {
