@@ -33,6 +33,7 @@ In the sheet's `decision` column, write `accept`, the address of a better page, 
 | split | no | Its text is spread over several new pages. |
 | close call | no | Another new page matches nearly as well. |
 | lookalike | no | Another old page is a better match for the same text, even if only just. |
+| excerpt | no | The new page has another title and lacks the old one's ending, as a listing would. |
 | home page only | no | The best match is the home page, which isn't the same page. |
 | weak, no match | no | Too little distinctive text is shared, or nothing is. |
 | forwards, unreadable | no | The old page only sent visitors on, or couldn't be parsed. |
@@ -40,7 +41,7 @@ In the sheet's `decision` column, write `accept`, the address of a better page, 
 ## Scores
 Python's html.parser reads each page. A phrase is three words in a row. A phrase, a heading or a word of a title is ignored if it's on most pages of its site, and otherwise counts as 1/n if it's on n pages. Phrases make up three fifths of a score, and the title and the headings one fifth each.
 
-A match is only accepted if it scores at least 55, leads every other candidate by 10, keeps 30% of the old text and shares 10 distinctive phrases' worth. For the home page, 70% of each page's text has to be in the other.
+A match is only accepted if it scores at least 55, leads every other candidate by 10, keeps 30% of the old text and shares 10 distinctive phrases' worth. Unless the titles match by half, it has to keep 30% of the last fifth of the old text too. For the home page, 70% of each page's text has to be in the other.
 
 ## What's proved
 These hold for the condensed rules as the program applies them, whichever folder rules it chose:

@@ -9,6 +9,7 @@ pub table Finding | is_strong: Bool | label: Str {
   split           | false           | "split"
   close_call      | false           | "close call"
   lookalike       | false           | "lookalike"
+  excerpt         | false           | "excerpt"
   home_only       | false           | "home page only"
   weak            | false           | "weak"
   no_match        | false           | "no match"
@@ -18,6 +19,7 @@ pub table Finding | is_strong: Bool | label: Str {
 
 const min_score = 55
 const min_kept = 30
+const min_title_match = 50  // Below this, the ending has to be kept too.
 const min_strength = 10
 const min_lead = 10  // Over the next candidate's score.
 const min_home_overlap = 70
@@ -45,6 +47,7 @@ pub spec fn is_convincing(candidates: [Candidate]) -> Bool {
   best.score >= 55
     and best.text.kept >= 30
     and best.text.strength >= 10
+    and ((best.title_match else 0) >= 50 or best.ending_kept >= 30)
     and (every other in candidates[1..] { best.score - other.score >= 10 })
     and (not best.address.may_be_home() or (best.text.kept >= 70 and best.text.fills >= 70))
 }
@@ -67,6 +70,8 @@ fn judge(candidates: [Candidate]) -> Finding {
     return :weak
   }
 
+  // A listing has a page's heading and its opening, but has a title of its own, and stops short.
+  if (best.title_match else 0) < min_title_match and best.ending_kept < min_kept { return :excerpt }
   if candidates[1..].any(other => best.score - other.score < min_lead) { return :close_call }
   :same
 }

@@ -158,3 +158,78 @@ test "a dropped page isn't sent to its only twin, however that changed" {
     has_long_names: true,
   })
 }
+
+data Post { paragraphs: Length, is_dropped: Bool }
+type Length = Int where 1 <= it <= 4
+type Posts = List<Post> where 2 <= it.size <= 6
+type Opening = Int where 10 <= it <= 100  // The percentage of a post's words that a listing has.
+type OldListing = missing | same_posts | with_older_posts
+
+data Blog { posts: Posts, opening: Opening, labels: Labels, old_listing: OldListing }
+
+fn post_text(number: Int, post: Post) -> List<Text> {
+  List.filled_by(post.paragraphs, n => prose("post{number}x{n}x"))
+}
+
+fn Blog.post(self, folder: Str, number: Size) -> Page {
+  labeled("/{folder}/{number}", "Story{number}", @labels, post_text(number, @posts[number]))
+}
+
+fn Blog.listing(self, place: Str, posts: [Post]) -> Page {
+  var listing = labeled(place, "Latest", @labels, [])
+  for number, post in posts {
+    text = post_text(number, post).join(" ")
+    words = text.words().list()
+    teaser = words.first_items(words.size * @opening / 100).join(" ")
+    listing.document.blocks.push(Block { text: "Story{number}", is_heading: true })
+    listing.document.blocks.push(Block { text: teaser })
+  }
+
+  listing
+}
+
+fn check_blog(blog: Blog) {
+  var old_pages = List<Page>(), new_pages: List<Page> = [blog.listing("/news/", blog.posts)]
+  for number, post in blog.posts {
+    old_pages.push(blog.post("blog", number))
+    if not post.is_dropped { new_pages.push(blog.post("news", number)) }
+  }
+
+  older = List.filled(6, Post { paragraphs: 2, is_dropped: true })
+  match blog.old_listing {
+    :missing => {}
+    :same_posts => old_pages.push(blog.listing("/blog/", blog.posts))
+    :with_older_posts => old_pages.push(blog.listing("/blog/", blog.posts + older))
+  }
+
+  // A page with nearly all of a post is where its text is now, unless that's just the old listing.
+  is_combination = blog.opening > 80 and blog.old_listing is not :same_posts
+  found = matched(old_pages, new_pages)
+  for number, post in blog.posts {
+    if post.is_dropped {
+      expect found[number].accepted() is none or is_combination
+    } else if blog.opening <= 50 {
+      expect found[number].accepted() == at("/news/{number}")
+    } else {
+      expect found[number].accepted() is none or found[number].accepted() == at("/news/{number}")
+    }
+  }
+}
+
+test "a dropped post isn't sent to a listing that repeats its opening" (blog: Blog) {
+  check_blog(blog)
+}
+
+test "a page with only the opening is an excerpt, unless it has the title too" {
+  texts = ["a", "b", "c"].map(topic => prose(topic))
+  labels = each(Labels.heading, :title_and_heading)
+  found = finding(labeled("/a", "Tea", labels, texts), [labeled("/x", "Tea", labels, texts[..2])])
+  expect found == if labels is :heading { :excerpt } else { :same }
+}
+
+test "a page with no title may still lose its opening, or a sidebar below its text" {
+  texts = ["a", "b", "c", "sidebar"].map(topic => prose(topic))
+  neighbors = List.filled_by(6, n => page("/near{n}", "Near{n}", ["near{n}x", "sidebar"]))
+  moved = labeled("/x", "Tea", :heading, each(texts[1..], texts[..3]))
+  expect matched([labeled("/a", "Tea", :heading, texts)] + neighbors, [moved])[0].finding == :same
+}

@@ -19,8 +19,11 @@ pub data Candidate {
   title_match: Percent? = none,    // None if the old page has no title of its own.
   heading_match: Percent? = none,  // None if it has no headings of its own.
   text: Overlap,
-  adds: Percent = 0,        // How much of the old text it has that no better candidate has.
-  quotes: List<Text> = [],  // The most distinctive passages that both pages have.
+  adds: Percent = 0,  // How much of the old text it has that no better candidate has.
+
+  // Only the best candidate has these.
+  quotes: List<Text> = [],   // The most distinctive passages that both pages have.
+  ending_kept: Percent = 0,  // How much it has of the last fifth of the old text.
 }
 
 pub type Profile { pub readonly pages: List<Page>, titles: Index, headings: Index, phrases: Index }
@@ -59,13 +62,15 @@ pub fn candidates(before: Profile, page: Size, after: Profile) -> List<Candidate
     weight_before = index.weight(unclaimed)
     unclaimed.retain(feature => index.find(new_text, feature.key) is none)
     adds = index.share(weight_before - index.weight(unclaimed), index.weight(all_text))
-    quotes = if ranked.is_empty() {
-      quotes_from(before.pages[page].document, all_text, new_text)
-    } else {
-      []
+    var measured = Candidate { ..candidate, adds }
+    if ranked.is_empty() {
+      document = before.pages[page].document
+      spans = document.blocks.map(block => words.phrases(block.text))
+      measured.quotes = quotes_from(document, spans, all_text, new_text)
+      measured.ending_kept = ending_kept(spans, all_text, new_text)
     }
 
-    ranked.push(Candidate { ..candidate, adds, quotes })
+    ranked.push(measured)
   }
 
   ranked
@@ -145,14 +150,35 @@ fn score(text: Overlap, title_match: Percent?, heading_match: Percent?) -> Perce
   total / parts
 }
 
+// The fifth goes by weight, so that a sidebar below the page's own text isn't taken for its ending.
+fn ending_kept(spans: [List<Span>], old_text: [Feature], new_text: [Feature]) -> Percent {
+  fifth = index.weight(old_text) / 5
+  var ending = 0, kept = 0
+  for block in reverse spans {
+    for span in reverse block {
+      if ending > fifth { return index.share(kept, ending) }
+      weight = index.weight([index.find(old_text, span.key) else continue])
+      ending += weight
+      if index.find(new_text, span.key) is not none { kept += weight }
+    }
+  }
+
+  index.share(kept, ending)
+}
+
 const quote_count = 2
 const phrases_per_quote = 10
 
 // Quotes the runs of shared phrases that are on the fewest other pages.
-fn quotes_from(document: Document, old_text: [Feature], new_text: [Feature]) -> List<Text> {
+fn quotes_from(
+  document: Document,
+  spans: [List<Span>],
+  old_text: [Feature],
+  new_text: [Feature],
+) -> List<Text> {
   var runs = List<(Int, Text)>()
-  for block in document.blocks {
-    phrases = words.phrases(block.text).map(span => (span, shared(span, old_text, new_text)))
+  for at, block in document.blocks {
+    phrases = spans[at].map(span => (span, shared(span, old_text, new_text)))
     for run in phrases.split_where(((_, feature)) => feature is none) {
       quoted = run.first_items(phrases_per_quote)
       if quoted.is_empty() { continue }

@@ -93,6 +93,7 @@ fn remarks(place: Address, row: Row) -> Text {
     :split => "Split among {listed(found.candidates.filter(matching.is_part).map(part_text))}."
     :close_call => "Another page matches nearly as well."
     :lookalike => "The same text is a better match for {others}."
+    :excerpt => "The new page has another title and lacks the ending, so it may be a listing."
     :home_only => "The best match is the home page, which isn't the same page."
     :weak => "The pages share too little distinctive text."
     :no_match => "No new page shares anything distinctive with it."
