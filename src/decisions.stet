@@ -23,7 +23,9 @@ pub fn read_entries(sheet: [u8]) -> Map<Address, Entry> {
 }
 
 fn read_rows(text: Str) -> Map<Address, Entry> {
-  var reader = csv.named_reader(text, csv.guess_separator(text)), entries = Map<Address, Entry>()
+  // Only the header is looked at, since a note or a title may be full of other separators.
+  separator = csv.guess_separator(text.cut('\n').0)
+  var reader = csv.named_reader(text, separator), entries = Map<Address, Entry>()
   while reader.next() {
     written = cell(reader, "decision")
     note = cell(reader, "note")
