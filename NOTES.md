@@ -5,6 +5,7 @@
 - The spec doesn't say where a split page should lead. An address can lead to only one page, so a person chooses.
 - The spec doesn't say how a doubtful match gets accepted. The reviewer writes the choice in the review sheet, and runs the command again.
 - "Still exists" is judged by the saved copy of the new site. An address that the copy lacks is unknown to the command, and a folder rule may catch it.
+- Text alone can't tell a revised page from a twin that only the new site has, or a combined page from a listing that has nearly all of a dropped post. Both are accepted, unless another old page fits the same text better.
 
 ## Rules that must always hold
 1. Every accepted old address leads to exactly its chosen page.
@@ -30,6 +31,7 @@ Pages
 - Text in `nav`, `select`, `noscript`, `svg`, `iframe`, `template`, scripts and styles is ignored.
 - No redirect leads to a page that forwards with a meta refresh. None is suggested to a page whose canonical link names another with the same title.
 - A page that can't be parsed gets a warning, and the run goes on.
+- Of old pages that match the same text and score within 10, one goes to review if another shares more phrases with the new page, or matches its title or headings better. So a print version that differs a little may go to review. Exact copies are all accepted.
 
 Folder rules
 - One is used only where it makes the list shorter. It covers one ending, such as .html or a slash, and names of ASCII letters, digits, `-` and `_`. Other addresses get a line each.

@@ -44,16 +44,21 @@ Python's html.parser reads each page. A phrase is three words in a row. A phrase
 A match is only accepted if it scores at least 55, leads every other candidate by 10, keeps 30% of the old text and shares 10 distinctive phrases' worth. Unless the titles match by half, it has to keep 30% of the last fifth of the old text too. For the home page, 70% of each page's text has to be in the other.
 
 ## What's proved
-These hold for the condensed rules as the program applies them, whichever folder rules it chose:
-- Every address that the sheet marks as redirected leads to exactly its chosen page, and that page isn't redirected again.
-- No address that was found in the new copy is redirected, and nor is one that's in review or was declined.
-- An address is only marked as redirected if a reviewer chose its page, or its best match's figures reach the limits above.
-- No address at all leads to the home page unless it was accepted for it.
+From the new copy to the condensed rules, as the program applies them, whichever folder rules it chose:
+- Every old page that was found has a row in the sheet for each of its addresses. Each decision and note that was read from the sheet is in its row.
+- A reviewer's decision is refused just when its row isn't an old page, or it redirects an address that still exists, or it names a page that's missing or forwards.
+- An address that no longer exists is marked as redirected just when a reviewer chose its page, or nobody has decided and its finding is `same page` or `combined`. Any other that's undecided is in review.
+- Those two findings need the best match's figures to reach the limits above. A match that reaches them is only held back as a split, a lookalike or unreadable.
+- Every address that's marked as redirected leads to exactly its chosen page. That page is in the new copy, wasn't found to forward, and isn't redirected again.
+- No file that's listed in the new copy is redirected: not at its own address, nor at its folder's if it's an index, with or without the slash. Nor is an address that's in review or was declined.
+- No address at all leads to / unless it was accepted for it.
 
-That the chosen page is in the new copy is checked on every run.
+The proofs stop at the rules and rows in memory, and don't cover the files that are written from them. They don't rule out a panic.
 
 ## What's only tested
-- Finding the pages and their addresses, reading HTML, and working out the scores and findings.
+- Which files are pages or indexes, how a name is spelled as an address, the address that a canonical link adds, and reading HTML. Generated copies check that every spelling of every file counts as still there, and nothing else does.
+- The scores, and which finding a page gets. Generated families of near twins check that none is sent to another's page, and generated blogs that a dropped post isn't sent to a listing of its opening.
+- That /index.php and its like get the same care as /.
 - That the list is short.
-- Reading and writing the sheet, that every old page gets a row, and that decisions survive a later run or a crash.
-- Writing the rules out for each server. test/servers.py follows both files on generated sites, with its own imitation of each server. They haven't been run in a real nginx or Apache, so try them on a staging site first.
+- Writing the sheet and reading it back, on generated decisions and notes, and that decisions survive a later run or a crash.
+- Writing the rules out for each server. test/servers.py follows both files with its own imitation of each server, on generated sites that have moved folders, combined pages, queries, a new home page and a reviewer's decisions. The files haven't been run in a real nginx or Apache, so try them on a staging site first.
