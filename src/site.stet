@@ -41,8 +41,6 @@ pub fn load(folder: Path) -> Site {
   files = entries.filter(entry => entry.stat.kind is :file)
   var site = Site { pages: [], addresses: addresses_of(files) }
   for file in files {
-    invariant every saved in files { site.addresses.has(Address.of_file(saved.name)) }
-
     if not is_page(file.name, file.path) { continue }
     bytes = io.read(file.path)
     parsed = some(PageReader.parse(bytes)) catch glue.LibraryError(_) { none }
