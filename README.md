@@ -46,7 +46,7 @@ A match is only accepted if it scores at least 55, leads every other candidate b
 ## What's proved
 From the new copy to the condensed rules, as the program applies them, whichever folder rules it chose:
 - Every old page that was found has a row in the sheet for each of its addresses. Each decision and note that was read from the sheet is in its row.
-- A reviewer's decision is refused just when its row isn't an old page, or it redirects an address that still exists, or it names a page that's missing or forwards.
+- Once it's been read, a decision is refused just when its row isn't an old page, or it redirects an address that still exists, or it names a page that's missing or forwards.
 - An address that no longer exists is marked as redirected just when a reviewer chose its page, or nobody has decided and its finding is `same page` or `combined`. Any other that's undecided is in review.
 - Those two findings need the best match's figures to reach the limits above. A match that reaches them is only held back as a split, a lookalike or unreadable.
 - Every address that's marked as redirected leads to exactly its chosen page. That page is in the new copy, wasn't found to forward, and isn't redirected again.
