@@ -195,3 +195,19 @@ test "whatever fails, the sheet is the old one or the new one" with scenarios {
     check_all_or_nothing("old new out", ignored_files: rule_files)
   })
 }
+
+test "an address that's a folder in the new copy waits for a person" with scenarios {
+  with_sites(() => {
+    // The new site may have /services too, which wget can't save beside this folder.
+    write_file("old/services", "<html><p>{prose("web")}")
+    write_file("new/services/web", "<html><p>{prose("web")}")
+    expect run_command("old new out").exit_code == 0
+    expect cell("/services", "status") == "review"
+    expect cell("/services", "remarks").starts_with("It may still exist")
+    expect not output("redirects.nginx.conf").contains("services")
+
+    decide("/services,/services/web,accept,")
+    expect run_command("old new out").exit_code == 0
+    expect output("redirects.nginx.conf").contains(`"~^/services\?" "/services/web";`)
+  })
+}
