@@ -136,6 +136,16 @@ pub fn settle(matches: [Match], entries: Map<Address, Entry>, new_site: Site) ->
     }
   }
 
+  // A copy can't show whether the site has a page at a folder's name, so only a person redirects
+  // it.
+  claim every file in new_site.addresses {
+    every place: Address {
+      if site.is_folder_of(place, file) and result.rules.follow(place) is some(target) {
+        entries.get(place)?.decision == some(Decision.redirect(target))
+      }
+    }
+  }
+
   // Nothing is dumped on the home page.
   claim every place: Address {
     if result.rules.follow(place) is some(target) and target.is_home() {

@@ -161,3 +161,8 @@ pub fn Site.live(self) -> Set<Address> {
   for file in @addresses { live.extend(spellings(file)) }
   live
 }
+
+// The place is the name of a folder that the file is in, at any depth, without its slash.
+pub spec fn is_folder_of(place: Address, file: Address) -> Bool {
+  not place.has_query() and place.path != "" and file.path.starts_with(place.path + "/")
+}
