@@ -19,6 +19,7 @@
 Addresses
 - /a/ and /a/index.html are one address. Addresses are case-sensitive, and both sites are taken to be on one host.
 - /a still exists if the new site has /a/, since servers add the slash. So does /a?x if it has /a/?x.
+- /a may still exist if the new copy has a folder a/ with no index, since wget can't save a page there. It goes to review whatever its match, and no folder rule redirects it.
 - A folder's index.htm, index.php, default.asp or default.aspx also has the folder's address, unless another file has it. In the new copy, that address still exists even if the file isn't a page or has a query.
 - If a.html gives /a as its canonical address, it has both, and redirects lead to /a.
 - A `?` in a file's name begins a query. Such a page is redirected only for exactly that query. An encoded `&` or `=` in a query is lost when it's saved, so isn't matched.

@@ -77,6 +77,25 @@ pub fn Address.without_slash(self) -> Address? {
   Address { path: try @path.strip_suffix("/"), query: @query }
 }
 
+// This is the name of a folder that the file is in, at any depth, without its slash.
+pub spec fn Address.is_folder_of(self, file: Address) -> Bool {
+  not @has_query() and @path != "" and file.path.starts_with(@path + "/")
+}
+
+// Returns /shop and /shop/tea for /shop/tea/green.
+pub fn Address.folders(self) -> List<Address> {
+  claim every place: Address {
+    if place.is_folder_of(self) { result.has(place) }
+  }
+
+  var found = List<Address>()
+  for end in 1..@path.size {
+    if @path[end] == '/' { found.push(Address { path: @path[..end] }) }
+  }
+
+  found
+}
+
 pub fn Address.text(self) -> Text {
   if @has_query() { "{@path}?{@query}" } else { @path }
 }

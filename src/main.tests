@@ -211,3 +211,17 @@ test "an address that's a folder in the new copy waits for a person" with scenar
     expect output("redirects.nginx.conf").contains(`"~^/services\?" "/services/web";`)
   })
 }
+
+test "a folder rule spares a folder's name that neither copy could save" with scenarios {
+  with_sites(() => {
+    for name in ["a", "b", "c"] {
+      write_file("old/shop/{name}", "<html><p>{prose("item{name}")}")
+      write_file("new/store/{name}", "<html><p>{prose("item{name}")}")
+    }
+
+    for side in ["old", "new"] { write_file("{side}/shop/tea/prices.pdf", "") }
+    expect run_command("old new out").exit_code == 0
+    expect output("redirects.nginx.conf").contains(`"/store/$1";`)
+    expect output("redirects.nginx.conf").contains(`"~^/shop/tea\?" "";`)
+  })
+}

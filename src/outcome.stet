@@ -13,7 +13,14 @@ pub fn Outcome.target(self) -> Address? {
   if self is :redirect(target) { target } else { none }
 }
 
-pub data Row { found: Match, entry: Entry, outcome: Outcome }
+// What the new copy says about an address. It can't show a page at the name of one of its folders.
+pub type Presence = live | hidden | gone
+
+fn presence_of(place: Address, live: Set<Address>, hidden: Set<Address>) -> Presence {
+  if live.has(place) { :live } else if hidden.has(place) { :hidden } else { :gone }
+}
+
+pub data Row { found: Match, entry: Entry, presence: Presence, outcome: Outcome }
 
 pub data Settlement { rows: Map<Address, Row>, rules: Rules }
 
@@ -28,30 +35,34 @@ spec fn is_accepted(found: Match, decision: Decision?, target: Address) -> Bool 
 
 // The row has the outcome that it's owed. An address that exists outranks a decision, and a
 // decision outranks a match.
-spec fn is_due(row: Row, is_live: Bool) -> Bool {
+spec fn is_due(row: Row) -> Bool {
   decision = row.entry.decision
-  is_strong = row.found.finding is :same | :combined
+  is_live = row.presence is :live
+  is_safe = row.presence is :gone and row.found.finding is :same | :combined
   match row.outcome {
     :unchanged => is_live
     :declined => not is_live and decision is some(:no_redirect)
-    :review => not is_live and decision is none and not is_strong
+    :review => not is_live and decision is none and not is_safe
     :redirect(target) => not is_live
       and (decision == some(Decision.redirect(target))
-        or (decision is none and is_strong and row.found.candidates.first()?.address == target))
+        or (decision is none and is_safe and row.found.candidates.first()?.address == target))
   }
 }
 
-fn outcome_of(found: Match, decision: Decision?, is_live: Bool) -> Outcome {
-  claim (result is :unchanged) == is_live
-  claim (result is :review) == (not is_live and decision is none and not found.finding.is_strong)
-  claim (result is :declined) == (not is_live and decision is some(:no_redirect))
+fn outcome_of(found: Match, decision: Decision?, presence: Presence) -> Outcome {
+  claim (result is :unchanged) == (presence is :live)
+  claim (result is :review)
+    == (decision is none
+      and (presence is :hidden or (presence is :gone and not found.finding.is_strong)))
+  claim (result is :declined) == (presence is not :live and decision is some(:no_redirect))
   claim if result is :redirect(target) { is_accepted(found, decision, target) }
 
-  if is_live { return :unchanged }
+  if presence is :live { return :unchanged }
   match decision {
     some(:redirect(chosen)) => :redirect(chosen)
     some(:no_redirect) => :declined
-    none => if found.finding.is_strong { :redirect(found.candidates[0].address) } else { :review }
+    none if presence is :gone and found.finding.is_strong => :redirect(found.candidates[0].address)
+    none => :review
   }
 }
 
@@ -116,7 +127,9 @@ pub fn settle(matches: [Match], entries: Map<Address, Entry>, new_site: Site) ->
 
   // The sheet shows a reviewer's choice or a strong match as redirected, and a weak one as in
   // review.
-  claim every place, row in result.rows { is_due(row, new_site.live().has(place)) }
+  claim every place, row in result.rows {
+    row.presence == presence_of(place, new_site.live(), new_site.hidden()) and is_due(row)
+  }
 
   // The rules do just what the review sheet says, in one step.
   claim every place, row in result.rows { result.rules.follow(place) == row.outcome.target() }
@@ -140,7 +153,7 @@ pub fn settle(matches: [Match], entries: Map<Address, Entry>, new_site: Site) ->
   // it.
   claim every file in new_site.addresses {
     every place: Address {
-      if site.is_folder_of(place, file) and result.rules.follow(place) is some(target) {
+      if place.is_folder_of(file) and result.rules.follow(place) is some(target) {
         entries.get(place)?.decision == some(Decision.redirect(target))
       }
     }
@@ -154,8 +167,9 @@ pub fn settle(matches: [Match], entries: Map<Address, Entry>, new_site: Site) ->
   }
 
   live = new_site.live()
-  rows = rows_for(matches, entries, live)
-  plan = plan_for(rows, live)
+  hidden = new_site.hidden()
+  rows = rows_for(matches, entries, live, hidden)
+  plan = plan_for(rows, live, hidden)
   rules = Rules.carry_out(plan, condense.folder_rules(plan))
   Settlement { rows, rules }
 }
@@ -164,12 +178,16 @@ fn rows_for(
   matches: [Match],
   entries: Map<Address, Entry>,
   live: Set<Address>,
+  hidden: Set<Address>,
 ) -> Map<Address, Row> {
   claim every _, row in result {
     if row.outcome is :redirect(target) { is_accepted(row.found, row.entry.decision, target) }
   }
 
-  claim every place, row in result { is_due(row, live.has(place)) }
+  claim every place, row in result {
+    row.presence == presence_of(place, live, hidden) and is_due(row)
+  }
+
   claim every found in matches {
     every place in found.addresses { result.has(place) }
   }
@@ -181,25 +199,28 @@ fn rows_for(
   for found in matches {
     for place in found.addresses {
       entry = entries.get(place) else Entry {}
-      rows[place] = Row {
-        found,
-        entry,
-        outcome: outcome_of(found, entry.decision, live.has(place)),
-      }
+      presence = presence_of(place, live, hidden)
+      outcome = outcome_of(found, entry.decision, presence)
+      rows[place] = Row { found, entry, presence, outcome }
     }
   }
 
   rows
 }
 
-fn plan_for(rows: Map<Address, Row>, live: Set<Address>) -> Plan {
+fn plan_for(rows: Map<Address, Row>, live: Set<Address>, hidden: Set<Address>) -> Plan {
   claim identical(result.live, live)
   claim every place: Address { result.moves.get(place) == rows.get(place)?.outcome.target() }
   claim every place, row in rows { row.outcome is :redirect(_) or result.staying.has(place) }
+  claim every place in hidden { result.knows(place) }
 
   var plan = Plan(live)
   for place, row in rows {
     if row.outcome is :redirect(target) { plan.move(place, target) } else { plan.leave(place) }
+  }
+
+  for place in hidden {
+    if not plan.knows(place) { plan.leave(place) }
   }
 
   plan

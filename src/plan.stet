@@ -4,7 +4,7 @@ import ./address { Address }
 pub type Plan {
   pub readonly live: Set<Address>,                    // Everything that the new site has.
   pub readonly moves: Map<Address, Address> = Map(),  // Each accepted address, and its chosen page.
-  pub readonly staying: Set<Address> = Set(),         // The old site's other addresses.
+  pub readonly staying: Set<Address> = Set(),         // Others that the old site has or may have.
 }
   claim every from, to in @moves { not @live.has(from) and @live.has(to) }
   claim every from in @staying { not @moves.has(from) }

@@ -1,7 +1,7 @@
 // The review sheet: a CSV file with a row for each old address, and the evidence for its match.
 import csv
 import ./address { Address }
-import ./matching
+import ./matching { Match }
 import ./outcome { Outcome, Row }
 import ./scoring { Candidate }
 
@@ -77,6 +77,11 @@ fn number(value: Int?) -> Text {
 
 fn remarks(place: Address, row: Row) -> Text {
   found = row.found
+  if row.presence is :hidden {
+    warning = "It may still exist: the new copy has a folder here, so it can't show a page."
+    return "{warning} {finding_remarks(found)}".trim()
+  }
+
   if row.outcome is :unchanged and found.finding is not :split {
     if not found.finding.is_strong { return "" }
     best = found.candidates[0].address
@@ -86,6 +91,10 @@ fn remarks(place: Address, row: Row) -> Text {
     }
   }
 
+  finding_remarks(found)
+}
+
+fn finding_remarks(found: Match) -> Text {
   others = listed(found.others.map(other => other.text()))
   match found.finding {
     :same => ""

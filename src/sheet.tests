@@ -29,6 +29,7 @@ fn Filled.row(self) -> Row {
   Row {
     found: Match(Page { address: Address.of_file("old{@name}"), document }, []),
     entry: Entry { decision, note: "{@awkward.text}{@note}".trim() },
+    presence: :gone,
     outcome: :review,
   }
 }

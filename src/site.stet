@@ -162,7 +162,16 @@ pub fn Site.live(self) -> Set<Address> {
   live
 }
 
-// The place is the name of a folder that the file is in, at any depth, without its slash.
-pub spec fn is_folder_of(place: Address, file: Address) -> Bool {
-  not place.has_query() and place.path != "" and file.path.starts_with(place.path + "/")
+// Returns the addresses that the copy can't speak for. A disk can't have both a file and a folder
+// at /shop, so wget drops the page /shop from a site that has /shop/tea.
+pub fn Site.hidden(self) -> Set<Address> {
+  claim every file in @addresses {
+    every place: Address {
+      if place.is_folder_of(file) { result.has(place) }
+    }
+  }
+
+  var hidden = Set<Address>()
+  for file in @addresses { hidden.extend(file.folders()) }
+  hidden
 }
