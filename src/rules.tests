@@ -31,3 +31,10 @@ test "an unknown query isn't dumped on the home page" {
   expect rules.follow(at("/index.php")) == at("/")
   expect rules.follow(at("/index.php?id=7")) is none
 }
+
+test "a page with a query still exists when a visitor adds a campaign tag" {
+  moved = plan_of([("/shop/p.php", "/store/")], live: ["/shop/p.php?id=1"])
+  kept = plan_of([], live: ["/shop/p.php?id=1"])
+  rules = Rules.carry_out(each(moved, kept), [renaming("/shop/", ".php", "/store/", "/")])
+  expect rules.follow(at("/shop/p.php?id=1&utm_source=mail")) is none
+}
