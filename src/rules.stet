@@ -52,6 +52,16 @@ pub fn Rules.carry_out(plan: Plan, take folders: List<FolderRule>) -> Rules {
   claim every place in plan.live { result.follow(place) is none }
   claim every place in plan.staying { result.follow(place) is none }
 
+  // Where the new site answers queries at a path, visitors may add to them or ask for others. So
+  // only an accepted one is redirected.
+  claim every page in plan.live {
+    every place: Address {
+      if page.has_query() and place.has_query() and place.path == page.path {
+        result.follow(place) == plan.moves.get(place)
+      }
+    }
+  }
+
   // Even of the addresses that neither copy has, none is dumped on the home page.
   claim every place: Address {
     if result.follow(place) is some(target) and target.is_home() { plan.moves.get(place) == target }

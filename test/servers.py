@@ -245,13 +245,16 @@ def check_output(top, site, rows, decisions):
     for name, (_, target) in outcomes.items():
         wanted.update(dict.fromkeys(links_to(name), target))
     unknown = [link for link in site.unknown if link not in wanted]
+    answers_queries = {link.partition("?")[0] for link in live if "?" in link}
     for link, target in list(wanted.items()):
+        if link.partition("?")[0] in answers_queries:
+            wanted[link + ("&" if "?" in link else "?") + "utm_source=mail"] = None
         if "?" in link:
             unknown.append(link + "7")
         elif target == "/":
             unknown.append(link + "?utm_source=mail")
         else:
-            wanted[link + "?utm_source=mail"] = target
+            wanted.setdefault(link + "?utm_source=mail", target)
     wanted.update(dict.fromkeys(
         ["/wp-login.php", "/blog/logo.png", "/blog//evil.example/", "/blog/a%0D%0Ab.html"]))
 
