@@ -23,7 +23,7 @@ Addresses
 - A folder's index.htm, index.php, default.asp or default.aspx also has the folder's address, unless another file has it. In the new copy, that address still exists even if the file isn't a page or has a query.
 - If a.html gives /a as its canonical address, it has both, and redirects lead to /a.
 - A `?` in a file's name begins a query. Such a page is redirected only for exactly that query. An encoded `&` or `=` in a query is lost when it's saved, so isn't matched.
-- Any other rule also applies when a visitor adds a query, unless it leads to the home page. The query is dropped.
+- Any other rule also applies when a visitor adds a query, which is dropped. It doesn't if it leads to the home page, or if the new site has that path with some query.
 - The home page is /, and not a language's front page such as /en/. An index file at the top with no query, such as /index.php, counts as the home page too.
 
 Pages

@@ -86,8 +86,9 @@ fn save(matches: [Match], new_site: Site, out: Path) -> Settlement {
 
 fn summary(settlement: Settlement, out: Path) -> Text {
   rows = settlement.rows
-  folders = settlement.rules.folders.size.with_noun("folder rule", "folder rules")
-  singles = settlement.rules.exceptions.size.with_noun("single address", "single addresses")
+  rules = settlement.rules
+  folders = rules.folders.size.with_noun("folder rule", "folder rules")
+  singles = (rules.size() - rules.folders.size).with_noun("single address", "single addresses")
   """
     {rows.size.with_noun("old address", "old addresses")}
       redirected:   {rows.count((_, row) => row.outcome is :redirect(_))} ({folders}, {singles})

@@ -5,25 +5,34 @@ import ./plan { Plan }
 
 pub type Exception = stay | go_to(Address)
 
+fn Exception.target(self) -> Address? {
+  if self is :go_to(target) { target } else { none }
+}
+
 pub type Rules {
   pub readonly exceptions: Map<Address, Exception>,
-  pub readonly folders: List<FolderRule>,  // The first that applies wins.
+  pub readonly spared: Set<Address> = Set(),  // Paths whose queries stay, bar any exceptions.
+  pub readonly folders: List<FolderRule>,     // The first that applies wins.
 }
 
 // Returns where a server with these rules sends a visitor, or none if it doesn't redirect.
 pub fn Rules.follow(self, place: Address) -> Address? {
-  match @exceptions.get(place) else @exception_for_path(place) {
-    some(:go_to(target)) => target
-    some(:stay) => none
-    none => follow_folders(@folders, place)
+  if @exceptions.get(place) is some(exception) { return exception.target() }
+  if place.has_query() {
+    @follow_query(place.without_query())
+  } else {
+    follow_folders(@folders, place)
   }
 }
 
 // An exception for a path also holds when a visitor adds a query, such as a campaign tag. But one
 // that leads home doesn't, or /index.php would send every unknown /index.php?id=… there.
-fn Rules.exception_for_path(self, place: Address) -> Exception? {
-  exception = try @exceptions.get(place.without_query())
-  if exception.covers_queries() { exception } else { none }
+fn Rules.follow_query(self, path: Address) -> Address? {
+  if @spared.has(path) { return none }
+  match @exceptions.get(path) {
+    some(exception) if exception.covers_queries() => exception.target()
+    else => follow_folders(@folders, path)
+  }
 }
 
 pub fn Exception.covers_queries(self) -> Bool {
@@ -78,8 +87,9 @@ pub fn Rules.carry_out(plan: Plan, take folders: List<FolderRule>) -> Rules {
     if not place.has_query() { rules.correct(plan, place) }
   }
 
+  rules.spare_queries(plan)
   for done, place in addresses {
-    invariant rules.only_redirects_as(plan)
+    invariant rules.only_redirects_as(plan) and rules.spares_queries(plan)
     invariant every i in 0..addresses.size {
       (i >= done and addresses[i].has_query()) or rules.obeys(plan, addresses[i])
     }
@@ -104,9 +114,26 @@ spec fn Rules.only_redirects_as(self, plan: Plan) -> Bool {
   }
 }
 
+spec fn Rules.spares_queries(self, plan: Plan) -> Bool {
+  every page in plan.live {
+    if page.has_query() { @follow_query(page.without_query()) is none }
+  }
+}
+
+fn Rules.spare_queries(edit self, plan: Plan) {
+  claim @spares_queries(plan)
+  claim identical(self, Rules { ..old self, spared: @spared })
+
+  for page in plan.live {
+    path = page.without_query()
+    if page.has_query() and @follow_query(path) is not none { @spared.add(path) }
+  }
+}
+
 fn Rules.correct(edit self, plan: Plan, place: Address) {
   claim @obeys(plan, place)
   claim if (old self).only_redirects_as(plan) { @only_redirects_as(plan) }
+  claim if place.has_query() and (old self).spares_queries(plan) { @spares_queries(plan) }
   claim every other: Address {
     if other != place and (place.has_query() or not other.has_query()) {
       @follow(other) == (old self).follow(other)
@@ -118,4 +145,4 @@ fn Rules.correct(edit self, plan: Plan, place: Address) {
   @exceptions[place] = if wanted is some(target) { :go_to(target) } else { :stay }
 }
 
-pub fn Rules.size(self) -> Int { @exceptions.size + @folders.size }
+pub fn Rules.size(self) -> Int { @exceptions.size + @spared.size + @folders.size }

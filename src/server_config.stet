@@ -12,11 +12,19 @@ type Reply =
 
 data Line { expression: Text, reply: Reply }
 
+// The narrower lines come first: one query, any query at a path, a path, and then a folder.
 fn lines_of(rules: Rules) -> List<Line> {
-  // An exception for a query has to come before the one for its path.
-  exceptions =
-    rules.exceptions.entry_list().sorted_by(entry => (not entry.key.has_query(), entry.key.text()))
-  exceptions.map(entry => exception_line(entry.key, entry.value)) + rules.folders.map(folder_line)
+  exceptions = rules.exceptions.entry_list().sorted_by(entry => entry.key.text())
+  queries = exceptions.filter(entry => entry.key.has_query())
+  paths = exceptions.filter(entry => not entry.key.has_query())
+  queries.map(entry => exception_line(entry.key, entry.value))
+    + rules.spared.keys().sorted_by(place => place.text()).map(spared_line)
+    + paths.map(entry => exception_line(entry.key, entry.value))
+    + rules.folders.map(folder_line)
+}
+
+fn spared_line(place: Address) -> Line {
+  Line { expression: "^{match_path(place.path)}{match_index(place.path)}\\?.", reply: :stay }
 }
 
 fn exception_line(place: Address, exception: Exception) -> Line {

@@ -131,7 +131,8 @@ def relaunch(rng, size):
         if fate == "moved with queries":
             move(f"{source}?id=1", f"misc/query-{number}.html")
             site.old[f"{source}?id=11"] = article(rng)
-            if not source.startswith(target + "/"):  # A disk can't have a file and a folder there.
+            # Half keep a query, unless a disk would need a file and a folder at one name.
+            if number % 2 and not source.startswith(target + "/"):
                 move(f"{source}?id=10", f"{source}?id=10")
 
     # A folder's pages were combined into one, apart from one that was dropped.
@@ -273,8 +274,9 @@ def check_output(top, site, rows, decisions):
 def kinds_of_line(top):
     """Counts the kinds of line in a run's output, to show that the drawn sites reach them all."""
     config = Path(f"{top}/out/redirects.nginx.conf").read_text()
+    reach = {"?": "path", ".": "queries"}
     return Counter(
-        ("folder" if "(?<!" in expression else "path" if expression.endswith("?") else "exact",
+        ("folder" if "(?<!" in expression else reach.get(expression[-1], "exact"),
          "renamed" if "$1" in target else {"": "stay", "/": "home"}.get(target, "page"))
         for expression, target in re.findall(r'^  "~(\S+)" "(\S*)";$', config, re.MULTILINE))
 
@@ -293,7 +295,7 @@ def check(top, site):
 
 def expect_every_kind(counts):
     kinds = [("folder", "renamed"), ("folder", "page"), ("path", "page"), ("path", "stay"),
-             ("exact", "page"), ("exact", "stay"), ("exact", "home")]
+             ("exact", "page"), ("exact", "stay"), ("exact", "home"), ("queries", "stay")]
     assert set(counts) == set(kinds) and min(counts.values()) >= 6, counts
     assert counts["folder", "renamed"] >= 12, counts
 
