@@ -29,3 +29,8 @@ test "what can't be understood is refused, and not skipped" {
   expect refused("old address,note\n/a,") == "it has no \"decision\" column"
   expect refused(concat([header, "/a,,,caf", [0xe9]])) == "it has to be saved as UTF-8"
 }
+
+test "a decision for another site isn't taken for the home page" {
+  expect refused("{header}/jobs,,https://jobs.partner.example,")
+    == "row 2: write the new page's path, such as /about/, with no host and no #"
+}
