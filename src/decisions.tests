@@ -34,3 +34,29 @@ test "a decision for another site isn't taken for the home page" {
   expect refused("{header}/jobs,,https://jobs.partner.example,")
     == "row 2: write the new page's path, such as /about/, with no host and no #"
 }
+
+type Host = no_host | secure | plain | no_scheme
+
+data Link { host: Host, folders: List<Bool>, query: Bool, fragment: Bool }
+
+fn Link.text(self) -> Text {
+  host = match @host {
+    :no_host => ""
+    :secure => "https://other.example"
+    :plain => "http://other.example"
+    :no_scheme => "//other.example"
+  }
+
+  path = @folders.map(is_shop => if is_shop { "shop/" } else { "caf%C3%A9/" }).join("")
+  "{host}/{path}{if @query { "?id=1" } else { "" }}{if @fragment { "#top" } else { "" }}"
+}
+
+test "a link is carried out as it was written, or else refused" (link: Link) {
+  row = each("/a,,{link.text()},", "/a,{link.text()},accept,")
+  entries = read_entries("{header}{row}") catch _ {
+    expect link.host is not :no_host or link.fragment
+    return
+  }
+
+  expect entries.get(at("/a"))?.decision?.text() == link.text()
+}
