@@ -40,7 +40,7 @@ Folder rules
 - One that leads to a single page has to be right for most of the pages that it covers.
 
 The sheet
-- A decision may name any file of the new site that doesn't forward, including the home page.
+- A decision may name any file of the new site that doesn't forward, including the home page. One with a host or a `#` is refused.
 - Nothing is written if a decision can't be understood or carried out, or if a filled-in row is no longer an old page.
 - `accept` is written back as the address that was accepted, so a later run can't change its meaning.
 - The sheet is saved before the rules. After a crash, run the command again.

@@ -24,7 +24,7 @@ The first two arguments are saved copies of the sites, in which each file's path
 It exits with 2 for bad arguments, a site that it can't read or a mistake in the sheet, and with 3 if it can't write. Two sites of 20,000 short pages each take about 30 seconds and 1 GB.
 
 ## Reviewing
-In the sheet's `decision` column, write `accept`, the address of a better page, or `none` for no redirect. That also overrides a match that was accepted. Save the sheet in place as UTF-8 CSV, and run the same command again. It keeps the `decision` and `note` columns, and rewrites everything else.
+In the sheet's `decision` column, write `accept`, the path of a better page such as `/about/`, or `none` for no redirect. That also overrides a match that was accepted. Save the sheet in place as UTF-8 CSV, and run the same command again. It keeps the `decision` and `note` columns, and rewrites everything else.
 
 | Finding | Accepted | Meaning |
 |-|-|-|

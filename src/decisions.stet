@@ -30,17 +30,15 @@ fn read_rows(text: Str) -> Map<Address, Entry> {
     written = cell(reader, "decision")
     note = cell(reader, "note")
     if written == "" and note == "" { continue }
-    place = address_in(reader, "old address")
+    place = Address.parse(cell(reader, "old address"))
+      else fail at_row(reader, "\"old address\" isn't an address")
     if entries.has(place) { fail at_row(reader, "{place.text()} is filled in twice") }
     decision: Decision? = match written.lower_ascii()[..] {
       "" => none
       "none" => :no_redirect
       // This is the match that the reviewer saw, even if another would be the best by now.
-      "accept" => :redirect(address_in(reader, "best match"))
-      else => :redirect(
-        Address.parse(written)
-          else fail at_row(reader, "the decision has to be accept, none or an address")
-      )
+      "accept" => redirect_to(reader, "best match", "\"best match\" isn't an address")
+      else => redirect_to(reader, "decision", "the decision has to be accept, none or an address")
     }
 
     entries[place] = Entry { decision, note }
@@ -54,8 +52,16 @@ fn cell(reader: csv.Reader, column: Str) -> Text {
   csv.unescape_formula(text).trim()
 }
 
-fn address_in(reader: csv.Reader, column: Str) -> Address {
-  Address.parse(cell(reader, column)) else fail at_row(reader, "\"{column}\" isn't an address")
+// An Address has no host or fragment. Dropping one could send visitors somewhere else, such as to
+// the home page for a link to another site.
+fn redirect_to(reader: csv.Reader, column: Str, if_malformed: Str) -> Decision {
+  link = cell(reader, column)
+  target = Address.parse(link) else fail at_row(reader, if_malformed)
+  if not link.starts_with("/") or link.starts_with("//") or link.has('#') {
+    fail at_row(reader, "write the new page's path, such as /about/, with no host and no #")
+  }
+
+  :redirect(target)
 }
 
 fn at_row(reader: csv.Reader, problem: Str) -> SheetError {

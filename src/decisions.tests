@@ -3,8 +3,7 @@ import ./helpers { at }
 const header = "old address,best match,decision,note\n"
 
 test "a decision accepts the match, names another page or declines" {
-  sheet =
-    "{header}/a,/x, Accept ,\n/b,/x,https://tea.example/café,\n/c,/x,NONE,\n/d,/x,,'=ask\n/e,/x,,"
+  sheet = "{header}/a,/x, Accept ,\n/b,/x,/café,\n/c,/x,NONE,\n/d,/x,,'=ask\n/e,/x,,"
   expect read_entries(sheet) == Map.of_pairs([
     (at("/a"), Entry { decision: :redirect(at("/x")) }),
     (at("/b"), Entry { decision: :redirect(at("/caf%C3%A9")) }),
