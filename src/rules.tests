@@ -38,3 +38,10 @@ test "a page with a query still exists when a visitor adds a campaign tag" {
   rules = Rules.carry_out(each(moved, kept), [renaming("/shop/", ".php", "/store/", "/")])
   expect rules.follow(at("/shop/p.php?id=1&utm_source=mail")) is none
 }
+
+test "a folder that moved to the top dumps nothing on the home page's file" {
+  plan = plan_of([("/en/default.aspx", "/")], live: ["/default.aspx"])
+  rules = Rules.carry_out(plan, [renaming("/en/", ".aspx", "/", ".aspx")])
+  expect rules.follow(at("/en/default.aspx?id=7")) is none
+  expect rules.follow(at("/en/shop/default.aspx")) == at("/shop/default.aspx")
+}
