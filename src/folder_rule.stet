@@ -30,7 +30,7 @@ pub fn Pattern.name_in(self, path: Str) -> Str? {
 
 // Returns where the rule sends an address, or none if it doesn't apply.
 pub fn FolderRule.follow(self, place: Address) -> Address? {
-  claim if result is some(target) { not target.is_home() }
+  claim if result is some(target) { not target.may_be_home() }
 
   name = try @from.name_in(place.path)
   match @to {

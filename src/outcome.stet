@@ -161,7 +161,7 @@ pub fn settle(matches: [Match], entries: Map<Address, Entry>, new_site: Site) ->
 
   // Nothing is dumped on the home page.
   claim every place: Address {
-    if result.rules.follow(place) is some(target) and target.is_home() {
+    if result.rules.follow(place) is some(target) and target.may_be_home() {
       result.rows.get(place) is some(row) and row.outcome == :redirect(target)
     }
   }

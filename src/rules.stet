@@ -40,7 +40,7 @@ pub fn Exception.covers_queries(self) -> Bool {
 }
 
 fn follow_folders(folders: [FolderRule], place: Address) -> Address? {
-  claim if result is some(target) { not target.is_home() }
+  claim if result is some(target) { not target.may_be_home() }
 
   for rule in folders {
     if rule.follow(place) is some(target) { return target }
@@ -73,7 +73,9 @@ pub fn Rules.carry_out(plan: Plan, take folders: List<FolderRule>) -> Rules {
 
   // Even of the addresses that neither copy has, none is dumped on the home page.
   claim every place: Address {
-    if result.follow(place) is some(target) and target.is_home() { plan.moves.get(place) == target }
+    if result.follow(place) is some(target) and target.may_be_home() {
+      plan.moves.get(place) == target
+    }
   }
 
   addresses = plan.addresses()

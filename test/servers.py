@@ -9,11 +9,13 @@ import subprocess
 import sys
 from collections import Counter
 from dataclasses import dataclass, field
+from itertools import product
 from pathlib import Path
 from urllib.parse import quote, unquote_to_bytes
 
 FOLDERS = ["", "blog/", "blog/2024/", "Blog/", "news/", "docs/v1.2/", "café/", "team/", "a b/"]
 ENDINGS = [".html", "/index.html", ".php", ""]
+HOME = re.compile(r"/(index\.(html?|php)|default\.aspx?)?", re.IGNORECASE)
 ODD_NAMES = ["a b{}", "é{}", "50%{}", '$1"{}', "a+b;{}", "x.y{}", "[{}]", "a\\{}", "{}/index"]
 
 
@@ -192,6 +194,18 @@ def crowded_relaunch(rng):
     return site
 
 
+def moved_to_top(rng, ending, new_ending):
+    """Returns a site that lost its /en/, where some unknown names would become the home page's."""
+    site = Relaunch(old={"index.html": article(rng)}, new={"index.html": article(rng)})
+    for name in ["u", "v", "default-v", "x/y"]:
+        source, target = f"en/{name}{ending}", name + new_ending
+        site.old[source], site.new[target] = article(rng), article(rng)
+        site.decisions[source] = target
+    site.unknown = [f"/en/{name}{ending}{query}" for query in ["", "?id=7"]
+                    for name in ["index", "Index", "default", "DEFAULT"]]
+    return site
+
+
 def save(top, pages):
     for name, (title, sections) in pages.items():
         html = f"<html><title>{title} | Shop</title>"
@@ -268,7 +282,7 @@ def check_output(top, site, rows, decisions):
     # A rule may catch an address that neither site has, but it never sends one home.
     for link in unknown:
         first, second = (follow(link) for follow in servers)
-        assert first == second and first != "/", (top, link, first, second)
+        assert first == second and not HOME.fullmatch(first or ""), (top, link, first, second)
 
 
 def kinds_of_line(top):
@@ -304,4 +318,7 @@ expect_every_kind(sum((check(f"site-{seed}", relaunch(random.Random(seed), 80))
                        for seed in range(12)), Counter()))
 expect_every_kind(sum((check(f"crowded-{seed}", crowded_relaunch(random.Random(seed)))
                        for seed in range(40)), Counter()))
+for number, endings in enumerate(product(["", "/index.html"], [".htm", ".php", ".asp", ".ASPX"])):
+    kinds = check(f"top-{number}", moved_to_top(random.Random(number), *endings))
+    assert kinds == {("folder", "renamed"): 1}, kinds
 check("large", relaunch(random.Random(12), int(sys.argv[1]) if len(sys.argv) > 1 else 1500))
