@@ -52,7 +52,7 @@ pub fn Address.without_query(self) -> Address { Address { path: @path } }
 
 pub fn Address.is_home(self) -> Bool { @path == "/" }
 
-const index_files = ["index.htm", "index.php", "default.asp", "default.aspx"]
+pub const index_files = ["index.htm", "index.php", "default.asp", "default.aspx"]
 
 // Returns /shop/?id=1 for /shop/index.php?id=1, and none if the file isn't a folder's index.
 pub fn Address.indexed_folder(self) -> Address? {

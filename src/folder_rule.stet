@@ -34,7 +34,10 @@ pub fn FolderRule.follow(self, place: Address) -> Address? {
 
   name = try @from.name_in(place.path)
   match @to {
-    :renamed(pattern) => Address.with_path(pattern.folder + name + pattern.ending)
+    :renamed(pattern) => {
+      target = Address.with_path(pattern.folder + name + pattern.ending)
+      if target.may_be_home() { none } else { target }
+    }
     :page(page) => page
   }
 }

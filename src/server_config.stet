@@ -41,14 +41,23 @@ fn exception_line(place: Address, exception: Exception) -> Line {
 
 fn folder_line(rule: FolderRule) -> Line {
   name = `([\w-]+(?:/[\w-]+)*)(?<!/index)`
-  ending = rule.from.ending
+  ending = "{match_path(rule.from.ending)}{match_index(rule.from.ending)}\\?"
+  not_home = if home_name(rule) is some(home) { "(?!(?i:{home}){ending})" } else { "" }
   Line {
-    expression: "^{match_path(rule.from.folder)}{name}{match_path(ending)}{match_index(ending)}\\?",
+    expression: "^{match_path(rule.from.folder)}{not_home}{name}{ending}",
     reply: match rule.to {
       :renamed(pattern) => :around_name(pattern.folder, pattern.ending)
       :page(page) => :fixed(page.text())
     },
   }
+}
+
+// Returns the name that the rule would turn into the home page's file, as `default` for /*.aspx.
+fn home_name(rule: FolderRule) -> Text? {
+  :renamed(to) = rule.to else return none
+  if to.folder != "/" or not to.ending.starts_with(".") { return none }
+  extension = to.ending.lower_ascii()
+  (try address.index_files.first_where(file => file.ends_with(extension))).trim_suffix(extension)
 }
 
 fn match_index(path: Str) -> Str {
