@@ -233,3 +233,22 @@ test "a page with no title may still lose its opening, or a sidebar below its te
   moved = labeled("/x", "Tea", :heading, each(texts[1..], texts[..3]))
   expect matched([labeled("/a", "Tea", :heading, texts)] + neighbors, [moved])[0].finding == :same
 }
+
+data Section { neighbors: Neighbors, sidebar: Paragraphs, labels: Labels }
+type Neighbors = Int where 1 <= it <= 6
+
+fn Section.member(self, name: Str, own_paragraphs: Size) -> Page {
+  own = List.filled_by(own_paragraphs, n => prose("{name}x{n}x"))
+  labeled("/{name}", name, @labels, own + List.filled_by(@sidebar, n => prose("sidebar{n}x")))
+}
+
+// The old site's gallery and the new site's form have no text of their own. The rest stay.
+fn Section.matches(self) -> List<Match> {
+  neighbors = List.filled_by(@neighbors, n => @member("near{n}", 8))
+  matched([@member("gallery", 0)] + neighbors, [@member("form", 0)] + neighbors)
+}
+
+test "pages that share nothing but a sidebar aren't the same page" {
+  section = Section { neighbors: 6, sidebar: 5, labels: :title_and_heading }
+  expect section.matches()[0].finding == :weak
+}
