@@ -252,3 +252,12 @@ test "pages that share nothing but a sidebar aren't the same page" {
   section = Section { neighbors: 6, sidebar: 5, labels: :title_and_heading }
   expect section.matches()[0].finding == :weak
 }
+
+test "text that a whole section has is never the reason for a redirect" (section: Section) {
+  found = section.matches()
+  expect found[0].accepted() is none
+  for n in 0..section.neighbors {
+    expect found[n + 1].accepted() is none or found[n + 1].accepted() == at("/near{n}")
+    if section.sidebar <= 8 { expect found[n + 1].finding == :same }
+  }
+}
