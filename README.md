@@ -41,7 +41,7 @@ In the sheet's `decision` column, write `accept`, the path of a better page such
 ## Scores
 Python's html.parser reads each page. A phrase is three words in a row. A phrase, a heading or a word of a title is ignored if it's on most pages of its site, and otherwise counts as 1/n if it's on n pages. Phrases make up three fifths of a score, and the title and the headings one fifth each.
 
-A match is only accepted if it scores at least 55, leads every other candidate by 10, keeps 30% of the old text and shares 10 distinctive phrases' worth. Unless the titles match by half, it has to keep 30% of the last fifth of the old text too. For the home page, 70% of each page's text has to be in the other.
+A match is only accepted if it scores at least 55, leads every other candidate by 10, keeps 30% of the old text and shares 10 distinctive phrases' worth. Unless the titles match by half, it has to keep 30% of the last fifth of the old text too, and share 10 phrases that no other page has on at least one of the sites. For that last limit, headings stand in if the old page has no title of its own. For the home page, 70% of each page's text has to be in the other.
 
 ## What's proved
 From the new copy to the condensed rules, as the program applies them, whichever folder rules it chose:

@@ -70,10 +70,11 @@ pub data Overlap {
   fills: Percent,  // How much of the new page that is.
   strength: Int,   // How many features they share, where one that's on n pages counts as 1 / n.
   shared: Int,     // The same, with none discounted.
+  exclusive: Int,  // How many of those are on no other page of the old site, or of the new one.
 }
 
 pub fn overlap(old_page: [Feature], new_page: [Feature]) -> Overlap {
-  var kept = 0, fills = 0, strength = 0, shared = 0, at = 0
+  var kept = 0, fills = 0, strength = 0, shared = 0, exclusive = 0, at = 0
   for feature in old_page {
     while at < new_page.size and new_page[at].key < feature.key { at += 1 }
     if new_page.get(at) is some(other) and other.key == feature.key {
@@ -81,6 +82,7 @@ pub fn overlap(old_page: [Feature], new_page: [Feature]) -> Overlap {
       fills += full_weight / other.spread
       strength += full_weight / max(feature.spread, other.spread)
       shared += 1
+      if min(feature.spread, other.spread) == 1 { exclusive += 1 }
     }
   }
 
@@ -89,6 +91,7 @@ pub fn overlap(old_page: [Feature], new_page: [Feature]) -> Overlap {
     fills: share(fills, weight(new_page)),
     strength: strength / full_weight,
     shared,
+    exclusive,
   }
 }
 

@@ -21,6 +21,8 @@ const min_score = 55
 const min_kept = 30
 const min_title_match = 50  // Below this, the ending has to be kept too.
 const min_strength = 10
+const min_exclusive = 10  // Unless the pages are named alike.
+const min_name_match = 50
 const min_lead = 10  // Over the next candidate's score.
 const min_home_overlap = 70
 const min_repeated = 80  // A rival with this much of a match's text competes for it.
@@ -47,6 +49,7 @@ pub spec fn is_convincing(candidates: [Candidate]) -> Bool {
   best.score >= 55
     and best.text.kept >= 30
     and best.text.strength >= 10
+    and ((best.title_match else best.heading_match else 0) >= 50 or best.text.exclusive >= 10)
     and ((best.title_match else 0) >= 50 or best.ending_kept >= 30)
     and (every other in candidates[1..] { best.score - other.score >= 10 })
     and (not best.address.may_be_home() or (best.text.kept >= 70 and best.text.fills >= 70))
@@ -69,6 +72,10 @@ fn judge(candidates: [Candidate]) -> Finding {
   if best.score < min_score or best.text.kept < min_kept or best.text.strength < min_strength {
     return :weak
   }
+
+  // Two pages with little but their section's sidebar have the same text, and are unrelated.
+  name_match = best.title_match else best.heading_match else 0
+  if name_match < min_name_match and best.text.exclusive < min_exclusive { return :weak }
 
   // A listing has a page's heading and its opening, but has a title of its own, and stops short.
   if (best.title_match else 0) < min_title_match and best.ending_kept < min_kept { return :excerpt }
