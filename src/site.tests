@@ -26,6 +26,11 @@ test "pages are found by their extension or their first bytes, and every file is
   expect site.live() == Set.of(["/a/", "/a", "/app.js", "/b.HTM", "/c", "/d.php?id=1"].map(at))
 }
 
+test "a page may begin with any number of blank lines" {
+  site = site_of([("a.html", ""), ("b.jsp", "{"\r\n".repeat(600)}<html><p>Tea")])
+  expect addresses(site.pages) == ["/a.html", "/b.jsp"]
+}
+
 test "a page is known by its folder, or by the address that it states" {
   site = site_of([
     ("a.html", canonical("https://tea.example/a")),
