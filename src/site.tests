@@ -137,3 +137,48 @@ test "every spelling of every file is live, and nothing else is" (drawn: SavedFi
   for link in links { expect live.has(at(link)) }
   expect live.difference(Set.of(links.map(link => at(link)))).keys() == [at("/about.html")]
 }
+
+table Preamble | text: Str {
+  blank_lines  | "\r\n\t "
+  comment      | "<!-- a > b -->"
+  old_browsers | "<!--[if IE]><p>Upgrade<![endif]-->"
+  declaration  | "<?xml version='1.0'?>"
+}
+
+table Root | text: Str                          | is_html: Bool {
+  doctype  | "<!DOCTYPE html><p>Tea"            | true
+  html     | "<HTML lang=en><p>Tea"             | true
+  head     | "<head><title>Tea</title></head>"  | true
+  title    | "<title>Tea</title>"               | true
+  meta     | "<meta\ncharset=utf-8><p>Tea"      | true
+  body     | "<BODY bgcolor=white>Tea"          | true
+  warning  | "<br /><b>Warning</b>: slow<html>" | true
+  feed     | "<rss><channel><title>Tea</title>" | false
+  picture  | "<svg><title>Tea</title></svg>"    | false
+  metadata | "<metadata><title>Tea</title>"     | false
+  script   | "show('<html>')"                   | false
+  nothing  | ""                                 | false
+}
+
+type Encoding = utf8 | utf8_with_mark | utf16_little | utf16_big
+type Repeats = Int where 0 <= it <= 600
+type Preambles = List<(Preamble, Repeats)> where it.size <= 3
+
+fn encoded(ascii: Str, encoding: Encoding) -> List<u8> {
+  match encoding {
+    :utf8 => concat([ascii])
+    :utf8_with_mark => concat(["\u{feff}", ascii])
+    :utf16_little => concat([[0xff, 0xfe], ascii.bytes.flat_map(c => concat([[c, 0]]))])
+    :utf16_big => concat([[0xfe, 0xff], ascii.bytes.flat_map(c => concat([[0, c]]))])
+  }
+}
+
+test "a file is a page just when it's HTML, however it begins" (
+  preambles: Preambles,
+  root: Root,
+  encoding: Encoding,
+) {
+  start = preambles.map(((preamble, repeats)) => preamble.text.repeat(repeats)).join("")
+  Fs.files["copy/b"] = encoded(start + root.text, encoding)
+  expect addresses(site_of([("a.html", "")]).pages).has("/b") == root.is_html
+}
