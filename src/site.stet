@@ -60,14 +60,45 @@ fn addresses_of(files: [io.WalkEntry]) -> Set<Address> {
 // A page that was saved under its address may have any extension, or none.
 fn is_page(name: Str, path: Path) -> Bool {
   if [".html", ".htm"].any(extension => name.lower_ascii().ends_with(extension)) { return true }
-  var start = List.filled(1024, u8(0))
+
+  // Only markup is read to its end, since a download may be huge.
+  var start = List.filled(sniffed_bytes, u8(0))
   size = io.open(path).read_at(0, edit start)
-  starts_like_html(start[..size])
+  if without_encoding(start[..size]).trim_start().first() is some(c) and c != '<' { return false }
+  starts_like_html(without_encoding(io.read(path)))
 }
 
-fn starts_like_html(start: [u8]) -> Bool {
-  text = (start.strip_prefix("\u{feff}") else start).trim_start().lower_ascii()
-  text.starts_with("<") and (text.contains("<!doctype html") or text.contains("<html"))
+const sniffed_bytes = 1024
+
+// Leaves tags as ASCII, even in UTF-16.
+fn without_encoding(bytes: [u8]) -> List<u8> {
+  if bytes.starts_with([0xff, 0xfe]) or bytes.starts_with([0xfe, 0xff]) {
+    return bytes[2..].filter(c => c != 0)
+  }
+
+  bytes.strip_prefix("\u{feff}") else bytes
+}
+
+// A page may leave out its <html> tag, or have a server's warning before it.
+fn starts_like_html(markup: [u8]) -> Bool {
+  text = without_preamble(markup).first_items(sniffed_bytes).lower_ascii()
+  tag = text.strip_prefix("<") else return false
+  name = tag[..tag.find_where(c => not c.is_letter()) else tag.size]
+  ["head", "title", "meta", "body"].any(opening => name == opening.bytes)
+    or text.contains("<!doctype html")
+    or text.contains("<html")
+}
+
+// Skips blank lines, comments and XML declarations.
+fn without_preamble(markup: [u8]) -> [u8] {
+  var rest = markup.trim_start()
+  while rest.starts_with("<!--") or rest.starts_with("<?xml") {
+    closing = if rest.starts_with("<!--") { "-->" } else { "?>" }
+    after = rest.cut_bytes(closing).1 else break
+    rest = after.trim_start()
+  }
+
+  rest
 }
 
 fn Site.add(edit self, file: Address, take parsed: Document?) {
