@@ -225,3 +225,13 @@ test "a folder rule spares a folder's name that neither copy could save" with sc
     expect output("redirects.nginx.conf").contains(`"~^/shop/tea\?" "";`)
   })
 }
+
+test "an address doesn't still exist just because a query in its folder does" with scenarios {
+  with_sites(() => {
+    write_file("old/search", "<html><p>{prose("search")}")
+    write_file("new/search/index.html?q=tea", "<html><p>{prose("results")}")
+    decide("/search,,/tea.html,")
+    expect run_command("old new out").stderr == ""
+    expect cell("/search", "status") == "redirect"
+  })
+}
