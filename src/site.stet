@@ -170,9 +170,7 @@ pub spec fn is_spelling(place: Address, file: Address) -> Bool {
 // A server answers /about/ with the folder's index, even one that isn't a page in the copy, and
 // /about by sending the visitor to /about/.
 fn spellings(file: Address) -> List<Address> {
-  claim every place: Address {
-    if is_spelling(place, file) { result.has(place) }
-  }
+  claim every place: Address { result.has(place) == is_spelling(place, file) }
 
   var found: List<Address> = [file]
   if file.indexed_folder() is some(folder) { found.push(folder) }
@@ -186,6 +184,11 @@ pub fn Site.live(self) -> Set<Address> {
     every place: Address {
       if is_spelling(place, file) { result.has(place) }
     }
+  }
+
+  // Nothing else counts, or an address that's gone would get neither a redirect nor a review.
+  claim every place in result {
+    any file in @addresses { is_spelling(place, file) }
   }
 
   var live = Set<Address>()
