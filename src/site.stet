@@ -174,8 +174,7 @@ fn spellings(file: Address) -> List<Address> {
 
   var found: List<Address> = [file]
   if file.indexed_folder() is some(folder) { found.push(folder) }
-  bare = found.filter_map(place => place.without_slash())
-  found + bare + bare.map(place => place.without_query())
+  found + found.filter_map(place => place.without_slash())
 }
 
 // Returns every address that the site answers at.

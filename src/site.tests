@@ -114,10 +114,7 @@ fn SavedFile.links(self) -> List<Text> {
   if @name.is_index {
     links.push("{folder}{query}")
     links.push("{folder}index.html{query}")
-    if @folder is not :top {
-      links.push("{folder.trim_suffix("/")}{query}")
-      links.push(folder.trim_suffix("/"))
-    }
+    if @folder is not :top { links.push("{folder.trim_suffix("/")}{query}") }
   }
 
   if @name is :page and @query is :no_query and @content is :states_short_address {

@@ -77,8 +77,7 @@ def links_to(name):
 def live_links(new):
     """A server adds a folder's slash itself, so /a still exists if /a/ does."""
     links = {link for name in new for link in links_to(name)}
-    bare = {re.sub(r"(?<=.)/($|\?)", r"\1", link, count=1) for link in links} - links
-    return links | bare | {link.partition("?")[0] for link in bare}
+    return links | {re.sub(r"(?<=.)/($|\?)", r"\1", link, count=1) for link in links}
 
 
 @dataclass
@@ -256,7 +255,8 @@ def check_output(top, site, rows, decisions):
     wrong = statuses ^ {(address_of(name), status) for name, (status, _) in outcomes.items()}
     assert not wrong, (top, wrong)
 
-    wanted = dict.fromkeys(live)
+    folders = {link_to(str(folder)) for name in site.new for folder in Path(name).parents[:-1]}
+    wanted = dict.fromkeys(live | folders)
     for name, (_, target) in outcomes.items():
         wanted.update(dict.fromkeys(links_to(name), target))
     unknown = [link for link in site.unknown if link not in wanted]
