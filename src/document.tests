@@ -23,6 +23,10 @@ test "broken markup is read as a browser would read it" {
   expect PageReader.parse("<h1>Tea<p>Cake").blocks.map(block => block.is_heading) == [true, false]
 }
 
+test "a menu that's never closed doesn't hide the page" {
+  expect texts("<header><nav><a>Home</a></header><p>Tea") == ["Tea"]
+}
+
 test "the encoding comes from the bytes, and then from what the page declares" {
   expect texts("\u{feff}<meta charset=latin1>café") == ["café"]
   expect texts(concat(["caf", [0xe9, 0x80]])) == ["café€"]
