@@ -59,3 +59,22 @@ table Piece | text: Str {
 test "no markup stops the reader" (pieces: List<Piece>, tail: List<u8>) {
   _ = PageReader.parse(concat([pieces.map(piece => piece.text).join(""), tail]))
 }
+
+type Wrapper = div | header | aside | section | footer
+type Wrappers = List<Wrapper> where it.size <= 4
+
+fn wrapped(wrappers: [Wrapper], inner: Str) -> Text {
+  opening = wrappers.map(wrapper => "<{wrapper.name}>").join("")
+  "{opening}{inner}{wrappers.reversed().map(wrapper => "</{wrapper.name}>").join("")}"
+}
+
+test "a menu ends at its own end tag or its parent's, and no sooner" (
+  around: Wrappers,
+  parent: Wrapper,
+  inside: Wrappers,
+  is_closed: Bool,
+) {
+  ending = if is_closed { "</nav>" } else { "" }
+  markup = wrapped([parent], "Tea<nav>{wrapped(inside, "Home")}Contact{ending}")
+  expect texts(wrapped(around, "{markup}Cake")) == ["Tea", "Cake"]
+}
