@@ -3,6 +3,7 @@ from __future__ import annotations
 
 import codecs
 import re
+from collections import Counter
 from html.parser import HTMLParser
 
 from stet import Block, Document
@@ -11,6 +12,9 @@ HEADINGS = {"h1", "h2", "h3", "h4", "h5", "h6"}
 
 # Elements that hold code, fallbacks or menus, and none of the page's own text.
 SKIPPED = {"script", "style", "template", "noscript", "svg", "nav", "select", "iframe"}
+
+# Elements whose end also ends any that were left open inside them.
+CONTAINERS = SKIPPED | {"article", "aside", "div", "footer", "header", "main", "section", "table"}
 
 # Elements that don't interrupt a sentence. Every other tag ends a block.
 INLINE = {
@@ -60,7 +64,9 @@ class TextCollector(HTMLParser):
         self.pieces = []
         self.in_title = False
         self.in_heading = False
-        self.skipped = []  # The skipped elements that are open, outermost first.
+        self.open = []  # The containers that are open, outermost first.
+        self.open_counts = Counter()
+        self.skipped = 0  # How many of them are skipped elements.
 
     def end_block(self):
         text = tidy(self.pieces)
@@ -71,14 +77,20 @@ class TextCollector(HTMLParser):
             self.blocks.append(Block(text=text, is_heading=self.in_heading))
         self.in_title = False
 
+    def count(self, container, change):
+        self.open_counts[container] += change
+        if container in SKIPPED:
+            self.skipped += change
+
     def handle_starttag(self, tag, attrs):
         if tag == "meta":
             self.read_meta(dict(attrs))
-        if tag in SKIPPED:
-            self.skipped.append(tag)
-        elif self.skipped or tag in INLINE:
+        if tag in CONTAINERS:
+            self.open.append(tag)
+            self.count(tag, 1)
+        if self.skipped or tag in INLINE:
             return
-        elif tag == "br":
+        if tag == "br":
             self.pieces.append(" ")
         else:
             self.end_block()
@@ -89,10 +101,12 @@ class TextCollector(HTMLParser):
                 self.read_link(dict(attrs))
 
     def handle_endtag(self, tag):
-        if tag in self.skipped:
-            while self.skipped.pop() != tag:
-                pass
-        elif not self.skipped and tag not in INLINE and tag != "br":
+        if self.open_counts[tag]:
+            closed = None
+            while closed != tag:
+                closed = self.open.pop()
+                self.count(closed, -1)
+        if not self.skipped and tag not in SKIPPED and tag not in INLINE and tag != "br":
             self.end_block()
             if tag in HEADINGS:
                 self.in_heading = False
