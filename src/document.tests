@@ -42,6 +42,10 @@ test "a page can name its address, or send visitors on" {
   expect not PageReader.parse(`<noscript><meta http-equiv=refresh content="0;url=/a">`).forwards
 }
 
+test "a refresh needs no semicolon" {
+  expect PageReader.parse(`<meta http-equiv=refresh content="0 url=/tea">`).forwards
+}
+
 table Piece | text: Str {
   open      | "<"
   close     | ">"
