@@ -46,6 +46,13 @@ test "a refresh needs no semicolon" {
   expect PageReader.parse(`<meta http-equiv=refresh content="0 url=/tea">`).forwards
 }
 
+test "a refresh forwards just when it has an address, however it's spelled" {
+  target = each("url=/tea", "URL = '/tea'", "/tea", "")
+  content = "{each("0", " 15", "0.5")}{each(";", ",", " ", " ; ", "  ")}{target}"
+  expect PageReader.parse("<meta http-equiv=refresh content=\"{content}\">").forwards
+    == (target != "")
+}
+
 table Piece | text: Str {
   open      | "<"
   close     | ">"
