@@ -24,7 +24,7 @@ INLINE = {
 }
 
 DECLARED_CHARSET = re.compile(rb"""<meta[^<>]{0,200}charset\s*=\s*["']?([\w-]+)""", re.IGNORECASE)
-REFRESH_TO_ADDRESS = re.compile(r"\s*[\d.]+\s*[;,]\s*\S")
+REFRESH_TO_ADDRESS = re.compile(r"\s*[\d.]+[\s;,]+[^\s;,]")
 
 
 def decode(page: bytes) -> str:
