@@ -36,6 +36,9 @@ pub type Match {
 }
   claim if @finding.is_strong { is_convincing(@candidates) }
 
+  // Otherwise n combined pages would take n² of memory.
+  claim @others.size <= 5
+
   // A convincing match is only held back for a reason that the sheet gives.
   claim if is_convincing(@candidates) {
     @finding is :same | :combined | :unreadable

@@ -52,5 +52,9 @@ def check(old, new, redirected):
 save("pages", pages("terms"))
 save("moved", pages("glossary"))
 save("moved-with-print", pages("glossary") | ONE_PAGE)
+save("one-page", ONE_PAGE)
 usual = seconds("pages", "moved", COUNT)
 check("pages", "moved-with-print", COUNT)
+check("pages", "one-page", COUNT)
+check("one-page", "moved", 0)
+check("moved-with-print", "pages", COUNT)
