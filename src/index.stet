@@ -10,6 +10,7 @@ pub data Posting { key: u64, page: u32 }
 
 pub type Index {
   pub readonly pages: List<List<Feature>>,  // Each page's features, sorted by key.
+  weights: List<Int>,                       // The weight of each page's features.
   postings: List<Posting>,                  // Sorted by key.
 }
 
@@ -37,7 +38,7 @@ pub fn Index.new(take page_keys: List<List<u64>>) -> Index {
     }
   }
 
-  Index { pages, postings }
+  Index { pages, weights: pages.map(page => weight(page)), postings }
 }
 
 // Menus, footers and the site's name say nothing about a page, so they're left out altogether.
@@ -71,27 +72,30 @@ pub data Overlap {
   strength: Int,   // How many features they share, where one that's on n pages counts as 1 / n.
   shared: Int,     // The same, with none discounted.
   exclusive: Int,  // How many of those are on no other page of the old site, or of the new one.
+  repeated: Int,   // How many are on another old page, not counting exact copies.
 }
 
-pub fn overlap(old_page: [Feature], new_page: [Feature]) -> Overlap {
-  var kept = 0, fills = 0, strength = 0, shared = 0, exclusive = 0, at = 0
-  for feature in old_page {
-    while at < new_page.size and new_page[at].key < feature.key { at += 1 }
-    if new_page.get(at) is some(other) and other.key == feature.key {
-      kept += full_weight / feature.spread
-      fills += full_weight / other.spread
-      strength += full_weight / max(feature.spread, other.spread)
-      shared += 1
-      if min(feature.spread, other.spread) == 1 { exclusive += 1 }
-    }
+// Compares a page of the old site with one of the new. The new page may hold a whole site's text,
+// and be a candidate for every old page, so it's searched and never read through.
+pub fn Index.overlap(self, page: Size, new_site: Index, new_page: Size) -> Overlap {
+  var kept = 0, fills = 0, strength = 0, shared = 0, exclusive = 0, repeated = 0
+  for feature in @pages[page] {
+    other = find(new_site.pages[new_page], feature.key) else continue
+    kept += full_weight / feature.spread
+    fills += full_weight / other.spread
+    strength += full_weight / max(feature.spread, other.spread)
+    shared += 1
+    if min(feature.spread, other.spread) == 1 { exclusive += 1 }
+    if feature.spread > 1 { repeated += 1 }
   }
 
   Overlap {
-    kept: share(kept, weight(old_page)),
-    fills: share(fills, weight(new_page)),
+    kept: share(kept, @weights[page]),
+    fills: share(fills, new_site.weights[new_page]),
     strength: strength / full_weight,
     shared,
     exclusive,
+    repeated,
   }
 }
 

@@ -16,11 +16,12 @@ test "copies of a page count once" {
 }
 
 test "a repeated feature weighs less in an overlap" {
-  before = Index([[1, 2, 3], [3], [8], [9]]).pages[0]
-  after = Index([[1, 3, 4, 5]]).pages[0]
-  expect overlap(before, after)
-    == Overlap { kept: 60, fills: 50, strength: 1, shared: 2, exclusive: 2 }
-  expect overlap([], after) == Overlap { kept: 0, fills: 0, strength: 0, shared: 0, exclusive: 0 }
+  before = Index([[1, 2, 3], [3], [8], [9], []])
+  after = Index([[1, 3, 4, 5]])
+  expect before.overlap(0, after, 0)
+    == Overlap { kept: 60, fills: 50, strength: 1, shared: 2, exclusive: 2, repeated: 1 }
+  expect before.overlap(4, after, 0)
+    == Overlap { kept: 0, fills: 0, strength: 0, shared: 0, exclusive: 0, repeated: 0 }
 }
 
 test "only what's on all three pages is shared by all" {

@@ -235,3 +235,17 @@ test "an address doesn't still exist just because a query in its folder does" wi
     expect cell("/search", "status") == "redirect"
   })
 }
+
+test "a long list of combined pages is cut short" with scenarios {
+  with_sites(() => {
+    terms = List.filled_by(8, n => "term{n}x")
+    for term in terms {
+      write_file("old/{term}.html", "<h1>{term}</h1>{prose(term)}")
+    }
+
+    write_file("new/all.html", terms.map(term => "<h2>{term}</h2>{prose(term)}").join(""))
+    expect run_command("old new out").exit_code == 0
+    named = terms[1..6].map(term => "/{term}.html").join(", ")
+    expect cell("/term0x.html", "remarks") == "Combined with {named} and 2 more."
+  })
+}

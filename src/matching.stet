@@ -1,5 +1,6 @@
 // Judges each old page's candidates: whether the best is safe to accept, and if not, why not.
 import ./address { Address }
+import ./index
 import ./scoring { Candidate, Profile }
 import ./site { Page }
 
@@ -27,17 +28,20 @@ const min_lead = 10  // Over the next candidate's score.
 const min_home_overlap = 70
 const min_repeated = 80  // A rival with this much of a match's text competes for it.
 
+pub const max_listed = 5  // The sheet names this many pages in a remark, and counts the rest.
+
 pub type Match {
   pub readonly addresses: List<Address>,
   pub readonly title: Text,
   pub readonly candidates: List<Candidate>,
   pub readonly finding: Finding,
   pub readonly others: List<Address> = [],  // Old pages that it was combined with, or looks like.
+  pub readonly more_others: Int = 0,        // How many that list leaves out.
 }
   claim if @finding.is_strong { is_convincing(@candidates) }
 
   // Otherwise n combined pages would take n² of memory.
-  claim @others.size <= 5
+  claim @others.size <= max_listed
 
   // A convincing match is only held back for a reason that the sheet gives.
   claim if is_convincing(@candidates) {
@@ -171,10 +175,14 @@ fn Match.yield_to(
   if not @finding.is_strong { return }
   own = @candidates[0]
   group = rivals.get(own.address) else panic("a strong match is among its own rivals")
+
+  // Comparing pages is slow, and text that's mostly this page's own can only be on an exact copy.
+  is_repeated = index.share(own.text.repeated, own.text.shared) >= min_repeated
   winner = group.first_where(rival => {
     fits_better(rival.candidate, own)
       and (overfill(rival.candidate, own)
-        or scoring.also_on(before, page, rival.page, after, own) >= min_repeated)
+        or ((is_repeated or rival.candidate.text == own.text)
+          and scoring.also_on(before, page, rival.page, after, own) >= min_repeated))
   })
 
   if winner is some(rival) {
@@ -199,10 +207,10 @@ fn Match.name_partners(edit self, accepted: Map<Address, List<Suitor>>) {
   if not @finding.is_strong { return }
   own = @candidates[0]
   group = accepted.get(own.address) else panic("a strong match is among the accepted")
-  partners = group.filter(other => other.candidate != own and not overfill(own, other.candidate))
-  if not partners.is_empty() {
-    @others = partners.map(other => other.address)
+  for other in group {
+    if overfill(own, other.candidate) or other.candidate == own { continue }
     @finding = :combined
+    if @others.size < max_listed { @others.push(other.address) } else { @more_others += 1 }
   }
 }
 

@@ -100,12 +100,12 @@ fn vote(features: [Feature], new_site: Index, edit votes: Map<Size, F64>) {
 fn compare(before: Profile, page: Size, after: Profile, other: Size) -> Candidate {
   claim other < after.pages.size and result.address == after.pages[other].address
 
-  text = index.overlap(before.phrases.pages[page], after.phrases.pages[other])
-  title_match = overlap_if_any(before.titles.pages[page], after.titles.pages[other])
+  text = before.phrases.overlap(page, after.phrases, other)
+  title_match = overlap_if_any(before.titles, page, after.titles, other)
     .map(title => Percent((title.kept + title.fills) / 2))
 
   // A page that others were combined into has their headings too, so extra ones cost nothing.
-  heading_match = overlap_if_any(before.headings.pages[page], after.headings.pages[other])?.kept
+  heading_match = overlap_if_any(before.headings, page, after.headings, other)?.kept
   Candidate {
     address: after.pages[other].address,
     page: other,
@@ -130,8 +130,8 @@ pub fn also_on(
   index.share(count, candidate.text.shared)
 }
 
-fn overlap_if_any(old_page: [Feature], new_page: [Feature]) -> Overlap? {
-  if old_page.is_empty() { none } else { index.overlap(old_page, new_page) }
+fn overlap_if_any(old_site: Index, page: Size, new_site: Index, other: Size) -> Overlap? {
+  if old_site.pages[page].is_empty() { none } else { old_site.overlap(page, new_site, other) }
 }
 
 // The text counts for three fifths, and the title and headings for one each, if the page has them.

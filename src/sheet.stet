@@ -1,7 +1,7 @@
 // The review sheet: a CSV file with a row for each old address, and the evidence for its match.
 import csv
 import ./address { Address }
-import ./matching { Match }
+import ./matching { Match, max_listed }
 import ./outcome { Outcome, Row }
 import ./scoring { Candidate }
 
@@ -24,8 +24,6 @@ const columns: List<Text> = [
   "shared passages",
   "runners-up",
 ]
-
-const max_listed = 5
 
 // The rows that need a person come first.
 table status(outcome: Outcome) -> (Int, Str) {
@@ -95,7 +93,7 @@ fn remarks(place: Address, row: Row) -> Text {
 }
 
 fn finding_remarks(found: Match) -> Text {
-  others = listed(found.others.map(other => other.text()))
+  others = listed(found.others.map(other => other.text()), found.more_others)
   match found.finding {
     :same => ""
     :combined => "Combined with {others}."
@@ -113,7 +111,8 @@ fn finding_remarks(found: Match) -> Text {
 
 fn part_text(part: Candidate) -> Text { "{part.address.text()} ({part.adds}%)" }
 
-fn listed(items: [Text]) -> Text {
-  shown = items.first_items(max_listed).join(", ")
-  if items.size > max_listed { "{shown} and {items.size - max_listed} more" } else { shown }
+fn listed(items: [Text], left_out: Int = 0) -> Text {
+  shown = items.first_items(max_listed)
+  more = items.size - shown.size + left_out
+  if more > 0 { "{shown.join(", ")} and {more} more" } else { shown.join(", ") }
 }
