@@ -84,9 +84,7 @@ pub spec fn Address.is_folder_of(self, file: Address) -> Bool {
 
 // Returns /shop and /shop/tea for /shop/tea/green.
 pub fn Address.folders(self) -> List<Address> {
-  claim every place: Address {
-    if place.is_folder_of(self) { result.has(place) }
-  }
+  claim every place: Address { result.has(place) == place.is_folder_of(self) }
 
   var found = List<Address>()
   for end in 1..@path.size {

@@ -204,6 +204,10 @@ pub fn Site.hidden(self) -> Set<Address> {
     }
   }
 
+  claim every place in result {
+    any file in @addresses { place.is_folder_of(file) }
+  }
+
   var hidden = Set<Address>()
   for file in @addresses { hidden.extend(file.folders()) }
   hidden
