@@ -5,7 +5,12 @@
 - The spec doesn't say where a split page should lead. An address can lead to only one page, so a person chooses.
 - The spec doesn't say how a doubtful match gets accepted. The reviewer writes the choice in the review sheet, and runs the command again.
 - "Still exists" is judged by the saved copy of the new site. An address that the copy lacks is unknown to the command, and a folder rule may catch it.
-- Text alone can't tell a revised page from a twin that only the new site has, or a combined page from a listing that has nearly all of a dropped post. Both are accepted, unless another old page fits the same text better.
+- Text alone can't tell a revised page from a twin that only the new site has, or a combined page from a listing that has nearly all of a dropped post. Both are accepted, unless another old page fits the same text better. So a dropped "Red pot" and "Blue pot" both lead to a new "Green pot" with the same description. Should a match whose title differs always go to review?
+- Should a decision be able to lead to another site, or to a `#` within a page? Both are refused, and so is a pasted link to the site itself, since the command doesn't know its host.
+- Should an old /a/ that moved be redirected at /a too? It isn't, though the old server probably added the slash.
+- Should a decision cover all of a page's addresses? /a/ and /a/index.php have a row each, so `none` for one leaves the other redirected.
+- Should a refresh after a long delay, such as a session's timeout, count as forwarding? It does, so no redirect can lead to such a page. One that forwards by a script doesn't count.
+- Should the command read a list of addresses, or wget's WARC file? File names lose some: an old /shop beside /shop/tea gets no row, and /Why%3F is taken for /Why.
 
 ## Rules that must always hold
 1. Every accepted old address leads to exactly its chosen page.
@@ -21,16 +26,17 @@ Addresses
 - /a still exists if the new site has /a/, since servers add the slash. So does /a?x if it has /a/?x.
 - /a may still exist if the new copy has a folder a/ with no index, since wget can't save a page there. It goes to review whatever its match, and no folder rule redirects it.
 - A folder's index.htm, index.php, default.asp or default.aspx also has the folder's address, unless another file has it. In the new copy, that address still exists even if the file isn't a page or has a query.
-- If a.html gives /a as its canonical address, it has both, and redirects lead to /a.
-- A `?` in a file's name begins a query. Such a page is redirected only for exactly that query. An encoded `&` or `=` in a query is lost when it's saved, so isn't matched.
+- If a.html gives /a as its canonical address, on whatever host, it has both, and redirects lead to /a.
+- A `?` in a file's name begins a query. Such a page is redirected only for exactly that query. An encoded `&` or `=` in a query is lost when it's saved, so isn't matched. The files `a` and `a?` have one address, and the sheet shows one of them.
 - Any other rule also applies when a visitor adds a query, which is dropped. It doesn't if it leads to the home page, or if the new site has that path with some query.
-- The home page is /, and not a language's front page such as /en/. An index file at the top with no query, such as /index.php, counts as the home page too.
+- The home page is /, and not a language's front page such as /en/. An index file at the top with no query, such as /index.php, counts as the home page too, and so does / with a query.
 
 Pages
 - A page is a file that ends in .html or .htm, or begins like HTML after any blank lines and comments. Other old files get no redirects of their own.
 - A copy that has a symbolic link in it, or no pages, is refused. Its .git folder is ignored.
 - Text in `nav`, `select`, `noscript`, `svg`, `iframe`, `template`, scripts and styles is ignored.
 - No redirect leads to a page that forwards with a meta refresh. None is suggested to a page whose canonical link names another with the same title.
+- A page that was split into more than about 50 is found to be weak, and not split. Both go to review.
 - A page that can't be parsed gets a warning, and the run goes on.
 - Of old pages that match the same text and score within 10, one goes to review if another shares more phrases with the new page, or matches its title or headings better. So a print version that differs a little may go to review. Exact copies are all accepted.
 

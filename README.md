@@ -14,12 +14,14 @@ That prints:
 
 Building needs Python 3.11 or later and a C compiler. Keep the folder main.foreign beside the program.
 
-The first two arguments are saved copies of the sites, in which each file's path is its address. `wget --mirror` makes such a copy, best without `--adjust-extension`. The third is a folder, which gets:
+The first two arguments are saved copies of the sites, in which each file's path is its address. `wget --mirror` makes such a copy, best without `--adjust-extension`. For the new site add `--trust-server-names`, or an address that only redirects is saved as if it were a page. The third is a folder, which gets:
 
 | File | What it is |
 |-|-|
 | redirects.nginx.conf, redirects.apache.conf | The same permanent redirects for each server. The top of each file says how to install it. |
 | review.csv | A row for each old address, with the doubtful ones first. It has the best match, its scores, passages that the pages share, and the runners-up. |
+
+Wget can't save both /shop and /shop/tea, and drops /shop. Such an old page gets no row, unless you save it as shop.html with a canonical link to /shop. If the new copy has a folder shop/ with no index, an old /shop goes to review whatever its finding, since it may still exist.
 
 It exits with 2 for bad arguments, a site that it can't read or a mistake in the sheet, and with 3 if it can't write. Two sites of 20,000 short pages each take about 30 seconds and 1 GB.
 
@@ -41,24 +43,25 @@ In the sheet's `decision` column, write `accept`, the path of a better page such
 ## Scores
 Python's html.parser reads each page. A phrase is three words in a row. A phrase, a heading or a word of a title is ignored if it's on most pages of its site, and otherwise counts as 1/n if it's on n pages. Phrases make up three fifths of a score, and the title and the headings one fifth each.
 
-A match is only accepted if it scores at least 55, leads every other candidate by 10, keeps 30% of the old text and shares 10 distinctive phrases' worth. Unless the titles match by half, it has to keep 30% of the last fifth of the old text too, and share 10 phrases that no other page has on at least one of the sites. For that last limit, headings stand in if the old page has no title of its own. For the home page, 70% of each page's text has to be in the other.
+A match is only accepted if it scores at least 55, leads every other candidate by 10, keeps 30% of the old text and shares 10 distinctive phrases' worth. Unless the titles match by half, it has to keep 30% of the last fifth of the old text too. Unless the titles match by half, or the headings if the old page has no title of its own, it also needs 10 shared phrases that are on no other old page, or on no other new one. For the home page, 70% of each page's text has to be in the other.
 
 ## What's proved
 From the new copy to the condensed rules, as the program applies them, whichever folder rules it chose:
 - Every old page that was found has a row in the sheet for each of its addresses. Each decision and note that was read from the sheet is in its row.
 - Once it's been read, a decision is refused just when its row isn't an old page, or it redirects an address that still exists, or it names a page that's missing or forwards.
-- An address that no longer exists is marked as redirected just when a reviewer chose its page, or nobody has decided and its finding is `same page` or `combined`. Any other that's undecided is in review.
+- An address that no longer exists is marked as redirected just when a reviewer chose its page, or nobody has decided, its finding is `same page` or `combined`, and the new copy has no folder of that name. Any other that's undecided is in review.
 - Those two findings need the best match's figures to reach the limits above. A match that reaches them is only held back as a split, a lookalike or unreadable.
 - Every address that's marked as redirected leads to exactly its chosen page. That page is in the new copy, wasn't found to forward, and isn't redirected again.
 - No file that's listed in the new copy is redirected: not at its own address, nor at its folder's if it's an index, with or without the slash. Nor is an address that's in review or was declined.
-- No address at all leads to / unless it was accepted for it.
+- Where the new copy has a page with a query, no other query at that path is redirected unless it was accepted.
+- The name of a folder in the new copy is only redirected by a reviewer's decision.
+- No address at all leads to /, or to /index.php and its like, unless it was accepted for it.
 
 The proofs stop at the rules and rows in memory, and don't cover the files that are written from them. They don't rule out a panic.
 
 ## What's only tested
-- Which files are pages or indexes, how a name is spelled as an address, the address that a canonical link adds, and reading HTML. Generated copies check that every spelling of every file counts as still there, and nothing else does.
-- The scores, and which finding a page gets. Generated families of near twins check that none is sent to another's page, and generated blogs that a dropped post isn't sent to a listing of its opening.
-- That /index.php and its like get the same care as /.
-- That the list is short.
+- Which files are pages or indexes, which pages forward, how a name is spelled as an address, the address that a canonical link adds, and reading HTML. Generated copies check that every spelling of every file counts as still there, and nothing else does.
+- The scores, and which finding a page gets. Generated families of near twins check that none is sent to another's page, generated blogs that a dropped post isn't sent to a listing of its opening, and generated sections that a sidebar alone is no match.
+- That the list is short, and that one very long page doesn't slow the run much.
 - Writing the sheet and reading it back, on generated decisions and notes, and that decisions survive a later run or a crash.
 - Writing the rules out for each server. test/servers.py follows both files with its own imitation of each server, on generated sites that have moved folders, combined pages, queries, a new home page and a reviewer's decisions. The files haven't been run in a real nginx or Apache, so try them on a staging site first.
