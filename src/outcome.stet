@@ -127,8 +127,11 @@ pub fn settle(matches: [Match], entries: Map<Address, Entry>, new_site: Site) ->
 
   // The sheet shows a reviewer's choice or a strong match as redirected, and a weak one as in
   // review.
+  claim every _, row in result.rows { is_due(row) }
   claim every place, row in result.rows {
-    row.presence == presence_of(place, new_site.live(), new_site.hidden()) and is_due(row)
+    (row.presence is :live) == new_site.live().has(place)
+      and (row.presence is :gone)
+        == not (new_site.live().has(place) or new_site.hidden().has(place))
   }
 
   // The rules do just what the review sheet says, in one step.
@@ -149,8 +152,16 @@ pub fn settle(matches: [Match], entries: Map<Address, Entry>, new_site: Site) ->
     }
   }
 
-  // A copy can't show whether the site has a page at a folder's name, so only a person redirects
-  // it.
+  // Nor is another query at such a file's path, unless the sheet says so.
+  claim every file in new_site.addresses {
+    every place: Address {
+      if file.has_query() and place.has_query() and place.path == file.path {
+        result.rules.follow(place) == result.rows.get(place)?.outcome.target()
+      }
+    }
+  }
+
+  // The site may have a page at a folder's name, so only a person redirects it.
   claim every file in new_site.addresses {
     every place: Address {
       if place.is_folder_of(file) and result.rules.follow(place) is some(target) {
