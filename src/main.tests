@@ -249,3 +249,79 @@ test "a long list of combined pages is cut short" with scenarios {
     expect cell("/term0x.html", "remarks") == "Combined with {named} and 2 more."
   })
 }
+
+// These pages have a sentence each, which is just enough to be accepted.
+table Short | title: Str      | text: Str {
+  home      | "Welcome"       | "Our family firm has traded from the same corner of the market square for more than ninety years now"
+  tea       | "Green tea"     | "Picked in spring on misty hills and dried the same day, these leaves make a pale and grassy cup"
+  hours     | "Opening hours" | "From next Monday the doors open at seven each morning and close once the last loaf has been sold"
+  team      | "The team"      | "Four bakers, two drivers and one very patient bookkeeper keep this whole place running through every season"
+  store     | "Store"         | "Browse every blend that we stock, sorted by region, strength and price, with free delivery on larger orders"
+  company   | "Company"       | "We began with a borrowed cart and a single kettle, and grew slowly by word of mouth alone"
+}
+
+fn save_short(path: Str, page: Short, notice: Str = "", meta: Str = "", menu: Str = "") {
+  head = "<head>{meta}<title>{page.title}</title></head>"
+  nav = if menu == "" { "" } else { "<nav>{menu}</nav>" }
+  write_file(
+    path,
+    "{notice}<!doctype html><html>{head}<body>{nav}<p>{page.text}</p></body></html>\n",
+  )
+}
+
+fn with_home_pages(scene: fn()) {
+  scenarios.run(main, autostart: false, () => {
+    for side in ["old", "new"] { save_short("{side}/index.html", :home) }
+    scene()
+  })
+}
+
+// What a run prints if it uses no folder rule.
+fn counts(
+  redirected: Int,
+  still_there: Int,
+  declined: Int = 0,
+  to_review: Int = 0,
+) -> CommandResult {
+  singles = redirected.with_noun("single address", "single addresses")
+  CommandResult {
+    stdout: """
+      {redirected + still_there + declined + to_review} old addresses
+        redirected:   {redirected} (0 folder rules, {singles})
+        still there:  {still_there}
+        declined:     {declined}
+        to review:    {to_review} (see out/review.csv)
+
+      """,
+  }
+}
+
+test "a section's page that wget dropped goes to review" with scenarios {
+  with_home_pages(() => {
+    menu = `<a href="/shop">Shop</a><a href="/blog?page=2">Older</a><a href="/nowhere">Gone</a>`
+    save_short("old/index.html", :home, menu: menu)
+    save_short("old/shop/tea", :tea)
+    save_short("old/blog/hours", :hours)
+    save_short("new/green.html", :tea)
+    save_short("new/times.html", :hours)
+    expect run_command("old new out") == counts(redirected: 2, still_there: 1, to_review: 1)
+    expect cell("/shop", "finding") == "not saved" and cell("/shop", "best match") == ""
+    expect cell("/shop", "remarks").contains("old copy couldn't hold")
+  })
+}
+
+test "a section's page that wget dropped may be decided, or still exist" with scenarios {
+  with_home_pages(() => {
+    save_short("old/shop/tea", :tea, menu: `<a href="https://www.example.com/shop#top">Shop</a>`)
+    save_short("old/about/team", :team, menu: `<a href="../about">About</a>`)
+    save_short("new/green.html", :tea)
+    save_short("new/people.html", :team)
+    save_short("new/store/index.html", :store)
+    save_short("new/about/index.html", :company)
+    decide("/shop,,/store/,\n")
+    expect run_command("old new out") == counts(redirected: 3, still_there: 2)
+    expect output("redirects.nginx.conf").contains(`"~^/shop\?" "/store/";`)
+    expect cell("/about", "status") == "still exists"
+    expect cell("/about", "remarks").contains("old copy couldn't hold")
+  })
+}
