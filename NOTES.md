@@ -10,7 +10,7 @@
 - Should an old /a/ that moved be redirected at /a too? It isn't, though the old server probably added the slash.
 - Should a decision cover all of a page's addresses? /a/ and /a/index.php have a row each, so `none` for one leaves the other redirected.
 - Should a refresh after a long delay, such as a session's timeout, count as forwarding? It does, so no redirect can lead to such a page. One that forwards by a script doesn't count.
-- Should the command read a list of addresses, or wget's WARC file? File names lose some: an old /shop beside /shop/tea gets no row, and /Why%3F is taken for /Why.
+- Should the command read a list of addresses, or wget's WARC file? File names lose some: /Why%3F is taken for /Why.
 
 ## Rules that must always hold
 1. Every accepted old address leads to exactly its chosen page.
@@ -18,7 +18,7 @@
 3. An address that still exists is never redirected, whether it's a page or any other file.
 4. A weak match goes to review, and no rule redirects it until a person decides.
 5. Nothing is dumped on the home page: only an address that was accepted for it leads there.
-6. Every old page is on the review sheet, and running the command again loses no decision.
+6. Every old page that the copy holds, or shows to be missing, is on the review sheet, and running the command again loses no decision.
 
 ## Other rules
 Addresses
@@ -39,6 +39,10 @@ Pages
 - A page that was split into more than about 50 is found to be weak, and not split. Both go to review.
 - A page that can't be parsed gets a warning, and the run goes on.
 - Of old pages that match the same text and score within 10, one goes to review if another shares more phrases with the new page, or matches its title or headings better. So a print version that differs a little may go to review. Exact copies are all accepted.
+
+Pages that weren't saved
+- A link is the `href` of an `a`, in a menu too, resolved against the page's own address and not a `<base>`. Its host and any `#` part are ignored. One with a query doesn't count, nor one that isn't http or https.
+- An empty folder counts as a folder. An index that was only saved with a query, such as shop/index.html?page=2, doesn't count as its index.
 
 Folder rules
 - One is used only where it makes the list shorter. It covers one ending, such as .html or a slash, and names of ASCII letters, digits, `-` and `_`. Other addresses get a line each.

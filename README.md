@@ -21,7 +21,7 @@ The first two arguments are saved copies of the sites, in which each file's path
 | redirects.nginx.conf, redirects.apache.conf | The same permanent redirects for each server. The top of each file says how to install it. |
 | review.csv | A row for each old address, with the doubtful ones first. It has the best match, its scores, passages that the pages share, and the runners-up. |
 
-Wget can't save both /shop and /shop/tea, and drops /shop. Such an old page gets no row, unless you save it as shop.html with a canonical link to /shop. If the new copy has a folder shop/ with no index, an old /shop goes to review whatever its finding, since it may still exist.
+Wget can't save both /shop and /shop/tea, and drops /shop. If an old page links to /shop, and the folder shop/ has no index, /shop gets a row with the finding `not saved`. A folder that nothing links to gets none. To have the page matched, save it as shop.html with a canonical link to /shop. If the new copy has a folder shop/ with no index, an old /shop goes to review whatever its finding, since it may still exist.
 
 It exits with 2 for bad arguments, a site that it can't read or a mistake in the sheet, and with 3 if it can't write. Two sites of 20,000 short pages each take about 30 seconds and 1 GB.
 
@@ -39,6 +39,7 @@ In the sheet's `decision` column, write `accept`, the path of a better page such
 | home page only | no | The best match is the home page, which isn't the same page. |
 | weak, no match | no | Too little distinctive text is shared, or nothing is. |
 | forwards, unreadable | no | The old page only sent visitors on, or couldn't be parsed. |
+| not saved | no | The old site links to it, but its copy couldn't hold the page. |
 
 ## Scores
 Python's html.parser reads each page. A phrase is three words in a row. A phrase, a heading or a word of a title is ignored if it's on most pages of its site, and otherwise counts as 1/n if it's on n pages. Phrases make up three fifths of a score, and the title and the headings one fifth each.
@@ -47,7 +48,7 @@ A match is only accepted if it scores at least 55, leads every other candidate b
 
 ## What's proved
 From the new copy to the condensed rules, as the program applies them, whichever folder rules it chose:
-- Every old page that was found has a row in the sheet for each of its addresses. Each decision and note that was read from the sheet is in its row.
+- Every old page that was found, or found to be missing, has a row in the sheet for each of its addresses. Each decision and note that was read from the sheet is in its row.
 - Once it's been read, a decision is refused just when its row isn't an old page, or it redirects an address that still exists, or it names a page that's missing or forwards.
 - An address that no longer exists is marked as redirected just when a reviewer chose its page, or nobody has decided, its finding is `same page` or `combined`, and the new copy has no folder of that name. Any other that's undecided is in review.
 - Those two findings need the best match's figures to reach the limits above. A match that reaches them is only held back as a split, a lookalike or unreadable.
@@ -61,6 +62,7 @@ The proofs stop at the rules and rows in memory, and don't cover the files that 
 
 ## What's only tested
 - Which files are pages or indexes, which pages forward, how a name is spelled as an address, the address that a canonical link adds, and reading HTML. Generated copies check that every spelling of every file counts as still there, and nothing else does.
+- Finding the pages that weren't saved, on generated folders and links.
 - The scores, and which finding a page gets. Generated families of near twins check that none is sent to another's page, generated blogs that a dropped post isn't sent to a listing of its opening, and generated sections that a sidebar alone is no match.
 - That the list is short, and that one very long page doesn't slow the run much.
 - Writing the sheet and reading it back, on generated decisions and notes, and that decisions survive a later run or a crash.

@@ -1,5 +1,6 @@
 // An address on the site, in one spelling, so that `==` tells whether two are the same.
 import system
+import url
 
 // Both parts are percent-encoded. The path starts with a slash, and a folder's page is written as
 // /about/, which stands for /about/index.html too.
@@ -34,6 +35,21 @@ pub fn Address.parse(text: Str) -> Address? {
   if not path.starts_with("/") { return none }
   Address.of_bytes(try path.bytes.percent_decode(), try (query else "").bytes.percent_decode())
 }
+
+// Returns where a link on this page leads, whatever its host, or none if it isn't a web address.
+pub fn Address.resolve(self, href: Str) -> Address? {
+  // Browsers drop tabs and line breaks, and take a backslash for a slash.
+  link = href.trim().cut('#').0.split_in(breaks).list().join("").replace("\\", "/")
+  whole = try url.resolve_as_written("http://host{@text()}", link.replace(" ", "%20"))
+  (scheme, rest) = whole.cut(':')
+  if scheme.lower_ascii()[..] is not "http" | "https" { return none }
+  Address.parse(try url.repair("http://host{without_host(try rest)}"))
+}
+
+const breaks = ascii_set("\t\r\n")
+
+// Such a link leads to the same place from every page.
+pub fn is_absolute(href: Str) -> Bool { without_host(href).starts_with("/") }
 
 fn without_host(link: Str) -> Text {
   rest =

@@ -61,6 +61,7 @@ class TextCollector(HTMLParser):
         self.blocks = []
         self.canonical = None
         self.forwards = False
+        self.links = []
         self.pieces = []
         self.in_title = False
         self.in_heading = False
@@ -85,6 +86,8 @@ class TextCollector(HTMLParser):
     def handle_starttag(self, tag, attrs):
         if tag == "meta":
             self.read_meta(dict(attrs))
+        if tag == "a":
+            self.read_anchor(attrs)
         if tag in CONTAINERS:
             self.open.append(tag)
             self.count(tag, 1)
@@ -121,6 +124,12 @@ class TextCollector(HTMLParser):
         if is_refresh and not self.skipped:
             self.forwards |= bool(REFRESH_TO_ADDRESS.match(attributes.get("content") or ""))
 
+    def read_anchor(self, attrs):
+        for name, value in attrs:
+            if name == "href":
+                self.links.append(value or "")
+                return
+
     def read_link(self, attributes):
         if "canonical" in (attributes.get("rel") or "").lower().split():
             self.canonical = self.canonical or (attributes.get("href") or "").strip() or None
@@ -141,4 +150,5 @@ def parse(page: bytes) -> Document:
         blocks=collector.blocks,
         canonical=collector.canonical,
         forwards=collector.forwards,
+        links=collector.links,
     )

@@ -9,6 +9,7 @@ pub data Document {
   blocks: List<Block> = [],
   canonical: Text? = none,  // The href of <link rel="canonical">, as it's written.
   forwards: Bool = false,   // The page sends its visitors on, with <meta http-equiv="refresh">.
+  links: List<Text> = [],   // The href of each <a>, as it's written, even in a menu.
 }
 
 pub port PageReader {

@@ -50,7 +50,7 @@ fn run(old_folder: Path, new_folder: Path, out: Path) {
   }
 
   if is_inside { fail Failure.bad_input("{out} is inside one of the sites") }
-  matches = matching.match_pages(old_site.pages, new_site.destinations())
+  matches = matching.match_site(old_site, new_site.destinations())
   settlement = save(matches, new_site, out) catch e {
     fail match e {
       decisions.SheetError(error) => Failure.bad_input("{out}/review.csv: {error.message}")

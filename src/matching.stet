@@ -2,7 +2,7 @@
 import ./address { Address }
 import ./index
 import ./scoring { Candidate, Profile }
-import ./site { Page }
+import ./site { Page, Site }
 
 pub table Finding | is_strong: Bool | label: Str {
   same            | true            | "same page"
@@ -16,6 +16,7 @@ pub table Finding | is_strong: Bool | label: Str {
   no_match        | false           | "no match"
   forwards        | false           | "forwards"
   unreadable      | false           | "unreadable"
+  not_saved       | false           | "not saved"
 }
 
 const min_score = 55
@@ -116,7 +117,31 @@ pub fn Match.new(page: Page, take candidates: List<Candidate>) -> Match {
   Match { addresses: page.addresses(), title: page.document.title, candidates, finding }
 }
 
-pub fn match_pages(old_pages: [Page], new_pages: [Page]) -> List<Match> {
+fn Match.not_saved(place: Address) -> Match {
+  Match { addresses: [place], title: "", candidates: [], finding: :not_saved }
+}
+
+// Returns a match for each page that the old copy holds, or shows to be missing. A missing one has
+// no text, so it takes no part in the scoring.
+pub fn match_site(old_site: Site, new_pages: [Page]) -> List<Match> {
+  claim every page in old_site.pages {
+    any found in result { found.addresses == [page.address] + page.aliases }
+  }
+
+  claim every place in old_site.unsaved() {
+    any found in result { found.addresses == [place] and found.finding is :not_saved }
+  }
+
+  claim every found in result {
+    every candidate in found.candidates {
+      any page in new_pages { page.address == candidate.address }
+    }
+  }
+
+  match_pages(old_site.pages, new_pages) + old_site.unsaved().map(place => Match.not_saved(place))
+}
+
+fn match_pages(old_pages: [Page], new_pages: [Page]) -> List<Match> {
   // No old page is left out, and none loses an address.
   claim result.size == old_pages.size
   claim every at, page in old_pages { result[at].addresses == [page.address] + page.aliases }

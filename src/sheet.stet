@@ -80,7 +80,7 @@ fn remarks(place: Address, row: Row) -> Text {
     return "{warning} {finding_remarks(found)}".trim()
   }
 
-  if row.outcome is :unchanged and found.finding is not :split {
+  if row.outcome is :unchanged and found.finding is not :split | :not_saved {
     if not found.finding.is_strong { return "" }
     best = found.candidates[0].address
     if best.text() == "{place.text()}/" { return "The server is relied on to add the slash." }
@@ -106,6 +106,7 @@ fn finding_remarks(found: Match) -> Text {
     :no_match => "No new page shares anything distinctive with it."
     :forwards => "It only sent visitors on to another page."
     :unreadable => "The page couldn't be parsed."
+    :not_saved => "The old copy couldn't hold the page, since it has a folder of the same name."
   }
 }
 

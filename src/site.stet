@@ -15,7 +15,10 @@ pub fn Page.addresses(self) -> List<Address> { [@address] + @aliases }
 
 pub data Site {
   pages: List<Page>,
-  addresses: Set<Address>,  // These include pictures, downloads and all other files.
+  addresses: Set<Address>,       // These include pictures, downloads and all other files.
+  folders: Set<Address>,         // The name of each, without its slash.
+  linked: Set<Address> = Set(),  // Those names that a page links to.
+  followed: Set<Text> = Set(),   // The absolute links that have been resolved.
 }
 
 pub type LoadError = no_pages | link(name: Text)
@@ -39,7 +42,8 @@ pub fn load(folder: Path) -> Site {
   }
 
   files = entries.filter(entry => entry.stat.kind is :file)
-  var site = Site { pages: [], addresses: addresses_of(files) }
+  folders = entries.filter(entry => entry.stat.kind is :folder and entry.name != ".git")
+  var site = Site { pages: [], addresses: addresses_of(files), folders: addresses_of(folders) }
   for file in files {
     if not is_page(file.name, file.path) { continue }
     bytes = io.read(file.path)
@@ -113,7 +117,19 @@ fn Site.add(edit self, file: Address, take parsed: Document?) {
     @addresses.add(better)
   }
 
+  // The links aren't kept, since a large menu on every page would take more memory than the text.
+  @note_links(page.address, replace(edit page.document.links, []))
   @pages.push(page)
+}
+
+fn Site.note_links(edit self, page: Address, links: [Text]) {
+  for href in links {
+    // Resolving is slow, and most links are in every page's menu.
+    if @followed.has(href) { continue }
+    if address.is_absolute(href) { @followed.add(href) }
+    place = page.resolve(href) else continue
+    if not place.has_query() and @folders.has(place) { @linked.add(place) }
+  }
 }
 
 // Returns the address that visitors know a page by, if its file's name has more than that. The file
@@ -211,4 +227,14 @@ pub fn Site.hidden(self) -> Set<Address> {
   var hidden = Set<Address>()
   for file in @addresses { hidden.extend(file.folders()) }
   hidden
+}
+
+// Returns the pages that wget seems to have dropped in that way: a page links to a folder's name,
+// and no file answers there.
+pub fn Site.unsaved(self) -> List<Address> {
+  claim every place: Address {
+    result.has(place) == (@linked.has(place) and not @live().has(place))
+  }
+
+  @linked.difference(@live()).keys()
 }

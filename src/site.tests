@@ -179,3 +179,15 @@ test "a file is a page just when it's HTML, however it begins" (
   Fs.files["copy/b"] = encoded(start + root.text, encoding)
   expect addresses(site_of([("a.html", "")]).pages).has("/b") == root.is_html
 }
+
+test "the same relative link leads to a different folder from each page" {
+  site = site_of([
+    ("de/a.html", "<a href=shop>"),
+    ("de/shop/tea", ""),
+    ("en/a.html", "<a href=shop>"),
+    ("en/shop/tea", ""),
+    ("fr/shop/tea", ""),
+  ])
+
+  expect site.unsaved() == [at("/de/shop"), at("/en/shop")]
+}

@@ -32,6 +32,13 @@ sed 's|(46%)\.",""|(46%).","/bread/"|' first/review.csv > out/review.csv
 expect_exit 0 old new out
 expect_text out/redirects.nginx.conf '"~^/menu\.html\?" "/bread/";'
 
+# A folder may be empty, if wget was told to reject its files.
+mkdir old/files old/.git
+echo '<a href="files">Files</a> <a href=".git">Source</a>' >> old/menu.html
+expect_exit 0 old new out
+expect_text printed '11 old addresses'
+expect_text out/review.csv '"/files","review","not saved"'
+
 touch blocked
 expect_exit 3 old new blocked
 
