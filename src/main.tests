@@ -419,3 +419,17 @@ test "a folder's name is found as not saved just when it's linked to and has no 
     expect addresses_found("not saved") == missing
   })
 }
+
+test "a page may begin with a server's notice, in either copy" with scenarios {
+  with_home_pages(() => {
+    notice = "Deprecated: mysql_connect(): The mysql extension is deprecated in db.php on line 3\n"
+    save_short("old/a.php", :tea, notice: notice)
+    save_short("new/green.html", :tea)
+    save_short("old/b.html", :hours)
+    save_short("new/times", :hours, notice: "Notice: Undefined index: lang\n")
+    write_file("old/app.js", "var frame = \"<html><body></body></html>\";\n")
+    expect run_command("old new out") == counts(redirected: 2, still_there: 1)
+    expect cell("/a.php", "best match") == "/green.html"
+      and cell("/b.html", "best match") == "/times"
+  })
+}
