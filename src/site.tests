@@ -191,3 +191,32 @@ test "the same relative link leads to a different folder from each page" {
 
   expect site.unsaved() == [at("/de/shop"), at("/en/shop")]
 }
+
+table Name         | on_disk: Str      | is_page_like: Bool {
+  bare             | "b"               | true
+  in_dotted_folder | "v1.2/b"          | true
+  final_dot        | "Acme Inc."       | true
+  php              | "b.min.php"       | true
+  asp              | "b.ASP"           | true
+  aspx             | "b.aspx"          | true
+  jsp              | "b.Jsp"           | true
+  cfm              | "b.cfm"           | true
+  bare_query       | "b?file=c.js"     | true
+  php_query        | "b.php?file=c.js" | true
+  html_query       | "index.html?p=1"  | true
+  htm_query        | "b.HTM?p=1"       | true
+  script           | "b.js"            | false
+  script_query     | "b.js?file=c.php" | false
+  backup           | "b.php.txt"       | false
+  longer           | "b.phps"          | false
+  in_page_folder   | "b.php/c.css"     | false
+}
+
+test "after a notice, a file is a page just when its name and its first 4,096 bytes say so" {
+  name = each(Name.all)
+  opening = each("<!DocType HTML", "<html", "<HTML", "<body")
+  end = each(100, 4096, 4097)
+  Fs.files["copy/{name.on_disk}"] = concat(["Notice:".pad_end(end - opening.size), opening, ">Tea"])
+  expect (site_of([("a.html", "")]).pages.size == 2)
+    == (name.is_page_like and opening != "<body" and end <= 4096)
+}
