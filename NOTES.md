@@ -32,7 +32,7 @@ Addresses
 - The home page is /, and not a language's front page such as /en/. An index file at the top with no query, such as /index.php, counts as the home page too, and so does / with a query.
 
 Pages
-- A page is a file that ends in .html or .htm, or begins like HTML after any blank lines and comments. Other old files get no redirects of their own.
+- A page is a file that ends in .html or .htm, or begins like HTML after any blank lines and comments, or has HTML after a notice as README.md says. Other old files get no redirects of their own.
 - A copy that has a symbolic link in it, or no pages, is refused. Its .git folder is ignored.
 - Text in `nav`, `select`, `noscript`, `svg`, `iframe`, `template`, scripts and styles is ignored.
 - No redirect leads to a page that forwards with a meta refresh. None is suggested to a page whose canonical link names another with the same title.

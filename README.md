@@ -21,6 +21,8 @@ The first two arguments are saved copies of the sites, in which each file's path
 | redirects.nginx.conf, redirects.apache.conf | The same permanent redirects for each server. The top of each file says how to install it. |
 | review.csv | A row for each old address, with the doubtful ones first. It has the best match, its scores, passages that the pages share, and the runners-up. |
 
+A page may begin with plain text, such as a server's notice. Unless its file ends in .html or .htm, it's then only found if `<!doctype html` or `<html` is within its first 4,096 bytes, and its name, before any query, has no extension or ends in .php, .asp, .aspx, .jsp, .cfm, .html or .htm. Case doesn't matter.
+
 Wget can't save both /shop and /shop/tea, and drops /shop. If an old page links to /shop, and the folder shop/ has no index, /shop gets a row with the finding `not saved`. A folder that nothing links to gets none. To have the page matched, save it as shop.html with a canonical link to /shop. If the new copy has a folder shop/ with no index, an old /shop goes to review whatever its finding, since it may still exist.
 
 It exits with 2 for bad arguments, a site that it can't read or a mistake in the sheet, and with 3 if it can't write. Two sites of 20,000 short pages each take about 30 seconds and 1 GB.

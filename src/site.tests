@@ -176,8 +176,16 @@ test "a file is a page just when it's HTML, however it begins" (
   encoding: Encoding,
 ) {
   start = preambles.map(((preamble, repeats)) => preamble.text.repeat(repeats)).join("")
-  Fs.files["copy/b"] = encoded(start + root.text, encoding)
-  expect addresses(site_of([("a.html", "")]).pages).has("/b") == root.is_html
+  for name in ["b", "b.cgi"] {
+    Fs.files["copy/{name}"] = encoded(start + root.text, encoding)
+  }
+
+  pages = addresses(site_of([("a.html", "")]).pages)
+  expect pages.has("/b.cgi") == root.is_html
+
+  // With no extension, a script that quotes HTML can't be told from a page after a notice.
+  has_early_tag = root is :script and encoded(start + "show('<html", encoding).size <= 4096
+  expect pages.has("/b") == (root.is_html or has_early_tag)
 }
 
 test "the same relative link leads to a different folder from each page" {
