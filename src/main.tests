@@ -258,6 +258,7 @@ table Short | title: Str      | text: Str {
   team      | "The team"      | "Four bakers, two drivers and one very patient bookkeeper keep this whole place running through every season"
   store     | "Store"         | "Browse every blend that we stock, sorted by region, strength and price, with free delivery on larger orders"
   company   | "Company"       | "We began with a borrowed cart and a single kettle, and grew slowly by word of mouth alone"
+  jobs      | "Vacancies"     | "An apprentice is wanted for early shifts, with full training given and a hot breakfast included daily"
 }
 
 fn save_short(path: Str, page: Short, notice: Str = "", meta: Str = "", menu: Str = "") {
@@ -431,5 +432,52 @@ test "a page may begin with a server's notice, in either copy" with scenarios {
     expect run_command("old new out") == counts(redirected: 2, still_there: 1)
     expect cell("/a.php", "best match") == "/green.html"
       and cell("/b.html", "best match") == "/times"
+  })
+}
+
+test "a decision covers its page's other row, until it's changed or cleared" with scenarios {
+  with_home_pages(() => {
+    save_short("old/a/index.php", :tea)
+    save_short("new/green.html", :tea)
+    decide("/a/,,none,\n")
+    for _ in 0..2 {
+      expect run_command("old new out") == counts(redirected: 0, still_there: 1, declined: 2)
+      expect cell("/a/index.php", "status") == "no redirect"
+      expect cell("/a/index.php", "decision") == ""
+      expect cell("/a/index.php", "remarks") == "It follows the decision for /a/."
+    }
+
+    write_file("out/review.csv", output("review.csv").replace(`"none"`, `"/"`))
+    expect run_command("old new out") == counts(redirected: 2, still_there: 1)
+    expect output("redirects.nginx.conf").contains(`"~^/a/index\.php\?$" "/";`)
+
+    write_file("out/review.csv", output("review.csv").replace(`,"/",`, `,"",`))
+    expect run_command("old new out") == counts(redirected: 2, still_there: 1)
+    expect output("redirects.nginx.conf").contains(`"~^/a/index\.php\?" "/green.html";`)
+    expect cell("/a/index.php", "remarks") == ""
+  })
+}
+
+test "a row follows a chosen page, unless it has its own decision" with scenarios {
+  with_home_pages(() => {
+    save_short("old/a/index.php", :jobs)
+    save_short("old/b/index.php", :tea)
+    save_short("new/green.html", :tea)
+    save_short("new/y.html", :company)
+    decide("/a/index.php,,/y.html,\n/b/,,none,\n/b/index.php,,/green.html,\n")
+    expect run_command("old new out") == counts(redirected: 3, still_there: 1, declined: 1)
+    expect cell("/a/", "remarks").starts_with("It follows the decision for /a/index.php. No new")
+    expect cell("/b/", "status") == "no redirect" and cell("/b/index.php", "status") == "redirect"
+  })
+}
+
+test "a row that still exists follows no other" with scenarios {
+  with_home_pages(() => {
+    save_short("old/a/index.php", :tea)
+    save_short("new/a/index.html", :store)
+    save_short("new/y.html", :company)
+    decide("/a/index.php,,/y.html,\n")
+    expect run_command("old new out") == counts(redirected: 1, still_there: 2)
+    expect cell("/a/", "remarks") == ""
   })
 }
