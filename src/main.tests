@@ -481,3 +481,60 @@ test "a row that still exists follows no other" with scenarios {
     expect cell("/a/", "remarks") == ""
   })
 }
+
+// Returns where an address's own line leads, or "" if it has none.
+fn nginx_target(place: Str) -> Text {
+  config = output("redirects.nginx.conf").replace(`(?:index\.html)?`, "").replace(`\`, "")
+  rest = config.cut_text("\"~^{place}?\" \"").1 else return ""
+  rest.cut('"').0
+}
+
+// An old file with two addresses, a file of the new copy, and what that says of each address.
+table Pair | file: Str | short: Str | new_file: Str | of_short: outcome.Presence
+    | of_file: outcome.Presence {
+  index_gone    | "a/index.php" | "/a/" | "b"             | :gone   | :gone
+  folder_live   | "a/index.php" | "/a/" | "a/index.html"  | :live   | :gone
+  index_hidden  | "a/index.php" | "/a/" | "a/index.php/b" | :gone   | :hidden
+  stated_gone   | "a.html"      | "/a"  | "b"             | :gone   | :gone
+  stated_hidden | "a.html"      | "/a"  | "a/b"           | :hidden | :gone
+  file_live     | "a.html"      | "/a"  | "a.html"        | :gone   | :live
+}
+
+test "each of a page's two rows goes by its own decision, or else the other's" with scenarios {
+  pair = each(Pair.all)
+  choices = [each("", "none", "/x.html"), each("", "none", "/y.html")]
+  places = [pair.short, "/{pair.file}"[..]]
+  presences = [pair.of_short, pair.of_file]
+
+  // It's refused.
+  if [0, 1].any(n => presences[n] is :live and choices[n].starts_with("/")) { return }
+
+  with_home_pages(() => {
+    save_short("old/{pair.file}", :tea, meta: "<link rel=canonical href={pair.short}>")
+
+    // A link with an empty query makes wget save the file's address a second time.
+    if each(false, true) { save_short("old/{pair.file}?", :hours) }
+    for (name, page) in [("green", Short.tea), ("times", :hours), ("x", :store), ("y", :team)] {
+      save_short("new/{name}.html", page)
+    }
+
+    write_file("new/{pair.new_file}", "")
+    decide([0, 1].map(n => "{places[n]},,{choices[n]},a note\n").join(""))
+    expect run_command("old new out").exit_code == 0
+    for n in 0..2 {
+      follows = presences[n] is :gone and choices[n] == "" and choices[1 - n] != ""
+      choice = choices[if follows { 1 - n } else { n }]
+      (status, target) = match (presences[n], choice) {
+        (:live, _) => ("still exists", "")
+        (:hidden, "") => ("review", "")
+        (_, "none") => ("no redirect", "")
+        (_, "") => ("redirect", "/green.html")
+        else => ("redirect", choice)
+      }
+
+      expect nginx_target(places[n]) == target
+      expect cell(places[n], "status") == status and cell(places[n], "decision") == choices[n]
+      expect cell(places[n], "remarks").contains("decision for {places[1 - n]}.") == follows
+    }
+  })
+}

@@ -144,6 +144,29 @@ pub fn settle(matches: [Match], entries: Map<Address, Entry>, new_site: Site) ->
     }
   }
 
+  // Two rows of one page only lead to different pages if the reviewer decided each.
+  claim every place, row in result.rows {
+    every other, other_row in result.rows {
+      if row.found == other_row.found
+          and result.rules.follow(place) is some(target)
+          and result.rules.follow(other) is some(other_target) {
+        target == other_target
+          or (row.entry.decision is not none and other_row.entry.decision is not none)
+      }
+    }
+  }
+
+  // An undecided address is never redirected against a decision for its page's other one.
+  claim every place, row in result.rows {
+    every other in row.found.addresses {
+      if row.entry.decision is none
+          and result.rules.follow(place) is some(target)
+          and entries.get(other)?.decision is some(decision) {
+        decision == Decision.redirect(target)
+      }
+    }
+  }
+
   // No file of the new copy is redirected, in any of its spellings.
   claim every place in new_site.live() { result.rules.follow(place) is none }
   claim every file in new_site.addresses {
