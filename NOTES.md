@@ -8,17 +8,17 @@
 - Text alone can't tell a revised page from a twin that only the new site has, or a combined page from a listing that has nearly all of a dropped post. Both are accepted, unless another old page fits the same text better. So a dropped "Red pot" and "Blue pot" both lead to a new "Green pot" with the same description. Should a match whose title differs always go to review?
 - Should a decision be able to lead to another site, or to a `#` within a page? Both are refused, and so is a pasted link to the site itself, since the command doesn't know its host.
 - Should an old /a/ that moved be redirected at /a too? It isn't, though the old server probably added the slash.
-- Should a decision cover all of a page's addresses? /a/ and /a/index.php have a row each, so `none` for one leaves the other redirected.
 - Should a refresh after a long delay, such as a session's timeout, count as forwarding? It does, so no redirect can lead to such a page. One that forwards by a script doesn't count.
 - Should the command read a list of addresses, or wget's WARC file? File names lose some: /Why%3F is taken for /Why.
 
 ## Rules that must always hold
 1. Every accepted old address leads to exactly its chosen page.
 2. It gets there in one step: the chosen page exists, and isn't redirected itself.
-3. An address that still exists is never redirected, whether it's a page or any other file.
+3. An address that still exists is never redirected, whether it's a page or any other file, and whatever was decided for another.
 4. A weak match goes to review, and no rule redirects it until a person decides.
 5. Nothing is dumped on the home page: only an address that was accepted for it leads there.
 6. Every old page that the copy holds, or shows to be missing, is on the review sheet, and running the command again loses no decision.
+7. A page's addresses are never redirected to different pages, unless the reviewer decided each.
 
 ## Other rules
 Addresses
@@ -27,7 +27,7 @@ Addresses
 - /a may still exist if the new copy has a folder a/ with no index, since wget can't save a page there. It goes to review whatever its match, and no folder rule redirects it.
 - A folder's index.htm, index.php, default.asp or default.aspx also has the folder's address, unless another file has it. In the new copy, that address still exists even if the file isn't a page or has a query.
 - If a.html gives /a as its canonical address, on whatever host, it has both, and redirects lead to /a.
-- A `?` in a file's name begins a query. Such a page is redirected only for exactly that query. An encoded `&` or `=` in a query is lost when it's saved, so isn't matched. The files `a` and `a?` have one address, and the sheet shows one of them.
+- A `?` in a file's name begins a query. Such a page is redirected only for exactly that query. An encoded `&` or `=` in a query is lost when it's saved, so isn't matched. The files `a` and `a?` have one address, and the sheet shows one of them. If one has a second address, it's that one.
 - Any other rule also applies when a visitor adds a query, which is dropped. It doesn't if it leads to the home page, or if the new site has that path with some query.
 - The home page is /, and not a language's front page such as /en/. An index file at the top with no query, such as /index.php, counts as the home page too, and so does / with a query.
 
@@ -52,5 +52,6 @@ Folder rules
 The sheet
 - A decision may name any file of the new site that doesn't forward, including the home page. One with a host or a `#` is refused.
 - Nothing is written if a decision can't be understood or carried out, or if a filled-in row is no longer an old page.
+- A row with only a note has no decision, so it follows its page's other row. It follows a `none` even on a row that still exists.
 - `accept` is written back as the address that was accepted, so a later run can't change its meaning.
 - The sheet is saved before the rules. After a crash, run the command again.

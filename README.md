@@ -30,6 +30,8 @@ It exits with 2 for bad arguments, a site that it can't read or a mistake in the
 ## Reviewing
 In the sheet's `decision` column, write `accept`, the path of a better page such as `/about/`, or `none` for no redirect. That also overrides a match that was accepted. Save the sheet in place as UTF-8 CSV, and run the same command again. It keeps the `decision` and `note` columns, and rewrites everything else.
 
+A page may have two rows, such as /a/ and /a/index.php. A row with no decision of its own follows the other's, and its remarks say so. Its `decision` cell stays empty, so changing or clearing your one decision changes both. A row that still exists, or may still exist, follows no other.
+
 | Finding | Accepted | Meaning |
 |-|-|-|
 | same page | yes | One new page clearly has its text. |
@@ -52,7 +54,8 @@ A match is only accepted if it scores at least 55, leads every other candidate b
 From the new copy to the condensed rules, as the program applies them, whichever folder rules it chose:
 - Every old page that was found, or found to be missing, has a row in the sheet for each of its addresses. Each decision and note that was read from the sheet is in its row.
 - Once it's been read, a decision is refused just when its row isn't an old page, or it redirects an address that still exists, or it names a page that's missing or forwards.
-- An address that no longer exists is marked as redirected just when a reviewer chose its page, or nobody has decided, its finding is `same page` or `combined`, and the new copy has no folder of that name. Any other that's undecided is in review.
+- A row follows another just when it has no decision, its page's other row has one, and the new copy has neither its address nor a folder of that name. Two rows that show the same page only lead to different pages if each was decided.
+- An address that no longer exists is marked as redirected just when a reviewer chose its page, on its row or the one that it follows, or else no decision applies, its finding is `same page` or `combined`, and the new copy has no folder of that name. Any other that's undecided is in review.
 - Those two findings need the best match's figures to reach the limits above. A match that reaches them is only held back as a split, a lookalike or unreadable.
 - Every address that's marked as redirected leads to exactly its chosen page. That page is in the new copy, wasn't found to forward, and isn't redirected again.
 - No file that's listed in the new copy is redirected: not at its own address, nor at its folder's if it's an index, with or without the slash. Nor is an address that's in review or was declined.
@@ -64,6 +67,7 @@ The proofs stop at the rules and rows in memory, and don't cover the files that 
 
 ## What's only tested
 - Which files are pages or indexes, which pages forward, how a name is spelled as an address, the address that a canonical link adds, and reading HTML. Generated copies check that every spelling of every file counts as still there, and nothing else does.
+- That both of a page's rows show that page, even if wget saved one of its addresses twice.
 - Finding the pages that weren't saved, on generated folders and links.
 - The scores, and which finding a page gets. Generated families of near twins check that none is sent to another's page, generated blogs that a dropped post isn't sent to a listing of its opening, and generated sections that a sidebar alone is no match.
 - That the list is short, and that one very long page doesn't slow the run much.

@@ -41,6 +41,9 @@ pub type Match {
 }
   claim if @finding.is_strong { is_convincing(@candidates) }
 
+  // So a row has at most one other whose decision it could follow.
+  claim @addresses.size <= 2
+
   // Otherwise n combined pages would take n² of memory.
   claim @others.size <= max_listed
 
@@ -125,7 +128,7 @@ fn Match.not_saved(place: Address) -> Match {
 // no text, so it takes no part in the scoring.
 pub fn match_site(old_site: Site, new_pages: [Page]) -> List<Match> {
   claim every page in old_site.pages {
-    any found in result { found.addresses == [page.address] + page.aliases }
+    any found in result { page.is_at(found.addresses) }
   }
 
   claim every place in old_site.unsaved() {
@@ -144,7 +147,7 @@ pub fn match_site(old_site: Site, new_pages: [Page]) -> List<Match> {
 fn match_pages(old_pages: [Page], new_pages: [Page]) -> List<Match> {
   // No old page is left out, and none loses an address.
   claim result.size == old_pages.size
-  claim every at, page in old_pages { result[at].addresses == [page.address] + page.aliases }
+  claim every at, page in old_pages { page.is_at(result[at].addresses) }
   claim every found in result {
     every candidate in found.candidates {
       any page in new_pages { page.address == candidate.address }

@@ -20,7 +20,29 @@ fn presence_of(place: Address, live: Set<Address>, hidden: Set<Address>) -> Pres
   if live.has(place) { :live } else if hidden.has(place) { :hidden } else { :gone }
 }
 
-pub data Row { found: Match, entry: Entry, presence: Presence, outcome: Outcome }
+pub data Row {
+  found: Match,
+  entry: Entry,
+  presence: Presence,
+  follows: Address? = none,  // The page's other address, if the decision for that one applies here.
+  outcome: Outcome,
+}
+
+// The decision that applies to a row.
+spec fn decision_for(row: Row, entries: Map<Address, Entry>) -> Decision? {
+  if row.follows is some(other) { entries.get(other)?.decision } else { row.entry.decision }
+}
+
+// An address that's gone and undecided follows any decision for its page, and no other address
+// does.
+spec fn follows_as_due(row: Row, entries: Map<Address, Entry>) -> Bool {
+  may_follow = row.presence is :gone and row.entry.decision is none
+  if row.follows is some(other) {
+    may_follow and row.found.addresses.has(other) and entries.get(other)?.decision is not none
+  } else {
+    not may_follow or every other in row.found.addresses { entries.get(other)?.decision is none }
+  }
+}
 
 pub data Settlement { rows: Map<Address, Row>, rules: Rules }
 
@@ -35,8 +57,7 @@ spec fn is_accepted(found: Match, decision: Decision?, target: Address) -> Bool 
 
 // The row has the outcome that it's owed. An address that exists outranks a decision, and a
 // decision outranks a match.
-spec fn is_due(row: Row) -> Bool {
-  decision = row.entry.decision
+spec fn is_due(row: Row, decision: Decision?) -> Bool {
   is_live = row.presence is :live
   is_safe = row.presence is :gone and row.found.finding is :same | :combined
   match row.outcome {
@@ -127,7 +148,10 @@ pub fn settle(matches: [Match], entries: Map<Address, Entry>, new_site: Site) ->
 
   // The sheet shows a reviewer's choice or a strong match as redirected, and a weak one as in
   // review.
-  claim every _, row in result.rows { is_due(row) }
+  claim every _, row in result.rows {
+    follows_as_due(row, entries) and is_due(row, decision_for(row, entries))
+  }
+
   claim every place, row in result.rows {
     (row.presence is :live) == new_site.live().has(place)
       and (row.presence is :gone)
@@ -138,7 +162,7 @@ pub fn settle(matches: [Match], entries: Map<Address, Entry>, new_site: Site) ->
   claim every place, row in result.rows { result.rules.follow(place) == row.outcome.target() }
   claim every _, row in result.rows {
     if row.outcome is :redirect(target) {
-      is_accepted(row.found, row.entry.decision, target)
+      is_accepted(row.found, decision_for(row, entries), target)
         and new_site.is_endpoint(target)
         and result.rules.follow(target) is none
     }
@@ -215,11 +239,15 @@ fn rows_for(
   hidden: Set<Address>,
 ) -> Map<Address, Row> {
   claim every _, row in result {
-    if row.outcome is :redirect(target) { is_accepted(row.found, row.entry.decision, target) }
+    if row.outcome is :redirect(target) {
+      is_accepted(row.found, decision_for(row, entries), target)
+    }
   }
 
   claim every place, row in result {
-    row.presence == presence_of(place, live, hidden) and is_due(row)
+    row.presence == presence_of(place, live, hidden)
+      and follows_as_due(row, entries)
+      and is_due(row, decision_for(row, entries))
   }
 
   claim every found in matches {
@@ -232,10 +260,21 @@ fn rows_for(
   var rows = Map<Address, Row>()
   for found in matches {
     for place in found.addresses {
+      // The file a/index.php? mustn't take one of the two rows of a/index.php.
+      if rows.get(place) is some(row) and row.found.addresses.size > found.addresses.size {
+        continue
+      }
+
       entry = entries.get(place) else Entry {}
       presence = presence_of(place, live, hidden)
-      outcome = outcome_of(found, entry.decision, presence)
-      rows[place] = Row { found, entry, presence, outcome }
+      follows: Address? = if presence is :gone and entry.decision is none {
+        found.addresses.first_where(other => entries.get(other)?.decision is not none)
+      } else {
+        none
+      }
+
+      outcome = outcome_of(found, entries.get(follows else place)?.decision, presence)
+      rows[place] = Row { found, entry, presence, follows, outcome }
     }
   }
 

@@ -80,6 +80,10 @@ fn remarks(place: Address, row: Row) -> Text {
     return "{warning} {finding_remarks(found)}".trim()
   }
 
+  if row.follows is some(other) {
+    return "It follows the decision for {other.text()}. {finding_remarks(found)}".trim()
+  }
+
   if row.outcome is :unchanged and found.finding is not :split | :not_saved {
     if not found.finding.is_strong { return "" }
     best = found.candidates[0].address

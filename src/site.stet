@@ -6,12 +6,19 @@ import ./document { Document, PageReader }
 
 pub data Page {
   address: Address,
-  aliases: List<Address> = [],  // Other addresses that lead to the same file.
+  alias: Address? = none,  // Another address that leads to the same file.
   document: Document,
   is_readable: Bool = true,
 }
 
-pub fn Page.addresses(self) -> List<Address> { [@address] + @aliases }
+pub fn Page.addresses(self) -> List<Address> {
+  if @alias is some(alias) { [@address, alias] } else { [@address] }
+}
+
+// These are the page's addresses, with none left out.
+pub spec fn Page.is_at(self, places: [Address]) -> Bool {
+  places.first() == @address and places.get(1) == @alias and places.size <= 2
+}
 
 pub data Site {
   pages: List<Page>,
@@ -130,7 +137,7 @@ fn Site.add(edit self, file: Address, take parsed: Document?) {
   var page = Page { address: file, document, is_readable }
   if better_address(file, page.document) is some(better) and not @addresses.has(better) {
     page.address = better
-    page.aliases.push(file)
+    page.alias = file
     @addresses.add(better)
   }
 
@@ -164,7 +171,7 @@ fn stated_address(document: Document) -> Address? { Address.parse(try document.c
 // The copy has a file at this address, and it doesn't send the visitor on.
 pub spec fn Site.is_endpoint(self, place: Address) -> Bool {
   @addresses.has(place) and every page in @pages {
-    if page.document.forwards { page.address != place and not page.aliases.has(place) }
+    if page.document.forwards { page.address != place and page.alias != place }
   }
 }
 

@@ -41,7 +41,7 @@ test "a page is known by its folder, or by the address that it states" {
   ])
 
   expect addresses(site.pages) == ["/a", "/b.html", "/c/", "/d/index.htm", "/d/"]
-  expect site.pages[0].aliases == [at("/a.html")] and site.pages[2].aliases == [at("/c/index.php")]
+  expect site.pages[0].alias == at("/a.html") and site.pages[2].alias == at("/c/index.php")
 }
 
 test "no redirect leads to a copy of a page, or to a page that forwards" {
