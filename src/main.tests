@@ -538,3 +538,33 @@ test "each of a page's two rows goes by its own decision, or else the other's" w
     }
   })
 }
+
+fn refresh(seconds: Int) -> Text {
+  "<meta http-equiv=\"refresh\" content=\"{seconds}; url=/timeout.aspx\">"
+}
+
+test "a page with a session's timeout is an ordinary page, in either copy" with scenarios {
+  with_home_pages(() => {
+    save_short("old/a.aspx", :tea, meta: refresh(1200))
+    save_short("new/green.html", :tea)
+    save_short("old/b.html", :hours)
+    save_short("new/times.aspx", :hours, meta: refresh(60))
+    save_short("old/c.html", :team, meta: refresh(59))
+    save_short("new/people.html", :team)
+    expect run_command("old new out") == counts(redirected: 2, still_there: 1, to_review: 1)
+    expect cell("/c.html", "finding") == "forwards"
+
+    decide("/c.html,,/times.aspx,\n")
+    expect run_command("old new out") == counts(redirected: 3, still_there: 1)
+  })
+}
+
+test "a decision can't lead to a page that forwards within a minute" with scenarios {
+  with_home_pages(() => {
+    save_short("old/a.html", :tea)
+    save_short("new/green.aspx", :tea, meta: refresh(59))
+    decide("/a.html,,/green.aspx,\n")
+    problem = "/a.html can't lead to /green.aspx, which is missing or forwards elsewhere"
+    expect run_command("old new out") == refusal("out/review.csv: {problem}")
+  })
+}
