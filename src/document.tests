@@ -46,11 +46,31 @@ test "a refresh needs no semicolon" {
   expect PageReader.parse(`<meta http-equiv=refresh content="0 url=/tea">`).forwards
 }
 
-test "a refresh forwards just when it has an address, however it's spelled" {
+test "a quick refresh forwards just when it has an address, however it's spelled" {
   target = each("url=/tea", "URL = '/tea'", "/tea", "")
   content = "{each("0", " 15", "0.5")}{each(";", ",", " ", " ; ", "  ")}{target}"
   expect PageReader.parse("<meta http-equiv=refresh content=\"{content}\">").forwards
     == (target != "")
+}
+
+fn refresh(delay: Str) -> Text { "<meta http-equiv=refresh content='{delay}; url=/tea'>" }
+
+fn forwards_after(delay: Str) -> Bool { PageReader.parse(refresh(delay)).forwards }
+
+test "a refresh forwards just when its delay is under a minute" {
+  seconds = each(0, 5, 6, 59, 60, 61, 100, 1200)
+  delay = "{each("", " 00")}{seconds}{each("", ".", ".999999999999999999", ".5.5")}"
+  expect forwards_after(delay) == (seconds < 60)
+}
+
+test "a delay may have no whole seconds, or any number of digits" {
+  expect forwards_after(each(".75", "0".repeat(5000)))
+  expect not forwards_after("9".repeat(5000))
+}
+
+test "a timeout doesn't hide a page's other refresh" {
+  tags = each(["0", "1200"], ["1200", "0"]).map(delay => refresh(delay))
+  expect PageReader.parse(tags.join("")).forwards
 }
 
 table Piece | text: Str {
