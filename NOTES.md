@@ -8,7 +8,6 @@
 - Text alone can't tell a revised page from a twin that only the new site has, or a combined page from a listing that has nearly all of a dropped post. Both are accepted, unless another old page fits the same text better. So a dropped "Red pot" and "Blue pot" both lead to a new "Green pot" with the same description. Should a match whose title differs always go to review?
 - Should a decision be able to lead to another site, or to a `#` within a page? Both are refused, and so is a pasted link to the site itself, since the command doesn't know its host.
 - Should an old /a/ that moved be redirected at /a too? It isn't, though the old server probably added the slash.
-- Should a refresh after a long delay, such as a session's timeout, count as forwarding? It does, so no redirect can lead to such a page. One that forwards by a script doesn't count.
 - Should the command read a list of addresses, or wget's WARC file? File names lose some: /Why%3F is taken for /Why.
 
 ## Rules that must always hold
@@ -35,7 +34,8 @@ Pages
 - A page is a file that ends in .html or .htm, or begins like HTML after any blank lines and comments, or has HTML after a notice as README.md says. Other old files get no redirects of their own.
 - A copy that has a symbolic link in it, or no pages, is refused. Its .git folder is ignored.
 - Text in `nav`, `select`, `noscript`, `svg`, `iframe`, `template`, scripts and styles is ignored.
-- No redirect leads to a page that forwards with a meta refresh. None is suggested to a page whose canonical link names another with the same title.
+- In either copy, a page forwards if it has a meta refresh to an address with a delay under 60 seconds. With a longer one, such as a session's timeout, it's an ordinary page.
+- No redirect leads to a page that forwards. None is suggested to a page whose canonical link names another with the same title.
 - A page that was split into more than about 50 is found to be weak, and not split. Both go to review.
 - A page that can't be parsed gets a warning, and the run goes on.
 - Of old pages that match the same text and score within 10, one goes to review if another shares more phrases with the new page, or matches its title or headings better. So a print version that differs a little may go to review. Exact copies are all accepted.

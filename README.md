@@ -42,7 +42,7 @@ A page may have two rows, such as /a/ and /a/index.php. A row with no decision o
 | excerpt | no | The new page has another title and lacks the old one's ending, as a listing would. |
 | home page only | no | The best match is the home page, which isn't the same page. |
 | weak, no match | no | Too little distinctive text is shared, or nothing is. |
-| forwards, unreadable | no | The old page only sent visitors on, or couldn't be parsed. |
+| forwards, unreadable | no | The old page only sent visitors on, by a refresh in under 60 seconds, or couldn't be parsed. |
 | not saved | no | The old site links to it, but its copy couldn't hold the page. |
 
 ## Scores

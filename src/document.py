@@ -24,7 +24,8 @@ INLINE = {
 }
 
 DECLARED_CHARSET = re.compile(rb"""<meta[^<>]{0,200}charset\s*=\s*["']?([\w-]+)""", re.IGNORECASE)
-REFRESH_TO_ADDRESS = re.compile(r"\s*[\d.]+[\s;,]+[^\s;,]")
+REFRESH_TO_ADDRESS = re.compile(r"\s*([\d.]+)[\s;,]+[^\s;,]")
+TIMEOUT_SECONDS = 60  # A refresh this late ends a session, and the page is there to be read.
 
 
 def decode(page: bytes) -> str:
@@ -52,6 +53,15 @@ def decode(page: bytes) -> str:
 
 def tidy(pieces: list[str]) -> str:
     return " ".join("".join(pieces).split())
+
+
+def refresh_forwards(content: str) -> bool:
+    refresh = REFRESH_TO_ADDRESS.match(content)
+    if not refresh:
+        return False
+
+    # Browsers only read the whole seconds. Unlike int, float takes any number of digits.
+    return float(refresh[1].partition(".")[0] or 0) < TIMEOUT_SECONDS
 
 
 class TextCollector(HTMLParser):
@@ -122,7 +132,7 @@ class TextCollector(HTMLParser):
         # A refresh in <noscript> leads to a plain version, and the page is still a real one.
         is_refresh = (attributes.get("http-equiv") or "").lower() == "refresh"
         if is_refresh and not self.skipped:
-            self.forwards |= bool(REFRESH_TO_ADDRESS.match(attributes.get("content") or ""))
+            self.forwards |= refresh_forwards(attributes.get("content") or "")
 
     def read_anchor(self, attrs):
         for name, value in attrs:

@@ -8,7 +8,7 @@ pub data Document {
   title: Text = "",
   blocks: List<Block> = [],
   canonical: Text? = none,  // The href of <link rel="canonical">, as it's written.
-  forwards: Bool = false,   // The page sends its visitors on, with <meta http-equiv="refresh">.
+  forwards: Bool = false,   // A <meta http-equiv="refresh"> sends visitors on within a minute.
   links: List<Text> = [],   // The href of each <a>, as it's written, even in a menu.
 }
 
