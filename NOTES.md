@@ -1,14 +1,7 @@
 # Notes
 
 ## Open questions
-- The spec names no web server. The rules are written for both nginx and Apache.
-- The spec doesn't say where a split page should lead. An address can lead to only one page, so a person chooses.
-- The spec doesn't say how a doubtful match gets accepted. The reviewer writes the choice in the review sheet, and runs the command again.
-- "Still exists" is judged by the saved copy of the new site. An address that the copy lacks is unknown to the command, and a folder rule may catch it.
-- Text alone can't tell a revised page from a twin that only the new site has, or a combined page from a listing that has nearly all of a dropped post. Both are accepted, unless another old page fits the same text better. So a dropped "Red pot" and "Blue pot" both lead to a new "Green pot" with the same description. Should a match whose title differs always go to review?
-- Should a decision be able to lead to another site, or to a `#` within a page? Both are refused, and so is a pasted link to the site itself, since the command doesn't know its host.
-- Should an old /a/ that moved be redirected at /a too? It isn't, though the old server probably added the slash.
-- Should the command read a list of addresses, or wget's WARC file? File names lose some: /Why%3F is taken for /Why.
+- After a notice, the ticket's endings for a page's name leave out .html and .htm. They count too, so that index.html?p=1 isn't lost. Is that wanted?
 
 ## Rules that must always hold
 1. Every accepted old address leads to exactly its chosen page.
@@ -21,6 +14,9 @@
 
 ## Other rules
 Addresses
+- They come from the copies' file names and the old pages' links, and not from a list or a WARC file. So /Why%3F is taken for /Why.
+- "Still exists" is judged by the saved copy of the new site. An address that the copy lacks is unknown to the command, and a folder rule may catch it.
+- An old /a/ that moved isn't redirected at /a.
 - /a/ and /a/index.html are one address. Addresses are case-sensitive, and both sites are taken to be on one host.
 - /a still exists if the new site has /a/, since servers add the slash. So does /a?x if it has /a/?x.
 - /a may still exist if the new copy has a folder a/ with no index, since wget can't save a page there. It goes to review whatever its match, and no folder rule redirects it.
@@ -34,8 +30,10 @@ Pages
 - A page is a file that ends in .html or .htm, or begins like HTML after any blank lines and comments, or has HTML after a notice as README.md says. Other old files get no redirects of their own.
 - A copy that has a symbolic link in it, or no pages, is refused. Its .git folder is ignored.
 - Text in `nav`, `select`, `noscript`, `svg`, `iframe`, `template`, scripts and styles is ignored.
-- In either copy, a page forwards if it has a meta refresh to an address with a delay under 60 seconds. With a longer one, such as a session's timeout, it's an ordinary page.
+- In either copy, a page forwards if it has a meta refresh to an address with a delay under 60 seconds. With a longer one, such as a session's timeout, it's an ordinary page. So is one that forwards by a script.
 - No redirect leads to a page that forwards. None is suggested to a page whose canonical link names another with the same title.
+- An address can lead to only one page, so a person chooses where a split page leads.
+- A match under another title is accepted, since relaunches often retitle pages. So is a twin or a listing with the same text, unless another old page fits that text better.
 - A page that was split into more than about 50 is found to be weak, and not split. Both go to review.
 - A page that can't be parsed gets a warning, and the run goes on.
 - Of old pages that match the same text and score within 10, one goes to review if another shares more phrases with the new page, or matches its title or headings better. So a print version that differs a little may go to review. Exact copies are all accepted.
@@ -50,7 +48,7 @@ Folder rules
 - One that leads to a single page has to be right for most of the pages that it covers.
 
 The sheet
-- A decision may name any file of the new site that doesn't forward, including the home page. One with a host or a `#` is refused.
+- A decision may name any file of the new site that doesn't forward, including the home page. One with a host or a `#` is refused, even a pasted link to the site itself, since the command doesn't know its host.
 - Nothing is written if a decision can't be understood or carried out, or if a filled-in row is no longer an old page.
 - A row with only a note has no decision, so it follows its page's other row. It follows a `none` even on a row that still exists.
 - `accept` is written back as the address that was accepted, so a later run can't change its meaning.

@@ -45,6 +45,10 @@ A page may have two rows, such as /a/ and /a/index.php. A row with no decision o
 | forwards, unreadable | no | The old page only sent visitors on, by a refresh in under 60 seconds, or couldn't be parsed. |
 | not saved | no | The old site links to it, but its copy couldn't hold the page. |
 
+Some mistakes are accepted without review, so look over the redirected rows too:
+- Relaunches often retitle pages, so a match under another title is accepted. A dropped product can thus lead to its twin, as "Red pot" to a new "Green pot" with the same description, and a dropped post to a listing that has all its text.
+- A script's redirect isn't seen. Such a page counts as an ordinary one, so a redirect to it takes a second step.
+
 ## Scores
 Python's html.parser reads each page. A phrase is three words in a row. A phrase, a heading or a word of a title is ignored if it's on most pages of its site, and otherwise counts as 1/n if it's on n pages. Phrases make up three fifths of a score, and the title and the headings one fifth each.
 
@@ -55,7 +59,7 @@ From the new copy to the condensed rules, as the program applies them, whichever
 - Every old page that was found, or found to be missing, has a row in the sheet for each of its addresses. Each decision and note that was read from the sheet is in its row.
 - Once it's been read, a decision is refused just when its row isn't an old page, or it redirects an address that still exists, or it names a page that's missing or forwards.
 - A row follows another just when it has no decision, its page's other row has one, and the new copy has neither its address nor a folder of that name. Two rows that show the same page only lead to different pages if each was decided.
-- An address that no longer exists is marked as redirected just when a reviewer chose its page, on its row or the one that it follows, or else no decision applies, its finding is `same page` or `combined`, and the new copy has no folder of that name. Any other that's undecided is in review.
+- An address that no longer exists is marked as redirected just when a reviewer chose its page, on its row or the one that it follows, or else no decision applies, its finding is `same page` or `combined`, and the new copy has no folder of that name. Any other that no decision applies to is in review.
 - Those two findings need the best match's figures to reach the limits above. A match that reaches them is only held back as a split, a lookalike or unreadable.
 - Every address that's marked as redirected leads to exactly its chosen page. That page is in the new copy, wasn't found to forward, and isn't redirected again.
 - No file that's listed in the new copy is redirected: not at its own address, nor at its folder's if it's an index, with or without the slash. Nor is an address that's in review or was declined.
