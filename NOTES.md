@@ -1,7 +1,8 @@
 # Notes
 
 ## Open questions
-- After a notice, the ticket's endings for a page's name leave out .html and .htm. They count too, so that index.html?p=1 isn't lost. Is that wanted?
+- If an earlier redirect's chain ends at a row in review, it shows that row's best match, as where it "would lead". Is that wanted, or should the cell be empty?
+- A listed //a or /a//b is kept as it's written, and gets its own row. Servers usually merge slashes, and then treat it as /a or /a/b, whatever its row says. Should the list merge them too?
 
 ## Rules that must always hold
 1. Every accepted old address leads to exactly its chosen page.
@@ -11,10 +12,13 @@
 5. Nothing is dumped on the home page: only an address that was accepted for it leads there.
 6. Every old page that the copy holds, or shows to be missing, is on the review sheet, and running the command again loses no decision.
 7. A page's addresses are never redirected to different pages, unless the reviewer decided each.
+8. Every listed address is on the sheet, and no list changes where an old page's address leads.
+9. An earlier redirect that the reviewer hasn't decided is only ever redirected, in one step, to where its next address ends up, and never to the home page.
+10. No rule redirects a listed address that's in review or declined.
 
 ## Other rules
 Addresses
-- They come from the copies' file names and the old pages' links, and not from a list or a WARC file. So /Why%3F is taken for /Why.
+- They come from the copies' file names, the old pages' links and any list, and not from a WARC file. So a saved /Why%3F is taken for /Why.
 - "Still exists" is judged by the saved copy of the new site. An address that the copy lacks is unknown to the command, and a folder rule may catch it.
 - An old /a/ that moved isn't redirected at /a.
 - /a/ and /a/index.html are one address. Addresses are case-sensitive, and both sites are taken to be on one host.
@@ -22,12 +26,12 @@ Addresses
 - /a may still exist if the new copy has a folder a/ with no index, since wget can't save a page there. It goes to review whatever its match, and no folder rule redirects it.
 - A folder's index.htm, index.php, default.asp or default.aspx also has the folder's address, unless another file has it. In the new copy, that address still exists even if the file isn't a page or has a query.
 - If a.html gives /a as its canonical address, on whatever host, it has both, and redirects lead to /a.
-- A `?` in a file's name begins a query. Such a page is redirected only for exactly that query. An encoded `&` or `=` in a query is lost when it's saved, so isn't matched. The files `a` and `a?` have one address, and the sheet shows one of them. If one has a second address, it's that one.
+- A `?` in a file's name begins a query. Such a page is redirected only for exactly that query. An encoded `&` or `=` in a query is lost when it's saved or listed, so isn't matched. The files `a` and `a?` have one address, and the sheet shows one of them. If one has a second address, it's that one.
 - Any other rule also applies when a visitor adds a query, which is dropped. It doesn't if it leads to the home page, or if the new site has that path with some query.
 - The home page is /, and not a language's front page such as /en/. An index file at the top with no query, such as /index.php, counts as the home page too, and so does / with a query.
 
 Pages
-- A page is a file that ends in .html or .htm, or begins like HTML after any blank lines and comments, or has HTML after a notice as README.md says. Other old files get no redirects of their own.
+- A page is a file that ends in .html or .htm, or begins like HTML after any blank lines and comments, or has HTML after a notice as README.md says. Other old files get no redirects of their own, unless they're listed.
 - A copy that has a symbolic link in it, or no pages, is refused. Its .git folder is ignored.
 - Text in `nav`, `select`, `noscript`, `svg`, `iframe`, `template`, scripts and styles is ignored.
 - In either copy, a page forwards if it has a meta refresh to an address with a delay under 60 seconds. With a longer one, such as a session's timeout, it's an ordinary page. So is one that forwards by a script.
@@ -42,6 +46,16 @@ Pages that weren't saved
 - A link is the `href` of an `a`, in a menu too, resolved against the page's own address and not a `<base>`. Its host and any `#` part are ignored. One with a query doesn't count, nor one that isn't http or https.
 - An empty folder counts as a folder. An index that was only saved with a query, such as shop/index.html?page=2, doesn't count as its index.
 
+The list
+- It's separated by commas, and each line has as many cells as the header. Spaces around a cell are ignored, and a line of empty cells is blank. One of its three columns can't be there twice.
+- An address that begins with // is a path. A `redirects to` that does is refused, since it names a host. So is a `%` without two hex digits, in either.
+- `gclid`, `fbclid` and `utm_` are case-sensitive. A query with any other parameter is kept whole.
+- Visits belong to the address that's listed. They aren't added to its next address, or to its page's other row.
+- A listed address that still exists, or may, or was decided, still shows its finding and best match. One that may still exist can be decided, and until then a chain that reaches it is in review.
+- An earlier redirect to an address that a decision couldn't name, such as /a for /a/ or a page that forwards, has no best match.
+- A file is only compared at its own address, and not at its folder's. Of `a` and `a?`, only the first that has bytes and isn't a page counts.
+- A listed address that the new copy has counts as one that both sites have, so a folder rule may cover it with an exception.
+
 Folder rules
 - One is used only where it makes the list shorter. It covers one ending, such as .html or a slash, and names of ASCII letters, digits, `-` and `_`. Other addresses get a line each.
 - There's none for the top of the site, and none that would cover a page that only the new site has, or a redirect's target.
@@ -49,7 +63,7 @@ Folder rules
 
 The sheet
 - A decision may name any file of the new site that doesn't forward, including the home page. One with a host or a `#` is refused, even a pasted link to the site itself, since the command doesn't know its host.
-- Nothing is written if a decision can't be understood or carried out, or if a filled-in row is no longer an old page.
+- Nothing is written if a decision can't be understood or carried out, or if a filled-in row is neither an old page nor listed.
 - A row with only a note has no decision, so it follows its page's other row. It follows a `none` even on a row that still exists.
 - `accept` is written back as the address that was accepted, so a later run can't change its meaning.
 - The sheet is saved before the rules. After a crash, run the command again.
