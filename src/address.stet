@@ -31,7 +31,12 @@ pub fn Address.of_file(name: Str) -> Address {
 
 // Reads a path or a whole URL, as a person or a page writes it. The host and fragment are ignored.
 pub fn Address.parse(text: Str) -> Address? {
-  (path, query) = without_host(text.trim().cut('#').0).cut('?')
+  Address.parse_path(without_host(text.trim().cut('#').0))
+}
+
+// Reads a path and its query. Since there's no host, the path may begin with two slashes.
+pub fn Address.parse_path(text: Str) -> Address? {
+  (path, query) = text.cut('?')
   if not path.starts_with("/") { return none }
   Address.of_bytes(try path.bytes.percent_decode(), try (query else "").bytes.percent_decode())
 }
@@ -51,7 +56,7 @@ const breaks = ascii_set("\t\r\n")
 // Such a link leads to the same place from every page.
 pub fn is_absolute(href: Str) -> Bool { without_host(href).starts_with("/") }
 
-fn without_host(link: Str) -> Text {
+pub fn without_host(link: Str) -> Text {
   rest =
     link.strip_prefix("https://") else link.strip_prefix("http://") else link.strip_prefix("//")
   host_onward = rest else return link

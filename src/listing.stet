@@ -1,0 +1,125 @@
+// Reads the list of old addresses that logs and search reports show, and a crawl may not.
+import csv
+import ./address { Address }
+
+// One line's visits have at most 12 digits, but any number of lines may add up.
+pub type Visits = i128
+
+pub type Listing {
+  pub readonly visits: Map<Address, Visits> = Map(),      // This has every listed address.
+  pub readonly redirects: Map<Address, Address> = Map(),  // Where the old server sent some of them.
+}
+  claim every from, to in @redirects { from != to and @visits.has(from) and @visits.has(to) }
+
+pub data ListError { message: Text }
+
+const max_digits = 12
+
+pub fn Listing.new() -> Listing { Listing {} }
+
+pub fn read(file: [u8]) -> Listing {
+  text = file.utf8() else {
+    at = file.split('\n').list().find_where(line => line.utf8() is none) else panic("one isn't")
+    fail at_line(at + 1, "it has to be saved as UTF-8")
+  }
+
+  read_lines(text) catch csv.ParseError(e) { fail at_line(e.line, "{e.kind.message()}") }
+}
+
+fn read_lines(text: Str) -> Listing {
+  // A named reader would refuse two columns of one name, even if they're ones to ignore.
+  var reader = csv.reader(text, ','), listing = Listing()
+  if not next_filled(edit reader) { fail ListError { message: "it has no header" } }
+  width = reader.row.size
+  address_column =
+    column(reader, "address") else fail at_line(reader.line, "the header has no \"address\" column")
+  visits_column = column(reader, "visits")
+  next_column = column(reader, "redirects to")
+  while next_filled(edit reader) {
+    line = reader.line
+    if reader.row.size != width { fail at_line(line, "it needs as many cells as the header") }
+    place = parse_address(cell(reader, address_column))
+      else fail at_line(line, "\"address\" has to be a path from /, or an http or https link")
+    visits = parse_visits(cell(reader, visits_column))
+      else fail at_line(line, "\"visits\" has to be empty, or up to {max_digits} digits")
+    written = cell(reader, next_column)
+    next = if written == "" {
+      place
+    } else {
+      parse_next(written)
+        else fail at_line(line, "\"redirects to\" has to be empty, or a path from / with no host")
+    }
+
+    if not listing.add(place, visits, next) {
+      fail at_line(line, "{place.text()} already redirects to another address")
+    }
+  }
+
+  listing
+}
+
+// Returns false if the address already has a different redirect. One to itself is no redirect.
+fn Listing.add(edit self, place: Address, visits: Int, next: Address) -> Bool {
+  if next != place and @redirects.get(place) is some(earlier) and earlier != next { return false }
+  @visits.get_or_insert(place, 0) += visits
+  if next != place {
+    _ = @visits.get_or_insert(next, 0)
+    @redirects[place] = next
+  }
+
+  true
+}
+
+// A spreadsheet saves a blank line as a row of empty cells.
+fn next_filled(edit reader: csv.Reader) -> Bool {
+  while reader.next() {
+    if not reader.row.all(text => text.is_blank()) { return true }
+  }
+
+  false
+}
+
+fn column(header: csv.Reader, name: Str) -> Int? {
+  names = header.row.map(text => text.trim().lower_ascii())
+  if names.count(text => text == name) > 1 {
+    fail at_line(header.line, "the header has \"{name}\" twice")
+  }
+
+  names.find_where(text => text == name)
+}
+
+fn cell(reader: csv.Reader, position: Int?) -> Str {
+  if position is some(at) { reader.row[at].trim() } else { "" }
+}
+
+fn parse_visits(text: Str) -> Int? {
+  if text == "" { 0 } else if text.size > max_digits { none } else { text.parse_digits(10) }
+}
+
+fn parse_address(text: Str) -> Address? {
+  if text.starts_with("/") { return parse_path(text) }
+  (scheme, some(rest)) = text.cut('#').0.cut_text("://") else return none
+  has_host = rest.get(0) is some(c) and c is not '/' | '?'
+  if scheme.lower_ascii()[..] is not "http" | "https" or not has_host { return none }
+  parse_path(address.without_host("//{rest}"))
+}
+
+// After two slashes comes a host, and dropping that could send visitors somewhere else.
+fn parse_next(text: Str) -> Address? {
+  if text.starts_with("//") { none } else { parse_path(text) }
+}
+
+// The query is split before it's decoded, since a campaign's name may have an encoded &.
+fn parse_path(text: Str) -> Address? {
+  link = text.cut('#').0
+  (path, query) = link.cut('?')
+  Address.parse_path(if (query else "").split('&').all(is_tracking) { path } else { link })
+}
+
+// An empty one is left by a stray &.
+fn is_tracking(parameter: Str) -> Bool {
+  name = parameter.cut('=').0
+  parameter == "" or name is "gclid" | "fbclid" or name.starts_with("utm_")
+}
+
+fn at_line(line: Int, problem: Str) -> ListError { ListError { message: "line {line}: {problem}" } }
