@@ -30,7 +30,7 @@ fn read_rows(text: Str) -> Map<Address, Entry> {
     written = cell(reader, "decision")
     note = cell(reader, "note")
     if written == "" and note == "" { continue }
-    place = Address.parse(cell(reader, "old address"))
+    place = old_address(cell(reader, "old address"))
       else fail at_row(reader, "\"old address\" isn't an address")
     if entries.has(place) { fail at_row(reader, "{place.text()} is filled in twice") }
     decision: Decision? = match written.lower_ascii()[..] {
@@ -50,6 +50,11 @@ fn read_rows(text: Str) -> Map<Address, Entry> {
 fn cell(reader: csv.Reader, column: Str) -> Text {
   text = reader.get(column) else fail SheetError { message: "it has no \"{column}\" column" }
   csv.unescape_formula(text).trim()
+}
+
+// A listed path may begin with two slashes, and what follows them isn't a host.
+fn old_address(text: Str) -> Address? {
+  if text.starts_with("//") { Address.parse_path(text) } else { Address.parse(text) }
 }
 
 // An Address has no host or fragment. Dropping one could send visitors somewhere else, such as to

@@ -1,10 +1,11 @@
-// relaunch OLD NEW OUT
+// relaunch OLD NEW OUT [--list FILE]
 //
 // Pairs the pages of an old and a new website, and writes redirects and a review sheet.
 import cli
 import io
 import system
 import ./decisions
+import ./listing { Listing }
 import ./matching { Match }
 import ./outcome { Settlement }
 import ./server_config
@@ -18,9 +19,12 @@ data Options {
   old_site: cli.File,  // a folder with a saved copy of the old site
   new_site: cli.File,  // the same for the new site
   out: cli.File,       // the folder to write to
+  list: cli.File?,     // more old addresses, as CSV with the columns address, visits, redirects to
 }
 
-Options is cli.Cli { old_site as "OLD", new_site as "NEW", out as "OUT" }
+Options is cli.Cli {
+  old_site as "OLD", new_site as "NEW", out as "OUT", list as "--list FILE"
+}
 
 type Failure = bad_input(Text) | write_failed(Text)
 
@@ -42,7 +46,17 @@ fn load(folder: Path) -> Site {
   saved
 }
 
-fn run(old_folder: Path, new_folder: Path, out: Path) {
+fn read_list(file: Path) -> Listing {
+  listing.read(io.read(file)) catch e {
+    fail Failure.bad_input(match e {
+      io.Error(error) => error.unquoted()
+      listing.ListError(error) => "{file}: {error.message}"
+    })
+  }
+}
+
+fn run(old_folder: Path, new_folder: Path, out: Path, list_file: Path?) {
+  list: Listing? = if list_file is some(file) { read_list(file) } else { none }
   old_site = load(old_folder)
   new_site = load(new_folder)
   is_inside = (io.is_within(out, old_folder) or io.is_within(out, new_folder)) catch e {
@@ -50,7 +64,8 @@ fn run(old_folder: Path, new_folder: Path, out: Path) {
   }
 
   if is_inside { fail Failure.bad_input("{out} is inside one of the sites") }
-  matches = matching.match_site(old_site, new_site.destinations())
+  var matches = matching.match_site(old_site, new_site.destinations())
+  if list is some(listed) { matches = matching.with_listed(matches, listed) }
   settlement = save(matches, new_site, out) catch e {
     fail match e {
       decisions.SheetError(error) => Failure.bad_input("{out}/review.csv: {error.message}")
@@ -100,7 +115,13 @@ fn summary(settlement: Settlement, out: Path) -> Text {
 
 fn main() -> u8 {
   options = cli.read<Options>("relaunch") catch e { return cli.report(e) }
-  run(options.old_site.path(), options.new_site.path(), options.out.path()) catch failure {
+  list_file = options.list?.path()
+  run(
+    options.old_site.path(),
+    options.new_site.path(),
+    options.out.path(),
+    list_file,
+  ) catch failure {
     (exit_code, message) = match failure {
       :bad_input(text) => (u8(2), text)
       :write_failed(text) => (u8(3), text)

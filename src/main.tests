@@ -176,7 +176,10 @@ test "a decision that can't be carried out changes nothing" with scenarios {
       "/menu.html,,/blog/a.html,",
       "/menu.html can't lead to /blog/a.html, which is missing or forwards elsewhere",
     ),
-    ("/other,,,a note", "/other isn't an old page, so delete its row"),
+    (
+      "/other,,,a note",
+      "/other isn't an old page, so delete its row, or give it in a file with --list",
+    ),
   )
 
   with_sites(() => {
@@ -566,5 +569,99 @@ test "a decision can't lead to a page that forwards within a minute" with scenar
     decide("/a.html,,/green.aspx,\n")
     problem = "/a.html can't lead to /green.aspx, which is missing or forwards elsewhere"
     expect run_command("old new out") == refusal("out/review.csv: {problem}")
+  })
+}
+
+// Of the old pages, / and /contact.html still exist, and /about.html has moved to /company.html.
+fn with_list(list: Str, scene: fn()) {
+  with_home_pages(() => {
+    save_short("old/about.html", :team)
+    save_short("new/company.html", :team)
+    for side in ["old", "new"] { save_short("{side}/contact.html", :hours) }
+    write_file("list.csv", list)
+    scene()
+  })
+}
+
+fn run_with_list() -> CommandResult { run_command("old new out --list list.csv") }
+
+test "a listed address gets a row, unless it has one" with scenarios {
+  list = """
+    \u{feff}Visits,Source,Address
+    1000,search,https://www.example.com/
+    200,log,/index.html
+
+    250,search,http://example.com/about.html#team
+    50,log,/about.html?utm_source=mail&gclid=7
+    20,log,/jobs.html
+    75,log,/spring-offer.html
+    5,log,/about.html?lang=fr&utm_source=mail
+    ,sitemap,/contact.html
+    """
+  with_list(list, () => {
+    save_short("new/jobs.html", :jobs)
+    expect run_with_list() == CommandResult {
+      stdout: """
+        6 old addresses
+          redirected:   1 (0 folder rules, 2 single addresses)
+          still there:  3
+          declined:     0
+          to review:    2 (see out/review.csv)
+
+        """,
+    }
+
+    expect cell("/about.html", "finding") == "same page"
+    expect cell("/jobs.html", "status") == "still exists"
+    expect cell("/spring-offer.html", "finding") == "listed only"
+    expect cell("/spring-offer.html", "best match") == ""
+  })
+}
+
+test "a folder rule spares a listed address that's in review or declined" with scenarios {
+  with_list("address\n/blog/harvest.html\n/blog/unlinked.html\n", () => {
+    for name in ["harvest", "kettles", "water", "storage"] {
+      save_page("old/blog/{name}.html", name, [name])
+      save_page("new/news/{name}/index.html", name, [name])
+    }
+
+    expect run_with_list() == CommandResult {
+      stdout: """
+        8 old addresses
+          redirected:   5 (1 folder rule, 2 single addresses)
+          still there:  2
+          declined:     0
+          to review:    1 (see out/review.csv)
+
+        """,
+    }
+
+    exception = `"~^/blog/unlinked\.html\?" "";`
+    expect output("redirects.nginx.conf").contains(exception)
+    decide("/blog/unlinked.html,,none,")
+    expect run_with_list().exit_code == 0 and output("redirects.nginx.conf").contains(exception)
+  })
+}
+
+test "a listed address can be decided, and its row is refused without the list" with scenarios {
+  place = each("/offer", "//offer")
+  with_list("address\nhttps://tea.example{place}\n", () => {
+    decide("{place},,/contact.html,")
+    for _ in 0..2 {
+      expect run_with_list().exit_code == 0
+      expect nginx_target(place) == "/contact.html"
+    }
+
+    problem = "{place} isn't an old page, so delete its row, or give it in a file with --list"
+    expect run_command("old new out") == refusal("out/review.csv: {problem}")
+    expect cell(place, "decision") == "/contact.html"
+  })
+}
+
+test "a list that's faulty or can't be read writes nothing" with scenarios {
+  with_list("address,redirects to\n/a/,/about.html\n/a/index.html,/contact.html\n", () => {
+    expect run_with_list() == refusal("list.csv: line 3: /a/ already redirects to another address")
+    expect run_command("old new out --list lost.csv") == refusal("lost.csv: no such file or folder")
+    expect read_file("out/review.csv") is none and read_file("out/redirects.nginx.conf") is none
   })
 }

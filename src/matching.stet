@@ -1,6 +1,7 @@
 // Judges each old page's candidates: whether the best is safe to accept, and if not, why not.
 import ./address { Address }
 import ./index
+import ./listing { Listing }
 import ./scoring { Candidate, Profile }
 import ./site { Page, Site }
 
@@ -17,6 +18,7 @@ pub table Finding | is_strong: Bool | label: Str {
   forwards        | false           | "forwards"
   unreadable      | false           | "unreadable"
   not_saved       | false           | "not saved"
+  listed_only     | false           | "listed only"
 }
 
 const min_score = 55
@@ -142,6 +144,30 @@ pub fn match_site(old_site: Site, new_pages: [Page]) -> List<Match> {
   }
 
   match_pages(old_site.pages, new_pages) + old_site.unsaved().map(place => Match.not_saved(place))
+}
+
+fn Match.listed(place: Address) -> Match {
+  Match { addresses: [place], title: "", candidates: [], finding: :listed_only }
+}
+
+// Adds a match for each listed address that has none.
+pub fn with_listed(matches: [Match], list: Listing) -> List<Match> {
+  claim every found in matches { result.has(found) }
+  claim every place, _ in list.visits {
+    any found in result { found.addresses.has(place) }
+  }
+
+  // No address of a page gets a second match, which could take its row.
+  claim every found in result {
+    matches.has(found)
+      or (found.candidates.is_empty() and every place in found.addresses {
+        list.visits.has(place) and every other in matches { not other.addresses.has(place) }
+      })
+  }
+
+  known = Set.of(matches.flat_map(found => found.addresses))
+  added = list.visits.keys().filter(place => not known.has(place))
+  matches + added.map(place => Match.listed(place))
 }
 
 fn match_pages(old_pages: [Page], new_pages: [Page]) -> List<Match> {

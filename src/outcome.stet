@@ -103,7 +103,10 @@ pub fn check_entries(entries: Map<Address, Entry>, matches: [Match], new_site: S
   live = new_site.live()
   endpoints = new_site.endpoints()
   for place, entry in entries {
-    if not old_addresses.has(place) { fail refusal(place, "isn't an old page, so delete its row") }
+    if not old_addresses.has(place) {
+      fail refusal(place, "isn't an old page, so delete its row, or give it in a file with --list")
+    }
+
     some(:redirect(target)) = entry.decision else continue
     if live.has(place) {
       fail refusal(place, "still exists, so it can't be redirected")

@@ -111,6 +111,7 @@ fn finding_remarks(found: Match) -> Text {
     :forwards => "It only sent visitors on to another page."
     :unreadable => "The page couldn't be parsed."
     :not_saved => "The old copy couldn't hold the page, since it has a folder of the same name."
+    :listed_only => "Only the list has it, so there's nothing to match."
   }
 }
 
