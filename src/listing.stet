@@ -17,6 +17,8 @@ const max_digits = 12
 
 pub fn Listing.new() -> Listing { Listing {} }
 
+pub fn Listing.visits_to(self, place: Address) -> Visits { @visits.get(place) else 0 }
+
 pub fn read(file: [u8]) -> Listing {
   text = file.utf8() else {
     at = file.split('\n').list().find_where(line => line.utf8() is none) else panic("one isn't")

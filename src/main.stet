@@ -66,7 +66,7 @@ fn run(old_folder: Path, new_folder: Path, out: Path, list_file: Path?) {
   if is_inside { fail Failure.bad_input("{out} is inside one of the sites") }
   var matches = matching.match_site(old_site, new_site.destinations())
   if list is some(listed) { matches = matching.with_listed(matches, listed) }
-  settlement = save(matches, new_site, out) catch e {
+  settlement = save(matches, new_site, list, out) catch e {
     fail match e {
       decisions.SheetError(error) => Failure.bad_input("{out}/review.csv: {error.message}")
       io.Error(error) => Failure.write_failed(error.unquoted())
@@ -74,9 +74,10 @@ fn run(old_folder: Path, new_folder: Path, out: Path, list_file: Path?) {
   }
 
   Console.print(summary(settlement, out))
+  if list is some(listed) { Console.print(visits_summary(settlement, listed)) }
 }
 
-fn save(matches: [Match], new_site: Site, out: Path) -> Settlement {
+fn save(matches: [Match], new_site: Site, list: Listing?, out: Path) -> Settlement {
   proved require outcome.suggests_endpoints(matches, new_site)
 
   io.make_folders(out)
@@ -88,7 +89,7 @@ fn save(matches: [Match], new_site: Site, out: Path) -> Settlement {
     entries = if earlier is some(bytes) { decisions.read_entries(bytes) } else { Map() }
     outcome.check_entries(entries, matches, new_site)
     settlement = outcome.settle(matches, entries, new_site)
-    text = sheet.write(settlement.rows)
+    text = sheet.write(settlement.rows, list)
     settled = settlement
     text.into_bytes()
   })
@@ -111,6 +112,15 @@ fn summary(settlement: Settlement, out: Path) -> Text {
       declined:     {rows.count((_, row) => row.outcome is :declined)}
       to review:    {rows.count((_, row) => row.outcome is :review)} (see {out}/review.csv)
     """
+}
+
+fn visits_summary(settlement: Settlement, list: Listing) -> Text {
+  var kept: listing.Visits = 0
+  for place, row in settlement.rows {
+    if row.outcome is :redirect(_) | :unchanged { kept += list.visits_to(place) }
+  }
+
+  "  visits kept:  {kept} of {list.visits.values().sum()}"
 }
 
 fn main() -> u8 {

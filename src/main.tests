@@ -607,6 +607,7 @@ test "a listed address gets a row, unless it has one" with scenarios {
           still there:  3
           declined:     0
           to review:    2 (see out/review.csv)
+          visits kept:  1520 of 1600
 
         """,
     }
@@ -632,6 +633,7 @@ test "a folder rule spares a listed address that's in review or declined" with s
           still there:  2
           declined:     0
           to review:    1 (see out/review.csv)
+          visits kept:  0 of 0
 
         """,
     }
@@ -663,5 +665,30 @@ test "a list that's faulty or can't be read writes nothing" with scenarios {
     expect run_with_list() == refusal("list.csv: line 3: /a/ already redirects to another address")
     expect run_command("old new out --list lost.csv") == refusal("lost.csv: no such file or folder")
     expect read_file("out/review.csv") is none and read_file("out/redirects.nginx.conf") is none
+  })
+}
+
+test "with a list the sheet ends with visits, and the most visited are reviewed first"
+    with scenarios {
+  list = "address,visits\n/a,9\n/c,10\n/b,4\n/b,6\n/contact.html,50\n/z,999999999999\n/no,70\n"
+  with_list(list, () => {
+    save_short("old/dropped.html", :jobs)
+    expect run_command("old new out").exit_code == 0
+    expect csv.rows(output("review.csv"), ',')[0].last() == "runners-up"
+
+    decide("/no,,none,")
+    expect run_with_list().stdout.ends_with("  visits kept:  50 of 1000000000148\n")
+    expect csv.rows(output("review.csv"), ',').map(row => "{row[0]} {row[row.size - 1]}") == [
+      "old address visits",
+      "/z 999999999999",
+      "/b 10",
+      "/c 10",
+      "/a 9",
+      "/dropped.html 0",
+      "/about.html 0",
+      "/no 70",
+      "/ 0",
+      "/contact.html 50",
+    ]
   })
 }

@@ -1,6 +1,7 @@
 // The review sheet: a CSV file with a row for each old address, and the evidence for its match.
 import csv
 import ./address { Address }
+import ./listing { Listing }
 import ./matching { Match, max_listed }
 import ./outcome { Outcome, Row }
 import ./scoring { Candidate }
@@ -33,15 +34,22 @@ table status(outcome: Outcome) -> (Int, Str) {
   :unchanged   => (3, "still exists")
 }
 
-pub fn write(rows: Map<Address, Row>) -> Text {
+pub fn write(rows: Map<Address, Row>, list: Listing? = none) -> Text {
   var writer = csv.Writer.for_people(',')
-  writer.write_row(columns)
-  for entry in rows.entry_list()
-      .sorted_by(entry => (status(entry.value.outcome).0, entry.key.text())) {
-    writer.write_row(cells(entry.key, entry.value))
+  writer.write_row(if list is none { columns } else { columns + ["visits"] })
+  for entry in rows.entry_list().sorted_by(entry => order(entry.key, entry.value.outcome, list)) {
+    var line = cells(entry.key, entry.value)
+    if list is some(listed) { line.push("{listed.visits_to(entry.key)}") }
+    writer.write_row(line)
   }
 
   "\u{feff}{writer.take_text()}"  // Without this mark, Excel doesn't read the file as UTF-8.
+}
+
+// Of the rows in review, the most visited come first.
+fn order(place: Address, outcome: Outcome, list: Listing?) -> (Int, listing.Visits, Text) {
+  urgency = if outcome is :review and list is some(listed) { listed.visits_to(place) } else { 0 }
+  (status(outcome).0, -urgency, place.text())
 }
 
 fn cells(place: Address, row: Row) -> List<Text> {
