@@ -5,20 +5,21 @@ import ./listing { Listing }
 import ./scoring { Candidate, Profile }
 import ./site { Page, Site }
 
-pub table Finding | is_strong: Bool | label: Str {
-  same            | true            | "same page"
-  combined        | true            | "combined"
-  split           | false           | "split"
-  close_call      | false           | "close call"
-  lookalike       | false           | "lookalike"
-  excerpt         | false           | "excerpt"
-  home_only       | false           | "home page only"
-  weak            | false           | "weak"
-  no_match        | false           | "no match"
-  forwards        | false           | "forwards"
-  unreadable      | false           | "unreadable"
-  not_saved       | false           | "not saved"
-  listed_only     | false           | "listed only"
+pub table Finding  | is_strong: Bool | label: Str {
+  same             | true            | "same page"
+  combined         | true            | "combined"
+  split            | false           | "split"
+  close_call       | false           | "close call"
+  lookalike        | false           | "lookalike"
+  excerpt          | false           | "excerpt"
+  home_only        | false           | "home page only"
+  weak             | false           | "weak"
+  no_match         | false           | "no match"
+  forwards         | false           | "forwards"
+  unreadable       | false           | "unreadable"
+  not_saved        | false           | "not saved"
+  earlier_redirect | false           | "earlier redirect"
+  listed_only      | false           | "listed only"
 }
 
 const min_score = 55
@@ -40,7 +41,9 @@ pub type Match {
   pub readonly finding: Finding,
   pub readonly others: List<Address> = [],  // Old pages that it was combined with, or looks like.
   pub readonly more_others: Int = 0,        // How many that list leaves out.
+  pub readonly next: Address? = none,       // Where the old server sent it, if only a list has it.
 }
+  claim (@finding is :earlier_redirect) == (@next is not none)
   claim if @finding.is_strong { is_convincing(@candidates) }
 
   // So a row has at most one other whose decision it could follow.
@@ -55,6 +58,8 @@ pub type Match {
       or (@finding is :split and @candidates.size > 1)
       or (@finding is :lookalike and not @others.is_empty())
   }
+
+pub fn Match.best(self) -> Address? { @candidates.first()?.address }
 
 // What README.md promises of an accepted match.
 pub spec fn is_convincing(candidates: [Candidate]) -> Bool {
@@ -146,8 +151,9 @@ pub fn match_site(old_site: Site, new_pages: [Page]) -> List<Match> {
   match_pages(old_site.pages, new_pages) + old_site.unsaved().map(place => Match.not_saved(place))
 }
 
-fn Match.listed(place: Address) -> Match {
-  Match { addresses: [place], title: "", candidates: [], finding: :listed_only }
+fn Match.listed(place: Address, next: Address?) -> Match {
+  finding = if next is none { Finding.listed_only } else { :earlier_redirect }
+  Match { addresses: [place], title: "", candidates: [], finding, next }
 }
 
 // Adds a match for each listed address that has none.
@@ -167,7 +173,7 @@ pub fn with_listed(matches: [Match], list: Listing) -> List<Match> {
 
   known = Set.of(matches.flat_map(found => found.addresses))
   added = list.visits.keys().filter(place => not known.has(place))
-  matches + added.map(place => Match.listed(place))
+  matches + added.map(place => Match.listed(place, list.redirects.get(place)))
 }
 
 fn match_pages(old_pages: [Page], new_pages: [Page]) -> List<Match> {

@@ -1,5 +1,6 @@
 // Settles what happens to each old address, and makes the rules that carry that out.
 import ./address { Address }
+import ./chains { Chains }
 import ./condense
 import ./decisions { Decision, Entry, SheetError }
 import ./matching { Match }
@@ -26,6 +27,13 @@ pub data Row {
   presence: Presence,
   follows: Address? = none,  // The page's other address, if the decision for that one applies here.
   outcome: Outcome,
+  destination: Address? = none,  // Where an earlier redirect's chain leads, or would.
+}
+
+// Returns the address whose fate the row shares, if it's an earlier redirect and nothing outranks
+// that.
+fn Row.waits_on(self) -> Address? {
+  if @presence is :gone and @entry.decision is none { @found.next } else { none }
 }
 
 // The decision that applies to a row.
@@ -229,7 +237,8 @@ pub fn settle(matches: [Match], entries: Map<Address, Entry>, new_site: Site) ->
 
   live = new_site.live()
   hidden = new_site.hidden()
-  rows = rows_for(matches, entries, live, hidden)
+  var rows = rows_for(matches, entries, live, hidden)
+  share_fates(edit rows, new_site.endpoints())
   plan = plan_for(rows, live, hidden)
   rules = Rules.carry_out(plan, condense.folder_rules(plan))
   Settlement { rows, rules }
@@ -282,6 +291,55 @@ fn rows_for(
   }
 
   rows
+}
+
+// What becomes of an earlier redirect, going by the end of its chain.
+data Fate { outcome: Outcome, destination: Address? = none }
+
+fn fate_at(end: Address, row: Row, endpoints: Set<Address>) -> Fate {
+  match row.outcome {
+    :unchanged if endpoints.has(end) => fate_toward(end)
+    :unchanged => Fate { outcome: :review }
+    :redirect(target) => fate_toward(target)
+    :declined => Fate { outcome: :declined }
+    :review => Fate { outcome: :review, destination: row.found.best() }
+  }
+}
+
+fn fate_toward(target: Address) -> Fate {
+  Fate {
+    outcome: if target.may_be_home() { :review } else { :redirect(target) },
+    destination: target,
+  }
+}
+
+// Returns the fate that each earlier redirect's next address offers it.
+fn fates_of(rows: Map<Address, Row>, endpoints: Set<Address>) -> Map<Address, Fate> {
+  var steps = Map<Address, Address>()
+  for place, row in rows {
+    if row.waits_on() is some(next) { steps[place] = next }
+  }
+
+  followed = Chains(steps)
+  var fates = Map<Address, Fate>()
+  for place, row in rows {
+    next = row.found.next else continue
+    fates[place] = match followed.end_from(next) {
+      :at(end) => fate_at(end, rows.get(end) else panic("a next address is listed"), endpoints)
+      :endless => Fate { outcome: :review }
+    }
+  }
+
+  fates
+}
+
+fn share_fates(edit rows: Map<Address, Row>, endpoints: Set<Address>) {
+  fates = fates_of(rows, endpoints)
+  for place, edit row in rows {
+    fate = fates.get(place) else continue
+    row.destination = fate.destination
+    if row.waits_on() is not none { row.outcome = fate.outcome }
+  }
 }
 
 fn plan_for(rows: Map<Address, Row>, live: Set<Address>, hidden: Set<Address>) -> Plan {

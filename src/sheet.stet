@@ -60,7 +60,7 @@ fn cells(place: Address, row: Row) -> List<Text> {
     place.text(),
     status(row.outcome).1,
     found.finding.label,
-    best?.address.text() else "",
+    (row.destination else found.best())?.text() else "",
     number(best?.score),
     remarks(place, row),
     row.entry.decision?.text() else "",
@@ -92,7 +92,11 @@ fn remarks(place: Address, row: Row) -> Text {
     return "It follows the decision for {other.text()}. {finding_remarks(found)}".trim()
   }
 
-  if row.outcome is :unchanged and found.finding is not :split | :not_saved {
+  if row.outcome is :review and row.destination is some(target) and target.may_be_home() {
+    return "{finding_remarks(found)} Only a decision on this row can lead it to the home page."
+  }
+
+  if row.outcome is :unchanged and found.finding is not :split | :not_saved | :earlier_redirect {
     if not found.finding.is_strong { return "" }
     best = found.candidates[0].address
     if best.text() == "{place.text()}/" { return "The server is relied on to add the slash." }
@@ -119,6 +123,7 @@ fn finding_remarks(found: Match) -> Text {
     :forwards => "It only sent visitors on to another page."
     :unreadable => "The page couldn't be parsed."
     :not_saved => "The old copy couldn't hold the page, since it has a folder of the same name."
+    :earlier_redirect => "The old server sent it to {(found.next else panic("it has one")).text()}."
     :listed_only => "Only the list has it, so there's nothing to match."
   }
 }
