@@ -8,6 +8,7 @@ import ./decisions
 import ./listing { Listing }
 import ./matching { Match }
 import ./outcome { Settlement }
+import ./same_files
 import ./server_config
 import ./sheet
 import ./site { Site }
@@ -65,7 +66,14 @@ fn run(old_folder: Path, new_folder: Path, out: Path, list_file: Path?) {
 
   if is_inside { fail Failure.bad_input("{out} is inside one of the sites") }
   var matches = matching.match_site(old_site, new_site.destinations())
-  if list is some(listed) { matches = matching.with_listed(matches, listed) }
+  if list is some(listed) {
+    copies = same_files.find(listed.visits.keys(), old_site, new_site) catch e {
+      fail Failure.bad_input(e.unquoted())
+    }
+
+    matches = matching.with_listed(matches, listed, copies)
+  }
+
   settlement = save(matches, new_site, list, out) catch e {
     fail match e {
       decisions.SheetError(error) => Failure.bad_input("{out}/review.csv: {error.message}")

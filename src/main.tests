@@ -793,3 +793,74 @@ test "an earlier redirect to a page in review shows that page's best match" with
     expect cell("/menu.php", "best match") == cell("/menu.html", "best match") == "/jam.html"
   })
 }
+
+test "a listed file is redirected to its one copy" with scenarios {
+  list = """
+    {list_header}
+    /files/menu.pdf,1,
+    /menu,2,/files/menu.pdf
+    /files/terms.pdf,4,
+    /files/prices.pdf,8,
+    /files/empty.txt,16,
+    """
+  with_list(list, () => {
+    for (path, bytes) in [
+      ("old/files/menu.pdf", "%PDF-1.4 menu\n"),
+      ("new/uploads/menu-1.pdf", "%PDF-1.4 menu\n"),
+      ("old/files/terms.pdf", "%PDF-1.4 terms\n"),
+      ("new/uploads/terms.pdf", "%PDF-1.4 terms\n"),
+      ("new/uploads/terms-2.pdf", "%PDF-1.4 terms\n"),
+      ("old/files/prices.pdf", "%PDF-1.4 old prices\n"),
+      ("new/uploads/prices.pdf", "%PDF-1.4 new prices\n"),
+      ("old/files/empty.txt", ""),
+      ("new/uploads/empty.txt", ""),
+      ("old/files/map.pdf", "%PDF-1.4 map\n"),
+      ("new/uploads/map.pdf", "%PDF-1.4 map\n"),
+    ] {
+      write_file(path, bytes)
+    }
+
+    expect run_with_list() == counts(redirected: 3, still_there: 2, to_review: 3, visits: "3 of 31")
+    expect addresses_found("same file").keys() == ["/files/menu.pdf"]
+    expect addresses_found("listed only").keys() == ["/files/empty.txt", "/files/prices.pdf"]
+    expect nginx_target("/menu") == "/uploads/menu-1.pdf"
+    expect ["finding", "best match", "runners-up"].map(name => cell("/files/terms.pdf", name))
+      == ["close call", "/uploads/terms-2.pdf", "/uploads/terms.pdf"]
+  })
+}
+
+test "a file's copy has all of its bytes, isn't a page and doesn't share one that forwards"
+    with scenarios {
+  start = "x".repeat(300_000)
+  with_list("address\n/a.pdf\n", () => {
+    write_file("old/a.pdf", "{start}1")
+    write_file("new/b.pdf", "{start}2")
+    write_file("new/c.html", "{start}1")
+    save_short("new/go", :jobs, meta: refresh(0))
+    write_file("new/go?", "{start}1")
+    expect run_with_list().exit_code == 0 and cell("/a.pdf", "finding") == "listed only"
+
+    // These two have one address.
+    for name in ["d.pdf", "d.pdf?"] { write_file("new/{name}", "{start}1") }
+    expect run_with_list().exit_code == 0 and nginx_target("/a.pdf") == "/d.pdf"
+  })
+}
+
+test "a file's earlier redirect comes before its copy" with scenarios {
+  with_list("{list_header}\n/a.pdf,,/about.html\n", () => {
+    for path in ["old/a.pdf", "new/b.pdf"] { write_file(path, "%PDF") }
+    expect run_with_list().exit_code == 0 and nginx_target("/a.pdf") == "/company.html"
+  })
+}
+
+test "a file only leads to a copy that counts as the home page by a decision" with scenarios {
+  with_list("address\n/a.php\n", () => {
+    for path in ["old/a.php", "new/index.php"] { write_file(path, "<?php show();") }
+    expect run_with_list() == counts(redirected: 1, still_there: 2, to_review: 1, visits: "0 of 0")
+    expect cell("/a.php", "finding") == "same file" and cell("/a.php", "best match") == "/index.php"
+    expect cell("/a.php", "remarks").ends_with("can lead it to the home page.")
+
+    decide("/a.php,/index.php,accept,")
+    expect run_with_list() == counts(redirected: 2, still_there: 2, visits: "0 of 0")
+  })
+}

@@ -19,6 +19,7 @@ pub table Finding  | is_strong: Bool | label: Str {
   unreadable       | false           | "unreadable"
   not_saved        | false           | "not saved"
   earlier_redirect | false           | "earlier redirect"
+  same_file        | false           | "same file"
   listed_only      | false           | "listed only"
 }
 
@@ -42,7 +43,9 @@ pub type Match {
   pub readonly others: List<Address> = [],  // Old pages that it was combined with, or looks like.
   pub readonly more_others: Int = 0,        // How many that list leaves out.
   pub readonly next: Address? = none,       // Where the old server sent it, if only a list has it.
+  pub readonly copies: List<Address> = [],  // New files with its bytes, if it's listed and no page.
 }
+  claim (@finding is :same_file) == (@copies.size == 1)
   claim (@finding is :earlier_redirect) == (@next is not none)
   claim if @finding.is_strong { is_convincing(@candidates) }
 
@@ -59,7 +62,7 @@ pub type Match {
       or (@finding is :lookalike and not @others.is_empty())
   }
 
-pub fn Match.best(self) -> Address? { @candidates.first()?.address }
+pub fn Match.best(self) -> Address? { @candidates.first()?.address else @copies.first() }
 
 // What README.md promises of an accepted match.
 pub spec fn is_convincing(candidates: [Candidate]) -> Bool {
@@ -151,13 +154,24 @@ pub fn match_site(old_site: Site, new_pages: [Page]) -> List<Match> {
   match_pages(old_site.pages, new_pages) + old_site.unsaved().map(place => Match.not_saved(place))
 }
 
-fn Match.listed(place: Address, next: Address?) -> Match {
-  finding = if next is none { Finding.listed_only } else { :earlier_redirect }
-  Match { addresses: [place], title: "", candidates: [], finding, next }
+fn Match.listed(place: Address, next: Address?, take copies: List<Address>) -> Match {
+  if next is not none { copies.clear() }
+  finding: Finding = match copies.size {
+    0 if next is not none => :earlier_redirect
+    0 => :listed_only
+    1 => :same_file
+    else => :close_call
+  }
+
+  Match { addresses: [place], title: "", candidates: [], finding, next, copies }
 }
 
 // Adds a match for each listed address that has none.
-pub fn with_listed(matches: [Match], list: Listing) -> List<Match> {
+pub fn with_listed(
+  matches: [Match],
+  list: Listing,
+  copies: Map<Address, List<Address>>,
+) -> List<Match> {
   claim every found in matches { result.has(found) }
   claim every place, _ in list.visits {
     any found in result { found.addresses.has(place) }
@@ -173,7 +187,8 @@ pub fn with_listed(matches: [Match], list: Listing) -> List<Match> {
 
   known = Set.of(matches.flat_map(found => found.addresses))
   added = list.visits.keys().filter(place => not known.has(place))
-  matches + added.map(place => Match.listed(place, list.redirects.get(place)))
+  matches
+    + added.map(place => Match.listed(place, list.redirects.get(place), copies.get(place) else []))
 }
 
 fn match_pages(old_pages: [Page], new_pages: [Page]) -> List<Match> {

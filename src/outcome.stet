@@ -91,8 +91,14 @@ fn outcome_of(found: Match, decision: Decision?, presence: Presence) -> Outcome 
     some(:redirect(chosen)) => :redirect(chosen)
     some(:no_redirect) => :declined
     none if presence is :gone and found.finding.is_strong => :redirect(found.candidates[0].address)
+    none if presence is :gone and found.finding is :same_file => outcome_toward(found.copies[0])
     none => :review
   }
+}
+
+// Bytes or an earlier redirect aren't enough to lead an address to the home page.
+fn outcome_toward(target: Address) -> Outcome {
+  if target.may_be_home() { :review } else { :redirect(target) }
 }
 
 // The entry is for an old address. If it chooses a page, that's one where a visit ends.
@@ -298,18 +304,11 @@ data Fate { outcome: Outcome, destination: Address? = none }
 
 fn fate_at(end: Address, row: Row, endpoints: Set<Address>) -> Fate {
   match row.outcome {
-    :unchanged if endpoints.has(end) => fate_toward(end)
+    :unchanged if endpoints.has(end) => Fate { outcome: outcome_toward(end), destination: end }
     :unchanged => Fate { outcome: :review }
-    :redirect(target) => fate_toward(target)
+    :redirect(target) => Fate { outcome: outcome_toward(target), destination: target }
     :declined => Fate { outcome: :declined }
     :review => Fate { outcome: :review, destination: row.found.best() }
-  }
-}
-
-fn fate_toward(target: Address) -> Fate {
-  Fate {
-    outcome: if target.may_be_home() { :review } else { :redirect(target) },
-    destination: target,
   }
 }
 

@@ -56,6 +56,7 @@ fn cells(place: Address, row: Row) -> List<Text> {
   found = row.found
   best = found.candidates.first()
   runners_up = found.candidates.last_items(max(found.candidates.size - 1, 0)).first_items(2)
+  other_copies = found.copies.last_items(max(found.copies.size - 1, 0)).map(other => other.text())
   [
     place.text(),
     status(row.outcome).1,
@@ -73,7 +74,7 @@ fn cells(place: Address, row: Row) -> List<Text> {
     number(best?.text.fills),
     number(best?.text.strength),
     (best?.quotes else []).map(quote => "“{quote}”").join(" "),
-    runners_up.map(other => "{other.address.text()} ({other.score})").join(", "),
+    (runners_up.map(other => "{other.address.text()} ({other.score})") + other_copies).join(", "),
   ]
 }
 
@@ -92,7 +93,8 @@ fn remarks(place: Address, row: Row) -> Text {
     return "It follows the decision for {other.text()}. {finding_remarks(found)}".trim()
   }
 
-  if row.outcome is :review and row.destination is some(target) and target.may_be_home() {
+  unscored = row.destination else found.copies.first()
+  if row.outcome is :review and unscored is some(target) and target.may_be_home() {
     return "{finding_remarks(found)} Only a decision on this row can lead it to the home page."
   }
 
@@ -114,6 +116,7 @@ fn finding_remarks(found: Match) -> Text {
     :same => ""
     :combined => "Combined with {others}."
     :split => "Split among {listed(found.candidates.filter(matching.is_part).map(part_text))}."
+    :close_call if not found.copies.is_empty() => "Several new files have the same bytes."
     :close_call => "Another page matches nearly as well."
     :lookalike => "The same text is a better match for {others}."
     :excerpt => "The new page has another title and lacks the ending, so it may be a listing."
@@ -124,7 +127,8 @@ fn finding_remarks(found: Match) -> Text {
     :unreadable => "The page couldn't be parsed."
     :not_saved => "The old copy couldn't hold the page, since it has a folder of the same name."
     :earlier_redirect => "The old server sent it to {(found.next else panic("it has one")).text()}."
-    :listed_only => "Only the list has it, so there's nothing to match."
+    :same_file => "One new file has the same bytes."
+    :listed_only => "It's in the list, but isn't an old page, and no new file has its bytes."
   }
 }
 

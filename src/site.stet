@@ -22,10 +22,11 @@ pub spec fn Page.is_at(self, places: [Address]) -> Bool {
 
 pub data Site {
   pages: List<Page>,
-  addresses: Set<Address>,       // These include pictures, downloads and all other files.
-  folders: Set<Address>,         // The name of each, without its slash.
+  addresses: Set<Address>,  // These include pictures, downloads and all other files.
+  folders: Set<Address>,  // The name of each, without its slash.
   linked: Set<Address> = Set(),  // Those names that a page links to.
-  followed: Set<Text> = Set(),   // The absolute links that have been resolved.
+  followed: Set<Text> = Set(),  // The absolute links that have been resolved.
+  other_files: Map<Address, io.WalkEntry> = Map(),  // Those that aren't pages, and aren't empty.
 }
 
 pub type LoadError = no_pages | link(name: Text)
@@ -52,7 +53,14 @@ pub fn load(folder: Path) -> Site {
   folders = entries.filter(entry => entry.stat.kind is :folder and entry.name != ".git")
   var site = Site { pages: [], addresses: addresses_of(files), folders: addresses_of(folders) }
   for file in files {
-    if not is_page(file.name, file.path) { continue }
+    if not is_page(file.name, file.path) {
+      if file.stat.size > 0 {
+        _ = site.other_files.get_or_insert(Address.of_file(file.name), file)
+      }
+
+      continue
+    }
+
     bytes = io.read(file.path)
     parsed = some(PageReader.parse(bytes)) catch glue.LibraryError(_) { none }
     site.add(Address.of_file(file.name), parsed)
