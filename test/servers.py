@@ -216,9 +216,9 @@ def save(top, pages):
         path.write_text(html + "<footer>Open every day from nine to five</footer>")
 
 
-def run(top):
+def run(top, *options):
     """Runs the program, and returns the sheet's rows by their address."""
-    command = [os.environ["PROGRAM"], f"{top}/old", f"{top}/new", f"{top}/out"]
+    command = [os.environ["PROGRAM"], f"{top}/old", f"{top}/new", f"{top}/out", *options]
     subprocess.run(command, check=True, stdout=subprocess.DEVNULL)
     with open(f"{top}/out/review.csv", encoding="utf-8-sig", newline="") as sheet:
         return {row["old address"]: row for row in csv.DictReader(sheet)}
@@ -248,6 +248,11 @@ def expected(site, decisions, live):
     return {name: outcome(name) for name in site.old}
 
 
+def servers_for(top):
+    return [server(Path(f"{top}/out/redirects.{server.__name__}.conf").read_text())
+            for server in [nginx, apache]]
+
+
 def check_output(top, site, rows, decisions):
     live = live_links(site.new)
     outcomes = expected(site, decisions, live)
@@ -273,8 +278,7 @@ def check_output(top, site, rows, decisions):
     wanted.update(dict.fromkeys(
         ["/wp-login.php", "/blog/logo.png", "/blog//evil.example/", "/blog/a%0D%0Ab.html"]))
 
-    servers = [server(Path(f"{top}/out/redirects.{server.__name__}.conf").read_text())
-               for server in [nginx, apache]]
+    servers = servers_for(top)
     for link, target in wanted.items():
         answers = [follow(link) for follow in servers]
         assert answers == [target, target], (top, link, answers, target)
@@ -307,6 +311,69 @@ def check(top, site):
     return kinds_of_line(top)
 
 
+def listed_outcome(place, pages, site, redirects, seen=()):
+    """Returns an address's status and target by the ticket's words, and the rule that gave them."""
+    if place in pages:
+        return *pages[place], "page"
+    if place in live_links(site.new):
+        return "still exists", None, "exists"
+    decision = site.decisions.get(place[1:])
+    if decision:
+        return ("no redirect", None, "own") if decision == "none" else \
+            ("redirect", address_of(decision), "own")
+    if any(link_to(name).startswith(place + "/") for name in site.new):
+        return "review", None, "may exist"
+    if place not in redirects:
+        return "review", None, "listed only"
+    if place in seen:
+        return "review", None, "loop"
+    status, target, rule = listed_outcome(redirects[place], pages, site, redirects, (*seen, place))
+    if status == "still exists":
+        target = redirects[place]
+        if target not in map(address_of, site.new):
+            return "review", None, "lacks its slash"
+    if target and (HOME.fullmatch(target) or target.startswith("/?")):
+        return "review", None, "home"
+    return "redirect" if target else status, target, "loop" if rule == "loop" else "shared"
+
+
+def check_list(top, rng):
+    """Lists a few addresses that redirect to each other, among a crowded site's folder rules."""
+    site = crowded_relaunch(rng)
+    check(top, site)
+    pages = {address_of(name): outcome
+             for name, outcome in expected(site, site.decisions, live_links(site.new)).items()}
+    old = rng.sample(sorted(site.old), 4)
+    extra = [name.partition("?")[0] + "?x=1" for name in old]
+    extra += [re.sub(r"[u-zX]", "q", name, count=1).partition("?")[0] for name in old]
+    extra += [*rng.sample(sorted(site.new), 2), "a", "new", "q", "r", "s", "index.html"]
+    extra += [str(Path(rng.choice(sorted(site.new))).parent).replace(".", "q")]
+    places = sorted({address_of(name) for name in old + extra})
+    redirects = {place: rng.choice(places) for place in places if rng.random() < 0.8}
+    visits = {place: rng.randrange(3) for place in places}
+    with open(f"{top}/list.csv", "w", encoding="utf-8", newline="") as file:
+        csv.writer(file).writerows([("address", "visits", "redirects to")] + [
+            (place, visits[place], redirects.get(place)) for place in places])
+    redirects = {place: to for place, to in redirects.items() if place != to}
+
+    undecided = [place for place in places if place not in pages.keys() | live_links(site.new)]
+    choices = ["none", "index.html", rng.choice(sorted(site.new))]
+    site.decisions = {place[1:]: rng.choice(choices) for place in undecided
+                      if "%" not in place and rng.random() < 0.2}
+    fill_in(top, run(top, "--list", f"{top}/list.csv"), site.decisions)
+    rows = run(top, "--list", f"{top}/list.csv")
+    assert rows.keys() == pages.keys() | places, top
+
+    servers, reached = servers_for(top), Counter()
+    for place, row in rows.items():
+        status, target, rule = listed_outcome(place, pages, site, redirects)
+        assert (row["status"], int(row["visits"])) == (status, visits.get(place, 0)), (top, row)
+        for follow in servers:
+            assert follow(place) == target and not (target and follow(target)), (top, place)
+        reached[status, rule] += 1
+    return reached
+
+
 def expect_every_kind(counts):
     kinds = [("folder", "renamed"), ("folder", "page"), ("path", "page"), ("path", "stay"),
              ("exact", "page"), ("exact", "stay"), ("exact", "home"), ("queries", "stay")]
@@ -321,4 +388,8 @@ expect_every_kind(sum((check(f"crowded-{seed}", crowded_relaunch(random.Random(s
 for number, endings in enumerate(product(["", "/index.html"], [".htm", ".php", ".asp", ".ASPX"])):
     kinds = check(f"top-{number}", moved_to_top(random.Random(number), *endings))
     assert kinds == {("folder", "renamed"): 1}, kinds
+reached = sum((check_list(f"list-{seed}", random.Random(seed)) for seed in range(30)), Counter())
+in_review = ["may exist", "listed only", "loop", "lacks its slash", "home", "shared"]
+assert all(reached["review", rule] for rule in in_review), reached
+assert reached["redirect", "shared"] and reached["no redirect", "shared"], reached
 check("large", relaunch(random.Random(12), int(sys.argv[1]) if len(sys.argv) > 1 else 1500))
