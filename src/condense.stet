@@ -49,6 +49,10 @@ fn ending_of(path: Str) -> Text {
 }
 
 fn Folder.new(pattern: Pattern, all: [Entry]) -> Folder {
+  // No rule is proposed where nothing moved, and a log's dead ends may be thousands of folders
+  // deep.
+  if all.all(entry => entry.wanted is none) { return Folder { entries: all, subfolders: [] } }
+
   var entries = List<Entry>(), groups = Map<Text, List<Entry>>()
   for entry in all {
     (first, rest) = entry.place.path[pattern.folder.size..].trim_suffix("/").cut('/')
