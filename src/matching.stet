@@ -47,6 +47,7 @@ pub type Match {
 }
   claim (@finding is :same_file) == (@copies.size == 1)
   claim (@finding is :earlier_redirect) == (@next is not none)
+  claim if @next is not none { @addresses.size == 1 }
   claim if @finding.is_strong { is_convincing(@candidates) }
 
   // So a row has at most one other whose decision it could follow.
@@ -141,6 +142,7 @@ pub fn match_site(old_site: Site, new_pages: [Page]) -> List<Match> {
     any found in result { page.is_at(found.addresses) }
   }
 
+  claim every found in result { found.copies.is_empty() }
   claim every place in old_site.unsaved() {
     any found in result { found.addresses == [place] and found.finding is :not_saved }
   }
@@ -166,6 +168,23 @@ fn Match.listed(place: Address, next: Address?, take copies: List<Address>) -> M
   Match { addresses: [place], title: "", candidates: [], finding, next, copies }
 }
 
+// The match is for just this address, and has the first finding that fits it.
+pub spec fn Match.is_listed_at(
+  self,
+  place: Address,
+  list: Listing,
+  copies: Map<Address, List<Address>>,
+) -> Bool {
+  @addresses == [place]
+    and @candidates.is_empty()
+    and @next == list.redirects.get(place)
+    and (if @next is none and copies.get(place) is some(same) {
+      @copies == same
+    } else {
+      @copies.is_empty()
+    })
+}
+
 // Adds a match for each listed address that has none.
 pub fn with_listed(
   matches: [Match],
@@ -180,9 +199,10 @@ pub fn with_listed(
   // No address of a page gets a second match, which could take its row.
   claim every found in result {
     matches.has(found)
-      or (found.candidates.is_empty() and every place in found.addresses {
-        list.visits.has(place) and every other in matches { not other.addresses.has(place) }
-      })
+      or (found.addresses.first() is some(place)
+        and list.visits.has(place)
+        and found.is_listed_at(place, list, copies)
+        and every other in matches { not other.addresses.has(place) })
   }
 
   known = Set.of(matches.flat_map(found => found.addresses))
@@ -195,6 +215,7 @@ fn match_pages(old_pages: [Page], new_pages: [Page]) -> List<Match> {
   // No old page is left out, and none loses an address.
   claim result.size == old_pages.size
   claim every at, page in old_pages { page.is_at(result[at].addresses) }
+  claim every found in result { found.copies.is_empty() }
   claim every found in result {
     every candidate in found.candidates {
       any page in new_pages { page.address == candidate.address }
@@ -246,6 +267,7 @@ fn Match.yield_to(
   after: Profile,
 ) {
   claim identical(@addresses, old @addresses) and identical(@candidates, old @candidates)
+  claim identical(@copies, old @copies)
 
   if not @finding.is_strong { return }
   own = @candidates[0]
@@ -278,6 +300,7 @@ fn fits_better(rival: Candidate, own: Candidate) -> Bool {
 // Old pages that fill different parts of one new page were combined.
 fn Match.name_partners(edit self, accepted: Map<Address, List<Suitor>>) {
   claim identical(@addresses, old @addresses) and identical(@candidates, old @candidates)
+  claim identical(@copies, old @copies)
 
   if not @finding.is_strong { return }
   own = @candidates[0]

@@ -1,6 +1,6 @@
 // Settles what happens to each old address, and makes the rules that carry that out.
 import ./address { Address }
-import ./chains { Chains }
+import ./chains { Chains, End }
 import ./condense
 import ./decisions { Decision, Entry, SheetError }
 import ./matching { Match }
@@ -54,12 +54,52 @@ spec fn follows_as_due(row: Row, entries: Map<Address, Entry>) -> Bool {
 
 pub data Settlement { rows: Map<Address, Row>, rules: Rules }
 
-// A reviewer chose the target, or else nobody has decided and it's a convincing best match.
+// A reviewer chose the target, or else nobody has decided and it's a convincing best match, or a
+// file's one copy.
 spec fn is_accepted(found: Match, decision: Decision?, target: Address) -> Bool {
   match decision {
     some(:redirect(chosen)) => chosen == target
     some(:no_redirect) => false
-    none => matching.is_convincing(found.candidates) and found.candidates.first()?.address == target
+    none => is_only_copy(found, target)
+      or (matching.is_convincing(found.candidates) and found.candidates.first()?.address == target)
+  }
+}
+
+spec fn is_only_copy(found: Match, target: Address) -> Bool {
+  found.copies == [target] and not target.may_be_home()
+}
+
+spec fn has_safe_copy(found: Match) -> Bool {
+  found.copies.first() is some(target) and is_only_copy(found, target)
+}
+
+// An earlier redirect that's gone, and has no decision of its own.
+spec fn is_inherited(row: Row) -> Bool {
+  row.found.finding is :earlier_redirect and row.presence is :gone and row.entry.decision is none
+}
+
+// These earlier redirects only lead to each other, and none exists or was decided.
+spec fn is_unbroken_loop(ring: Set<Address>, rows: Map<Address, Row>) -> Bool {
+  every place in ring {
+    rows.get(place) is some(row)
+      and is_inherited(row)
+      and row.found.next is some(next)
+      and ring.has(next)
+  }
+}
+
+// The outcome is what an earlier redirect is owed, given that of its next address.
+spec fn shares_fate(
+  outcome: Outcome,
+  next: Address,
+  of_next: Outcome,
+  can_name_next: Bool,
+) -> Bool {
+  outcome == match of_next {
+    :unchanged if can_name_next and not next.may_be_home() => Outcome.redirect(next)
+    :redirect(target) if not target.may_be_home() => :redirect(target)
+    :declined => :declined
+    else => :review
   }
 }
 
@@ -67,14 +107,21 @@ spec fn is_accepted(found: Match, decision: Decision?, target: Address) -> Bool 
 // decision outranks a match.
 spec fn is_due(row: Row, decision: Decision?) -> Bool {
   is_live = row.presence is :live
-  is_safe = row.presence is :gone and row.found.finding is :same | :combined
+  is_safe =
+    row.presence is :gone and (row.found.finding is :same | :combined or has_safe_copy(row.found))
   match row.outcome {
     :unchanged => is_live
     :declined => not is_live and decision is some(:no_redirect)
     :review => not is_live and decision is none and not is_safe
     :redirect(target) => not is_live
       and (decision == some(Decision.redirect(target))
-        or (decision is none and is_safe and row.found.candidates.first()?.address == target))
+        or (decision is none
+          and is_safe
+          and (if has_safe_copy(row.found) {
+            row.found.copies == [target]
+          } else {
+            row.found.candidates.first()?.address == target
+          })))
   }
 }
 
@@ -82,7 +129,8 @@ fn outcome_of(found: Match, decision: Decision?, presence: Presence) -> Outcome 
   claim (result is :unchanged) == (presence is :live)
   claim (result is :review)
     == (decision is none
-      and (presence is :hidden or (presence is :gone and not found.finding.is_strong)))
+      and (presence is :hidden
+        or (presence is :gone and not found.finding.is_strong and not has_safe_copy(found))))
   claim (result is :declined) == (presence is not :live and decision is some(:no_redirect))
   claim if result is :redirect(target) { is_accepted(found, decision, target) }
 
@@ -138,7 +186,8 @@ fn refusal(place: Address, problem: Str) -> SheetError {
 
 pub spec fn suggests_endpoints(matches: [Match], new_site: Site) -> Bool {
   every found in matches {
-    every candidate in found.candidates { new_site.is_endpoint(candidate.address) }
+    (every candidate in found.candidates { new_site.is_endpoint(candidate.address) })
+      and (every place in found.copies { new_site.is_endpoint(place) })
   }
 }
 
@@ -166,7 +215,32 @@ pub fn settle(matches: [Match], entries: Map<Address, Entry>, new_site: Site) ->
   // The sheet shows a reviewer's choice or a strong match as redirected, and a weak one as in
   // review.
   claim every _, row in result.rows {
-    follows_as_due(row, entries) and is_due(row, decision_for(row, entries))
+    follows_as_due(row, entries) and (is_inherited(row) or is_due(row, decision_for(row, entries)))
+  }
+
+  // An earlier redirect shares the fate of its next address.
+  claim every _, row in result.rows {
+    if is_inherited(row) {
+      row.found.next is some(next)
+        and result.rows.get(next) is some(next_row)
+        and shares_fate(row.outcome, next, next_row.outcome, new_site.is_endpoint(next))
+    }
+  }
+
+  claim every ring: Set<Address> {
+    if is_unbroken_loop(ring, result.rows) {
+      every place in ring { result.rows.get(place)?.outcome == :review }
+    }
+  }
+
+  // Its visitors only ever land where they would if they went on to that address, and never at
+  // home.
+  claim every place, row in result.rows {
+    if entries.get(place)?.decision is none
+        and row.found.next is some(next)
+        and result.rules.follow(place) is some(target) {
+      target == (result.rules.follow(next) else next) and not target.may_be_home()
+    }
   }
 
   claim every place, row in result.rows {
@@ -179,7 +253,7 @@ pub fn settle(matches: [Match], entries: Map<Address, Entry>, new_site: Site) ->
   claim every place, row in result.rows { result.rules.follow(place) == row.outcome.target() }
   claim every _, row in result.rows {
     if row.outcome is :redirect(target) {
-      is_accepted(row.found, decision_for(row, entries), target)
+      (is_inherited(row) or is_accepted(row.found, decision_for(row, entries), target))
         and new_site.is_endpoint(target)
         and result.rules.follow(target) is none
     }
@@ -302,9 +376,23 @@ fn rows_for(
 // What becomes of an earlier redirect, going by the end of its chain.
 data Fate { outcome: Outcome, destination: Address? = none }
 
-fn fate_at(end: Address, row: Row, endpoints: Set<Address>) -> Fate {
+spec fn is_offered(
+  outcome: Outcome,
+  end: End,
+  rows: Map<Address, Row>,
+  endpoints: Set<Address>,
+) -> Bool {
+  :at(last) = end else return outcome is :review
+  rows.get(last) is some(row) and shares_fate(outcome, last, row.outcome, endpoints.has(last))
+}
+
+fn fate_at(end: End, rows: Map<Address, Row>, endpoints: Set<Address>) -> Fate {
+  claim is_offered(result.outcome, end, rows, endpoints)
+
+  :at(last) = end else return Fate { outcome: :review }
+  row = rows.get(last) else panic("a next address is listed, so it has a row")
   match row.outcome {
-    :unchanged if endpoints.has(end) => Fate { outcome: outcome_toward(end), destination: end }
+    :unchanged if endpoints.has(last) => Fate { outcome: outcome_toward(last), destination: last }
     :unchanged => Fate { outcome: :review }
     :redirect(target) => Fate { outcome: outcome_toward(target), destination: target }
     :declined => Fate { outcome: :declined }
@@ -313,31 +401,118 @@ fn fate_at(end: Address, row: Row, endpoints: Set<Address>) -> Fate {
 }
 
 // Returns the fate that each earlier redirect's next address offers it.
-fn fates_of(rows: Map<Address, Row>, endpoints: Set<Address>) -> Map<Address, Fate> {
-  var steps = Map<Address, Address>()
-  for place, row in rows {
-    if row.waits_on() is some(next) { steps[place] = next }
+fn fates_of(
+  rows: Map<Address, Row>,
+  followed: Chains,
+  endpoints: Set<Address>,
+) -> Map<Address, Fate> {
+  claim every place, row in rows {
+    if row.found.next is some(next) {
+      result.get(place) is some(fate)
+        and is_offered(fate.outcome, followed.end_from(next), rows, endpoints)
+    }
   }
 
-  followed = Chains(steps)
   var fates = Map<Address, Fate>()
   for place, row in rows {
     next = row.found.next else continue
-    fates[place] = match followed.end_from(next) {
-      :at(end) => fate_at(end, rows.get(end) else panic("a next address is listed"), endpoints)
-      :endless => Fate { outcome: :review }
-    }
+    fates[place] = fate_at(followed.end_from(next), rows, endpoints)
   }
 
   fates
 }
 
+fn steps_of(rows: Map<Address, Row>) -> Map<Address, Address> {
+  claim every place: Address {
+    result.get(place)
+      == if rows.get(place) is some(row) and is_inherited(row) { row.found.next } else { none }
+  }
+
+  var steps = Map<Address, Address>()
+  for place, row in rows {
+    if row.waits_on() is some(next) { steps[place] = next }
+  }
+
+  steps
+}
+
 fn share_fates(edit rows: Map<Address, Row>, endpoints: Set<Address>) {
-  fates = fates_of(rows, endpoints)
-  for place, edit row in rows {
-    fate = fates.get(place) else continue
-    row.destination = fate.destination
-    if row.waits_on() is not none { row.outcome = fate.outcome }
+  claim every place: Address { rows.has(place) == (old rows).has(place) }
+  claim every place, row in rows {
+    (old rows).get(place) is some(was)
+      and identical(row, Row { ..was, outcome: row.outcome, destination: row.destination })
+      and (is_inherited(row) or row.outcome == was.outcome)
+  }
+
+  claim every _, row in rows {
+    if is_inherited(row) {
+      row.found.next is some(next)
+        and rows.get(next) is some(next_row)
+        and shares_fate(row.outcome, next, next_row.outcome, endpoints.has(next))
+    }
+  }
+
+  claim every _, row in rows {
+    if row.outcome is :redirect(target) {
+      endpoints.has(target) or any _, was in old rows { was.outcome == row.outcome }
+    }
+  }
+
+  claim every ring: Set<Address> {
+    if is_unbroken_loop(ring, rows) {
+      every place in ring { rows.get(place)?.outcome == :review }
+    }
+  }
+
+  followed = Chains(steps_of(rows))
+  fates = fates_of(rows, followed, endpoints)
+  spec before = rows
+  apply_fates(edit rows, fates)
+  prove every place, row in rows {
+    before.get(place) is some(was)
+      and is_inherited(row) == is_inherited(was)
+      and row.found.next == was.found.next
+      and (if is_inherited(row) {
+        is_offered(row.outcome, followed.end_from(place), before, endpoints)
+      } else {
+        row.outcome == was.outcome
+      })
+  }
+
+  prove every ring: Set<Address> {
+    if is_unbroken_loop(ring, rows) { chains.has_no_exit(ring, followed.steps) }
+  }
+}
+
+// Only an inherited outcome changes, and the destination that the sheet shows.
+spec fn has_taken(row: Row, was: Row, fate: Fate?) -> Bool {
+  identical(row, Row { ..was, outcome: row.outcome, destination: row.destination })
+    and row.outcome
+      == if is_inherited(was) and fate is some(given) { given.outcome } else { was.outcome }
+}
+
+fn Row.take_fate(edit self, fate: Fate) {
+  claim has_taken(self, old self, fate)
+
+  @destination = fate.destination
+  if @waits_on() is not none { @outcome = fate.outcome }
+}
+
+fn apply_fates(edit rows: Map<Address, Row>, fates: Map<Address, Fate>) {
+  claim every place: Address { rows.has(place) == (old rows).has(place) }
+  claim every place, row in rows {
+    (old rows).get(place) is some(was) and has_taken(row, was, fates.get(place))
+  }
+
+  for place, fate in fates {
+    invariant every other: Address { rows.has(other) == (old rows).has(other) }
+    invariant every other, row in rows {
+      (old rows).get(other) is some(was)
+        and has_taken(row, was, if _rest.has(other) { none } else { fates.get(other) })
+    }
+
+    edit row = rows.get(place) else panic("a fate is for a row")
+    row.take_fate(fate)
   }
 }
 

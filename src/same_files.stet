@@ -37,6 +37,12 @@ pub fn find(places: [Address], old_site: Site, new_site: Site) -> Map<Address, L
 }
 
 fn files_by_digest(new_site: Site, sizes: Set<Int>) -> Map<Digest, List<Address>> {
+  claim if succeeds {
+    every _, group in result {
+      every place in group { new_site.is_endpoint(place) }
+    }
+  }
+
   // The file a? has the address of a, which may be a page that forwards.
   endpoints = new_site.endpoints()
   var groups = Map<Digest, List<Address>>()
