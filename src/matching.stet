@@ -142,7 +142,7 @@ pub fn match_site(old_site: Site, new_pages: [Page]) -> List<Match> {
     any found in result { page.is_at(found.addresses) }
   }
 
-  claim every found in result { found.copies.is_empty() }
+  claim every found in result { found.copies.is_empty() and found.next is none }
   claim every place in old_site.unsaved() {
     any found in result { found.addresses == [place] and found.finding is :not_saved }
   }
@@ -215,7 +215,7 @@ fn match_pages(old_pages: [Page], new_pages: [Page]) -> List<Match> {
   // No old page is left out, and none loses an address.
   claim result.size == old_pages.size
   claim every at, page in old_pages { page.is_at(result[at].addresses) }
-  claim every found in result { found.copies.is_empty() }
+  claim every found in result { found.copies.is_empty() and found.next is none }
   claim every found in result {
     every candidate in found.candidates {
       any page in new_pages { page.address == candidate.address }
@@ -267,7 +267,7 @@ fn Match.yield_to(
   after: Profile,
 ) {
   claim identical(@addresses, old @addresses) and identical(@candidates, old @candidates)
-  claim identical(@copies, old @copies)
+  claim identical(@copies, old @copies) and @next == old @next
 
   if not @finding.is_strong { return }
   own = @candidates[0]
@@ -300,7 +300,7 @@ fn fits_better(rival: Candidate, own: Candidate) -> Bool {
 // Old pages that fill different parts of one new page were combined.
 fn Match.name_partners(edit self, accepted: Map<Address, List<Suitor>>) {
   claim identical(@addresses, old @addresses) and identical(@candidates, old @candidates)
-  claim identical(@copies, old @copies)
+  claim identical(@copies, old @copies) and @next == old @next
 
   if not @finding.is_strong { return }
   own = @candidates[0]
