@@ -3,6 +3,7 @@
 ## Open questions
 - If an earlier redirect's chain ends at a row in review, it shows that row's best match, as where it "would lead". Is that wanted, or should the cell be empty?
 - A listed //a or /a//b is kept as it's written, and gets its own row. Servers usually merge slashes, and then treat it as /a or /a/b, whatever its row says. Should the list merge them too?
+- A listed /a?x=b%26c is spelled /a?x=b&c, as on the sheet, and its line only matches that spelling. So a visitor who sends %26 or %3D gets what /a gets, whatever the row says. Should a line match both? That would change the rule files of runs with no list too.
 
 ## Rules that must always hold
 1. Every accepted old address leads to exactly its chosen page.

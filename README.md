@@ -25,7 +25,45 @@ A page may begin with plain text, such as a server's notice. Unless its file end
 
 Wget can't save both /shop and /shop/tea, and drops /shop. If an old page links to /shop, and the folder shop/ has no index, /shop gets a row with the finding `not saved`. A folder that nothing links to gets none. To have the page matched, save it as shop.html with a canonical link to /shop. If the new copy has a folder shop/ with no index, an old /shop goes to review whatever its finding, since it may still exist.
 
-It exits with 2 for bad arguments, a site that it can't read or a mistake in the sheet, and with 3 if it can't write. Two sites of 20,000 short pages each take about 30 seconds and 1 GB.
+It exits with 2 for bad arguments, a site that it can't read or a mistake in the sheet or the list, and with 3 if it can't write. Two sites of 20,000 short pages each take about 30 seconds and 1 GB.
+
+## Addresses that a crawl can't see
+Logs and search reports show unlinked pages, downloads and earlier redirects. Put them in a UTF-8 CSV file, such as demo/list.csv:
+
+    address,visits,redirects to
+    https://bakery.example/?utm_source=mail,900,
+    /blog/rye.html,400,
+    /rye,200,/blog/rye.html
+    /easter-offer.html,100,
+
+Then `tmp/main demo/old demo/new out/demo --list demo/list.csv` sends /rye straight to /news/rye/, puts the offer first for review, and prints:
+
+    12 old addresses
+      redirected:   7 (2 folder rules, 2 single addresses)
+      still there:  1
+      declined:     0
+      to review:    4 (see out/demo/review.csv)
+      visits kept:  1500 of 1600
+
+Those are the visits of rows that are redirected or still there. The sheet gains a last column, `visits`, and its rows in review come most visited first. Give the list on every later run too, since a filled-in row that only the list gave is refused without it.
+
+| Column | What it holds |
+|-|-|
+| address | A path from /, or an http or https link, whose host is ignored. |
+| visits | Optional. It's empty or up to 12 digits, and adds up across an address's lines. |
+| redirects to | Optional. It's empty, or the path where the old server sent the address. That path counts as listed too. An address can have only one, and one to itself is ignored. |
+
+The columns may be in any order or case, and others are ignored. Any `#` part is dropped, and so is a query made only of `gclid`, `fbclid` and `utm_…` parameters. If a line is faulty, the message names it and nothing is written. A list of 200,000 lines adds a few seconds.
+
+An address that already has a row keeps its finding and outcome. Any other gets a row. Unless it still exists, may still exist or is decided, it goes by the first of these findings that fits:
+
+| Finding | Meaning |
+|-|-|
+| earlier redirect | It shares the fate of its next address, through a chain of any length. It leads to that address if it still exists and a decision could name it, goes straight to the same page if it's redirected, and is declined if it's declined. Otherwise it's in review, as is a loop. Its `decision` cell stays empty, so one decision at a chain's end settles all of it. |
+| same file | The old copy has a file there that isn't empty or a page, and just one such file in the new copy has the same bytes. It's redirected there. With several, it's a `close call` in review. |
+| listed only | It's in review, with no best match. |
+
+One that would lead to the home page is in review until you decide its own row.
 
 ## Reviewing
 In the sheet's `decision` column, write `accept`, the path of a better page such as `/about/`, or `none` for no redirect. That also overrides a match that was accepted. Save the sheet in place as UTF-8 CSV, and run the same command again. It keeps the `decision` and `note` columns, and rewrites everything else.
@@ -56,11 +94,13 @@ A match is only accepted if it scores at least 55, leads every other candidate b
 
 ## What's proved
 From the new copy to the condensed rules, as the program applies them, whichever folder rules it chose:
-- Every old page that was found, or found to be missing, has a row in the sheet for each of its addresses. Each decision and note that was read from the sheet is in its row.
-- Once it's been read, a decision is refused just when its row isn't an old page, or it redirects an address that still exists, or it names a page that's missing or forwards.
+- Every old page that was found, or found to be missing, has a row in the sheet for each of its addresses, and so has every address that was read from the list. Each decision and note that was read from the sheet is in its row.
+- Once it's been read, a decision is refused just when its row is neither an old page nor listed, or it redirects an address that still exists, or it names a page that's missing or forwards.
 - A row follows another just when it has no decision, its page's other row has one, and the new copy has neither its address nor a folder of that name. Two rows that show the same page only lead to different pages if each was decided.
-- An address that no longer exists is marked as redirected just when a reviewer chose its page, on its row or the one that it follows, or else no decision applies, its finding is `same page` or `combined`, and the new copy has no folder of that name. Any other that no decision applies to is in review.
-- Those two findings need the best match's figures to reach the limits above. A match that reaches them is only held back as a split, a lookalike or unreadable.
+- Undecided earlier redirects aside, an address that no longer exists is marked as redirected just when a reviewer chose its page, on its row or the one that it follows, or else no decision applies, the new copy has no folder of that name, and its finding is `same page`, `combined`, or `same file` with a copy that doesn't count as the home page. Any other that no decision applies to is in review.
+- The list gives no finding or earlier redirect to an address of an old page, so those rows go by their pages' matches and the decisions alone.
+- An undecided earlier redirect that doesn't exist, and isn't a folder's name, shares its next address's fate as the table above says. A loop of them is in review. No undecided one is ever redirected to the home page, or anywhere but where its next address ends up.
+- `same page` and `combined` need the best match's figures to reach the limits above. A match that reaches them is only held back as a split, a lookalike or unreadable.
 - Every address that's marked as redirected leads to exactly its chosen page. That page is in the new copy, wasn't found to forward, and isn't redirected again.
 - No file that's listed in the new copy is redirected: not at its own address, nor at its folder's if it's an index, with or without the slash. Nor is an address that's in review or was declined.
 - Where the new copy has a page with a query, no other query at that path is redirected unless it was accepted.
@@ -73,6 +113,7 @@ The proofs stop at the rules and rows in memory, and don't cover the files that 
 - Which files are pages or indexes, which pages forward, how a name is spelled as an address, the address that a canonical link adds, and reading HTML. Generated copies check that every spelling of every file counts as still there, and nothing else does.
 - That both of a page's rows show that page, even if wget saved one of its addresses twice.
 - Finding the pages that weren't saved, on generated folders and links.
+- Reading the list, finding the files with the same bytes (by their SHA-256), the visits, the order of the rows, and the best match that a listed address shows. Generated lists are compared with a plain model and followed through both servers' files, and one of 200,000 lines is timed.
 - The scores, and which finding a page gets. Generated families of near twins check that none is sent to another's page, generated blogs that a dropped post isn't sent to a listing of its opening, and generated sections that a sidebar alone is no match.
 - That the list is short, and that one very long page doesn't slow the run much.
 - Writing the sheet and reading it back, on generated decisions and notes, and that decisions survive a later run or a crash.

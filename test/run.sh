@@ -32,6 +32,14 @@ sed 's|(46%)\.",""|(46%).","/bread/"|' first/review.csv > out/review.csv
 expect_exit 0 old new out
 expect_text out/redirects.nginx.conf '"~^/menu\.html\?" "/bread/";'
 
+# README.md's example of a list.
+expect_exit 0 old new listed --list list.csv
+expect_text printed 'redirected:   7 (2 folder rules, 2 single addresses)'
+expect_text printed 'visits kept:  1500 of 1600'
+expect_text listed/redirects.nginx.conf '"~^/rye\?" "/news/rye/";'
+expect_exit 2 old new unwritten --list old
+[ ! -e unwritten ]
+
 # A folder may be empty, if wget was told to reject its files.
 mkdir old/files old/.git
 echo '<a href="files">Files</a> <a href=".git">Source</a>' >> old/menu.html
