@@ -340,7 +340,8 @@ def listed_outcome(place, pages, site, redirects, seen=()):
 def check_list(top, rng):
     """Lists a few addresses that redirect to each other, among a crowded site's folder rules."""
     site = crowded_relaunch(rng)
-    check(top, site)
+    save(f"{top}/old", site.old)
+    save(f"{top}/new", site.new)
     pages = {address_of(name): outcome
              for name, outcome in expected(site, site.decisions, live_links(site.new)).items()}
     old = rng.sample(sorted(site.old), 4)
@@ -358,8 +359,8 @@ def check_list(top, rng):
 
     undecided = [place for place in places if place not in pages.keys() | live_links(site.new)]
     choices = ["none", "index.html", rng.choice(sorted(site.new))]
-    site.decisions = {place[1:]: rng.choice(choices) for place in undecided
-                      if "%" not in place and rng.random() < 0.2}
+    site.decisions |= {place[1:]: rng.choice(choices) for place in undecided
+                       if "%" not in place and rng.random() < 0.2}
     fill_in(top, run(top, "--list", f"{top}/list.csv"), site.decisions)
     rows = run(top, "--list", f"{top}/list.csv")
     assert rows.keys() == pages.keys() | places, top
