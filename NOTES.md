@@ -1,9 +1,9 @@
 # Notes
 
 ## Open questions
-- If an earlier redirect's chain ends at a row in review, it shows that row's best match, as where it "would lead". Is that wanted, or should the cell be empty?
-- A listed //a or /a//b is kept as it's written, and gets its own row. Servers usually merge slashes, and then treat it as /a or /a/b, whatever its row says. Should the list merge them too?
-- A listed /a?x=b%26c is spelled /a?x=b&c, as on the sheet, and its line only matches that spelling. So a visitor who sends %26 or %3D gets what /a gets, whatever the row says. Should a line match both? That would change the rule files of runs with no list too.
+- If /about/ leads to the home page, /about isn't redirected with it, since rule 5 outranks the ticket. It can be listed and decided. Should accepting /about/ for the home page count for both?
+- If the new copy has a folder about/ with no index, /about may still exist, so by rule 3 it isn't redirected with /about/. Unless it's listed, no row shows that. Should it get one?
+- A rule for /blog/…/ now covers /blog/feed too. If only the new site has that, or a redirect leads there, the folder gets no rule and each post takes a line. Would a rule with an exception be better? It would catch any page like /blog/feed that's added later.
 
 ## Rules that must always hold
 1. Every accepted old address leads to exactly its chosen page.
@@ -16,12 +16,13 @@
 8. Every listed address is on the sheet, and no list changes where an old page's address leads.
 9. An earlier redirect that the reviewer hasn't decided is only ever redirected, in one step, to where its next address ends up, and never to the home page.
 10. No rule redirects a listed address that's in review or declined.
+11. An address that's redirected because its slash was left off goes straight to the page where the address with the slash goes.
+12. A slash that's left off never changes where a redirected row leads.
 
 ## Other rules
 Addresses
 - They come from the copies' file names, the old pages' links and any list, and not from a WARC file. So a saved /Why%3F is taken for /Why.
 - "Still exists" is judged by the saved copy of the new site. An address that the copy lacks is unknown to the command, and a folder rule may catch it.
-- An old /a/ that moved isn't redirected at /a.
 - /a/ and /a/index.html are one address. Addresses are case-sensitive, and both sites are taken to be on one host.
 - /a still exists if the new site has /a/, since servers add the slash. So does /a?x if it has /a/?x.
 - /a may still exist if the new copy has a folder a/ with no index, since wget can't save a page there. It goes to review whatever its match, and no folder rule redirects it.
@@ -30,6 +31,12 @@ Addresses
 - A `?` in a file's name begins a query. Such a page is redirected only for exactly that query. An encoded `&` or `=` in a query is lost when it's saved or listed, so isn't matched. The files `a` and `a?` have one address, and the sheet shows one of them. If one has a second address, it's that one.
 - Any other rule also applies when a visitor adds a query, which is dropped. It doesn't if it leads to the home page, or if the new site has that path with some query.
 - The home page is /, and not a language's front page such as /en/. An index file at the top with no query, such as /index.php, counts as the home page too, and so does / with a query.
+
+A slash that's left off
+- /a goes with /a/ only if it has no row, doesn't exist and isn't a folder's name in the new copy, and /a/ doesn't lead to the home page.
+- Where /a goes with /a/, /a?id=1 goes with /a/?id=1, even if that has a row with another outcome. If that leads to the home page, /a?id=1 isn't redirected.
+- /a// and /a/index.html/ have no shorter spelling, since that would be /a/.
+- A listed /a with a query doesn't become an earlier redirect. One without does even if the list sends /a/ to /a, which makes a loop that a decision on either row settles.
 
 Pages
 - A page is a file that ends in .html or .htm, or begins like HTML after any blank lines and comments, or has HTML after a notice as README.md says. Other old files get no redirects of their own, unless they're listed.
@@ -49,16 +56,19 @@ Pages that weren't saved
 
 The list
 - It's separated by commas, and each line has as many cells as the header. Spaces around a cell are ignored, and a line of empty cells is blank. One of its three columns can't be there twice.
+- Slashes aren't merged, so //a and /a//b have their own rows, though a server may take them for /a and /a/b.
 - An address that begins with // is a path. A `redirects to` that does is refused, since it names a host. So is a `%` without two hex digits, in either.
 - `gclid`, `fbclid` and `utm_` are case-sensitive. A query with any other parameter is kept whole.
 - Visits belong to the address that's listed. They aren't added to its next address, or to its page's other row.
 - A listed address that still exists, or may, or was decided, still shows its finding and best match. One that may still exist can be decided, and until then a chain that reaches it is in review.
+- An earlier redirect whose chain ends at a row in review shows that row's best match.
 - An earlier redirect to an address that a decision couldn't name, such as /a for /a/ or a page that forwards, has no best match.
 - A file is only compared at its own address, and not at its folder's. Of `a` and `a?`, only the first that has bytes and isn't a page counts.
 - A listed address that the new copy has counts as one that both sites have, so a folder rule may cover it with an exception.
 
 Folder rules
 - One is used only where it makes the list shorter. It covers one ending, such as .html or a slash, and names of ASCII letters, digits, `-` and `_`. Other addresses get a line each.
+- One for a slash also covers the names without it, unless all it does is drop the slash. A folder has a rule for a slash or for no ending, and not both.
 - There's none for the top of the site, and none that would cover a page that only the new site has, or a redirect's target.
 - One that leads to a single page has to be right for most of the pages that it covers.
 
