@@ -98,6 +98,19 @@ pub fn Address.without_slash(self) -> Address? {
   Address { path: try @path.strip_suffix("/"), query: @query }
 }
 
+// Returns what a visitor asks for by leaving off the last slash. There's none for /a// or
+// /a/index.html/, since what's left is /a/, which is another page.
+pub fn Address.short_spelling(self) -> Address? {
+  short = try @without_slash()
+  if short.path.ends_with("/") or short.path.ends_with("/index.html") { none } else { short }
+}
+
+// Returns the address that this is the short spelling of.
+pub fn Address.long_spelling(self) -> Address? {
+  if @path.ends_with("/") or @path.ends_with("/index.html") { return none }
+  Address { path: @path + "/", query: @query }
+}
+
 // This is the name of a folder that the file is in, at any depth, without its slash.
 pub spec fn Address.is_folder_of(self, file: Address) -> Bool {
   not @has_query() and @path != "" and file.path.starts_with(@path + "/")

@@ -147,4 +147,18 @@ fn Rules.correct(edit self, plan: Plan, place: Address) {
   @exceptions[place] = if wanted is some(target) { :go_to(target) } else { :stay }
 }
 
-pub fn Rules.size(self) -> Int { @exceptions.size + @spared.size + @folders.size }
+// An exception as it's written out. If both spellings have the same one, that takes one line.
+pub data Single { place: Address, exception: Exception, covers_short: Bool = false }
+
+pub fn Rules.singles(self) -> List<Single> {
+  @exceptions.filter_map((place, exception) => {
+    if @has_exception(place.long_spelling(), exception) { return none }
+    Single { place, exception, covers_short: @has_exception(place.short_spelling(), exception) }
+  })
+}
+
+fn Rules.has_exception(self, place: Address?, exception: Exception) -> Bool {
+  place is some(known) and @exceptions.get(known) == exception
+}
+
+pub fn Rules.size(self) -> Int { @singles().size + @spared.size + @folders.size }

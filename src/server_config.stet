@@ -3,7 +3,7 @@
 // Rules.follow does.
 import ./address { Address }
 import ./folder_rule { FolderRule }
-import ./rules { Exception, Rules }
+import ./rules { Rules, Single }
 
 type Reply =
   | stay
@@ -14,25 +14,26 @@ data Line { expression: Text, reply: Reply }
 
 // The narrower lines come first: one query, any query at a path, a path, and then a folder.
 fn lines_of(rules: Rules) -> List<Line> {
-  exceptions = rules.exceptions.entry_list().sorted_by(entry => entry.key.text())
-  queries = exceptions.filter(entry => entry.key.has_query())
-  paths = exceptions.filter(entry => not entry.key.has_query())
-  queries.map(entry => exception_line(entry.key, entry.value))
+  singles = rules.singles().sorted_by(single => single.place.text())
+  queries = singles.filter(single => single.place.has_query())
+  paths = singles.filter(single => not single.place.has_query())
+  queries.map(exception_line)
     + rules.spared.keys().sorted_by(place => place.text()).map(spared_line)
-    + paths.map(entry => exception_line(entry.key, entry.value))
+    + paths.map(exception_line)
     + rules.folders.map(folder_line)
 }
 
 fn spared_line(place: Address) -> Line {
-  Line { expression: "^{match_path(place.path)}{match_index(place.path)}\\?.", reply: :stay }
+  Line { expression: "^{match_end(place.path)}\\?.", reply: :stay }
 }
 
-fn exception_line(place: Address, exception: Exception) -> Line {
-  covers_queries = not place.has_query() and exception.covers_queries()
+fn exception_line(single: Single) -> Line {
+  place = single.place
+  covers_queries = not place.has_query() and single.exception.covers_queries()
   query = if covers_queries { "" } else { "{match_query(place.query)}$" }
   Line {
-    expression: "^{match_path(place.path)}{match_index(place.path)}\\?{query}",
-    reply: match exception {
+    expression: "^{match_end(place.path, single.covers_short)}\\?{query}",
+    reply: match single.exception {
       :stay => :stay
       :go_to(target) => :fixed(target.text())
     },
@@ -41,7 +42,7 @@ fn exception_line(place: Address, exception: Exception) -> Line {
 
 fn folder_line(rule: FolderRule) -> Line {
   name = `([\w-]+(?:/[\w-]+)*)(?<!/index)`
-  ending = "{match_path(rule.from.ending)}{match_index(rule.from.ending)}\\?"
+  ending = "{match_end(rule.from.ending)}\\?"
   not_home = if home_name(rule) is some(home) { "(?!(?i:{home}){ending})" } else { "" }
   Line {
     expression: "^{match_path(rule.from.folder)}{not_home}{name}{ending}",
@@ -60,8 +61,11 @@ fn home_name(rule: FolderRule) -> Text? {
   (try address.index_files.first_where(file => file.ends_with(extension))).trim_suffix(extension)
 }
 
-fn match_index(path: Str) -> Str {
-  if path.ends_with("/") { `(?:index\.html)?` } else { "" }
+// Matches a path to its end, where a slash may have index.html after it.
+fn match_end(path: Str, is_slash_optional: Bool = false) -> Text {
+  short = path.strip_suffix("/") else return match_path(path)
+  slash = `/(?:index\.html)?`
+  match_path(short) + if is_slash_optional { "(?:{slash})?" } else { slash }
 }
 
 fn match_path(path: Str) -> Text { decoded(path).map(match_byte).join("") }

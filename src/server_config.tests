@@ -76,6 +76,19 @@ test "a folder that leads to one page comes after its exceptions, and a query be
   ]
 }
 
+test "two spellings share a line if they go to one page" {
+  plan = plan_of([("/a", "/x"), ("/a/", "/x"), ("/b", "/x"), ("/b/", "/y"), ("/b//", "/y")])
+  rules = Rules.carry_out(plan, [])
+  expect rules.size() == 4
+  expect without_comments(for_nginx(rules))[1..] == [
+    `  "~^/a(?:/(?:index\.html)?)?\?" "/x";`,
+    `  "~^/b\?" "/x";`,
+    `  "~^/b/(?:index\.html)?\?" "/y";`,
+    `  "~^/b//(?:index\.html)?\?" "/y";`,
+    "}",
+  ]
+}
+
 test "a % in a query doesn't match the encoding of another query" {
   rules = Rules.carry_out(plan_of([("/p?a%2520b", "/x")], live: ["/p?a%20b"]), [])
   expect without_comments(for_nginx(rules))[1..]
@@ -85,7 +98,7 @@ test "a % in a query doesn't match the encoding of another query" {
 test "no file name can break out of its line" (name: Text) {
   from = Address.of_file("old/a{name}")
   to = Address.of_file("new/a{name}")
-  line = exception_line(from, :go_to(to))
+  line = exception_line(Single { place: from, exception: :go_to(to) })
   expect line.reply == :fixed(to.text())
   expect line.expression.bytes.all(c => c is '!'..='~' and not "\"';\{}#".has(c))
   expect to.text().bytes.all(c => c is '!'..='~' and not "\"';\{}#$\\".has(c))
