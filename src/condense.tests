@@ -47,6 +47,53 @@ test "a rule never covers its own targets" {
   expect condense(plan_of(moves)).folders.is_empty()
 }
 
+const posts: [(Str, Str)] = [
+  ("/blog/a/", "/news/a/"),
+  ("/blog/b/", "/news/b/"),
+  ("/blog/c/", "/news/c/"),
+  ("/blog/d/", "/news/d/"),
+]
+
+test "one rule covers both spellings, and one exception spares both" {
+  staying = ["/blog/kept/", "/blog/doubtful/"]
+  rules = condense(plan_of(posts, live: ["/blog/kept/", "/blog/kept"], staying: staying))
+  expect rules.folders == [renaming("/blog/", "/", "/news/", "/")] and rules.size() == 3
+  expect rules.follow(at("/blog/a")) == at("/news/a/")
+  expect rules.follow(at(each("/blog/kept", "/blog/doubtful", "/blog/doubtful?utm=x"))) is none
+}
+
+test "a folder that only lost its slashes keeps its one rule" {
+  rules = condense(plan_of([("/blog/a/", "/blog/a"), ("/blog/b/", "/blog/b")]))
+  expect rules.size() == 1 and rules.follow(at(each("/blog/a", "/blog/unknown"))) is none
+}
+
+test "no rule covers a new page or a target by its short spelling" {
+  expect condense(plan_of(posts, live: ["/blog/feed"])).folders.is_empty()
+  expect condense(plan_of([("/a/x/", "/a/v2/x"), ("/a/y/", "/a/v2/y")])).folders.is_empty()
+}
+
+test "short spellings that have to stay count against a rule" {
+  expect condense(plan_of(posts, staying: ["/blog/a"])).size() == 2
+  expect condense(plan_of(posts, staying: ["/blog/a", "/blog/b", "/blog/c"])).folders.is_empty()
+}
+
+test "a rule for no ending does nothing for a slash, and needs no exception for one" {
+  moves = [("/blog/a", "/news/a/"), ("/blog/b", "/news/b/")]
+  rules = condense(plan_of(moves, staying: ["/blog/doubtful/"]))
+  expect rules.size() == 1 and rules.follow(at("/blog/a/")) is none
+}
+
+test "a folder and its subfolder may have a rule for each spelling" {
+  with_slash = [("/blog/docs/x/", "/docs/x/"), ("/blog/docs/y/", "/docs/y/")]
+  without = [("/blog/docs/x", "/docs/x"), ("/blog/docs/y", "/docs/y")]
+  expect condense(plan_of(posts + without)).size() == 2
+  expect condense(plan_of([("/blog/a", "/a"), ("/blog/b", "/b")] + with_slash)).size() == 2
+
+  // The parent's rule would catch these, since the subfolder's doesn't cover them.
+  staying = ["/blog/docs/p/", "/blog/docs/q/", "/blog/docs/r/", "/blog/docs/s/"]
+  expect condense(plan_of(posts + without, staying: staying)).size() == 5
+}
+
 table Place | folder: Str {
   top       | "/"
   a         | "/a/"
@@ -90,7 +137,9 @@ test "the rules do what the plan says, and are never longer" (groups: List<Group
     }
   }
 
+  accepted = plan.moves.size
+  plan.add_short_spellings()
   rules = condense(plan)
   for place in plan.addresses() { expect rules.follow(place) == plan.moves.get(place) }
-  expect rules.size() <= plan.moves.size + plan.addresses().count(place => place.has_query())
+  expect rules.size() <= accepted + plan.addresses().count(place => place.has_query())
 }

@@ -23,16 +23,25 @@ fn is_name(text: Str) -> Bool {
 
 const name_chars = ascii_set_where(c => c.is_letter() or c.is_digit() or c is '-' | '_')
 
-pub fn Pattern.name_in(self, path: Str) -> Str? {
-  name = try (try path.strip_prefix(@folder)).strip_suffix(@ending)
+pub fn Pattern.name_in(self, path: Str) -> Str? { @name_before(@ending, path) }
+
+fn Pattern.name_before(self, ending: Str, path: Str) -> Str? {
+  name = try (try path.strip_prefix(@folder)).strip_suffix(ending)
   if name.size > 0 and is_name(name) { name } else { none }
+}
+
+// A rule for /blog/rye/ is for /blog/rye too, unless that's where it leads.
+pub fn FolderRule.covers_short(self) -> Bool {
+  @from.ending == "/"
+    and not (@to is :renamed(to) and to.folder == @from.folder and to.ending == "")
 }
 
 // Returns where the rule sends an address, or none if it doesn't apply.
 pub fn FolderRule.follow(self, place: Address) -> Address? {
   claim if result is some(target) { not target.may_be_home() }
 
-  name = try @from.name_in(place.path)
+  ending = if @covers_short() and not place.path.ends_with("/") { ""[..] } else { @from.ending[..] }
+  name = try @from.name_before(ending, place.path)
   match @to {
     :renamed(pattern) => {
       target = Address.with_path(pattern.folder + name + pattern.ending)

@@ -13,6 +13,13 @@ test "a folder rule leaves other folders, other kinds of file and odd names alon
   expect renaming("/en/", ".php", "/", ".html").follow(at("/en/index.php")) is none
 }
 
+test "a rule for a slash covers a name without it, unless it would lead to itself" {
+  expect renaming("/blog/", "/", "/news/", "/").follow(at("/blog/rye?utm=x")) == at("/news/rye/")
+  other = each("/blog", "/blog/rye.png", "/blog/index", "/blog/rye//")
+  expect renaming("/blog/", "/", "/news/", "/").follow(at(other)) is none
+  expect renaming("/blog/", "/", "/blog/", "").follow(at("/blog/rye")) is none
+}
+
 test "a folder can lead to one page" {
   rule = FolderRule { from: Pattern { folder: "/team/", ending: "/" }, to: :page(at("/about/")) }
   expect rule.follow(at("/team/ann/")) == at("/about/")

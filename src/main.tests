@@ -280,20 +280,23 @@ fn with_home_pages(scene: fn()) {
   })
 }
 
-// What a run prints if it uses no folder rule.
+// What a run prints. Unless it's told otherwise, each redirected row has a line of its own.
 fn counts(
   redirected: Int,
   still_there: Int,
   declined: Int = 0,
   to_review: Int = 0,
   visits: Str = "",
+  folders: Int = 0,
+  lines: Int? = none,
 ) -> CommandResult {
   last_line = if visits == "" { "" } else { "  visits kept:  {visits}\n" }
-  singles = redirected.with_noun("single address", "single addresses")
+  rules = folders.with_noun("folder rule", "folder rules")
+  singles = (lines else redirected).with_noun("single address", "single addresses")
   CommandResult {
     stdout: """
       {redirected + still_there + declined + to_review} old addresses
-        redirected:   {redirected} (0 folder rules, {singles})
+        redirected:   {redirected} ({rules}, {singles})
         still there:  {still_there}
         declined:     {declined}
         to review:    {to_review} (see out/review.csv)
@@ -490,8 +493,11 @@ test "a row that still exists follows no other" with scenarios {
 // Returns where an address's own line leads, or "" if it has none.
 fn nginx_target(place: Str) -> Text {
   config = output("redirects.nginx.conf").replace(`(?:index\.html)?`, "").replace(`\`, "")
-  rest = config.cut_text("\"~^{place}?\" \"").1 else return ""
-  rest.cut('"').0
+  for expression in [place, "{place.trim_suffix("/")}(?:/)?"] {
+    if config.cut_text("\"~^{expression}?\" \"").1 is some(rest) { return rest.cut('"').0 }
+  }
+
+  ""
 }
 
 // An old file with two addresses, a file of the new copy, and what that says of each address.
@@ -862,5 +868,46 @@ test "a file only leads to a copy that counts as the home page by a decision" wi
 
     decide("/a.php,/index.php,accept,")
     expect run_with_list() == counts(redirected: 2, still_there: 2, visits: "0 of 0")
+  })
+}
+
+// Of the old pages, / and /contact.html still exist, and /about/ has moved to /company/.
+fn with_moved_folder(scene: fn()) {
+  with_home_pages(() => {
+    save_short("old/about/index.html", :team)
+    save_short("new/company/index.html", :team)
+    for side in ["old", "new"] { save_short("{side}/contact.html", :hours) }
+    scene()
+  })
+}
+
+fn save_moved_posts() {
+  for name in ["harvest", "kettles", "water", "storage"] {
+    save_page("old/blog/{name}/index.html", name, [name])
+    save_page("new/news/{name}/index.html", name, [name])
+  }
+}
+
+test "a moved page is redirected without its slash too, by the same line" with scenarios {
+  with_moved_folder(() => {
+    expect run_command("old new out") == counts(redirected: 1, still_there: 2)
+    expect nginx_target("/about") == "/company/"
+
+    save_moved_posts()
+    expect run_command("old new out") == counts(redirected: 5, still_there: 2, folders: 1, lines: 1)
+    expect output("redirects.nginx.conf").lines().filter(line => line.starts_with("  ")) == [
+      `  "~^/about(?:/(?:index\.html)?)?\?" "/company/";`,
+      `  "~^/blog/([\w-]+(?:/[\w-]+)*)(?<!/index)(?:/(?:index\.html)?)?\?" "/news/$1/";`,
+    ]
+  })
+}
+
+test "an address without its slash isn't redirected if it exists, may, or is a page in review"
+    with scenarios {
+  file = each("new/about", "new/about/logo.png", "old/about.html")
+  with_moved_folder(() => {
+    save_short(file, :jobs, meta: "<link rel=canonical href=/about>")
+    expect run_command("old new out").exit_code == 0
+    expect nginx_target("/about/") == "/company/" and nginx_target("/about") == ""
   })
 }

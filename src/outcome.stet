@@ -319,7 +319,8 @@ pub fn settle(matches: [Match], entries: Map<Address, Entry>, new_site: Site) ->
   hidden = new_site.hidden()
   var rows = rows_for(matches, entries, live, hidden)
   share_fates(edit rows, new_site.endpoints())
-  plan = plan_for(rows, live, hidden)
+  var plan = plan_for(rows, live, hidden)
+  plan.add_short_spellings()
   rules = Rules.carry_out(plan, condense.folder_rules(plan))
   Settlement { rows, rules }
 }

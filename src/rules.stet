@@ -86,7 +86,13 @@ pub fn Rules.carry_out(plan: Plan, take folders: List<FolderRule>) -> Rules {
     invariant rules.only_redirects_as(plan)
     invariant every i in 0..done { addresses[i].has_query() or rules.obeys(plan, addresses[i]) }
 
-    if not place.has_query() { rules.correct(plan, place) }
+    if place.has_query() { continue }
+    rules.correct(plan, place)
+
+    // A folder rule that's wrong for /blog/gone/ mustn't catch /blog/gone either.
+    if rules.exceptions.has(place) and place.short_spelling() is some(short) {
+      rules.correct(plan, short)
+    }
   }
 
   rules.spare_queries(plan)

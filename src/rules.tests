@@ -10,8 +10,11 @@ test "exceptions are added just where a folder rule would be wrong" {
   rules = Rules.carry_out(plan, [renaming("/blog/", "/", "/news/", "/")])
   expect rules.exceptions == Map.of_pairs([
     (at("/blog/b/"), Exception.go_to(at("/other/"))),
+    (at("/blog/b"), Exception.go_to(at("/other/"))),
     (at("/blog/doubtful/"), Exception.stay),
+    (at("/blog/doubtful"), Exception.stay),
     (at("/blog/kept/"), Exception.stay),
+    (at("/blog/kept"), Exception.stay),
   ])
 
   expect rules.follow(at("/blog/a/")) == at("/news/a/")
@@ -44,4 +47,9 @@ test "a folder that moved to the top dumps nothing on the home page's file" {
   rules = Rules.carry_out(plan, [renaming("/en/", ".aspx", "/", ".aspx")])
   expect rules.follow(at("/en/default.aspx?id=7")) is none
   expect rules.follow(at("/en/shop/default.aspx")) == at("/shop/default.aspx")
+}
+
+test "a short spelling isn't sent home, nor where a folder rule would send it" {
+  rules = Rules.carry_out(plan_of([("/blog/a/", "/")]), [renaming("/blog/", "/", "/news/", "/")])
+  expect rules.follow(at("/blog/a/")) == at("/") and rules.follow(at("/blog/a")) is none
 }

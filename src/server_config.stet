@@ -42,7 +42,7 @@ fn exception_line(single: Single) -> Line {
 
 fn folder_line(rule: FolderRule) -> Line {
   name = `([\w-]+(?:/[\w-]+)*)(?<!/index)`
-  ending = "{match_end(rule.from.ending)}\\?"
+  ending = "{match_end(rule.from.ending, rule.covers_short())}\\?"
   not_home = if home_name(rule) is some(home) { "(?!(?i:{home}){ending})" } else { "" }
   Line {
     expression: "^{match_path(rule.from.folder)}{not_home}{name}{ending}",

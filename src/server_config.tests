@@ -23,10 +23,10 @@ test "nginx gets one map" {
   expect without_comments(for_nginx(sample())) == [
     `map "$uri?$args" $relaunch_target {`,
     `  "~^/(?:index\.html)?\?p=a(?:\x20|(?i:%20))b$" "/news/a";`,
-    `  "~^/blog/doubtful/(?:index\.html)?\?" "";`,
+    `  "~^/blog/doubtful(?:/(?:index\.html)?)?\?" "";`,
     `  "~^/caf\xc3\xa9\x20\x24\.php\?" "/the%20caf%C3%A9/";`,
     `  "~^/home\?$" "/";`,
-    `  "~^/blog/([\w-]+(?:/[\w-]+)*)(?<!/index)/(?:index\.html)?\?" "/news/$1";`,
+    `  "~^/blog/([\w-]+(?:/[\w-]+)*)(?<!/index)(?:/(?:index\.html)?)?\?" "/news/$1";`,
     "}",
   ]
 }

@@ -19,6 +19,10 @@ HOME = re.compile(r"/(index\.(html?|php)|default\.aspx?)?", re.IGNORECASE)
 ODD_NAMES = ["a b{}", "é{}", "50%{}", '$1"{}', "a+b;{}", "x.y{}", "[{}]", "a\\{}", "{}/index"]
 
 
+def is_home(link):
+    return bool(HOME.fullmatch(link)) or link.startswith("/?")
+
+
 def subject(link):
     """Both servers match on the decoded path and the raw query."""
     path, _, query = link.partition("?")
@@ -264,6 +268,9 @@ def check_output(top, site, rows, decisions):
     wanted = dict.fromkeys(live | folders)
     for name, (_, target) in outcomes.items():
         wanted.update(dict.fromkeys(links_to(name), target))
+    for link, target in list(wanted.items()):
+        if link.endswith("/") and "?" not in link and target:
+            wanted.setdefault(link[:-1], None if is_home(target) else target)
     unknown = [link for link in site.unknown if link not in wanted]
     answers_queries = {link.partition("?")[0] for link in live if "?" in link}
     for link, target in list(wanted.items()):
@@ -332,7 +339,7 @@ def listed_outcome(place, pages, site, redirects, seen=()):
         target = redirects[place]
         if target not in map(address_of, site.new):
             return "review", None, "lacks its slash"
-    if target and (HOME.fullmatch(target) or target.startswith("/?")):
+    if target and is_home(target):
         return "review", None, "home"
     return "redirect" if target else status, target, "loop" if rule == "loop" else "shared"
 
