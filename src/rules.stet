@@ -88,11 +88,7 @@ pub fn Rules.carry_out(plan: Plan, take folders: List<FolderRule>) -> Rules {
 
     if place.has_query() { continue }
     rules.correct(plan, place)
-
-    // A folder rule that's wrong for /blog/gone/ mustn't catch /blog/gone either.
-    if rules.exceptions.has(place) and place.short_spelling() is some(short) {
-      rules.correct(plan, short)
-    }
+    rules.correct_short_path(plan, place)
   }
 
   rules.spare_queries(plan)
@@ -107,6 +103,10 @@ pub fn Rules.carry_out(plan: Plan, take folders: List<FolderRule>) -> Rules {
 
   prove every place: Address {
     if plan.knows(place) { rules.obeys(plan, place) }
+  }
+
+  for place in addresses {
+    if place.has_query() { rules.correct_short_query(plan, place) }
   }
 
   rules
@@ -151,6 +151,27 @@ fn Rules.correct(edit self, plan: Plan, place: Address) {
   wanted = plan.moves.get(place)
   if @follow(place) == wanted { return }
   @exceptions[place] = if wanted is some(target) { :go_to(target) } else { :stay }
+}
+
+// A folder rule that's wrong for /blog/gone/ mustn't catch /blog/gone either. If that leads home,
+// its own line doesn't keep its queries from the rule.
+fn Rules.correct_short_path(edit self, plan: Plan, long: Address) {
+  short = long.short_spelling() else return
+  if not @exceptions.has(long) { return }
+  @correct(plan, short)
+  leads_home = plan.moves.get(short) is some(target) and target.may_be_home()
+  if leads_home and @follow_query(short) is some(caught) and @follow_query(long) != caught {
+    @spared.add(short)
+  }
+}
+
+// If /shop goes with /shop/, then it catches /shop?id=1, which has to go with /shop/?id=1.
+fn Rules.correct_short_query(edit self, plan: Plan, long: Address) {
+  short = long.short_spelling() else return
+  exception = @exceptions.get(long) else return
+  caught = @follow_query(short.without_query()) else return
+  if plan.knows(short) or @follow_query(long.without_query()) != caught { return }
+  @exceptions[short] = if exception.covers_queries() { exception } else { :stay }
 }
 
 // An exception as it's written out. If both spellings have the same one, that takes one line.

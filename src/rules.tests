@@ -53,3 +53,34 @@ test "a short spelling isn't sent home, nor where a folder rule would send it" {
   rules = Rules.carry_out(plan_of([("/blog/a/", "/")]), [renaming("/blog/", "/", "/news/", "/")])
   expect rules.follow(at("/blog/a/")) == at("/") and rules.follow(at("/blog/a")) is none
 }
+
+test "a query without its slash goes where it does with it, and takes no more lines" {
+  moves = [("/shop/a/", "/store/a/"), ("/shop/a/?id=1", "/one/"), ("/shop/a/?id=2", "/")]
+  plan = plan_of(moves, staying: ["/shop/a/?id=3"])
+  folders: List<FolderRule> = if each(true, false) {
+    [renaming("/shop/", "/", "/store/", "/")]
+  } else {
+    []
+  }
+
+  rules = Rules.carry_out(plan, folders)
+  expect rules.follow(at("/shop/a?utm=x")) == at("/store/a/")
+  expect rules.follow(at("/shop/a?id=1")) == at("/one/")
+  expect rules.follow(at(each("/shop/a?id=2", "/shop/a?id=3"))) is none
+
+  // One more keeps /shop/a?id=2 from the home page.
+  expect rules.size() == 5
+}
+
+test "a query's redirect does nothing for it without its slash" {
+  expect Rules.carry_out(plan_of([("/a/?id=1", "/one/")]), []).follow(at("/a?id=1")) is none
+  rules = Rules.carry_out(plan_of([("/a/?id=1", "/one/"), ("/a", "/own/")]), [])
+  expect rules.follow(at("/a?id=1")) == at("/own/")
+}
+
+test "a short spelling that leads home doesn't leave its queries to a declined page's folder rule" {
+  plan = plan_of([("/blog/a", "/"), ("/blog/a?id=1", "/news/a/")], staying: ["/blog/a/"])
+  rules = Rules.carry_out(plan, [renaming("/blog/", "/", "/news/", "/")])
+  expect rules.follow(at("/blog/a")) == at("/") and rules.follow(at("/blog/a?utm=x")) is none
+  expect rules.follow(at("/blog/a?id=1")) == at("/news/a/")
+}
