@@ -174,15 +174,18 @@ pub spec fn Match.is_listed_at(
   place: Address,
   list: Listing,
   copies: Map<Address, List<Address>>,
+  matches: [Match],
 ) -> Bool {
-  @addresses == [place]
-    and @candidates.is_empty()
-    and @next == list.redirects.get(place)
-    and (if @next is none and copies.get(place) is some(same) {
-      @copies == same
-    } else {
-      @copies.is_empty()
-    })
+  if @addresses != [place] or not @candidates.is_empty() { return false }
+  if list.redirects.get(place) is some(next) { return @next == next and @copies.is_empty() }
+  if copies.get(place) is some(same) and not same.is_empty() {
+    return @next is none and @copies == same
+  }
+
+  lacks_slash = not place.has_query()
+    and place.long_spelling() is some(long)
+    and (list.visits.has(long) or any other in matches { other.addresses.has(long) })
+  @copies.is_empty() and @next == if lacks_slash { place.long_spelling() } else { none }
 }
 
 // Adds a match for each listed address that has none.
@@ -201,14 +204,24 @@ pub fn with_listed(
     matches.has(found)
       or (found.addresses.first() is some(place)
         and list.visits.has(place)
-        and found.is_listed_at(place, list, copies)
+        and found.is_listed_at(place, list, copies, matches)
         and every other in matches { not other.addresses.has(place) })
   }
 
   known = Set.of(matches.flat_map(found => found.addresses))
   added = list.visits.keys().filter(place => not known.has(place))
-  matches
-    + added.map(place => Match.listed(place, list.redirects.get(place), copies.get(place) else []))
+  matches + added.map(place => {
+    same = copies.get(place) else []
+    next = list.redirects.get(place)
+      else if same.is_empty() { slash_added(place, known, list) } else { none }
+    Match.listed(place, next, same)
+  })
+}
+
+// The old server sent /about on to /about/, if that has a row.
+fn slash_added(place: Address, known: Set<Address>, list: Listing) -> Address? {
+  long = try place.long_spelling()
+  if not place.has_query() and (known.has(long) or list.visits.has(long)) { long } else { none }
 }
 
 fn match_pages(old_pages: [Page], new_pages: [Page]) -> List<Match> {

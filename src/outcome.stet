@@ -391,7 +391,7 @@ fn fate_at(end: End, rows: Map<Address, Row>, endpoints: Set<Address>) -> Fate {
   claim is_offered(result.outcome, end, rows, endpoints)
 
   :at(last) = end else return Fate { outcome: :review }
-  row = rows.get(last) else panic("a next address is listed, so it has a row")
+  row = rows.get(last) else panic("a next address has a row")
   match row.outcome {
     :unchanged if endpoints.has(last) => Fate { outcome: outcome_toward(last), destination: last }
     :unchanged => Fate { outcome: :review }

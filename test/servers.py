@@ -344,6 +344,12 @@ def listed_outcome(place, pages, site, redirects, seen=()):
     return "redirect" if target else status, target, "loop" if rule == "loop" else "shared"
 
 
+def slashes_added(listed, rows):
+    """The earlier redirects of the addresses that the list says nothing else about."""
+    return {place: place + "/" for place in listed
+            if "?" not in place and not place.endswith("/") and place + "/" in rows}
+
+
 def check_list(top, rng):
     """Lists a few addresses that redirect to each other, among a crowded site's folder rules."""
     site = crowded_relaunch(rng)
@@ -363,6 +369,7 @@ def check_list(top, rng):
         csv.writer(file).writerows([("address", "visits", "redirects to")] + [
             (place, visits[place], redirects.get(place)) for place in places])
     redirects = {place: to for place, to in redirects.items() if place != to}
+    redirects = slashes_added(places, pages.keys() | places) | redirects
 
     undecided = [place for place in places if place not in pages.keys() | live_links(site.new)]
     choices = ["none", "index.html", rng.choice(sorted(site.new))]
