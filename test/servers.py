@@ -389,6 +389,76 @@ def check_list(top, rng):
     return reached
 
 
+def check_slashes(top, rng):
+    """Decides a few folders' addresses, with and without their slashes, and tries every spelling."""
+    folders = ["/a/", "/a/b/", "/c/"]
+    paths = [folder + name for folder in folders for name in [*"stuvwxyz", "v1.2"]]
+    site = Relaunch(old={"index.html": article(rng)}, new={"index.html": article(rng)})
+    listed = set()
+
+    def add_page(link):
+        name = link[1:] + ("index.html" if link.endswith("/") else "")
+        # A disk can't have a file and a folder at one name.
+        if any(other.startswith(name + "/") or name.startswith(other + "/") for other in site.new):
+            return ""
+        site.new[name] = "Page", []
+        return name
+
+    for folder in folders:
+        ending = rng.choice(["/", "/", "/", ""])
+        new_folder, new_ending = rng.choice([("/new" + folder, "/"), ("/new/", ""), (folder, "")])
+        one_page = rng.random() < 0.2 and "/all/"
+        for name in rng.sample([*"stuvwxyz", "v1.2"], 7):
+            path = folder + name
+            choices = {path + ending: add_page(one_page or new_folder + name + new_ending)}
+            for other in [path, path + "/", path + "?id=1", path + "/?id=1"]:
+                if rng.random() < 0.15:
+                    choices[other] = rng.choice(["", "", "none", "index.html", add_page("/all/")])
+            listed |= choices.keys()
+            site.decisions |= {place[1:]: choice for place, choice in choices.items() if choice}
+    for path in rng.sample(paths, 2):
+        add_page(path + rng.choice(["", "/", "/logo.png", "?p=2", "/index.html?p=2"]))
+    live = live_links(site.new)
+    site.decisions = {name: choice for name, choice in site.decisions.items()
+                      if "/" + name not in live}
+
+    save(f"{top}/old", site.old)
+    save(f"{top}/new", site.new)
+    Path(top, "list.csv").write_text("\n".join(["address", *sorted(listed)]))
+    fill_in(top, run(top, "--list", f"{top}/list.csv"), site.decisions)
+    rows = run(top, "--list", f"{top}/list.csv")
+    assert rows.keys() == listed | {"/"}, top
+
+    redirects = slashes_added(listed, listed)
+    wanted = {place: listed_outcome(place, {}, site, redirects)[1] for place in listed}
+    folder_names = {"/" + str(folder) for name in site.new for folder in Path(name).parents[:-1]}
+    wanted = dict.fromkeys(live | folder_names) | wanted
+    answers_queries = {link.partition("?")[0] for link in live if "?" in link}
+
+    lines = Path(f"{top}/out/redirects.nginx.conf").read_text().splitlines()
+    by_own_rule = nginx("\n".join(line for line in lines if r"(?<!/index)\?" in line))
+    reached = Counter()
+    for follow, path, query in product(servers_for(top), paths, ["", "?id=1", "?utm_source=mail"]):
+        short, long = path + query, path + "/" + query
+        answer, of_long = follow(short), follow(long)
+        assert of_long == wanted.get(long, of_long) and not (answer and follow(answer)), (top, long)
+        if short in wanted:
+            kind, allowed = "own", [wanted[short]]
+        elif query and path in answers_queries:
+            kind, allowed = "spared", [None]
+        elif wanted.get(path) not in (None, "/", follow(path + "/?other")):
+            kind, allowed = "own path", [wanted[path]]
+        elif wanted.get(path, wanted.get(path + "/")) not in (None, "/"):
+            kind, allowed = "follows", [None if of_long == "/" else of_long]
+        elif of_long == "/":
+            kind, allowed = "home", [None, by_own_rule(short)]
+        else:
+            kind, allowed = "other", [None, of_long, by_own_rule(short)]
+        assert answer in allowed, (top, short, kind, answer, of_long)
+        reached[kind, bool(answer)] += 1
+    return reached
+
+
 def expect_every_kind(counts):
     kinds = [("folder", "renamed"), ("folder", "page"), ("path", "page"), ("path", "stay"),
              ("exact", "page"), ("exact", "stay"), ("exact", "home"), ("queries", "stay")]
@@ -407,4 +477,8 @@ reached = sum((check_list(f"list-{seed}", random.Random(seed)) for seed in range
 in_review = ["may exist", "listed only", "loop", "lacks its slash", "home", "shared"]
 assert all(reached["review", rule] for rule in in_review), reached
 assert reached["redirect", "shared"] and reached["no redirect", "shared"], reached
+reached = sum((check_slashes(f"slashes-{seed}", random.Random(seed)) for seed in range(40)),
+              Counter())
+assert all(reached[kind, False] for kind in ["own", "spared", "follows", "home", "other"]), reached
+assert all(reached[kind, True] for kind in ["own", "own path", "follows", "other"]), reached
 check("large", relaunch(random.Random(12), int(sys.argv[1]) if len(sys.argv) > 1 else 1500))
