@@ -101,12 +101,26 @@ pub fn Address.without_slash(self) -> Address? {
 // Returns what a visitor asks for by leaving off the last slash. There's none for /a// or
 // /a/index.html/, since what's left is /a/, which is another page.
 pub fn Address.short_spelling(self) -> Address? {
+  claim (result is not none)
+    == (@path.ends_with("/")
+      and @path != "/"
+      and not @path.ends_with("//")
+      and not @path.ends_with("/index.html/"))
+  claim if result is some(short) { short.path + "/" == @path and short.query == @query }
+  claim if result is some(short) { not short.path.ends_with("/") }
+
   short = try @without_slash()
   if short.path.ends_with("/") or short.path.ends_with("/index.html") { none } else { short }
 }
 
 // Returns the address that this is the short spelling of.
 pub fn Address.long_spelling(self) -> Address? {
+  claim every long: Address {
+    if long.short_spelling() == self { result == long }
+  }
+
+  claim if result is some(long) { long.path == @path + "/" and long.query == @query }
+
   if @path.ends_with("/") or @path.ends_with("/index.html") { return none }
   Address { path: @path + "/", query: @query }
 }

@@ -50,3 +50,10 @@ pub fn FolderRule.follow(self, place: Address) -> Address? {
     :page(page) => page
   }
 }
+
+// A rule for a slash only sends a short spelling where it sends the long one.
+pub proof fn short_goes_with_long(rule: FolderRule, long: Address) {
+  claim if rule.from.ending == "/" and long.short_spelling() is some(short) {
+    rule.follow(short) == if rule.covers_short() { rule.follow(long) } else { none }
+  }
+}

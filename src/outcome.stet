@@ -315,13 +315,84 @@ pub fn settle(matches: [Match], entries: Map<Address, Entry>, new_site: Site) ->
     }
   }
 
+  // A redirected address is redirected without its slash too, unless that has a row, may exist or
+  // would lead home.
+  claim every long, row in result.rows {
+    if not long.has_query()
+        and long.short_spelling() is some(short)
+        and row.outcome is :redirect(target)
+        and not (result.rows.has(short)
+          or new_site.live().has(short)
+          or new_site.hidden().has(short)) {
+      result.rules.follow(short) == if target.may_be_home() { none } else { some(target) }
+    }
+  }
+
+  // Whatever a row's outcome, leaving off its slash takes a visitor nowhere else on its account.
+  claim every long, _ in result.rows {
+    if not long.has_query()
+        and long.short_spelling() is some(short)
+        and not result.rows.has(short)
+        and result.rules.follow(long) returns _
+        and result.rules.follow(short) is some(target) {
+      (result.rules.follow(long) == target and result.rules.follow(target) is none)
+        or result.rules.has_rule_without_slash(short, target)
+    }
+  }
+
+  // A query that's added to it goes where it does with the slash.
+  claim every long: Address {
+    if long.short_spelling() is some(short)
+        and not (result.rows.has(short) or new_site.live().has(short)) {
+      result.rules.keeps_query_with(long, short, new_site.live())
+    }
+  }
+
   live = new_site.live()
   hidden = new_site.hidden()
   var rows = rows_for(matches, entries, live, hidden)
   share_fates(edit rows, new_site.endpoints())
   var plan = plan_for(rows, live, hidden)
+  spec accepted = plan
   plan.add_short_spellings()
+  prove every place: Address {
+    if place.has_query() { plan.knows(place) == (rows.has(place) or live.has(place)) }
+  }
+
+  prove every long, row in rows {
+    if not long.has_query() and long.short_spelling() is some(short) and not accepted.knows(short) {
+      plan.moves.get(short)
+          == (if row.outcome is :redirect(target) and not target.may_be_home() {
+            some(target)
+          } else {
+            none
+          })
+        and (row.outcome is not :redirect(_) or plan.moves.has(short) or plan.staying.has(short))
+    }
+  }
+
   rules = Rules.carry_out(plan, condense.folder_rules(plan))
+  prove every long, row in rows {
+    if not long.has_query() and long.short_spelling() is some(short) and not rows.has(short) {
+      if row.outcome is :redirect(_) {
+        plan.knows(short) and rules.follow(short) == plan.moves.get(short)
+      } else {
+        plan.staying.has(long) and plan.moves.get(short) is none
+      }
+    }
+  }
+
+  prove every long, row in rows {
+    if not long.has_query()
+        and long.short_spelling() is some(short)
+        and not rows.has(short)
+        and plan.moves.get(short) is some(target) {
+      row.outcome == :redirect(target)
+        and rules.follow(long) == target
+        and rules.follow(target) is none
+    }
+  }
+
   Settlement { rows, rules }
 }
 
@@ -521,7 +592,9 @@ fn plan_for(rows: Map<Address, Row>, live: Set<Address>, hidden: Set<Address>) -
   claim identical(result.live, live)
   claim every place: Address { result.moves.get(place) == rows.get(place)?.outcome.target() }
   claim every place, row in rows { row.outcome is :redirect(_) or result.staying.has(place) }
-  claim every place in hidden { result.knows(place) }
+  claim every place: Address {
+    result.knows(place) == (rows.has(place) or live.has(place) or hidden.has(place))
+  }
 
   var plan = Plan(live)
   for place, row in rows {

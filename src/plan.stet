@@ -26,11 +26,36 @@ pub fn Plan.leave(edit self, old_address: Address) {
 // Sends /about where /about/ goes, unless it has a fate of its own. It wasn't accepted for the home
 // page, so it isn't sent there.
 pub fn Plan.add_short_spellings(edit self) {
-  for long, target in copy @moves {
+  claim @only_adds_short_spellings(old self)
+  claim every long, _ in old @moves { @knows_short(long) }
+
+  moves = copy @moves
+  for long, target in moves {
+    invariant @only_adds_short_spellings(old self)
+    invariant every done, _ in moves { _rest.has(done) or @knows_short(done) }
+
     short = long.short_spelling() else continue
     if long.has_query() or @knows(short) { continue }
     if target.may_be_home() { @leave(short) } else { @move(short, target) }
   }
+}
+
+pub spec fn Plan.only_adds_short_spellings(self, was: Plan) -> Bool {
+  identical(@live, was.live)
+    and (every place in was.staying { @staying.has(place) })
+    and every place: Address {
+      if was.knows(place) or place.has_query() {
+        @knows(place) == was.knows(place) and @moves.get(place) == was.moves.get(place)
+      } else if @knows(place) {
+        place.long_spelling() is some(long)
+          and was.moves.get(long) is some(target)
+          and @moves.get(place) == if target.may_be_home() { none } else { some(target) }
+      }
+    }
+}
+
+pub spec fn Plan.knows_short(self, long: Address) -> Bool {
+  if not long.has_query() and long.short_spelling() is some(short) { @knows(short) }
 }
 
 pub fn Plan.knows(self, place: Address) -> Bool {

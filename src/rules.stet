@@ -41,6 +41,11 @@ pub fn Exception.covers_queries(self) -> Bool {
 
 fn follow_folders(folders: [FolderRule], place: Address) -> Address? {
   claim if result is some(target) { not target.may_be_home() }
+  claim if result is none {
+    every rule in folders { rule.follow(place) is none }
+  } else {
+    any rule in folders { rule.follow(place) == result }
+  }
 
   for rule in folders {
     if rule.follow(place) is some(target) { return target }
@@ -78,13 +83,33 @@ pub fn Rules.carry_out(plan: Plan, take folders: List<FolderRule>) -> Rules {
     }
   }
 
+  // An address that stays isn't redirected at its short spelling by a rule for a slash.
+  claim every long in plan.staying {
+    if not long.has_query()
+        and long.short_spelling() is some(short)
+        and result.follow(long) returns _
+        and result.follow(short) is some(target) {
+      plan.moves.get(short) == target or result.has_rule_without_slash(short, target)
+    }
+  }
+
+  // Where a path's two spellings go to one page, so do those of each of its queries.
+  claim every long: Address {
+    if long.short_spelling() is some(short) and not plan.knows(short) {
+      result.keeps_query_with(long, short, plan.live)
+    }
+  }
+
   addresses = plan.addresses()
   var rules = Rules { exceptions: Map(), folders }
 
   // Paths come first, because an exception for one changes what happens to its queries.
   for done, place in addresses {
-    invariant rules.only_redirects_as(plan)
-    invariant every i in 0..done { addresses[i].has_query() or rules.obeys(plan, addresses[i]) }
+    invariant rules.only_redirects_as(plan) and rules.adds_only_as_needed(plan)
+    invariant every i in 0..done {
+      addresses[i].has_query()
+        or (rules.obeys(plan, addresses[i]) and rules.guards_short(plan, addresses[i]))
+    }
 
     if place.has_query() { continue }
     rules.correct(plan, place)
@@ -94,6 +119,8 @@ pub fn Rules.carry_out(plan: Plan, take folders: List<FolderRule>) -> Rules {
   rules.spare_queries(plan)
   for done, place in addresses {
     invariant rules.only_redirects_as(plan) and rules.spares_queries(plan)
+    invariant rules.adds_only_as_needed(plan)
+    invariant every long in plan.staying { long.has_query() or rules.guards_short(plan, long) }
     invariant every i in 0..addresses.size {
       (i >= done and addresses[i].has_query()) or rules.obeys(plan, addresses[i])
     }
@@ -105,15 +132,121 @@ pub fn Rules.carry_out(plan: Plan, take folders: List<FolderRule>) -> Rules {
     if plan.knows(place) { rules.obeys(plan, place) }
   }
 
-  for place in addresses {
-    if place.has_query() { rules.correct_short_query(plan, place) }
+  prove every long in plan.staying {
+    if not long.has_query()
+        and long.short_spelling() is some(short)
+        and rules.follow(long) returns _
+        and rules.follow(short) is some(target) {
+      plan.moves.get(short) == target or rules.has_rule_without_slash(short, target)
+    }
+  } by {
+    slash_rules_leave_short(rules.folders, long)
+  }
+
+  spec before = rules
+  rules.correct_short_queries(plan)
+  prove every long: Address {
+    if long.short_spelling() is some(short) and not plan.knows(short) {
+      rules.keeps_query_with(long, short, plan.live)
+    }
+  } by {
+    query_is_kept(rules, before, plan, long)
   }
 
   rules
 }
 
+proof fn slash_rules_leave_short(folders: [FolderRule], long: Address) {
+  claim if long.short_spelling() is some(short)
+      and follow_folders(folders, long) returns none
+      and follow_folders(folders, short) is some(target) {
+    any rule in folders { rule.from.ending != "/" and rule.follow(short) == target }
+  }
+
+  prove every rule in folders {
+    if rule.from.ending == "/"
+        and rule.follow(long) is none
+        and long.short_spelling() is some(short) {
+      rule.follow(short) is none
+    }
+  } by {
+    folder_rule.short_goes_with_long(rule, long)
+  }
+}
+
+proof fn query_is_kept(rules: Rules, before: Rules, plan: Plan, long: Address) {
+  require before.adds_only_as_needed(plan) and rules.only_adds_short_queries(before, plan)
+  require every place, _ in plan.moves { before.obeys(plan, place) }
+  require every place, _ in before.exceptions { rules.shares_exception(place, before, plan) }
+
+  claim if long.short_spelling() is some(short) and not plan.knows(short) {
+    rules.keeps_query_with(long, short, plan.live)
+  }
+
+  short = long.short_spelling() else return
+  if plan.knows(short) or not long.has_query() { return }
+  path = long.without_query()
+  short_path = short.without_query()
+  prove rules.exceptions.get(path) == before.exceptions.get(path)
+  prove rules.exceptions.get(short_path) == before.exceptions.get(short_path)
+  prove rules.exceptions.get(long) == before.exceptions.get(long)
+  prove not before.exceptions.has(short)
+  page = rules.follow(path) else return
+  if page.may_be_home() or rules.follow(short_path) != page { return }
+  if has_query_at(plan.live, path) or has_query_at(plan.live, short_path) { return }
+  prove before.follow(path) == page and before.follow(short_path) == page
+  prove not before.spared.has(path)
+  prove not before.spared.has(short_path)
+  prove before.follow_query(path) == page and before.follow_query(short_path) == page
+  prove rules.follow_query(path) == page and rules.follow_query(short_path) == page
+  prove before.is_caught_with(long, short, plan)
+  prove short.long_spelling() == long
+  prove rules.exceptions.get(short) == before.exceptions.get(long)?.for_short()
+}
+
+// A folder rule for another ending than a slash sends the address there.
+pub spec fn Rules.has_rule_without_slash(self, place: Address, target: Address) -> Bool {
+  any rule in @folders { rule.from.ending != "/" and rule.follow(place) == target }
+}
+
 spec fn Rules.obeys(self, plan: Plan, place: Address) -> Bool {
   @follow(place) == plan.moves.get(place)
+}
+
+// If the two paths go to one page, and the new site has no query at either, then the query goes to
+// the same page without its slash, unless that's the home page.
+pub spec fn Rules.keeps_query_with(
+  self,
+  long: Address,
+  short: Address,
+  live: Set<Address>,
+) -> Bool {
+  if long.has_query()
+      and @follow(long.without_query()) is some(page)
+      and not page.may_be_home()
+      and @follow(short.without_query()) == page
+      and not has_query_at(live, long.without_query())
+      and not has_query_at(live, short.without_query()) {
+    @follow(short)
+      == if @follow(long) is some(target) and target.may_be_home() { none } else { @follow(long) }
+  }
+}
+
+spec fn has_query_at(live: Set<Address>, path: Address) -> Bool {
+  any page in live { page.has_query() and page.without_query() == path }
+}
+
+// If the address has an exception, its short spelling is where the plan has it.
+spec fn Rules.guards_short(self, plan: Plan, long: Address) -> Bool {
+  if @exceptions.has(long) and long.short_spelling() is some(short) { @obeys(plan, short) }
+}
+
+spec fn Rules.adds_only_as_needed(self, plan: Plan) -> Bool {
+  (every place, _ in @exceptions { plan.knows(place) or not place.has_query() })
+    and every path in @spared {
+      has_query_at(plan.live, path)
+        or (plan.moves.get(path) is some(target) and target.may_be_home())
+    }
 }
 
 spec fn Rules.only_redirects_as(self, plan: Plan) -> Bool {
@@ -130,6 +263,7 @@ spec fn Rules.spares_queries(self, plan: Plan) -> Bool {
 
 fn Rules.spare_queries(edit self, plan: Plan) {
   claim @spares_queries(plan)
+  claim if (old self).adds_only_as_needed(plan) { @adds_only_as_needed(plan) }
   claim identical(self, Rules { ..old self, spared: @spared })
 
   for page in plan.live {
@@ -140,6 +274,12 @@ fn Rules.spare_queries(edit self, plan: Plan) {
 
 fn Rules.correct(edit self, plan: Plan, place: Address) {
   claim @obeys(plan, place)
+  claim identical(self, Rules { ..old self, exceptions: @exceptions })
+  claim every other: Address {
+    other == place or @exceptions.get(other) == (old @exceptions).get(other)
+  }
+
+  claim if (old self).obeys(plan, place) { identical(self, old self) }
   claim if (old self).only_redirects_as(plan) { @only_redirects_as(plan) }
   claim if place.has_query() and (old self).spares_queries(plan) { @spares_queries(plan) }
   claim every other: Address {
@@ -156,6 +296,17 @@ fn Rules.correct(edit self, plan: Plan, place: Address) {
 // A folder rule that's wrong for /blog/gone/ mustn't catch /blog/gone either. If that leads home,
 // its own line doesn't keep its queries from the rule.
 fn Rules.correct_short_path(edit self, plan: Plan, long: Address) {
+  require not long.has_query()
+
+  claim @guards_short(plan, long)
+  claim if (old self).only_redirects_as(plan) { @only_redirects_as(plan) }
+  claim if (old self).adds_only_as_needed(plan) { @adds_only_as_needed(plan) }
+  claim every other: Address {
+    if not other.has_query() and (old self).obeys(plan, other) {
+      @obeys(plan, other) and @exceptions.has(other) == (old @exceptions).has(other)
+    }
+  }
+
   short = long.short_spelling() else return
   if not @exceptions.has(long) { return }
   @correct(plan, short)
@@ -166,12 +317,48 @@ fn Rules.correct_short_path(edit self, plan: Plan, long: Address) {
 }
 
 // If /shop goes with /shop/, then it catches /shop?id=1, which has to go with /shop/?id=1.
-fn Rules.correct_short_query(edit self, plan: Plan, long: Address) {
-  short = long.short_spelling() else return
-  exception = @exceptions.get(long) else return
-  caught = @follow_query(short.without_query()) else return
-  if plan.knows(short) or @follow_query(long.without_query()) != caught { return }
-  @exceptions[short] = if exception.covers_queries() { exception } else { :stay }
+fn Rules.correct_short_queries(edit self, plan: Plan) {
+  claim @only_adds_short_queries(old self, plan)
+  claim every long, _ in old @exceptions { @shares_exception(long, old self, plan) }
+
+  exceptions = copy @exceptions
+  for long, exception in exceptions {
+    invariant @only_adds_short_queries(old self, plan)
+    invariant every done, _ in exceptions {
+      _rest.has(done) or @shares_exception(done, old self, plan)
+    }
+
+    short = long.short_spelling() else continue
+    if @is_caught_with(long, short, plan) { @exceptions[short] = exception.for_short() }
+  }
+}
+
+fn Rules.is_caught_with(self, long: Address, short: Address, plan: Plan) -> Bool {
+  short.has_query()
+    and not plan.knows(short)
+    and @follow_query(short.without_query()) is some(target)
+    and @follow_query(long.without_query()) == target
+}
+
+// Only an address that was accepted for the home page leads there.
+fn Exception.for_short(self) -> Exception {
+  if self is :go_to(target) and not target.may_be_home() { :go_to(target) } else { :stay }
+}
+
+spec fn Rules.shares_exception(self, long: Address, was: Rules, plan: Plan) -> Bool {
+  if long.short_spelling() is some(short) and was.is_caught_with(long, short, plan) {
+    @exceptions.get(short) == was.exceptions.get(long)?.for_short()
+  }
+}
+
+spec fn Rules.only_adds_short_queries(self, was: Rules, plan: Plan) -> Bool {
+  identical(self, Rules { ..was, exceptions: @exceptions }) and every place: Address {
+    @exceptions.get(place) == was.exceptions.get(place)
+      or (place.long_spelling() is some(long)
+        and was.is_caught_with(long, place, plan)
+        and was.exceptions.get(long) is some(exception)
+        and @exceptions.get(place) == exception.for_short())
+  }
 }
 
 // An exception as it's written out. If both spellings have the same one, that takes one line.
