@@ -156,24 +156,16 @@ pub fn Rules.carry_out(plan: Plan, take folders: List<FolderRule>) -> Rules {
   rules
 }
 
+// If no rule applies to an address, then no rule for a slash applies to its short spelling.
 proof fn slash_rules_leave_short(folders: [FolderRule], long: Address) {
   claim if long.short_spelling() is some(short)
       and follow_folders(folders, long) returns none
       and follow_folders(folders, short) is some(target) {
     any rule in folders { rule.from.ending != "/" and rule.follow(short) == target }
   }
-
-  prove every rule in folders {
-    if rule.from.ending == "/"
-        and rule.follow(long) is none
-        and long.short_spelling() is some(short) {
-      rule.follow(short) is none
-    }
-  } by {
-    folder_rule.short_goes_with_long(rule, long)
-  }
 }
 
+// `before` is the rules as they were until correct_short_queries added to them.
 proof fn query_is_kept(rules: Rules, before: Rules, plan: Plan, long: Address) {
   require before.adds_only_as_needed(plan) and rules.only_adds_short_queries(before, plan)
   require every place, _ in plan.moves { before.obeys(plan, place) }
@@ -199,8 +191,6 @@ proof fn query_is_kept(rules: Rules, before: Rules, plan: Plan, long: Address) {
   prove not before.spared.has(short_path)
   prove before.follow_query(path) == page and before.follow_query(short_path) == page
   prove rules.follow_query(path) == page and rules.follow_query(short_path) == page
-  prove before.is_caught_with(long, short, plan)
-  prove short.long_spelling() == long
   prove rules.exceptions.get(short) == before.exceptions.get(long)?.for_short()
 }
 
