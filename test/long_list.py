@@ -49,3 +49,17 @@ redirected = 2 * SIZE + FILES // 2 + 1
 assert printed.startswith(f"{len(lines) + 2:,} old addresses\n  redirected:   {redirected} ")
 assert printed.endswith(f" {redirected * MOST_VISITS} of {len(lines) * MOST_VISITS}\n")
 assert seconds < MAX_SECONDS
+
+# Moved addresses that are listed both with their slashes and without take one line for the two.
+PAIRS = COUNT // 2
+Path("pairs.csv").write_text("address,redirects to\n" + "".join(
+    f"/post-{n}/,/contact.html\n/post-{n},\n" if n % 2 else
+    f"/news/{n % 97}/{n}/,/contact.html\n/news/{n % 97}/{n},\n" for n in range(PAIRS)))
+command = [os.environ["PROGRAM"], "old", "new", "out-pairs", "--list", "pairs.csv"]
+printed = subprocess.run(command, check=True, stdout=subprocess.PIPE, text=True).stdout
+usage = resource.getrusage(resource.RUSAGE_CHILDREN)
+seconds = usage.ru_utime + usage.ru_stime - seconds
+print(f"{printed}{seconds:.1f} seconds")
+
+assert f"redirected:   {2 * PAIRS} (1 folder rule, {PAIRS // 2:,} single addresses)" in printed
+assert seconds < MAX_SECONDS
