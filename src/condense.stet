@@ -77,28 +77,34 @@ fn ending_of(path: Str) -> Text {
   if file_name.cut_last('.').1 is some(extension) { ".{extension}" } else { "" }
 }
 
-fn Folder.new(pattern: Pattern, all: [Entry]) -> Folder {
+fn Folder.new(pattern: Pattern, take all: List<Entry>) -> Folder {
   // No rule is proposed where nothing moved, and a log's dead ends may be thousands of folders
   // deep.
   if all.all(entry => entry.wanted is none) { return Folder { entries: all, subfolders: [] } }
 
-  var entries = List<Entry>(), groups = Map<Text, List<Entry>>()
-  for entry in all {
-    (first, rest) = entry.place.path[pattern.folder.size..].trim_suffix("/").cut('/')
-    if rest is none { entries.push(entry) } else { groups.get_or_insert(first, []).push(entry) }
-  }
-
-  subfolders = groups.map((name, group) => {
-    Folder(Pattern { ..pattern, folder: "{pattern.folder}{name}/" }, group)
-  })
-
-  var folder = Folder { entries, subfolders }
   var rules = proposals(pattern, all)
   if pattern.ending == "/" { rules += proposals(Pattern { ..pattern, ending: "" }, all) }
+  staying = if rules.any(rule => rule.from.ending == "") { staying_in(pattern, all) } else { 0 }
+
+  // The entries are handed down, since a copy at each level of a deep path takes much memory.
+  var entries = List<Entry>(), groups = Map<Text, List<Entry>>()
+  for entry in take all {
+    (first, rest) = entry.place.path[pattern.folder.size..].trim_suffix("/").cut('/')
+    name = copy first
+    if rest is none { entries.push(entry) } else { groups.get_or_insert(name, []).push(entry) }
+  }
+
+  var subfolders = List<Folder>()
+  for name, edit group in groups {
+    below = Pattern { ..pattern, folder: "{pattern.folder}{name}/" }
+    subfolders.push(Folder(below, replace(edit group, [])))
+  }
+
+  var folder = Folder { entries, subfolders }
   choices = rules.map(rule => Choice {
     rule,
     lines: 1 + folder.lines_under(rule),
-    unguarded: if rule.from.ending == "" { staying_in(pattern, all) } else { 0 },
+    unguarded: if rule.from.ending == "" { staying } else { 0 },
   })
 
   folder.best = choices.min_by(choice => choice.lines)
