@@ -28,15 +28,14 @@ Addresses
 - /a may still exist if the new copy has a folder a/ with no index, since wget can't save a page there. It goes to review whatever its match, and no folder rule redirects it.
 - A folder's index.htm, index.php, default.asp or default.aspx also has the folder's address, unless another file has it. In the new copy, that address still exists even if the file isn't a page or has a query.
 - If a.html gives /a as its canonical address, on whatever host, it has both, and redirects lead to /a.
-- A `?` in a file's name begins a query. Such a page is redirected only for exactly that query. An encoded `&` or `=` in a query is lost when it's saved or listed, so isn't matched. The files `a` and `a?` have one address, and the sheet shows one of them. If one has a second address, it's that one.
+- A `?` in a file's name begins a query. Such a page is redirected only for exactly that query. The files `a` and `a?` have one address, and the sheet shows one of them. If one has a second address, it's that one.
 - Any other rule also applies when a visitor adds a query, which is dropped. It doesn't if it leads to the home page, or if the new site has that path with some query.
 - The home page is /, and not a language's front page such as /en/. An index file at the top with no query, such as /index.php, counts as the home page too, and so does / with a query.
 
 A slash that's left off
-- /a goes with /a/ only if it has no row, doesn't exist and isn't a folder's name in the new copy, and /a/ doesn't lead to the home page.
 - Where /a goes with /a/, /a?id=1 goes with /a/?id=1, even if that has a row with another outcome. If that leads to the home page, /a?id=1 isn't redirected.
 - /a// and /a/index.html/ have no shorter spelling, since that would be /a/.
-- A listed /a with a query doesn't become an earlier redirect. One without does even if the list sends /a/ to /a, which makes a loop that a decision on either row settles.
+- A listed /a becomes an earlier redirect even if the list sends /a/ to /a, which makes a loop that a decision on either row settles.
 
 Pages
 - A page is a file that ends in .html or .htm, or begins like HTML after any blank lines and comments, or has HTML after a notice as README.md says. Other old files get no redirects of their own, unless they're listed.

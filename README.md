@@ -21,9 +21,13 @@ The first two arguments are saved copies of the sites, in which each file's path
 | redirects.nginx.conf, redirects.apache.conf | The same permanent redirects for each server. The top of each file says how to install it. |
 | review.csv | A row for each old address, with the doubtful ones first. It has the best match, its scores, passages that the pages share, and the runners-up. |
 
+If /about/ is redirected, the same rule or line sends /about and /about?utm_source=mail straight to that page too, but not the other way round. /about is left alone if it has a row of its own, if it still exists or may, or if /about/ leads to the home page.
+
 A page may begin with plain text, such as a server's notice. Unless its file ends in .html or .htm, it's then only found if `<!doctype html` or `<html` is within its first 4,096 bytes, and its name, before any query, has no extension or ends in .php, .asp, .aspx, .jsp, .cfm, .html or .htm. Case doesn't matter.
 
 Wget can't save both /shop and /shop/tea, and drops /shop. If an old page links to /shop, and the folder shop/ has no index, /shop gets a row with the finding `not saved`. A folder that nothing links to gets none. To have the page matched, save it as shop.html with a canonical link to /shop. If the new copy has a folder shop/ with no index, an old /shop goes to review whatever its finding, since it may still exist.
+
+One limit: a query's `%26` and `%3D` are read as `&` and `=`, and its line only matches those. So a visitor who asks for /a?x=b%26c gets whatever /a gets, even if that query's row leads elsewhere or is in review.
 
 It exits with 2 for bad arguments, a site that it can't read or a mistake in the sheet or the list, and with 3 if it can't write. Two sites of 20,000 short pages each take about 30 seconds and 1 GB.
 
@@ -61,7 +65,7 @@ An address that already has a row keeps its finding and outcome. Any other gets 
 |-|-|
 | earlier redirect | It shares the fate of its next address, through a chain of any length. It leads to that address if it still exists and a decision could name it, goes straight to the same page if it's redirected, and is declined if it's declined. Otherwise it's in review, as is a loop. Its `decision` cell stays empty, so one decision at a chain's end settles all of it. |
 | same file | The old copy has a file there that isn't empty or a page, and just one such file in the new copy has the same bytes. It's redirected there. With several, it's a `close call` in review. |
-| listed only | It's in review, with no best match. |
+| listed only | It's in review, with no best match. But if /about/ has a row, /about becomes an `earlier redirect` to it, unless it has a query. |
 
 One that would lead to the home page is in review until you decide its own row.
 
@@ -102,6 +106,8 @@ From the new copy to the condensed rules, as the program applies them, whichever
 - An undecided earlier redirect that doesn't exist, and isn't a folder's name, shares its next address's fate as the table above says. A loop of them is in review. No undecided one is ever redirected to the home page, or anywhere but where its next address ends up.
 - `same page` and `combined` need the best match's figures to reach the limits above. A match that reaches them is only held back as a split, a lookalike or unreadable.
 - Every address that's marked as redirected leads to exactly its chosen page. That page is in the new copy, wasn't found to forward, and isn't redirected again.
+- If a row whose address ends in one slash and has no query is redirected, that address without the slash leads straight to the same page. That leaves out one that has a row, exists, is a folder's name in the new copy or would lead home, and /a/index.html/. Whatever the row's outcome, if the shorter spelling has no row, it leads nowhere else, unless a folder rule for addresses without a slash catches it.
+- Where both spellings lead to one page that isn't the home page, a query that has no row goes where it does with the slash, but never home. That's unless the new copy has a query at that path.
 - No file that's listed in the new copy is redirected: not at its own address, nor at its folder's if it's an index, with or without the slash. Nor is an address that's in review or was declined.
 - Where the new copy has a page with a query, no other query at that path is redirected unless it was accepted.
 - The name of a folder in the new copy is only redirected by a reviewer's decision.
@@ -115,6 +121,7 @@ The proofs stop at the rules and rows in memory, and don't cover the files that 
 - Finding the pages that weren't saved, on generated folders and links.
 - Reading the list, finding the files with the same bytes (by their SHA-256), the visits, the order of the rows, and the best match that a listed address shows. Generated lists are compared with a plain model and followed through both servers' files, and one of 200,000 lines is timed.
 - The scores, and which finding a page gets. Generated families of near twins check that none is sent to another's page, generated blogs that a dropped post isn't sent to a listing of its opening, and generated sections that a sidebar alone is no match.
+- That an address's two spellings share a line, and what becomes of the other shorter spellings and their queries, such as those that only a folder rule knows. Generated sites are tried at every spelling.
 - That the list is short, and that one very long page doesn't slow the run much.
 - Writing the sheet and reading it back, on generated decisions and notes, and that decisions survive a later run or a crash.
 - Writing the rules out for each server. test/servers.py follows both files with its own imitation of each server, on generated sites that have moved folders, combined pages, queries, a new home page and a reviewer's decisions. The files haven't been run in a real nginx or Apache, so try them on a staging site first.
