@@ -97,23 +97,33 @@ Python's html.parser reads each page. A phrase is three words in a row. A phrase
 A match is only accepted if it scores at least 55, leads every other candidate by 10, keeps 30% of the old text and shares 10 distinctive phrases' worth. Unless the titles match by half, it has to keep 30% of the last fifth of the old text too. Unless the titles match by half, or the headings if the old page has no title of its own, it also needs 10 shared phrases that are on no other old page, or on no other new one. For the home page, 70% of each page's text has to be in the other.
 
 ## What's proved
-From the new copy to the condensed rules, as the program applies them, whichever folder rules it chose:
-- Every old page that was found, or found to be missing, has a row in the sheet for each of its addresses, and so has every address that was read from the list. Each decision and note that was read from the sheet is in its row.
-- Once it's been read, a decision is refused just when its row is neither an old page nor listed, or it redirects an address that still exists, or it names a page that's missing or forwards.
-- A row follows another just when it has no decision, its page's other row has one, and the new copy has neither its address nor a folder of that name. Two rows that show the same page only lead to different pages if each was decided.
-- Undecided earlier redirects aside, an address that no longer exists is marked as redirected just when a reviewer chose its page, on its row or the one that it follows, or else no decision applies, the new copy has no folder of that name, and its finding is `same page`, `combined`, or `same file` with a copy that doesn't count as the home page. Any other that no decision applies to is in review.
-- The list gives no finding or earlier redirect to an address of an old page, so those rows go by their pages' matches and the decisions alone.
-- An undecided earlier redirect that doesn't exist, and isn't a folder's name, shares its next address's fate as the table above says. A loop of them is in review. No undecided one is ever redirected to the home page, or anywhere but where its next address ends up.
-- `same page` and `combined` need the best match's figures to reach the limits above. A match that reaches them is only held back as a split, a lookalike or unreadable.
-- Every address that's marked as redirected leads to exactly its chosen page. That page is in the new copy, wasn't found to forward, and isn't redirected again.
-- If a row whose address ends in one slash and has no query is redirected, that address without the slash leads straight to the same page. That leaves out one that has a row, exists, is a folder's name in the new copy or would lead home, and /a/index.html/. Whatever the row's outcome, if the shorter spelling has no row, it leads nowhere else, unless a folder rule for addresses without a slash catches it.
-- Where both spellings lead to one page that isn't the home page, a query that has no row goes where it does with the slash, but never home. That's unless the new copy has a query at that path.
-- No file that's listed in the new copy is redirected: not at its own address, nor at its folder's if it's an index, with or without the slash. Nor is an address that's in review or was declined.
-- Where the new copy has a page with a query, no other query at that path is redirected unless it was accepted.
-- The name of a folder in the new copy is only redirected by a reviewer's decision.
-- No address at all leads to /, or to /index.php and its like, unless it was accepted for it.
+These hold for the rows and rules in memory, whichever folder rules the program chose. They don't cover the files that it writes, or rule out a panic. They also take each address as the program read it, and know the new site only by its copy. So a server can still do something else:
+- An address that the copy lacks may be redirected, even / itself.
+- An address with an encoded character such as `%26`, `%2B`, `%2D`, `%2F` or `%3F` may be missed or sent to the wrong page, and a redirect to it may be misspelled. REVIEWS.md has examples.
 
-The proofs stop at the rules and rows in memory, and don't cover the files that are written from them. They don't rule out a panic.
+Below, an address "may still exist" if the new copy has a folder of that name with a file somewhere in it. An empty folder isn't noticed.
+
+Where visitors go:
+- Every address that the sheet marks as redirected leads to exactly its chosen page. That page is in the new copy, wasn't found to forward, and isn't redirected again.
+- An address that's in review or was declined isn't redirected.
+- No file of the new copy is redirected. If it's an index, nor is its folder, with or without the slash.
+- An address that may still exist is only redirected by a decision on its own row.
+- Where the new copy has a page with a query, no other query at that path is redirected unless it was accepted.
+- No address at all leads to /, or to /index.php and its like, unless it was accepted for it. A language's front page, such as /en/, has no such protection.
+
+A slash that's left off:
+- If the row /about/ is redirected, /about goes straight to the same page. The exceptions are that /about has a row, still exists or may, or would lead to the home page. This doesn't cover a row that has a query, or ends in // or /index.html/.
+- If /about/ has a row and /about doesn't, /about never goes anywhere else, unless a folder rule for addresses without a slash catches it.
+- If both go to one page that isn't the home page, /about?x goes where /about/?x does, but never to the home page. The exceptions are that /about?x has a row, or the new copy has a query at either path.
+
+The sheet:
+- Every address of an old page that was found, or found to be missing, has a row. So has every address that was read from the list. Each decision and note that was read from the sheet is in its row.
+- A decision that could be read is refused for just three reasons: its row is neither an old page nor listed, it redirects an address that still exists, or it names a page that's missing or forwards.
+- A row with no decision follows the decision on its page's other row, unless it still exists or may. Two rows that show the same page only lead to different pages if each was decided.
+- An address that's gone is redirected or declined as its decision says. With no decision, it's redirected if its finding is `same page`, `combined` or `same file`, and is otherwise in review. A `same file` that would lead to the home page is in review too, and earlier redirects go by the next rule.
+- An undecided earlier redirect shares its next address's fate as the table above says, unless it still exists or may. A loop of them is in review. None is redirected to the home page, or anywhere but where its next address ends up.
+- The list gives no finding or earlier redirect to an old page's address, so those rows go by the matches and decisions alone.
+- `same page` and `combined` need the best match's figures to reach the limits under "Scores". A match that reaches them is only held back as a split, a lookalike or unreadable.
 
 ## What's only tested
 - Which files are pages or indexes, which pages forward, how a name is spelled as an address, the address that a canonical link adds, and reading HTML. Generated copies check that every spelling of every file counts as still there, and nothing else does.
@@ -121,6 +131,7 @@ The proofs stop at the rules and rows in memory, and don't cover the files that 
 - Finding the pages that weren't saved, on generated folders and links.
 - Reading the list, finding the files with the same bytes (by their SHA-256), the visits, the order of the rows, and the best match that a listed address shows. Generated lists are compared with a plain model and followed through both servers' files, and one of 200,000 lines is timed.
 - The scores, and which finding a page gets. Generated families of near twins check that none is sent to another's page, generated blogs that a dropped post isn't sent to a listing of its opening, and generated sections that a sidebar alone is no match.
+- That a redirected address still goes to its page when a visitor adds a query, such as ?utm_source=mail.
 - That an address's two spellings share a line, and what becomes of the other shorter spellings and their queries, such as those that only a folder rule knows. Generated sites are tried at every spelling.
 - That the list is short, and that one very long page doesn't slow the run much.
 - Writing the sheet and reading it back, on generated decisions and notes, and that decisions survive a later run or a crash.
