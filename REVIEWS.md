@@ -52,3 +52,48 @@ Size and time:
 - 10,000 moved posts take one rule. With each post's slashless spelling, feed/ and ?replytocom=3 in the list, as a log would have them, they take 20,000 lines. One new file blog/feed also turns a folder's rule into a line for each post (NOTES.md's third question).
 - A listed search for 80 Japanese characters, at a path that's redirected, makes a line of 4,102 bytes. nginx is known to refuse a parameter of more than about 4,096, and with it the whole file. That couldn't be tried here.
 - Two sites of 4,000 pages, each page with a menu of 300 relative links, took 20 s.
+
+## 2027-01-07, second review, at 92acd84
+Seven more bugs. This review looked where the one above didn't: at the matching, at reading HTML, and at canonical links. The code is the same, so that review's five bugs still stand. "Goes" and "mirrored" mean what they do there. Each run exits with 0 and gives no warning, unless it says otherwise.
+
+Also tried, with no bug found:
+- Mirrored names with Cyrillic, Latin-1, `%25` and `%23`, and a /shop that wget meets after /shop/tea.
+- Pages that are cut short, empty, or in UTF-16, Shift_JIS, TIS-620, Windows-1251 or Windows-1255. A second copy of the home page as /home, /index.aspx or /Default.htm, which sends a teaser to review.
+- A list with a byte-order mark and CRLF. Sites reached through links. An output folder that's a file or is linked into a site, and a rule file that links out of its folder, which are all refused.
+- 20,000 posts in 6,667 daily folders, with a rule each, took 13 s, or 24 s with a 200,000-line list.
+
+### Bugs, worst first
+1. **Pages that share only a sidebar are accepted as the same page.**
+   - Input: the old gallery/owl.html, fox.html and hare.html were dropped. Each has its own title and picture, no heading, and no text but a 60-word sidebar. The new pictures/tractor.html is built the same way. Two other new pages have that sidebar and 120 words of their own. Both sites have 13 more pages, without it.
+   - Right: all three are `weak`, and go to review (rule 4). The titles share nothing, so by README.md's "Scores" a match needs 10 phrases "on no other old page, or on no other new one". Every shared phrase is on three pages of each site. README.md calls those limits proved, and says it's tested that "a sidebar alone is no match".
+   - Got: each is `redirect, same page, /pictures/tractor.html`, with a score of 75 and "to review: 0". One folder rule sends /gallery/….html there. With a one-word caption on each page, all three are `weak`.
+2. **An old page gets no row and no redirect, because of its first tag.**
+   - Input, mirrored: /about.php is `<link rel="stylesheet" href="s.css"><title>About</title><body><h1>About</h1><p>…`, with no doctype or `<html>`. Its text moved to /company/.
+   - Right: it's redirected there. It "begins like HTML" (NOTES.md), so it's a page and has a row (rule 6). Without the `<link>` it's found.
+   - Got: it isn't on the sheet or in the count. If it's listed, the sheet says that it "isn't an old page". The same happens after `<div>`, `<h1>`, `<style>`, `<script>`, `<table>` or `<base>`. A folder rule sent such a /blog/rye.php to /news/rye/, which doesn't exist, though its text is at /recipes/rye/.
+3. **A redirect leads to a print copy, though its canonical link names the real page.**
+   - Input, mirrored: the old /rye.html moved to /rye/index.php, which also has 200 words of comments. /rye/index.php?print=1 has the same title and just the article. Both have the canonical link /rye/index.php.
+   - Right: it leads to /rye/. NOTES.md says that no redirect "is suggested to a page whose canonical link names another with the same title".
+   - Got: `/rye.html, redirect, same page, /rye/index.php?print=1`, with no review. A print copy also wins if its link is relative, as `rye.html`, or is /rye for /rye/. With the link /rye/ to rye/index.html, the answer is right.
+4. **A `;` in a target is written as `%3B`.** This is the reverse of bug 2 above, since the real address has nothing encoded.
+   - Input, mirrored: /y.html moved to /forum/index.php?action=help;page=rules, as some forums spell their addresses.
+   - Right: the redirect leads to that address (rule 1).
+   - Got: /forum/index.php?action=help%3Bpage=rules, which is one parameter and not two. A path's /a;b=1 likewise becomes /a%3Bb=1.
+5. **Old pages in some standard encodings match nothing.**
+   - Input: a Thai page that declares `charset=windows-874` in a meta tag, and a new page with the same title and text in UTF-8.
+   - Right: `same page`, as it is when it declares tis-620. Browsers read both.
+   - Got: `no match`, "No new page shares anything distinctive with it", and the old title `¹»£±ÁÀº´¿·Æ`. So such a site has to be matched by hand, from titles that can't be read. The same happens with Windows-31J, x-sjis, iso-2022-jp and iso-8859-8-i.
+6. **Combined pages with print versions take minutes.**
+   - Input: 6,000 old glossary entries of 100 to 300 words became one new page of 8 MB. Each also has a ?print=1 version, which adds the paragraph "Print this page now".
+   - Right: seconds. Without that paragraph, the same 12,000 pages take 9 s.
+   - Got: 178 s, which every run after a decision takes again. 1,000, 2,000 and 4,000 entries took 5, 22 and 89 s. All were accepted.
+7. **A page that quotes a refresh tag is taken to forward, and can't be chosen.**
+   - Input: /howto.html moved to /guide/, which adds the sample `<textarea><meta http-equiv="refresh" content="0; url=https://example.com/"></textarea>`.
+   - Right: it's redirected there. A browser shows the sample as text, and stays on the page.
+   - Got: `no match`. The decision /guide/ is refused with exit code 2, as "missing or forwards elsewhere". An old page with the sample gets the finding `forwards`.
+
+### Gaps for the owner to decide
+Each was tried, and follows from a line of NOTES.md.
+- A page whose path has `%3F` is accepted under a wrong address. A mirrored new /wiki/What%3F is given as the target /wiki/What, and the right address is refused as a decision. A mirrored old /faq/why%3F/ shows as a redirected /faq/why?/index.html, and isn't redirected.
+- If the old site links to both /a/ and /a/index.php, wget saves two files, which count as two pages. After the decision /c/ for /a/, /a/index.php still goes to its match, /b/, with no remark. README.md gives just this pair as rows that follow each other.
+- A new /webcam/ that reloads itself by `content="30; url=/webcam/"` counts as forwarding. Its old page gets `no match`, and no decision can lead there.
