@@ -1,9 +1,7 @@
 # Notes
 
 ## Open questions
-- If /about/ leads to the home page, /about isn't redirected with it, since rule 5 outranks the ticket. It can be listed and decided. Should accepting /about/ for the home page count for both?
-- If the new copy has a folder about/ with no index, /about may still exist, so by rule 3 it isn't redirected with /about/. Unless it's listed, no row shows that. Should it get one?
-- A rule for /blog/…/ now covers /blog/feed too. If only the new site has that, or a redirect leads there, the folder gets no rule and each post takes a line. Would a rule with an exception be better? It would catch any page like /blog/feed that's added later.
+None.
 
 ## Rules that must always hold
 1. Every accepted old address leads to exactly its chosen page.
@@ -33,6 +31,8 @@ Addresses
 - The home page is /, and not a language's front page such as /en/. An index file at the top with no query, such as /index.php, counts as the home page too, and so does / with a query.
 
 A slash that's left off
+- Accepting /about/ for the home page doesn't count for /about, which can be listed and decided.
+- If the new copy has a folder about/ with no index, /about isn't redirected with /about/, and gets no row unless it's listed.
 - Where /a goes with /a/, /a?id=1 goes with /a/?id=1, even if that has a row with another outcome. If that leads to the home page, /a?id=1 isn't redirected.
 - /a// and /a/index.html/ have no shorter spelling, since that would be /a/.
 - A listed /a becomes an earlier redirect even if the list sends /a/ to /a, which makes a loop that a decision on either row settles.
@@ -68,7 +68,7 @@ The list
 Folder rules
 - One is used only where it makes the list shorter. It covers one ending, such as .html or a slash, and names of ASCII letters, digits, `-` and `_`. Other addresses get a line each.
 - One for a slash also covers the names without it, unless all it does is drop the slash. A folder has a rule for a slash or for no ending, and not both.
-- There's none for the top of the site, and none that would cover a page that only the new site has, or a redirect's target.
+- There's none for the top of the site, and none that would cover a page that only the new site has, or a redirect's target. So a new /blog/feed costs /blog/…/ its rule, and each post takes a line.
 - One that leads to a single page has to be right for most of the pages that it covers.
 
 The sheet
