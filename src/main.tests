@@ -1001,3 +1001,38 @@ test "an address without its slash waits for a decision to lead home, or out of 
     expect run_with_list() == counts(redirected: 4, still_there: 2, visits: "0 of 0", lines: 2)
   })
 }
+
+// The new site sends / on to /en/, so its copy has no page at the top.
+fn with_no_new_home_page(scene: fn()) {
+  scenarios.run(main, autostart: false, () => {
+    for side in ["old", "new"] { save_short("{side}/contact.html", :hours) }
+    save_short("old/index.html", :home)
+    save_short("new/en/index.html", :store)
+    save_short("new/en/about/index.html", :home)
+    scene()
+  })
+}
+
+test "the home page still exists, even if the new copy lacks it" with scenarios {
+  with_no_new_home_page(() => {
+    expect run_command("old new out") == counts(redirected: 0, still_there: 2)
+    expect cell("/", "remarks") == "The home page always exists, but the text is now at /en/about/."
+
+    decide("/,,/en/,\n")
+    expect run_command("old new out")
+      == refusal("out/review.csv: / still exists, so it can't be redirected")
+  })
+}
+
+test "a home page that the copy lacks keeps no query from moving, and is no target" with scenarios {
+  with_no_new_home_page(() => {
+    save_short("old/index.html?p=12", :tea)
+    save_short("new/en/harvest/index.html", :tea)
+    expect run_command("old new out") == counts(redirected: 1, still_there: 2)
+    expect cell("/?p=12", "status") == "redirect"
+
+    decide("/?p=12,,/,\n")
+    expect run_command("old new out")
+      == refusal("out/review.csv: /?p=12 can't lead to /, which is missing or forwards elsewhere")
+  })
+}
