@@ -73,6 +73,9 @@ pub fn Address.without_query(self) -> Address { Address { path: @path } }
 
 pub fn Address.is_home(self) -> Bool { @path == "/" }
 
+// This is / itself, with no query.
+pub fn Address.is_top(self) -> Bool { @is_home() and not @has_query() }
+
 pub const index_files = ["index.htm", "index.php", "default.asp", "default.aspx"]
 
 // Returns /shop/?id=1 for /shop/index.php?id=1, and none if the file isn't a folder's index.
