@@ -6,7 +6,7 @@ None.
 ## Rules that must always hold
 1. Every accepted old address leads to exactly its chosen page.
 2. It gets there in one step: the chosen page exists, and isn't redirected itself.
-3. An address that still exists is never redirected, whether it's a page or any other file, and whatever was decided for another.
+3. An address that still exists is never redirected, whether it's a page or any other file, and whatever was decided for another. The address / always still exists, so it's never redirected.
 4. A weak match goes to review, and no rule redirects it until a person decides.
 5. Nothing is dumped on the home page: only an address that was accepted for it leads there.
 6. Every old page that the copy holds, or shows to be missing, is on the review sheet, and running the command again loses no decision.
@@ -20,7 +20,8 @@ None.
 ## Other rules
 Addresses
 - They come from the copies' file names, the old pages' links and any list, and not from a WARC file. So a saved /Why%3F is taken for /Why.
-- "Still exists" is judged by the saved copy of the new site. An address that the copy lacks is unknown to the command, and a folder rule may catch it.
+- Apart from /, "still exists" is judged by the saved copy of the new site. An address that the copy lacks is unknown to the command, and a folder rule may catch it.
+- If the new copy lacks /, no decision or earlier redirect can lead there. An old /?p=12 or /index.php goes by its own row either way.
 - /a/ and /a/index.html are one address. Addresses are case-sensitive, and both sites are taken to be on one host.
 - /a still exists if the new site has /a/, since servers add the slash. So does /a?x if it has /a/?x.
 - /a may still exist if the new copy has a folder a/ with no index, since wget can't save a page there. It goes to review whatever its match, and no folder rule redirects it.

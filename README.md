@@ -98,7 +98,7 @@ A match is only accepted if it scores at least 55, leads every other candidate b
 
 ## What's proved
 These hold for the rows and rules in memory, whichever folder rules the program chose. They don't cover the files that it writes, or rule out a panic. They also take each address as the program read it, and know the new site only by its copy. So a server can still do something else:
-- An address that the copy lacks may be redirected, even / itself.
+- An address that the copy lacks may be redirected, unless it's / itself.
 - An address with an encoded character such as `%26`, `%2B`, `%2D`, `%2F` or `%3F` may be missed or sent to the wrong page, and a redirect to it may be misspelled. REVIEWS.md has examples.
 
 Below, an address "may still exist" if the new copy has a folder of that name with a file somewhere in it. An empty folder isn't noticed.
@@ -106,6 +106,7 @@ Below, an address "may still exist" if the new copy has a folder of that name wi
 Where visitors go:
 - Every address that the sheet marks as redirected leads to exactly its chosen page. That page is in the new copy, wasn't found to forward, and isn't redirected again.
 - An address that's in review or was declined isn't redirected.
+- The address / is never redirected, even if the new copy has no page there.
 - No file of the new copy is redirected. If it's an index, nor is its folder, with or without the slash.
 - An address that may still exist is only redirected by a decision on its own row.
 - Where the new copy has a page with a query, no other query at that path is redirected unless it was accepted.
@@ -126,7 +127,7 @@ The sheet:
 - `same page` and `combined` need the best match's figures to reach the limits under "Scores". A match that reaches them is only held back as a split, a lookalike or unreadable.
 
 ## What's only tested
-- Which files are pages or indexes, which pages forward, how a name is spelled as an address, the address that a canonical link adds, and reading HTML. Generated copies check that every spelling of every file counts as still there, and nothing else does.
+- Which files are pages or indexes, which pages forward, how a name is spelled as an address, the address that a canonical link adds, and reading HTML. Generated copies check that every spelling of every file counts as still there, and nothing else does but /.
 - That both of a page's rows show that page, even if wget saved one of its addresses twice.
 - Finding the pages that weren't saved, on generated folders and links.
 - Reading the list, finding the files with the same bytes (by their SHA-256), the visits, the order of the rows, and the best match that a listed address shows. Generated lists are compared with a plain model and followed through both servers' files, and one of 200,000 lines is timed.

@@ -67,14 +67,14 @@ const host_end = ascii_set("/?")
 
 pub fn Address.with_path(take path: Text) -> Address { Address { path } }
 
+// This is / itself, with no query.
+pub fn Address.top() -> Address { Address { path: "/" } }
+
 pub fn Address.has_query(self) -> Bool { not @query.is_empty() }
 
 pub fn Address.without_query(self) -> Address { Address { path: @path } }
 
 pub fn Address.is_home(self) -> Bool { @path == "/" }
-
-// This is / itself, with no query.
-pub fn Address.is_top(self) -> Bool { @is_home() and not @has_query() }
 
 pub const index_files = ["index.htm", "index.php", "default.asp", "default.aspx"]
 

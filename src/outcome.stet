@@ -283,9 +283,7 @@ pub fn settle(matches: [Match], entries: Map<Address, Entry>, new_site: Site) ->
   }
 
   // The home page is never redirected, whatever the copies, the list and the sheet hold.
-  claim every place: Address {
-    if place.is_top() { result.rules.follow(place) is none }
-  }
+  claim result.rules.follow(Address.top()) is none
 
   // No file of the new copy is redirected, in any of its spellings.
   claim every place in new_site.live() { result.rules.follow(place) is none }

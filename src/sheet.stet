@@ -103,7 +103,9 @@ fn remarks(place: Address, row: Row) -> Text {
     best = found.candidates[0].address
     if best.text() == "{place.text()}/" { return "The server is relied on to add the slash." }
     if best != place {
-      return "The new copy has this address, but the text is now at {best.text()}."
+      is_top = place == Address.top()
+      reason = if is_top { "The home page always exists" } else { "The new copy has this address" }
+      return "{reason}, but the text is now at {best.text()}."
     }
   }
 

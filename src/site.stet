@@ -225,8 +225,10 @@ fn spellings(file: Address) -> List<Address> {
   found + found.filter_map(place => place.without_slash())
 }
 
-// Returns every address that the site answers at.
+// Returns every address that the site answers at. It always answers at /, though the copy has no
+// file for that if it sends visitors on.
 pub fn Site.live(self) -> Set<Address> {
+  claim result.has(Address.top())
   claim every file in @addresses {
     every place: Address {
       if is_spelling(place, file) { result.has(place) }
@@ -235,10 +237,11 @@ pub fn Site.live(self) -> Set<Address> {
 
   // Nothing else counts, or an address that's gone would get neither a redirect nor a review.
   claim every place in result {
-    any file in @addresses { is_spelling(place, file) }
+    place == Address.top() or any file in @addresses { is_spelling(place, file) }
   }
 
   var live = Set<Address>()
+  live.add(Address.top())
   for file in @addresses { live.extend(spellings(file)) }
   live
 }

@@ -23,7 +23,7 @@ test "pages are found by their extension or their first bytes, and every file is
   ])
 
   expect addresses(site.pages) == ["/a/", "/b.HTM", "/c", "/d.php?id=1"]
-  expect site.live() == Set.of(["/a/", "/a", "/app.js", "/b.HTM", "/c", "/d.php?id=1"].map(at))
+  expect site.live() == Set.of(["/", "/a/", "/a", "/app.js", "/b.HTM", "/c", "/d.php?id=1"].map(at))
 }
 
 test "a page may begin with any number of blank lines" {
@@ -126,11 +126,11 @@ fn SavedFile.links(self) -> List<Text> {
 
 type SavedFiles = List<SavedFile> where it.size <= 8
 
-test "every spelling of every file is live, and nothing else is" (drawn: SavedFiles) {
+test "/ and every spelling of every file are live, and nothing else is" (drawn: SavedFiles) {
   files = Map.of(drawn, file => (file.on_disk(), file)).values()
   for file in files { Fs.files["copy/{file.on_disk()}"] = file.text().bytes }
   live = site_of([("about.html", "")]).live()
-  links = files.flat_map(file => file.links())
+  links = files.flat_map(file => file.links()) + ["/"]
   for link in links { expect live.has(at(link)) }
   expect live.difference(Set.of(links.map(link => at(link)))).keys() == [at("/about.html")]
 }
