@@ -1036,3 +1036,45 @@ test "a home page that the copy lacks keeps no query from moving, and is no targ
       == refusal("out/review.csv: /?p=12 can't lead to /, which is missing or forwards elsewhere")
   })
 }
+
+test "a listed link from a mailing adds its visits to the row without its tags" with scenarios {
+  list = """
+    {list_header}
+    /p.php?id=1,1,
+    /p.php?id=1&utm_source=mail,2,
+    /p.php?id=1&fbclid=a7&gclid=b8,4,
+    /p.php?id=2&fbclid=3,8,
+    /p.php?id=1&page=2&gclid=9,16,
+    /offer,32,/p.php?id=1&utm_campaign=spring
+    """
+  with_home_pages(() => {
+    for side in ["old", "new"] { save_short("{side}/contact.html", :hours) }
+    for (name, page) in [("p.php", Short.team), ("p.php?id=1", :tea), ("p.php?id=2", :jobs)] {
+      save_short("old/{name}", page)
+    }
+
+    save_short("new/p/index.html", :team)
+    save_short("new/one/index.html", :tea)
+    write_file("list.csv", list)
+    expect run_with_list()
+      == counts(redirected: 3, still_there: 2, to_review: 2, visits: "39 of 63", lines: 5)
+    expect nginx_target("/offer") == "/one/" and cell("/p.php?id=1&page=2", "visits") == "16"
+
+    // An earlier run's sheet had a row for this spelling.
+    row = "/p.php?id=2&fbclid=3"
+    decide("{row},,none,\n")
+    problem = "{row} isn't an old page, so delete its row, or give it in a file with --list"
+    expect run_with_list() == refusal("out/review.csv: {problem}")
+  })
+}
+
+test "a listed link's tags are dropped at the home page's path too" with scenarios {
+  list = ["/,900,", "/?p=12,5,", "/?p=12&utm_source=mail&utm_medium=email,50,", "/?s=rye,7,"]
+  with_no_new_home_page(() => {
+    save_short("old/index.html?p=12", :tea)
+    save_short("new/en/harvest/index.html", :tea)
+    write_file("list.csv", "{list_header}\n{list.join("\n")}\n")
+    expect run_with_list()
+      == counts(redirected: 1, still_there: 2, to_review: 1, visits: "955 of 962")
+  })
+}

@@ -29,6 +29,13 @@ test "a page with a query doesn't follow its path" {
   expect rules.follow(at("/p.php?id=2")) is none
 }
 
+test "a page with a query is followed by its links from mailings and adverts" {
+  plan = plan_of([("/p.php?id=1", "/one/"), ("/p.php", "/p/")], staying: ["/p.php?id=2"])
+  rules = Rules.carry_out(plan, [])
+  expect rules.follow(at("/p.php?id=1&utm_source=mail")) == at("/one/")
+  expect rules.follow(at("/p.php?id=2&fbclid=3")) is none
+}
+
 test "an unknown query isn't dumped on the home page" {
   rules = Rules.carry_out(plan_of([("/index.php", "/")]), [])
   expect rules.follow(at("/index.php")) == at("/")
