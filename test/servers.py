@@ -466,19 +466,23 @@ def expect_every_kind(counts):
     assert counts["folder", "renamed"] >= 12, counts
 
 
-expect_every_kind(sum((check(f"site-{seed}", relaunch(random.Random(seed), 80))
-                       for seed in range(12)), Counter()))
-expect_every_kind(sum((check(f"crowded-{seed}", crowded_relaunch(random.Random(seed)))
-                       for seed in range(40)), Counter()))
-for number, endings in enumerate(product(["", "/index.html"], [".htm", ".php", ".asp", ".ASPX"])):
-    kinds = check(f"top-{number}", moved_to_top(random.Random(number), *endings))
-    assert kinds == {("folder", "renamed"): 1}, kinds
-reached = sum((check_list(f"list-{seed}", random.Random(seed)) for seed in range(30)), Counter())
-in_review = ["may exist", "listed only", "loop", "lacks its slash", "home", "shared"]
-assert all(reached["review", rule] for rule in in_review), reached
-assert reached["redirect", "shared"] and reached["no redirect", "shared"], reached
-reached = sum((check_slashes(f"slashes-{seed}", random.Random(seed)) for seed in range(40)),
-              Counter())
-assert all(reached[kind, False] for kind in ["own", "spared", "follows", "home", "other"]), reached
-assert all(reached[kind, True] for kind in ["own", "own path", "follows", "other"]), reached
-check("large", relaunch(random.Random(12), int(sys.argv[1]) if len(sys.argv) > 1 else 1500))
+if __name__ == "__main__":
+    expect_every_kind(sum((check(f"site-{seed}", relaunch(random.Random(seed), 80))
+                           for seed in range(12)), Counter()))
+    expect_every_kind(sum((check(f"crowded-{seed}", crowded_relaunch(random.Random(seed)))
+                           for seed in range(40)), Counter()))
+    for number, endings in enumerate(product(["", "/index.html"],
+                                             [".htm", ".php", ".asp", ".ASPX"])):
+        kinds = check(f"top-{number}", moved_to_top(random.Random(number), *endings))
+        assert kinds == {("folder", "renamed"): 1}, kinds
+    reached = sum((check_list(f"list-{seed}", random.Random(seed)) for seed in range(30)),
+                  Counter())
+    in_review = ["may exist", "listed only", "loop", "lacks its slash", "home", "shared"]
+    assert all(reached["review", rule] for rule in in_review), reached
+    assert reached["redirect", "shared"] and reached["no redirect", "shared"], reached
+    reached = sum((check_slashes(f"slashes-{seed}", random.Random(seed)) for seed in range(40)),
+                  Counter())
+    staying = ["own", "spared", "follows", "home", "other"]
+    assert all(reached[kind, False] for kind in staying), reached
+    assert all(reached[kind, True] for kind in ["own", "own path", "follows", "other"]), reached
+    check("large", relaunch(random.Random(12), int(sys.argv[1]) if len(sys.argv) > 1 else 1500))

@@ -1,0 +1,108 @@
+#!/usr/bin/env python3
+"""Asks both servers' files for each row's address in the other ways that a visitor may spell it."""
+import random
+import re
+from collections import Counter
+from itertools import product
+from pathlib import Path
+
+from servers import Relaunch, address_of, fill_in, is_home, live_links, run, save, servers_for
+
+FILES = ["index.html", "p.php", "shop/a.php", "shop/b.php", "about/index.html"]
+QUERIES = ["id=1", "id=10", "id=1&p=2", "id=1&utm_id=7", "id=1&utm_id=7&gclid=8",
+           "id=1&utm_id=7&p=2", "utm_id=7", "utm_id=7&id=1"]
+TAILS = ["utm_id=7", "fbclid=a-_b", "gclid", "utm_id=7&gclid=8&utm_term=", "utm_term=a%26b=c?d",
+         "&gclid=8&"]
+NEAR_MISSES = ["utm=1", "gclids=1", "UTM_ID=7", "xgclid=1", "x=utm_a", "gclid=8&x=1"]
+PAGES = ["x.html", "y.html", "z.html"]
+
+
+def with_query(link, parameters):
+    return link + ("&" if "?" in link else "?") + parameters
+
+
+def without_tags(link):
+    """Yields the link with one more tag dropped from its end each time."""
+    while found := re.fullmatch(r"([^?]*)\?(?:(.*)&)?(|gclid|fbclid|(?:gclid=|fbclid=|utm_)[^&]*)",
+                                link):
+        link = found[1] + (f"?{found[2]}" if found[2] else "")
+        yield link
+
+
+def tagged_site(rng):
+    """Returns a site whose few paths have many queries, each with any fate. /shop/ has a rule."""
+    empty = "Page", []
+    site = Relaunch(old={"index.html": empty}, new=dict.fromkeys(["index.html", *PAGES], empty))
+    for name in "abcdefg":
+        site.old[f"shop/{name}.php"] = site.new[f"store/{name}.html"] = empty
+        site.decisions[f"shop/{name}.php"] = f"store/{name}.html"
+    names = ["p.php", "about/index.html", f"about?{rng.choice(QUERIES)}"]
+    names += [f"{file}?{query}" for file in FILES for query in rng.sample(QUERIES, 4)]
+    for name in names:
+        site.old[name] = empty
+        if "?" in name and rng.random() < 0.1:
+            site.new[name] = empty
+        else:
+            site.decisions[name] = rng.choice(["", "none", "index.html", *PAGES, *PAGES])
+    if rng.random() < 0.5:
+        del site.new["index.html"]
+    live = live_links(site.new)
+    site.decisions = {name: choice for name, choice in site.decisions.items()
+                      if address_of(name) not in live and choice in ["", "none", *site.new]}
+    return site
+
+
+def decide(top, site):
+    """Returns where each address of either site should lead."""
+    save(f"{top}/old", site.old)
+    save(f"{top}/new", site.new)
+    fill_in(top, run(top), site.decisions)
+    run(top)
+    wanted = dict.fromkeys([*map(address_of, site.old), *live_links(site.new)])
+    return wanted | {address_of(name): address_of(choice)
+                     for name, choice in site.decisions.items() if choice in site.new}
+
+
+def check_tags(top, site, wanted):
+    reached = Counter()
+    answers_queries = {link.partition("?")[0] for link in live_links(site.new) if "?" in link}
+    for follow, name in product(servers_for(top), site.old):
+        row = address_of(name)
+        path = row.partition("?")[0]
+        assert follow(row) == wanted[row], (top, row)
+        for link in {with_query(row, tail) for tail in TAILS} - wanted.keys():
+            answer = follow(link)
+            assert not (answer and is_home(answer)), (top, link)
+            if path == "/about" and link.replace("/about", "/about/") in wanted:
+                continue  # It may go with that row.
+            base = next((other for other in without_tags(link)
+                         if other in wanted and wanted[other] != "/"), None)
+            if base:
+                assert answer == wanted[base], (top, link, answer, base)
+                reached["?" in base, path in answers_queries, bool(answer)] += 1
+            if path == "/about/" and not any(other.replace("/about/", "/about") in wanted
+                                             for other in [link, *without_tags(link)]):
+                assert follow(link.replace("/about/", "/about")) in (None, answer), (top, link)
+        for link in {with_query(row, other) for other in NEAR_MISSES} - wanted.keys():
+            assert follow(link) == follow(path + "?other"), (top, link)
+    return reached
+
+
+def check_visits(top):
+    """A tagged link's visits go to the row without its tags, and no row is added."""
+    rows = run(top)
+    untagged = [place for place in rows if not any(without_tags(place))]
+    links = [with_query(place, tail) for place in untagged for tail in TAILS]
+    Path(top, "list.csv").write_text("address,visits\n" + "".join(f"{link},1\n" for link in links))
+    listed = run(top, "--list", f"{top}/list.csv")
+    assert {place: int(row["visits"]) for place, row in listed.items()} == \
+        {place: len(TAILS) * (place in untagged) for place in rows}, top
+
+
+reached = Counter()
+for seed in range(40):
+    top, site = f"tags-{seed}", tagged_site(random.Random(seed))
+    wanted = decide(top, site)
+    reached += check_tags(top, site, wanted)
+    check_visits(top)
+assert len(reached) == 8, reached
