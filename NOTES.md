@@ -27,14 +27,21 @@ Addresses
 - /a may still exist if the new copy has a folder a/ with no index, since wget can't save a page there. It goes to review whatever its match, and no folder rule redirects it.
 - A folder's index.htm, index.php, default.asp or default.aspx also has the folder's address, unless another file has it. In the new copy, that address still exists even if the file isn't a page or has a query.
 - If a.html gives /a as its canonical address, on whatever host, it has both, and redirects lead to /a.
-- A `?` in a file's name begins a query. Such a page is redirected only for exactly that query. The files `a` and `a?` have one address, and the sheet shows one of them. If one has a second address, it's that one.
-- Any other rule also applies when a visitor adds a query, which is dropped. It doesn't if it leads to the home page, or if the new site has that path with some query.
+- A `?` in a file's name begins a query. Such a page is redirected only for that query, and for it with tags added. The files `a` and `a?` have one address, and the sheet shows one of them. If one has a second address, it's that one.
+- Any other rule also applies when a visitor adds a query, which is dropped. It doesn't if it leads to the home page. If the new site has that path with some query, it only does for a query made of tags.
 - The home page is /, and not a language's front page such as /en/. An index file at the top with no query, such as /index.php, counts as the home page too, and so does / with a query.
+
+Tags
+- `gclid`, `fbclid` and `utm_` are case-sensitive. A stray `&` among them, or at the end of a visitor's query, counts as a tag.
+- If a link is more than one row's address with tags added, the longest row's line wins. An address that still exists keeps its tags from a shorter row's line too.
+- With tags added, a row that leads to the home page goes where it would if it had no row.
+- The list drops tags from `redirects to` too, and even if an old page was saved with them or the row leads to the home page. It keeps a `&` that's all there is to drop from a query.
 
 A slash that's left off
 - Accepting /about/ for the home page doesn't count for /about, which can be listed and decided.
 - If the new copy has a folder about/ with no index, /about isn't redirected with /about/, and gets no row unless it's listed.
-- Where /a goes with /a/, /a?id=1 goes with /a/?id=1, even if that has a row with another outcome. If that leads to the home page, /a?id=1 isn't redirected.
+- Where /a goes with /a/, /a?id=1 goes with /a/?id=1, even if that has a row with another outcome. If that leads to the home page, /a?id=1 isn't redirected, with tags or without. If /a?id=1 has its own row, its tags go by that.
+- If the new site has /a with some query, and /a goes to the same page as /a/, then /a isn't redirected with tags.
 - /a// and /a/index.html/ have no shorter spelling, since that would be /a/.
 - A listed /a becomes an earlier redirect even if the list sends /a/ to /a, which makes a loop that a decision on either row settles.
 
@@ -58,7 +65,6 @@ The list
 - It's separated by commas, and each line has as many cells as the header. Spaces around a cell are ignored, and a line of empty cells is blank. One of its three columns can't be there twice.
 - Slashes aren't merged, so //a and /a//b have their own rows, though a server may take them for /a and /a/b.
 - An address that begins with // is a path. A `redirects to` that does is refused, since it names a host. So is a `%` without two hex digits, in either.
-- `gclid`, `fbclid` and `utm_` are case-sensitive. A query with any other parameter is kept whole.
 - Visits belong to the address that's listed. They aren't added to its next address, or to its page's other row.
 - A listed address that still exists, or may, or was decided, still shows its finding and best match. One that may still exist can be decided, and until then a chain that reaches it is in review.
 - An earlier redirect whose chain ends at a row in review shows that row's best match.

@@ -23,6 +23,8 @@ The first two arguments are saved copies of the sites, in which each file's path
 
 If /about/ is redirected, the same rule or line sends /about and /about?utm_source=mail straight to that page too, but not the other way round. /about is left alone if it has a row of its own, if it still exists or may, or if /about/ leads to the home page.
 
+Mailings and adverts add *tags* to the end of a link: `gclid`, `fbclid` and `utm_…` parameters. A row's line covers those, so /p.php?id=1&utm_source=mail goes where /p.php?id=1 does, and isn't redirected if that isn't. This holds even at a path that the new site has, as with /?p=12. It doesn't if the row leads to the home page, or if the link with its tags has its own row or still exists.
+
 A page may begin with plain text, such as a server's notice. Unless its file ends in .html or .htm, it's then only found if `<!doctype html` or `<html` is within its first 4,096 bytes, and its name, before any query, has no extension or ends in .php, .asp, .aspx, .jsp, .cfm, .html or .htm. Case doesn't matter.
 
 Wget can't save both /shop and /shop/tea, and drops /shop. If an old page links to /shop, and the folder shop/ has no index, /shop gets a row with the finding `not saved`. A folder that nothing links to gets none. To have the page matched, save it as shop.html with a canonical link to /shop. If the new copy has a folder shop/ with no index, an old /shop goes to review whatever its finding, since it may still exist.
@@ -57,7 +59,7 @@ Those are the visits of rows that are redirected or still there. The sheet gains
 | visits | Optional. It's empty or up to 12 digits, and adds up across an address's lines. |
 | redirects to | Optional. It's empty, or the path where the old server sent the address. That path counts as listed too. An address can have only one, and one to itself is ignored. |
 
-The columns may be in any order or case, and others are ignored. Any `#` part is dropped, and so is a query made only of `gclid`, `fbclid` and `utm_…` parameters. If a line is faulty, the message names it and nothing is written. A list of 200,000 lines adds a few seconds.
+The columns may be in any order or case, and others are ignored. Any `#` part is dropped, and so are any tags at the end of a query, so their visits add to the row without them. If a line is faulty, the message names it and nothing is written. A list of 200,000 lines adds a few seconds.
 
 An address that already has a row keeps its finding and outcome. Any other gets a row. Unless it still exists, may still exist or is decided, it goes by the first of these findings that fits:
 

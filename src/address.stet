@@ -74,6 +74,31 @@ pub fn Address.has_query(self) -> Bool { not @query.is_empty() }
 
 pub fn Address.without_query(self) -> Address { Address { path: @path } }
 
+// Mailings and adverts add these parameters to a link. An empty one is left by a stray &.
+// server_config.stet has the same test as a regular expression.
+pub fn is_tag(parameter: Str) -> Bool {
+  name = parameter.cut('=').0
+  parameter == "" or name is "gclid" | "fbclid" or name.starts_with("utm_")
+}
+
+// Returns /a?id=1 for /a?id=1&gclid=2, and none if the query doesn't end in a tag.
+pub fn Address.without_tag(self) -> Address? {
+  (before, last) = @query.cut_last('&')
+  if not @has_query() or not is_tag(last else before) { return none }
+  Address { path: @path, query: if last is none { "" } else { before } }
+}
+
+// Returns each address that this is with tags added, longest first.
+pub fn Address.untagged(self) -> List<Address> {
+  var found = List<Address>(), next = @without_tag()
+  while next is some(shorter) {
+    found.push(shorter)
+    next = shorter.without_tag()
+  }
+
+  found
+}
+
 pub fn Address.is_home(self) -> Bool { @path == "/" }
 
 pub const index_files = ["index.htm", "index.php", "default.asp", "default.aspx"]

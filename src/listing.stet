@@ -111,17 +111,18 @@ fn parse_next(text: Str) -> Address? {
   if text.starts_with("//") { none } else { parse_path(text) }
 }
 
-// The query is split before it's decoded, since a campaign's name may have an encoded &.
 fn parse_path(text: Str) -> Address? {
-  link = text.cut('#').0
-  (path, query) = link.cut('?')
-  Address.parse_path(if (query else "").split('&').all(is_tracking) { path } else { link })
+  (path, query) = text.cut('#').0.cut('?')
+  Address.parse_path("{path}?{without_tags(query else "")}")
 }
 
-// An empty one is left by a stray &.
-fn is_tracking(parameter: Str) -> Bool {
-  name = parameter.cut('=').0
-  parameter == "" or name is "gclid" | "fbclid" or name.starts_with("utm_")
+// The query is split before it's decoded, since a campaign's name may have an encoded &.
+fn without_tags(query: Str) -> Text {
+  parameters = query.split('&').list()
+  last = parameters.find_last_where(parameter => not address.is_tag(parameter)) else return ""
+
+  // A page's own address may end in a stray &.
+  if parameters[last + 1..].all(tag => tag == "") { query } else { parameters[..=last].join("&") }
 }
 
 fn at_line(line: Int, problem: Str) -> ListError { ListError { message: "line {line}: {problem}" } }

@@ -21,9 +21,11 @@ test "an address is spelled as on the sheet, without its host, fragment or track
   expect read("address,redirects to\n/a,{path}{end}").redirects.values() == [at("/café/")]
 }
 
-test "a query with any other parameter is kept whole" {
-  query = each("id=1&utm_source=a", "gclid=1&id", "gclids=1", "utm=1", "x=utm_a", "=")
-  expect addresses("/a?{query}") == ["/a?{query}"]
+test "only the tags at the end of a query are dropped" {
+  query = each("id=1", "gclid=1&id", "gclids=1", "utm=1", "x=utm_a", "=")
+  tags = each("", "&utm_source=a", "&&fbclid&utm_campaign=a%26b%&")
+  expect addresses("/a?{query}{tags}") == ["/a?{query}"]
+  expect addresses("/a?{query}&") == ["/a?{query}&"]
 }
 
 test "only a link has a host" {

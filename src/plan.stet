@@ -58,6 +58,19 @@ pub spec fn Plan.knows_short(self, long: Address) -> Bool {
   if not long.has_query() and long.short_spelling() is some(short) { @knows(short) }
 }
 
+// Returns whether the address has a fate that it keeps with tags added.
+pub fn Plan.settles_tags(self, place: Address) -> Bool {
+  @knows(place) and not (@moves.get(place) is some(target) and target.may_be_home())
+}
+
+// Returns whether a path's redirect is also for its tags, though the new site has queries there. It
+// isn't if it only goes with its slash, since the tags may have another fate with that.
+pub fn Plan.moves_with_tags(self, path: Address) -> Bool {
+  target = @moves.get(path) else return false
+  not target.may_be_home()
+    and not (path.long_spelling() is some(long) and @moves.get(long) == target)
+}
+
 pub fn Plan.knows(self, place: Address) -> Bool {
   @live.has(place) or @moves.has(place) or @staying.has(place)
 }

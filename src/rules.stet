@@ -12,11 +12,30 @@ fn Exception.target(self) -> Address? {
 pub type Rules {
   pub readonly exceptions: Map<Address, Exception>,
   pub readonly spared: Set<Address> = Set(),  // Paths whose queries stay, bar any exceptions.
+  pub readonly tagged: Set<Address> = Set(),  // Those of them that are still redirected with tags.
   pub readonly folders: List<FolderRule>,     // The first that applies wins.
 }
 
 // Returns where a server with these rules sends a visitor, or none if it doesn't redirect.
 pub fn Rules.follow(self, place: Address) -> Address? {
+  if not @exceptions.has(place)
+      and place.untagged().first_where(p => @covers_tags(p)) is some(base) {
+    @follow_exactly(base)
+  } else {
+    @follow_exactly(place)
+  }
+}
+
+// Returns whether the address has a line that's also for it with tags added.
+fn Rules.covers_tags(self, place: Address) -> Bool {
+  if place.has_query() {
+    @exceptions.get(place) is some(exception) and exception.covers_queries()
+  } else {
+    @tagged.has(place)
+  }
+}
+
+fn Rules.follow_exactly(self, place: Address) -> Address? {
   if @exceptions.get(place) is some(exception) { return exception.target() }
   if place.has_query() {
     @follow_query(place.without_query())
@@ -117,7 +136,10 @@ pub fn Rules.carry_out(plan: Plan, take folders: List<FolderRule>) -> Rules {
   }
 
   rules.spare_queries(plan)
-  for done, place in addresses {
+
+  // A query's exception covers it with tags added, so the shorter queries come first.
+  queries = addresses.filter(place => place.has_query()).sorted_by(place => place.query.size)
+  for done, place in queries {
     invariant rules.only_redirects_as(plan) and rules.spares_queries(plan)
     invariant rules.adds_only_as_needed(plan)
     invariant every long in plan.staying { long.has_query() or rules.guards_short(plan, long) }
@@ -125,7 +147,8 @@ pub fn Rules.carry_out(plan: Plan, take folders: List<FolderRule>) -> Rules {
       (i >= done and addresses[i].has_query()) or rules.obeys(plan, addresses[i])
     }
 
-    if place.has_query() { rules.correct(plan, place) }
+    rules.correct(plan, place)
+    rules.correct_short_query(plan, place)
   }
 
   prove every place: Address {
@@ -143,16 +166,6 @@ pub fn Rules.carry_out(plan: Plan, take folders: List<FolderRule>) -> Rules {
     slash_rules_leave_short(rules.folders, long)
   }
 
-  spec before = rules
-  rules.correct_short_queries(plan)
-  prove every long: Address {
-    if long.short_spelling() is some(short) and not plan.knows(short) {
-      rules.keeps_query_with(long, short, plan.live)
-    }
-  } by {
-    query_is_kept(rules, before, plan, long)
-  }
-
   rules
 }
 
@@ -163,35 +176,6 @@ proof fn slash_rules_leave_short(folders: [FolderRule], long: Address) {
       and follow_folders(folders, short) is some(target) {
     any rule in folders { rule.from.ending != "/" and rule.follow(short) == target }
   }
-}
-
-// `before` is the rules as they were until correct_short_queries added to them.
-proof fn query_is_kept(rules: Rules, before: Rules, plan: Plan, long: Address) {
-  require before.adds_only_as_needed(plan) and rules.only_adds_short_queries(before, plan)
-  require every place, _ in plan.moves { before.obeys(plan, place) }
-  require every place, _ in before.exceptions { rules.shares_exception(place, before, plan) }
-
-  claim if long.short_spelling() is some(short) and not plan.knows(short) {
-    rules.keeps_query_with(long, short, plan.live)
-  }
-
-  short = long.short_spelling() else return
-  if plan.knows(short) or not long.has_query() { return }
-  path = long.without_query()
-  short_path = short.without_query()
-  prove rules.exceptions.get(path) == before.exceptions.get(path)
-  prove rules.exceptions.get(short_path) == before.exceptions.get(short_path)
-  prove rules.exceptions.get(long) == before.exceptions.get(long)
-  prove not before.exceptions.has(short)
-  page = rules.follow(path) else return
-  if page.may_be_home() or rules.follow(short_path) != page { return }
-  if has_query_at(plan.live, path) or has_query_at(plan.live, short_path) { return }
-  prove before.follow(path) == page and before.follow(short_path) == page
-  prove not before.spared.has(path)
-  prove not before.spared.has(short_path)
-  prove before.follow_query(path) == page and before.follow_query(short_path) == page
-  prove rules.follow_query(path) == page and rules.follow_query(short_path) == page
-  prove rules.exceptions.get(short) == before.exceptions.get(long)?.for_short()
 }
 
 // A folder rule for another ending than a slash sends the address there.
@@ -258,7 +242,9 @@ fn Rules.spare_queries(edit self, plan: Plan) {
 
   for page in plan.live {
     path = page.without_query()
-    if page.has_query() and @follow_query(path) is not none { @spared.add(path) }
+    if not page.has_query() or @follow_query(path) is none { continue }
+    @spared.add(path)
+    if plan.moves_with_tags(path) { @tagged.add(path) }
   }
 }
 
@@ -307,25 +293,16 @@ fn Rules.correct_short_path(edit self, plan: Plan, long: Address) {
 }
 
 // If /shop goes with /shop/, then it catches /shop?id=1, which has to go with /shop/?id=1.
-fn Rules.correct_short_queries(edit self, plan: Plan) {
-  claim @only_adds_short_queries(old self, plan)
-  claim every long, _ in old @exceptions { @shares_exception(long, old self, plan) }
-
-  exceptions = copy @exceptions
-  for long, exception in exceptions {
-    invariant @only_adds_short_queries(old self, plan)
-    invariant every done, _ in exceptions {
-      _rest.has(done) or @shares_exception(done, old self, plan)
-    }
-
-    short = long.short_spelling() else continue
-    if @is_caught_with(long, short, plan) { @exceptions[short] = exception.for_short() }
-  }
+fn Rules.correct_short_query(edit self, plan: Plan, long: Address) {
+  short = long.short_spelling() else return
+  exception = @exceptions.get(long) else return
+  if @is_caught_with(long, short, plan) { @exceptions[short] = exception.for_short() }
 }
 
 fn Rules.is_caught_with(self, long: Address, short: Address, plan: Plan) -> Bool {
   short.has_query()
     and not plan.knows(short)
+    and not short.untagged().any(base => base.has_query() and plan.settles_tags(base))
     and @follow_query(short.without_query()) is some(target)
     and @follow_query(long.without_query()) == target
 }
@@ -333,22 +310,6 @@ fn Rules.is_caught_with(self, long: Address, short: Address, plan: Plan) -> Bool
 // Only an address that was accepted for the home page leads there.
 fn Exception.for_short(self) -> Exception {
   if self is :go_to(target) and not target.may_be_home() { :go_to(target) } else { :stay }
-}
-
-spec fn Rules.shares_exception(self, long: Address, was: Rules, plan: Plan) -> Bool {
-  if long.short_spelling() is some(short) and was.is_caught_with(long, short, plan) {
-    @exceptions.get(short) == was.exceptions.get(long)?.for_short()
-  }
-}
-
-spec fn Rules.only_adds_short_queries(self, was: Rules, plan: Plan) -> Bool {
-  identical(self, Rules { ..was, exceptions: @exceptions }) and every place: Address {
-    @exceptions.get(place) == was.exceptions.get(place)
-      or (place.long_spelling() is some(long)
-        and was.is_caught_with(long, place, plan)
-        and was.exceptions.get(long) is some(exception)
-        and @exceptions.get(place) == exception.for_short())
-  }
 }
 
 // An exception as it's written out. If both spellings have the same one, that takes one line.

@@ -12,25 +12,38 @@ type Reply =
 
 data Line { expression: Text, reply: Reply }
 
-// The narrower lines come first: one query, any query at a path, a path, and then a folder.
+// The narrower lines come first: one query, any query at a path, a path, and then a folder. A query
+// with more parameters is narrower, since a shorter one's line may take them for tags.
 fn lines_of(rules: Rules) -> List<Line> {
   singles = rules.singles().sorted_by(single => single.place.text())
   queries = singles.filter(single => single.place.has_query())
   paths = singles.filter(single => not single.place.has_query())
-  queries.map(exception_line)
-    + rules.spared.keys().sorted_by(place => place.text()).map(spared_line)
+  spared = rules.spared.keys().sorted_by(place => place.text())
+  queries.sorted_by(single => -single.place.query.count("&")).map(exception_line)
+    + spared.map(place => spared_line(place, rules.tagged.has(place)))
     + paths.map(exception_line)
     + rules.folders.map(folder_line)
 }
 
-fn spared_line(place: Address) -> Line {
-  Line { expression: "^{match_end(place.path)}\\?.", reply: :stay }
+// This matches what address.is_tag does.
+const tag = `(?:gclid|fbclid|(?:gclid=|fbclid=|utm_)[^&]*)?`
+const added_tags = "(?:&{tag})*"
+
+fn spared_line(place: Address, is_tagged: Bool) -> Line {
+  not_tags = if is_tagged { "(?!{tag}{added_tags}$)" } else { "" }
+  Line { expression: "^{match_end(place.path)}\\?{not_tags}.", reply: :stay }
 }
 
 fn exception_line(single: Single) -> Line {
   place = single.place
-  covers_queries = not place.has_query() and single.exception.covers_queries()
-  query = if covers_queries { "" } else { "{match_query(place.query)}$" }
+  query = if not single.exception.covers_queries() {
+    "{match_query(place.query)}$"
+  } else if place.has_query() {
+    "{match_query(place.query)}{added_tags}$"
+  } else {
+    ""
+  }
+
   Line {
     expression: "^{match_end(place.path, single.covers_short)}\\?{query}",
     reply: match single.exception {

@@ -15,14 +15,16 @@ fn sample() -> Rules {
   Rules.carry_out(plan, [renaming("/blog/", "/", "/news/", "")])
 }
 
+// test/spellings.py checks what the expression for tags matches.
 fn without_comments(config: Str) -> List<Text> {
-  config.lines().filter(line => not line.starts_with("#") and line != "").map(line => "{line}")
+  lines = config.lines().filter(line => not line.starts_with("#") and line != "")
+  lines.map(line => line.replace(added_tags, "(TAGS)"))
 }
 
 test "nginx gets one map" {
   expect without_comments(for_nginx(sample())) == [
     `map "$uri?$args" $relaunch_target {`,
-    `  "~^/(?:index\.html)?\?p=a(?:\x20|(?i:%20))b$" "/news/a";`,
+    `  "~^/(?:index\.html)?\?p=a(?:\x20|(?i:%20))b(TAGS)$" "/news/a";`,
     `  "~^/blog/doubtful(?:/(?:index\.html)?)?\?" "";`,
     `  "~^/caf\xc3\xa9\x20\x24\.php\?" "/the%20caf%C3%A9/";`,
     `  "~^/home\?$" "/";`,
@@ -34,7 +36,7 @@ test "nginx gets one map" {
 test "Apache skips just these rules for an address that stays" {
   lines = without_comments(for_apache(sample()))
   expect lines[3]
-    == `RewriteCond %{REQUEST_URI}?%{QUERY_STRING} ^/(?:index\.html)?\?p=a(?:\x20|(?i:%20))b$`
+    == `RewriteCond %{REQUEST_URI}?%{QUERY_STRING} ^/(?:index\.html)?\?p=a(?:\x20|(?i:%20))b(TAGS)$`
   expect lines.filter(line => line.starts_with("RewriteRule")) == [
     `RewriteRule ^ - [S=5]`,
     `RewriteRule ^ /news/a [R=301,NE,QSD,L]`,
@@ -55,7 +57,7 @@ test "a folder that leads to one page comes after its exceptions, and a query be
   rules = Rules.carry_out(plan, [FolderRule { from, to: :page(at("/our café?a=b")) }])
   expect without_comments(for_nginx(rules))[1..] == [
     `  "~^/team/bo\.php\?cv$" "/";`,
-    `  "~^/team/bo\.php\?old$" "";`,
+    `  "~^/team/bo\.php\?old(TAGS)$" "";`,
     `  "~^/team/bo\.php\?" "/bo/";`,
     `  "~^/team/([\w-]+(?:/[\w-]+)*)(?<!/index)\.php\?" "/our%20caf%C3%A9?a=b";`,
     "}",
@@ -67,7 +69,7 @@ test "a folder that leads to one page comes after its exceptions, and a query be
     `RewriteRule ^ - [S=4]`,
     `RewriteCond %{REQUEST_URI}?%{QUERY_STRING} ^/team/bo\.php\?cv$`,
     `RewriteRule ^ / [R=301,NE,QSD,L]`,
-    `RewriteCond %{REQUEST_URI}?%{QUERY_STRING} ^/team/bo\.php\?old$`,
+    `RewriteCond %{REQUEST_URI}?%{QUERY_STRING} ^/team/bo\.php\?old(TAGS)$`,
     `RewriteRule ^ - [S=2]`,
     `RewriteCond %{REQUEST_URI}?%{QUERY_STRING} ^/team/bo\.php\?`,
     `RewriteRule ^ /bo/ [R=301,NE,QSD,L]`,
@@ -92,7 +94,7 @@ test "two spellings share a line if they go to one page" {
 test "a % in a query doesn't match the encoding of another query" {
   rules = Rules.carry_out(plan_of([("/p?a%2520b", "/x")], live: ["/p?a%20b"]), [])
   expect without_comments(for_nginx(rules))[1..]
-    == [`  "~^/p\?a%(?:25|(?!(?i:[0-9a-f][0-9a-f])))20b$" "/x";`, "}"]
+    == [`  "~^/p\?a%(?:25|(?!(?i:[0-9a-f][0-9a-f])))20b(TAGS)$" "/x";`, "}"]
 }
 
 test "no file name can break out of its line" (name: Text) {

@@ -274,14 +274,20 @@ def check_output(top, site, rows, decisions):
     unknown = [link for link in site.unknown if link not in wanted]
     answers_queries = {link.partition("?")[0] for link in live if "?" in link}
     for link, target in list(wanted.items()):
-        if link.partition("?")[0] in answers_queries:
-            wanted[link + ("&" if "?" in link else "?") + "utm_source=mail"] = None
+        mark = "&" if "?" in link else "?"
+        is_spared = link.partition("?")[0] in answers_queries
+        if is_spared:
+            wanted[link + mark + "sort=price"] = None
+        elif "?" not in link and target != "/":
+            wanted.setdefault(link + "?sort=price", target)
         if "?" in link:
             unknown.append(link + "7")
-        elif target == "/":
-            unknown.append(link + "?utm_source=mail")
+        if target == "/":
+            unknown.append(link + mark + "utm_source=mail")
+        elif is_spared and wanted.get(link + "/") == target:
+            wanted[link + mark + "utm_source=mail"] = None
         else:
-            wanted.setdefault(link + "?utm_source=mail", target)
+            wanted.setdefault(link + mark + "utm_source=mail", target)
     wanted.update(dict.fromkeys(
         ["/wp-login.php", "/blog/logo.png", "/blog//evil.example/", "/blog/a%0D%0Ab.html"]))
 
@@ -445,7 +451,8 @@ def check_slashes(top, rng):
         if short in wanted:
             kind, allowed = "own", [wanted[short]]
         elif query and path in answers_queries:
-            kind, allowed = "spared", [None]
+            keeps_tags = "utm" in query and wanted.get(path) not in ("/", wanted.get(path + "/"))
+            kind, allowed = "spared", [wanted.get(path) if keeps_tags else None]
         elif wanted.get(path) not in (None, "/", follow(path + "/?other")):
             kind, allowed = "own path", [wanted[path]]
         elif wanted.get(path, wanted.get(path + "/")) not in (None, "/"):

@@ -73,8 +73,6 @@ def check_tags(top, site, wanted):
         for link in {with_query(row, tail) for tail in TAILS} - wanted.keys():
             answer = follow(link)
             assert not (answer and is_home(answer)), (top, link)
-            if path == "/about" and link.replace("/about", "/about/") in wanted:
-                continue  # It may go with that row.
             base = next((other for other in without_tags(link)
                          if other in wanted and wanted[other] != "/"), None)
             if base:
