@@ -1078,3 +1078,37 @@ test "a listed link's tags are dropped at the home page's path too" with scenari
       == counts(redirected: 1, still_there: 2, to_review: 1, visits: "955 of 962")
   })
 }
+
+fn save_with_sidebar(path: Str, title: Str, topics: [Str] = []) {
+  text = topics.map(topic => "<p>{prose(topic)}").join("")
+  write_file(path, "<title>{title}</title><div>{prose("club")} {prose("fair")}</div>{text}<img>")
+}
+
+test "picture pages that share only a sidebar are weak" with scenarios {
+  with_home_pages(() => {
+    for page in [Short.hours, :tea, :team] {
+      for side in ["old", "new"] { save_short("{side}/{page.name}.html", page) }
+    }
+
+    for name in ["owl", "fox", "hare"] { save_with_sidebar("old/gallery/{name}.html", name) }
+    save_with_sidebar("new/pictures/tractor.html", "Tractor")
+    for name in ["barley", "hedges"] {
+      save_with_sidebar("new/{name}.html", name, ["{name}a", "{name}b", "{name}c"])
+    }
+
+    expect run_command("old new out") == counts(redirected: 0, still_there: 4, to_review: 3)
+    expect addresses_found("weak").size == 3
+  })
+}
+
+test "copies of a page with the same title are accepted under a new one" with scenarios {
+  with_home_pages(() => {
+    for page in [Short.hours, :tea, :jobs] {
+      for side in ["old", "new"] { save_short("{side}/{page.name}.html", page) }
+    }
+
+    for name in ["team.html", "staff/people.htm"] { save_short("old/{name}", :team) }
+    write_file("new/company/index.html", "<title>Meet our family</title><p>{Short.team.text}")
+    expect run_command("old new out") == counts(redirected: 2, still_there: 4)
+  })
+}
