@@ -261,3 +261,22 @@ test "text that a whole section has is never the reason for a redirect" (section
     if section.sidebar <= 8 { expect found[n + 1].finding == :same }
   }
 }
+
+// Returns one site's pages with the sidebar. A picture has no other text, and may be saved twice.
+fn Section.any_gallery(self, side: Str) -> List<Page> {
+  (pictures, articles) = each((1, 1), (1, 2), (2, 0), (2, 1), (3, 0))
+  var pages = List.filled_by(pictures, n => @member("{side}{n}picture", 0))
+  if each(false, true) {
+    pages.push(Page { ..pages[0], address: at("/{side}?print") })
+  }
+
+  pages + List.filled_by(articles, n => @member("{side}{n}article", 3))
+}
+
+test "text that's under several names on each site is never the reason for a redirect" {
+  labels = each(Labels.title, :heading, :title_and_heading)
+  section = Section { neighbors: 1, sidebar: 2, labels }
+  for found in matched(section.any_gallery("old"), section.any_gallery("new")) {
+    expect found.accepted() is none
+  }
+}
