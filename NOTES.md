@@ -56,6 +56,7 @@ Pages
 - A page that was split into more than about 50 is found to be weak, and not split. Both go to review.
 - A page that can't be parsed gets a warning, and the run goes on.
 - Of old pages that match the same text and score within 10, one goes to review if another shares more phrases with the new page, or matches its title or headings better. So a print version that differs a little may go to review. Exact copies are all accepted.
+- Pages with the same text have to have exactly the same title, or none, for its phrases to count as on no other page. They weigh as one page's either way.
 
 Pages that weren't saved
 - A link is the `href` of an `a`, in a menu too, resolved against the page's own address and not a `<base>`. Its host and any `#` part are ignored. One with a query doesn't count, nor one that isn't http or https.

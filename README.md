@@ -96,7 +96,7 @@ Some mistakes are accepted without review, so look over the redirected rows too:
 ## Scores
 Python's html.parser reads each page. A phrase is three words in a row. A phrase, a heading or a word of a title is ignored if it's on most pages of its site, and otherwise counts as 1/n if it's on n pages. Phrases make up three fifths of a score, and the title and the headings one fifth each.
 
-A match is only accepted if it scores at least 55, leads every other candidate by 10, keeps 30% of the old text and shares 10 distinctive phrases' worth. Unless the titles match by half, it has to keep 30% of the last fifth of the old text too. Unless the titles match by half, or the headings if the old page has no title of its own, it also needs 10 shared phrases that are on no other old page, or on no other new one. For the home page, 70% of each page's text has to be in the other.
+A match is only accepted if it scores at least 55, leads every other candidate by 10, keeps 30% of the old text and shares 10 distinctive phrases' worth. Unless the titles match by half, it has to keep 30% of the last fifth of the old text too. Unless the titles match by half, or the headings if the old page has no title of its own, it also needs 10 shared phrases that are on no other old page, or on no other new one. A copy with the same text and the same title isn't another page. For the home page, 70% of each page's text has to be in the other.
 
 ## What's proved
 These hold for the rows and rules in memory, whichever folder rules the program chose. They don't cover the files that it writes, or rule out a panic. They also take each address as the program read it, and know the new site only by its copy. So a server can still do something else:

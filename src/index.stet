@@ -4,7 +4,8 @@
 pub type Percent = Int where 0 <= it <= 100
 
 // `spread` is how many different pages of its site have the feature. It weighs 1 / spread.
-pub data Feature { key: u64, spread: u32 } where spread > 0
+// It's exclusive if it's on just one page, and any copies of that with the same title.
+pub data Feature { key: u64, spread: u32, is_exclusive: Bool } where spread > 0
 
 pub data Posting { key: u64, page: u32 }
 
@@ -14,7 +15,9 @@ pub type Index {
   postings: List<Posting>,                  // Sorted by key.
 }
 
-pub fn Index.new(take page_keys: List<List<u64>>) -> Index {
+pub fn Index.new(take page_keys: List<List<u64>>, titles: [Text]) -> Index {
+  require titles.size == page_keys.size
+
   var postings = List<Posting>(), seen = Set<List<u64>>(), is_first_copy = List<Bool>()
   page_count = page_keys.size
   for page, keys in take page_keys {
@@ -33,8 +36,12 @@ pub fn Index.new(take page_keys: List<List<u64>>) -> Index {
 
     // A page that was saved under several addresses is no less distinctive for that.
     spread = u32(group.count(posting => is_first_copy[posting.page]))
+
+    // But pages with nothing but their section's sidebar have the same text too.
+    title = titles[group[0].page]
+    is_exclusive = spread == 1 and group.all(posting => titles[posting.page] == title)
     for posting in group {
-      pages[posting.page].push(Feature { key: posting.key, spread })
+      pages[posting.page].push(Feature { key: posting.key, spread, is_exclusive })
     }
   }
 
@@ -71,7 +78,7 @@ pub data Overlap {
   fills: Percent,  // How much of the new page that is.
   strength: Int,   // How many features they share, where one that's on n pages counts as 1 / n.
   shared: Int,     // The same, with none discounted.
-  exclusive: Int,  // How many of those are on no other page of the old site, or of the new one.
+  exclusive: Int,  // How many of those are exclusive on the old site, or on the new one.
   repeated: Int,   // How many are on another old page, not counting exact copies.
 }
 
@@ -85,7 +92,7 @@ pub fn Index.overlap(self, page: Size, new_site: Index, new_page: Size) -> Overl
     fills += full_weight / other.spread
     strength += full_weight / max(feature.spread, other.spread)
     shared += 1
-    if min(feature.spread, other.spread) == 1 { exclusive += 1 }
+    if feature.is_exclusive or other.is_exclusive { exclusive += 1 }
     if feature.spread > 1 { repeated += 1 }
   }
 

@@ -31,19 +31,24 @@ pub type Profile { pub readonly pages: List<Page>, titles: Index, headings: Inde
 pub fn Profile.new(take pages: List<Page>) -> Profile {
   claim identical(result.pages, old pages)
 
-  titles = Index(pages.map(page => keys(words.words(page.document.title))))
-  headings = Index(pages.map(page => {
-    keys(page.document.blocks.filter_map(block => if block.is_heading {
+  titles = index_of(pages, document => keys(words.words(document.title)))
+  headings = index_of(pages, document => {
+    keys(document.blocks.filter_map(block => if block.is_heading {
       words.whole(block.text)
     } else {
       none
     }))
-  }))
+  })
 
-  phrases = Index(
-    pages.map(page => page.document.blocks.flat_map(block => keys(words.phrases(block.text))))
-  )
+  phrases = index_of(pages, document => {
+    document.blocks.flat_map(block => keys(words.phrases(block.text)))
+  })
+
   Profile { pages, titles, headings, phrases }
+}
+
+fn index_of(pages: [Page], keys_of: fn(Document) -> List<u64>) -> Index {
+  Index(pages.map(page => keys_of(page.document)), pages.map(page => page.document.title))
 }
 
 fn keys(spans: [Span]) -> List<u64> { spans.map(span => span.key) }
