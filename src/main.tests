@@ -1112,3 +1112,33 @@ test "copies of a page with the same title are accepted under a new one" with sc
     expect run_command("old new out") == counts(redirected: 2, still_there: 4)
   })
 }
+
+test "an old address with an encoded character has one row, in its own spelling" with scenarios {
+  list = [
+    "/tag/AC%2FDC/,100,", "/p.asp?item=green%2Dtea,20,", "/p.asp?x=b%26c,3,", "/p.asp?x=b&c,4,",
+  ]
+  with_home_pages(() => {
+    for side in ["old", "new"] { save_short("{side}/contact.html", :hours) }
+    for (from, to, page) in [
+      ("p.asp", "shop", Short.team),
+      ("p.asp?item=green-tea", "shop/green-tea", :tea),
+      ("tag/AC%2FDC/index.html", "acdc", :jobs),
+    ] {
+      save_short("old/{from}", page)
+      save_short("new/{to}/index.html", page)
+    }
+
+    write_file("list.csv", "{list_header}\n{list.join("\n")}\n")
+    expect run_with_list()
+      == counts(redirected: 3, still_there: 2, to_review: 1, visits: "120 of 127", lines: 4)
+
+    // A server decodes the path before it tries the lines.
+    expect cell("/tag/AC%2FDC/", "status") == "redirect" and nginx_target("/tag/AC/DC/") == "/acdc/"
+
+    // This is how an earlier run's sheet spelled it.
+    row = "/tag/AC%252FDC/"
+    decide("{row},,none,\n")
+    problem = "{row} isn't an old page, so delete its row, or give it in a file with --list"
+    expect run_with_list() == refusal("out/review.csv: {problem}")
+  })
+}

@@ -15,6 +15,7 @@ TAILS = ["utm_id=7", "fbclid=a-_b", "gclid", "utm_id=7&gclid=8&utm_term=", "utm_
          "&gclid=8&"]
 NEAR_MISSES = ["utm=1", "gclids=1", "UTM_ID=7", "xgclid=1", "x=utm_a", "gclid=8&x=1"]
 PAGES = ["x.html", "y.html", "z.html"]
+EMPTY = "Page", []
 
 
 def with_query(link, parameters):
@@ -31,17 +32,16 @@ def without_tags(link):
 
 def tagged_site(rng):
     """Returns a site whose few paths have many queries, each with any fate. /shop/ has a rule."""
-    empty = "Page", []
-    site = Relaunch(old={"index.html": empty}, new=dict.fromkeys(["index.html", *PAGES], empty))
+    site = Relaunch(old={"index.html": EMPTY}, new=dict.fromkeys(["index.html", *PAGES], EMPTY))
     for name in "abcdefg":
-        site.old[f"shop/{name}.php"] = site.new[f"store/{name}.html"] = empty
+        site.old[f"shop/{name}.php"] = site.new[f"store/{name}.html"] = EMPTY
         site.decisions[f"shop/{name}.php"] = f"store/{name}.html"
     names = ["p.php", "about/index.html", f"about?{rng.choice(QUERIES)}"]
     names += [f"{file}?{query}" for file in FILES for query in rng.sample(QUERIES, 4)]
     for name in names:
-        site.old[name] = empty
+        site.old[name] = EMPTY
         if "?" in name and rng.random() < 0.1:
-            site.new[name] = empty
+            site.new[name] = EMPTY
         else:
             site.decisions[name] = rng.choice(["", "none", "index.html", *PAGES, *PAGES])
     if rng.random() < 0.5:
@@ -97,6 +97,16 @@ def check_visits(top):
         {place: len(TAILS) * (place in untagged) for place in rows}, top
 
 
+def check_classic_asp(top):
+    files = {"p.asp": "x.html", "p.asp?item=green-tea": "y.html", "p.asp?x=b&c": ""}
+    decide(top, Relaunch(old=dict.fromkeys(["index.html", *files], EMPTY),
+                         new=dict.fromkeys(PAGES, EMPTY), decisions=files))
+    for follow in servers_for(top):
+        assert follow("/p.asp?item=green%2Dtea") == "/y.html"
+        assert follow("/p.asp?x=b%26c") is None
+
+
+check_classic_asp("asp")
 reached = Counter()
 for seed in range(40):
     top, site = f"tags-{seed}", tagged_site(random.Random(seed))
