@@ -15,6 +15,7 @@ from urllib.parse import quote, unquote_to_bytes
 
 FOLDERS = ["", "blog/", "blog/2024/", "Blog/", "news/", "docs/v1.2/", "café/", "team/", "a b/"]
 ENDINGS = [".html", "/index.html", ".php", ""]
+PLAIN = "/,+=&@:!()"
 HOME = re.compile(r"/(index\.(html?|php)|default\.aspx?)?", re.IGNORECASE)
 ODD_NAMES = ["a b{}", "é{}", "50%{}", '$1"{}', "a+b;{}", "x.y{}", "[{}]", "a\\{}", "{}/index"]
 
@@ -66,7 +67,8 @@ def apache(config):
 
 def link_to(name):
     path, mark, query = name.partition("?")
-    return quote("/" + path, safe="/+") + mark + quote(query, safe="=&")
+    return quote("/" + path, safe=PLAIN).replace("%252F", "%2F") + mark + \
+        quote(query.replace("%2F", "/"), safe=PLAIN)
 
 
 def address_of(name):

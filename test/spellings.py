@@ -1,10 +1,13 @@
 #!/usr/bin/env python3
 """Asks both servers' files for each row's address in the other ways that a visitor may spell it."""
+import csv
 import random
 import re
+import string
 from collections import Counter
 from itertools import product
 from pathlib import Path
+from urllib.parse import unquote
 
 from servers import Relaunch, address_of, fill_in, is_home, live_links, run, save, servers_for
 
@@ -97,6 +100,55 @@ def check_visits(top):
         {place: len(TAILS) * (place in untagged) for place in rows}, top
 
 
+def punctuated_site(rng):
+    """Adds queries with any punctuation, and pages with an encoded slash in their paths."""
+    site = tagged_site(rng)
+    marks = [mark.replace("/", "%2F") for mark in string.punctuation + " "]
+    names = [f"{rng.choice(FILES)}?q{a}x{b}" for a, b in zip(marks, rng.sample(marks, len(marks)))]
+    names += ["shop/a%2Fb.php", "a%2Fb/c%2Fd/index.html", "a%2Fb/c?go=%2Fd", "%2Fe", "f%2F"]
+    for name in names:
+        site.old[name] = EMPTY
+        site.decisions[name] = rng.choice(["", "none", *PAGES])
+    return site
+
+
+def encodings(rng, link):
+    """Returns the link with all of its query's punctuation encoded, with each mark alone, and with
+    a few at random."""
+    path, mark, query = link.partition("?")
+    text = unquote(query)
+    marks = [at for at, c in enumerate(text) if not c.isalnum()]
+
+    def spelled(chosen):
+        return path + mark + "".join(
+            rng.choice(["%{:02X}", "%{:02x}"]).format(ord(c)) if at in chosen or c in "# %" else c
+            for at, c in enumerate(text))
+
+    choices = [marks, [], *([at] for at in marks), rng.sample(marks, len(marks) // 2)]
+    return [spelled(chosen) for chosen in choices]
+
+
+def check_encodings(top, site, wanted, rng):
+    """No encoding changes where a visitor goes, or which row has the visit."""
+    for follow, place in product(servers_for(top), wanted):
+        for link in encodings(rng, place):
+            assert follow(link) == wanted[place], (top, link)
+        tagged = with_query(place, "gclid&utm_id=7&fbclid=a-b")
+        for link in encodings(rng, tagged):
+            assert follow(link) == follow(tagged), (top, link)
+
+    assert run(top).keys() == set(map(address_of, site.old)), top
+    places = [place for place in map(address_of, site.old) if not place.endswith("&")
+              and not any(without_tags(place)) and "utm" not in place]
+    links = {place: encodings(rng, place) + encodings(rng, with_query(place, "gclid&utm_id=7"))
+             for place in places}
+    with open(f"{top}/list.csv", "w", encoding="utf-8", newline="") as file:
+        csv.writer(file).writerows([("address", "visits")] +
+                                   [(link, 1) for place in places for link in links[place]])
+    assert {place: int(row["visits"]) for place, row in run(top, "--list", file.name).items()} == \
+        {place: len(links.get(place, [])) for place in map(address_of, site.old)}, top
+
+
 def check_classic_asp(top):
     files = {"p.asp": "x.html", "p.asp?item=green-tea": "y.html", "p.asp?x=b&c": ""}
     decide(top, Relaunch(old=dict.fromkeys(["index.html", *files], EMPTY),
@@ -114,3 +166,7 @@ for seed in range(40):
     reached += check_tags(top, site, wanted)
     check_visits(top)
 assert len(reached) == 8, reached
+for seed in range(20):
+    rng = random.Random(seed)
+    top, site = f"marks-{seed}", punctuated_site(rng)
+    check_encodings(top, site, decide(top, site), rng)
