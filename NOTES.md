@@ -16,6 +16,7 @@ None.
 10. No rule redirects a listed address that's in review or declined.
 11. An address that's redirected because its slash was left off goes straight to the page where the address with the slash goes.
 12. A slash that's left off never changes where a redirected row leads.
+13. Encoding the punctuation in a row's query never changes where its visitors go.
 
 ## Other rules
 Addresses
@@ -28,12 +29,14 @@ Addresses
 - A folder's index.htm, index.php, default.asp or default.aspx also has the folder's address, unless another file has it. In the new copy, that address still exists even if the file isn't a page or has a query.
 - If a.html gives /a as its canonical address, on whatever host, it has both, and redirects lead to /a.
 - A `?` in a file's name begins a query. Such a page is redirected only for that query, and for it with tags added. The files `a` and `a?` have one address, and the sheet shows one of them. If one has a second address, it's that one.
+- In a query, `+` and a space are different marks, and a line doesn't match an encoded letter or digit.
 - Any other rule also applies when a visitor adds a query, which is dropped. It doesn't if it leads to the home page. If the new site has that path with some query, it only does for a query made of tags.
 - The home page is /, and not a language's front page such as /en/. An index file at the top with no query, such as /index.php, counts as the home page too, and so does / with a query.
 
 Tags
 - `gclid`, `fbclid` and `utm_` are case-sensitive. A stray `&` among them, or at the end of a visitor's query, counts as a tag.
 - If a link is more than one row's address with tags added, the longest row's line wins. An address that still exists keeps its tags from a shorter row's line too.
+- A tag's value may have `%26` in it. So a row such as /a?id=1&gclid=2&page=3 takes a line whenever /a?id=1 has one.
 - With tags added, a row that leads to the home page goes where it would if it had no row.
 - The list drops tags from `redirects to` too, and even if an old page was saved with them or the row leads to the home page. It keeps a `&` that's all there is to drop from a query.
 

@@ -99,6 +99,21 @@ pub fn Address.untagged(self) -> List<Address> {
   found
 }
 
+// Returns whether the test passes for any address that's left by cutting the query before a tag.
+pub fn Address.any_before_tag(self, passes: fn(Address) -> Bool) -> Bool {
+  if not @has_query() { return false }
+  var start = 0
+  for parameter in @query.split('&') {
+    if is_tag(parameter) and passes(Address { path: @path, query: @query[..max(start - 1, 0)] }) {
+      return true
+    }
+
+    start += parameter.size + 1
+  }
+
+  false
+}
+
 pub fn Address.is_home(self) -> Bool { @path == "/" }
 
 pub const index_files = ["index.htm", "index.php", "default.asp", "default.aspx"]

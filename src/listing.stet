@@ -116,13 +116,25 @@ fn parse_path(text: Str) -> Address? {
   Address.parse_path("{path}?{without_tags(query else "")}")
 }
 
-// The query is split before it's decoded, since a campaign's name may have an encoded &.
+// The query is split before it's decoded, since a campaign's name may have an encoded &. But one
+// may also come before a tag.
 fn without_tags(query: Str) -> Text {
-  parameters = query.split('&').list()
-  last = parameters.find_last_where(parameter => not address.is_tag(parameter)) else return ""
+  var parameters = query.split('&').list()
+  last = parameters.find_last_where(
+    text => not (is_tag(text) or text.split_text("%26").all(is_tag))
+  ) else return ""
+  var parts = parameters[last].split_text("%26")
+  end = parts.find_last_where(part => not is_tag(part)) else panic("one isn't a tag")
+  tags = parts.split_off(end + 1) + parameters.split_off(last + 1)
 
   // A page's own address may end in a stray &.
-  if parameters[last + 1..].all(tag => tag == "") { query } else { parameters[..=last].join("&") }
+  if tags.all(tag => tag == "") { return query }
+  parameters[..last].map(text => "{text}&").join("") + parts.join("%26")
+}
+
+// A tag's value may have a bare %.
+fn is_tag(written: Str) -> Bool {
+  address.is_tag(written.bytes.percent_decode()?.utf8_lossy() else written)
 }
 
 fn at_line(line: Int, problem: Str) -> ListError { ListError { message: "line {line}: {problem}" } }

@@ -23,7 +23,7 @@ test "an address is spelled as on the sheet, without its host, fragment or track
 
 test "only the tags at the end of a query are dropped" {
   query = each("id=1", "gclid=1&id", "gclids=1", "utm=1", "x=utm_a", "=")
-  tags = each("", "&utm_source=a", "&&fbclid&utm_campaign=a%26b%&")
+  tags = each("", "&utm_source=a", "&&fbclid&utm_campaign=a%26b%&", "%26gclid%3d1&utm%5Fid=%26a")
   expect addresses("/a?{query}{tags}") == ["/a?{query}"]
   expect addresses("/a?{query}&") == ["/a?{query}&"]
 }

@@ -265,8 +265,13 @@ fn Rules.correct(edit self, plan: Plan, place: Address) {
   }
 
   wanted = plan.moves.get(place)
-  if @follow(place) == wanted { return }
+  if @follow(place) == wanted and not @may_pass_for_tagged(place) { return }
   @exceptions[place] = if wanted is some(target) { :go_to(target) } else { :stay }
+}
+
+// With its last & encoded, /a?id=1&gclid=2&page=3 is /a?id=1 with one tag.
+fn Rules.may_pass_for_tagged(self, place: Address) -> Bool {
+  place.any_before_tag(base => @covers_tags(base))
 }
 
 // A folder rule that's wrong for /blog/gone/ mustn't catch /blog/gone either. If that leads home,

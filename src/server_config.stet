@@ -25,9 +25,10 @@ fn lines_of(rules: Rules) -> List<Line> {
     + rules.folders.map(folder_line)
 }
 
-// This matches what address.is_tag does.
-const tag = `(?:gclid|fbclid|(?:gclid=|fbclid=|utm_)[^&]*)?`
-const added_tags = "(?:&{tag})*"
+// This matches what address.is_tag does. A value may have %26 in it, and has to run to the next
+// plain &, or a server could take minutes to try each %26 as its end.
+const tag = `(?:(?:g|fb)clid|(?:(?:g|fb)clid(?:=|%3[Dd])|utm(?:_|%5[Ff]))[^&]*(?![^&]))?`
+const added_tags = "(?:(?:&|%26){tag})*"
 
 fn spared_line(place: Address, is_tagged: Bool) -> Line {
   not_tags = if is_tagged { "(?!{tag}{added_tags}$)" } else { "" }
@@ -87,7 +88,7 @@ fn match_path(path: Str) -> Text { decoded(path).map(match_byte).join("") }
 fn match_query(query: Str) -> Text {
   decoded(query)
     .map(c => match c {
-      'a'..='z' | 'A'..='Z' | '0'..='9' | '-' | '_' | '.' | '=' | '&' => match_byte(c)
+      'a'..='z' | 'A'..='Z' | '0'..='9' => match_byte(c)
       // Before two hex digits, a bare % would begin the encoding of some other character.
       '%' => "%(?:25|(?!(?i:[0-9a-f][0-9a-f])))"
       else => "(?:{match_byte(c)}|(?i:%{c.hex(2)}))"

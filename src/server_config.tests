@@ -24,7 +24,7 @@ fn without_comments(config: Str) -> List<Text> {
 test "nginx gets one map" {
   expect without_comments(for_nginx(sample())) == [
     `map "$uri?$args" $relaunch_target {`,
-    `  "~^/(?:index\.html)?\?p=a(?:\x20|(?i:%20))b(TAGS)$" "/news/a";`,
+    `  "~^/(?:index\.html)?\?p(?:=|(?i:%3d))a(?:\x20|(?i:%20))b(TAGS)$" "/news/a";`,
     `  "~^/blog/doubtful(?:/(?:index\.html)?)?\?" "";`,
     `  "~^/caf\xc3\xa9\x20\x24\.php\?" "/the%20caf%C3%A9/";`,
     `  "~^/home\?$" "/";`,
@@ -36,7 +36,7 @@ test "nginx gets one map" {
 test "Apache skips just these rules for an address that stays" {
   lines = without_comments(for_apache(sample()))
   expect lines[3]
-    == `RewriteCond %{REQUEST_URI}?%{QUERY_STRING} ^/(?:index\.html)?\?p=a(?:\x20|(?i:%20))b(TAGS)$`
+    == `RewriteCond %{REQUEST_URI}?%{QUERY_STRING} ^/(?:index\.html)?\?p(?:=|(?i:%3d))a(?:\x20|(?i:%20))b(TAGS)$`
   expect lines.filter(line => line.starts_with("RewriteRule")) == [
     `RewriteRule ^ - [S=5]`,
     `RewriteRule ^ /news/a [R=301,NE,QSD,L]`,

@@ -133,9 +133,10 @@ def check_encodings(top, site, wanted, rng):
     for follow, place in product(servers_for(top), wanted):
         for link in encodings(rng, place):
             assert follow(link) == wanted[place], (top, link)
-        tagged = with_query(place, "gclid&utm_id=7&fbclid=a-b")
-        for link in encodings(rng, tagged):
-            assert follow(link) == follow(tagged), (top, link)
+        for link in encodings(rng, with_query(place, "gclid&utm_id=7&fbclid=a-b")):
+            # The line of a row that leads home doesn't cover tags, so another row's may.
+            is_right = follow(link) != "/" if wanted[place] == "/" else follow(link) == wanted[place]
+            assert is_right, (top, link)
 
     assert run(top).keys() == set(map(address_of, site.old)), top
     places = [place for place in map(address_of, site.old) if not place.endswith("&")
