@@ -29,6 +29,8 @@ Addresses
 - A folder's index.htm, index.php, default.asp or default.aspx also has the folder's address, unless another file has it. In the new copy, that address still exists even if the file isn't a page or has a query.
 - If a.html gives /a as its canonical address, on whatever host, it has both, and redirects lead to /a.
 - A `?` in a file's name begins a query. Such a page is redirected only for that query, and for it with tags added. The files `a` and `a?` have one address, and the sheet shows one of them. If one has a second address, it's that one.
+- A saved name's `%2F` has to be in capitals, as wget writes it. The sheet shows an old path's slash as the old copy has it, or else encoded if the list ever has it so, and a query's `/ & + =` plain.
+- An old /a%2Fb still exists if the new copy has /a/b, and the other way round, since a redirect would catch both.
 - In a query, `+` and a space are different marks, and a line doesn't match an encoded letter or digit.
 - Any other rule also applies when a visitor adds a query, which is dropped. It doesn't if it leads to the home page. If the new site has that path with some query, it only does for a query made of tags.
 - The home page is /, and not a language's front page such as /en/. An index file at the top with no query, such as /index.php, counts as the home page too, and so does / with a query.

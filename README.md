@@ -29,7 +29,7 @@ A page may begin with plain text, such as a server's notice. Unless its file end
 
 Wget can't save both /shop and /shop/tea, and drops /shop. If an old page links to /shop, and the folder shop/ has no index, /shop gets a row with the finding `not saved`. A folder that nothing links to gets none. To have the page matched, save it as shop.html with a canonical link to /shop. If the new copy has a folder shop/ with no index, an old /shop goes to review whatever its finding, since it may still exist.
 
-A query's punctuation matches whether it's plain or encoded, so /a?x=b%26c and /a?x=b&c are one row.
+A query's punctuation matches whether it's plain or encoded, so /a?x=b%26c and /a?x=b&c are one row. `%2F` in a saved name is an encoded slash. Servers decode a path before they try the lines, so /tag/AC%2FDC/ and /tag/AC/DC/ are one row too. Apache needs `AllowEncodedSlashes On` for that.
 
 It exits with 2 for bad arguments, a site that it can't read or a mistake in the sheet or the list, and with 3 if it can't write. Two sites of 20,000 short pages each take about 30 seconds and 1 GB.
 

@@ -9,7 +9,7 @@ pub type Address { pub readonly path: Text, pub readonly query: Text = "" }
 pub Address is Equal
 
 // These mean nothing special in a server's configuration, so they needn't be encoded.
-const plain = ascii_set_where(c => c.is_letter() or c.is_digit() or "-._~/,+=&@:!()".has(c))
+pub const plain = ascii_set_where(c => c.is_letter() or c.is_digit() or "-._~/,+=&@:!()".has(c))
 
 fn Address.of_bytes(path: [u8], query: [u8]) -> Address {
   short_path = if path.ends_with("/index.html") {
@@ -21,12 +21,12 @@ fn Address.of_bytes(path: [u8], query: [u8]) -> Address {
   Address { path: short_path.percent_encode(plain), query: query.percent_encode(plain) }
 }
 
-// Returns the address of a file in a saved copy. Wget keeps a page's query in the file's name,
-// where it has to encode any slash.
+// Returns the address of a file in a saved copy. Wget keeps a page's query in the file's name, and
+// has to encode any slash that doesn't end a folder's name.
 pub fn Address.of_file(name: Str) -> Address {
-  bytes = concat(["/", system.raw_name_bytes(name)])
+  bytes = concat(["/", system.raw_name_bytes(name)]).replace("%2F", "/")
   (path, query) = bytes.cut('?')
-  Address.of_bytes(path, (query else []).replace("%2F", "/"))
+  Address.of_bytes(path, query else [])
 }
 
 // Reads a path or a whole URL, as a person or a page writes it. The host and fragment are ignored.

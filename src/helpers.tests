@@ -1,10 +1,13 @@
 import ./address { Address }
 import ./document { Block, Document }
+import ./link { Link }
 import ./site { Page }
 import ./folder_rule { FolderRule, Pattern }
 import ./plan { Plan }
 
 pub fn at(text: Str) -> Address { Address.parse(text) else panic("that isn't an address") }
+
+pub fn to(text: Str) -> Link { Link.parse_path(text) else panic("that isn't an address") }
 
 pub fn plan_of(moves: [(Str, Str)], live: [Str] = [], staying: [Str] = []) -> Plan {
   var plan = Plan(Set.of(live.map(text => at(text)) + moves.map(((_, to)) => at(to))))
@@ -28,7 +31,7 @@ pub fn prose(topic: Str) -> Text { List.filled_by(30, n => "{topic}{n}").join(" 
 pub fn page(place: Str, title: Str, topics: [Str]) -> Page {
   var blocks: List<Block> = [Block { text: title, is_heading: true }]
   for topic in topics { blocks.push(Block { text: prose(topic) }) }
-  Page { address: at(place), document: Document { title, blocks } }
+  Page { link: to(place), document: Document { title, blocks } }
 }
 
 // Adds unrelated pages, so that what a few pages share isn't on most of the site.

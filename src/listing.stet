@@ -1,15 +1,18 @@
 // Reads the list of old addresses that logs and search reports show, and a crawl may not.
 import csv
 import ./address { Address }
+import ./link { Link }
 
 // One line's visits have at most 12 digits, but any number of lines may add up.
 pub type Visits = i128
 
 pub type Listing {
-  pub readonly visits: Map<Address, Visits> = Map(),      // This has every listed address.
+  pub readonly visits: Map<Address, Visits> = Map(),  // This has every listed address.
   pub readonly redirects: Map<Address, Address> = Map(),  // Where the old server sent some of them.
+  links: Map<Address, Link> = Map(),  // The first spelling of each that has an encoded slash.
 }
   claim every from, to in @redirects { from != to and @visits.has(from) and @visits.has(to) }
+  claim every place, spelled in @links { spelled.address == place }
 
 pub data ListError { message: Text }
 
@@ -18,6 +21,12 @@ const max_digits = 12
 pub fn Listing.new() -> Listing { Listing {} }
 
 pub fn Listing.visits_to(self, place: Address) -> Visits { @visits.get(place) else 0 }
+
+pub fn Listing.link_to(self, place: Address) -> Link {
+  claim result.address == place
+
+  @links.get(place) else Link.to(place)
+}
 
 pub fn read(file: [u8]) -> Listing {
   text = file.utf8() else {
@@ -61,12 +70,17 @@ fn read_lines(text: Str) -> Listing {
 }
 
 // Returns false if the address already has a different redirect. One to itself is no redirect.
-fn Listing.add(edit self, place: Address, visits: Int, next: Address) -> Bool {
+fn Listing.add(edit self, from: Link, visits: Int, to: Link) -> Bool {
+  (place, next) = (from.address, to.address)
   if next != place and @redirects.get(place) is some(earlier) and earlier != next { return false }
   @visits.get_or_insert(place, 0) += visits
   if next != place {
     _ = @visits.get_or_insert(next, 0)
     @redirects[place] = next
+  }
+
+  for saved in [from.as_saved(), to.as_saved()] {
+    if not saved.is_plain() { _ = @links.get_or_insert(saved.address, saved) }
   }
 
   true
@@ -98,7 +112,7 @@ fn parse_visits(text: Str) -> Int? {
   if text == "" { 0 } else if text.size > max_digits { none } else { text.parse_digits(10) }
 }
 
-fn parse_address(text: Str) -> Address? {
+fn parse_address(text: Str) -> Link? {
   if text.starts_with("/") { return parse_path(text) }
   (scheme, some(rest)) = text.cut('#').0.cut_text("://") else return none
   has_host = rest.get(0) is some(c) and c is not '/' | '?'
@@ -107,13 +121,13 @@ fn parse_address(text: Str) -> Address? {
 }
 
 // After two slashes comes a host, and dropping that could send visitors somewhere else.
-fn parse_next(text: Str) -> Address? {
+fn parse_next(text: Str) -> Link? {
   if text.starts_with("//") { none } else { parse_path(text) }
 }
 
-fn parse_path(text: Str) -> Address? {
+fn parse_path(text: Str) -> Link? {
   (path, query) = text.cut('#').0.cut('?')
-  Address.parse_path("{path}?{without_tags(query else "")}")
+  Link.parse_path("{path}?{without_tags(query else "")}")
 }
 
 // The query is split before it's decoded, since a campaign's name may have an encoded &. But one

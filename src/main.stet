@@ -40,7 +40,7 @@ fn load(folder: Path) -> Site {
 
   for page in saved.pages {
     if not page.is_readable {
-      io.print_error("relaunch: warning: couldn't parse {page.address.text()} in {folder}")
+      io.print_error("relaunch: warning: couldn't parse {page.link.text()} in {folder}")
     }
   }
 

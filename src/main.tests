@@ -1142,3 +1142,15 @@ test "an old address with an encoded character has one row, in its own spelling"
     expect run_with_list() == refusal("out/review.csv: {problem}")
   })
 }
+
+test "each kind of old address keeps its encoded slash on the sheet" with scenarios {
+  with_list("address\n/a%2fb?c%2Fd%26e\n", () => {
+    save_short("old/c%2Fd/index.php", :jobs, menu: `<a href="/e%2Ff">`)
+    write_file("old/e%2Ff/logo.png", "")
+    decide("/c%2Fd/,,none,\n")
+    expect run_with_list().exit_code == 0
+    expect cell("/c%2Fd/index.php", "remarks").starts_with("It follows the decision for /c%2Fd/.")
+    expect addresses_found("not saved").keys() == ["/e%2Ff"]
+    expect addresses_found("listed only").keys() == ["/a%2Fb?c/d&e"]
+  })
+}

@@ -1,6 +1,7 @@
 // Judges each old page's candidates: whether the best is safe to accept, and if not, why not.
 import ./address { Address }
 import ./index
+import ./link { Link }
 import ./listing { Listing }
 import ./scoring { Candidate, Profile }
 import ./site { Page, Site }
@@ -37,10 +38,11 @@ pub const max_listed = 5  // The sheet names this many pages in a remark, and co
 
 pub type Match {
   pub readonly addresses: List<Address>,
+  links: List<Link>,  // How its addresses are spelled.
   pub readonly title: Text,
   pub readonly candidates: List<Candidate>,
   pub readonly finding: Finding,
-  pub readonly others: List<Address> = [],  // Old pages that it was combined with, or looks like.
+  pub readonly others: List<Link> = [],     // Old pages that it was combined with, or looks like.
   pub readonly more_others: Int = 0,        // How many that list leaves out.
   pub readonly next: Address? = none,       // Where the old server sent it, if only a list has it.
   pub readonly copies: List<Address> = [],  // New files with its bytes, if it's listed and no page.
@@ -62,6 +64,10 @@ pub type Match {
       or (@finding is :split and @candidates.size > 1)
       or (@finding is :lookalike and not @others.is_empty())
   }
+
+pub fn Match.link_to(self, place: Address) -> Link {
+  @links.first_where(spelled => spelled.address == place) else panic("it's one of its addresses")
+}
 
 pub fn Match.best(self) -> Address? { @candidates.first()?.address else @copies.first() }
 
@@ -128,11 +134,13 @@ pub fn Match.new(page: Page, take candidates: List<Candidate>) -> Match {
     judge(candidates)
   }
 
-  Match { addresses: page.addresses(), title: page.document.title, candidates, finding }
+  title = page.document.title
+  Match { addresses: page.addresses(), links: page.links(), title, candidates, finding }
 }
 
-fn Match.not_saved(place: Address) -> Match {
-  Match { addresses: [place], title: "", candidates: [], finding: :not_saved }
+fn Match.not_saved(place: Address, old_site: Site) -> Match {
+  folder = old_site.folders.get(place) else panic("it's a folder's name")
+  Match { addresses: [place], links: [folder], title: "", candidates: [], finding: :not_saved }
 }
 
 // Returns a match for each page that the old copy holds, or shows to be missing. A missing one has
@@ -149,14 +157,15 @@ pub fn match_site(old_site: Site, new_pages: [Page]) -> List<Match> {
 
   claim every found in result {
     every candidate in found.candidates {
-      any page in new_pages { page.address == candidate.address }
+      any page in new_pages { page.link.address == candidate.address }
     }
   }
 
-  match_pages(old_site.pages, new_pages) + old_site.unsaved().map(place => Match.not_saved(place))
+  match_pages(old_site.pages, new_pages)
+    + old_site.unsaved().map(place => Match.not_saved(place, old_site))
 }
 
-fn Match.listed(place: Address, next: Address?, take copies: List<Address>) -> Match {
+fn Match.listed(place: Link, next: Address?, take copies: List<Address>) -> Match {
   if next is not none { copies.clear() }
   finding: Finding = match copies.size {
     0 if next is not none => :earlier_redirect
@@ -165,7 +174,15 @@ fn Match.listed(place: Address, next: Address?, take copies: List<Address>) -> M
     else => :close_call
   }
 
-  Match { addresses: [place], title: "", candidates: [], finding, next, copies }
+  Match {
+    addresses: [place.address],
+    links: [place],
+    title: "",
+    candidates: [],
+    finding,
+    next,
+    copies,
+  }
 }
 
 // The match is for just this address, and has the first finding that fits it.
@@ -214,7 +231,7 @@ pub fn with_listed(
     same = copies.get(place) else []
     next = list.redirects.get(place)
       else if same.is_empty() { slash_added(place, known, list) } else { none }
-    Match.listed(place, next, same)
+    Match.listed(list.link_to(place), next, same)
   })
 }
 
@@ -231,7 +248,7 @@ fn match_pages(old_pages: [Page], new_pages: [Page]) -> List<Match> {
   claim every found in result { found.copies.is_empty() and found.next is none }
   claim every found in result {
     every candidate in found.candidates {
-      any page in new_pages { page.address == candidate.address }
+      any page in new_pages { page.link.address == candidate.address }
     }
   }
 
@@ -251,7 +268,7 @@ fn match_pages(old_pages: [Page], new_pages: [Page]) -> List<Match> {
 }
 
 // An old page, and how well it matches a given new one.
-data Suitor { address: Address, page: Size, candidate: Candidate }
+data Suitor { link: Link, page: Size, candidate: Candidate }
 
 // Returns the old pages that want each new page, going by the candidates that pass the test.
 fn suitors(
@@ -263,7 +280,7 @@ fn suitors(
     for rank, candidate in found.candidates {
       if not counts(found, rank, candidate) { continue }
       groups.get_or_insert(candidate.address, [])
-        .push(Suitor { address: found.addresses[0], page, candidate })
+        .push(Suitor { link: found.links[0], page, candidate })
     }
   }
 
@@ -296,7 +313,7 @@ fn Match.yield_to(
   })
 
   if winner is some(rival) {
-    @others = [rival.address]
+    @others = [rival.link]
     @finding = :lookalike
   }
 }
@@ -321,7 +338,7 @@ fn Match.name_partners(edit self, accepted: Map<Address, List<Suitor>>) {
   for other in group {
     if overfill(own, other.candidate) or other.candidate == own { continue }
     @finding = :combined
-    if @others.size < max_listed { @others.push(other.address) } else { @more_others += 1 }
+    if @others.size < max_listed { @others.push(other.link) } else { @more_others += 1 }
   }
 }
 

@@ -1,5 +1,5 @@
 import ./document { Block, Document }
-import ./helpers { among_others, at, page, prose }
+import ./helpers { among_others, at, page, prose, to }
 
 fn matched(old_pages: [Page], new_pages: [Page]) -> List<Match> {
   match_pages(among_others(old_pages, "old"), among_others(new_pages, "new"))
@@ -40,8 +40,8 @@ test "pages that were combined are accepted, and name each other" {
   }
 
   found = matched([page("/ann", "Ann", ["ann"]), page("/bo", "Bo", ["bo"])], [team])
-  expect found[0].finding == :combined and found[0].others == [at("/bo")]
-  expect found[1].finding == :combined and found[1].others == [at("/ann")]
+  expect found[0].finding == :combined and found[0].others == [to("/bo")]
+  expect found[1].finding == :combined and found[1].others == [to("/ann")]
 }
 
 test "copies of a page aren't taken for a combination" {
@@ -54,7 +54,7 @@ test "a dropped product isn't sent to its sister" {
   red = page("/red", "Red pot", ["care", "size"])
   blue = page("/blue", "Blue pot", ["care", "size"])
   found = matched([red, blue], [page("/x", "Blue pot", ["care", "size"])])
-  expect found[0].finding == :lookalike and found[0].others == [at("/blue")]
+  expect found[0].finding == :lookalike and found[0].others == [to("/blue")]
   expect found[1].finding == :same
 }
 
@@ -87,7 +87,7 @@ fn labeled(place: Str, name: Str, labels: Labels, paragraphs: [Text]) -> Page {
   }
 
   for text in paragraphs { document.blocks.push(Block { text }) }
-  Page { address: at(place), document }
+  Page { link: to(place), document }
 }
 
 type Fate = dropped | moved | shortened | extended | doubled
@@ -266,9 +266,7 @@ test "text that a whole section has is never the reason for a redirect" (section
 fn Section.any_gallery(self, side: Str) -> List<Page> {
   (pictures, articles) = each((1, 1), (1, 2), (2, 0), (2, 1), (3, 0))
   var pages = List.filled_by(pictures, n => @member("{side}{n}picture", 0))
-  if each(false, true) {
-    pages.push(Page { ..pages[0], address: at("/{side}?print") })
-  }
+  if each(false, true) { pages.push(Page { ..pages[0], link: to("/{side}?print") }) }
 
   pages + List.filled_by(articles, n => @member("{side}{n}article", 3))
 }

@@ -58,7 +58,7 @@ fn cells(place: Address, row: Row) -> List<Text> {
   runners_up = found.candidates.last_items(max(found.candidates.size - 1, 0)).first_items(2)
   other_copies = found.copies.last_items(max(found.copies.size - 1, 0)).map(other => other.text())
   [
-    place.text(),
+    found.link_to(place).text(),
     status(row.outcome).1,
     found.finding.label,
     (row.destination else found.best())?.text() else "",
@@ -90,7 +90,7 @@ fn remarks(place: Address, row: Row) -> Text {
   }
 
   if row.follows is some(other) {
-    return "It follows the decision for {other.text()}. {finding_remarks(found)}".trim()
+    return "It follows the decision for {found.link_to(other).text()}. {finding_remarks(found)}".trim()
   }
 
   unscored = row.destination else found.copies.first()

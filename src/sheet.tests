@@ -1,5 +1,6 @@
 import ./decisions { Decision, Entry }
 import ./document { Document }
+import ./link { Link }
 import ./matching { Match }
 import ./site { Page }
 
@@ -27,7 +28,7 @@ fn Filled.row(self) -> Row {
 
   document = Document { title: "{@awkward.text}{@title}" }
   Row {
-    found: Match(Page { address: Address.of_file("old{@name}"), document }, []),
+    found: Match(Page { link: Link.of_file("old{@name}"), document }, []),
     entry: Entry { decision, note: "{@awkward.text}{@note}".trim() },
     presence: :gone,
     outcome: :review,

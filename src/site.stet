@@ -3,27 +3,32 @@ import glue
 import io
 import ./address { Address }
 import ./document { Document, PageReader }
+import ./link { Link }
 
 pub data Page {
-  address: Address,
-  alias: Address? = none,  // Another address that leads to the same file.
+  link: Link,
+  alias: Link? = none,  // Another address that leads to the same file.
   document: Document,
   is_readable: Bool = true,
 }
 
+pub fn Page.links(self) -> List<Link> {
+  if @alias is some(alias) { [@link, alias] } else { [@link] }
+}
+
 pub fn Page.addresses(self) -> List<Address> {
-  if @alias is some(alias) { [@address, alias] } else { [@address] }
+  if @alias is some(alias) { [@link.address, alias.address] } else { [@link.address] }
 }
 
 // These are the page's addresses, with none left out.
 pub spec fn Page.is_at(self, places: [Address]) -> Bool {
-  places.first() == @address and places.get(1) == @alias and places.size <= 2
+  places.first() == @link.address and places.get(1) == @alias?.address and places.size <= 2
 }
 
 pub data Site {
   pages: List<Page>,
   addresses: Set<Address>,  // These include pictures, downloads and all other files.
-  folders: Set<Address>,  // The name of each, without its slash.
+  folders: Map<Address, Link>,  // The name of each, without its slash.
   linked: Set<Address> = Set(),  // Those names that a page links to.
   followed: Set<Text> = Set(),  // The absolute links that have been resolved.
   other_files: Map<Address, io.WalkEntry> = Map(),  // Those that aren't pages, and aren't empty.
@@ -45,13 +50,17 @@ pub fn load(folder: Path) -> Site {
   entries = io.walk(folder, enter: below => below != ".git")
 
   // Passing over a link would hide addresses that exist.
-  if entries.first_where(entry => entry.stat.kind is :link) is some(link) {
-    fail LoadError.link(link.name)
+  if entries.first_where(entry => entry.stat.kind is :link) is some(entry) {
+    fail LoadError.link(entry.name)
   }
 
   files = entries.filter(entry => entry.stat.kind is :file)
-  folders = entries.filter(entry => entry.stat.kind is :folder and entry.name != ".git")
-  var site = Site { pages: [], addresses: addresses_of(files), folders: addresses_of(folders) }
+  folders = Map.of(
+    entries.filter(entry => entry.stat.kind is :folder and entry.name != ".git"),
+    entry => (Address.of_file(entry.name), Link.of_file(entry.name)),
+  )
+
+  var site = Site { pages: [], addresses: addresses_of(files), folders }
   for file in files {
     if not is_page(file.name, file.path) {
       if file.stat.size > 0 {
@@ -63,7 +72,7 @@ pub fn load(folder: Path) -> Site {
 
     bytes = io.read(file.path)
     parsed = some(PageReader.parse(bytes)) catch glue.LibraryError(_) { none }
-    site.add(Address.of_file(file.name), parsed)
+    site.add(Link.of_file(file.name), parsed)
   }
 
   if site.pages.is_empty() { fail LoadError.no_pages }
@@ -137,20 +146,20 @@ fn without_preamble(markup: [u8]) -> [u8] {
   rest
 }
 
-fn Site.add(edit self, file: Address, take parsed: Document?) {
+fn Site.add(edit self, file: Link, take parsed: Document?) {
   claim every place in old @addresses { @addresses.has(place) }
 
   is_readable = parsed is not none
   document = parsed else Document {}
-  var page = Page { address: file, document, is_readable }
-  if better_address(file, page.document) is some(better) and not @addresses.has(better) {
-    page.address = better
+  var page = Page { link: file, document, is_readable }
+  if better_address(file.address, page.document) is some(better) and not @addresses.has(better) {
+    page.link = file.shortened_to(better)
     page.alias = file
     @addresses.add(better)
   }
 
   // The links aren't kept, since a large menu on every page would take more memory than the text.
-  @note_links(page.address, replace(edit page.document.links, []))
+  @note_links(page.link.address, replace(edit page.document.links, []))
   @pages.push(page)
 }
 
@@ -179,23 +188,23 @@ fn stated_address(document: Document) -> Address? { Address.parse(try document.c
 // The copy has a file at this address, and it doesn't send the visitor on.
 pub spec fn Site.is_endpoint(self, place: Address) -> Bool {
   @addresses.has(place) and every page in @pages {
-    if page.document.forwards { page.address != place and page.alias != place }
+    if page.document.forwards { page.link.address != place and page.alias?.address != place }
   }
 }
 
 // Returns the pages that a redirect may lead to. That leaves out a page that would send the visitor
 // on again, and one that says it's a copy of another and has the same title.
 pub fn Site.destinations(self) -> List<Page> {
-  claim every page in result { @is_endpoint(page.address) }
+  claim every page in result { @is_endpoint(page.link.address) }
 
   endpoints = @endpoints()
-  titles = Map.of(@pages, page => (page.address, page.document.title))
+  titles = Map.of(@pages, page => (page.link.address, page.document.title))
   @pages.filter(page => {
     is_copy = stated_address(page.document) is some(stated)
-      and stated != page.address
+      and stated != page.link.address
       and not stated.is_home()  // Some templates say this on every page.
       and titles.get(stated) == page.document.title
-    not is_copy and endpoints.has(page.address)
+    not is_copy and endpoints.has(page.link.address)
   })
 }
 

@@ -1,5 +1,5 @@
 import system { FakeDisk }
-import ./helpers { at }
+import ./helpers { at, to }
 
 with Fs, Disk, FileInfo, FileControl = FakeDisk.new()
 
@@ -8,7 +8,7 @@ fn site_of(files: [(Str, Str)]) -> Site {
   load("copy")
 }
 
-fn addresses(pages: [Page]) -> List<Text> { pages.map(page => page.address.text()) }
+fn addresses(pages: [Page]) -> List<Text> { pages.map(page => page.link.text()) }
 
 fn canonical(link: Str) -> Text { "<title>Tea</title><link rel=canonical href='{link}'>" }
 
@@ -41,7 +41,7 @@ test "a page is known by its folder, or by the address that it states" {
   ])
 
   expect addresses(site.pages) == ["/a", "/b.html", "/c/", "/d/index.htm", "/d/"]
-  expect site.pages[0].alias == at("/a.html") and site.pages[2].alias == at("/c/index.php")
+  expect site.pages[0].alias == to("/a.html") and site.pages[2].alias == to("/c/index.php")
 }
 
 test "no redirect leads to a copy of a page, or to a page that forwards" {

@@ -1,0 +1,77 @@
+// An address as it's spelled for a visitor. A server's rules take /a%2Fb for /a/b, so those are one
+// Address. But a site may have a page at just one of them, so they're two Links.
+import system
+import ./address { Address }
+
+pub type Link {
+  pub readonly address: Address,
+  spelling: Text? = none,  // It only has one if that isn't the address's own.
+}
+
+pub Link is Equal
+
+// A link keeps each of these plain or encoded, since that may change what it means.
+const delimiters = ascii_set("/&+=;")
+const plain_between = ascii_set_where(c => address.plain.has(c) and not delimiters.has(c))
+
+// Returns the link that has every delimiter plain.
+pub fn Link.to(take place: Address) -> Link { Link { address: place } }
+
+fn Link.spelled(take place: Address, path: Str, query: Str) -> Link {
+  short_path = if path.ends_with("/index.html") { path.trim_suffix("index.html") } else { path }
+  text = if query == "" { "{short_path}" } else { "{short_path}?{query}" }
+  spelling: Text? = if text == place.text() { none } else { text }
+  Link { address: place, spelling }
+}
+
+// Returns the link to a file in a saved copy.
+pub fn Link.of_file(name: Str) -> Link {
+  place = Address.of_file(name)
+  path = system.raw_name_bytes(name).cut('?').0.percent_encode(address.plain)
+  Link.spelled(place, "/{path.replace("%252F", "%2F")}", place.query)
+}
+
+// Reads a path and its query, as Address.parse_path does.
+pub fn Link.parse_path(text: Str) -> Link? {
+  place = try Address.parse_path(text)
+  if not text.has('%') { return Link.to(place) }
+  (path, query) = text.cut('?')
+  Link.spelled(place, respelled(path), respelled(query else ""))
+}
+
+// Spells all but the delimiters as an Address does.
+fn respelled(written: Str) -> Text {
+  var text = "", rest = written
+  loop {
+    end = rest.find_in(delimiters) else rest.size
+    between = rest[..end].bytes.percent_decode() else panic("it was read as an address")
+    text.add(between.percent_encode(plain_between))
+    text.push(rest.get(end) else return text)
+    rest = rest[end + 1..]
+  }
+}
+
+// Returns what a saved copy can show of the link. Wget decodes a file's name, apart from a slash in
+// a path, and encodes every slash in a query.
+pub fn Link.as_saved(self) -> Link {
+  spelling = @spelling else return self
+  var path = "{spelling.cut('?').0}"
+  for (encoded, plain) in [("%26", "&"), ("%2B", "+"), ("%3D", "=")] {
+    path = path.replace(encoded, plain)
+  }
+
+  Link.spelled(@address, path, @address.query)
+}
+
+// Returns the link without the end of its file's name, which is all that `shorter` lacks.
+pub fn Link.shortened_to(self, shorter: Address) -> Link {
+  claim result.address == shorter
+
+  text = @text()
+  (path, query) = text[..text.size - (@address.text().size - shorter.text().size)].cut('?')
+  Link.spelled(shorter, path, query else "")
+}
+
+pub fn Link.is_plain(self) -> Bool { @spelling is none }
+
+pub fn Link.text(self) -> Text { @spelling else @address.text() }
