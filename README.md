@@ -84,6 +84,7 @@ A page may have two rows, such as /a/ and /a/index.php. A row with no decision o
 | close call | no | Another new page matches nearly as well. |
 | lookalike | no | Another old page is a better match for the same text, even if only just. |
 | excerpt | no | The new page has another title and lacks the old one's ending, as a listing would. |
+| two pages | no | The old copy has pages at both /a%2Fb and /a/b, which share the row, and they aren't accepted for the same new page. |
 | home page only | no | The best match is the home page, which isn't the same page. |
 | weak, no match | no | Too little distinctive text is shared, or nothing is. |
 | forwards, unreadable | no | The old page only sent visitors on, by a refresh in under 60 seconds, or couldn't be parsed. |
@@ -126,7 +127,7 @@ The sheet:
 - An address that's gone is redirected or declined as its decision says. With no decision, it's redirected if its finding is `same page`, `combined` or `same file`, and is otherwise in review. A `same file` that would lead to the home page is in review too, and earlier redirects go by the next rule.
 - An undecided earlier redirect shares its next address's fate as the table above says, unless it still exists or may. A loop of them is in review. None is redirected to the home page, or anywhere but where its next address ends up.
 - The list gives no finding or earlier redirect to an old page's address, so those rows go by the matches and decisions alone.
-- `same page` and `combined` need the best match's figures to reach the limits under "Scores". A match that reaches them is only held back as a split, a lookalike or unreadable.
+- `same page` and `combined` need the best match's figures to reach the limits under "Scores". A match that reaches them is only held back as a split, a lookalike, two pages or unreadable.
 
 ## What's only tested
 - Which files are pages or indexes, which pages forward, how a name is spelled as an address, the address that a canonical link adds, and reading HTML. Generated copies check that every spelling of every file counts as still there, and nothing else does but /.

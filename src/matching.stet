@@ -13,6 +13,7 @@ pub table Finding  | is_strong: Bool | label: Str {
   close_call       | false           | "close call"
   lookalike        | false           | "lookalike"
   excerpt          | false           | "excerpt"
+  two_pages        | false           | "two pages"
   home_only        | false           | "home page only"
   weak             | false           | "weak"
   no_match         | false           | "no match"
@@ -60,7 +61,7 @@ pub type Match {
 
   // A convincing match is only held back for a reason that the sheet gives.
   claim if is_convincing(@candidates) {
-    @finding is :same | :combined | :unreadable
+    @finding is :same | :combined | :unreadable | :two_pages
       or (@finding is :split and @candidates.size > 1)
       or (@finding is :lookalike and not @others.is_empty())
   }
@@ -262,9 +263,37 @@ fn match_pages(old_pages: [Page], new_pages: [Page]) -> List<Match> {
   rivals = suitors(matches, (_, _, candidate) => min_score - candidate.score < min_lead)
   for at, edit found in matches { found.yield_to(rivals, at, before, after) }
 
+  contested = contested_addresses(matches)
+  for edit found in matches {
+    if found.addresses.any(place => contested.has(place)) { found.hold_back() }
+  }
+
   accepted = suitors(matches, (found, rank, _) => found.finding.is_strong and rank == 0)
   for edit found in matches { found.name_partners(accepted) }
   matches
+}
+
+// A server can't tell /a%2Fb from /a/b. Returns each address where the old copy has a page at both,
+// unless they're accepted for the same new one.
+fn contested_addresses(matches: [Match]) -> Set<Address> {
+  var first_seen = Map<Address, (Link, Address?)>(), contested = Set<Address>()
+  for found in matches {
+    target = if found.finding.is_strong { found.best() } else { none }
+    for spelled in found.links {
+      (other, other_target) = first_seen.get_or_insert(spelled.address, (spelled, target))
+      if other != spelled and (target is none or target != other_target) {
+        contested.add(spelled.address)
+      }
+    }
+  }
+
+  contested
+}
+
+fn Match.hold_back(edit self) {
+  require @copies.is_empty() and @next is none
+
+  @finding = :two_pages
 }
 
 // An old page, and how well it matches a given new one.

@@ -58,6 +58,18 @@ test "a dropped product isn't sent to its sister" {
   expect found[1].finding == :same
 }
 
+test "old pages at /a%2Fb and /a/b are only accepted if they lead to one page" {
+  topic = each("tea", "jam", "dropped")
+  found = matched(
+    [page("/a%2Fb", "Tea", ["tea"]), page("/a/b", topic, [topic])],
+    [page("/x", "Tea", ["tea"]), page("/y", "Jam", ["jam"])],
+  )
+
+  for n in 0..2 {
+    expect found[n].finding == if topic == "tea" { :same } else { :two_pages }
+  }
+}
+
 test "only a page that became the home page leads there" {
   home = page(each("/", "/index.php", "/Default.aspx"), "Welcome", ["hello", "teaser"])
   expect finding(page("/offer", "Welcome", ["teaser"]), [home]) == :home_only

@@ -122,6 +122,8 @@ fn finding_remarks(found: Match) -> Text {
     :close_call => "Another page matches nearly as well."
     :lookalike => "The same text is a better match for {others}."
     :excerpt => "The new page has another title and lacks the ending, so it may be a listing."
+    :two_pages =>
+      "The old copy has a page with %2F here and one with /, which a server takes for one."
     :home_only => "The best match is the home page, which isn't the same page."
     :weak => "The pages share too little distinctive text."
     :no_match => "No new page shares anything distinctive with it."
