@@ -1154,3 +1154,48 @@ test "each kind of old address keeps its encoded slash on the sheet" with scenar
     expect addresses_found("listed only").keys() == ["/a%2Fb?c/d&e"]
   })
 }
+
+fn with_encoded_targets(scene: fn()) {
+  with_home_pages(() => {
+    for side in ["old", "new"] { save_short("{side}/contact.html", :hours) }
+    save_short("old/band.html", :team)
+    save_short("old/food.html", :tea)
+    save_short("new/tag/AC%2FDC/index.html", :team)
+    save_short("new/list.php?cat=Food&Drink", :store)
+    scene()
+  })
+}
+
+test "a match leads to its page's encoded slash, and has its other delimiters plain"
+    with scenarios {
+  with_encoded_targets(() => {
+    save_short("new/a;b?c=d;e+f&g=%2Fh", :tea)
+    expect run_command("old new out") == counts(redirected: 2, still_there: 2)
+    for (place, target) in [("/band.html", "/tag/AC%2FDC/"), ("/food.html", "/a;b?c=d;e+f&g=/h")] {
+      expect cell(place, "best match") == target and nginx_target(place) == target
+    }
+  })
+}
+
+test "a decision keeps its encoding, on later runs too" with scenarios {
+  with_encoded_targets(() => {
+    decide("/band.html,,/tag/AC%2FDC/,\n/food.html,,/list.php?cat=Food%26Drink,\n")
+    for _ in 0..2 {
+      expect run_command("old new out") == counts(redirected: 2, still_there: 2)
+      expect cell("/band.html", "decision") == nginx_target("/band.html") == "/tag/AC%2FDC/"
+      expect cell("/food.html", "decision")
+        == nginx_target("/food.html")
+        == "/list.php?cat=Food%26Drink"
+    }
+  })
+}
+
+test "a decision can't lead to a path whose slash the new copy spells the other way"
+    with scenarios {
+  target = each("/tag/AC/DC/", "/tag%2FAC%2FDC/", "/tag/AC%252FDC/")
+  with_encoded_targets(() => {
+    decide("/food.html,,{target},\n")
+    problem = "/food.html can't lead to {target}, which is missing or forwards elsewhere"
+    expect run_command("old new out") == refusal("out/review.csv: {problem}")
+  })
+}
