@@ -7,9 +7,10 @@ import string
 from collections import Counter
 from itertools import product
 from pathlib import Path
-from urllib.parse import unquote
+from urllib.parse import quote, unquote
 
-from servers import Relaunch, address_of, fill_in, is_home, live_links, run, save, servers_for
+from servers import (Relaunch, address_of, fill_in, is_home, kinds_of_line, live_links, run, save,
+                     servers_for)
 
 FILES = ["index.html", "p.php", "shop/a.php", "shop/b.php", "about/index.html"]
 QUERIES = ["id=1", "id=10", "id=1&p=2", "id=1&utm_id=7", "id=1&utm_id=7&gclid=8",
@@ -150,6 +151,48 @@ def check_encodings(top, site, wanted, rng):
         {place: len(links.get(place, [])) for place in map(address_of, site.old)}, top
 
 
+def typed(rng, name):
+    """Spells a new file's address with any of the delimiters encoded that its name can't show."""
+    def either(found):
+        return rng.choice([found[0], quote(found[0], safe="")])
+
+    path, mark, query = address_of(name).replace("%3B", ";").partition("?")
+    return re.sub("[&+=;]", either, path) + mark + re.sub("[/&+=;]", either, query)
+
+
+def check_targets(top, rng):
+    """Each visitor is sent to just what was typed, even where a folder rule would nearly fit."""
+    names = ["a&b+c=d;e.html", "l.php?a=b&c+d;e%2Ff", "t/a%2Fb/index.html", "t/a/b/index.html"]
+    moves = {f"blog/{n}.html": f"news/{n}.html" for n in "abcdef"}
+    moves["blog/g/h.html"] = rng.choice(["news/g/h.html", "news/g%2Fh.html"])
+    moves |= {f"c/{n}.html": f"c++/{n}.html" for n in "abcd"}
+    moves |= dict.fromkeys([f"team/{n}/index.html" for n in "abcdef"], rng.choice(names))
+    moves |= {f"p.php{query}": rng.choice(names) for query in ["", "?id=1", "?id=2", "?id=3"]}
+    save(f"{top}/old", dict.fromkeys(["index.html", *moves], EMPTY))
+    save(f"{top}/new", dict.fromkeys([*names, *moves.values()], EMPTY))
+    usual = {name: typed(rng, name) for name in moves.values()}
+    decisions = {address_of(old): usual[new] if rng.random() < 0.7 else typed(rng, new)
+                 for old, new in moves.items()}
+    Path(top, "out").mkdir()
+    Path(top, "out/review.csv").write_text("old address,best match,decision,note\n" + "".join(
+        f"{place},{link},{rng.choice([link, 'accept'])},\n" for place, link in decisions.items()))
+
+    # An earlier redirect leads to a page as the list spells it, or to where that was decided to.
+    earlier = {f"/go{n}": typed(rng, rng.choice(names)) for n in range(4)}
+    earlier |= {"/via-go": "/go0", "/via-team": "/team/a/"}
+    Path(top, "list.csv").write_text("address,redirects to\n" + "".join(
+        f"{place},{link}{'&utm_id=7' * ('?' in link)}\n" for place, link in earlier.items()))
+    wanted = decisions | earlier | {"/via-go": earlier["/go0"], "/via-team": decisions["/team/a/"]}
+
+    for _ in range(2):
+        rows = run(top, "--list", f"{top}/list.csv")
+        for place, link in wanted.items():
+            assert rows[place]["decision" if place in decisions else "best match"] == link, top
+            for follow in servers_for(top):
+                assert follow(place) == link and not follow(link), (top, place, link)
+    return kinds_of_line(top)
+
+
 def check_classic_asp(top):
     files = {"p.asp": "x.html", "p.asp?item=green-tea": "y.html", "p.asp?x=b&c": ""}
     decide(top, Relaunch(old=dict.fromkeys(["index.html", *files], EMPTY),
@@ -171,3 +214,5 @@ for seed in range(20):
     rng = random.Random(seed)
     top, site = f"marks-{seed}", punctuated_site(rng)
     check_encodings(top, site, decide(top, site), rng)
+kinds = sum((check_targets(f"targets-{seed}", random.Random(seed)) for seed in range(20)), Counter())
+assert kinds["folder", "renamed"] and kinds["folder", "page"], kinds
