@@ -17,6 +17,7 @@ None.
 11. An address that's redirected because its slash was left off goes straight to the page where the address with the slash goes.
 12. A slash that's left off never changes where a redirected row leads.
 13. Encoding the punctuation in a row's query never changes where its visitors go.
+14. A redirect never encodes or decodes a `/ & + = ;` that the reviewer typed.
 
 ## Other rules
 Addresses
@@ -29,7 +30,7 @@ Addresses
 - A folder's index.htm, index.php, default.asp or default.aspx also has the folder's address, unless another file has it. In the new copy, that address still exists even if the file isn't a page or has a query.
 - If a.html gives /a as its canonical address, on whatever host, it has both, and redirects lead to /a.
 - A `?` in a file's name begins a query. Such a page is redirected only for that query, and for it with tags added. The files `a` and `a?` have one address, and the sheet shows one of them. If one has a second address, it's that one.
-- A saved name's `%2F` has to be in capitals, as wget writes it. The sheet shows an old path's slash as the old copy has it, or else encoded if the list ever has it so, and a query's `/ & + =` plain.
+- A saved name's `%2F` has to be in capitals, as wget writes it. The sheet shows an old path's slash as the old copy has it, or else encoded if the list ever has it so, and all other `/ & + = ;` plain.
 - An old /a%2Fb still exists if the new copy has /a/b, and the other way round, since a redirect would catch both.
 - In a query, `+` and a space are different marks, and a line doesn't match an encoded letter or digit.
 - Any other rule also applies when a visitor adds a query, which is dropped. It doesn't if it leads to the home page. If the new site has that path with some query, it only does for a query made of tags.
@@ -71,10 +72,11 @@ The list
 - It's separated by commas, and each line has as many cells as the header. Spaces around a cell are ignored, and a line of empty cells is blank. One of its three columns can't be there twice.
 - Slashes aren't merged, so //a and /a//b have their own rows, though a server may take them for /a and /a/b.
 - An address that begins with // is a path. A `redirects to` that does is refused, since it names a host. So is a `%` without two hex digits, in either.
+- If an address's lines spell its `redirects to` in several ways, the first counts.
 - Visits belong to the address that's listed. They aren't added to its next address, or to its page's other row.
 - A listed address that still exists, or may, or was decided, still shows its finding and best match. One that may still exist can be decided, and until then a chain that reaches it is in review.
 - An earlier redirect whose chain ends at a row in review shows that row's best match.
-- An earlier redirect to an address that a decision couldn't name, such as /a for /a/ or a page that forwards, has no best match.
+- An earlier redirect to an address that a decision couldn't name, such as /a for /a/, /a/b for /a%2Fb or a page that forwards, has no best match.
 - A file is only compared at its own address, and not at its folder's. Of `a` and `a?`, only the first that has bytes and isn't a page counts.
 - A listed address that the new copy has counts as one that both sites have, so a folder rule may cover it with an exception.
 
@@ -82,10 +84,12 @@ Folder rules
 - One is used only where it makes the list shorter. It covers one ending, such as .html or a slash, and names of ASCII letters, digits, `-` and `_`. Other addresses get a line each.
 - One for a slash also covers the names without it, unless all it does is drop the slash. A folder has a rule for a slash or for no ending, and not both.
 - There's none for the top of the site, and none that would cover a page that only the new site has, or a redirect's target. So a new /blog/feed costs /blog/…/ its rule, and each post takes a line.
+- One that keeps each page's name doesn't lead to a folder with an encoded `/ & + = ;`.
 - One that leads to a single page has to be right for most of the pages that it covers.
 
 The sheet
 - A decision may name any file of the new site that doesn't forward, including the home page. One with a host or a `#` is refused, even a pasted link to the site itself, since the command doesn't know its host.
+- Apart from `/ & + = ;`, a decision is respelled as the sheet spells addresses. Hex digits are put in capitals, and /a/index.html becomes /a/.
 - Nothing is written if a decision can't be understood or carried out, or if a filled-in row is neither an old page nor listed.
 - A row with only a note has no decision, so it follows its page's other row. It follows a `none` even on a row that still exists.
 - `accept` is written back as the address that was accepted, so a later run can't change its meaning.

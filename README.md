@@ -74,6 +74,8 @@ One that would lead to the home page is in review until you decide its own row.
 ## Reviewing
 In the sheet's `decision` column, write `accept`, the path of a better page such as `/about/`, or `none` for no redirect. That also overrides a match that was accepted. Save the sheet in place as UTF-8 CSV, and run the same command again. It keeps the `decision` and `note` columns, and rewrites everything else.
 
+A decision keeps each of `/ & + = ;` plain or encoded, as you typed it, and so does the list's `redirects to`. One limit: a saved name can't show whether `& + = ;` were encoded, or a `/` in a query, so a suggested match has them plain. If the page is really /list.php?cat=Food%26Drink, type that as the decision. A name does show whether a path's slash was encoded, so /tag/AC/DC/ is refused if the copy only has /tag/AC%2FDC/.
+
 A page may have two rows, such as /a/ and /a/index.php. A row with no decision of its own follows the other's, and its remarks say so. Its `decision` cell stays empty, so changing or clearing your one decision changes both. A row that still exists, or may still exist, follows no other.
 
 | Finding | Accepted | Meaning |

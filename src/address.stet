@@ -8,8 +8,9 @@ pub type Address { pub readonly path: Text, pub readonly query: Text = "" }
 
 pub Address is Equal
 
-// These mean nothing special in a server's configuration, so they needn't be encoded.
-pub const plain = ascii_set_where(c => c.is_letter() or c.is_digit() or "-._~/,+=&@:!()".has(c))
+// These mean nothing special in a server's configuration, where nginx's targets are in quotes, so
+// they needn't be encoded.
+pub const plain = ascii_set_where(c => c.is_letter() or c.is_digit() or "-._~/,;+=&@:!()".has(c))
 
 fn Address.of_bytes(path: [u8], query: [u8]) -> Address {
   short_path = if path.ends_with("/index.html") {

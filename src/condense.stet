@@ -2,6 +2,7 @@
 // Rules.carry_out adds the exceptions that make them right.
 import ./address { Address }
 import ./folder_rule { FolderRule, Pattern }
+import ./link { Link }
 import ./plan { Plan }
 
 // Only the rules that fit the most pages are tried, since each try visits the whole folder.
@@ -9,7 +10,7 @@ const tries_per_folder = 8
 
 data Entry {
   place: Address,
-  wanted: Address?,
+  wanted: Link?,
   // The new site uses this address for a new page, or as a target. It may have others like it that
   // the copy lacks, or get some later, so no folder rule may cover it, even with an exception.
   is_off_limits: Bool,
@@ -51,7 +52,7 @@ pub fn folder_rules(plan: Plan) -> List<FolderRule> {
 }
 
 fn entries_of(plan: Plan) -> List<Entry> {
-  targets = Set.of(plan.moves.values())
+  targets = Set.of(plan.moves.map((_, target) => target.address))
   Set.of(plan.addresses()).keys().map(place => {
     wanted = plan.moves.get(place)
     long = place.long_spelling()
@@ -149,10 +150,10 @@ fn proposals(from: Pattern, entries: [Entry]) -> List<FolderRule> {
 }
 
 // Returns the pattern that makes the target from this name, if there is one.
-fn renaming_to(target: Address, name: Str) -> Pattern? {
-  if target.has_query() { return none }
-  ending = ending_of(target.path)
-  folder = try target.path.strip_suffix("{name}{ending}")
+fn renaming_to(target: Link, name: Str) -> Pattern? {
+  if target.address.has_query() or not target.is_plain() { return none }
+  ending = ending_of(target.address.path)
+  folder = try target.address.path.strip_suffix("{name}{ending}")
   if folder.ends_with("/") { Pattern { folder, ending } } else { none }
 }
 

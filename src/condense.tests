@@ -1,4 +1,4 @@
-import ./helpers { at, plan_of, renaming }
+import ./helpers { at, link_to, plan_of, renaming }
 import ./rules { Rules }
 
 fn condense(plan: Plan) -> Rules { Rules.carry_out(plan, folder_rules(plan)) }
@@ -58,7 +58,7 @@ test "one rule covers both spellings, and one exception spares both" {
   staying = ["/blog/kept/", "/blog/doubtful/"]
   rules = condense(plan_of(posts, live: ["/blog/kept/", "/blog/kept"], staying: staying))
   expect rules.folders == [renaming("/blog/", "/", "/news/", "/")] and rules.size() == 3
-  expect rules.follow(at("/blog/a")) == at("/news/a/")
+  expect rules.follow(at("/blog/a")) == link_to("/news/a/")
   expect rules.follow(at(each("/blog/kept", "/blog/doubtful", "/blog/doubtful?utm=x"))) is none
 }
 
@@ -130,7 +130,7 @@ test "the rules do what the plan says, and are never longer" (groups: List<Group
       from = path(group.from, name)
       if plan.moves.has(from) or plan.staying.has(from) { continue }
       if group.is_accepted and not plan.live.has(from) {
-        plan.move(from, path(group.to, name))
+        plan.move(from, Link.to(path(group.to, name)))
       } else {
         plan.leave(from)
       }

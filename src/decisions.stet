@@ -1,8 +1,9 @@
 // Reads what a reviewer has written in the review sheet.
 import csv
 import ./address { Address }
+import ./link { Link }
 
-pub type Decision = redirect(Address) | no_redirect
+pub type Decision = redirect(Link) | no_redirect
 
 pub fn Decision.text(self) -> Text {
   match self {
@@ -60,13 +61,13 @@ fn old_address(text: Str) -> Address? {
 // An Address has no host or fragment. Dropping one could send visitors somewhere else, such as to
 // the home page for a link to another site.
 fn redirect_to(reader: csv.Reader, column: Str, if_malformed: Str) -> Decision {
-  link = cell(reader, column)
-  target = Address.parse(link) else fail at_row(reader, if_malformed)
-  if not link.starts_with("/") or link.starts_with("//") or link.has('#') {
+  text = cell(reader, column)
+  if Address.parse(text) is none { fail at_row(reader, if_malformed) }
+  if not text.starts_with("/") or text.starts_with("//") or text.has('#') {
     fail at_row(reader, "write the new page's path, such as /about/, with no host and no #")
   }
 
-  :redirect(target)
+  :redirect(Link.parse_path(text) else panic("it's a path"))
 }
 
 fn at_row(reader: csv.Reader, problem: Str) -> SheetError {

@@ -1,12 +1,12 @@
-import ./helpers { at }
+import ./helpers { at, link_to }
 
 const header = "old address,best match,decision,note\n"
 
 test "a decision accepts the match, names another page or declines" {
   sheet = "{header}/a,/x, Accept ,\n/b,/x,/café,\n/c,/x,NONE,\n/d,/x,,'=ask\n/e,/x,,"
   expect read_entries(sheet) == Map.of_pairs([
-    (at("/a"), Entry { decision: :redirect(at("/x")) }),
-    (at("/b"), Entry { decision: :redirect(at("/caf%C3%A9")) }),
+    (at("/a"), Entry { decision: :redirect(link_to("/x")) }),
+    (at("/b"), Entry { decision: :redirect(link_to("/caf%C3%A9")) }),
     (at("/c"), Entry { decision: :no_redirect }),
     (at("/d"), Entry { note: "=ask" }),
   ])
@@ -36,9 +36,9 @@ test "a decision for another site isn't taken for the home page" {
 
 type Host = no_host | secure | plain | no_scheme
 
-data Link { host: Host, folders: List<Bool>, query: Bool, fragment: Bool }
+data Typed { host: Host, folders: List<Bool>, query: Bool, fragment: Bool }
 
-fn Link.text(self) -> Text {
+fn Typed.text(self) -> Text {
   host = match @host {
     :no_host => ""
     :secure => "https://other.example"
@@ -50,7 +50,7 @@ fn Link.text(self) -> Text {
   "{host}/{path}{if @query { "?id=1" } else { "" }}{if @fragment { "#top" } else { "" }}"
 }
 
-test "a link is carried out as it was written, or else refused" (link: Link) {
+test "a link is carried out as it was written, or else refused" (link: Typed) {
   row = each("/a,,{link.text()},", "/a,{link.text()},accept,")
   entries = read_entries("{header}{row}") catch _ {
     expect link.host is not :no_host or link.fragment

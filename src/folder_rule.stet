@@ -1,5 +1,6 @@
 // A rule for all the pages of one kind in a folder and the folders below it.
 import ./address { Address }
+import ./link { Link }
 
 // The paths that are made of `folder`, a name such as 2024/open-day, and `ending`. The ending is a
 // slash, an extension with its dot, or nothing.
@@ -7,7 +8,7 @@ pub data Pattern { folder: Text, ending: Text } where folder.size > 0
 
 pub type Destination =
   | renamed(Pattern)  // Each page keeps its name.
-  | page(Address)     // They were all combined.
+  | page(Link)        // They were all combined.
 
 pub data FolderRule { from: Pattern, to: Destination }
   where not (to is :page(page) and page.may_be_home())
@@ -37,7 +38,7 @@ pub fn FolderRule.covers_short(self) -> Bool {
 }
 
 // Returns where the rule sends an address, or none if it doesn't apply.
-pub fn FolderRule.follow(self, place: Address) -> Address? {
+pub fn FolderRule.follow(self, place: Address) -> Link? {
   claim if result is some(target) { not target.may_be_home() }
 
   ending = if @covers_short() and not place.path.ends_with("/") { ""[..] } else { @from.ending[..] }
@@ -45,7 +46,7 @@ pub fn FolderRule.follow(self, place: Address) -> Address? {
   match @to {
     :renamed(pattern) => {
       target = Address.with_path(pattern.folder + name + pattern.ending)
-      if target.may_be_home() { none } else { target }
+      if target.may_be_home() { none } else { Link.to(target) }
     }
     :page(page) => page
   }

@@ -1,8 +1,8 @@
-import ./helpers { at, renaming }
+import ./helpers { at, link_to, renaming }
 
 test "a folder rule keeps each page's name" {
   rule = renaming("/blog/", ".html", "/news/", "/")
-  expect rule.follow(at("/blog/2024/open-day.html?utm=x")) == at("/news/2024/open-day/")
+  expect rule.follow(at("/blog/2024/open-day.html?utm=x")) == link_to("/news/2024/open-day/")
 }
 
 test "a folder rule leaves other folders, other kinds of file and odd names alone" {
@@ -14,13 +14,18 @@ test "a folder rule leaves other folders, other kinds of file and odd names alon
 }
 
 test "a rule for a slash covers a name without it, unless it would lead to itself" {
-  expect renaming("/blog/", "/", "/news/", "/").follow(at("/blog/rye?utm=x")) == at("/news/rye/")
+  expect renaming("/blog/", "/", "/news/", "/").follow(at("/blog/rye?utm=x"))
+    == link_to("/news/rye/")
   other = each("/blog", "/blog/rye.png", "/blog/index", "/blog/rye//")
   expect renaming("/blog/", "/", "/news/", "/").follow(at(other)) is none
   expect renaming("/blog/", "/", "/blog/", "").follow(at("/blog/rye")) is none
 }
 
 test "a folder can lead to one page" {
-  rule = FolderRule { from: Pattern { folder: "/team/", ending: "/" }, to: :page(at("/about/")) }
-  expect rule.follow(at("/team/ann/")) == at("/about/")
+  rule = FolderRule {
+    from: Pattern { folder: "/team/", ending: "/" },
+    to: :page(link_to("/about/")),
+  }
+
+  expect rule.follow(at("/team/ann/")) == link_to("/about/")
 }

@@ -7,11 +7,11 @@ import ./plan { Plan }
 
 pub fn at(text: Str) -> Address { Address.parse(text) else panic("that isn't an address") }
 
-pub fn to(text: Str) -> Link { Link.parse_path(text) else panic("that isn't an address") }
+pub fn link_to(text: Str) -> Link { Link.parse_path(text) else panic("that isn't an address") }
 
 pub fn plan_of(moves: [(Str, Str)], live: [Str] = [], staying: [Str] = []) -> Plan {
   var plan = Plan(Set.of(live.map(text => at(text)) + moves.map(((_, to)) => at(to))))
-  for (from, to) in moves { plan.move(at(from), at(to)) }
+  for (from, to) in moves { plan.move(at(from), link_to(to)) }
   for text in staying { plan.leave(at(text)) }
   plan.add_short_spellings()
   plan
@@ -31,7 +31,7 @@ pub fn prose(topic: Str) -> Text { List.filled_by(30, n => "{topic}{n}").join(" 
 pub fn page(place: Str, title: Str, topics: [Str]) -> Page {
   var blocks: List<Block> = [Block { text: title, is_heading: true }]
   for topic in topics { blocks.push(Block { text: prose(topic) }) }
-  Page { link: to(place), document: Document { title, blocks } }
+  Page { link: link_to(place), document: Document { title, blocks } }
 }
 
 // Adds unrelated pages, so that what a few pages share isn't on most of the site.

@@ -54,13 +54,39 @@ fn respelled(written: Str) -> Text {
 // Returns what a saved copy can show of the link. Wget decodes a file's name, apart from a slash in
 // a path, and encodes every slash in a query.
 pub fn Link.as_saved(self) -> Link {
+  claim result.address == @address
+
   spelling = @spelling else return self
   var path = "{spelling.cut('?').0}"
-  for (encoded, plain) in [("%26", "&"), ("%2B", "+"), ("%3D", "=")] {
+  for (encoded, plain) in [("%26", "&"), ("%2B", "+"), ("%3D", "="), ("%3B", ";")] {
     path = path.replace(encoded, plain)
   }
 
   Link.spelled(@address, path, @address.query)
+}
+
+// Returns whether the link asks for one of a saved copy's files.
+pub fn Link.is_among(self, files: Set<Link>) -> Bool { files.has(self) or files.has(@as_saved()) }
+
+// This is the name of a folder that the file is in, at any depth, without its slash.
+pub spec fn Link.is_in(self, folder: Address) -> Bool {
+  folder.is_folder_of(@address) and @has_plain_slash_after(folder)
+}
+
+pub fn Link.folders(self) -> List<Address> {
+  claim every place: Address { result.has(place) == @is_in(place) }
+
+  @address.folders().filter(folder => @has_plain_slash_after(folder))
+}
+
+fn Link.has_plain_slash_after(self, folder: Address) -> Bool {
+  @is_plain() or @as_saved().text().replace("%2F", "%").get(folder.path.size) == '/'
+}
+
+// Returns the link to the address that this is the short spelling of, unless it has a query.
+pub fn Link.with_slash(self) -> Link? {
+  if @address.has_query() { return none }
+  Link { address: try @address.long_spelling(), spelling: @spelling.map(text => "{text}/") }
 }
 
 // Returns the link without the end of its file's name, which is all that `shorter` lacks.
@@ -71,6 +97,8 @@ pub fn Link.shortened_to(self, shorter: Address) -> Link {
   (path, query) = text[..text.size - (@address.text().size - shorter.text().size)].cut('?')
   Link.spelled(shorter, path, query else "")
 }
+
+pub fn Link.may_be_home(self) -> Bool { @address.may_be_home() }
 
 pub fn Link.is_plain(self) -> Bool { @spelling is none }
 

@@ -8,10 +8,12 @@ pub type Visits = i128
 
 pub type Listing {
   pub readonly visits: Map<Address, Visits> = Map(),  // This has every listed address.
-  pub readonly redirects: Map<Address, Address> = Map(),  // Where the old server sent some of them.
+  pub readonly redirects: Map<Address, Link> = Map(),  // Where the old server sent some of them.
   links: Map<Address, Link> = Map(),  // The first spelling of each that has an encoded slash.
 }
-  claim every from, to in @redirects { from != to and @visits.has(from) and @visits.has(to) }
+  claim every from, to in @redirects {
+    from != to.address and @visits.has(from) and @visits.has(to.address)
+  }
   claim every place, spelled in @links { spelled.address == place }
 
 pub data ListError { message: Text }
@@ -72,11 +74,14 @@ fn read_lines(text: Str) -> Listing {
 // Returns false if the address already has a different redirect. One to itself is no redirect.
 fn Listing.add(edit self, from: Link, visits: Int, to: Link) -> Bool {
   (place, next) = (from.address, to.address)
-  if next != place and @redirects.get(place) is some(earlier) and earlier != next { return false }
+  if next != place and @redirects.get(place) is some(earlier) and earlier.address != next {
+    return false
+  }
+
   @visits.get_or_insert(place, 0) += visits
   if next != place {
     _ = @visits.get_or_insert(next, 0)
-    @redirects[place] = next
+    _ = @redirects.get_or_insert(place, to)
   }
 
   for saved in [from.as_saved(), to.as_saved()] {

@@ -1,4 +1,4 @@
-import ./helpers { at }
+import ./helpers { at, link_to }
 
 fn addresses(lines: Str) -> List<Text> {
   read("address\n{lines}").visits.keys().map(place => place.text())
@@ -9,7 +9,7 @@ test "columns come in any order or case, and others and blank lines are ignored"
     "\u{feff}\nSource,VISITS,source, Redirects To ,Address\r\n\r\nlog,3,,/b,/a\r\n \n,,,,\n,,,,/c"
   )
   expect listing.visits == Map.of_pairs([(at("/a"), i128(3)), (at("/b"), 0), (at("/c"), 0)])
-  expect listing.redirects == Map.of_pairs([(at("/a"), at("/b"))])
+  expect listing.redirects == Map.of_pairs([(at("/a"), link_to("/b"))])
   expect addresses("").is_empty()
 }
 
@@ -18,7 +18,7 @@ test "an address is spelled as on the sheet, without its host, fragment or track
   path = each("/café/", "/caf%c3%a9/index.html")
   end = each("", "?", "#a?b=1", "?gclid=1&fbclid&utm_x=2&#top", "?utm_campaign=a%26b%")
   expect addresses(" {start}{path}{end} ") == ["/caf%C3%A9/"]
-  expect read("address,redirects to\n/a,{path}{end}").redirects.values() == [at("/café/")]
+  expect read("address,redirects to\n/a,{path}{end}").redirects.values() == [link_to("/café/")]
 }
 
 test "only the tags at the end of a query are dropped" {
@@ -39,7 +39,7 @@ test "visits add up, and a redirect may be repeated, left out or lead to its own
   lines = "/a/,999999999999,/b\n/a/index.html,000000000002,/b#top\n/a/,,\n/a/,1,/a/?utm_id=1"
   listing = read("address,visits,redirects to\n{lines}\n/c,,/c")
   expect listing.visits.get(at("/a/")) == 1_000_000_000_002
-  expect listing.redirects == Map.of_pairs([(at("/a/"), at("/b"))])
+  expect listing.redirects == Map.of_pairs([(at("/a/"), link_to("/b"))])
 }
 
 fn refused(file: [u8]) -> Text {

@@ -43,10 +43,10 @@ pub type Match {
   pub readonly title: Text,
   pub readonly candidates: List<Candidate>,
   pub readonly finding: Finding,
-  pub readonly others: List<Link> = [],     // Old pages that it was combined with, or looks like.
-  pub readonly more_others: Int = 0,        // How many that list leaves out.
-  pub readonly next: Address? = none,       // Where the old server sent it, if only a list has it.
-  pub readonly copies: List<Address> = [],  // New files with its bytes, if it's listed and no page.
+  pub readonly others: List<Link> = [],  // Old pages that it was combined with, or looks like.
+  pub readonly more_others: Int = 0,     // How many that list leaves out.
+  pub readonly next: Link? = none,       // Where the old server sent it, if only a list has it.
+  pub readonly copies: List<Link> = [],  // New files with its bytes, if it's listed and no page.
 }
   claim (@finding is :same_file) == (@copies.size == 1)
   claim (@finding is :earlier_redirect) == (@next is not none)
@@ -70,7 +70,7 @@ pub fn Match.link_to(self, place: Address) -> Link {
   @links.first_where(spelled => spelled.address == place) else panic("it's one of its addresses")
 }
 
-pub fn Match.best(self) -> Address? { @candidates.first()?.address else @copies.first() }
+pub fn Match.best(self) -> Link? { @candidates.first()?.link else @copies.first() }
 
 // What README.md promises of an accepted match.
 pub spec fn is_convincing(candidates: [Candidate]) -> Bool {
@@ -81,7 +81,7 @@ pub spec fn is_convincing(candidates: [Candidate]) -> Bool {
     and ((best.title_match else best.heading_match else 0) >= 50 or best.text.exclusive >= 10)
     and ((best.title_match else 0) >= 50 or best.ending_kept >= 30)
     and (every other in candidates[1..] { best.score - other.score >= 10 })
-    and (not best.address.may_be_home() or (best.text.kept >= 70 and best.text.fills >= 70))
+    and (not best.link.may_be_home() or (best.text.kept >= 70 and best.text.fills >= 70))
 }
 
 fn judge(candidates: [Candidate]) -> Finding {
@@ -94,7 +94,7 @@ fn judge(candidates: [Candidate]) -> Finding {
 
   // A home page has teasers for many pages, so it has to be nearly the same text, in both
   // directions.
-  if best.address.may_be_home() and min(best.text.kept, best.text.fills) < min_home_overlap {
+  if best.link.may_be_home() and min(best.text.kept, best.text.fills) < min_home_overlap {
     return :home_only
   }
 
@@ -158,7 +158,7 @@ pub fn match_site(old_site: Site, new_pages: [Page]) -> List<Match> {
 
   claim every found in result {
     every candidate in found.candidates {
-      any page in new_pages { page.link.address == candidate.address }
+      any page in new_pages { page.link == candidate.link }
     }
   }
 
@@ -166,7 +166,7 @@ pub fn match_site(old_site: Site, new_pages: [Page]) -> List<Match> {
     + old_site.unsaved().map(place => Match.not_saved(place, old_site))
 }
 
-fn Match.listed(place: Link, next: Address?, take copies: List<Address>) -> Match {
+fn Match.listed(place: Link, next: Link?, take copies: List<Link>) -> Match {
   if next is not none { copies.clear() }
   finding: Finding = match copies.size {
     0 if next is not none => :earlier_redirect
@@ -191,7 +191,7 @@ pub spec fn Match.is_listed_at(
   self,
   place: Address,
   list: Listing,
-  copies: Map<Address, List<Address>>,
+  copies: Map<Address, List<Link>>,
   matches: [Match],
 ) -> Bool {
   if @addresses != [place] or not @candidates.is_empty() { return false }
@@ -203,14 +203,14 @@ pub spec fn Match.is_listed_at(
   lacks_slash = not place.has_query()
     and place.long_spelling() is some(long)
     and (list.visits.has(long) or any other in matches { other.addresses.has(long) })
-  @copies.is_empty() and @next == if lacks_slash { place.long_spelling() } else { none }
+  @copies.is_empty() and @next?.address == if lacks_slash { place.long_spelling() } else { none }
 }
 
 // Adds a match for each listed address that has none.
 pub fn with_listed(
   matches: [Match],
   list: Listing,
-  copies: Map<Address, List<Address>>,
+  copies: Map<Address, List<Link>>,
 ) -> List<Match> {
   claim every found in matches { result.has(found) }
   claim every place, _ in list.visits {
@@ -237,9 +237,9 @@ pub fn with_listed(
 }
 
 // The old server sent /about on to /about/, if that has a row.
-fn slash_added(place: Address, known: Set<Address>, list: Listing) -> Address? {
-  long = try place.long_spelling()
-  if not place.has_query() and (known.has(long) or list.visits.has(long)) { long } else { none }
+fn slash_added(place: Address, known: Set<Address>, list: Listing) -> Link? {
+  long = try list.link_to(place).with_slash()
+  if known.has(long.address) or list.visits.has(long.address) { long } else { none }
 }
 
 fn match_pages(old_pages: [Page], new_pages: [Page]) -> List<Match> {
@@ -249,7 +249,7 @@ fn match_pages(old_pages: [Page], new_pages: [Page]) -> List<Match> {
   claim every found in result { found.copies.is_empty() and found.next is none }
   claim every found in result {
     every candidate in found.candidates {
-      any page in new_pages { page.link.address == candidate.address }
+      any page in new_pages { page.link == candidate.link }
     }
   }
 
@@ -276,7 +276,7 @@ fn match_pages(old_pages: [Page], new_pages: [Page]) -> List<Match> {
 // A server can't tell /a%2Fb from /a/b. Returns each address where the old copy has a page at both,
 // unless they're accepted for the same new one.
 fn contested_addresses(matches: [Match]) -> Set<Address> {
-  var first_seen = Map<Address, (Link, Address?)>(), contested = Set<Address>()
+  var first_seen = Map<Address, (Link, Link?)>(), contested = Set<Address>()
   for found in matches {
     target = if found.finding.is_strong { found.best() } else { none }
     for spelled in found.links {
@@ -300,15 +300,12 @@ fn Match.hold_back(edit self) {
 data Suitor { link: Link, page: Size, candidate: Candidate }
 
 // Returns the old pages that want each new page, going by the candidates that pass the test.
-fn suitors(
-  matches: [Match],
-  counts: fn(Match, Int, Candidate) -> Bool,
-) -> Map<Address, List<Suitor>> {
-  var groups = Map<Address, List<Suitor>>()
+fn suitors(matches: [Match], counts: fn(Match, Int, Candidate) -> Bool) -> Map<Link, List<Suitor>> {
+  var groups = Map<Link, List<Suitor>>()
   for page, found in matches {
     for rank, candidate in found.candidates {
       if not counts(found, rank, candidate) { continue }
-      groups.get_or_insert(candidate.address, [])
+      groups.get_or_insert(candidate.link, [])
         .push(Suitor { link: found.links[0], page, candidate })
     }
   }
@@ -320,7 +317,7 @@ fn suitors(
 // a rival that fits it better, even one that isn't accepted itself.
 fn Match.yield_to(
   edit self,
-  rivals: Map<Address, List<Suitor>>,
+  rivals: Map<Link, List<Suitor>>,
   page: Size,
   before: Profile,
   after: Profile,
@@ -330,7 +327,7 @@ fn Match.yield_to(
 
   if not @finding.is_strong { return }
   own = @candidates[0]
-  group = rivals.get(own.address) else panic("a strong match is among its own rivals")
+  group = rivals.get(own.link) else panic("a strong match is among its own rivals")
 
   // Comparing pages is slow, and text that's mostly this page's own can only be on an exact copy.
   is_repeated = index.share(own.text.repeated, own.text.shared) >= min_repeated
@@ -357,13 +354,13 @@ fn fits_better(rival: Candidate, own: Candidate) -> Bool {
 }
 
 // Old pages that fill different parts of one new page were combined.
-fn Match.name_partners(edit self, accepted: Map<Address, List<Suitor>>) {
+fn Match.name_partners(edit self, accepted: Map<Link, List<Suitor>>) {
   claim identical(@addresses, old @addresses) and identical(@candidates, old @candidates)
   claim identical(@copies, old @copies) and @next == old @next
 
   if not @finding.is_strong { return }
   own = @candidates[0]
-  group = accepted.get(own.address) else panic("a strong match is among the accepted")
+  group = accepted.get(own.link) else panic("a strong match is among the accepted")
   for other in group {
     if overfill(own, other.candidate) or other.candidate == own { continue }
     @finding = :combined

@@ -1,5 +1,5 @@
 import ./document { Block, Document }
-import ./helpers { among_others, at, page, prose, to }
+import ./helpers { among_others, link_to, page, prose }
 
 fn matched(old_pages: [Page], new_pages: [Page]) -> List<Match> {
   match_pages(among_others(old_pages, "old"), among_others(new_pages, "new"))
@@ -40,8 +40,8 @@ test "pages that were combined are accepted, and name each other" {
   }
 
   found = matched([page("/ann", "Ann", ["ann"]), page("/bo", "Bo", ["bo"])], [team])
-  expect found[0].finding == :combined and found[0].others == [to("/bo")]
-  expect found[1].finding == :combined and found[1].others == [to("/ann")]
+  expect found[0].finding == :combined and found[0].others == [link_to("/bo")]
+  expect found[1].finding == :combined and found[1].others == [link_to("/ann")]
 }
 
 test "copies of a page aren't taken for a combination" {
@@ -54,7 +54,7 @@ test "a dropped product isn't sent to its sister" {
   red = page("/red", "Red pot", ["care", "size"])
   blue = page("/blue", "Blue pot", ["care", "size"])
   found = matched([red, blue], [page("/x", "Blue pot", ["care", "size"])])
-  expect found[0].finding == :lookalike and found[0].others == [to("/blue")]
+  expect found[0].finding == :lookalike and found[0].others == [link_to("/blue")]
   expect found[1].finding == :same
 }
 
@@ -84,8 +84,8 @@ test "an old page that only forwards isn't matched by its text" {
 }
 
 // Returns the address that the page would be redirected to without a review.
-fn Match.accepted(self) -> Address? {
-  if @finding.is_strong { @candidates[0].address } else { none }
+fn Match.accepted(self) -> Link? {
+  if @finding.is_strong { @candidates[0].link } else { none }
 }
 
 // Many sites give every page the same title, which is as good as none.
@@ -99,7 +99,7 @@ fn labeled(place: Str, name: Str, labels: Labels, paragraphs: [Text]) -> Page {
   }
 
   for text in paragraphs { document.blocks.push(Block { text }) }
-  Page { link: to(place), document }
+  Page { link: link_to(place), document }
 }
 
 type Fate = dropped | moved | shortened | extended | doubled
@@ -147,7 +147,8 @@ fn check_family(family: Family) {
 
   found = matched(old_pages, new_pages)
   for number, fate in family.fates {
-    expect found[number].accepted() is none or found[number].accepted() == at("/store/{number}")
+    expect found[number].accepted() is none
+      or found[number].accepted() == link_to("/store/{number}")
 
     // A page isn't held back by its dropped twins, if it has enough text to be told from others.
     if fate is :moved and new_pages.size == 1 and family.shared > 1 {
@@ -221,9 +222,10 @@ fn check_blog(blog: Blog) {
     if post.is_dropped {
       expect found[number].accepted() is none or is_combination
     } else if blog.opening <= 50 {
-      expect found[number].accepted() == at("/news/{number}")
+      expect found[number].accepted() == link_to("/news/{number}")
     } else {
-      expect found[number].accepted() is none or found[number].accepted() == at("/news/{number}")
+      expect found[number].accepted() is none
+        or found[number].accepted() == link_to("/news/{number}")
     }
   }
 }
@@ -269,7 +271,7 @@ test "text that a whole section has is never the reason for a redirect" (section
   found = section.matches()
   expect found[0].accepted() is none
   for n in 0..section.neighbors {
-    expect found[n + 1].accepted() is none or found[n + 1].accepted() == at("/near{n}")
+    expect found[n + 1].accepted() is none or found[n + 1].accepted() == link_to("/near{n}")
     if section.sidebar <= 8 { expect found[n + 1].finding == :same }
   }
 }
@@ -278,7 +280,9 @@ test "text that a whole section has is never the reason for a redirect" (section
 fn Section.any_gallery(self, side: Str) -> List<Page> {
   (pictures, articles) = each((1, 1), (1, 2), (2, 0), (2, 1), (3, 0))
   var pages = List.filled_by(pictures, n => @member("{side}{n}picture", 0))
-  if each(false, true) { pages.push(Page { ..pages[0], link: to("/{side}?print") }) }
+  if each(false, true) {
+    pages.push(Page { ..pages[0], link: link_to("/{side}?print") })
+  }
 
   pages + List.filled_by(articles, n => @member("{side}{n}article", 3))
 }

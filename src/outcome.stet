@@ -3,14 +3,15 @@ import ./address { Address }
 import ./chains { Chains, End }
 import ./condense
 import ./decisions { Decision, Entry, SheetError }
+import ./link { Link }
 import ./matching { Match }
 import ./plan { Plan }
 import ./rules { Rules }
 import ./site { Site }
 
-pub type Outcome = review | redirect(Address) | declined | unchanged
+pub type Outcome = review | redirect(Link) | declined | unchanged
 
-pub fn Outcome.target(self) -> Address? {
+pub fn Outcome.target(self) -> Link? {
   if self is :redirect(target) { target } else { none }
 }
 
@@ -27,12 +28,12 @@ pub data Row {
   presence: Presence,
   follows: Address? = none,  // The page's other address, if the decision for that one applies here.
   outcome: Outcome,
-  destination: Address? = none,  // Where an earlier redirect's chain leads, or would.
+  destination: Link? = none,  // Where an earlier redirect's chain leads, or would.
 }
 
 // Returns the address whose fate the row shares, if it's an earlier redirect and nothing outranks
 // that.
-fn Row.waits_on(self) -> Address? {
+fn Row.waits_on(self) -> Link? {
   if @presence is :gone and @entry.decision is none { @found.next } else { none }
 }
 
@@ -56,16 +57,16 @@ pub data Settlement { rows: Map<Address, Row>, rules: Rules }
 
 // A reviewer chose the target, or else nobody has decided and it's a convincing best match, or a
 // file's one copy.
-spec fn is_accepted(found: Match, decision: Decision?, target: Address) -> Bool {
+spec fn is_accepted(found: Match, decision: Decision?, target: Link) -> Bool {
   match decision {
     some(:redirect(chosen)) => chosen == target
     some(:no_redirect) => false
     none => is_only_copy(found, target)
-      or (matching.is_convincing(found.candidates) and found.candidates.first()?.address == target)
+      or (matching.is_convincing(found.candidates) and found.candidates.first()?.link == target)
   }
 }
 
-spec fn is_only_copy(found: Match, target: Address) -> Bool {
+spec fn is_only_copy(found: Match, target: Link) -> Bool {
   found.copies == [target] and not target.may_be_home()
 }
 
@@ -84,17 +85,12 @@ spec fn is_unbroken_loop(ring: Set<Address>, rows: Map<Address, Row>) -> Bool {
     rows.get(place) is some(row)
       and is_inherited(row)
       and row.found.next is some(next)
-      and ring.has(next)
+      and ring.has(next.address)
   }
 }
 
 // The outcome is what an earlier redirect is owed, given that of its next address.
-spec fn shares_fate(
-  outcome: Outcome,
-  next: Address,
-  of_next: Outcome,
-  can_name_next: Bool,
-) -> Bool {
+spec fn shares_fate(outcome: Outcome, next: Link, of_next: Outcome, can_name_next: Bool) -> Bool {
   outcome == match of_next {
     :unchanged if can_name_next and not next.may_be_home() => Outcome.redirect(next)
     :redirect(target) if not target.may_be_home() => :redirect(target)
@@ -120,7 +116,7 @@ spec fn is_due(row: Row, decision: Decision?) -> Bool {
           and (if has_safe_copy(row.found) {
             row.found.copies == [target]
           } else {
-            row.found.candidates.first()?.address == target
+            row.found.candidates.first()?.link == target
           })))
   }
 }
@@ -138,14 +134,14 @@ fn outcome_of(found: Match, decision: Decision?, presence: Presence) -> Outcome 
   match decision {
     some(:redirect(chosen)) => :redirect(chosen)
     some(:no_redirect) => :declined
-    none if presence is :gone and found.finding.is_strong => :redirect(found.candidates[0].address)
+    none if presence is :gone and found.finding.is_strong => :redirect(found.candidates[0].link)
     none if presence is :gone and found.finding is :same_file => outcome_toward(found.copies[0])
     none => :review
   }
 }
 
 // Bytes or an earlier redirect aren't enough to lead an address to the home page.
-fn outcome_toward(target: Address) -> Outcome {
+fn outcome_toward(target: Link) -> Outcome {
   if target.may_be_home() { :review } else { :redirect(target) }
 }
 
@@ -174,7 +170,7 @@ pub fn check_entries(entries: Map<Address, Entry>, matches: [Match], new_site: S
       fail refusal(place, "still exists, so it can't be redirected")
     }
 
-    if not endpoints.has(target) {
+    if not target.is_among(endpoints) {
       fail refusal(place, "can't lead to {target.text()}, which is missing or forwards elsewhere")
     }
   }
@@ -186,7 +182,7 @@ fn refusal(place: Address, problem: Str) -> SheetError {
 
 pub spec fn suggests_endpoints(matches: [Match], new_site: Site) -> Bool {
   every found in matches {
-    (every candidate in found.candidates { new_site.is_endpoint(candidate.address) })
+    (every candidate in found.candidates { new_site.is_endpoint(candidate.link) })
       and (every place in found.copies { new_site.is_endpoint(place) })
   }
 }
@@ -222,7 +218,7 @@ pub fn settle(matches: [Match], entries: Map<Address, Entry>, new_site: Site) ->
   claim every _, row in result.rows {
     if is_inherited(row) {
       row.found.next is some(next)
-        and result.rows.get(next) is some(next_row)
+        and result.rows.get(next.address) is some(next_row)
         and shares_fate(row.outcome, next, next_row.outcome, new_site.is_endpoint(next))
     }
   }
@@ -239,7 +235,7 @@ pub fn settle(matches: [Match], entries: Map<Address, Entry>, new_site: Site) ->
     if entries.get(place)?.decision is none
         and row.found.next is some(next)
         and result.rules.follow(place) is some(target) {
-      target == (result.rules.follow(next) else next) and not target.may_be_home()
+      target == (result.rules.follow(next.address) else next) and not target.may_be_home()
     }
   }
 
@@ -255,7 +251,7 @@ pub fn settle(matches: [Match], entries: Map<Address, Entry>, new_site: Site) ->
     if row.outcome is :redirect(target) {
       (is_inherited(row) or is_accepted(row.found, decision_for(row, entries), target))
         and new_site.is_endpoint(target)
-        and result.rules.follow(target) is none
+        and result.rules.follow(target.address) is none
     }
   }
 
@@ -287,25 +283,25 @@ pub fn settle(matches: [Match], entries: Map<Address, Entry>, new_site: Site) ->
 
   // No file of the new copy is redirected, in any of its spellings.
   claim every place in new_site.live() { result.rules.follow(place) is none }
-  claim every file in new_site.addresses {
+  claim every file in new_site.files {
     every place: Address {
-      if site.is_spelling(place, file) { result.rules.follow(place) is none }
+      if site.is_spelling(place, file.address) { result.rules.follow(place) is none }
     }
   }
 
   // Nor is another query at such a file's path, unless the sheet says so.
-  claim every file in new_site.addresses {
+  claim every file in new_site.files {
     every place: Address {
-      if file.has_query() and place.has_query() and place.path == file.path {
+      if file.address.has_query() and place.has_query() and place.path == file.address.path {
         result.rules.follow(place) == result.rows.get(place)?.outcome.target()
       }
     }
   }
 
   // The site may have a page at a folder's name, so only a person redirects it.
-  claim every file in new_site.addresses {
+  claim every file in new_site.files {
     every place: Address {
-      if place.is_folder_of(file) and result.rules.follow(place) is some(target) {
+      if file.is_in(place) and result.rules.follow(place) is some(target) {
         entries.get(place)?.decision == some(Decision.redirect(target))
       }
     }
@@ -338,7 +334,7 @@ pub fn settle(matches: [Match], entries: Map<Address, Entry>, new_site: Site) ->
         and not result.rows.has(short)
         and result.rules.follow(long) returns _
         and result.rules.follow(short) is some(target) {
-      (result.rules.follow(long) == target and result.rules.follow(target) is none)
+      (result.rules.follow(long) == target and result.rules.follow(target.address) is none)
         or result.rules.has_rule_without_slash(short, target)
     }
   }
@@ -392,7 +388,7 @@ pub fn settle(matches: [Match], entries: Map<Address, Entry>, new_site: Site) ->
         and plan.moves.get(short) is some(target) {
       row.outcome == :redirect(target)
         and rules.follow(long) == target
-        and rules.follow(target) is none
+        and rules.follow(target.address) is none
     }
   }
 
@@ -449,25 +445,29 @@ fn rows_for(
 }
 
 // What becomes of an earlier redirect, going by the end of its chain.
-data Fate { outcome: Outcome, destination: Address? = none }
+data Fate { outcome: Outcome, destination: Link? = none }
 
 spec fn is_offered(
   outcome: Outcome,
   end: End,
   rows: Map<Address, Row>,
-  endpoints: Set<Address>,
+  endpoints: Set<Link>,
 ) -> Bool {
   :at(last) = end else return outcome is :review
-  rows.get(last) is some(row) and shares_fate(outcome, last, row.outcome, endpoints.has(last))
+  rows.get(last.address) is some(row)
+    and shares_fate(outcome, last, row.outcome, last.is_among(endpoints))
 }
 
-fn fate_at(end: End, rows: Map<Address, Row>, endpoints: Set<Address>) -> Fate {
+fn fate_at(end: End, rows: Map<Address, Row>, endpoints: Set<Link>) -> Fate {
   claim is_offered(result.outcome, end, rows, endpoints)
 
   :at(last) = end else return Fate { outcome: :review }
-  row = rows.get(last) else panic("a next address has a row")
+  row = rows.get(last.address) else panic("a next address has a row")
   match row.outcome {
-    :unchanged if endpoints.has(last) => Fate { outcome: outcome_toward(last), destination: last }
+    :unchanged if last.is_among(endpoints) => Fate {
+      outcome: outcome_toward(last),
+      destination: last,
+    }
     :unchanged => Fate { outcome: :review }
     :redirect(target) => Fate { outcome: outcome_toward(target), destination: target }
     :declined => Fate { outcome: :declined }
@@ -476,11 +476,7 @@ fn fate_at(end: End, rows: Map<Address, Row>, endpoints: Set<Address>) -> Fate {
 }
 
 // Returns the fate that each earlier redirect's next address offers it.
-fn fates_of(
-  rows: Map<Address, Row>,
-  followed: Chains,
-  endpoints: Set<Address>,
-) -> Map<Address, Fate> {
+fn fates_of(rows: Map<Address, Row>, followed: Chains, endpoints: Set<Link>) -> Map<Address, Fate> {
   claim every place, row in rows {
     if row.found.next is some(next) {
       result.get(place) is some(fate)
@@ -497,13 +493,13 @@ fn fates_of(
   fates
 }
 
-fn steps_of(rows: Map<Address, Row>) -> Map<Address, Address> {
+fn steps_of(rows: Map<Address, Row>) -> Map<Address, Link> {
   claim every place: Address {
     result.get(place)
       == if rows.get(place) is some(row) and is_inherited(row) { row.found.next } else { none }
   }
 
-  var steps = Map<Address, Address>()
+  var steps = Map<Address, Link>()
   for place, row in rows {
     if row.waits_on() is some(next) { steps[place] = next }
   }
@@ -511,7 +507,7 @@ fn steps_of(rows: Map<Address, Row>) -> Map<Address, Address> {
   steps
 }
 
-fn share_fates(edit rows: Map<Address, Row>, endpoints: Set<Address>) {
+fn share_fates(edit rows: Map<Address, Row>, endpoints: Set<Link>) {
   claim every place: Address { rows.has(place) == (old rows).has(place) }
   claim every place, row in rows {
     (old rows).get(place) is some(was)
@@ -522,14 +518,14 @@ fn share_fates(edit rows: Map<Address, Row>, endpoints: Set<Address>) {
   claim every _, row in rows {
     if is_inherited(row) {
       row.found.next is some(next)
-        and rows.get(next) is some(next_row)
-        and shares_fate(row.outcome, next, next_row.outcome, endpoints.has(next))
+        and rows.get(next.address) is some(next_row)
+        and shares_fate(row.outcome, next, next_row.outcome, next.is_among(endpoints))
     }
   }
 
   claim every _, row in rows {
     if row.outcome is :redirect(target) {
-      endpoints.has(target) or any _, was in old rows { was.outcome == row.outcome }
+      target.is_among(endpoints) or any _, was in old rows { was.outcome == row.outcome }
     }
   }
 
@@ -548,7 +544,7 @@ fn share_fates(edit rows: Map<Address, Row>, endpoints: Set<Address>) {
       and is_inherited(row) == is_inherited(was)
       and row.found.next == was.found.next
       and (if is_inherited(row) {
-        is_offered(row.outcome, followed.end_from(place), before, endpoints)
+        is_offered(row.outcome, followed.end_from(Link.to(place)), before, endpoints)
       } else {
         row.outcome == was.outcome
       })

@@ -1,18 +1,19 @@
 // What should happen at each address, before it's condensed into rules.
 import ./address { Address }
+import ./link { Link }
 
 pub type Plan {
-  pub readonly live: Set<Address>,                    // Everything that the new site has.
-  pub readonly moves: Map<Address, Address> = Map(),  // Each redirected address, and its page.
-  pub readonly staying: Set<Address> = Set(),         // Others that the old site has or may have.
+  pub readonly live: Set<Address>,                 // Everything that the new site has.
+  pub readonly moves: Map<Address, Link> = Map(),  // Each redirected address, and its page.
+  pub readonly staying: Set<Address> = Set(),      // Others that the old site has or may have.
 }
-  claim every from, to in @moves { not @live.has(from) and @live.has(to) }
+  claim every from, to in @moves { not @live.has(from) and @live.has(to.address) }
   claim every from in @staying { not @moves.has(from) }
 
 pub fn Plan.new(take live: Set<Address>) -> Plan { Plan { live } }
 
-pub fn Plan.move(edit self, from: Address, to: Address) {
-  require not @live.has(from) and @live.has(to) and not @staying.has(from)
+pub fn Plan.move(edit self, from: Address, to: Link) {
+  require not @live.has(from) and @live.has(to.address) and not @staying.has(from)
 
   @moves[from] = to
 }

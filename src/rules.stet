@@ -1,11 +1,12 @@
 // The condensed redirects: folder rules, and the exceptions that make them exact.
 import ./address { Address }
 import ./folder_rule { FolderRule }
+import ./link { Link }
 import ./plan { Plan }
 
-pub type Exception = stay | go_to(Address)
+pub type Exception = stay | go_to(Link)
 
-fn Exception.target(self) -> Address? {
+fn Exception.target(self) -> Link? {
   if self is :go_to(target) { target } else { none }
 }
 
@@ -17,7 +18,7 @@ pub type Rules {
 }
 
 // Returns where a server with these rules sends a visitor, or none if it doesn't redirect.
-pub fn Rules.follow(self, place: Address) -> Address? {
+pub fn Rules.follow(self, place: Address) -> Link? {
   if not @exceptions.has(place)
       and place.untagged().first_where(p => @covers_tags(p)) is some(base) {
     @follow_exactly(base)
@@ -35,7 +36,7 @@ fn Rules.covers_tags(self, place: Address) -> Bool {
   }
 }
 
-fn Rules.follow_exactly(self, place: Address) -> Address? {
+fn Rules.follow_exactly(self, place: Address) -> Link? {
   if @exceptions.get(place) is some(exception) { return exception.target() }
   if place.has_query() {
     @follow_query(place.without_query())
@@ -46,7 +47,7 @@ fn Rules.follow_exactly(self, place: Address) -> Address? {
 
 // An exception for a path also holds when a visitor adds a query, such as a campaign tag. But one
 // that leads home doesn't, or /index.php would send every unknown /index.php?id=… there.
-fn Rules.follow_query(self, path: Address) -> Address? {
+fn Rules.follow_query(self, path: Address) -> Link? {
   if @spared.has(path) { return none }
   match @exceptions.get(path) {
     some(exception) if exception.covers_queries() => exception.target()
@@ -58,7 +59,7 @@ pub fn Exception.covers_queries(self) -> Bool {
   not (self is :go_to(target) and target.may_be_home())
 }
 
-fn follow_folders(folders: [FolderRule], place: Address) -> Address? {
+fn follow_folders(folders: [FolderRule], place: Address) -> Link? {
   claim if result is some(target) { not target.may_be_home() }
   claim if result is none {
     every rule in folders { rule.follow(place) is none }
@@ -78,7 +79,7 @@ fn follow_folders(folders: [FolderRule], place: Address) -> Address? {
 pub fn Rules.carry_out(plan: Plan, take folders: List<FolderRule>) -> Rules {
   // Every accepted address leads to exactly its chosen page, which exists and isn't redirected.
   claim every from, to in plan.moves {
-    result.follow(from) == to and plan.live.has(to) and result.follow(to) is none
+    result.follow(from) == to and plan.live.has(to.address) and result.follow(to.address) is none
   }
 
   // An address that still exists is never redirected, and nor is one that wasn't accepted.
@@ -179,7 +180,7 @@ proof fn slash_rules_leave_short(folders: [FolderRule], long: Address) {
 }
 
 // A folder rule for another ending than a slash sends the address there.
-pub spec fn Rules.has_rule_without_slash(self, place: Address, target: Address) -> Bool {
+pub spec fn Rules.has_rule_without_slash(self, place: Address, target: Link) -> Bool {
   any rule in @folders { rule.from.ending != "/" and rule.follow(place) == target }
 }
 

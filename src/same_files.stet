@@ -2,6 +2,7 @@
 import io
 import sha256
 import ./address { Address }
+import ./link { Link }
 import ./site { Site }
 
 type Digest = [u8; 32]
@@ -10,7 +11,7 @@ type Digest = [u8; 32]
 const max_copies = 3
 
 // Returns the first few copies by address, for each place whose old file has any.
-pub fn find(places: [Address], old_site: Site, new_site: Site) -> Map<Address, List<Address>> {
+pub fn find(places: [Address], old_site: Site, new_site: Site) -> Map<Address, List<Link>> {
   claim if succeeds {
     every _, copies in result {
       every place in copies { new_site.is_endpoint(place) }
@@ -28,7 +29,7 @@ pub fn find(places: [Address], old_site: Site, new_site: Site) -> Map<Address, L
   }
 
   by_digest = files_by_digest(new_site, sizes)
-  var found = Map<Address, List<Address>>()
+  var found = Map<Address, List<Link>>()
   for place, digest in wanted {
     if by_digest.get(digest) is some(copies) { found[place] = copies.first_items(max_copies) }
   }
@@ -36,7 +37,7 @@ pub fn find(places: [Address], old_site: Site, new_site: Site) -> Map<Address, L
   found
 }
 
-fn files_by_digest(new_site: Site, sizes: Set<Int>) -> Map<Digest, List<Address>> {
+fn files_by_digest(new_site: Site, sizes: Set<Int>) -> Map<Digest, List<Link>> {
   claim if succeeds {
     every _, group in result {
       every place in group { new_site.is_endpoint(place) }
@@ -45,10 +46,11 @@ fn files_by_digest(new_site: Site, sizes: Set<Int>) -> Map<Digest, List<Address>
 
   // The file a? has the address of a, which may be a page that forwards.
   endpoints = new_site.endpoints()
-  var groups = Map<Digest, List<Address>>()
+  var groups = Map<Digest, List<Link>>()
   for entry in new_site.other_files.entry_list().sorted_by(entry => entry.key.text()) {
-    if sizes.has(entry.value.stat.size) and endpoints.has(entry.key) {
-      groups.get_or_insert(digest_of(entry.value.path), []).push(entry.key)
+    target = Link.of_file(entry.value.name)
+    if sizes.has(entry.value.stat.size) and endpoints.has(target) {
+      groups.get_or_insert(digest_of(entry.value.path), []).push(target)
     }
   }
 

@@ -1,7 +1,7 @@
 // Finds the new pages that an old page resembles, and measures how closely.
-import ./address { Address }
 import ./document { Document }
 import ./index { Feature, Index, Overlap, Percent }
+import ./link { Link }
 import ./site { Page }
 import ./words { Span }
 
@@ -12,7 +12,7 @@ const max_pages_suggested = 50
 const shortlist_size = 30
 
 pub data Candidate {
-  address: Address,
+  link: Link,
   page: Size,  // Its position among the new pages.
   title: Text = "",
   score: Percent,
@@ -56,7 +56,7 @@ fn keys(spans: [Span]) -> List<u64> { spans.map(span => span.key) }
 // Returns the candidates for one of the old pages, best first.
 pub fn candidates(before: Profile, page: Size, after: Profile) -> List<Candidate> {
   claim every candidate in result {
-    any other in after.pages { other.link.address == candidate.address }
+    any other in after.pages { other.link == candidate.link }
   }
 
   scored = shortlist(before, page, after).map(other => (other, compare(before, page, after, other)))
@@ -103,7 +103,7 @@ fn vote(features: [Feature], new_site: Index, edit votes: Map<Size, F64>) {
 }
 
 fn compare(before: Profile, page: Size, after: Profile, other: Size) -> Candidate {
-  claim other < after.pages.size and result.address == after.pages[other].link.address
+  claim other < after.pages.size and result.link == after.pages[other].link
 
   text = before.phrases.overlap(page, after.phrases, other)
   title_match = overlap_if_any(before.titles, page, after.titles, other)
@@ -112,7 +112,7 @@ fn compare(before: Profile, page: Size, after: Profile, other: Size) -> Candidat
   // A page that others were combined into has their headings too, so extra ones cost nothing.
   heading_match = overlap_if_any(before.headings, page, after.headings, other)?.kept
   Candidate {
-    address: after.pages[other].link.address,
+    link: after.pages[other].link,
     page: other,
     title: after.pages[other].document.title,
     score: score(text, title_match, heading_match),

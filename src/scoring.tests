@@ -1,4 +1,4 @@
-import ./helpers { among_others, at, page }
+import ./helpers { among_others, link_to, page }
 
 fn ranked(old_pages: [Page], new_pages: [Page]) -> List<Candidate> {
   candidates(Profile(old_pages), 0, Profile(new_pages))
@@ -16,7 +16,7 @@ test "the same page scores 100, whatever footer and site name it has" {
     ),
   )
 
-  expect found.map(candidate => (candidate.address, candidate.score)) == [(at("/x"), 100)]
+  expect found.map(candidate => (candidate.link, candidate.score)) == [(link_to("/x"), 100)]
   expect found[0].quotes == ["tea0 tea1 tea2 tea3 tea4 tea5 tea6 tea7 tea8 tea9 tea10 tea11", "Tea"]
 }
 
@@ -36,8 +36,8 @@ test "a page ranks above a listing that repeats it, which adds nothing" {
   listing = page("/all", "All", ["tea", "jam", "soup"])
   found =
     ranked([page("/a", "Tea", ["tea"])], among_others([listing, page("/x", "Tea", ["tea"])], "n"))
-  expect found.map(candidate => (candidate.address, candidate.adds))
-    == [(at("/x"), 100), (at("/all"), 0)]
+  expect found.map(candidate => (candidate.link, candidate.adds))
+    == [(link_to("/x"), 100), (link_to("/all"), 0)]
 }
 
 test "each half of a split page adds its share" {

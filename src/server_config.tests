@@ -1,5 +1,6 @@
 import ./folder_rule { Pattern }
-import ./helpers { at, plan_of, renaming }
+import ./link { Link }
+import ./helpers { link_to, plan_of, renaming }
 
 fn sample() -> Rules {
   plan = plan_of(
@@ -54,7 +55,7 @@ test "a folder that leads to one page comes after its exceptions, and a query be
   )
 
   from = Pattern { folder: "/team/", ending: ".php" }
-  rules = Rules.carry_out(plan, [FolderRule { from, to: :page(at("/our café?a=b")) }])
+  rules = Rules.carry_out(plan, [FolderRule { from, to: :page(link_to("/our café?a=b")) }])
   expect without_comments(for_nginx(rules))[1..] == [
     `  "~^/team/bo\.php\?cv$" "/";`,
     `  "~^/team/bo\.php\?old(TAGS)$" "";`,
@@ -99,11 +100,11 @@ test "a % in a query doesn't match the encoding of another query" {
 
 test "no file name can break out of its line" (name: Text) {
   from = Address.of_file("old/a{name}")
-  to = Address.of_file("new/a{name}")
+  to = Link.of_file("new/a{name}")
   line = exception_line(Single { place: from, exception: :go_to(to) })
   expect line.reply == :fixed(to.text())
   expect line.expression.bytes.all(c => c is '!'..='~' and not "\"';\{}#".has(c))
-  expect to.text().bytes.all(c => c is '!'..='~' and not "\"';\{}#$\\".has(c))
+  expect to.text().bytes.all(c => c is '!'..='~' and not "\"'\{}#$\\".has(c))
 }
 
 test "an address needn't be UTF-8" {

@@ -74,7 +74,7 @@ fn cells(place: Address, row: Row) -> List<Text> {
     number(best?.text.fills),
     number(best?.text.strength),
     (best?.quotes else []).map(quote => "“{quote}”").join(" "),
-    (runners_up.map(other => "{other.address.text()} ({other.score})") + other_copies).join(", "),
+    (runners_up.map(other => "{other.link.text()} ({other.score})") + other_copies).join(", "),
   ]
 }
 
@@ -100,9 +100,12 @@ fn remarks(place: Address, row: Row) -> Text {
 
   if row.outcome is :unchanged and found.finding is not :split | :not_saved | :earlier_redirect {
     if not found.finding.is_strong { return "" }
-    best = found.candidates[0].address
-    if best.text() == "{place.text()}/" { return "The server is relied on to add the slash." }
-    if best != place {
+    best = found.candidates[0].link
+    if best.address.text() == "{place.text()}/" {
+      return "The server is relied on to add the slash."
+    }
+
+    if best != found.link_to(place) {
       is_top = place == Address.top()
       reason = if is_top { "The home page always exists" } else { "The new copy has this address" }
       return "{reason}, but the text is now at {best.text()}."
@@ -136,7 +139,7 @@ fn finding_remarks(found: Match) -> Text {
   }
 }
 
-fn part_text(part: Candidate) -> Text { "{part.address.text()} ({part.adds}%)" }
+fn part_text(part: Candidate) -> Text { "{part.link.text()} ({part.adds}%)" }
 
 fn listed(items: [Text], left_out: Int = 0) -> Text {
   shown = items.first_items(max_listed)

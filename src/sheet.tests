@@ -23,7 +23,7 @@ fn Filled.row(self) -> Row {
   decision: Decision? = match @choice {
     :undecided => none
     :declined => :no_redirect
-    :file(name) => :redirect(Address.of_file("new{name}"))
+    :file(name) => :redirect(Link.of_file("new{name}"))
   }
 
   document = Document { title: "{@awkward.text}{@title}" }

@@ -27,7 +27,7 @@ pub spec fn Page.is_at(self, places: [Address]) -> Bool {
 
 pub data Site {
   pages: List<Page>,
-  addresses: Set<Address>,  // These include pictures, downloads and all other files.
+  files: Set<Link>,  // These include pictures, downloads and all else.
   folders: Map<Address, Link>,  // The name of each, without its slash.
   linked: Set<Address> = Set(),  // Those names that a page links to.
   followed: Set<Text> = Set(),  // The absolute links that have been resolved.
@@ -42,7 +42,7 @@ pub fn load(folder: Path) -> Site {
     any io.walk(_, _, _) returned walked {
       every entry in walked {
         entry.stat.kind is not :link
-          and (entry.stat.kind is not :file or result.addresses.has(Address.of_file(entry.name)))
+          and (entry.stat.kind is not :file or result.files.has(Link.of_file(entry.name)))
       }
     }
   }
@@ -60,7 +60,7 @@ pub fn load(folder: Path) -> Site {
     entry => (Address.of_file(entry.name), Link.of_file(entry.name)),
   )
 
-  var site = Site { pages: [], addresses: addresses_of(files), folders }
+  var site = Site { pages: [], files: links_to(files), folders }
   for file in files {
     if not is_page(file.name, file.path) {
       if file.stat.size > 0 {
@@ -79,10 +79,10 @@ pub fn load(folder: Path) -> Site {
   site
 }
 
-fn addresses_of(files: [io.WalkEntry]) -> Set<Address> {
-  claim every file in files { result.has(Address.of_file(file.name)) }
+fn links_to(files: [io.WalkEntry]) -> Set<Link> {
+  claim every file in files { result.has(Link.of_file(file.name)) }
 
-  Set.of(files.map(file => Address.of_file(file.name)))
+  Set.of(files.map(file => Link.of_file(file.name)))
 }
 
 // A page that was saved under its address may have any extension, or none.
@@ -147,15 +147,16 @@ fn without_preamble(markup: [u8]) -> [u8] {
 }
 
 fn Site.add(edit self, file: Link, take parsed: Document?) {
-  claim every place in old @addresses { @addresses.has(place) }
+  claim every place in old @files { @files.has(place) }
 
   is_readable = parsed is not none
   document = parsed else Document {}
   var page = Page { link: file, document, is_readable }
-  if better_address(file.address, page.document) is some(better) and not @addresses.has(better) {
-    page.link = file.shortened_to(better)
+  shorter = better_address(file.address, page.document).map(place => file.shortened_to(place))
+  if shorter is some(better) and not @files.has(better) {
+    page.link = better
     page.alias = file
-    @addresses.add(better)
+    @files.add(better)
   }
 
   // The links aren't kept, since a large menu on every page would take more memory than the text.
@@ -185,17 +186,22 @@ fn better_address(file: Address, document: Document) -> Address? {
 
 fn stated_address(document: Document) -> Address? { Address.parse(try document.canonical) }
 
-// The copy has a file at this address, and it doesn't send the visitor on.
-pub spec fn Site.is_endpoint(self, place: Address) -> Bool {
-  @addresses.has(place) and every page in @pages {
-    if page.document.forwards { page.link.address != place and page.alias?.address != place }
+// The copy has this file, and it doesn't send the visitor on.
+pub spec fn Site.ends_at(self, file: Link) -> Bool {
+  @files.has(file) and every page in @pages {
+    if page.document.forwards { page.link != file and page.alias != file }
   }
+}
+
+// The link asks for such a file, as far as its name can show.
+pub spec fn Site.is_endpoint(self, target: Link) -> Bool {
+  @ends_at(target) or @ends_at(target.as_saved())
 }
 
 // Returns the pages that a redirect may lead to. That leaves out a page that would send the visitor
 // on again, and one that says it's a copy of another and has the same title.
 pub fn Site.destinations(self) -> List<Page> {
-  claim every page in result { @is_endpoint(page.link.address) }
+  claim every page in result { @is_endpoint(page.link) }
 
   endpoints = @endpoints()
   titles = Map.of(@pages, page => (page.link.address, page.document.title))
@@ -204,16 +210,16 @@ pub fn Site.destinations(self) -> List<Page> {
       and stated != page.link.address
       and not stated.is_home()  // Some templates say this on every page.
       and titles.get(stated) == page.document.title
-    not is_copy and endpoints.has(page.link.address)
+    not is_copy and endpoints.has(page.link)
   })
 }
 
-// Returns the addresses that a reviewer may choose: any file that doesn't send the visitor on.
-pub fn Site.endpoints(self) -> Set<Address> {
-  claim every place: Address { result.has(place) == @is_endpoint(place) }
+// Returns the files that a reviewer may choose: any that doesn't send the visitor on.
+pub fn Site.endpoints(self) -> Set<Link> {
+  claim every file: Link { result.has(file) == @ends_at(file) }
 
-  forwarding = @pages.flat_map(page => if page.document.forwards { page.addresses() } else { [] })
-  @addresses.difference(Set.of(forwarding))
+  forwarding = @pages.flat_map(page => if page.document.forwards { page.links() } else { [] })
+  @files.difference(Set.of(forwarding))
 }
 
 // The place is the file's own address or its folder's, with or without the slash.
@@ -238,38 +244,38 @@ fn spellings(file: Address) -> List<Address> {
 // file for that if it sends visitors on.
 pub fn Site.live(self) -> Set<Address> {
   claim result.has(Address.top())
-  claim every file in @addresses {
+  claim every file in @files {
     every place: Address {
-      if is_spelling(place, file) { result.has(place) }
+      if is_spelling(place, file.address) { result.has(place) }
     }
   }
 
   // Nothing else counts, or an address that's gone would get neither a redirect nor a review.
   claim every place in result {
-    place == Address.top() or any file in @addresses { is_spelling(place, file) }
+    place == Address.top() or any file in @files { is_spelling(place, file.address) }
   }
 
   var live = Set<Address>()
   live.add(Address.top())
-  for file in @addresses { live.extend(spellings(file)) }
+  for file in @files { live.extend(spellings(file.address)) }
   live
 }
 
 // Returns the addresses that the copy can't speak for. A disk can't have both a file and a folder
 // at /shop, so wget drops the page /shop from a site that has /shop/tea.
 pub fn Site.hidden(self) -> Set<Address> {
-  claim every file in @addresses {
+  claim every file in @files {
     every place: Address {
-      if place.is_folder_of(file) { result.has(place) }
+      if file.is_in(place) { result.has(place) }
     }
   }
 
   claim every place in result {
-    any file in @addresses { place.is_folder_of(file) }
+    any file in @files { file.is_in(place) }
   }
 
   var hidden = Set<Address>()
-  for file in @addresses { hidden.extend(file.folders()) }
+  for file in @files { hidden.extend(file.folders()) }
   hidden
 }
 

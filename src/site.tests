@@ -1,5 +1,5 @@
 import system { FakeDisk }
-import ./helpers { at, to }
+import ./helpers { at, link_to }
 
 with Fs, Disk, FileInfo, FileControl = FakeDisk.new()
 
@@ -41,7 +41,8 @@ test "a page is known by its folder, or by the address that it states" {
   ])
 
   expect addresses(site.pages) == ["/a", "/b.html", "/c/", "/d/index.htm", "/d/"]
-  expect site.pages[0].alias == to("/a.html") and site.pages[2].alias == to("/c/index.php")
+  expect site.pages[0].alias == link_to("/a.html")
+    and site.pages[2].alias == link_to("/c/index.php")
 }
 
 test "no redirect leads to a copy of a page, or to a page that forwards" {
@@ -52,7 +53,7 @@ test "no redirect leads to a copy of a page, or to a page that forwards" {
   ])
 
   expect addresses(site.destinations()) == ["/a.html"]
-  expect not site.endpoints().has(at("/moved.html"))
+  expect not site.endpoints().has(link_to("/moved.html"))
 }
 
 test "a page that Python can't parse is kept, with no text" {

@@ -15,7 +15,7 @@ from urllib.parse import quote, unquote_to_bytes
 
 FOLDERS = ["", "blog/", "blog/2024/", "Blog/", "news/", "docs/v1.2/", "café/", "team/", "a b/"]
 ENDINGS = [".html", "/index.html", ".php", ""]
-PLAIN = "/,+=&@:!()"
+PLAIN = "/,;+=&@:!()"
 HOME = re.compile(r"/(index\.(html?|php)|default\.aspx?)?", re.IGNORECASE)
 ODD_NAMES = ["a b{}", "é{}", "50%{}", '$1"{}', "a+b;{}", "x.y{}", "[{}]", "a\\{}", "{}/index"]
 

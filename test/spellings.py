@@ -156,7 +156,7 @@ def typed(rng, name):
     def either(found):
         return rng.choice([found[0], quote(found[0], safe="")])
 
-    path, mark, query = address_of(name).replace("%3B", ";").partition("?")
+    path, mark, query = address_of(name).partition("?")
     return re.sub("[&+=;]", either, path) + mark + re.sub("[/&+=;]", either, query)
 
 
