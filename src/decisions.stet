@@ -12,7 +12,11 @@ pub fn Decision.text(self) -> Text {
   }
 }
 
-pub data Entry { decision: Decision? = none, note: Text = "" }
+pub data Entry {
+  decision: Decision? = none,
+  note: Text = "",
+  row_name: Text? = none,  // How the sheet spells its address, if that has an encoded slash.
+}
 
 pub data SheetError { message: Text }
 
@@ -31,9 +35,13 @@ fn read_rows(text: Str) -> Map<Address, Entry> {
     written = cell(reader, "decision")
     note = cell(reader, "note")
     if written == "" and note == "" { continue }
-    place = old_address(cell(reader, "old address"))
-      else fail at_row(reader, "\"old address\" isn't an address")
-    if entries.has(place) { fail at_row(reader, "{place.text()} is filled in twice") }
+    name = cell(reader, "old address")
+    place = old_address(name) else fail at_row(reader, "\"old address\" isn't an address")
+    row_name: Text? = if name.cut('?').0.upper_ascii().contains("%2F") { name } else { none }
+    if entries.has(place) {
+      fail at_row(reader, "{row_name else place.text()} is filled in twice")
+    }
+
     decision: Decision? = match written.lower_ascii()[..] {
       "" => none
       "none" => :no_redirect
@@ -42,7 +50,7 @@ fn read_rows(text: Str) -> Map<Address, Entry> {
       else => redirect_to(reader, "decision", "the decision has to be accept, none or an address")
     }
 
-    entries[place] = Entry { decision, note }
+    entries[place] = Entry { decision, note, row_name }
   }
 
   entries

@@ -1135,8 +1135,8 @@ test "an old address with an encoded character has one row, in its own spelling"
     // A server decodes the path before it tries the lines.
     expect cell("/tag/AC%2FDC/", "status") == "redirect" and nginx_target("/tag/AC/DC/") == "/acdc/"
 
-    // This is how an earlier run's sheet spelled it.
-    row = "/tag/AC%252FDC/"
+    // The first is how an earlier run's sheet spelled it.
+    row = each("/tag/AC%252FDC/", "/tag/R%2FB/")
     decide("{row},,none,\n")
     problem = "{row} isn't an old page, so delete its row, or give it in a file with --list"
     expect run_with_list() == refusal("out/review.csv: {problem}")

@@ -162,22 +162,30 @@ pub fn check_entries(entries: Map<Address, Entry>, matches: [Match], new_site: S
   endpoints = new_site.endpoints()
   for place, entry in entries {
     if not old_addresses.has(place) {
-      fail refusal(place, "isn't an old page, so delete its row, or give it in a file with --list")
+      fail refusal(
+        place,
+        entry,
+        "isn't an old page, so delete its row, or give it in a file with --list",
+      )
     }
 
     some(:redirect(target)) = entry.decision else continue
     if live.has(place) {
-      fail refusal(place, "still exists, so it can't be redirected")
+      fail refusal(place, entry, "still exists, so it can't be redirected")
     }
 
     if not target.is_among(endpoints) {
-      fail refusal(place, "can't lead to {target.text()}, which is missing or forwards elsewhere")
+      fail refusal(
+        place,
+        entry,
+        "can't lead to {target.text()}, which is missing or forwards elsewhere",
+      )
     }
   }
 }
 
-fn refusal(place: Address, problem: Str) -> SheetError {
-  SheetError { message: "{place.text()} {problem}" }
+fn refusal(place: Address, entry: Entry, problem: Str) -> SheetError {
+  SheetError { message: "{entry.row_name else place.text()} {problem}" }
 }
 
 pub spec fn suggests_endpoints(matches: [Match], new_site: Site) -> Bool {

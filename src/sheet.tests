@@ -39,6 +39,11 @@ test "every decision and note reads back from the sheet" (filled: List<Filled>) 
   rows = Map.of(filled.map(each => each.row()), row => (row.found.addresses[0], row))
   var entries = Map.of(rows.entry_list(), row => (row.key, row.value.entry))
   entries.retain((_, entry) => entry != Entry {})
+  for place, edit entry in entries {
+    spelled = rows.get(place)?.found.link_to(place) else panic("it has a row")
+    if not spelled.is_plain() { entry.row_name = spelled.text() }
+  }
+
   expect decisions.read_entries(write(rows)) == entries
 }
 
