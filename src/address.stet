@@ -84,6 +84,8 @@ pub fn is_tag(parameter: Str) -> Bool {
 
 // Returns /a?id=1 for /a?id=1&gclid=2, and none if the query doesn't end in a tag.
 pub fn Address.without_tag(self) -> Address? {
+  claim if result is some(base) { base.path == @path and base.query.size < @query.size }
+
   (before, last) = @query.cut_last('&')
   if not @has_query() or not is_tag(last else before) { return none }
   Address { path: @path, query: if last is none { "" } else { before } }
@@ -91,8 +93,19 @@ pub fn Address.without_tag(self) -> Address? {
 
 // Returns each address that this is with tags added, longest first.
 pub fn Address.untagged(self) -> List<Address> {
+  claim terminates
+  claim every base in result { base.path == @path and base.query.size < @query.size }
+  claim @loses_tags_as(result)
+
   var found = List<Address>(), next = @without_tag()
   while next is some(shorter) {
+    decreases @query.size - found.size
+    invariant found.size + (next.map(base => base.query.size + 1) else 0) <= @query.size
+    invariant every base in found { base.path == @path and base.query.size < @query.size }
+    invariant if next is some(base) { base.path == @path and base.query.size < @query.size }
+    invariant (found.get(0) else next) == @without_tag()
+    invariant every at, base in found { (found.get(at + 1) else next) == base.without_tag() }
+
     found.push(shorter)
     next = shorter.without_tag()
   }
@@ -100,8 +113,43 @@ pub fn Address.untagged(self) -> List<Address> {
   found
 }
 
+// Each address has one tag fewer than the one before, and the last has none.
+spec fn Address.loses_tags_as(self, chain: [Address]) -> Bool {
+  opaque
+
+  chain.get(0) == @without_tag()
+    and every at, base in chain { chain.get(at + 1) == base.without_tag() }
+}
+
+// Taking off one tag takes the first address off that list.
+pub proof fn untagged_by_one(place: Address) {
+  claim if place.without_tag() is some(base) {
+    place.untagged() == [base] + base.untagged()
+  } else {
+    place.untagged().is_empty()
+  }
+
+  base = place.without_tag() else return
+  prove every at in 0..=place.untagged().size {
+    place.untagged().get(at + 1) == base.untagged().get(at)
+  } by {
+    same_from(place, base, at)
+  }
+}
+
+proof fn same_from(place: Address, base: Address, at: Int) {
+  require place.without_tag() == base and at >= 0
+  decreases at
+
+  claim place.untagged().get(at + 1) == base.untagged().get(at)
+
+  if at > 0 { same_from(place, base, at - 1) }
+}
+
 // Returns whether the test passes for any address that's left by cutting the query before a tag.
 pub fn Address.any_before_tag(self, passes: fn(Address) -> Bool) -> Bool {
+  claim if result { @has_query() }
+
   if not @has_query() { return false }
   var start = 0
   for parameter in @query.split('&') {

@@ -6,6 +6,7 @@ import ./address { Address }
 pub type Link {
   pub readonly address: Address,
   spelling: Text? = none,  // It only has one if that isn't the address's own.
+  saved: Text? = none,     // The same, as far as a saved copy can show it.
 }
 
 pub Link is Equal
@@ -18,10 +19,21 @@ const plain_between = ascii_set_where(c => address.plain.has(c) and not delimite
 pub fn Link.to(take place: Address) -> Link { Link { address: place } }
 
 fn Link.spelled(take place: Address, path: Str, query: Str) -> Link {
+  // Wget decodes a file's name, apart from a slash in a path, and encodes every slash in a query.
+  var saved_path = "{path}"
+  for (encoded, plain) in [("%26", "&"), ("%2B", "+"), ("%3D", "="), ("%3B", ";")] {
+    saved_path = saved_path.replace(encoded, plain)
+  }
+
+  spelling = spelling_of(place, path, query)
+  saved = spelling_of(place, saved_path, place.query)
+  Link { address: place, spelling, saved }
+}
+
+fn spelling_of(place: Address, path: Str, query: Str) -> Text? {
   short_path = if path.ends_with("/index.html") { path.trim_suffix("index.html") } else { path }
   text = if query == "" { "{short_path}" } else { "{short_path}?{query}" }
-  spelling: Text? = if text == place.text() { none } else { text }
-  Link { address: place, spelling }
+  if text == place.text() { none } else { text }
 }
 
 // Returns the link to a file in a saved copy.
@@ -51,19 +63,8 @@ fn respelled(written: Str) -> Text {
   }
 }
 
-// Returns what a saved copy can show of the link. Wget decodes a file's name, apart from a slash in
-// a path, and encodes every slash in a query.
-pub fn Link.as_saved(self) -> Link {
-  claim result.address == @address
-
-  spelling = @spelling else return self
-  var path = "{spelling.cut('?').0}"
-  for (encoded, plain) in [("%26", "&"), ("%2B", "+"), ("%3D", "="), ("%3B", ";")] {
-    path = path.replace(encoded, plain)
-  }
-
-  Link.spelled(@address, path, @address.query)
-}
+// Returns the link to the file that wget would save this one as.
+pub fn Link.as_saved(self) -> Link { Link { ..self, spelling: @saved } }
 
 // Returns whether the link asks for one of a saved copy's files.
 pub fn Link.is_among(self, files: Set<Link>) -> Bool { files.has(self) or files.has(@as_saved()) }
@@ -80,13 +81,15 @@ pub fn Link.folders(self) -> List<Address> {
 }
 
 fn Link.has_plain_slash_after(self, folder: Address) -> Bool {
-  @is_plain() or @as_saved().text().replace("%2F", "%").get(folder.path.size) == '/'
+  text = @saved else return true
+  text.replace("%2F", "%").get(folder.path.size) == '/'
 }
 
 // Returns the link to the address that this is the short spelling of, unless it has a query.
 pub fn Link.with_slash(self) -> Link? {
   if @address.has_query() { return none }
-  Link { address: try @address.long_spelling(), spelling: @spelling.map(text => "{text}/") }
+  long = try @address.long_spelling()
+  Link.spelled(long, "{@text()}/", "")
 }
 
 // Returns the link without the end of its file's name, which is all that `shorter` lacks.

@@ -195,6 +195,45 @@ pub spec fn suggests_endpoints(matches: [Match], new_site: Site) -> Bool {
   }
 }
 
+spec fn is_known(place: Address, rows: Map<Address, Row>, live: Set<Address>) -> Bool {
+  rows.has(place) or live.has(place)
+}
+
+spec fn leads_home(row: Row) -> Bool { row.outcome is :redirect(target) and target.may_be_home() }
+
+// The target is that of the address's own row, or of a row that it only adds tags to.
+spec fn is_sent_by_row(place: Address, target: Link, rows: Map<Address, Row>) -> Bool {
+  rows.get(place)?.outcome.target() == target
+    or any base in place.untagged() { rows.get(base)?.outcome.target() == target }
+}
+
+// `place` has no row and doesn't exist. Of the addresses that it only adds tags to, `base` is the
+// longest that does either, and that's a row with a query which doesn't lead home.
+spec fn covers(base: Address, place: Address, rows: Map<Address, Row>, live: Set<Address>) -> Bool {
+  base.has_query()
+    and rows.get(base) is some(row)
+    and not leads_home(row)
+    and not is_known(place, rows, live)
+    and every other in place.untagged() {
+      other.query.size <= base.query.size or not is_known(other, rows, live)
+    }
+}
+
+// Without its slash, the query has no row and doesn't exist, with its tags or with fewer. With its
+// slash and fewer tags, it doesn't lead home.
+spec fn is_only_short(
+  long: Address,
+  short: Address,
+  rows: Map<Address, Row>,
+  live: Set<Address>,
+) -> Bool {
+  not is_known(short, rows, live)
+    and (every base in short.untagged() { not (base.has_query() and is_known(base, rows, live)) })
+    and every base in long.untagged() {
+      not (base.has_query() and rows.get(base) is some(row) and leads_home(row))
+    }
+}
+
 pub fn settle(matches: [Match], entries: Map<Address, Entry>, new_site: Site) -> Settlement {
   proved require every place, entry in entries { is_feasible(place, entry, matches, new_site) }
   proved require suggests_endpoints(matches, new_site)
@@ -297,11 +336,25 @@ pub fn settle(matches: [Match], entries: Map<Address, Entry>, new_site: Site) ->
     }
   }
 
-  // Nor is another query at such a file's path, unless the sheet says so.
+  // Nor is another query at such a file's path, unless the sheet says so of it or of an address
+  // that it only adds tags to.
   claim every file in new_site.files {
     every place: Address {
-      if file.address.has_query() and place.has_query() and place.path == file.address.path {
-        result.rules.follow(place) == result.rows.get(place)?.outcome.target()
+      if file.address.has_query()
+          and place.has_query()
+          and place.path == file.address.path
+          and result.rules.follow(place) is some(target) {
+        is_sent_by_row(place, target, result.rows)
+      }
+    }
+  }
+
+  // A link with tags goes where the row without them does, unless that's the home page.
+  claim every place: Address {
+    every base in place.untagged() {
+      if covers(base, place, result.rows, new_site.live())
+          and result.rules.follow(place) returns _ {
+        result.rules.follow(place) == result.rows.get(base)?.outcome.target()
       }
     }
   }
@@ -347,10 +400,11 @@ pub fn settle(matches: [Match], entries: Map<Address, Entry>, new_site: Site) ->
     }
   }
 
-  // A query that's added to it goes where it does with the slash.
+  // A query that's added to it goes where it does with the slash, unless its tags tie it to
+  // another row.
   claim every long: Address {
     if long.short_spelling() is some(short)
-        and not (result.rows.has(short) or new_site.live().has(short)) {
+        and is_only_short(long, short, result.rows, new_site.live()) {
       result.rules.keeps_query_with(long, short, new_site.live())
     }
   }
@@ -359,11 +413,97 @@ pub fn settle(matches: [Match], entries: Map<Address, Entry>, new_site: Site) ->
   hidden = new_site.hidden()
   var rows = rows_for(matches, entries, live, hidden)
   share_fates(edit rows, new_site.endpoints())
+  rules = rules_of(rows, live, hidden)
+  Settlement { rows, rules }
+}
+
+// These claims are settle's, as far as they only depend on the rows.
+fn rules_of(rows: Map<Address, Row>, live: Set<Address>, hidden: Set<Address>) -> Rules {
+  proved require every place in hidden { not place.has_query() }
+
+  claim every place, row in rows { result.follow(place) == row.outcome.target() }
+  claim every place in live { result.follow(place) is none }
+  claim every place in hidden { rows.has(place) or result.follow(place) is none }
+  claim every _, row in rows {
+    if row.outcome is :redirect(target) { result.follow(target.address) is none }
+  }
+
+  claim every page in live {
+    every place: Address {
+      if page.has_query()
+          and place.has_query()
+          and place.path == page.path
+          and result.follow(place) is some(target) {
+        is_sent_by_row(place, target, rows)
+      }
+    }
+  }
+
+  claim every place: Address {
+    every base in place.untagged() {
+      if covers(base, place, rows, live) and result.follow(place) returns _ {
+        result.follow(place) == rows.get(base)?.outcome.target()
+      }
+    }
+  }
+
+  claim every place: Address {
+    if result.follow(place) is some(target) and target.may_be_home() {
+      rows.get(place) is some(row) and row.outcome == :redirect(target)
+    }
+  }
+
+  claim every long, row in rows {
+    if not long.has_query()
+        and long.short_spelling() is some(short)
+        and row.outcome is :redirect(target)
+        and not (rows.has(short) or live.has(short) or hidden.has(short)) {
+      result.follow(short) == if target.may_be_home() { none } else { some(target) }
+    }
+  }
+
+  claim every long, _ in rows {
+    if not long.has_query()
+        and long.short_spelling() is some(short)
+        and not rows.has(short)
+        and result.follow(long) returns _
+        and result.follow(short) is some(target) {
+      (result.follow(long) == target and result.follow(target.address) is none)
+        or result.has_rule_without_slash(short, target)
+    }
+  }
+
+  claim every long: Address {
+    if long.short_spelling() is some(short) and is_only_short(long, short, rows, live) {
+      result.keeps_query_with(long, short, live)
+    }
+  }
+
   var plan = plan_for(rows, live, hidden)
   spec accepted = plan
   plan.add_short_spellings()
   prove every place: Address {
     if place.has_query() { plan.knows(place) == (rows.has(place) or live.has(place)) }
+  }
+
+  prove every place: Address {
+    if place.has_query() { plan.moves.get(place) == rows.get(place)?.outcome.target() }
+  }
+
+  prove every base, target in plan.moves {
+    if plan.sends_tags(base, target) { rows.get(base)?.outcome.target() == target }
+  }
+
+  prove every place: Address {
+    every base in place.untagged() {
+      if covers(base, place, rows, live) { plan.is_nearest(base, place) and not plan.knows(place) }
+    }
+  }
+
+  prove every long: Address {
+    if long.short_spelling() is some(short) and is_only_short(long, short, rows, live) {
+      plan.treats_tags_alike(long, short)
+    }
   }
 
   prove every long, row in rows {
@@ -400,7 +540,7 @@ pub fn settle(matches: [Match], entries: Map<Address, Entry>, new_site: Site) ->
     }
   }
 
-  Settlement { rows, rules }
+  rules
 }
 
 fn rows_for(

@@ -64,6 +64,26 @@ pub fn Plan.settles_tags(self, place: Address) -> Bool {
   @knows(place) and not (@moves.get(place) is some(target) and target.may_be_home())
 }
 
+pub spec fn Plan.sends_tags(self, base: Address, target: Link) -> Bool {
+  @moves.get(base) == target and (base.has_query() or @moves_with_tags(base))
+}
+
+// Of the addresses that `place` only adds tags to, `base` is the longest that's known. It has a
+// query, and doesn't lead home.
+pub spec fn Plan.is_nearest(self, base: Address, place: Address) -> Bool {
+  base.has_query()
+    and @settles_tags(base)
+    and every other in place.untagged() { other.query.size <= base.query.size or not @knows(other) }
+}
+
+// Taking tags off the query leads to nothing that would set its two spellings apart.
+pub spec fn Plan.treats_tags_alike(self, long: Address, short: Address) -> Bool {
+  (every base in short.untagged() { not (base.has_query() and @knows(base)) })
+    and every base in long.untagged() {
+      not (base.has_query() and @moves.get(base) is some(target) and target.may_be_home())
+    }
+}
+
 // Returns whether a path's redirect is also for its tags, though the new site has queries there. It
 // isn't if it only goes with its slash, since the tags may have another fate with that.
 pub fn Plan.moves_with_tags(self, path: Address) -> Bool {

@@ -1,4 +1,6 @@
 // The condensed redirects: folder rules, and the exceptions that make them exact.
+part rules_lemmas
+
 import ./address { Address }
 import ./folder_rule { FolderRule }
 import ./link { Link }
@@ -19,11 +21,19 @@ pub type Rules {
 
 // Returns where a server with these rules sends a visitor, or none if it doesn't redirect.
 pub fn Rules.follow(self, place: Address) -> Link? {
-  if not @exceptions.has(place)
-      and place.untagged().first_where(p => @covers_tags(p)) is some(base) {
-    @follow_exactly(base)
+  if place.has_query() and not @exceptions.has(place) {
+    @follow_tagged(place)
   } else {
     @follow_exactly(place)
+  }
+}
+
+// A query with no line of its own goes by the longest address that it only adds tags to.
+fn Rules.follow_tagged(self, place: Address) -> Link? {
+  if place.untagged().first_where(base => @covers_tags(base)) is some(base) {
+    @follow_exactly(base)
+  } else {
+    @follow_query(place.without_query())
   }
 }
 
@@ -38,11 +48,7 @@ fn Rules.covers_tags(self, place: Address) -> Bool {
 
 fn Rules.follow_exactly(self, place: Address) -> Link? {
   if @exceptions.get(place) is some(exception) { return exception.target() }
-  if place.has_query() {
-    @follow_query(place.without_query())
-  } else {
-    follow_folders(@folders, place)
-  }
+  follow_folders(@folders, place)
 }
 
 // An exception for a path also holds when a visitor adds a query, such as a campaign tag. But one
@@ -87,11 +93,24 @@ pub fn Rules.carry_out(plan: Plan, take folders: List<FolderRule>) -> Rules {
   claim every place in plan.staying { result.follow(place) is none }
 
   // Where the new site answers queries at a path, visitors may add to them or ask for others. So
-  // only an accepted one is redirected.
+  // only an accepted one is redirected, with or without tags.
   claim every page in plan.live {
     every place: Address {
-      if page.has_query() and place.has_query() and place.path == page.path {
-        result.follow(place) == plan.moves.get(place)
+      if page.has_query()
+          and place.has_query()
+          and place.path == page.path
+          and result.follow(place) is some(target) {
+        plan.moves.get(place) == target
+          or any base in place.untagged() { plan.sends_tags(base, target) }
+      }
+    }
+  }
+
+  // Tags don't change where a query goes, unless that's the home page.
+  claim every place: Address {
+    every base in place.untagged() {
+      if plan.is_nearest(base, place) and not plan.knows(place) and result.follow(place) returns _ {
+        result.follow(place) == plan.moves.get(base)
       }
     }
   }
@@ -115,7 +134,9 @@ pub fn Rules.carry_out(plan: Plan, take folders: List<FolderRule>) -> Rules {
 
   // Where a path's two spellings go to one page, so do those of each of its queries.
   claim every long: Address {
-    if long.short_spelling() is some(short) and not plan.knows(short) {
+    if long.short_spelling() is some(short)
+        and not plan.knows(short)
+        and plan.treats_tags_alike(long, short) {
       result.keeps_query_with(long, short, plan.live)
     }
   }
@@ -125,7 +146,7 @@ pub fn Rules.carry_out(plan: Plan, take folders: List<FolderRule>) -> Rules {
 
   // Paths come first, because an exception for one changes what happens to its queries.
   for done, place in addresses {
-    invariant rules.only_redirects_as(plan) and rules.adds_only_as_needed(plan)
+    invariant rules.has_only_paths(plan) and rules.spares_as_needed(plan)
     invariant every i in 0..done {
       addresses[i].has_query()
         or (rules.obeys(plan, addresses[i]) and rules.guards_short(plan, addresses[i]))
@@ -137,21 +158,7 @@ pub fn Rules.carry_out(plan: Plan, take folders: List<FolderRule>) -> Rules {
   }
 
   rules.spare_queries(plan)
-
-  // A query's exception covers it with tags added, so the shorter queries come first.
-  queries = addresses.filter(place => place.has_query()).sorted_by(place => place.query.size)
-  for done, place in queries {
-    invariant rules.only_redirects_as(plan) and rules.spares_queries(plan)
-    invariant rules.adds_only_as_needed(plan)
-    invariant every long in plan.staying { long.has_query() or rules.guards_short(plan, long) }
-    invariant every i in 0..addresses.size {
-      (i >= done and addresses[i].has_query()) or rules.obeys(plan, addresses[i])
-    }
-
-    rules.correct(plan, place)
-    rules.correct_short_query(plan, place)
-  }
-
+  rules.correct_queries(plan)
   prove every place: Address {
     if plan.knows(place) { rules.obeys(plan, place) }
   }
@@ -167,16 +174,35 @@ pub fn Rules.carry_out(plan: Plan, take folders: List<FolderRule>) -> Rules {
     slash_rules_leave_short(rules.folders, long)
   }
 
-  rules
-}
-
-// If no rule applies to an address, then no rule for a slash applies to its short spelling.
-proof fn slash_rules_leave_short(folders: [FolderRule], long: Address) {
-  claim if long.short_spelling() is some(short)
-      and follow_folders(folders, long) returns none
-      and follow_folders(folders, short) is some(target) {
-    any rule in folders { rule.from.ending != "/" and rule.follow(short) == target }
+  prove every place: Address {
+    every base in place.untagged() {
+      if plan.is_nearest(base, place) and not plan.knows(place) and rules.follow(place) returns _ {
+        rules.follow(place) == plan.moves.get(base)
+      }
+    }
+  } by {
+    tags_are_kept(rules, plan, place, base)
   }
+
+  prove every place: Address {
+    if place.has_query() and rules.follow(place) is some(target) {
+      plan.moves.get(place) == target or rules.may_also_send(plan, place, target)
+    }
+  } by {
+    query_has_a_reason(rules, plan, place)
+  }
+
+  prove every long: Address {
+    if long.short_spelling() is some(short)
+        and not plan.knows(short)
+        and plan.treats_tags_alike(long, short) {
+      rules.keeps_query_with(long, short, plan.live)
+    }
+  } by {
+    query_is_kept(rules, plan, long)
+  }
+
+  rules
 }
 
 // A folder rule for another ending than a slash sends the address there.
@@ -216,17 +242,42 @@ spec fn Rules.guards_short(self, plan: Plan, long: Address) -> Bool {
   if @exceptions.has(long) and long.short_spelling() is some(short) { @obeys(plan, short) }
 }
 
-spec fn Rules.adds_only_as_needed(self, plan: Plan) -> Bool {
-  (every place, _ in @exceptions { plan.knows(place) or not place.has_query() })
+spec fn Rules.spares_as_needed(self, plan: Plan) -> Bool {
+  (every path in @tagged { @spared.has(path) and plan.moves_with_tags(path) })
     and every path in @spared {
       has_query_at(plan.live, path)
         or (plan.moves.get(path) is some(target) and target.may_be_home())
     }
 }
 
-spec fn Rules.only_redirects_as(self, plan: Plan) -> Bool {
+spec fn Rules.has_only_paths(self, plan: Plan) -> Bool {
   every place, exception in @exceptions {
-    if exception is :go_to(target) { plan.moves.get(place) == target }
+    not place.has_query() and exception.target() == plan.moves.get(place)
+  }
+}
+
+// A query's exception is as the plan says, or else is the one that it has with its slash.
+spec fn Rules.has_queries_as_due(self, plan: Plan) -> Bool {
+  every place, exception in @exceptions {
+    if not place.has_query() {
+      true
+    } else if plan.knows(place) {
+      exception.target() == plan.moves.get(place)
+        and (if place.short_spelling() is some(short) and @is_caught_with(place, short, plan) {
+          @exceptions.has(short)
+        })
+    } else {
+      place.long_spelling() is some(long)
+        and @is_caught_with(long, place, plan)
+        and @exceptions.get(long)?.for_short() == exception
+    }
+  }
+}
+
+// Nothing but the exceptions for queries differs.
+spec fn Rules.has_paths_of(self, was: Rules) -> Bool {
+  identical(self, Rules { ..was, exceptions: @exceptions }) and every path: Address {
+    path.has_query() or @exceptions.get(path) == was.exceptions.get(path)
   }
 }
 
@@ -238,14 +289,23 @@ spec fn Rules.spares_queries(self, plan: Plan) -> Bool {
 
 fn Rules.spare_queries(edit self, plan: Plan) {
   claim @spares_queries(plan)
-  claim if (old self).adds_only_as_needed(plan) { @adds_only_as_needed(plan) }
-  claim identical(self, Rules { ..old self, spared: @spared })
+  claim if (old self).spares_as_needed(plan) { @spares_as_needed(plan) }
+  claim identical(self, Rules { ..old self, spared: @spared, tagged: @tagged })
 
   for page in plan.live {
     path = page.without_query()
     if not page.has_query() or @follow_query(path) is none { continue }
     @spared.add(path)
     if plan.moves_with_tags(path) { @tagged.add(path) }
+  }
+}
+
+// An exception for this address changes nothing for any other whose query is no longer.
+spec fn Rules.follows_as_before(self, was: Rules, place: Address) -> Bool {
+  every other: Address {
+    if other != place and other.query.size <= place.query.size {
+      @follow(other) == was.follow(other)
+    }
   }
 }
 
@@ -256,18 +316,14 @@ fn Rules.correct(edit self, plan: Plan, place: Address) {
     other == place or @exceptions.get(other) == (old @exceptions).get(other)
   }
 
-  claim if (old self).obeys(plan, place) { identical(self, old self) }
-  claim if (old self).only_redirects_as(plan) { @only_redirects_as(plan) }
-  claim if place.has_query() and (old self).spares_queries(plan) { @spares_queries(plan) }
-  claim every other: Address {
-    if other != place and (place.has_query() or not other.has_query()) {
-      @follow(other) == (old self).follow(other)
-    }
-  }
+  claim if (old self).obeys(plan, place) and not place.has_query() { identical(self, old self) }
+  claim @exceptions.get(place) == (old @exceptions).get(place)
+    or (@exceptions.get(place) is some(exception) and exception.target() == plan.moves.get(place))
+  claim @follows_as_before(old self, place)
 
   wanted = plan.moves.get(place)
   if @follow(place) == wanted and not @may_pass_for_tagged(place) { return }
-  @exceptions[place] = if wanted is some(target) { :go_to(target) } else { :stay }
+  @except(place, if wanted is some(target) { :go_to(target) } else { :stay })
 }
 
 // With its last & encoded, /a?id=1&gclid=2&page=3 is /a?id=1 with one tag.
@@ -281,8 +337,8 @@ fn Rules.correct_short_path(edit self, plan: Plan, long: Address) {
   require not long.has_query()
 
   claim @guards_short(plan, long)
-  claim if (old self).only_redirects_as(plan) { @only_redirects_as(plan) }
-  claim if (old self).adds_only_as_needed(plan) { @adds_only_as_needed(plan) }
+  claim if (old self).has_only_paths(plan) { @has_only_paths(plan) }
+  claim if (old self).spares_as_needed(plan) { @spares_as_needed(plan) }
   claim every other: Address {
     if not other.has_query() and (old self).obeys(plan, other) {
       @obeys(plan, other) and @exceptions.has(other) == (old @exceptions).has(other)
@@ -298,11 +354,45 @@ fn Rules.correct_short_path(edit self, plan: Plan, long: Address) {
   }
 }
 
+// A query's exception covers it with tags added, so the shorter queries come first.
+fn Rules.correct_queries(edit self, plan: Plan) {
+  proved require @has_only_paths(plan)
+
+  claim @has_paths_of(old self) and @has_queries_as_due(plan)
+  claim every place: Address {
+    if place.has_query() and plan.knows(place) { @obeys(plan, place) }
+  }
+
+  queries = plan.addresses().filter(place => place.has_query()).sorted_by(place => place.query.size)
+  for done, place in queries {
+    invariant @has_paths_of(old self) and @has_queries_as_due(plan)
+    invariant every i in 0..done { @obeys(plan, queries[i]) }
+
+    @correct_query(plan, place)
+  }
+}
+
 // If /shop goes with /shop/, then it catches /shop?id=1, which has to go with /shop/?id=1.
-fn Rules.correct_short_query(edit self, plan: Plan, long: Address) {
-  short = long.short_spelling() else return
-  exception = @exceptions.get(long) else return
-  if @is_caught_with(long, short, plan) { @exceptions[short] = exception.for_short() }
+fn Rules.correct_query(edit self, plan: Plan, place: Address) {
+  proved require place.has_query() and plan.knows(place) and @has_queries_as_due(plan)
+
+  claim @has_paths_of(old self) and @has_queries_as_due(plan) and @obeys(plan, place)
+  claim every other: Address {
+    if other != place and other.query.size <= place.query.size and plan.knows(other) {
+      @follow(other) == (old self).follow(other)
+    }
+  }
+
+  @correct(plan, place)
+  short = place.short_spelling() else return
+  exception = @exceptions.get(place) else return
+  if @is_caught_with(place, short, plan) { @except(short, exception.for_short()) }
+}
+
+fn Rules.except(edit self, place: Address, take exception: Exception) {
+  claim @follows_as_before(old self, place)
+
+  @exceptions[place] = exception
 }
 
 fn Rules.is_caught_with(self, long: Address, short: Address, plan: Plan) -> Bool {
