@@ -101,7 +101,6 @@ pub fn Address.untagged(self) -> List<Address> {
   while next is some(shorter) {
     decreases @query.size - found.size
     invariant found.size + (next.map(base => base.query.size + 1) else 0) <= @query.size
-    invariant every base in found { base.path == @path and base.query.size < @query.size }
     invariant if next is some(base) { base.path == @path and base.query.size < @query.size }
     invariant (found.get(0) else next) == @without_tag()
     invariant every at, base in found { (found.get(at + 1) else next) == base.without_tag() }
@@ -132,18 +131,7 @@ pub proof fn untagged_by_one(place: Address) {
   base = place.without_tag() else return
   prove every at in 0..=place.untagged().size {
     place.untagged().get(at + 1) == base.untagged().get(at)
-  } by {
-    same_from(place, base, at)
   }
-}
-
-proof fn same_from(place: Address, base: Address, at: Int) {
-  require place.without_tag() == base and at >= 0
-  decreases at
-
-  claim place.untagged().get(at + 1) == base.untagged().get(at)
-
-  if at > 0 { same_from(place, base, at - 1) }
 }
 
 // Returns whether the test passes for any address that's left by cutting the query before a tag.

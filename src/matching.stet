@@ -293,6 +293,8 @@ fn contested_addresses(matches: [Match]) -> Set<Address> {
 fn Match.hold_back(edit self) {
   require @copies.is_empty() and @next is none
 
+  claim identical(self, Match { ..old self, finding: :two_pages })
+
   @finding = :two_pages
 }
 

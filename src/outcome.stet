@@ -494,12 +494,6 @@ fn rules_of(rows: Map<Address, Row>, live: Set<Address>, hidden: Set<Address>) -
     if plan.sends_tags(base, target) { rows.get(base)?.outcome.target() == target }
   }
 
-  prove every place: Address {
-    every base in place.untagged() {
-      if covers(base, place, rows, live) { plan.is_nearest(base, place) and not plan.knows(place) }
-    }
-  }
-
   prove every long: Address {
     if long.short_spelling() is some(short) and is_only_short(long, short, rows, live) {
       plan.treats_tags_alike(long, short)

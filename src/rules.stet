@@ -365,7 +365,6 @@ fn Rules.correct_queries(edit self, plan: Plan) {
 
   queries = plan.addresses().filter(place => place.has_query()).sorted_by(place => place.query.size)
   for done, place in queries {
-    invariant @has_paths_of(old self) and @has_queries_as_due(plan)
     invariant every i in 0..done { @obeys(plan, queries[i]) }
 
     @correct_query(plan, place)

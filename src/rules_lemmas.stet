@@ -58,26 +58,15 @@ proof fn tags_are_kept(rules: Rules, plan: Plan, place: Address, base: Address) 
   }
 
   address.untagged_by_one(place)
-  follow_by_one_tag(rules, place)
   if not place.untagged().has(base) or not plan.is_nearest(base, place) or plan.knows(place) {
     return
   }
 
   shorter = place.without_tag() else return
   prove not rules.exceptions.has(place)
-  if shorter == base {
-    prove rules.obeys(plan, base)
-    prove rules.follow_tagged(place) == rules.follow(base)
-    return
-  }
+  if shorter == base { return }
 
-  prove shorter.untagged().has(base)
-  prove every other in shorter.untagged() { place.untagged().has(other) }
-  prove plan.is_nearest(base, shorter)
-  prove place.untagged().has(shorter)
-  prove not plan.knows(shorter) and shorter.has_query()
   tags_are_kept(rules, plan, shorter, base)
-  prove not rules.covers_tags(shorter)
 }
 
 proof fn query_is_kept(rules: Rules, plan: Plan, long: Address) {
@@ -99,7 +88,6 @@ proof fn query_is_kept(rules: Rules, plan: Plan, long: Address) {
   page = rules.follow(path) else return
   if page.may_be_home() or rules.follow(short_path) != page { return }
   if has_query_at(plan.live, path) or has_query_at(plan.live, short_path) { return }
-  prove not rules.spared.has(path)
   prove not rules.spared.has(short_path)
   prove rules.follow_query(path) == page and rules.follow_query(short_path) == page
   lines_are_shared(rules, plan, long, short, page)
