@@ -5,9 +5,11 @@ import ./address { Address }
 
 pub type Link {
   pub readonly address: Address,
-  spelling: Text? = none,  // It only has one if that isn't the address's own.
-  saved: Text? = none,     // The same, as far as a saved copy can show it.
+  spelling: Box<Spelling>? = none,  // Few have one, since most are spelled as their address is.
 }
+
+// `saved` is as much of the text as a saved copy can show, unless that's just the address.
+data Spelling { text: Text, saved: Text? }
 
 pub Link is Equal
 
@@ -25,9 +27,9 @@ fn Link.spelled(take place: Address, path: Str, query: Str) -> Link {
     saved_path = saved_path.replace(encoded, plain)
   }
 
-  spelling = spelling_of(place, path, query)
+  text = spelling_of(place, path, query) else return Link.to(place)
   saved = spelling_of(place, saved_path, place.query)
-  Link { address: place, spelling, saved }
+  Link { address: place, spelling: Box.of(Spelling { text, saved }) }
 }
 
 fn spelling_of(place: Address, path: Str, query: Str) -> Text? {
@@ -64,7 +66,10 @@ fn respelled(written: Str) -> Text {
 }
 
 // Returns the link to the file that wget would save this one as.
-pub fn Link.as_saved(self) -> Link { Link { ..self, spelling: @saved } }
+pub fn Link.as_saved(self) -> Link {
+  text = @spelling?.saved else return Link.to(@address)
+  Link { address: @address, spelling: Box.of(Spelling { text, saved: text }) }
+}
 
 // Returns whether the link asks for one of a saved copy's files.
 pub fn Link.is_among(self, files: Set<Link>) -> Bool { files.has(self) or files.has(@as_saved()) }
@@ -81,7 +86,7 @@ pub fn Link.folders(self) -> List<Address> {
 }
 
 fn Link.has_plain_slash_after(self, folder: Address) -> Bool {
-  text = @saved else return true
+  text = @spelling?.saved else return true
   text.replace("%2F", "%").get(folder.path.size) == '/'
 }
 
@@ -105,4 +110,4 @@ pub fn Link.may_be_home(self) -> Bool { @address.may_be_home() }
 
 pub fn Link.is_plain(self) -> Bool { @spelling is none }
 
-pub fn Link.text(self) -> Text { @spelling else @address.text() }
+pub fn Link.text(self) -> Text { @spelling?.text else @address.text() }

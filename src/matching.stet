@@ -39,7 +39,7 @@ pub const max_listed = 5  // The sheet names this many pages in a remark, and co
 
 pub type Match {
   pub readonly addresses: List<Address>,
-  links: List<Link>,  // How its addresses are spelled.
+  links: List<Link> = [],  // Those of them that have an encoded slash.
   pub readonly title: Text,
   pub readonly candidates: List<Candidate>,
   pub readonly finding: Finding,
@@ -67,8 +67,10 @@ pub type Match {
   }
 
 pub fn Match.link_to(self, place: Address) -> Link {
-  @links.first_where(spelled => spelled.address == place) else panic("it's one of its addresses")
+  @links.first_where(spelled => spelled.address == place) else Link.to(place)
 }
+
+fn encoded(links: [Link]) -> List<Link> { links.filter(spelled => not spelled.is_plain()) }
 
 pub fn Match.best(self) -> Link? { @candidates.first()?.link else @copies.first() }
 
@@ -136,12 +138,18 @@ pub fn Match.new(page: Page, take candidates: List<Candidate>) -> Match {
   }
 
   title = page.document.title
-  Match { addresses: page.addresses(), links: page.links(), title, candidates, finding }
+  Match { addresses: page.addresses(), links: encoded(page.links()), title, candidates, finding }
 }
 
 fn Match.not_saved(place: Address, old_site: Site) -> Match {
   folder = old_site.folders.get(place) else panic("it's a folder's name")
-  Match { addresses: [place], links: [folder], title: "", candidates: [], finding: :not_saved }
+  Match {
+    addresses: [place],
+    links: encoded([folder]),
+    title: "",
+    candidates: [],
+    finding: :not_saved,
+  }
 }
 
 // Returns a match for each page that the old copy holds, or shows to be missing. A missing one has
@@ -177,7 +185,7 @@ fn Match.listed(place: Link, next: Link?, take copies: List<Link>) -> Match {
 
   Match {
     addresses: [place.address],
-    links: [place],
+    links: encoded([place]),
     title: "",
     candidates: [],
     finding,
@@ -279,11 +287,10 @@ fn contested_addresses(matches: [Match]) -> Set<Address> {
   var first_seen = Map<Address, (Link, Link?)>(), contested = Set<Address>()
   for found in matches {
     target = if found.finding.is_strong { found.best() } else { none }
-    for spelled in found.links {
-      (other, other_target) = first_seen.get_or_insert(spelled.address, (spelled, target))
-      if other != spelled and (target is none or target != other_target) {
-        contested.add(spelled.address)
-      }
+    for place in found.addresses {
+      spelled = found.link_to(place)
+      (other, other_target) = first_seen.get_or_insert(place, (spelled, target))
+      if other != spelled and (target is none or target != other_target) { contested.add(place) }
     }
   }
 
@@ -308,7 +315,7 @@ fn suitors(matches: [Match], counts: fn(Match, Int, Candidate) -> Bool) -> Map<L
     for rank, candidate in found.candidates {
       if not counts(found, rank, candidate) { continue }
       groups.get_or_insert(candidate.link, [])
-        .push(Suitor { link: found.links[0], page, candidate })
+        .push(Suitor { link: found.link_to(found.addresses[0]), page, candidate })
     }
   }
 
