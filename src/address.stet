@@ -42,11 +42,11 @@ pub fn Address.parse_path(text: Str) -> Address? {
   Address.of_bytes(try path.bytes.percent_decode(), try (query else "").bytes.percent_decode())
 }
 
-// Returns where a link on this page leads, whatever its host, or none if it isn't a web address.
-pub fn Address.resolve(self, href: Str) -> Address? {
+// Returns where a link on a page leads, whatever its host, or none if it isn't a web address.
+pub fn resolve(page: Str, href: Str) -> Address? {
   // Browsers drop tabs and line breaks, and take a backslash for a slash.
   link = href.trim().cut('#').0.split_in(breaks).list().join("").replace("\\", "/")
-  whole = try url.resolve_as_written("http://host{@text()}", link.replace(" ", "%20"))
+  whole = try url.resolve_as_written("http://host{page}", link.replace(" ", "%20"))
   (scheme, rest) = whole.cut(':')
   if scheme.lower_ascii()[..] is not "http" | "https" { return none }
   Address.parse(try url.repair("http://host{without_host(try rest)}"))

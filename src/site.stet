@@ -160,16 +160,16 @@ fn Site.add(edit self, file: Link, take parsed: Document?) {
   }
 
   // The links aren't kept, since a large menu on every page would take more memory than the text.
-  @note_links(page.link.address, replace(edit page.document.links, []))
+  @note_links(page.link.text(), replace(edit page.document.links, []))
   @pages.push(page)
 }
 
-fn Site.note_links(edit self, page: Address, links: [Text]) {
+fn Site.note_links(edit self, page: Str, links: [Text]) {
   for href in links {
     // Resolving is slow, and most links are in every page's menu.
     if @followed.has(href) { continue }
     if address.is_absolute(href) { @followed.add(href) }
-    place = page.resolve(href) else continue
+    place = address.resolve(page, href) else continue
     if not place.has_query() and @folders.has(place) { @linked.add(place) }
   }
 }

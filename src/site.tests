@@ -201,6 +201,11 @@ test "the same relative link leads to a different folder from each page" {
   expect site.unsaved() == [at("/de/shop"), at("/en/shop")]
 }
 
+test "a relative link isn't resolved from a page's encoded slash" {
+  site = site_of([("tag/AC%2FDC/index.html", "<a href=../all>"), ("tag/all/a", "")])
+  expect site.unsaved() == [at("/tag/all")]
+}
+
 table Name         | on_disk: Str      | is_page_like: Bool {
   bare             | "b"               | true
   in_dotted_folder | "v1.2/b"          | true
