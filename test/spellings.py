@@ -136,8 +136,8 @@ def check_encodings(top, site, wanted, rng):
             assert follow(link) == wanted[place], (top, link)
         for link in encodings(rng, with_query(place, "gclid&utm_id=7&fbclid=a-b")):
             # The line of a row that leads home doesn't cover tags, so another row's may.
-            is_right = follow(link) != "/" if wanted[place] == "/" else follow(link) == wanted[place]
-            assert is_right, (top, link)
+            answer = follow(link)
+            assert answer != "/" if wanted[place] == "/" else answer == wanted[place], (top, link)
 
     assert run(top).keys() == set(map(address_of, site.old)), top
     places = [place for place in map(address_of, site.old) if not place.endswith("&")
@@ -200,6 +200,8 @@ def check_classic_asp(top):
     for follow in servers_for(top):
         assert follow("/p.asp?item=green%2Dtea") == "/y.html"
         assert follow("/p.asp?x=b%26c") is None
+        # This would never end if a line tried each %26 as the end of a tag.
+        assert follow("/p.asp?item=green-tea" + "%26utm_id=7" * 500 + "&x") == "/x.html"
 
 
 check_classic_asp("asp")
@@ -214,5 +216,6 @@ for seed in range(20):
     rng = random.Random(seed)
     top, site = f"marks-{seed}", punctuated_site(rng)
     check_encodings(top, site, decide(top, site), rng)
-kinds = sum((check_targets(f"targets-{seed}", random.Random(seed)) for seed in range(20)), Counter())
+kinds = sum((check_targets(f"targets-{seed}", random.Random(seed)) for seed in range(20)),
+            Counter())
 assert kinds["folder", "renamed"] and kinds["folder", "page"], kinds
