@@ -1,7 +1,8 @@
 # Notes
 
 ## Open questions
-None.
+- If the new copy lacks /, an old /index.php still follows its text, to /en/about/ say, with no review. Should it always exist, as / does?
+- Wget saves a query's `/` as `%2F` however it was written, so a suggested match has it plain, as in ?go=a/b. Should `%2F` there be taken as encoded, as it is in a path?
 
 ## Rules that must always hold
 1. Every accepted old address leads to exactly its chosen page.

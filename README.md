@@ -104,7 +104,8 @@ A match is only accepted if it scores at least 55, leads every other candidate b
 ## What's proved
 These hold for the rows and rules in memory, whichever folder rules the program chose. They don't cover the files that it writes, or rule out a panic. They also take each address as the program read it, and know the new site only by its copy. So a server can still do something else:
 - An address that the copy lacks may be redirected, unless it's / itself.
-- An address with an encoded character such as `%26`, `%2B`, `%2D`, `%2F` or `%3F` may be missed or sent to the wrong page, and a redirect to it may be misspelled. REVIEWS.md has examples.
+- An address with `%3F` in its path, or an encoded letter or digit in its query, may be missed or sent to the wrong page. REVIEWS.md has examples of the first.
+- A redirect may lead to an address that differs from its page's in how `& + = ;` are encoded, since the copy can't show that.
 
 Below, an address "may still exist" if the new copy has a folder of that name with a file somewhere in it. An empty folder isn't noticed.
 
@@ -114,13 +115,14 @@ Where visitors go:
 - The address / is never redirected, even if the new copy has no page there.
 - No file of the new copy is redirected. If it's an index, nor is its folder, with or without the slash.
 - An address that may still exist is only redirected by a decision on its own row.
-- Where the new copy has a page with a query, no other query at that path is redirected unless it was accepted.
+- Where the new copy has a page with a query, no other query at that path is redirected unless it was accepted, or only adds tags to an address that was.
+- A link that only adds tags to a row's query goes where that row does, unless that's the home page. The exceptions are that the link has a row or still exists, with all of those tags or with some.
 - No address at all leads to /, or to /index.php and its like, unless it was accepted for it. A language's front page, such as /en/, has no such protection.
 
 A slash that's left off:
 - If the row /about/ is redirected, /about goes straight to the same page. The exceptions are that /about has a row, still exists or may, or would lead to the home page. This doesn't cover a row that has a query, or ends in // or /index.html/.
 - If /about/ has a row and /about doesn't, /about never goes anywhere else, unless a folder rule for addresses without a slash catches it.
-- If both go to one page that isn't the home page, /about?x goes where /about/?x does, but never to the home page. The exceptions are that /about?x has a row, or the new copy has a query at either path.
+- If both go to one page that isn't the home page, /about?x goes where /about/?x does, but never to the home page. The exceptions are that /about?x has a row, or the new copy has a query at either path. If x ends in tags, it's also an exception that what's left of it with fewer has a row at /about, or leads home at /about/.
 
 The sheet:
 - Every address of an old page that was found, or found to be missing, has a row. So has every address that was read from the list. Each decision and note that was read from the sheet is in its row.
@@ -136,8 +138,9 @@ The sheet:
 - That both of a page's rows show that page, even if wget saved one of its addresses twice.
 - Finding the pages that weren't saved, on generated folders and links.
 - Reading the list, finding the files with the same bytes (by their SHA-256), the visits, the order of the rows, and the best match that a listed address shows. Generated lists are compared with a plain model and followed through both servers' files, and one of 200,000 lines is timed.
-- The scores, and which finding a page gets. Generated families of near twins check that none is sent to another's page, generated blogs that a dropped post isn't sent to a listing of its opening, and generated sections that a sidebar alone is no match.
-- That a redirected address still goes to its page when a visitor adds a query, such as ?utm_source=mail.
+- The scores and the other figures, and which finding a page gets. Generated families of near twins check that none is sent to another's page, generated blogs that a dropped post isn't sent to a listing of its opening, and generated sections that a sidebar alone is no match, even where several pages have no other text.
+- That a redirected address with no query still goes to its page when a visitor adds one, such as ?utm_source=mail, and which parameters are tags.
+- That encoding a query's punctuation changes neither its row nor where it goes, and that a decision's `/ & + = ;` are read and written as typed. test/spellings.py asks both servers' files for generated rows with tags and in many encodings, and follows generated decisions.
 - That an address's two spellings share a line, and what becomes of the other shorter spellings and their queries, such as those that only a folder rule knows. Generated sites are tried at every spelling.
 - That the list is short, and that one very long page doesn't slow the run much.
 - Writing the sheet and reading it back, on generated decisions and notes, and that decisions survive a later run or a crash.
