@@ -117,6 +117,15 @@ proof fn lines_are_shared(rules: Rules, plan: Plan, long: Address, short: Addres
     prove plan.treats_tags_alike(base, short_base)
     lines_are_shared(rules, plan, base, short_base, page)
     prove long.untagged().has(base) and short.untagged().has(short_base)
+    if base.has_query() {
+      prove not plan.knows(short_base)
+      prove rules.exceptions.get(short_base) == rules.exceptions.get(base)?.for_short()
+      prove rules.exceptions.get(base) is not some(:go_to(_)) or rules.covers_tags(base)
+    } else {
+      prove base == long.without_query() and short_base == short.without_query()
+      prove not rules.tagged.has(base) and not rules.tagged.has(short_base)
+    }
+
     prove rules.covers_tags(base) == rules.covers_tags(short_base)
   }
 }
