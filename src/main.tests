@@ -262,6 +262,8 @@ table Short | title: Str      | text: Str {
   store     | "Store"         | "Browse every blend that we stock, sorted by region, strength and price, with free delivery on larger orders"
   company   | "Company"       | "We began with a borrowed cart and a single kettle, and grew slowly by word of mouth alone"
   jobs      | "Vacancies"     | "An apprentice is wanted for early shifts, with full training given and a hot breakfast included daily"
+  bread     | "Bread"         | "Every loaf rises slowly overnight, then bakes on hot stone until its crust turns dark and starts to sing"
+  contact   | "Find us"       | "Ring before noon or call in beside the clock tower, where two parking bays are kept free behind our yard"
 }
 
 fn save_short(path: Str, page: Short, notice: Str = "", meta: Str = "", menu: Str = "") {
@@ -1197,5 +1199,121 @@ test "a decision can't lead to a path whose slash the new copy spells the other 
     decide("/food.html,,{target},\n")
     problem = "/food.html can't lead to {target}, which is missing or forwards elsewhere"
     expect run_command("old new out") == refusal("out/review.csv: {problem}")
+  })
+}
+
+fn with_kept_pages(scene: fn()) {
+  with_home_pages(() => {
+    for side in ["old", "new"] { save_short("{side}/contact.html", :contact) }
+    scene()
+  })
+}
+
+test "a split page goes to review, and a folder of combined pages takes one rule" with scenarios {
+  ann = "<h2>Ann</h2><p>Ann learned her craft in three countries and still weighs each batch twice"
+    + " before anyone else arrives at work</p>"
+  bo = "<h2>Bo</h2><p>Bo drives the blue van across town at dawn and knows which customers like"
+    + " their parcels left round the back</p>"
+  with_kept_pages(() => {
+    write_file("old/menu.html", "<title>Menu</title><p>{Short.tea.text}<p>{Short.bread.text}")
+    save_short("new/tea.html", :tea)
+    save_short("new/bread.html", :bread)
+    write_file("old/staff/ann.html", "<title>Ann</title>{ann}")
+    write_file("old/staff/bo.html", "<title>Bo</title>{bo}")
+    write_file("new/team/index.html", "<title>Team</title>{ann}{bo}")
+    expect run_command("old new out")
+      == counts(redirected: 2, still_there: 2, to_review: 1, folders: 1, lines: 0)
+    expect addresses_found("split").keys() == ["/menu.html"]
+    expect addresses_found("combined").keys() == ["/staff/ann.html", "/staff/bo.html"]
+  })
+}
+
+test "a dropped product goes to review, and its sister is redirected" with scenarios {
+  pot = "<p>Thrown by hand from local clay and fired twice, this pot holds six cups, pours without"
+    + " dripping and keeps its heat through a long breakfast, though it should be rinsed in warm"
+    + " water only and never put into a dishwasher or onto an open flame</p>"
+  with_kept_pages(() => {
+    write_file("old/red.html", "<title>Red pot</title>{pot}")
+    write_file("old/blue.html", "<title>Blue pot</title>{pot}")
+    write_file("new/blue-pot/index.html", "<title>Blue pot</title>{pot}")
+    expect run_command("old new out") == counts(redirected: 1, still_there: 2, to_review: 1)
+    expect cell("/red.html", "finding") == "lookalike"
+      and nginx_target("/blue.html") == "/blue-pot/"
+  })
+}
+
+test "different old pages at /a%2Fb and /a/b share one row in review" with scenarios {
+  with_kept_pages(() => {
+    for path in ["old/a%2Fb.html", "new/tea.html"] { save_short(path, :tea) }
+    for path in ["old/a/b.html", "new/bread.html"] { save_short(path, :bread) }
+    expect run_command("old new out") == counts(redirected: 0, still_there: 2, to_review: 1)
+    expect addresses_found("two pages").size == 1
+  })
+}
+
+test "an old /index.php goes by its own row, even if the new copy lacks /" with scenarios {
+  scenarios.run(main, autostart: false, () => {
+    for side in ["old", "new"] { save_short("{side}/contact.html", :contact) }
+    for path in ["old/index.php", "new/en/index.html"] { save_short(path, :home) }
+    expect run_command("old new out") == counts(redirected: 1, still_there: 2)
+    expect nginx_target("/index.php") == "/en/" and cell("/", "status") == "still exists"
+  })
+}
+
+test "%2F in a saved query is a plain slash" with scenarios {
+  with_kept_pages(() => {
+    for path in ["old/go.php?to=a%2Fb", "new/tea.html"] { save_short(path, :tea) }
+    list = "address,visits\n/go.php?to=a/b,1\n/go.php?to=a%2Fb,2\n/go.php?to=a%2fb&gclid=7,4\n"
+    write_file("list.csv", list)
+    expect run_with_list() == counts(redirected: 1, still_there: 2, visits: "7 of 7")
+    expect cell("/go.php?to=a/b", "visits") == "7"
+  })
+}
+
+test "a moved path takes a second line if the new copy has a query there" with scenarios {
+  with_kept_pages(() => {
+    for path in ["old/s.php", "new/tea.html"] { save_short(path, :tea) }
+    save_short("new/s.php?id=1", :bread)
+    expect run_command("old new out") == counts(redirected: 1, still_there: 2, lines: 2)
+  })
+}
+
+test "a sheet may be saved with semicolons, and with its columns moved" with scenarios {
+  with_kept_pages(() => {
+    save_short("old/jobs.html", :jobs)
+    for path in ["old/green.html", "new/tea.html"] { save_short(path, :tea) }
+    save_short("new/bread.html", :bread)
+    rows = "asked, by phone;Accept;/bread.html;/jobs.html\r\n;NONE;/tea.html;/green.html\r\n"
+    write_file("out/review.csv", "note;decision;best match;old address\r\n{rows}")
+    expect run_command("old new out") == counts(redirected: 1, still_there: 2, declined: 1)
+    expect nginx_target("/jobs.html") == "/bread.html"
+    expect cell("/jobs.html", "note") == "asked, by phone"
+  })
+}
+
+test "the output folder can't be inside a site" with scenarios {
+  out = each("old/out", "new/out")
+  with_kept_pages(() => {
+    expect run_command("old new {out}") == refusal("{out} is inside one of the sites")
+    expect read_file("{out}/review.csv") is none
+  })
+}
+
+test "a refusal quotes a row's address as it was typed, if that has an encoded slash"
+    with scenarios {
+  (typed, named) = each(
+    ("/a%2fb/index.html", "/a%2fb/index.html"),
+    ("https://tea.example/a%2Fb#top", "https://tea.example/a%2Fb#top"),
+    ("https://tea.example/a/b/index.html?c%2Fd", "/a/b/?c/d"),
+  )
+
+  with_kept_pages(() => {
+    decide("{typed},,none,\n")
+    problem = "{named} isn't an old page, so delete its row, or give it in a file with --list"
+    expect run_command("old new out") == refusal("out/review.csv: {problem}")
+
+    decide("{typed},,none,\n{typed},,none,\n")
+    expect run_command("old new out")
+      == refusal("out/review.csv: row 3: {named} is filled in twice")
   })
 }
