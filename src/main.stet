@@ -5,6 +5,7 @@ import cli
 import io
 import system
 import ./decisions
+import ./feasibility
 import ./listing { Listing }
 import ./matching { Match }
 import ./outcome { Settlement }
@@ -95,7 +96,7 @@ fn save(matches: [Match], new_site: Site, list: Listing?, out: Path) -> Settleme
   var settled: Settlement? = none
   io.update("{out}/review.csv", earlier => {
     entries = if earlier is some(bytes) { decisions.read_entries(bytes) } else { Map() }
-    outcome.check_entries(entries, matches, new_site)
+    feasibility.check_entries(entries, matches, new_site)
     settlement = outcome.settle(matches, entries, new_site)
     text = sheet.write(settlement.rows, list)
     settled = settlement

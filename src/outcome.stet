@@ -1,8 +1,9 @@
 // Settles what happens to each old address, and makes the rules that carry that out.
 import ./address { Address }
-import ./chains { Chains, End }
 import ./condense
-import ./decisions { Decision, Entry, SheetError }
+import ./decisions { Decision, Entry }
+import ./fates { is_inherited, is_unbroken_loop, share_fates, shares_fate }
+import ./feasibility { is_feasible }
 import ./link { Link }
 import ./matching { Match }
 import ./plan { Plan }
@@ -29,12 +30,6 @@ pub data Row {
   follows: Address? = none,  // The page's other address, if the decision for that one applies here.
   outcome: Outcome,
   destination: Link? = none,  // Where an earlier redirect's chain leads, or would.
-}
-
-// Returns the address whose fate the row shares, if it's an earlier redirect and nothing outranks
-// that.
-fn Row.waits_on(self) -> Link? {
-  if @presence is :gone and @entry.decision is none { @found.next } else { none }
 }
 
 // The decision that applies to a row.
@@ -74,31 +69,6 @@ spec fn has_safe_copy(found: Match) -> Bool {
   found.copies.first() is some(target) and is_only_copy(found, target)
 }
 
-// An earlier redirect that's gone, and has no decision of its own.
-spec fn is_inherited(row: Row) -> Bool {
-  row.found.finding is :earlier_redirect and row.presence is :gone and row.entry.decision is none
-}
-
-// These earlier redirects only lead to each other, and none exists or was decided.
-spec fn is_unbroken_loop(ring: Set<Address>, rows: Map<Address, Row>) -> Bool {
-  every place in ring {
-    rows.get(place) is some(row)
-      and is_inherited(row)
-      and row.found.next is some(next)
-      and ring.has(next.address)
-  }
-}
-
-// The outcome is what an earlier redirect is owed, given that of its next address.
-spec fn shares_fate(outcome: Outcome, next: Link, of_next: Outcome, can_name_next: Bool) -> Bool {
-  outcome == match of_next {
-    :unchanged if can_name_next and not next.may_be_home() => Outcome.redirect(next)
-    :redirect(target) if not target.may_be_home() => :redirect(target)
-    :declined => :declined
-    else => :review
-  }
-}
-
 // The row has the outcome that it's owed. An address that exists outranks a decision, and a
 // decision outranks a match.
 spec fn is_due(row: Row, decision: Decision?) -> Bool {
@@ -135,57 +105,14 @@ fn outcome_of(found: Match, decision: Decision?, presence: Presence) -> Outcome 
     some(:redirect(chosen)) => :redirect(chosen)
     some(:no_redirect) => :declined
     none if presence is :gone and found.finding.is_strong => :redirect(found.candidates[0].link)
-    none if presence is :gone and found.finding is :same_file => outcome_toward(found.copies[0])
+    none if presence is :gone and found.finding is :same_file => Outcome.toward(found.copies[0])
     none => :review
   }
 }
 
 // Bytes or an earlier redirect aren't enough to lead an address to the home page.
-fn outcome_toward(target: Link) -> Outcome {
+pub fn Outcome.toward(target: Link) -> Outcome {
   if target.may_be_home() { :review } else { :redirect(target) }
-}
-
-// The entry is for an old address. If it chooses a page, that's one where a visit ends.
-spec fn is_feasible(place: Address, entry: Entry, matches: [Match], new_site: Site) -> Bool {
-  (any found in matches { found.addresses.has(place) })
-    and (if entry.decision is some(:redirect(target)) {
-      not new_site.live().has(place) and new_site.is_endpoint(target)
-    })
-}
-
-// Refuses an entry that couldn't be carried out, or that the next sheet would have no row for.
-pub fn check_entries(entries: Map<Address, Entry>, matches: [Match], new_site: Site) {
-  claim succeeds == every place, entry in entries { is_feasible(place, entry, matches, new_site) }
-
-  old_addresses = Set.of(matches.flat_map(found => found.addresses))
-  live = new_site.live()
-  endpoints = new_site.endpoints()
-  for place, entry in entries {
-    if not old_addresses.has(place) {
-      fail refusal(
-        place,
-        entry,
-        "isn't an old page, so delete its row, or give it in a file with --list",
-      )
-    }
-
-    some(:redirect(target)) = entry.decision else continue
-    if live.has(place) {
-      fail refusal(place, entry, "still exists, so it can't be redirected")
-    }
-
-    if not target.is_among(endpoints) {
-      fail refusal(
-        place,
-        entry,
-        "can't lead to {target.text()}, which is missing or forwards elsewhere",
-      )
-    }
-  }
-}
-
-fn refusal(place: Address, entry: Entry, problem: Str) -> SheetError {
-  SheetError { message: "{entry.row_name else place.text()} {problem}" }
 }
 
 pub spec fn suggests_endpoints(matches: [Match], new_site: Site) -> Bool {
@@ -584,149 +511,6 @@ fn rows_for(
   }
 
   rows
-}
-
-// What becomes of an earlier redirect, going by the end of its chain.
-data Fate { outcome: Outcome, destination: Link? = none }
-
-spec fn is_offered(
-  outcome: Outcome,
-  end: End,
-  rows: Map<Address, Row>,
-  endpoints: Set<Link>,
-) -> Bool {
-  :at(last) = end else return outcome is :review
-  rows.get(last.address) is some(row)
-    and shares_fate(outcome, last, row.outcome, last.is_among(endpoints))
-}
-
-fn fate_at(end: End, rows: Map<Address, Row>, endpoints: Set<Link>) -> Fate {
-  claim is_offered(result.outcome, end, rows, endpoints)
-
-  :at(last) = end else return Fate { outcome: :review }
-  row = rows.get(last.address) else panic("a next address has a row")
-  match row.outcome {
-    :unchanged if last.is_among(endpoints) => Fate {
-      outcome: outcome_toward(last),
-      destination: last,
-    }
-    :unchanged => Fate { outcome: :review }
-    :redirect(target) => Fate { outcome: outcome_toward(target), destination: target }
-    :declined => Fate { outcome: :declined }
-    :review => Fate { outcome: :review, destination: row.found.best() }
-  }
-}
-
-// Returns the fate that each earlier redirect's next address offers it.
-fn fates_of(rows: Map<Address, Row>, followed: Chains, endpoints: Set<Link>) -> Map<Address, Fate> {
-  claim every place, row in rows {
-    if row.found.next is some(next) {
-      result.get(place) is some(fate)
-        and is_offered(fate.outcome, followed.end_from(next), rows, endpoints)
-    }
-  }
-
-  var fates = Map<Address, Fate>()
-  for place, row in rows {
-    next = row.found.next else continue
-    fates[place] = fate_at(followed.end_from(next), rows, endpoints)
-  }
-
-  fates
-}
-
-fn steps_of(rows: Map<Address, Row>) -> Map<Address, Link> {
-  claim every place: Address {
-    result.get(place)
-      == if rows.get(place) is some(row) and is_inherited(row) { row.found.next } else { none }
-  }
-
-  var steps = Map<Address, Link>()
-  for place, row in rows {
-    if row.waits_on() is some(next) { steps[place] = next }
-  }
-
-  steps
-}
-
-fn share_fates(edit rows: Map<Address, Row>, endpoints: Set<Link>) {
-  claim every place: Address { rows.has(place) == (old rows).has(place) }
-  claim every place, row in rows {
-    (old rows).get(place) is some(was)
-      and identical(row, Row { ..was, outcome: row.outcome, destination: row.destination })
-      and (is_inherited(row) or row.outcome == was.outcome)
-  }
-
-  claim every _, row in rows {
-    if is_inherited(row) {
-      row.found.next is some(next)
-        and rows.get(next.address) is some(next_row)
-        and shares_fate(row.outcome, next, next_row.outcome, next.is_among(endpoints))
-    }
-  }
-
-  claim every _, row in rows {
-    if row.outcome is :redirect(target) {
-      target.is_among(endpoints) or any _, was in old rows { was.outcome == row.outcome }
-    }
-  }
-
-  claim every ring: Set<Address> {
-    if is_unbroken_loop(ring, rows) {
-      every place in ring { rows.get(place)?.outcome == :review }
-    }
-  }
-
-  followed = Chains(steps_of(rows))
-  fates = fates_of(rows, followed, endpoints)
-  spec before = rows
-  apply_fates(edit rows, fates)
-  prove every place, row in rows {
-    before.get(place) is some(was)
-      and is_inherited(row) == is_inherited(was)
-      and row.found.next == was.found.next
-      and (if is_inherited(row) {
-        is_offered(row.outcome, followed.end_from(Link.to(place)), before, endpoints)
-      } else {
-        row.outcome == was.outcome
-      })
-  }
-
-  prove every ring: Set<Address> {
-    if is_unbroken_loop(ring, rows) { chains.has_no_exit(ring, followed.steps) }
-  }
-}
-
-// Only an inherited outcome changes, and the destination that the sheet shows.
-spec fn has_taken(row: Row, was: Row, fate: Fate?) -> Bool {
-  identical(row, Row { ..was, outcome: row.outcome, destination: row.destination })
-    and row.outcome
-      == if is_inherited(was) and fate is some(given) { given.outcome } else { was.outcome }
-}
-
-fn Row.take_fate(edit self, fate: Fate) {
-  claim has_taken(self, old self, fate)
-
-  @destination = fate.destination
-  if @waits_on() is not none { @outcome = fate.outcome }
-}
-
-fn apply_fates(edit rows: Map<Address, Row>, fates: Map<Address, Fate>) {
-  claim every place: Address { rows.has(place) == (old rows).has(place) }
-  claim every place, row in rows {
-    (old rows).get(place) is some(was) and has_taken(row, was, fates.get(place))
-  }
-
-  for place, fate in fates {
-    invariant every other: Address { rows.has(other) == (old rows).has(other) }
-    invariant every other, row in rows {
-      (old rows).get(other) is some(was)
-        and has_taken(row, was, if _rest.has(other) { none } else { fates.get(other) })
-    }
-
-    edit row = rows.get(place) else panic("a fate is for a row")
-    row.take_fate(fate)
-  }
 }
 
 fn plan_for(rows: Map<Address, Row>, live: Set<Address>, hidden: Set<Address>) -> Plan {
