@@ -8,9 +8,9 @@ import ./decisions
 import ./feasibility
 import ./listing { Listing }
 import ./matching { Match }
-import ./outcome { Settlement }
 import ./same_files
 import ./server_config
+import ./settlement { Settlement, settle, suggests_endpoints }
 import ./sheet
 import ./site { Site }
 
@@ -87,7 +87,7 @@ fn run(old_folder: Path, new_folder: Path, out: Path, list_file: Path?) {
 }
 
 fn save(matches: [Match], new_site: Site, list: Listing?, out: Path) -> Settlement {
-  proved require outcome.suggests_endpoints(matches, new_site)
+  proved require suggests_endpoints(matches, new_site)
 
   io.make_folders(out)
   _lock = io.lock("{out}/")  // Two runs at once would otherwise leave a mix of their files.
@@ -97,7 +97,7 @@ fn save(matches: [Match], new_site: Site, list: Listing?, out: Path) -> Settleme
   io.update("{out}/review.csv", earlier => {
     entries = if earlier is some(bytes) { decisions.read_entries(bytes) } else { Map() }
     feasibility.check_entries(entries, matches, new_site)
-    settlement = outcome.settle(matches, entries, new_site)
+    settlement = settle(matches, entries, new_site)
     text = sheet.write(settlement.rows, list)
     settled = settlement
     text.into_bytes()

@@ -4,6 +4,7 @@ import server/scenarios {
   CommandResult, check_all_or_nothing, check_concurrent, read_file, run_command, write_file,
 }
 import ./helpers { prose }
+import ./outcome
 
 fn save_page(path: Str, title: Str, topics: [Str]) {
   text = topics.map(topic => "<p>{prose(topic)}").join("")
