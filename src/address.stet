@@ -1,4 +1,4 @@
-// An address on the site, in one spelling, so that `==` tells whether two are the same.
+// An address on the site, written just one way, so that `==` tells whether two are the same.
 import system
 import url
 
@@ -178,9 +178,10 @@ pub fn Address.without_slash(self) -> Address? {
   Address { path: try @path.strip_suffix("/"), query: @query }
 }
 
-// Returns what a visitor asks for by leaving off the last slash. There's none for /a// or
-// /a/index.html/, since what's left is /a/, which is another page.
-pub fn Address.short_spelling(self) -> Address? {
+// Returns what a visitor asks for by leaving off the last slash: /a is the short form of /a/, which
+// is its long form. There's none for /a// or /a/index.html/, since what's left is another page,
+// /a/.
+pub fn Address.short_form(self) -> Address? {
   claim (result is not none)
     == (@path.ends_with("/")
       and @path != "/"
@@ -193,10 +194,10 @@ pub fn Address.short_spelling(self) -> Address? {
   if short.path.ends_with("/") or short.path.ends_with("/index.html") { none } else { short }
 }
 
-// Returns the address that this is the short spelling of.
-pub fn Address.long_spelling(self) -> Address? {
+// Returns the address that this is the short form of.
+pub fn Address.long_form(self) -> Address? {
   claim every long: Address {
-    if long.short_spelling() == self { result == long }
+    if long.short_form() == self { result == long }
   }
 
   claim if result is some(long) { long.path == @path + "/" and long.query == @query }

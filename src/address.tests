@@ -29,13 +29,13 @@ test "an address reads back as it was written" (name: Text, depth: Bool) {
   expect at(file.text()) == file
 }
 
-test "an address has a short spelling if its last slash is all that sets it apart" {
+test "an address has a short form if its last slash is all that sets it apart" {
   (long, short) = each(("/a/", "/a"), ("/a//v1.2/index.html", "/a//v1.2"), ("/a/?b=/", "/a?b=/"))
-  expect at(long).short_spelling() == at(short) and at(short).long_spelling() == at(long)
-  expect at(long).long_spelling() is none and at(short).short_spelling() is none
+  expect at(long).short_form() == at(short) and at(short).long_form() == at(long)
+  expect at(long).long_form() is none and at(short).short_form() is none
 }
 
-test "a folder's page isn't the short spelling of another address" {
+test "a folder's page isn't the short form of another address" {
   place = each("/", "/?p=1", "/a//", "/a/index.html/", "/index.html/")
-  expect at(place).short_spelling() is none
+  expect at(place).short_form() is none
 }

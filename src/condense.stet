@@ -14,8 +14,8 @@ data Entry {
   // The new site uses this address for a new page, or as a target. It may have others like it that
   // the copy lacks, or get some later, so no folder rule may cover it, even with an exception.
   is_off_limits: Bool,
-  twin: Address?,  // Its spelling with a slash, if that has the same fate and so shares its line.
-  is_only_spelling: Bool,  // The new site doesn't have it with a slash added.
+  twin: Address?,      // Its long form, if that has the same fate and so shares its line.
+  is_only_form: Bool,  // The new site doesn't have it with a slash added.
 }
 
 // Returns whether the address takes a line of its own under this rule.
@@ -55,14 +55,14 @@ fn entries_of(plan: Plan) -> List<Entry> {
   targets = Set.of(plan.moves.map((_, target) => target.address))
   Set.of(plan.addresses()).keys().map(place => {
     wanted = plan.moves.get(place)
-    long = place.long_spelling()
+    long = place.long_form()
     is_twin = long is some(other) and plan.knows(other) and plan.moves.get(other) == wanted
     Entry {
       place,
       wanted,
       is_off_limits: targets.has(place) or (plan.live.has(place) and not plan.staying.has(place)),
       twin: if is_twin { long } else { none },
-      is_only_spelling: not (long is some(other) and plan.live.has(other)),
+      is_only_form: not (long is some(other) and plan.live.has(other)),
     }
   })
 }
@@ -136,8 +136,8 @@ fn proposals(from: Pattern, entries: [Entry]) -> List<FolderRule> {
   var is_short_off_limits = false
   for entry in entries {
     if from.ending != "/" or short.name_in(entry.place.path) is none { continue }
-    if entry.is_off_limits and entry.is_only_spelling { is_short_off_limits = true }
-    if entry.twin is none and entry.is_only_spelling { covered += 1 }
+    if entry.is_off_limits and entry.is_only_form { is_short_off_limits = true }
+    if entry.twin is none and entry.is_only_form { covered += 1 }
   }
 
   votes.retain((rule, count) => count > 1 and not (is_short_off_limits and rule.covers_short()))

@@ -54,7 +54,7 @@ const posts: [(Str, Str)] = [
   ("/blog/d/", "/news/d/"),
 ]
 
-test "one rule covers both spellings, and one exception spares both" {
+test "one rule covers both forms, and one exception spares both" {
   staying = ["/blog/kept/", "/blog/doubtful/"]
   rules = condense(plan_of(posts, live: ["/blog/kept/", "/blog/kept"], staying: staying))
   expect rules.folders == [renaming("/blog/", "/", "/news/", "/")] and rules.size() == 3
@@ -67,12 +67,12 @@ test "a folder that only lost its slashes keeps its one rule" {
   expect rules.size() == 1 and rules.follow(at(each("/blog/a", "/blog/unknown"))) is none
 }
 
-test "no rule covers a new page or a target by its short spelling" {
+test "no rule covers a new page or a target by its short form" {
   expect condense(plan_of(posts, live: ["/blog/feed"])).folders.is_empty()
   expect condense(plan_of([("/a/x/", "/a/v2/x"), ("/a/y/", "/a/v2/y")])).folders.is_empty()
 }
 
-test "short spellings that have to stay count against a rule" {
+test "short forms that have to stay count against a rule" {
   expect condense(plan_of(posts, staying: ["/blog/a"])).size() == 2
   expect condense(plan_of(posts, staying: ["/blog/a", "/blog/b", "/blog/c"])).folders.is_empty()
 }
@@ -83,7 +83,7 @@ test "a rule for no ending does nothing for a slash, and needs no exception for 
   expect rules.size() == 1 and rules.follow(at("/blog/a/")) is none
 }
 
-test "a folder and its subfolder may have a rule for each spelling" {
+test "a folder and its subfolder may have a rule for each form" {
   with_slash = [("/blog/docs/x/", "/docs/x/"), ("/blog/docs/y/", "/docs/y/")]
   without = [("/blog/docs/x", "/docs/x"), ("/blog/docs/y", "/docs/y")]
   expect condense(plan_of(posts + without)).size() == 2
@@ -138,7 +138,7 @@ test "the rules do what the plan says, and are never longer" (groups: List<Group
   }
 
   accepted = plan.moves.size
-  plan.add_short_spellings()
+  plan.add_short_forms()
   rules = condense(plan)
   for place in plan.addresses() { expect rules.follow(place) == plan.moves.get(place) }
   expect rules.size() <= accepted + plan.addresses().count(place => place.has_query())

@@ -71,7 +71,7 @@ class TextCollector(HTMLParser):
         self.blocks = []
         self.canonical = None
         self.forwards = False
-        self.links = []
+        self.hrefs = []
         self.pieces = []
         self.in_title = False
         self.in_heading = False
@@ -137,7 +137,7 @@ class TextCollector(HTMLParser):
     def read_anchor(self, attrs):
         for name, value in attrs:
             if name == "href":
-                self.links.append(value or "")
+                self.hrefs.append(value or "")
                 return
 
     def read_link(self, attributes):
@@ -160,5 +160,5 @@ def parse(page: bytes) -> Document:
         blocks=collector.blocks,
         canonical=collector.canonical,
         forwards=collector.forwards,
-        links=collector.links,
+        hrefs=collector.hrefs,
     )

@@ -9,7 +9,7 @@ pub data Document {
   blocks: List<Block> = [],
   canonical: Text? = none,  // The href of <link rel="canonical">, as it's written.
   forwards: Bool = false,   // A <meta http-equiv="refresh"> sends visitors on within a minute.
-  links: List<Text> = [],   // The href of each <a>, as it's written, even in a menu.
+  hrefs: List<Text> = [],   // The href of each <a>, as it's written, even in a menu.
 }
 
 pub port PageReader {

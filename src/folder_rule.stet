@@ -52,9 +52,9 @@ pub fn FolderRule.follow(self, place: Address) -> Link? {
   }
 }
 
-// A rule for a slash only sends a short spelling where it sends the long one.
+// A rule for a slash only sends a short form where it sends the long one.
 pub proof fn short_goes_with_long(rule: FolderRule, long: Address) {
-  claim if rule.from.ending == "/" and long.short_spelling() is some(short) {
+  claim if rule.from.ending == "/" and long.short_form() is some(short) {
     rule.follow(short) == if rule.covers_short() { rule.follow(long) } else { none }
   }
 }

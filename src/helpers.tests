@@ -13,7 +13,7 @@ pub fn plan_of(moves: [(Str, Str)], live: [Str] = [], staying: [Str] = []) -> Pl
   var plan = Plan(Set.of(live.map(text => at(text)) + moves.map(((_, to)) => at(to))))
   for (from, to) in moves { plan.move(at(from), link_to(to)) }
   for text in staying { plan.leave(at(text)) }
-  plan.add_short_spellings()
+  plan.add_short_forms()
   plan
 }
 

@@ -1,15 +1,16 @@
-// An address as it's spelled for a visitor. A server's rules take /a%2Fb for /a/b, so those are one
-// Address. But a site may have a page at just one of them, so they're two Links.
+// An address as it's encoded for a visitor. A server's rules take /a%2Fb for /a/b, so those are one
+// Address. But a site may have a page at just one of them, so they're two Links. Throughout the
+// program, a `place` is an Address and never a Link.
 import system
 import ./address { Address }
 
 pub type Link {
   pub readonly address: Address,
-  spelling: Box<Spelling>? = none,  // Few have one, since most are spelled as their address is.
+  encoding: Box<Encoding>? = none,  // Few have one, since most read just as their address does.
 }
 
 // `saved` is as much of the text as a saved copy can show, unless that's just the address.
-data Spelling { text: Text, saved: Text? }
+data Encoding { text: Text, saved: Text? }
 
 pub Link is Equal
 
@@ -20,19 +21,19 @@ const plain_between = ascii_set_where(c => address.plain.has(c) and not delimite
 // Returns the link that has every delimiter plain.
 pub fn Link.to(take place: Address) -> Link { Link { address: place } }
 
-fn Link.spelled(take place: Address, path: Str, query: Str) -> Link {
+fn Link.encoded(take place: Address, path: Str, query: Str) -> Link {
   // Wget decodes a file's name, apart from a slash in a path, and encodes every slash in a query.
   var saved_path = "{path}"
   for (encoded, plain) in [("%26", "&"), ("%2B", "+"), ("%3D", "="), ("%3B", ";")] {
     saved_path = saved_path.replace(encoded, plain)
   }
 
-  text = spelling_of(place, path, query) else return Link.to(place)
-  saved = spelling_of(place, saved_path, place.query)
-  Link { address: place, spelling: Box.of(Spelling { text, saved }) }
+  text = text_if_encoded(place, path, query) else return Link.to(place)
+  saved = text_if_encoded(place, saved_path, place.query)
+  Link { address: place, encoding: Box.of(Encoding { text, saved }) }
 }
 
-fn spelling_of(place: Address, path: Str, query: Str) -> Text? {
+fn text_if_encoded(place: Address, path: Str, query: Str) -> Text? {
   short_path = if path.ends_with("/index.html") { path.trim_suffix("index.html") } else { path }
   text = if query == "" { "{short_path}" } else { "{short_path}?{query}" }
   if text == place.text() { none } else { text }
@@ -42,7 +43,7 @@ fn spelling_of(place: Address, path: Str, query: Str) -> Text? {
 pub fn Link.of_file(name: Str) -> Link {
   place = Address.of_file(name)
   path = system.raw_name_bytes(name).cut('?').0.percent_encode(address.plain)
-  Link.spelled(place, "/{path.replace("%252F", "%2F")}", place.query)
+  Link.encoded(place, "/{path.replace("%252F", "%2F")}", place.query)
 }
 
 // Reads a path and its query, as Address.parse_path does.
@@ -50,11 +51,11 @@ pub fn Link.parse_path(text: Str) -> Link? {
   place = try Address.parse_path(text)
   if not text.has('%') { return Link.to(place) }
   (path, query) = text.cut('?')
-  Link.spelled(place, respelled(path), respelled(query else ""))
+  Link.encoded(place, reencoded(path), reencoded(query else ""))
 }
 
-// Spells all but the delimiters as an Address does.
-fn respelled(written: Str) -> Text {
+// Encodes all but the delimiters as an Address does.
+fn reencoded(written: Str) -> Text {
   var text = "", rest = written
   loop {
     end = rest.find_in(delimiters) else rest.size
@@ -67,8 +68,8 @@ fn respelled(written: Str) -> Text {
 
 // Returns the link to the file that wget would save this one as.
 pub fn Link.as_saved(self) -> Link {
-  text = @spelling?.saved else return Link.to(@address)
-  Link { address: @address, spelling: Box.of(Spelling { text, saved: text }) }
+  text = @encoding?.saved else return Link.to(@address)
+  Link { address: @address, encoding: Box.of(Encoding { text, saved: text }) }
 }
 
 // Returns whether the link asks for one of a saved copy's files.
@@ -85,16 +86,20 @@ pub fn Link.folders(self) -> List<Address> {
   @address.folders().filter(folder => @has_plain_slash_after(folder))
 }
 
+// The address /a/b looks as if it's in the folder /a, but a file that's saved as a%2Fb isn't.
 fn Link.has_plain_slash_after(self, folder: Address) -> Bool {
-  text = @spelling?.saved else return true
+  text = @encoding?.saved else return true
+
+  // With each encoded slash shrunk to one byte that isn't a slash, the text lines up with the
+  // address, so the folder's name ends at the same position in both.
   text.replace("%2F", "%").get(folder.path.size) == '/'
 }
 
-// Returns the link to the address that this is the short spelling of, unless it has a query.
+// Returns the link to the address that this is the short form of, unless it has a query.
 pub fn Link.with_slash(self) -> Link? {
   if @address.has_query() { return none }
-  long = try @address.long_spelling()
-  Link.spelled(long, "{@text()}/", "")
+  long = try @address.long_form()
+  Link.encoded(long, "{@text()}/", "")
 }
 
 // Returns the link without the end of its file's name, which is all that `shorter` lacks.
@@ -103,11 +108,11 @@ pub fn Link.shortened_to(self, shorter: Address) -> Link {
 
   text = @text()
   (path, query) = text[..text.size - (@address.text().size - shorter.text().size)].cut('?')
-  Link.spelled(shorter, path, query else "")
+  Link.encoded(shorter, path, query else "")
 }
 
 pub fn Link.may_be_home(self) -> Bool { @address.may_be_home() }
 
-pub fn Link.is_plain(self) -> Bool { @spelling is none }
+pub fn Link.is_plain(self) -> Bool { @encoding is none }
 
-pub fn Link.text(self) -> Text { @spelling?.text else @address.text() }
+pub fn Link.text(self) -> Text { @encoding?.text else @address.text() }

@@ -51,20 +51,20 @@ fn read_lines(text: Str) -> Listing {
   while next_filled(edit reader) {
     line = reader.line
     if reader.row.size != width { fail at_line(line, "it needs as many cells as the header") }
-    place = parse_address(cell(reader, address_column))
+    from = parse_address(cell(reader, address_column))
       else fail at_line(line, "\"address\" has to be a path from /, or an http or https link")
     visits = parse_visits(cell(reader, visits_column))
       else fail at_line(line, "\"visits\" has to be empty, or up to {max_digits} digits")
     written = cell(reader, next_column)
     next = if written == "" {
-      place
+      from
     } else {
       parse_next(written)
         else fail at_line(line, "\"redirects to\" has to be empty, or a path from / with no host")
     }
 
-    if not listing.add(place, visits, next) {
-      fail at_line(line, "{place.text()} already redirects to another address")
+    if not listing.add(from, visits, next) {
+      fail at_line(line, "{from.text()} already redirects to another address")
     }
   }
 

@@ -95,7 +95,7 @@ test "an address that only gained a slash is left to the server" with scenarios 
   })
 }
 
-test "another spelling of a file in the new copy isn't redirected" with scenarios {
+test "another address of a file in the new copy isn't redirected" with scenarios {
   (old_file, new_file, place) = each(
     ("offer/index.html", "offer/index.php", "/offer/"),
     ("offer", "offer/default.asp", "/offer"),
@@ -1116,7 +1116,7 @@ test "copies of a page with the same title are accepted under a new one" with sc
   })
 }
 
-test "an old address with an encoded character has one row, in its own spelling" with scenarios {
+test "an old address with an encoded character has one row, as it was encoded" with scenarios {
   list = [
     "/tag/AC%2FDC/,100,", "/p.asp?item=green%2Dtea,20,", "/p.asp?x=b%26c,3,", "/p.asp?x=b&c,4,",
   ]
@@ -1193,7 +1193,7 @@ test "a decision keeps its encoding, on later runs too" with scenarios {
   })
 }
 
-test "a decision can't lead to a path whose slash the new copy spells the other way"
+test "a decision can't lead to a path whose slash the new copy encodes the other way"
     with scenarios {
   target = each("/tag/AC/DC/", "/tag%2FAC%2FDC/", "/tag/AC%252FDC/")
   with_encoded_targets(() => {

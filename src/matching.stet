@@ -174,7 +174,7 @@ pub fn match_site(old_site: Site, new_pages: [Page]) -> List<Match> {
     + old_site.unsaved().map(place => Match.not_saved(place, old_site))
 }
 
-fn Match.listed(place: Link, next: Link?, take copies: List<Link>) -> Match {
+fn Match.listed(listed: Link, next: Link?, take copies: List<Link>) -> Match {
   if next is not none { copies.clear() }
   finding: Finding = match copies.size {
     0 if next is not none => :earlier_redirect
@@ -184,8 +184,8 @@ fn Match.listed(place: Link, next: Link?, take copies: List<Link>) -> Match {
   }
 
   Match {
-    addresses: [place.address],
-    links: encoded([place]),
+    addresses: [listed.address],
+    links: encoded([listed]),
     title: "",
     candidates: [],
     finding,
@@ -209,9 +209,9 @@ pub spec fn Match.is_listed_at(
   }
 
   lacks_slash = not place.has_query()
-    and place.long_spelling() is some(long)
+    and place.long_form() is some(long)
     and (list.visits.has(long) or any other in matches { other.addresses.has(long) })
-  @copies.is_empty() and @next?.address == if lacks_slash { place.long_spelling() } else { none }
+  @copies.is_empty() and @next?.address == if lacks_slash { place.long_form() } else { none }
 }
 
 // Adds a match for each listed address that has none.

@@ -26,29 +26,29 @@ pub fn Plan.leave(edit self, old_address: Address) {
 
 // Sends /about where /about/ goes, unless it has a fate of its own. It wasn't accepted for the home
 // page, so it isn't sent there.
-pub fn Plan.add_short_spellings(edit self) {
-  claim @only_adds_short_spellings(old self)
+pub fn Plan.add_short_forms(edit self) {
+  claim @only_adds_short_forms(old self)
   claim every long, _ in old @moves { @knows_short(long) }
 
   moves = copy @moves
   for long, target in moves {
-    invariant @only_adds_short_spellings(old self)
+    invariant @only_adds_short_forms(old self)
     invariant every done, _ in moves { _rest.has(done) or @knows_short(done) }
 
-    short = long.short_spelling() else continue
+    short = long.short_form() else continue
     if long.has_query() or @knows(short) { continue }
     if target.may_be_home() { @leave(short) } else { @move(short, target) }
   }
 }
 
-pub spec fn Plan.only_adds_short_spellings(self, was: Plan) -> Bool {
+pub spec fn Plan.only_adds_short_forms(self, was: Plan) -> Bool {
   identical(@live, was.live)
     and (every place in was.staying { @staying.has(place) })
     and every place: Address {
       if was.knows(place) or place.has_query() {
         @knows(place) == was.knows(place) and @moves.get(place) == was.moves.get(place)
       } else if @knows(place) {
-        place.long_spelling() is some(long)
+        place.long_form() is some(long)
           and was.moves.get(long) is some(target)
           and @moves.get(place) == if target.may_be_home() { none } else { some(target) }
       }
@@ -56,7 +56,7 @@ pub spec fn Plan.only_adds_short_spellings(self, was: Plan) -> Bool {
 }
 
 pub spec fn Plan.knows_short(self, long: Address) -> Bool {
-  if not long.has_query() and long.short_spelling() is some(short) { @knows(short) }
+  if not long.has_query() and long.short_form() is some(short) { @knows(short) }
 }
 
 // Returns whether the address has a fate that it keeps with tags added.
@@ -76,7 +76,7 @@ pub spec fn Plan.is_nearest(self, base: Address, place: Address) -> Bool {
     and every other in place.untagged() { other.query.size <= base.query.size or not @knows(other) }
 }
 
-// Taking tags off the query leads to nothing that would set its two spellings apart.
+// Taking tags off the query leads to nothing that would set its two forms apart.
 pub spec fn Plan.treats_tags_alike(self, long: Address, short: Address) -> Bool {
   (every base in short.untagged() { not (base.has_query() and @knows(base)) })
     and every base in long.untagged() {
@@ -88,8 +88,7 @@ pub spec fn Plan.treats_tags_alike(self, long: Address, short: Address) -> Bool 
 // isn't if it only goes with its slash, since the tags may have another fate with that.
 pub fn Plan.moves_with_tags(self, path: Address) -> Bool {
   target = @moves.get(path) else return false
-  not target.may_be_home()
-    and not (path.long_spelling() is some(long) and @moves.get(long) == target)
+  not target.may_be_home() and not (path.long_form() is some(long) and @moves.get(long) == target)
 }
 
 pub fn Plan.knows(self, place: Address) -> Bool {

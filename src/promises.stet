@@ -66,7 +66,7 @@ pub spec fn redirects_without_slash(
 ) -> Bool {
   every long, row in rows {
     if not long.has_query()
-        and long.short_spelling() is some(short)
+        and long.short_form() is some(short)
         and row.outcome is :redirect(target)
         and not (rows.has(short) or live.has(short) or hidden.has(short)) {
       rules.follow(short) == if target.may_be_home() { none } else { some(target) }
@@ -79,7 +79,7 @@ pub spec fn redirects_without_slash(
 pub spec fn never_strays_without_slash(rules: Rules, rows: Map<Address, Row>) -> Bool {
   every long, _ in rows {
     if not long.has_query()
-        and long.short_spelling() is some(short)
+        and long.short_form() is some(short)
         and not rows.has(short)
         and rules.follow(long) returns _
         and rules.follow(short) returns some(target)
@@ -98,7 +98,7 @@ pub spec fn keeps_queries_without_slash(
   live: Set<Address>,
 ) -> Bool {
   every long: Address {
-    if long.short_spelling() is some(short) and is_only_short(long, short, rows, live) {
+    if long.short_form() is some(short) and is_only_short(long, short, rows, live) {
       rules.keeps_query_with(long, short, live)
     }
   }

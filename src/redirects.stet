@@ -25,7 +25,7 @@ pub fn rules_of(rows: Map<Address, Row>, live: Set<Address>, hidden: Set<Address
 
   var plan = plan_for(rows, live, hidden)
   spec accepted = plan
-  plan.add_short_spellings()
+  plan.add_short_forms()
   prove every place: Address {
     if place.has_query() { plan.knows(place) == (rows.has(place) or live.has(place)) }
   }
@@ -39,13 +39,13 @@ pub fn rules_of(rows: Map<Address, Row>, live: Set<Address>, hidden: Set<Address
   }
 
   prove every long: Address {
-    if long.short_spelling() is some(short) and promises.is_only_short(long, short, rows, live) {
+    if long.short_form() is some(short) and promises.is_only_short(long, short, rows, live) {
       plan.treats_tags_alike(long, short)
     }
   }
 
   prove every long, row in rows {
-    if not long.has_query() and long.short_spelling() is some(short) and not accepted.knows(short) {
+    if not long.has_query() and long.short_form() is some(short) and not accepted.knows(short) {
       plan.moves.get(short)
           == (if row.outcome is :redirect(target) and not target.may_be_home() {
             some(target)
@@ -58,7 +58,7 @@ pub fn rules_of(rows: Map<Address, Row>, live: Set<Address>, hidden: Set<Address
 
   rules = Rules.carry_out(plan, condense.folder_rules(plan))
   prove every long, row in rows {
-    if not long.has_query() and long.short_spelling() is some(short) and not rows.has(short) {
+    if not long.has_query() and long.short_form() is some(short) and not rows.has(short) {
       if row.outcome is :redirect(_) {
         plan.knows(short) and rules.follow(short) == plan.moves.get(short)
       } else {
@@ -69,7 +69,7 @@ pub fn rules_of(rows: Map<Address, Row>, live: Set<Address>, hidden: Set<Address
 
   prove every long, row in rows {
     if not long.has_query()
-        and long.short_spelling() is some(short)
+        and long.short_form() is some(short)
         and not rows.has(short)
         and plan.moves.get(short) is some(target) {
       row.outcome == :redirect(target)

@@ -122,19 +122,19 @@ pub fn Rules.carry_out(plan: Plan, take folders: List<FolderRule>) -> Rules {
     }
   }
 
-  // An address that stays isn't redirected at its short spelling by a rule for a slash.
+  // An address that stays isn't redirected at its short form by a rule for a slash.
   claim every long in plan.staying {
     if not long.has_query()
-        and long.short_spelling() is some(short)
+        and long.short_form() is some(short)
         and result.follow(long) returns _
         and result.follow(short) is some(target) {
       plan.moves.get(short) == target or result.has_rule_without_slash(short, target)
     }
   }
 
-  // Where a path's two spellings go to one page, so do those of each of its queries.
+  // Where a path's two forms go to one page, so do those of each of its queries.
   claim every long: Address {
-    if long.short_spelling() is some(short)
+    if long.short_form() is some(short)
         and not plan.knows(short)
         and plan.treats_tags_alike(long, short) {
       result.keeps_query_with(long, short, plan.live)
@@ -165,7 +165,7 @@ pub fn Rules.carry_out(plan: Plan, take folders: List<FolderRule>) -> Rules {
 
   prove every long in plan.staying {
     if not long.has_query()
-        and long.short_spelling() is some(short)
+        and long.short_form() is some(short)
         and rules.follow(long) returns _
         and rules.follow(short) is some(target) {
       plan.moves.get(short) == target or rules.has_rule_without_slash(short, target)
@@ -193,7 +193,7 @@ pub fn Rules.carry_out(plan: Plan, take folders: List<FolderRule>) -> Rules {
   }
 
   prove every long: Address {
-    if long.short_spelling() is some(short)
+    if long.short_form() is some(short)
         and not plan.knows(short)
         and plan.treats_tags_alike(long, short) {
       rules.keeps_query_with(long, short, plan.live)
@@ -237,9 +237,9 @@ spec fn has_query_at(live: Set<Address>, path: Address) -> Bool {
   any page in live { page.has_query() and page.without_query() == path }
 }
 
-// If the address has an exception, its short spelling is where the plan has it.
+// If the address has an exception, its short form is where the plan has it.
 spec fn Rules.guards_short(self, plan: Plan, long: Address) -> Bool {
-  if @exceptions.has(long) and long.short_spelling() is some(short) { @obeys(plan, short) }
+  if @exceptions.has(long) and long.short_form() is some(short) { @obeys(plan, short) }
 }
 
 spec fn Rules.spares_as_needed(self, plan: Plan) -> Bool {
@@ -263,11 +263,11 @@ spec fn Rules.has_queries_as_due(self, plan: Plan) -> Bool {
       true
     } else if plan.knows(place) {
       exception.target() == plan.moves.get(place)
-        and (if place.short_spelling() is some(short) and @is_caught_with(place, short, plan) {
+        and (if place.short_form() is some(short) and @is_caught_with(place, short, plan) {
           @exceptions.has(short)
         })
     } else {
-      place.long_spelling() is some(long)
+      place.long_form() is some(long)
         and @is_caught_with(long, place, plan)
         and @exceptions.get(long)?.for_short() == exception
     }
@@ -345,7 +345,7 @@ fn Rules.correct_short_path(edit self, plan: Plan, long: Address) {
     }
   }
 
-  short = long.short_spelling() else return
+  short = long.short_form() else return
   if not @exceptions.has(long) { return }
   @correct(plan, short)
   leads_home = plan.moves.get(short) is some(target) and target.may_be_home()
@@ -383,7 +383,7 @@ fn Rules.correct_query(edit self, plan: Plan, place: Address) {
   }
 
   @correct(plan, place)
-  short = place.short_spelling() else return
+  short = place.short_form() else return
   exception = @exceptions.get(place) else return
   if @is_caught_with(place, short, plan) { @except(short, exception.for_short()) }
 }
@@ -407,13 +407,13 @@ fn Exception.for_short(self) -> Exception {
   if self is :go_to(target) and not target.may_be_home() { :go_to(target) } else { :stay }
 }
 
-// An exception as it's written out. If both spellings have the same one, that takes one line.
+// An exception as it's written out. If both forms have the same one, that takes one line.
 pub data Single { place: Address, exception: Exception, covers_short: Bool = false }
 
 pub fn Rules.singles(self) -> List<Single> {
   @exceptions.filter_map((place, exception) => {
-    if @has_exception(place.long_spelling(), exception) { return none }
-    Single { place, exception, covers_short: @has_exception(place.short_spelling(), exception) }
+    if @has_exception(place.long_form(), exception) { return none }
+    Single { place, exception, covers_short: @has_exception(place.short_form(), exception) }
   })
 }
 

@@ -56,7 +56,7 @@ test "a folder that moved to the top dumps nothing on the home page's file" {
   expect rules.follow(at("/en/shop/default.aspx")) == link_to("/shop/default.aspx")
 }
 
-test "a short spelling isn't sent home, nor where a folder rule would send it" {
+test "a short form isn't sent home, nor where a folder rule would send it" {
   rules = Rules.carry_out(plan_of([("/blog/a/", "/")]), [renaming("/blog/", "/", "/news/", "/")])
   expect rules.follow(at("/blog/a/")) == link_to("/") and rules.follow(at("/blog/a")) is none
 }
@@ -85,7 +85,7 @@ test "a query's redirect does nothing for it without its slash" {
   expect rules.follow(at("/a?id=1")) == link_to("/own/")
 }
 
-test "a short spelling that leads home doesn't leave its queries to a declined page's folder rule" {
+test "a short form that leads home doesn't leave its queries to a declined page's folder rule" {
   plan = plan_of([("/blog/a", "/"), ("/blog/a?id=1", "/news/a/")], staying: ["/blog/a/"])
   rules = Rules.carry_out(plan, [renaming("/blog/", "/", "/news/", "/")])
   expect rules.follow(at("/blog/a")) == link_to("/") and rules.follow(at("/blog/a?utm=x")) is none

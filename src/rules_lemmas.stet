@@ -1,9 +1,9 @@
 // The lemmas that Rules.carry_out's proof uses.
 part of rules
 
-// If no rule applies to an address, then no rule for a slash applies to its short spelling.
+// If no rule applies to an address, then no rule for a slash applies to its short form.
 proof fn slash_rules_leave_short(folders: [FolderRule], long: Address) {
-  claim if long.short_spelling() is some(short)
+  claim if long.short_form() is some(short)
       and follow_folders(folders, long) returns none
       and follow_folders(folders, short) is some(target) {
     any rule in folders { rule.from.ending != "/" and rule.follow(short) == target }
@@ -75,13 +75,13 @@ proof fn query_is_kept(rules: Rules, plan: Plan, long: Address) {
     if plan.knows(known) { rules.obeys(plan, known) }
   }
 
-  claim if long.short_spelling() is some(short)
+  claim if long.short_form() is some(short)
       and not plan.knows(short)
       and plan.treats_tags_alike(long, short) {
     rules.keeps_query_with(long, short, plan.live)
   }
 
-  short = long.short_spelling() else return
+  short = long.short_form() else return
   if plan.knows(short) or not long.has_query() or not plan.treats_tags_alike(long, short) { return }
   path = long.without_query()
   short_path = short.without_query()
@@ -93,10 +93,10 @@ proof fn query_is_kept(rules: Rules, plan: Plan, long: Address) {
   lines_are_shared(rules, plan, long, short, page)
 }
 
-// If the paths' queries go to one page, a query's two spellings have lines that do the same.
+// If the paths' queries go to one page, a query's two forms have lines that do the same.
 proof fn lines_are_shared(rules: Rules, plan: Plan, long: Address, short: Address, page: Link) {
   require rules.has_queries_as_due(plan) and rules.spares_as_needed(plan)
-  require long.short_spelling() == short and plan.treats_tags_alike(long, short)
+  require long.short_form() == short and plan.treats_tags_alike(long, short)
   require rules.follow_query(long.without_query()) == page
   require rules.follow_query(short.without_query()) == page
   decreases long.query.size

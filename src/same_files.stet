@@ -14,7 +14,7 @@ const max_copies = 3
 pub fn find(places: [Address], old_site: Site, new_site: Site) -> Map<Address, List<Link>> {
   claim if succeeds {
     every _, copies in result {
-      every place in copies { new_site.is_endpoint(place) }
+      every file in copies { new_site.is_endpoint(file) }
     }
   }
 
@@ -40,7 +40,7 @@ pub fn find(places: [Address], old_site: Site, new_site: Site) -> Map<Address, L
 fn files_by_digest(new_site: Site, sizes: Set<Int>) -> Map<Digest, List<Link>> {
   claim if succeeds {
     every _, group in result {
-      every place in group { new_site.is_endpoint(place) }
+      every file in group { new_site.is_endpoint(file) }
     }
   }
 

@@ -79,7 +79,7 @@ test "a folder that leads to one page comes after its exceptions, and a query be
   ]
 }
 
-test "two spellings share a line if they go to one page" {
+test "two forms share a line if they go to one page" {
   plan = plan_of([("/a", "/x"), ("/a/", "/x"), ("/b", "/x"), ("/b/", "/y"), ("/b//", "/y")])
   rules = Rules.carry_out(plan, [])
   expect rules.size() == 4

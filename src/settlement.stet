@@ -15,7 +15,7 @@ pub data Settlement { rows: Map<Address, Row>, rules: Rules }
 pub spec fn suggests_endpoints(matches: [Match], new_site: Site) -> Bool {
   every found in matches {
     (every candidate in found.candidates { new_site.is_endpoint(candidate.link) })
-      and (every place in found.copies { new_site.is_endpoint(place) })
+      and (every file in found.copies { new_site.is_endpoint(file) })
   }
 }
 
@@ -48,7 +48,7 @@ pub fn settle(matches: [Match], entries: Map<Address, Entry>, new_site: Site) ->
   claim every place in new_site.live() { result.rules.follow(place) is none }
   claim every file in new_site.files {
     every place: Address {
-      if site.is_spelling(place, file.address) { result.rules.follow(place) is none }
+      if site.is_served_at(file.address, place) { result.rules.follow(place) is none }
     }
   }
 

@@ -12,6 +12,7 @@ pub data Page {
   is_readable: Bool = true,
 }
 
+// Returns the links to this page. Those on it are its document's hrefs.
 pub fn Page.links(self) -> List<Link> {
   if @alias is some(alias) { [@link, alias] } else { [@link] }
 }
@@ -147,7 +148,7 @@ fn without_preamble(markup: [u8]) -> [u8] {
 }
 
 fn Site.add(edit self, file: Link, take parsed: Document?) {
-  claim every place in old @files { @files.has(place) }
+  claim every known in old @files { @files.has(known) }
 
   is_readable = parsed is not none
   document = parsed else Document {}
@@ -159,13 +160,13 @@ fn Site.add(edit self, file: Link, take parsed: Document?) {
     @files.add(better)
   }
 
-  // The links aren't kept, since a large menu on every page would take more memory than the text.
-  @note_links(page.link.text(), replace(edit page.document.links, []))
+  // The hrefs aren't kept, since a large menu on every page would take more memory than the text.
+  @note_links(page.link.text(), replace(edit page.document.hrefs, []))
   @pages.push(page)
 }
 
-fn Site.note_links(edit self, page: Str, links: [Text]) {
-  for href in links {
+fn Site.note_links(edit self, page: Str, hrefs: [Text]) {
+  for href in hrefs {
     // Resolving is slow, and most links are in every page's menu.
     if @followed.has(href) { continue }
     if address.is_absolute(href) { @followed.add(href) }
@@ -223,7 +224,7 @@ pub fn Site.endpoints(self) -> Set<Link> {
 }
 
 // The place is the file's own address or its folder's, with or without the slash.
-pub spec fn is_spelling(place: Address, file: Address) -> Bool {
+pub spec fn is_served_at(file: Address, place: Address) -> Bool {
   place == file
     or file.without_slash() == place
     or (file.indexed_folder() is some(folder)
@@ -232,8 +233,8 @@ pub spec fn is_spelling(place: Address, file: Address) -> Bool {
 
 // A server answers /about/ with the folder's index, even one that isn't a page in the copy, and
 // /about by sending the visitor to /about/.
-fn spellings(file: Address) -> List<Address> {
-  claim every place: Address { result.has(place) == is_spelling(place, file) }
+fn addresses_of(file: Address) -> List<Address> {
+  claim every place: Address { result.has(place) == is_served_at(file, place) }
 
   var found: List<Address> = [file]
   if file.indexed_folder() is some(folder) { found.push(folder) }
@@ -246,18 +247,18 @@ pub fn Site.live(self) -> Set<Address> {
   claim result.has(Address.top())
   claim every file in @files {
     every place: Address {
-      if is_spelling(place, file.address) { result.has(place) }
+      if is_served_at(file.address, place) { result.has(place) }
     }
   }
 
   // Nothing else counts, or an address that's gone would get neither a redirect nor a review.
   claim every place in result {
-    place == Address.top() or any file in @files { is_spelling(place, file.address) }
+    place == Address.top() or any file in @files { is_served_at(file.address, place) }
   }
 
   var live = Set<Address>()
   live.add(Address.top())
-  for file in @files { live.extend(spellings(file.address)) }
+  for file in @files { live.extend(addresses_of(file.address)) }
   live
 }
 

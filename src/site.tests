@@ -127,7 +127,7 @@ fn SavedFile.links(self) -> List<Text> {
 
 type SavedFiles = List<SavedFile> where it.size <= 8
 
-test "/ and every spelling of every file are live, and nothing else is" (drawn: SavedFiles) {
+test "/ and every address of every file are live, and nothing else is" (drawn: SavedFiles) {
   files = Map.of(drawn, file => (file.on_disk(), file)).values()
   for file in files { Fs.files["copy/{file.on_disk()}"] = file.text().bytes }
   live = site_of([("about.html", "")]).live()
