@@ -6,7 +6,7 @@ import ./site { Site }
 
 // The entry is for an old address. If it chooses a page, that's one where a visit ends.
 pub spec fn is_feasible(place: Address, entry: Entry, matches: [Match], new_site: Site) -> Bool {
-  (any found in matches { found.addresses.has(place) })
+  (any found in matches { found.is_at(place) })
     and (if entry.decision is some(:redirect(target)) {
       not new_site.live().has(place) and new_site.is_endpoint(target)
     })
@@ -16,7 +16,7 @@ pub spec fn is_feasible(place: Address, entry: Entry, matches: [Match], new_site
 pub fn check_entries(entries: Map<Address, Entry>, matches: [Match], new_site: Site) {
   claim succeeds == every place, entry in entries { is_feasible(place, entry, matches, new_site) }
 
-  old_addresses = Set.of(matches.flat_map(found => found.addresses))
+  old_addresses = Set.of(matches.flat_map(found => found.addresses()))
   live = new_site.live()
   endpoints = new_site.endpoints()
   for place, entry in entries {

@@ -38,8 +38,8 @@ const min_repeated = 80  // A rival with this much of a match's text competes fo
 pub const max_listed = 5  // The sheet names this many pages in a remark, and counts the rest.
 
 pub type Match {
-  pub readonly addresses: List<Address>,
-  links: List<Link> = [],  // Those of them that have an encoded slash.
+  pub readonly link: Link,
+  pub readonly alias: Link? = none,  // A page's second address, which has its own row.
   pub readonly title: Text,
   pub readonly candidates: List<Candidate>,
   pub readonly finding: Finding,
@@ -50,11 +50,8 @@ pub type Match {
 }
   claim (@finding is :same_file) == (@copies.size == 1)
   claim (@finding is :earlier_redirect) == (@next is not none)
-  claim if @next is not none { @addresses.size == 1 }
+  claim if @next is not none { @alias is none }
   claim if @finding.is_strong { is_convincing(@candidates) }
-
-  // So a row has at most one other whose decision it could follow.
-  claim @addresses.size <= 2
 
   // Otherwise n combined pages would take n² of memory.
   claim @others.size <= max_listed
@@ -66,11 +63,23 @@ pub type Match {
       or (@finding is :lookalike and not @others.is_empty())
   }
 
-pub fn Match.link_to(self, place: Address) -> Link {
-  @links.first_where(spelled => spelled.address == place) else Link.to(place)
+pub fn Match.addresses(self) -> List<Address> {
+  claim every place: Address { result.has(place) == @is_at(place) }
+
+  // So a row has at most one other whose decision it could follow.
+  claim result.size <= 2
+
+  if @alias is some(alias) { [@link.address, alias.address] } else { [@link.address] }
 }
 
-fn encoded(links: [Link]) -> List<Link> { links.filter(spelled => not spelled.is_plain()) }
+pub fn Match.is_at(self, place: Address) -> Bool {
+  @link.address == place or @alias?.address == place
+}
+
+// Returns one of its addresses as the old site encoded it.
+pub fn Match.link_to(self, place: Address) -> Link {
+  if @alias is some(alias) and alias.address == place { alias } else { @link }
+}
 
 pub fn Match.best(self) -> Link? { @candidates.first()?.link else @copies.first() }
 
@@ -138,30 +147,28 @@ pub fn Match.new(page: Page, take candidates: List<Candidate>) -> Match {
   }
 
   title = page.document.title
-  Match { addresses: page.addresses(), links: encoded(page.links()), title, candidates, finding }
+  Match { link: page.link, alias: page.alias, title, candidates, finding }
 }
 
-fn Match.not_saved(place: Address, old_site: Site) -> Match {
-  folder = old_site.folders.get(place) else panic("it's a folder's name")
-  Match {
-    addresses: [place],
-    links: encoded([folder]),
-    title: "",
-    candidates: [],
-    finding: :not_saved,
-  }
+fn Match.not_saved(folder: Link) -> Match {
+  Match { link: folder, title: "", candidates: [], finding: :not_saved }
 }
+
+// It has both of the page's addresses.
+spec fn Match.is_for(self, page: Page) -> Bool { @link == page.link and @alias == page.alias }
 
 // Returns a match for each page that the old copy holds, or shows to be missing. A missing one has
 // no text, so it takes no part in the scoring.
 pub fn match_site(old_site: Site, new_pages: [Page]) -> List<Match> {
   claim every page in old_site.pages {
-    any found in result { page.is_at(found.addresses) }
+    any found in result { found.is_for(page) }
   }
 
   claim every found in result { found.copies.is_empty() and found.next is none }
-  claim every place in old_site.unsaved() {
-    any found in result { found.addresses == [place] and found.finding is :not_saved }
+  claim every folder in old_site.unsaved() {
+    any found in result {
+      found.link == folder and found.alias is none and found.finding is :not_saved
+    }
   }
 
   claim every found in result {
@@ -170,8 +177,7 @@ pub fn match_site(old_site: Site, new_pages: [Page]) -> List<Match> {
     }
   }
 
-  match_pages(old_site.pages, new_pages)
-    + old_site.unsaved().map(place => Match.not_saved(place, old_site))
+  match_pages(old_site.pages, new_pages) + old_site.unsaved().map(folder => Match.not_saved(folder))
 }
 
 fn Match.listed(listed: Link, next: Link?, take copies: List<Link>) -> Match {
@@ -183,15 +189,7 @@ fn Match.listed(listed: Link, next: Link?, take copies: List<Link>) -> Match {
     else => :close_call
   }
 
-  Match {
-    addresses: [listed.address],
-    links: encoded([listed]),
-    title: "",
-    candidates: [],
-    finding,
-    next,
-    copies,
-  }
+  Match { link: listed, title: "", candidates: [], finding, next, copies }
 }
 
 // The match is for just this address, and has the first finding that fits it.
@@ -202,7 +200,7 @@ pub spec fn Match.is_listed_at(
   copies: Map<Address, List<Link>>,
   matches: [Match],
 ) -> Bool {
-  if @addresses != [place] or not @candidates.is_empty() { return false }
+  if @link.address != place or @alias is not none or not @candidates.is_empty() { return false }
   if list.redirects.get(place) is some(next) { return @next == next and @copies.is_empty() }
   if copies.get(place) is some(same) and not same.is_empty() {
     return @next is none and @copies == same
@@ -210,7 +208,7 @@ pub spec fn Match.is_listed_at(
 
   lacks_slash = not place.has_query()
     and place.long_form() is some(long)
-    and (list.visits.has(long) or any other in matches { other.addresses.has(long) })
+    and (list.visits.has(long) or any other in matches { other.is_at(long) })
   @copies.is_empty() and @next?.address == if lacks_slash { place.long_form() } else { none }
 }
 
@@ -222,19 +220,18 @@ pub fn with_listed(
 ) -> List<Match> {
   claim every found in matches { result.has(found) }
   claim every place, _ in list.visits {
-    any found in result { found.addresses.has(place) }
+    any found in result { found.is_at(place) }
   }
 
   // No address of a page gets a second match, which could take its row.
   claim every found in result {
     matches.has(found)
-      or (found.addresses.first() is some(place)
-        and list.visits.has(place)
-        and found.is_listed_at(place, list, copies, matches)
-        and every other in matches { not other.addresses.has(place) })
+      or (list.visits.has(found.link.address)
+        and found.is_listed_at(found.link.address, list, copies, matches)
+        and every other in matches { not other.is_at(found.link.address) })
   }
 
-  known = Set.of(matches.flat_map(found => found.addresses))
+  known = Set.of(matches.flat_map(found => found.addresses()))
   added = list.visits.keys().filter(place => not known.has(place))
   matches + added.map(place => {
     same = copies.get(place) else []
@@ -253,7 +250,7 @@ fn slash_added(place: Address, known: Set<Address>, list: Listing) -> Link? {
 fn match_pages(old_pages: [Page], new_pages: [Page]) -> List<Match> {
   // No old page is left out, and none loses an address.
   claim result.size == old_pages.size
-  claim every at, page in old_pages { page.is_at(result[at].addresses) }
+  claim every at, page in old_pages { result[at].is_for(page) }
   claim every found in result { found.copies.is_empty() and found.next is none }
   claim every found in result {
     every candidate in found.candidates {
@@ -273,7 +270,7 @@ fn match_pages(old_pages: [Page], new_pages: [Page]) -> List<Match> {
 
   contested = contested_addresses(matches)
   for edit found in matches {
-    if found.addresses.any(place => contested.has(place)) { found.hold_back() }
+    if found.addresses().any(place => contested.has(place)) { found.hold_back() }
   }
 
   accepted = suitors(matches, (found, rank, _) => found.finding.is_strong and rank == 0)
@@ -287,10 +284,10 @@ fn contested_addresses(matches: [Match]) -> Set<Address> {
   var first_seen = Map<Address, (Link, Link?)>(), contested = Set<Address>()
   for found in matches {
     target = if found.finding.is_strong { found.best() } else { none }
-    for place in found.addresses {
-      spelled = found.link_to(place)
-      (other, other_target) = first_seen.get_or_insert(place, (spelled, target))
-      if other != spelled and (target is none or target != other_target) { contested.add(place) }
+    for place in found.addresses() {
+      own = found.link_to(place)
+      (other, other_target) = first_seen.get_or_insert(place, (own, target))
+      if other != own and (target is none or target != other_target) { contested.add(place) }
     }
   }
 
@@ -314,8 +311,7 @@ fn suitors(matches: [Match], counts: fn(Match, Int, Candidate) -> Bool) -> Map<L
   for page, found in matches {
     for rank, candidate in found.candidates {
       if not counts(found, rank, candidate) { continue }
-      groups.get_or_insert(candidate.link, [])
-        .push(Suitor { link: found.link_to(found.addresses[0]), page, candidate })
+      groups.get_or_insert(candidate.link, []).push(Suitor { link: found.link, page, candidate })
     }
   }
 
@@ -331,7 +327,7 @@ fn Match.yield_to(
   before: Profile,
   after: Profile,
 ) {
-  claim identical(@addresses, old @addresses) and identical(@candidates, old @candidates)
+  claim @link == old @link and @alias == old @alias and identical(@candidates, old @candidates)
   claim identical(@copies, old @copies) and @next == old @next
 
   if not @finding.is_strong { return }
@@ -364,7 +360,7 @@ fn fits_better(rival: Candidate, own: Candidate) -> Bool {
 
 // Old pages that fill different parts of one new page were combined.
 fn Match.name_partners(edit self, accepted: Map<Link, List<Suitor>>) {
-  claim identical(@addresses, old @addresses) and identical(@candidates, old @candidates)
+  claim @link == old @link and @alias == old @alias and identical(@candidates, old @candidates)
   claim identical(@copies, old @copies) and @next == old @next
 
   if not @finding.is_strong { return }

@@ -36,9 +36,9 @@ pub spec fn decision_for(row: Row, entries: Map<Address, Entry>) -> Decision? {
 pub spec fn follows_as_due(row: Row, entries: Map<Address, Entry>) -> Bool {
   may_follow = row.presence is :gone and row.entry.decision is none
   if row.follows is some(other) {
-    may_follow and row.found.addresses.has(other) and entries.get(other)?.decision is not none
+    may_follow and row.found.is_at(other) and entries.get(other)?.decision is not none
   } else {
-    not may_follow or every other in row.found.addresses { entries.get(other)?.decision is none }
+    not may_follow or every other in row.found.addresses() { entries.get(other)?.decision is none }
   }
 }
 
@@ -126,24 +126,24 @@ pub fn rows_for(
   }
 
   claim every found in matches {
-    every place in found.addresses { result.has(place) }
+    every place in found.addresses() { result.has(place) }
   }
 
-  claim every place, row in result { matches.has(row.found) and row.found.addresses.has(place) }
+  claim every place, row in result { matches.has(row.found) and row.found.is_at(place) }
   claim every place, row in result { row.entry == (entries.get(place) else Entry {}) }
 
   var rows = Map<Address, Row>()
   for found in matches {
-    for place in found.addresses {
+    for place in found.addresses() {
       // The file a/index.php? mustn't take one of the two rows of a/index.php.
-      if rows.get(place) is some(row) and row.found.addresses.size > found.addresses.size {
+      if rows.get(place) is some(row) and row.found.alias is not none and found.alias is none {
         continue
       }
 
       entry = entries.get(place) else Entry {}
       presence = presence_of(place, live, hidden)
       follows: Address? = if presence is :gone and entry.decision is none {
-        found.addresses.first_where(other => entries.get(other)?.decision is not none)
+        found.addresses().first_where(other => entries.get(other)?.decision is not none)
       } else {
         none
       }

@@ -81,12 +81,10 @@ pub fn settle(matches: [Match], entries: Map<Address, Entry>, new_site: Site) ->
   // Rule 5. Every old address has a row with its own match, and no decision or note is lost.
   // matching.match_site and with_listed claim that every page and listed address has a match.
   claim every found in matches {
-    every place in found.addresses { result.rows.has(place) }
+    every place in found.addresses() { result.rows.has(place) }
   }
 
-  claim every place, row in result.rows {
-    matches.has(row.found) and row.found.addresses.has(place)
-  }
+  claim every place, row in result.rows { matches.has(row.found) and row.found.is_at(place) }
 
   claim every place, entry in entries { result.rows.get(place)?.entry == entry }
   claim every place, row in result.rows { row.entry == (entries.get(place) else Entry {}) }
@@ -106,7 +104,7 @@ pub fn settle(matches: [Match], entries: Map<Address, Entry>, new_site: Site) ->
   // An undecided row follows the other's decision, and is never redirected against it.
   claim every _, row in result.rows { follows_as_due(row, entries) }
   claim every place, row in result.rows {
-    every other in row.found.addresses {
+    every other in row.found.addresses() {
       if row.entry.decision is none
           and result.rules.follow(place) is some(target)
           and entries.get(other)?.decision is some(decision) {

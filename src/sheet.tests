@@ -36,7 +36,7 @@ fn Filled.row(self) -> Row {
 }
 
 test "every decision and note reads back from the sheet" (filled: List<Filled>) {
-  rows = Map.of(filled.map(each => each.row()), row => (row.found.addresses[0], row))
+  rows = Map.of(filled.map(each => each.row()), row => (row.found.link.address, row))
   var entries = Map.of(rows.entry_list(), row => (row.key, row.value.entry))
   entries.retain((_, entry) => entry != Entry {})
   for place, edit entry in entries {

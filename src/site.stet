@@ -17,20 +17,11 @@ pub fn Page.links(self) -> List<Link> {
   if @alias is some(alias) { [@link, alias] } else { [@link] }
 }
 
-pub fn Page.addresses(self) -> List<Address> {
-  if @alias is some(alias) { [@link.address, alias.address] } else { [@link.address] }
-}
-
-// These are the page's addresses, with none left out.
-pub spec fn Page.is_at(self, places: [Address]) -> Bool {
-  places.first() == @link.address and places.get(1) == @alias?.address and places.size <= 2
-}
-
 pub data Site {
   pages: List<Page>,
   files: Set<Link>,  // These include pictures, downloads and all else.
   folders: Map<Address, Link>,  // The name of each, without its slash.
-  linked: Set<Address> = Set(),  // Those names that a page links to.
+  linked: Set<Link> = Set(),  // Those names that a page links to.
   followed: Set<Text> = Set(),  // The absolute links that have been resolved.
   other_files: Map<Address, io.WalkEntry> = Map(),  // Those that aren't pages, and aren't empty.
 }
@@ -171,7 +162,7 @@ fn Site.note_links(edit self, page: Str, hrefs: [Text]) {
     if @followed.has(href) { continue }
     if address.is_absolute(href) { @followed.add(href) }
     place = address.resolve(page, href) else continue
-    if not place.has_query() and @folders.has(place) { @linked.add(place) }
+    if not place.has_query() and @folders.get(place) is some(folder) { @linked.add(folder) }
   }
 }
 
@@ -282,10 +273,11 @@ pub fn Site.hidden(self) -> Set<Address> {
 
 // Returns the pages that wget seems to have dropped in that way: a page links to a folder's name,
 // and no file answers there.
-pub fn Site.unsaved(self) -> List<Address> {
-  claim every place: Address {
-    result.has(place) == (@linked.has(place) and not @live().has(place))
+pub fn Site.unsaved(self) -> List<Link> {
+  claim every folder: Link {
+    result.has(folder) == (@linked.has(folder) and not @live().has(folder.address))
   }
 
-  @linked.difference(@live()).keys()
+  live = @live()
+  @linked.keys().filter(folder => not live.has(folder.address))
 }

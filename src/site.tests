@@ -198,12 +198,12 @@ test "the same relative link leads to a different folder from each page" {
     ("fr/shop/tea", ""),
   ])
 
-  expect site.unsaved() == [at("/de/shop"), at("/en/shop")]
+  expect site.unsaved() == [link_to("/de/shop"), link_to("/en/shop")]
 }
 
 test "a relative link isn't resolved from a page's encoded slash" {
   site = site_of([("tag/AC%2FDC/index.html", "<a href=../all>"), ("tag/all/a", "")])
-  expect site.unsaved() == [at("/tag/all")]
+  expect site.unsaved() == [link_to("/tag/all")]
 }
 
 table Name         | on_disk: Str      | is_page_like: Bool {
