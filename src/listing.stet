@@ -6,15 +6,18 @@ import ./link { Link }
 // One line's visits have at most 12 digits, but any number of lines may add up.
 pub type Visits = i128
 
-pub type Listing {
-  pub readonly visits: Map<Address, Visits> = Map(),  // This has every listed address.
-  pub readonly redirects: Map<Address, Link> = Map(),  // Where the old server sent some of them.
-  links: Map<Address, Link> = Map(),  // The first spelling of each that has an encoded slash.
+// What the list says of one address.
+pub data Listed {
+  link: Link,  // This has an encoded slash if any line does, as in the first such line.
+  visits: Visits = 0,
+  next: Link? = none,  // Where the old server sent it.
 }
-  claim every from, to in @redirects {
-    from != to.address and @visits.has(from) and @visits.has(to.address)
+
+pub type Listing { pub readonly addresses: Map<Address, Listed> = Map() }
+  claim every place, listed in @addresses { listed.link.address == place }
+  claim every place, listed in @addresses {
+    if listed.next is some(next) { next.address != place and @addresses.has(next.address) }
   }
-  claim every place, spelled in @links { spelled.address == place }
 
 pub data ListError { message: Text }
 
@@ -22,13 +25,9 @@ const max_digits = 12
 
 pub fn Listing.new() -> Listing { Listing {} }
 
-pub fn Listing.visits_to(self, place: Address) -> Visits { @visits.get(place) else 0 }
+pub fn Listing.visits_to(self, place: Address) -> Visits { @addresses.get(place)?.visits else 0 }
 
-pub fn Listing.link_to(self, place: Address) -> Link {
-  claim result.address == place
-
-  @links.get(place) else Link.to(place)
-}
+pub fn Listing.total_visits(self) -> Visits { @addresses.map((_, listed) => listed.visits).sum() }
 
 pub fn read(file: [u8]) -> Listing {
   text = file.utf8() else {
@@ -73,22 +72,25 @@ fn read_lines(text: Str) -> Listing {
 
 // Returns false if the address already has a different redirect. One to itself is no redirect.
 fn Listing.add(edit self, from: Link, visits: Int, to: Link) -> Bool {
-  (place, next) = (from.address, to.address)
-  if next != place and @redirects.get(place) is some(earlier) and earlier.address != next {
+  is_redirect = to.address != from.address
+  if is_redirect
+      and @addresses.get(from.address)?.next is some(earlier)
+      and earlier.address != to.address {
     return false
   }
 
-  @visits.get_or_insert(place, 0) += visits
-  if next != place {
-    _ = @visits.get_or_insert(next, 0)
-    _ = @redirects.get_or_insert(place, to)
-  }
-
-  for saved in [from.as_saved(), to.as_saved()] {
-    if not saved.is_plain() { _ = @links.get_or_insert(saved.address, saved) }
-  }
-
+  @mention(from)
+  @mention(to)
+  edit listed = @addresses.get(from.address) else panic("it was just mentioned")
+  listed.visits += visits
+  if is_redirect and listed.next is none { listed.next = to }
   true
+}
+
+fn Listing.mention(edit self, written: Link) {
+  edit listed =
+    @addresses.get_or_insert_by(written.address, () => Listed { link: written.as_saved() })
+  if listed.link.is_plain() and not written.is_plain() { listed.link = written.as_saved() }
 }
 
 // A spreadsheet saves a blank line as a row of empty cells.
@@ -140,10 +142,10 @@ fn parse_path(text: Str) -> Link? {
 fn without_tags(query: Str) -> Text {
   var parameters = query.split('&').list()
   last = parameters.find_last_where(
-    text => not (is_tag(text) or text.split_text("%26").all(is_tag))
+    text => not (decodes_to_tag(text) or text.split_text("%26").all(decodes_to_tag))
   ) else return ""
   var parts = parameters[last].split_text("%26")
-  end = parts.find_last_where(part => not is_tag(part)) else panic("one isn't a tag")
+  end = parts.find_last_where(part => not decodes_to_tag(part)) else panic("one isn't a tag")
   tags = parts.split_off(end + 1) + parameters.split_off(last + 1)
 
   // A page's own address may end in a stray &.
@@ -151,8 +153,8 @@ fn without_tags(query: Str) -> Text {
   parameters[..last].map(text => "{text}&").join("") + parts.join("%26")
 }
 
-// A tag's value may have a bare %.
-fn is_tag(written: Str) -> Bool {
+// A tag's value may have a bare %, so a parameter that can't be decoded is taken as it's written.
+fn decodes_to_tag(written: Str) -> Bool {
   address.is_tag(written.bytes.percent_decode()?.utf8_lossy() else written)
 }
 

@@ -1,15 +1,23 @@
 import ./helpers { at, link_to }
 
+fn Listing.visits(self) -> Map<Address, Visits> {
+  Map.of_pairs(@addresses.map((place, listed) => (place, listed.visits)))
+}
+
+fn Listing.redirects(self) -> Map<Address, Link> {
+  Map.of_pairs(@addresses.filter_map((place, listed) => (place, try listed.next)))
+}
+
 fn addresses(lines: Str) -> List<Text> {
-  read("address\n{lines}").visits.keys().map(place => place.text())
+  read("address\n{lines}").visits().keys().map(place => place.text())
 }
 
 test "columns come in any order or case, and others and blank lines are ignored" {
   listing = read(
     "\u{feff}\nSource,VISITS,source, Redirects To ,Address\r\n\r\nlog,3,,/b,/a\r\n \n,,,,\n,,,,/c"
   )
-  expect listing.visits == Map.of_pairs([(at("/a"), i128(3)), (at("/b"), 0), (at("/c"), 0)])
-  expect listing.redirects == Map.of_pairs([(at("/a"), link_to("/b"))])
+  expect listing.visits() == Map.of_pairs([(at("/a"), i128(3)), (at("/b"), 0), (at("/c"), 0)])
+  expect listing.redirects() == Map.of_pairs([(at("/a"), link_to("/b"))])
   expect addresses("").is_empty()
 }
 
@@ -18,7 +26,7 @@ test "an address is spelled as on the sheet, without its host, fragment or track
   path = each("/café/", "/caf%c3%a9/index.html")
   end = each("", "?", "#a?b=1", "?gclid=1&fbclid&utm_x=2&#top", "?utm_campaign=a%26b%")
   expect addresses(" {start}{path}{end} ") == ["/caf%C3%A9/"]
-  expect read("address,redirects to\n/a,{path}{end}").redirects.values() == [link_to("/café/")]
+  expect read("address,redirects to\n/a,{path}{end}").redirects().values() == [link_to("/café/")]
 }
 
 test "only the tags at the end of a query are dropped" {
@@ -38,8 +46,14 @@ test "only a link has a host" {
 test "visits add up, and a redirect may be repeated, left out or lead to its own address" {
   lines = "/a/,999999999999,/b\n/a/index.html,000000000002,/b#top\n/a/,,\n/a/,1,/a/?utm_id=1"
   listing = read("address,visits,redirects to\n{lines}\n/c,,/c")
-  expect listing.visits.get(at("/a/")) == 1_000_000_000_002
-  expect listing.redirects == Map.of_pairs([(at("/a/"), link_to("/b"))])
+  expect listing.visits().get(at("/a/")) == 1_000_000_000_002
+  expect listing.redirects() == Map.of_pairs([(at("/a/"), link_to("/b"))])
+}
+
+test "an address has the first encoded slash that any line gives it" {
+  lines = each("/a/b/c,\n/a%2Fb/c,\n/a/b%2Fc,", "/a/b/c,/a%2Fb/c", "/d,/a%2fb/c\n/a/b/c,")
+  expect read("address,redirects to\n{lines}").addresses.get(at("/a/b/c"))?.link
+    == link_to("/a%2Fb/c")
 }
 
 fn refused(file: [u8]) -> Text {

@@ -68,7 +68,7 @@ fn run(old_folder: Path, new_folder: Path, out: Path, list_file: Path?) {
   if is_inside { fail Failure.bad_input("{out} is inside one of the sites") }
   var matches = matching.match_site(old_site, new_site.destinations())
   if list is some(listed) {
-    copies = same_files.find(listed.visits.keys(), old_site, new_site) catch e {
+    copies = same_files.find(listed.addresses.keys(), old_site, new_site) catch e {
       fail Failure.bad_input(e.unquoted())
     }
 
@@ -129,7 +129,7 @@ fn visits_summary(settlement: Settlement, list: Listing) -> Text {
     if row.outcome is :redirect(_) | :unchanged { kept += list.visits_to(place) }
   }
 
-  "  visits kept:  {kept} of {list.visits.values().sum()}"
+  "  visits kept:  {kept} of {list.total_visits()}"
 }
 
 fn main() -> u8 {

@@ -201,14 +201,14 @@ pub spec fn Match.is_listed_at(
   matches: [Match],
 ) -> Bool {
   if @link.address != place or @alias is not none or not @candidates.is_empty() { return false }
-  if list.redirects.get(place) is some(next) { return @next == next and @copies.is_empty() }
+  if list.addresses.get(place)?.next is some(next) { return @next == next and @copies.is_empty() }
   if copies.get(place) is some(same) and not same.is_empty() {
     return @next is none and @copies == same
   }
 
   lacks_slash = not place.has_query()
     and place.long_form() is some(long)
-    and (list.visits.has(long) or any other in matches { other.is_at(long) })
+    and (list.addresses.has(long) or any other in matches { other.is_at(long) })
   @copies.is_empty() and @next?.address == if lacks_slash { place.long_form() } else { none }
 }
 
@@ -219,32 +219,32 @@ pub fn with_listed(
   copies: Map<Address, List<Link>>,
 ) -> List<Match> {
   claim every found in matches { result.has(found) }
-  claim every place, _ in list.visits {
+  claim every place, _ in list.addresses {
     any found in result { found.is_at(place) }
   }
 
   // No address of a page gets a second match, which could take its row.
   claim every found in result {
     matches.has(found)
-      or (list.visits.has(found.link.address)
+      or (list.addresses.has(found.link.address)
         and found.is_listed_at(found.link.address, list, copies, matches)
         and every other in matches { not other.is_at(found.link.address) })
   }
 
   known = Set.of(matches.flat_map(found => found.addresses()))
-  added = list.visits.keys().filter(place => not known.has(place))
-  matches + added.map(place => {
+  matches + list.addresses.filter_map((place, listed) => {
+    if known.has(place) { return none }
     same = copies.get(place) else []
-    next = list.redirects.get(place)
-      else if same.is_empty() { slash_added(place, known, list) } else { none }
-    Match.listed(list.link_to(place), next, same)
+    next = listed.next
+      else if same.is_empty() { slash_added(listed.link, known, list) } else { none }
+    Match.listed(listed.link, next, same)
   })
 }
 
 // The old server sent /about on to /about/, if that has a row.
-fn slash_added(place: Address, known: Set<Address>, list: Listing) -> Link? {
-  long = try list.link_to(place).with_slash()
-  if known.has(long.address) or list.visits.has(long.address) { long } else { none }
+fn slash_added(short: Link, known: Set<Address>, list: Listing) -> Link? {
+  long = try short.with_slash()
+  if known.has(long.address) or list.addresses.has(long.address) { long } else { none }
 }
 
 fn match_pages(old_pages: [Page], new_pages: [Page]) -> List<Match> {
