@@ -15,7 +15,13 @@ pub fn Decision.text(self) -> Text {
 pub data Entry {
   decision: Decision? = none,
   note: Text = "",
-  row_name: Text? = none,  // How the sheet spells its address, if that has an encoded slash.
+  typed: Text = "",  // The "old address" cell, which is only kept for messages.
+}
+
+// Returns what a message calls a row. An Address can't show an encoded slash, so a cell that has
+// one is quoted. A Link wouldn't do, since it drops a host and puts hex digits in capitals.
+pub fn row_name(place: Address, typed: Str) -> Text {
+  if link.has_encoded_slash(typed) { typed } else { place.text() }
 }
 
 pub data SheetError { message: Text }
@@ -35,11 +41,10 @@ fn read_rows(text: Str) -> Map<Address, Entry> {
     written = cell(reader, "decision")
     note = cell(reader, "note")
     if written == "" and note == "" { continue }
-    name = cell(reader, "old address")
-    place = old_address(name) else fail at_row(reader, "\"old address\" isn't an address")
-    row_name: Text? = if name.cut('?').0.upper_ascii().contains("%2F") { name } else { none }
+    typed = cell(reader, "old address")
+    place = old_address(typed) else fail at_row(reader, "\"old address\" isn't an address")
     if entries.has(place) {
-      fail at_row(reader, "{row_name else place.text()} is filled in twice")
+      fail at_row(reader, "{row_name(place, typed)} is filled in twice")
     }
 
     decision: Decision? = match written.lower_ascii()[..] {
@@ -50,7 +55,7 @@ fn read_rows(text: Str) -> Map<Address, Entry> {
       else => redirect_to(reader, "decision", "the decision has to be accept, none or an address")
     }
 
-    entries[place] = Entry { decision, note, row_name }
+    entries[place] = Entry { decision, note, typed }
   }
 
   entries

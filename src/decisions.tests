@@ -5,10 +5,10 @@ const header = "old address,best match,decision,note\n"
 test "a decision accepts the match, names another page or declines" {
   sheet = "{header}/a,/x, Accept ,\n/b,/x,/café,\n/c,/x,NONE,\n/d,/x,,'=ask\n/e,/x,,"
   expect read_entries(sheet) == Map.of_pairs([
-    (at("/a"), Entry { decision: :redirect(link_to("/x")) }),
-    (at("/b"), Entry { decision: :redirect(link_to("/caf%C3%A9")) }),
-    (at("/c"), Entry { decision: :no_redirect }),
-    (at("/d"), Entry { note: "=ask" }),
+    (at("/a"), Entry { decision: :redirect(link_to("/x")), typed: "/a" }),
+    (at("/b"), Entry { decision: :redirect(link_to("/caf%C3%A9")), typed: "/b" }),
+    (at("/c"), Entry { decision: :no_redirect, typed: "/c" }),
+    (at("/d"), Entry { note: "=ask", typed: "/d" }),
   ])
 }
 

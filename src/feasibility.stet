@@ -44,5 +44,5 @@ pub fn check_entries(entries: Map<Address, Entry>, matches: [Match], new_site: S
 }
 
 fn refusal(place: Address, entry: Entry, problem: Str) -> SheetError {
-  SheetError { message: "{entry.row_name else place.text()} {problem}" }
+  SheetError { message: "{decisions.row_name(place, entry.typed)} {problem}" }
 }

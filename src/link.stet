@@ -54,6 +54,9 @@ pub fn Link.parse_path(text: Str) -> Link? {
   Link.encoded(place, reencoded(path), reencoded(query else ""))
 }
 
+// Returns whether an address, as a person wrote it, has an encoded slash before any query.
+pub fn has_encoded_slash(written: Str) -> Bool { written.cut('?').0.upper_ascii().contains("%2F") }
+
 // Encodes all but the delimiters as an Address does.
 fn reencoded(written: Str) -> Text {
   var text = "", rest = written

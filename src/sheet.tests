@@ -27,9 +27,10 @@ fn Filled.row(self) -> Row {
   }
 
   document = Document { title: "{@awkward.text}{@title}" }
+  file = Link.of_file("old{@name}")
   Row {
-    found: Match(Page { link: Link.of_file("old{@name}"), document }, []),
-    entry: Entry { decision, note: "{@awkward.text}{@note}".trim() },
+    found: Match(Page { link: file, document }, []),
+    entry: Entry { decision, note: "{@awkward.text}{@note}".trim(), typed: file.text() },
     presence: :gone,
     outcome: :review,
   }
@@ -38,12 +39,7 @@ fn Filled.row(self) -> Row {
 test "every decision and note reads back from the sheet" (filled: List<Filled>) {
   rows = Map.of(filled.map(each => each.row()), row => (row.found.link.address, row))
   var entries = Map.of(rows.entry_list(), row => (row.key, row.value.entry))
-  entries.retain((_, entry) => entry != Entry {})
-  for place, edit entry in entries {
-    spelled = rows.get(place)?.found.link_to(place) else panic("it has a row")
-    if not spelled.is_plain() { entry.row_name = spelled.text() }
-  }
-
+  entries.retain((_, entry) => entry.decision is not none or entry.note != "")
   expect decisions.read_entries(write(rows)) == entries
 }
 
