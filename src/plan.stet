@@ -59,36 +59,42 @@ pub spec fn Plan.knows_short(self, long: Address) -> Bool {
   if not long.has_query() and long.short_form() is some(short) { @knows(short) }
 }
 
-// Returns whether the address has a fate that it keeps with tags added.
-pub fn Plan.settles_tags(self, place: Address) -> Bool {
-  @knows(place) and not (@moves.get(place) is some(target) and target.may_be_home())
+pub fn Plan.leads_home(self, place: Address) -> Bool {
+  @moves.get(place) is some(target) and target.may_be_home()
 }
 
-pub spec fn Plan.sends_tags(self, base: Address, target: Link) -> Bool {
-  @moves.get(base) == target and (base.has_query() or @moves_with_tags(base))
+// A link that only adds tags to `base` may be sent to the target on its account, even at a path
+// whose other queries are spared.
+pub spec fn Plan.justifies_tagged_link(self, base: Address, target: Link) -> Bool {
+  @moves.get(base) == target and (base.has_query() or @queries_to_spare(base) is :all_but_tags)
 }
 
 // Of the addresses that `place` only adds tags to, `base` is the longest that's known. It has a
 // query, and doesn't lead home.
 pub spec fn Plan.is_nearest(self, base: Address, place: Address) -> Bool {
   base.has_query()
-    and @settles_tags(base)
+    and @knows(base)
+    and not @leads_home(base)
     and every other in place.untagged() { other.query.size <= base.query.size or not @knows(other) }
 }
 
 // Taking tags off the query leads to nothing that would set its two forms apart.
 pub spec fn Plan.treats_tags_alike(self, long: Address, short: Address) -> Bool {
   (every base in short.untagged() { not (base.has_query() and @knows(base)) })
-    and every base in long.untagged() {
-      not (base.has_query() and @moves.get(base) is some(target) and target.may_be_home())
-    }
+    and every base in long.untagged() { not (base.has_query() and @leads_home(base)) }
 }
 
-// Returns whether a path's redirect is also for its tags, though the new site has queries there. It
-// isn't if it only goes with its slash, since the tags may have another fate with that.
-pub fn Plan.moves_with_tags(self, path: Address) -> Bool {
-  target = @moves.get(path) else return false
-  not target.may_be_home() and not (path.long_form() is some(long) and @moves.get(long) == target)
+// Which queries at a path are kept from the path's redirect. One that's made of tags may go with
+// it.
+pub type Spared = every_query | all_but_tags
+
+// Returns what to spare at a path where the new site has queries of its own. Tags go with the
+// path's redirect, unless that leads home. Nor do they if the path only goes with its long form,
+// since they may have another fate there.
+pub fn Plan.queries_to_spare(self, path: Address) -> Spared {
+  target = @moves.get(path) else return :every_query
+  goes_with_long = path.long_form() is some(long) and @moves.get(long) == target
+  if target.may_be_home() or goes_with_long { :every_query } else { :all_but_tags }
 }
 
 pub fn Plan.knows(self, place: Address) -> Bool {

@@ -35,7 +35,7 @@ pub fn rules_of(rows: Map<Address, Row>, live: Set<Address>, hidden: Set<Address
   }
 
   prove every base, target in plan.moves {
-    if plan.sends_tags(base, target) { rows.get(base)?.outcome.target() == target }
+    if plan.justifies_tagged_link(base, target) { rows.get(base)?.outcome.target() == target }
   }
 
   prove every long: Address {

@@ -4,7 +4,7 @@ part rules_lemmas
 import ./address { Address }
 import ./folder_rule { FolderRule }
 import ./link { Link }
-import ./plan { Plan }
+import ./plan { Plan, Spared }
 
 pub type Exception = stay | go_to(Link)
 
@@ -12,37 +12,51 @@ fn Exception.target(self) -> Link? {
   if self is :go_to(target) { target } else { none }
 }
 
+// A line that leads home is only for its exact address. Otherwise the one for /index.php would send
+// every unknown /index.php?id=… there.
+pub fn Exception.leads_home(self) -> Bool { self is :go_to(target) and target.may_be_home() }
+
 pub type Rules {
   pub readonly exceptions: Map<Address, Exception>,
-  pub readonly spared: Set<Address> = Set(),  // Paths whose queries stay, bar any exceptions.
-  pub readonly tagged: Set<Address> = Set(),  // Those of them that are still redirected with tags.
-  pub readonly folders: List<FolderRule>,     // The first that applies wins.
+  pub readonly spared: Map<Address, Spared> = Map(),  // Paths whose queries don't go with them.
+  pub readonly folders: List<FolderRule>,             // The first that applies wins.
 }
 
 // Returns where a server with these rules sends a visitor, or none if it doesn't redirect.
+//
+// A query, such as /a?id=1&gclid=2, goes by the first of these lines that applies:
+// 1. Its own exception.
+// 2. The exception for the longest query that it only adds tags to, here /a?id=1.
+// 3. The line that spares the queries at /a, so that it stays. That line may let through a query
+//    that's made of tags.
+// 4. The exception for its path, /a.
+// 5. The first folder rule that covers its path.
+// An exception that leads home is passed over at 2 and 4. A path with no query goes by 1 or 5.
+// server_config.stet writes the lines in this order.
 pub fn Rules.follow(self, place: Address) -> Link? {
   if place.has_query() and not @exceptions.has(place) {
-    @follow_tagged(place)
+    @follow_without_exception(place)
   } else {
     @follow_exactly(place)
   }
 }
 
-// A query with no line of its own goes by the longest address that it only adds tags to.
-fn Rules.follow_tagged(self, place: Address) -> Link? {
-  if place.untagged().first_where(base => @covers_tags(base)) is some(base) {
+// Follows a query that has no exception of its own, from line 2 on.
+fn Rules.follow_without_exception(self, place: Address) -> Link? {
+  if place.untagged().first_where(base => @takes_tagged_links(base)) is some(base) {
     @follow_exactly(base)
   } else {
-    @follow_query(place.without_query())
+    @follow_other_queries(place.without_query())
   }
 }
 
-// Returns whether the address has a line that's also for it with tags added.
-fn Rules.covers_tags(self, place: Address) -> Bool {
+// Returns whether a link that only adds tags to the address goes just as the address does, ahead of
+// its path's other queries.
+fn Rules.takes_tagged_links(self, place: Address) -> Bool {
   if place.has_query() {
-    @exceptions.get(place) is some(exception) and exception.covers_queries()
+    @exceptions.get(place) is some(exception) and not exception.leads_home()
   } else {
-    @tagged.has(place)
+    @spared.get(place) is some(:all_but_tags)
   }
 }
 
@@ -51,18 +65,13 @@ fn Rules.follow_exactly(self, place: Address) -> Link? {
   follow_folders(@folders, place)
 }
 
-// An exception for a path also holds when a visitor adds a query, such as a campaign tag. But one
-// that leads home doesn't, or /index.php would send every unknown /index.php?id=… there.
-fn Rules.follow_query(self, path: Address) -> Link? {
+// Follows any query at the path that no other line takes, from line 3 on.
+fn Rules.follow_other_queries(self, path: Address) -> Link? {
   if @spared.has(path) { return none }
   match @exceptions.get(path) {
-    some(exception) if exception.covers_queries() => exception.target()
+    some(exception) if not exception.leads_home() => exception.target()
     else => follow_folders(@folders, path)
   }
-}
-
-pub fn Exception.covers_queries(self) -> Bool {
-  not (self is :go_to(target) and target.may_be_home())
 }
 
 fn follow_folders(folders: [FolderRule], place: Address) -> Link? {
@@ -101,7 +110,7 @@ pub fn Rules.carry_out(plan: Plan, take folders: List<FolderRule>) -> Rules {
           and place.path == page.path
           and result.follow(place) is some(target) {
         plan.moves.get(place) == target
-          or any base in place.untagged() { plan.sends_tags(base, target) }
+          or any base in place.untagged() { plan.justifies_tagged_link(base, target) }
       }
     }
   }
@@ -243,11 +252,10 @@ spec fn Rules.guards_short(self, plan: Plan, long: Address) -> Bool {
 }
 
 spec fn Rules.spares_as_needed(self, plan: Plan) -> Bool {
-  (every path in @tagged { @spared.has(path) and plan.moves_with_tags(path) })
-    and every path in @spared {
-      has_query_at(plan.live, path)
-        or (plan.moves.get(path) is some(target) and target.may_be_home())
-    }
+  every path, spared in @spared {
+    spared == plan.queries_to_spare(path)
+      and (has_query_at(plan.live, path) or plan.leads_home(path))
+  }
 }
 
 spec fn Rules.has_only_paths(self, plan: Plan) -> Bool {
@@ -263,12 +271,12 @@ spec fn Rules.has_queries_as_due(self, plan: Plan) -> Bool {
       true
     } else if plan.knows(place) {
       exception.target() == plan.moves.get(place)
-        and (if place.short_form() is some(short) and @is_caught_with(place, short, plan) {
+        and (if place.short_form() is some(short) and @short_needs_exception(place, short, plan) {
           @exceptions.has(short)
         })
     } else {
       place.long_form() is some(long)
-        and @is_caught_with(long, place, plan)
+        and @short_needs_exception(long, place, plan)
         and @exceptions.get(long)?.for_short() == exception
     }
   }
@@ -283,20 +291,19 @@ spec fn Rules.has_paths_of(self, was: Rules) -> Bool {
 
 spec fn Rules.spares_queries(self, plan: Plan) -> Bool {
   every page in plan.live {
-    if page.has_query() { @follow_query(page.without_query()) is none }
+    if page.has_query() { @follow_other_queries(page.without_query()) is none }
   }
 }
 
 fn Rules.spare_queries(edit self, plan: Plan) {
   claim @spares_queries(plan)
   claim if (old self).spares_as_needed(plan) { @spares_as_needed(plan) }
-  claim identical(self, Rules { ..old self, spared: @spared, tagged: @tagged })
+  claim identical(self, Rules { ..old self, spared: @spared })
 
   for page in plan.live {
     path = page.without_query()
-    if not page.has_query() or @follow_query(path) is none { continue }
-    @spared.add(path)
-    if plan.moves_with_tags(path) { @tagged.add(path) }
+    if not page.has_query() or @follow_other_queries(path) is none { continue }
+    @spared[path] = plan.queries_to_spare(path)
   }
 }
 
@@ -328,7 +335,7 @@ fn Rules.correct(edit self, plan: Plan, place: Address) {
 
 // With its last & encoded, /a?id=1&gclid=2&page=3 is /a?id=1 with one tag.
 fn Rules.may_pass_for_tagged(self, place: Address) -> Bool {
-  place.any_before_tag(base => @covers_tags(base))
+  place.any_before_tag(base => @takes_tagged_links(base))
 }
 
 // A folder rule that's wrong for /blog/gone/ mustn't catch /blog/gone either. If that leads home,
@@ -348,9 +355,10 @@ fn Rules.correct_short_path(edit self, plan: Plan, long: Address) {
   short = long.short_form() else return
   if not @exceptions.has(long) { return }
   @correct(plan, short)
-  leads_home = plan.moves.get(short) is some(target) and target.may_be_home()
-  if leads_home and @follow_query(short) is some(caught) and @follow_query(long) != caught {
-    @spared.add(short)
+  if plan.leads_home(short)
+      and @follow_other_queries(short) is some(caught)
+      and @follow_other_queries(long) != caught {
+    @spared[short] = :every_query
   }
 }
 
@@ -385,7 +393,7 @@ fn Rules.correct_query(edit self, plan: Plan, place: Address) {
   @correct(plan, place)
   short = place.short_form() else return
   exception = @exceptions.get(place) else return
-  if @is_caught_with(place, short, plan) { @except(short, exception.for_short()) }
+  if @short_needs_exception(place, short, plan) { @except(short, exception.for_short()) }
 }
 
 fn Rules.except(edit self, place: Address, take exception: Exception) {
@@ -394,12 +402,16 @@ fn Rules.except(edit self, place: Address, take exception: Exception) {
   @exceptions[place] = exception
 }
 
-fn Rules.is_caught_with(self, long: Address, short: Address, plan: Plan) -> Bool {
+// `long` is a query with an exception, such as /shop/?id=1. Returns whether /shop?id=1 needs that
+// exception too. It does if the line that's shared by /shop and /shop/ would catch it, and the plan
+// gives it no fate of its own, either with all of its tags or with fewer.
+fn Rules.short_needs_exception(self, long: Address, short: Address, plan: Plan) -> Bool {
   short.has_query()
     and not plan.knows(short)
-    and not short.untagged().any(base => base.has_query() and plan.settles_tags(base))
-    and @follow_query(short.without_query()) is some(target)
-    and @follow_query(long.without_query()) == target
+    and not short.untagged()
+      .any(base => base.has_query() and plan.knows(base) and not plan.leads_home(base))
+    and @follow_other_queries(short.without_query()) is some(target)
+    and @follow_other_queries(long.without_query()) == target
 }
 
 // Only an address that was accepted for the home page leads there.

@@ -12,10 +12,10 @@ proof fn slash_rules_leave_short(folders: [FolderRule], long: Address) {
 
 // This lets the other lemmas go by induction on the tags.
 proof fn follow_by_one_tag(rules: Rules, place: Address) {
-  claim rules.follow_tagged(place) == match place.without_tag() {
-    some(base) if rules.covers_tags(base) => rules.follow_exactly(base)
-    some(base) => rules.follow_tagged(base)
-    none => rules.follow_query(place.without_query())
+  claim rules.follow_without_exception(place) == match place.without_tag() {
+    some(base) if rules.takes_tagged_links(base) => rules.follow_exactly(base)
+    some(base) => rules.follow_without_exception(base)
+    none => rules.follow_other_queries(place.without_query())
   }
 
   address.untagged_by_one(place)
@@ -25,8 +25,8 @@ proof fn follow_by_one_tag(rules: Rules, place: Address) {
 // address that it only adds tags to.
 spec fn Rules.may_also_send(self, plan: Plan, place: Address, target: Link) -> Bool {
   not target.may_be_home()
-    and (@follow_query(place.without_query()) is not none
-      or any base in place.untagged() { plan.sends_tags(base, target) })
+    and (@follow_other_queries(place.without_query()) is not none
+      or any base in place.untagged() { plan.justifies_tagged_link(base, target) })
 }
 
 proof fn query_has_a_reason(rules: Rules, plan: Plan, place: Address) {
@@ -40,7 +40,7 @@ proof fn query_has_a_reason(rules: Rules, plan: Plan, place: Address) {
   }
 
   if not place.has_query() or rules.exceptions.has(place) { return }
-  base = place.untagged().first_where(other => rules.covers_tags(other)) else return
+  base = place.untagged().first_where(other => rules.takes_tagged_links(other)) else return
   prove place.untagged().has(base) and base.without_query() == place.without_query()
   prove if plan.knows(base) { rules.follow_exactly(base) == plan.moves.get(base) }
 }
@@ -89,7 +89,7 @@ proof fn query_is_kept(rules: Rules, plan: Plan, long: Address) {
   if page.may_be_home() or rules.follow(short_path) != page { return }
   if has_query_at(plan.live, path) or has_query_at(plan.live, short_path) { return }
   prove not rules.spared.has(short_path)
-  prove rules.follow_query(path) == page and rules.follow_query(short_path) == page
+  prove rules.follow_other_queries(path) == page and rules.follow_other_queries(short_path) == page
   lines_are_shared(rules, plan, long, short, page)
 }
 
@@ -97,11 +97,11 @@ proof fn query_is_kept(rules: Rules, plan: Plan, long: Address) {
 proof fn lines_are_shared(rules: Rules, plan: Plan, long: Address, short: Address, page: Link) {
   require rules.has_queries_as_due(plan) and rules.spares_as_needed(plan)
   require long.short_form() == short and plan.treats_tags_alike(long, short)
-  require rules.follow_query(long.without_query()) == page
-  require rules.follow_query(short.without_query()) == page
+  require rules.follow_other_queries(long.without_query()) == page
+  require rules.follow_other_queries(short.without_query()) == page
   decreases long.query.size
 
-  claim rules.follow_tagged(short) == rules.follow_tagged(long)
+  claim rules.follow_without_exception(short) == rules.follow_without_exception(long)
   claim if long.has_query() and not plan.knows(short) {
     rules.exceptions.get(short) == rules.exceptions.get(long)?.for_short()
   }
@@ -120,12 +120,12 @@ proof fn lines_are_shared(rules: Rules, plan: Plan, long: Address, short: Addres
     if base.has_query() {
       prove not plan.knows(short_base)
       prove rules.exceptions.get(short_base) == rules.exceptions.get(base)?.for_short()
-      prove rules.exceptions.get(base) is not some(:go_to(_)) or rules.covers_tags(base)
+      prove rules.exceptions.get(base) is not some(:go_to(_)) or rules.takes_tagged_links(base)
     } else {
       prove base == long.without_query() and short_base == short.without_query()
-      prove not rules.tagged.has(base) and not rules.tagged.has(short_base)
+      prove not rules.spared.has(base) and not rules.spared.has(short_base)
     }
 
-    prove rules.covers_tags(base) == rules.covers_tags(short_base)
+    prove rules.takes_tagged_links(base) == rules.takes_tagged_links(short_base)
   }
 }

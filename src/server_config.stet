@@ -3,6 +3,7 @@
 // Rules.follow does.
 import ./address { Address }
 import ./folder_rule { FolderRule }
+import ./plan { Spared }
 import ./rules { Rules, Single }
 
 type Reply =
@@ -12,15 +13,15 @@ type Reply =
 
 data Line { expression: Text, reply: Reply }
 
-// The narrower lines come first: one query, any query at a path, a path, and then a folder. A query
-// with more parameters is narrower, since a shorter one's line may take them for tags.
+// The lines come in the order that Rules.follow gives. Of the queries, those with more parameters
+// come first, since a shorter one's line may take them for tags.
 fn lines_of(rules: Rules) -> List<Line> {
   singles = rules.singles().sorted_by(single => single.place.text())
   queries = singles.filter(single => single.place.has_query())
   paths = singles.filter(single => not single.place.has_query())
-  spared = rules.spared.keys().sorted_by(place => place.text())
+  spared = rules.spared.entry_list().sorted_by(entry => entry.key.text())
   queries.sorted_by(single => -single.place.query.count("&")).map(exception_line)
-    + spared.map(place => spared_line(place, rules.tagged.has(place)))
+    + spared.map(entry => spared_line(entry.key, entry.value))
     + paths.map(exception_line)
     + rules.folders.map(folder_line)
 }
@@ -30,14 +31,14 @@ fn lines_of(rules: Rules) -> List<Line> {
 const tag = `(?:(?:g|fb)clid|(?:(?:g|fb)clid(?:=|%3[Dd])|utm(?:_|%5[Ff]))[^&]*(?![^&]))?`
 const added_tags = "(?:(?:&|%26){tag})*"
 
-fn spared_line(place: Address, is_tagged: Bool) -> Line {
-  not_tags = if is_tagged { "(?!{tag}{added_tags}$)" } else { "" }
+fn spared_line(place: Address, spared: Spared) -> Line {
+  not_tags = if spared is :all_but_tags { "(?!{tag}{added_tags}$)" } else { "" }
   Line { expression: "^{match_end(place.path)}\\?{not_tags}.", reply: :stay }
 }
 
 fn exception_line(single: Single) -> Line {
   place = single.place
-  query = if not single.exception.covers_queries() {
+  query = if single.exception.leads_home() {
     "{match_query(place.query)}$"
   } else if place.has_query() {
     "{match_query(place.query)}{added_tags}$"
