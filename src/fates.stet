@@ -6,13 +6,13 @@ import ./outcome { Outcome, Row }
 
 // An earlier redirect that's gone, and has no decision of its own.
 pub spec fn is_inherited(row: Row) -> Bool {
-  row.found.finding is :earlier_redirect and row.presence is :gone and row.entry.decision is none
+  row.found.finding() is :earlier_redirect and row.presence is :gone and row.entry.decision is none
 }
 
 // Returns the address whose fate the row shares, if it's an earlier redirect and nothing outranks
 // that.
 fn waits_on(row: Row) -> Link? {
-  if row.presence is :gone and row.entry.decision is none { row.found.next } else { none }
+  if row.presence is :gone and row.entry.decision is none { row.found.next() } else { none }
 }
 
 // The outcome is what an earlier redirect is owed, given that of its next address.
@@ -35,7 +35,7 @@ pub spec fn is_unbroken_loop(ring: Set<Address>, rows: Map<Address, Row>) -> Boo
   every place in ring {
     rows.get(place) is some(row)
       and is_inherited(row)
-      and row.found.next is some(next)
+      and row.found.next() is some(next)
       and ring.has(next.address)
   }
 }
@@ -50,7 +50,7 @@ pub fn share_fates(edit rows: Map<Address, Row>, endpoints: Set<Link>) {
 
   claim every _, row in rows {
     if is_inherited(row) {
-      row.found.next is some(next)
+      row.found.next() is some(next)
         and rows.get(next.address) is some(next_row)
         and shares_fate(row.outcome, next, next_row.outcome, next.is_among(endpoints))
     }
@@ -75,7 +75,7 @@ pub fn share_fates(edit rows: Map<Address, Row>, endpoints: Set<Link>) {
   prove every place, row in rows {
     before.get(place) is some(was)
       and is_inherited(row) == is_inherited(was)
-      and row.found.next == was.found.next
+      and row.found.next() == was.found.next()
       and (if is_inherited(row) {
         is_offered(row.outcome, followed.end_from(Link.to(place)), before, endpoints)
       } else {
@@ -91,7 +91,7 @@ pub fn share_fates(edit rows: Map<Address, Row>, endpoints: Set<Link>) {
 fn steps_of(rows: Map<Address, Row>) -> Map<Address, Link> {
   claim every place: Address {
     result.get(place)
-      == if rows.get(place) is some(row) and is_inherited(row) { row.found.next } else { none }
+      == if rows.get(place) is some(row) and is_inherited(row) { row.found.next() } else { none }
   }
 
   var steps = Map<Address, Link>()
@@ -119,7 +119,7 @@ spec fn is_offered(
 // Returns the fate that each earlier redirect's next address offers it.
 fn fates_of(rows: Map<Address, Row>, followed: Chains, endpoints: Set<Link>) -> Map<Address, Fate> {
   claim every place, row in rows {
-    if row.found.next is some(next) {
+    if row.found.next() is some(next) {
       result.get(place) is some(fate)
         and is_offered(fate.outcome, followed.end_from(next), rows, endpoints)
     }
@@ -127,7 +127,7 @@ fn fates_of(rows: Map<Address, Row>, followed: Chains, endpoints: Set<Link>) -> 
 
   var fates = Map<Address, Fate>()
   for place, row in rows {
-    next = row.found.next else continue
+    next = row.found.next() else continue
     fates[place] = fate_at(followed.end_from(next), rows, endpoints)
   }
 

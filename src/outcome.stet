@@ -1,6 +1,7 @@
 // Decides each old address's row, going by the new copy, the reviewer's entries and its match.
 import ./address { Address }
 import ./decisions { Decision, Entry }
+import ./judging
 import ./link { Link }
 import ./matching { Match }
 
@@ -49,16 +50,16 @@ pub spec fn is_accepted(found: Match, decision: Decision?, target: Link) -> Bool
     some(:redirect(chosen)) => chosen == target
     some(:no_redirect) => false
     none => is_only_copy(found, target)
-      or (matching.is_convincing(found.candidates) and found.candidates.first()?.link == target)
+      or (judging.is_convincing(found.candidates()) and found.candidates().first()?.link == target)
   }
 }
 
 spec fn is_only_copy(found: Match, target: Link) -> Bool {
-  found.copies == [target] and not target.may_be_home()
+  found.copies() == [target] and not target.may_be_home()
 }
 
 spec fn has_safe_copy(found: Match) -> Bool {
-  found.copies.first() is some(target) and is_only_copy(found, target)
+  found.copies().first() is some(target) and is_only_copy(found, target)
 }
 
 // The row has the outcome that it's owed. An address that exists outranks a decision, and a
@@ -66,7 +67,7 @@ spec fn has_safe_copy(found: Match) -> Bool {
 pub spec fn is_due(row: Row, decision: Decision?) -> Bool {
   is_live = row.presence is :live
   is_safe =
-    row.presence is :gone and (row.found.finding is :same | :combined or has_safe_copy(row.found))
+    row.presence is :gone and (row.found.finding() is :same | :combined or has_safe_copy(row.found))
   match row.outcome {
     :unchanged => is_live
     :declined => not is_live and decision is some(:no_redirect)
@@ -76,9 +77,9 @@ pub spec fn is_due(row: Row, decision: Decision?) -> Bool {
         or (decision is none
           and is_safe
           and (if has_safe_copy(row.found) {
-            row.found.copies == [target]
+            row.found.copies() == [target]
           } else {
-            row.found.candidates.first()?.link == target
+            row.found.candidates().first()?.link == target
           })))
   }
 }
@@ -88,7 +89,7 @@ fn outcome_of(found: Match, decision: Decision?, presence: Presence) -> Outcome 
   claim (result is :review)
     == (decision is none
       and (presence is :hidden
-        or (presence is :gone and not found.finding.is_strong and not has_safe_copy(found))))
+        or (presence is :gone and not found.finding().is_strong and not has_safe_copy(found))))
   claim (result is :declined) == (presence is not :live and decision is some(:no_redirect))
   claim if result is :redirect(target) { is_accepted(found, decision, target) }
 
@@ -96,8 +97,8 @@ fn outcome_of(found: Match, decision: Decision?, presence: Presence) -> Outcome 
   match decision {
     some(:redirect(chosen)) => :redirect(chosen)
     some(:no_redirect) => :declined
-    none if presence is :gone and found.finding.is_strong => :redirect(found.candidates[0].link)
-    none if presence is :gone and found.finding is :same_file => Outcome.toward(found.copies[0])
+    none if presence is :gone and found.finding().is_strong => :redirect(found.candidates()[0].link)
+    none if presence is :gone and found.finding() is :same_file => Outcome.toward(found.copies()[0])
     none => :review
   }
 }

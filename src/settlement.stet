@@ -14,8 +14,8 @@ pub data Settlement { rows: Map<Address, Row>, rules: Rules }
 
 pub spec fn suggests_endpoints(matches: [Match], new_site: Site) -> Bool {
   every found in matches {
-    (every candidate in found.candidates { new_site.is_endpoint(candidate.link) })
-      and (every file in found.copies { new_site.is_endpoint(file) })
+    (every candidate in found.candidates() { new_site.is_endpoint(candidate.link) })
+      and (every file in found.copies() { new_site.is_endpoint(file) })
   }
 }
 
@@ -117,7 +117,7 @@ pub fn settle(matches: [Match], entries: Map<Address, Entry>, new_site: Site) ->
   // home.
   claim every place, row in result.rows {
     if entries.get(place)?.decision is none
-        and row.found.next is some(next)
+        and row.found.next() is some(next)
         and result.rules.follow(place) is some(target) {
       target == (result.rules.follow(next.address) else next) and not target.may_be_home()
     }
@@ -126,7 +126,7 @@ pub fn settle(matches: [Match], entries: Map<Address, Entry>, new_site: Site) ->
   // It shares that address's fate, and a loop of them is in review.
   claim every _, row in result.rows {
     if is_inherited(row) {
-      row.found.next is some(next)
+      row.found.next() is some(next)
         and result.rows.get(next.address) is some(next_row)
         and shares_fate(row.outcome, next, next_row.outcome, new_site.is_endpoint(next))
     }

@@ -1,8 +1,9 @@
 // The review sheet: a CSV file with a row for each old address, and the evidence for its match.
 import csv
 import ./address { Address }
+import ./judging { max_named }
 import ./listing { Listing }
-import ./matching { Match, max_listed }
+import ./matching { Match }
 import ./outcome { Outcome, Row }
 import ./scoring { Candidate }
 
@@ -54,19 +55,21 @@ fn order(place: Address, outcome: Outcome, list: Listing?) -> (Int, listing.Visi
 
 fn cells(place: Address, row: Row) -> List<Text> {
   found = row.found
-  best = found.candidates.first()
-  runners_up = found.candidates.last_items(max(found.candidates.size - 1, 0)).first_items(2)
-  other_copies = found.copies.last_items(max(found.copies.size - 1, 0)).map(other => other.text())
+  candidates = found.candidates()
+  copies = found.copies()
+  best: read Candidate? = candidates.first()
+  runners_up = candidates.last_items(max(candidates.size - 1, 0)).first_items(2)
+  other_copies = copies.last_items(max(copies.size - 1, 0)).map(other => other.text())
   [
     found.link_to(place).text(),
     status(row.outcome).1,
-    found.finding.label,
+    found.finding().label,
     (row.destination else found.best())?.text() else "",
     number(best?.score),
     remarks(place, row),
     row.entry.decision?.text() else "",
     row.entry.note,
-    found.title,
+    if found.evidence is :page(title, _) { title } else { "" },
     best?.title else "",
     number(best?.title_match),
     number(best?.heading_match),
@@ -93,14 +96,14 @@ fn remarks(place: Address, row: Row) -> Text {
     return "It follows the decision for {found.link_to(other).text()}. {finding_remarks(found)}".trim()
   }
 
-  unscored = row.destination else found.copies.first()
+  unscored = row.destination else found.copies().first()
   if row.outcome is :review and unscored is some(target) and target.may_be_home() {
     return "{finding_remarks(found)} Only a decision on this row can lead it to the home page."
   }
 
-  if row.outcome is :unchanged and found.finding is not :split | :not_saved | :earlier_redirect {
-    if not found.finding.is_strong { return "" }
-    best = found.candidates[0].link
+  if row.outcome is :unchanged and found.finding() is not :split | :not_saved | :earlier_redirect {
+    if not found.finding().is_strong { return "" }
+    best = found.candidates()[0].link
     if best.address.text() == "{place.text()}/" {
       return "The server is relied on to add the slash."
     }
@@ -116,14 +119,13 @@ fn remarks(place: Address, row: Row) -> Text {
 }
 
 fn finding_remarks(found: Match) -> Text {
-  others = listed(found.others.map(other => other.text()), found.more_others)
-  match found.finding {
+  match found.finding() {
     :same => ""
-    :combined => "Combined with {others}."
-    :split => "Split among {listed(found.candidates.filter(matching.is_part).map(part_text))}."
-    :close_call if not found.copies.is_empty() => "Several new files have the same bytes."
+    :combined => "Combined with {others_named(found)}."
+    :split => "Split among {name_some(found.candidates().filter(judging.is_part).map(part_text))}."
+    :close_call if not found.copies().is_empty() => "Several new files have the same bytes."
     :close_call => "Another page matches nearly as well."
-    :lookalike => "The same text is a better match for {others}."
+    :lookalike => "The same text is a better match for {others_named(found)}."
     :excerpt => "The new page has another title and lacks the ending, so it may be a listing."
     :two_pages =>
       "The old copy has a page with %2F here and one with /, which a server takes for one."
@@ -133,7 +135,8 @@ fn finding_remarks(found: Match) -> Text {
     :forwards => "It only sent visitors on to another page."
     :unreadable => "The page couldn't be parsed."
     :not_saved => "The old copy couldn't hold the page, since it has a folder of the same name."
-    :earlier_redirect => "The old server sent it to {(found.next else panic("it has one")).text()}."
+    :earlier_redirect =>
+      "The old server sent it to {(found.next() else panic("it has one")).text()}."
     :same_file => "One new file has the same bytes."
     :listed_only => "It's in the list, but isn't an old page, and no new file has its bytes."
   }
@@ -141,8 +144,13 @@ fn finding_remarks(found: Match) -> Text {
 
 fn part_text(part: Candidate) -> Text { "{part.link.text()} ({part.adds}%)" }
 
-fn listed(items: [Text], left_out: Int = 0) -> Text {
-  shown = items.first_items(max_listed)
+fn others_named(found: Match) -> Text {
+  :page(_, verdict) = found.evidence else panic("only a page is compared with others")
+  name_some(verdict.others.map(other => other.text()), verdict.more_others)
+}
+
+fn name_some(items: [Text], left_out: Int = 0) -> Text {
+  shown = items.first_items(max_named)
   more = items.size - shown.size + left_out
   if more > 0 { "{shown.join(", ")} and {more} more" } else { shown.join(", ") }
 }

@@ -1,5 +1,6 @@
 import ./decisions { Decision, Entry }
 import ./document { Document }
+import ./judging { Verdict }
 import ./link { Link }
 import ./matching { Match }
 import ./site { Page }
@@ -27,10 +28,10 @@ fn Filled.row(self) -> Row {
   }
 
   document = Document { title: "{@awkward.text}{@title}" }
-  file = Link.of_file("old{@name}")
+  page = Page { link: Link.of_file("old{@name}"), document }
   Row {
-    found: Match(Page { link: file, document }, []),
-    entry: Entry { decision, note: "{@awkward.text}{@note}".trim(), typed: file.text() },
+    found: Match(page, Verdict(page, [])),
+    entry: Entry { decision, note: "{@awkward.text}{@note}".trim(), typed: page.link.text() },
     presence: :gone,
     outcome: :review,
   }

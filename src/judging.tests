@@ -1,8 +1,8 @@
 import ./document { Block, Document }
 import ./helpers { among_others, link_to, page, prose }
 
-fn matched(old_pages: [Page], new_pages: [Page]) -> List<Match> {
-  match_pages(among_others(old_pages, "old"), among_others(new_pages, "new"))
+fn matched(old_pages: [Page], new_pages: [Page]) -> List<Verdict> {
+  judge_pages(among_others(old_pages, "old"), among_others(new_pages, "new"))
 }
 
 fn finding(old_page: Page, new_pages: [Page]) -> Finding {
@@ -84,7 +84,7 @@ test "an old page that only forwards isn't matched by its text" {
 }
 
 // Returns the address that the page would be redirected to without a review.
-fn Match.accepted(self) -> Link? {
+fn Verdict.accepted(self) -> Link? {
   if @finding.is_strong { @candidates[0].link } else { none }
 }
 
@@ -257,7 +257,7 @@ fn Section.member(self, name: Str, own_paragraphs: Size) -> Page {
 }
 
 // The old site's gallery and the new site's form have no text of their own. The rest stay.
-fn Section.matches(self) -> List<Match> {
+fn Section.matches(self) -> List<Verdict> {
   neighbors = List.filled_by(@neighbors, n => @member("near{n}", 8))
   matched([@member("gallery", 0)] + neighbors, [@member("form", 0)] + neighbors)
 }
