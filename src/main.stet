@@ -7,6 +7,7 @@ import system
 import ./decisions
 import ./feasibility
 import ./listing { Listing }
+import ./loading
 import ./matching { Match }
 import ./same_files
 import ./server_config
@@ -31,11 +32,11 @@ Options is cli.Cli {
 type Failure = bad_input(Text) | write_failed(Text)
 
 fn load(folder: Path) -> Site {
-  saved = site.load(folder) catch e {
+  saved = loading.load(folder) catch e {
     fail Failure.bad_input(match e {
       io.Error(error) => error.unquoted()
-      site.LoadError(:no_pages) => "{folder} has no HTML pages"
-      site.LoadError(:link(name)) => "{folder}/{name} is a link: copy the site with cp -RL first"
+      loading.LoadError(:no_pages) => "{folder} has no HTML pages"
+      loading.LoadError(:link(name)) => "{folder}/{name} is a link: copy the site with cp -RL first"
     })
   }
 
