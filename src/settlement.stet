@@ -153,6 +153,21 @@ pub fn settle(matches: [Match], entries: Map<Address, Entry>, new_site: Site) ->
   var rows = rows_for(matches, entries, live, hidden)
   share_fates(edit rows, new_site.endpoints())
   prove every place, entry in entries { rows.get(place)?.entry == entry }
+
+  // For rule 6: if only one of a page's rows was decided, the other follows it or isn't redirected.
+  prove every place, row in rows {
+    every other, other_row in rows {
+      if row.found == other_row.found and place != other {
+        not is_inherited(row)
+          and (row.follows is none or row.follows == other)
+          and (row.follows is not none
+            or row.presence is not :gone
+            or row.entry.decision is not none
+            or other_row.entry.decision is none)
+      }
+    }
+  }
+
   rules = rules_of(rows, live, hidden)
   Settlement { rows, rules }
 }
