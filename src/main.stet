@@ -133,7 +133,7 @@ fn visits_summary(settlement: Settlement, list: Listing) -> Text {
   "  visits kept:  {kept} of {list.total_visits()}"
 }
 
-fn main() -> u8 {
+pub fn main() -> u8 {
   options = cli.read<Options>("relaunch") catch e { return cli.report(e) }
   list_file = options.list?.path()
   run(

@@ -1,47 +1,17 @@
-// These tests run the real main, and the real Python, on a simulated machine.
 import csv
 import server/scenarios {
   CommandResult, check_all_or_nothing, check_concurrent, read_file, run_command, write_file,
 }
+import ./command/harness {
+  Content, addresses_found, article, beside_sidebar, cell, counts, decide, nginx_lines,
+  nginx_target, output, refresh, refusal, run_with_list, save_kept, save_list, save_moved,
+  save_moved_posts, save_page, with_sites,
+}
 import ./helpers { prose }
 import ./outcome
 
-fn save_page(path: Str, title: Str, topics: [Str]) {
-  text = topics.map(topic => "<p>{prose(topic)}").join("")
-  write_file(path, "<title>{title} | Shop</title><h1>{title}</h1>{text}<p>{prose("footer")}")
-}
-
-fn with_sites(scene: fn()) {
-  scenarios.run(main, autostart: false, () => {
-    for name in ["a", "b", "c", "d"] {
-      save_page("old/blog/{name}.html", "Post {name}", [name])
-      save_page("new/news/{name}/index.html", "Post {name}", [name])
-    }
-
-    save_page("old/index.html", "Hello", ["hello"])
-    save_page("new/index.html", "Welcome", ["welcome"])
-    save_page("old/blog/gone.html", "=1+1", ["gone"])
-    save_page("old/menu.html", "Menu", ["tea", "jam"])
-    save_page("new/tea.html", "Tea", ["tea"])
-    save_page("new/jam.html", "Jam", ["jam"])
-    scene()
-  })
-}
-
-fn output(name: Str) -> Text { read_file("out/{name}") else panic("it was written") }
-
-fn cell(place: Str, column: Str) -> Text {
-  text = output("review.csv")
-  var reader = csv.named_reader(text, ',')
-  while reader.next() {
-    if reader.get("old address") == place { return reader.get(column) else panic("no column") }
-  }
-
-  panic("no row")
-}
-
 test "a relaunch gives redirects and a review sheet" with scenarios {
-  with_sites(() => {
+  with_sites(:blog, () => {
     expect run_command("old new out") == CommandResult {
       stdout: """
         7 old addresses
@@ -72,11 +42,10 @@ test "a relaunch gives redirects and a review sheet" with scenarios {
 }
 
 test "an address that was reused isn't redirected, even if it's no longer a page" with scenarios {
-  with_sites(() => {
-    save_page("old/offer", "Offer", ["offer"])
-    write_file("old/offer", "<html>{read_file("old/offer") else ""}")
+  with_sites(:blog, () => {
+    save_page("old/offer", article("Offer", ["offer"]))
     write_file("new/offer", "plain text")
-    save_page("new/deal.html", "Offer", ["offer"])
+    save_page("new/deal.html", article("Offer", ["offer"]))
     expect run_command("old new out").exit_code == 0
     expect cell("/offer", "remarks")
       == "The new copy has this address, but the text is now at /deal.html."
@@ -85,7 +54,7 @@ test "an address that was reused isn't redirected, even if it's no longer a page
 }
 
 test "an address that only gained a slash is left to the server" with scenarios {
-  with_sites(() => {
+  with_sites(:blog, () => {
     page = "<html><p>{prose("offer")}"
     write_file("old/offer", page)
     write_file("new/offer/index.html", page)
@@ -103,7 +72,7 @@ test "another address of a file in the new copy isn't redirected" with scenarios
     ("offer/index.html?id=1", "offer/index.php?id=1", "/offer/?id=1"),
   )
 
-  with_sites(() => {
+  with_sites(:blog, () => {
     write_file("old/{old_file}", "<html><p>{prose("offer")}")
     write_file("new/deal.html", "<html><p>{prose("offer")}")
     write_file("new/{new_file}", "<?php show();")
@@ -113,12 +82,8 @@ test "another address of a file in the new copy isn't redirected" with scenarios
   })
 }
 
-fn refusal(message: Str) -> CommandResult {
-  CommandResult { exit_code: 2, stderr: "relaunch: {message}\n" }
-}
-
 test "bad arguments write nothing" with scenarios {
-  with_sites(() => {
+  with_sites(:blog, () => {
     write_file("empty/logo.png", "")
     expect run_command("nowhere new out") == refusal("nowhere: no such file or folder")
     expect run_command("old empty out") == refusal("empty has no HTML pages")
@@ -129,22 +94,18 @@ test "bad arguments write nothing" with scenarios {
 }
 
 test "two runs at once don't mix their files" with scenarios {
-  with_sites(() => check_concurrent("old new out", "new old out"))
-}
-
-fn decide(rows: Str) {
-  write_file("out/review.csv", "old address,best match,decision,note\n{rows}")
+  with_sites(:blog, () => check_concurrent("old new out", "new old out"))
 }
 
 test "decisions are carried out, and kept by later runs" with scenarios {
-  with_sites(() => {
+  with_sites(:blog, () => {
     decide("/menu.html,/tea.html,accept,\"-Ann, by phone\"\n/blog/a.html,/news/a/,none,")
     for _ in 0..2 {
       expect run_command("old new out").exit_code == 0
       expect cell("/menu.html", "decision") == "/tea.html"
       expect cell("/menu.html", "note") == "'-Ann, by phone"
       expect cell("/blog/a.html", "status") == "no redirect"
-      expect output("redirects.nginx.conf").lines().filter(line => line.starts_with("  ")) == [
+      expect nginx_lines() == [
         `  "~^/blog/b\.html\?" "/news/b/";`,
         `  "~^/blog/c\.html\?" "/news/c/";`,
         `  "~^/blog/d\.html\?" "/news/d/";`,
@@ -155,13 +116,13 @@ test "decisions are carried out, and kept by later runs" with scenarios {
 }
 
 test "the home page gets no more than was accepted for it under its file's name" with scenarios {
-  with_sites(() => {
+  with_sites(:blog, () => {
     write_file("new/index.php", "<html><p>{prose("welcome")}")
     decide(["a", "b", "c", "d"].map(name => "/blog/{name}.html,,/index.php,").join("\n"))
     expect run_command("old new out").exit_code == 0
 
     // There's no rule for the folder, and none for these pages' queries.
-    expect output("redirects.nginx.conf").lines().filter(line => line.starts_with("  ")) == [
+    expect nginx_lines() == [
       `  "~^/blog/a\.html\?$" "/index.php";`,
       `  "~^/blog/b\.html\?$" "/index.php";`,
       `  "~^/blog/c\.html\?$" "/index.php";`,
@@ -183,7 +144,7 @@ test "a decision that can't be carried out changes nothing" with scenarios {
     ),
   )
 
-  with_sites(() => {
+  with_sites(:blog, () => {
     decide(row)
     expect run_command("old new out") == refusal("out/review.csv: {problem}")
     expect output("review.csv").ends_with(row) and read_file("out/redirects.nginx.conf") is none
@@ -191,7 +152,7 @@ test "a decision that can't be carried out changes nothing" with scenarios {
 }
 
 test "whatever fails, the sheet is the old one or the new one" with scenarios {
-  with_sites(() => {
+  with_sites(:blog, () => {
     decide("/menu.html,/tea.html,accept,")
 
     // The rules are saved after the sheet, and the next run makes them again from it.
@@ -201,7 +162,7 @@ test "whatever fails, the sheet is the old one or the new one" with scenarios {
 }
 
 test "an address that's a folder in the new copy waits for a person" with scenarios {
-  with_sites(() => {
+  with_sites(:blog, () => {
     // The new site may have /services too, which wget can't save beside this folder.
     write_file("old/services", "<html><p>{prose("web")}")
     write_file("new/services/web", "<html><p>{prose("web")}")
@@ -217,7 +178,7 @@ test "an address that's a folder in the new copy waits for a person" with scenar
 }
 
 test "a folder rule spares a folder's name that neither copy could save" with scenarios {
-  with_sites(() => {
+  with_sites(:blog, () => {
     for name in ["a", "b", "c"] {
       write_file("old/shop/{name}", "<html><p>{prose("item{name}")}")
       write_file("new/store/{name}", "<html><p>{prose("item{name}")}")
@@ -231,7 +192,7 @@ test "a folder rule spares a folder's name that neither copy could save" with sc
 }
 
 test "an address doesn't still exist just because a query in its folder does" with scenarios {
-  with_sites(() => {
+  with_sites(:blog, () => {
     write_file("old/search", "<html><p>{prose("search")}")
     write_file("new/search/index.html?q=tea", "<html><p>{prose("results")}")
     decide("/search,,/tea.html,")
@@ -241,7 +202,7 @@ test "an address doesn't still exist just because a query in its folder does" wi
 }
 
 test "a long list of combined pages is cut short" with scenarios {
-  with_sites(() => {
+  with_sites(:blog, () => {
     terms = List.filled_by(8, n => "term{n}x")
     for term in terms {
       write_file("old/{term}.html", "<h1>{term}</h1>{prose(term)}")
@@ -254,68 +215,14 @@ test "a long list of combined pages is cut short" with scenarios {
   })
 }
 
-// These pages have a sentence each, which is just enough to be accepted.
-table Short | title: Str      | text: Str {
-  home      | "Welcome"       | "Our family firm has traded from the same corner of the market square for more than ninety years now"
-  tea       | "Green tea"     | "Picked in spring on misty hills and dried the same day, these leaves make a pale and grassy cup"
-  hours     | "Opening hours" | "From next Monday the doors open at seven each morning and close once the last loaf has been sold"
-  team      | "The team"      | "Four bakers, two drivers and one very patient bookkeeper keep this whole place running through every season"
-  store     | "Store"         | "Browse every blend that we stock, sorted by region, strength and price, with free delivery on larger orders"
-  company   | "Company"       | "We began with a borrowed cart and a single kettle, and grew slowly by word of mouth alone"
-  jobs      | "Vacancies"     | "An apprentice is wanted for early shifts, with full training given and a hot breakfast included daily"
-  bread     | "Bread"         | "Every loaf rises slowly overnight, then bakes on hot stone until its crust turns dark and starts to sing"
-  contact   | "Find us"       | "Ring before noon or call in beside the clock tower, where two parking bays are kept free behind our yard"
-}
-
-fn save_short(path: Str, page: Short, notice: Str = "", meta: Str = "", menu: Str = "") {
-  head = "<head>{meta}<title>{page.title}</title></head>"
-  nav = if menu == "" { "" } else { "<nav>{menu}</nav>" }
-  write_file(
-    path,
-    "{notice}<!doctype html><html>{head}<body>{nav}<p>{page.text}</p></body></html>\n",
-  )
-}
-
-fn with_home_pages(scene: fn()) {
-  scenarios.run(main, autostart: false, () => {
-    for side in ["old", "new"] { save_short("{side}/index.html", :home) }
-    scene()
-  })
-}
-
-// What a run prints. Unless it's told otherwise, each redirected row has a line of its own.
-fn counts(
-  redirected: Int,
-  still_there: Int,
-  declined: Int = 0,
-  to_review: Int = 0,
-  visits: Str = "",
-  folders: Int = 0,
-  lines: Int? = none,
-) -> CommandResult {
-  last_line = if visits == "" { "" } else { "  visits kept:  {visits}\n" }
-  rules = folders.with_noun("folder rule", "folder rules")
-  singles = (lines else redirected).with_noun("single address", "single addresses")
-  CommandResult {
-    stdout: """
-      {redirected + still_there + declined + to_review} old addresses
-        redirected:   {redirected} ({rules}, {singles})
-        still there:  {still_there}
-        declined:     {declined}
-        to review:    {to_review} (see out/review.csv)
-      {last_line}
-      """,
-  }
-}
-
 test "a section's page that wget dropped goes to review" with scenarios {
-  with_home_pages(() => {
+  with_sites(:home, () => {
     menu = `<a href="/shop">Shop</a><a href="/blog?page=2">Older</a><a href="/nowhere">Gone</a>`
-    save_short("old/index.html", :home, menu: menu)
-    save_short("old/shop/tea", :tea)
-    save_short("old/blog/hours", :hours)
-    save_short("new/green.html", :tea)
-    save_short("new/times.html", :hours)
+    save_page("old/index.html", :home, menu: menu)
+    save_page("old/shop/tea", :tea)
+    save_page("old/blog/hours", :hours)
+    save_page("new/green.html", :tea)
+    save_page("new/times.html", :hours)
     expect run_command("old new out") == counts(redirected: 2, still_there: 1, to_review: 1)
     expect cell("/shop", "finding") == "not saved" and cell("/shop", "best match") == ""
     expect cell("/shop", "remarks").contains("old copy couldn't hold")
@@ -323,13 +230,13 @@ test "a section's page that wget dropped goes to review" with scenarios {
 }
 
 test "a section's page that wget dropped may be decided, or still exist" with scenarios {
-  with_home_pages(() => {
-    save_short("old/shop/tea", :tea, menu: `<a href="https://www.example.com/shop#top">Shop</a>`)
-    save_short("old/about/team", :team, menu: `<a href="../about">About</a>`)
-    save_short("new/green.html", :tea)
-    save_short("new/people.html", :team)
-    save_short("new/store/index.html", :store)
-    save_short("new/about/index.html", :company)
+  with_sites(:home, () => {
+    save_page("old/shop/tea", :tea, menu: `<a href="https://www.example.com/shop#top">Shop</a>`)
+    save_page("old/about/team", :team, menu: `<a href="../about">About</a>`)
+    save_page("new/green.html", :tea)
+    save_page("new/people.html", :team)
+    save_page("new/store/index.html", :store)
+    save_page("new/about/index.html", :company)
     decide("/shop,,/store/,\n")
     expect run_command("old new out") == counts(redirected: 3, still_there: 2)
     expect output("redirects.nginx.conf").contains(`"~^/shop\?" "/store/";`)
@@ -388,22 +295,11 @@ table Markup | before: Str                      | after: Str              | is_l
 type Neighbors = List<(Section, Neighbor)> where it.size <= 4
 type Links = List<(Section, Href, Markup)> where it.size <= 12
 
-fn addresses_found(finding: Str) -> Set<Text> {
-  text = output("review.csv")
-  var reader = csv.named_reader(text, ','), found = Set<Text>()
-  while reader.next() {
-    if reader.get("finding") != finding { continue }
-    found.add(reader.get("old address") else panic("no column"))
-  }
-
-  found
-}
-
 test "a folder's name is found as not saved just when it's linked to and has no page" (
   neighbors: Neighbors,
   links: Links,
 ) with scenarios {
-  with_home_pages(() => {
+  with_sites(:home, () => {
     var missing = Set<Text>()
     for (section, href, markup) in links {
       if markup.is_link and href.names_section and section is not :no_folder {
@@ -433,12 +329,12 @@ test "a folder's name is found as not saved just when it's linked to and has no 
 }
 
 test "a page may begin with a server's notice, in either copy" with scenarios {
-  with_home_pages(() => {
+  with_sites(:home, () => {
     notice = "Deprecated: mysql_connect(): The mysql extension is deprecated in db.php on line 3\n"
-    save_short("old/a.php", :tea, notice: notice)
-    save_short("new/green.html", :tea)
-    save_short("old/b.html", :hours)
-    save_short("new/times", :hours, notice: "Notice: Undefined index: lang\n")
+    save_page("old/a.php", :tea, notice: notice)
+    save_page("new/green.html", :tea)
+    save_page("old/b.html", :hours)
+    save_page("new/times", :hours, notice: "Notice: Undefined index: lang\n")
     write_file("old/app.js", "var frame = \"<html><body></body></html>\";\n")
     expect run_command("old new out") == counts(redirected: 2, still_there: 1)
     expect cell("/a.php", "best match") == "/green.html"
@@ -447,9 +343,8 @@ test "a page may begin with a server's notice, in either copy" with scenarios {
 }
 
 test "a decision covers its page's other row, until it's changed or cleared" with scenarios {
-  with_home_pages(() => {
-    save_short("old/a/index.php", :tea)
-    save_short("new/green.html", :tea)
+  with_sites(:home, () => {
+    save_moved("a/index.php", "green.html", :tea)
     decide("/a/,,none,\n")
     for _ in 0..2 {
       expect run_command("old new out") == counts(redirected: 0, still_there: 1, declined: 2)
@@ -470,11 +365,10 @@ test "a decision covers its page's other row, until it's changed or cleared" wit
 }
 
 test "a row follows a chosen page, unless it has its own decision" with scenarios {
-  with_home_pages(() => {
-    save_short("old/a/index.php", :jobs)
-    save_short("old/b/index.php", :tea)
-    save_short("new/green.html", :tea)
-    save_short("new/y.html", :company)
+  with_sites(:home, () => {
+    save_page("old/a/index.php", :jobs)
+    save_moved("b/index.php", "green.html", :tea)
+    save_page("new/y.html", :company)
     decide("/a/index.php,,/y.html,\n/b/,,none,\n/b/index.php,,/green.html,\n")
     expect run_command("old new out") == counts(redirected: 3, still_there: 1, declined: 1)
     expect cell("/a/", "remarks").starts_with("It follows the decision for /a/index.php. No new")
@@ -483,24 +377,14 @@ test "a row follows a chosen page, unless it has its own decision" with scenario
 }
 
 test "a row that still exists follows no other" with scenarios {
-  with_home_pages(() => {
-    save_short("old/a/index.php", :tea)
-    save_short("new/a/index.html", :store)
-    save_short("new/y.html", :company)
+  with_sites(:home, () => {
+    save_page("old/a/index.php", :tea)
+    save_page("new/a/index.html", :store)
+    save_page("new/y.html", :company)
     decide("/a/index.php,,/y.html,\n")
     expect run_command("old new out") == counts(redirected: 1, still_there: 2)
     expect cell("/a/", "remarks") == ""
   })
-}
-
-// Returns where an address's own line leads, or "" if it has none.
-fn nginx_target(place: Str) -> Text {
-  config = output("redirects.nginx.conf").replace(`(?:index\.html)?`, "").replace(`\`, "")
-  for expression in [place, "{place.trim_suffix("/")}(?:/)?"] {
-    if config.cut_text("\"~^{expression}?\" \"").1 is some(rest) { return rest.cut('"').0 }
-  }
-
-  ""
 }
 
 // An old file with two addresses, a file of the new copy, and what that says of each address.
@@ -523,13 +407,13 @@ test "each of a page's two rows goes by its own decision, or else the other's" w
   // It's refused.
   if [0, 1].any(n => presences[n] is :live and choices[n].starts_with("/")) { return }
 
-  with_home_pages(() => {
-    save_short("old/{pair.file}", :tea, meta: "<link rel=canonical href={pair.short}>")
+  with_sites(:home, () => {
+    save_page("old/{pair.file}", :tea, meta: "<link rel=canonical href={pair.short}>")
 
     // A link with an empty query makes wget save the file's address a second time.
-    if each(false, true) { save_short("old/{pair.file}?", :hours) }
-    for (name, page) in [("green", Short.tea), ("times", :hours), ("x", :store), ("y", :team)] {
-      save_short("new/{name}.html", page)
+    if each(false, true) { save_page("old/{pair.file}?", :hours) }
+    for (name, page) in [("green", Content.tea), ("times", :hours), ("x", :store), ("y", :team)] {
+      save_page("new/{name}.html", page)
     }
 
     write_file("new/{pair.new_file}", "")
@@ -538,14 +422,15 @@ test "each of a page's two rows goes by its own decision, or else the other's" w
     for n in 0..2 {
       follows = presences[n] is :gone and choices[n] == "" and choices[1 - n] != ""
       choice = choices[if follows { 1 - n } else { n }]
-      (status, target) = match (presences[n], choice) {
-        (:live, _) => ("still exists", "")
-        (:hidden, "") => ("review", "")
-        (_, "none") => ("no redirect", "")
+      due: (Str, Str?) = match (presences[n], choice) {
+        (:live, _) => ("still exists", none)
+        (:hidden, "") => ("review", none)
+        (_, "none") => ("no redirect", none)
         (_, "") => ("redirect", "/green.html")
         else => ("redirect", choice)
       }
 
+      (status, target) = due
       expect nginx_target(places[n]) == target
       expect cell(places[n], "status") == status and cell(places[n], "decision") == choices[n]
       expect cell(places[n], "remarks").contains("decision for {places[1 - n]}.") == follows
@@ -553,18 +438,14 @@ test "each of a page's two rows goes by its own decision, or else the other's" w
   })
 }
 
-fn refresh(seconds: Int) -> Text {
-  "<meta http-equiv=\"refresh\" content=\"{seconds}; url=/timeout.aspx\">"
-}
-
 test "a page with a session's timeout is an ordinary page, in either copy" with scenarios {
-  with_home_pages(() => {
-    save_short("old/a.aspx", :tea, meta: refresh(1200))
-    save_short("new/green.html", :tea)
-    save_short("old/b.html", :hours)
-    save_short("new/times.aspx", :hours, meta: refresh(60))
-    save_short("old/c.html", :team, meta: refresh(59))
-    save_short("new/people.html", :team)
+  with_sites(:home, () => {
+    save_page("old/a.aspx", :tea, meta: refresh(1200))
+    save_page("new/green.html", :tea)
+    save_page("old/b.html", :hours)
+    save_page("new/times.aspx", :hours, meta: refresh(60))
+    save_page("old/c.html", :team, meta: refresh(59))
+    save_page("new/people.html", :team)
     expect run_command("old new out") == counts(redirected: 2, still_there: 1, to_review: 1)
     expect cell("/c.html", "finding") == "forwards"
 
@@ -574,27 +455,14 @@ test "a page with a session's timeout is an ordinary page, in either copy" with 
 }
 
 test "a decision can't lead to a page that forwards within a minute" with scenarios {
-  with_home_pages(() => {
-    save_short("old/a.html", :tea)
-    save_short("new/green.aspx", :tea, meta: refresh(59))
+  with_sites(:home, () => {
+    save_page("old/a.html", :tea)
+    save_page("new/green.aspx", :tea, meta: refresh(59))
     decide("/a.html,,/green.aspx,\n")
     problem = "/a.html can't lead to /green.aspx, which is missing or forwards elsewhere"
     expect run_command("old new out") == refusal("out/review.csv: {problem}")
   })
 }
-
-// Of the old pages, / and /contact.html still exist, and /about.html has moved to /company.html.
-fn with_list(list: Str, scene: fn()) {
-  with_home_pages(() => {
-    save_short("old/about.html", :team)
-    save_short("new/company.html", :team)
-    for side in ["old", "new"] { save_short("{side}/contact.html", :hours) }
-    write_file("list.csv", list)
-    scene()
-  })
-}
-
-fn run_with_list() -> CommandResult { run_command("old new out --list list.csv") }
 
 test "a listed address gets a row, unless it has one" with scenarios {
   list = """
@@ -609,19 +477,11 @@ test "a listed address gets a row, unless it has one" with scenarios {
     5,log,/about.html?lang=fr&utm_source=mail
     ,sitemap,/contact.html
     """
-  with_list(list, () => {
-    save_short("new/jobs.html", :jobs)
-    expect run_with_list() == CommandResult {
-      stdout: """
-        6 old addresses
-          redirected:   1 (0 folder rules, 2 single addresses)
-          still there:  3
-          declined:     0
-          to review:    2 (see out/review.csv)
-          visits kept:  1520 of 1600
-
-        """,
-    }
+  with_sites(:moved_page, () => {
+    write_file("list.csv", list)
+    save_page("new/jobs.html", :jobs)
+    expect run_with_list()
+      == counts(redirected: 1, still_there: 3, to_review: 2, visits: "1520 of 1600", lines: 2)
 
     expect cell("/about.html", "finding") == "same page"
     expect cell("/jobs.html", "status") == "still exists"
@@ -631,34 +491,22 @@ test "a listed address gets a row, unless it has one" with scenarios {
 }
 
 test "a folder rule spares a listed address that's in review or declined" with scenarios {
-  with_list("address\n/blog/harvest.html\n/blog/unlinked.html\n", () => {
-    for name in ["harvest", "kettles", "water", "storage"] {
-      save_page("old/blog/{name}.html", name, [name])
-      save_page("new/news/{name}/index.html", name, [name])
-    }
+  with_sites(:moved_page, () => {
+    write_file("list.csv", "address\n/blog/harvest.html\n/blog/unlinked.html\n")
+    save_moved_posts(".html")
+    expect run_with_list()
+      == counts(redirected: 5, still_there: 2, to_review: 1, visits: "0 of 0", folders: 1, lines: 2)
 
-    expect run_with_list() == CommandResult {
-      stdout: """
-        8 old addresses
-          redirected:   5 (1 folder rule, 2 single addresses)
-          still there:  2
-          declined:     0
-          to review:    1 (see out/review.csv)
-          visits kept:  0 of 0
-
-        """,
-    }
-
-    exception = `"~^/blog/unlinked\.html\?" "";`
-    expect output("redirects.nginx.conf").contains(exception)
+    expect nginx_target("/blog/unlinked.html") == ""
     decide("/blog/unlinked.html,,none,")
-    expect run_with_list().exit_code == 0 and output("redirects.nginx.conf").contains(exception)
+    expect run_with_list().exit_code == 0 and nginx_target("/blog/unlinked.html") == ""
   })
 }
 
 test "a listed address can be decided, and its row is refused without the list" with scenarios {
   place = each("/offer", "//offer")
-  with_list("address\nhttps://tea.example{place}\n", () => {
+  with_sites(:moved_page, () => {
+    write_file("list.csv", "address\nhttps://tea.example{place}\n")
     decide("{place},,/contact.html,")
     for _ in 0..2 {
       expect run_with_list().exit_code == 0
@@ -672,7 +520,8 @@ test "a listed address can be decided, and its row is refused without the list" 
 }
 
 test "a list that's faulty or can't be read writes nothing" with scenarios {
-  with_list("address,redirects to\n/a/,/about.html\n/a/index.html,/contact.html\n", () => {
+  with_sites(:moved_page, () => {
+    write_file("list.csv", "address,redirects to\n/a/,/about.html\n/a/index.html,/contact.html\n")
     expect run_with_list() == refusal("list.csv: line 3: /a/ already redirects to another address")
     expect run_command("old new out --list lost.csv") == refusal("lost.csv: no such file or folder")
     expect read_file("out/review.csv") is none and read_file("out/redirects.nginx.conf") is none
@@ -682,8 +531,9 @@ test "a list that's faulty or can't be read writes nothing" with scenarios {
 test "with a list the sheet ends with visits, and the most visited are reviewed first"
     with scenarios {
   list = "address,visits\n/a,9\n/c,10\n/b,4\n/b,6\n/contact.html,50\n/z,999999999999\n/no,70\n"
-  with_list(list, () => {
-    save_short("old/dropped.html", :jobs)
+  with_sites(:moved_page, () => {
+    write_file("list.csv", list)
+    save_page("old/dropped.html", :jobs)
     expect run_command("old new out").exit_code == 0
     expect csv.rows(output("review.csv"), ',')[0].last() == "runners-up"
 
@@ -704,11 +554,8 @@ test "with a list the sheet ends with visits, and the most visited are reviewed 
   })
 }
 
-const list_header = "address,visits,redirects to"
-
 test "an earlier redirect goes straight to where its next address ends up" with scenarios {
   list = """
-    {list_header}
     /about.asp,10,/about-us.php
     /about-us.php,20,/about.html
     /ring,40,/contact.html
@@ -716,7 +563,8 @@ test "an earlier redirect goes straight to where its next address ends up" with 
     /about.html,160,/contact.html
     /about.asp,1,
     """
-  with_list(list, () => {
+  with_sites(:moved_page, () => {
+    save_list(list)
     expect run_with_list()
       == counts(redirected: 4, still_there: 2, to_review: 2, visits: "231 of 311")
     expect ["/about.asp", "/about.html", "/ring"].map(nginx_target)
@@ -730,7 +578,6 @@ test "an earlier redirect goes straight to where its next address ends up" with 
 test "an earlier redirect to the home page, a loop or a page that forwards is in review"
     with scenarios {
   list = """
-    {list_header}
     /promo,1,/index.html
     /one,2,/two
     /two,4,/one
@@ -738,8 +585,9 @@ test "an earlier redirect to the home page, a loop or a page that forwards is in
     /hop,16,/go.html
     /contact.html,32,/one
     """
-  with_list(list, () => {
-    save_short("new/go.html", :jobs, meta: refresh(0))
+  with_sites(:moved_page, () => {
+    save_list(list)
+    save_page("new/go.html", :jobs, meta: refresh(0))
     expect run_with_list()
       == counts(redirected: 1, still_there: 3, to_review: 5, visits: "32 of 63")
     expect ["/promo", "/one", "/hop"].map(place => cell(place, "best match")) == ["/", "", ""]
@@ -752,7 +600,6 @@ test "an earlier redirect to the home page, a loop or a page that forwards is in
 test "a decision settles the redirects before it, but leads no other to the home page"
     with scenarios {
   list = """
-    {list_header}
     /sale,1,/sale-2019.html
     /one,2,/two
     /two,4,/one
@@ -761,7 +608,8 @@ test "a decision settles the redirects before it, but leads no other to the home
     /about.asp,32,/about.html
     /about.cfm,64,/about.html
     """
-  with_list(list, () => {
+  with_sites(:moved_page, () => {
+    save_list(list)
     decide("""
       /sale-2019.html,,/contact.html,
       /two,,/company.html,
@@ -779,9 +627,10 @@ test "a decision settles the redirects before it, but leads no other to the home
 }
 
 test "an address that exists, or may, comes before its earlier redirect" with scenarios {
-  list = "{list_header}\n/a,,/jobs\n/jobs,,/a\n/b,,/shop\n/shop,,/about.html\n/c,,/store\n"
-  with_list(list, () => {
-    for name in ["jobs", "shop/tea", "store/index.html"] { save_short("new/{name}", :jobs) }
+  list = "/a,,/jobs\n/jobs,,/a\n/b,,/shop\n/shop,,/about.html\n/c,,/store\n"
+  with_sites(:moved_page, () => {
+    save_list(list)
+    for name in ["jobs", "shop/tea", "store/index.html"] { save_page("new/{name}", :jobs) }
     expect run_with_list() == counts(redirected: 2, still_there: 4, to_review: 3, visits: "0 of 0")
     expect nginx_target("/a") == "/jobs" and cell("/jobs", "remarks").ends_with("sent it to /a.")
     expect cell("/shop", "remarks").starts_with("It may still exist")
@@ -795,8 +644,8 @@ test "an address that exists, or may, comes before its earlier redirect" with sc
 }
 
 test "an earlier redirect to a page in review shows that page's best match" with scenarios {
-  with_sites(() => {
-    write_file("list.csv", "{list_header}\n/menu.php,,/menu.html\n")
+  with_sites(:blog, () => {
+    save_list("/menu.php,,/menu.html\n")
     expect run_with_list().exit_code == 0
     expect cell("/menu.php", "status") == "review"
     expect cell("/menu.php", "best match") == cell("/menu.html", "best match") == "/jam.html"
@@ -805,14 +654,14 @@ test "an earlier redirect to a page in review shows that page's best match" with
 
 test "a listed file is redirected to its one copy" with scenarios {
   list = """
-    {list_header}
     /files/menu.pdf,1,
     /menu,2,/files/menu.pdf
     /files/terms.pdf,4,
     /files/prices.pdf,8,
     /files/empty.txt,16,
     """
-  with_list(list, () => {
+  with_sites(:moved_page, () => {
+    save_list(list)
     for (path, bytes) in [
       ("old/files/menu.pdf", "%PDF-1.4 menu\n"),
       ("new/uploads/menu-1.pdf", "%PDF-1.4 menu\n"),
@@ -841,11 +690,12 @@ test "a listed file is redirected to its one copy" with scenarios {
 test "a file's copy has all of its bytes, isn't a page and doesn't share one that forwards"
     with scenarios {
   start = "x".repeat(300_000)
-  with_list("address\n/a.pdf\n", () => {
+  with_sites(:moved_page, () => {
+    write_file("list.csv", "address\n/a.pdf\n")
     write_file("old/a.pdf", "{start}1")
     write_file("new/b.pdf", "{start}2")
     write_file("new/c.html", "{start}1")
-    save_short("new/go", :jobs, meta: refresh(0))
+    save_page("new/go", :jobs, meta: refresh(0))
     write_file("new/go?", "{start}1")
     expect run_with_list().exit_code == 0 and cell("/a.pdf", "finding") == "listed only"
 
@@ -856,14 +706,16 @@ test "a file's copy has all of its bytes, isn't a page and doesn't share one tha
 }
 
 test "a file's earlier redirect comes before its copy" with scenarios {
-  with_list("{list_header}\n/a.pdf,,/about.html\n", () => {
+  with_sites(:moved_page, () => {
+    save_list("/a.pdf,,/about.html\n")
     for path in ["old/a.pdf", "new/b.pdf"] { write_file(path, "%PDF") }
     expect run_with_list().exit_code == 0 and nginx_target("/a.pdf") == "/company.html"
   })
 }
 
 test "a file only leads to a copy that counts as the home page by a decision" with scenarios {
-  with_list("address\n/a.php\n", () => {
+  with_sites(:moved_page, () => {
+    write_file("list.csv", "address\n/a.php\n")
     for path in ["old/a.php", "new/index.php"] { write_file(path, "<?php show();") }
     expect run_with_list() == counts(redirected: 1, still_there: 2, to_review: 1, visits: "0 of 0")
     expect cell("/a.php", "finding") == "same file" and cell("/a.php", "best match") == "/index.php"
@@ -874,31 +726,14 @@ test "a file only leads to a copy that counts as the home page by a decision" wi
   })
 }
 
-// Of the old pages, / and /contact.html still exist, and /about/ has moved to /company/.
-fn with_moved_folder(scene: fn()) {
-  with_home_pages(() => {
-    save_short("old/about/index.html", :team)
-    save_short("new/company/index.html", :team)
-    for side in ["old", "new"] { save_short("{side}/contact.html", :hours) }
-    scene()
-  })
-}
-
-fn save_moved_posts() {
-  for name in ["harvest", "kettles", "water", "storage"] {
-    save_page("old/blog/{name}/index.html", name, [name])
-    save_page("new/news/{name}/index.html", name, [name])
-  }
-}
-
 test "a moved page is redirected without its slash too, by the same line" with scenarios {
-  with_moved_folder(() => {
+  with_sites(:moved_folder, () => {
     expect run_command("old new out") == counts(redirected: 1, still_there: 2)
     expect nginx_target("/about") == "/company/"
 
-    save_moved_posts()
+    save_moved_posts("/index.html")
     expect run_command("old new out") == counts(redirected: 5, still_there: 2, folders: 1, lines: 1)
-    expect output("redirects.nginx.conf").lines().filter(line => line.starts_with("  ")) == [
+    expect nginx_lines() == [
       `  "~^/about(?:/(?:index\.html)?)?\?" "/company/";`,
       `  "~^/blog/([\w-]+(?:/[\w-]+)*)(?<!/index)(?:/(?:index\.html)?)?\?" "/news/$1/";`,
     ]
@@ -908,26 +743,23 @@ test "a moved page is redirected without its slash too, by the same line" with s
 test "an address without its slash isn't redirected if it exists, may, or is a page in review"
     with scenarios {
   file = each("new/about", "new/about/logo.png", "old/about.html")
-  with_moved_folder(() => {
-    save_short(file, :jobs, meta: "<link rel=canonical href=/about>")
+  with_sites(:moved_folder, () => {
+    save_page(file, :jobs, meta: "<link rel=canonical href=/about>")
     expect run_command("old new out").exit_code == 0
-    expect nginx_target("/about/") == "/company/" and nginx_target("/about") == ""
-  })
-}
-
-fn with_moved_folder_and_list(lines: [Str], scene: fn()) {
-  with_moved_folder(() => {
-    write_file("list.csv", "{list_header}\n{lines.join("\n")}\n")
-    scene()
+    expect nginx_target("/about/") == "/company/" and nginx_target("/about") is none
   })
 }
 
 test "a listed address without its slash is an earlier redirect, with its own visits"
     with scenarios {
-  list = [
-    "/about/,100,", "/about,20,", "https://example.com/about?utm_source=mail,3,", "/nowhere,4000,",
-  ]
-  with_moved_folder_and_list(list, () => {
+  list = """
+    /about/,100,
+    /about,20,
+    https://example.com/about?utm_source=mail,3,
+    /nowhere,4000,
+    """
+  with_sites(:moved_folder, () => {
+    save_list(list)
     expect run_with_list()
       == counts(redirected: 2, still_there: 2, to_review: 1, visits: "123 of 4123", lines: 1)
     expect ["finding", "best match", "remarks", "visits"].map(name => cell("/about", name))
@@ -936,17 +768,24 @@ test "a listed address without its slash is an earlier redirect, with its own vi
 }
 
 test "posts that are listed without their slashes take no more rules" with scenarios {
-  list = ["/blog/harvest,1,", "/blog/kettles,2,", "/blog/water,4,/blog/water/", "/blog/water/,8,"]
-  with_moved_folder_and_list(list, () => {
-    save_moved_posts()
+  list = """
+    /blog/harvest,1,
+    /blog/kettles,2,
+    /blog/water,4,/blog/water/
+    /blog/water/,8,
+    """
+  with_sites(:moved_folder, () => {
+    save_list(list)
+    save_moved_posts("/index.html")
     expect run_with_list()
       == counts(redirected: 8, still_there: 2, visits: "15 of 15", folders: 1, lines: 1)
   })
 }
 
 test "an address without its slash is declined or in review with it" with scenarios {
-  with_moved_folder_and_list(["/about,1,", "/jobs,2,", "/contact.html,4,"], () => {
-    save_short("old/jobs/index.html", :jobs)
+  with_sites(:moved_folder, () => {
+    save_list("/about,1,\n/jobs,2,\n/contact.html,4,")
+    save_page("old/jobs/index.html", :jobs)
     decide("/about/,/company/,none,\n")
     expect run_with_list()
       == counts(redirected: 0, still_there: 2, declined: 2, to_review: 2, visits: "4 of 7")
@@ -954,15 +793,17 @@ test "an address without its slash is declined or in review with it" with scenar
 }
 
 test "a chain may pass through an address without its slash" with scenarios {
-  with_moved_folder_and_list(["/flyer,1,/about", "/ring/,2,/contact.html", "/ring,4,"], () => {
+  with_sites(:moved_folder, () => {
+    save_list("/flyer,1,/about\n/ring/,2,/contact.html\n/ring,4,")
     expect run_with_list() == counts(redirected: 5, still_there: 2, visits: "7 of 7", lines: 3)
     expect ["/flyer", "/ring"].map(nginx_target) == ["/company/", "/contact.html"]
   })
 }
 
 test "an address without its slash can be decided on its own row" with scenarios {
-  with_moved_folder_and_list(["/about,1,", "/jobs,2,"], () => {
-    save_short("old/jobs/index.html", :jobs)
+  with_sites(:moved_folder, () => {
+    save_list("/about,1,\n/jobs,2,")
+    save_page("old/jobs/index.html", :jobs)
     decide("/about,,/contact.html,\n/jobs/,,/company/,\n")
     expect run_with_list() == counts(redirected: 4, still_there: 2, visits: "3 of 3", lines: 3)
     expect ["/about", "/about/", "/jobs"].map(nginx_target)
@@ -971,21 +812,26 @@ test "an address without its slash can be decided on its own row" with scenarios
 }
 
 test "a moved page does nothing for its address with a slash added" with scenarios {
-  with_moved_folder_and_list(["/water/,1,", "/water,2,", "/about,4,/about/"], () => {
-    save_short("old/water", :tea)
-    save_short("new/tips.html", :tea)
+  with_sites(:moved_folder, () => {
+    save_list("/water/,1,\n/water,2,\n/about,4,/about/")
+    save_moved("water", "tips.html", :tea)
     expect run_with_list()
       == counts(redirected: 3, still_there: 2, to_review: 1, visits: "6 of 7", lines: 2)
-    expect cell("/water/", "finding") == "listed only" and nginx_target("/water/") == ""
+    expect cell("/water/", "finding") == "listed only" and nginx_target("/water/") is none
   })
 }
 
 test "only an address that would be listed only goes by its slash" with scenarios {
-  list = [
-    "/about,,/contact.html", "/about?a,,", "/about/?a,,", "/about//,,", "/menu,,",
-    "/menu/,,/about/",
-  ]
-  with_moved_folder_and_list(list, () => {
+  list = """
+    /about,,/contact.html
+    /about?a,,
+    /about/?a,,
+    /about//,,
+    /menu,,
+    /menu/,,/about/
+    """
+  with_sites(:moved_folder, () => {
+    save_list(list)
     for path in ["old/menu", "new/menu.pdf"] { write_file(path, "%PDF") }
     expect run_with_list().exit_code == 0
     expect ["/about", "/menu"].map(nginx_target) == ["/contact.html", "/menu.pdf"]
@@ -995,7 +841,8 @@ test "only an address that would be listed only goes by its slash" with scenario
 
 test "an address without its slash waits for a decision to lead home, or out of a loop"
     with scenarios {
-  with_moved_folder_and_list(["/about,,", "/old/,,/old"], () => {
+  with_sites(:moved_folder, () => {
+    save_list("/about,,\n/old/,,/old")
     decide("/about/,,/,\n")
     expect run_with_list() == counts(redirected: 1, still_there: 2, to_review: 3, visits: "0 of 0")
     expect cell("/about", "remarks").ends_with("can lead it to the home page.")
@@ -1005,19 +852,8 @@ test "an address without its slash waits for a decision to lead home, or out of 
   })
 }
 
-// The new site sends / on to /en/, so its copy has no page at the top.
-fn with_no_new_home_page(scene: fn()) {
-  scenarios.run(main, autostart: false, () => {
-    for side in ["old", "new"] { save_short("{side}/contact.html", :hours) }
-    save_short("old/index.html", :home)
-    save_short("new/en/index.html", :store)
-    save_short("new/en/about/index.html", :home)
-    scene()
-  })
-}
-
 test "the home page still exists, even if the new copy lacks it" with scenarios {
-  with_no_new_home_page(() => {
+  with_sites(:no_new_home, () => {
     expect run_command("old new out") == counts(redirected: 0, still_there: 2)
     expect cell("/", "remarks") == "The home page always exists, but the text is now at /en/about/."
 
@@ -1028,9 +864,8 @@ test "the home page still exists, even if the new copy lacks it" with scenarios 
 }
 
 test "a home page that the copy lacks keeps no query from moving, and is no target" with scenarios {
-  with_no_new_home_page(() => {
-    save_short("old/index.html?p=12", :tea)
-    save_short("new/en/harvest/index.html", :tea)
+  with_sites(:no_new_home, () => {
+    save_moved("index.html?p=12", "en/harvest/index.html", :tea)
     expect run_command("old new out") == counts(redirected: 1, still_there: 2)
     expect cell("/?p=12", "status") == "redirect"
 
@@ -1042,7 +877,6 @@ test "a home page that the copy lacks keeps no query from moving, and is no targ
 
 test "a listed link from a mailing adds its visits to the row without its tags" with scenarios {
   list = """
-    {list_header}
     /p.php?id=1,1,
     /p.php?id=1&utm_source=mail,2,
     /p.php?id=1&fbclid=a7&gclid=b8,4,
@@ -1050,15 +884,14 @@ test "a listed link from a mailing adds its visits to the row without its tags" 
     /p.php?id=1&page=2&gclid=9,16,
     /offer,32,/p.php?id=1&utm_campaign=spring
     """
-  with_home_pages(() => {
-    for side in ["old", "new"] { save_short("{side}/contact.html", :hours) }
-    for (name, page) in [("p.php", Short.team), ("p.php?id=1", :tea), ("p.php?id=2", :jobs)] {
-      save_short("old/{name}", page)
+  with_sites(:home_and_contact, () => {
+    for (name, page) in [("p.php", Content.team), ("p.php?id=1", :tea), ("p.php?id=2", :jobs)] {
+      save_page("old/{name}", page)
     }
 
-    save_short("new/p/index.html", :team)
-    save_short("new/one/index.html", :tea)
-    write_file("list.csv", list)
+    save_page("new/p/index.html", :team)
+    save_page("new/one/index.html", :tea)
+    save_list(list)
     expect run_with_list()
       == counts(redirected: 3, still_there: 2, to_review: 2, visits: "39 of 63", lines: 5)
     expect nginx_target("/offer") == "/one/" and cell("/p.php?id=1&page=2", "visits") == "16"
@@ -1072,31 +905,31 @@ test "a listed link from a mailing adds its visits to the row without its tags" 
 }
 
 test "a listed link's tags are dropped at the home page's path too" with scenarios {
-  list = ["/,900,", "/?p=12,5,", "/?p=12&utm_source=mail&utm_medium=email,50,", "/?s=rye,7,"]
-  with_no_new_home_page(() => {
-    save_short("old/index.html?p=12", :tea)
-    save_short("new/en/harvest/index.html", :tea)
-    write_file("list.csv", "{list_header}\n{list.join("\n")}\n")
+  list = """
+    /,900,
+    /?p=12,5,
+    /?p=12&utm_source=mail&utm_medium=email,50,
+    /?s=rye,7,
+    """
+  with_sites(:no_new_home, () => {
+    save_moved("index.html?p=12", "en/harvest/index.html", :tea)
+    save_list(list)
     expect run_with_list()
       == counts(redirected: 1, still_there: 2, to_review: 1, visits: "955 of 962")
   })
 }
 
-fn save_with_sidebar(path: Str, title: Str, topics: [Str] = []) {
-  text = topics.map(topic => "<p>{prose(topic)}").join("")
-  write_file(path, "<title>{title}</title><div>{prose("club")} {prose("fair")}</div>{text}<img>")
-}
-
 test "picture pages that share only a sidebar are weak" with scenarios {
-  with_home_pages(() => {
-    for page in [Short.hours, :tea, :team] {
-      for side in ["old", "new"] { save_short("{side}/{page.name}.html", page) }
+  with_sites(:home, () => {
+    for at, page in [Content.hours, :tea, :team] { save_kept("{at}.html", page) }
+
+    for name in ["owl", "fox", "hare"] {
+      save_page("old/gallery/{name}.html", beside_sidebar(name))
     }
 
-    for name in ["owl", "fox", "hare"] { save_with_sidebar("old/gallery/{name}.html", name) }
-    save_with_sidebar("new/pictures/tractor.html", "Tractor")
+    save_page("new/pictures/tractor.html", beside_sidebar("Tractor"))
     for name in ["barley", "hedges"] {
-      save_with_sidebar("new/{name}.html", name, ["{name}a", "{name}b", "{name}c"])
+      save_page("new/{name}.html", beside_sidebar(name, ["{name}a", "{name}b", "{name}c"]))
     }
 
     expect run_command("old new out") == counts(redirected: 0, still_there: 4, to_review: 3)
@@ -1105,33 +938,33 @@ test "picture pages that share only a sidebar are weak" with scenarios {
 }
 
 test "copies of a page with the same title are accepted under a new one" with scenarios {
-  with_home_pages(() => {
-    for page in [Short.hours, :tea, :jobs] {
-      for side in ["old", "new"] { save_short("{side}/{page.name}.html", page) }
-    }
+  with_sites(:home, () => {
+    for at, page in [Content.hours, :tea, :jobs] { save_kept("{at}.html", page) }
 
-    for name in ["team.html", "staff/people.htm"] { save_short("old/{name}", :team) }
-    write_file("new/company/index.html", "<title>Meet our family</title><p>{Short.team.text}")
+    for name in ["team.html", "staff/people.htm"] { save_page("old/{name}", :team) }
+    write_file("new/company/index.html", "<title>Meet our family</title>{Content.team.body()}")
     expect run_command("old new out") == counts(redirected: 2, still_there: 4)
   })
 }
 
 test "an old address with an encoded character has one row, as it was encoded" with scenarios {
-  list = [
-    "/tag/AC%2FDC/,100,", "/p.asp?item=green%2Dtea,20,", "/p.asp?x=b%26c,3,", "/p.asp?x=b&c,4,",
-  ]
-  with_home_pages(() => {
-    for side in ["old", "new"] { save_short("{side}/contact.html", :hours) }
+  list = """
+    /tag/AC%2FDC/,100,
+    /p.asp?item=green%2Dtea,20,
+    /p.asp?x=b%26c,3,
+    /p.asp?x=b&c,4,
+    """
+  with_sites(:home_and_contact, () => {
     for (from, to, page) in [
-      ("p.asp", "shop", Short.team),
+      ("p.asp", "shop", Content.team),
       ("p.asp?item=green-tea", "shop/green-tea", :tea),
       ("tag/AC%2FDC/index.html", "acdc", :jobs),
     ] {
-      save_short("old/{from}", page)
-      save_short("new/{to}/index.html", page)
+      save_page("old/{from}", page)
+      save_page("new/{to}/index.html", page)
     }
 
-    write_file("list.csv", "{list_header}\n{list.join("\n")}\n")
+    save_list(list)
     expect run_with_list()
       == counts(redirected: 3, still_there: 2, to_review: 1, visits: "120 of 127", lines: 4)
 
@@ -1147,8 +980,9 @@ test "an old address with an encoded character has one row, as it was encoded" w
 }
 
 test "each kind of old address keeps its encoded slash on the sheet" with scenarios {
-  with_list("address\n/a%2fb?c%2Fd%26e\n", () => {
-    save_short("old/c%2Fd/index.php", :jobs, menu: `<a href="/e%2Ff">`)
+  with_sites(:moved_page, () => {
+    write_file("list.csv", "address\n/a%2fb?c%2Fd%26e\n")
+    save_page("old/c%2Fd/index.php", :jobs, menu: `<a href="/e%2Ff">`)
     write_file("old/e%2Ff/logo.png", "")
     decide("/c%2Fd/,,none,\n")
     expect run_with_list().exit_code == 0
@@ -1158,21 +992,10 @@ test "each kind of old address keeps its encoded slash on the sheet" with scenar
   })
 }
 
-fn with_encoded_targets(scene: fn()) {
-  with_home_pages(() => {
-    for side in ["old", "new"] { save_short("{side}/contact.html", :hours) }
-    save_short("old/band.html", :team)
-    save_short("old/food.html", :tea)
-    save_short("new/tag/AC%2FDC/index.html", :team)
-    save_short("new/list.php?cat=Food&Drink", :store)
-    scene()
-  })
-}
-
 test "a match leads to its page's encoded slash, and has its other delimiters plain"
     with scenarios {
-  with_encoded_targets(() => {
-    save_short("new/a;b?c=d;e+f&g=%2Fh", :tea)
+  with_sites(:encoded_targets, () => {
+    save_page("new/a;b?c=d;e+f&g=%2Fh", :tea)
     expect run_command("old new out") == counts(redirected: 2, still_there: 2)
     for (place, target) in [("/band.html", "/tag/AC%2FDC/"), ("/food.html", "/a;b?c=d;e+f&g=/h")] {
       expect cell(place, "best match") == target and nginx_target(place) == target
@@ -1181,7 +1004,7 @@ test "a match leads to its page's encoded slash, and has its other delimiters pl
 }
 
 test "a decision keeps its encoding, on later runs too" with scenarios {
-  with_encoded_targets(() => {
+  with_sites(:encoded_targets, () => {
     decide("/band.html,,/tag/AC%2FDC/,\n/food.html,,/list.php?cat=Food%26Drink,\n")
     for _ in 0..2 {
       expect run_command("old new out") == counts(redirected: 2, still_there: 2)
@@ -1196,17 +1019,10 @@ test "a decision keeps its encoding, on later runs too" with scenarios {
 test "a decision can't lead to a path whose slash the new copy encodes the other way"
     with scenarios {
   target = each("/tag/AC/DC/", "/tag%2FAC%2FDC/", "/tag/AC%252FDC/")
-  with_encoded_targets(() => {
+  with_sites(:encoded_targets, () => {
     decide("/food.html,,{target},\n")
     problem = "/food.html can't lead to {target}, which is missing or forwards elsewhere"
     expect run_command("old new out") == refusal("out/review.csv: {problem}")
-  })
-}
-
-fn with_kept_pages(scene: fn()) {
-  with_home_pages(() => {
-    for side in ["old", "new"] { save_short("{side}/contact.html", :contact) }
-    scene()
   })
 }
 
@@ -1215,10 +1031,10 @@ test "a split page goes to review, and a folder of combined pages takes one rule
     + " before anyone else arrives at work</p>"
   bo = "<h2>Bo</h2><p>Bo drives the blue van across town at dawn and knows which customers like"
     + " their parcels left round the back</p>"
-  with_kept_pages(() => {
-    write_file("old/menu.html", "<title>Menu</title><p>{Short.tea.text}<p>{Short.bread.text}")
-    save_short("new/tea.html", :tea)
-    save_short("new/bread.html", :bread)
+  with_sites(:home_and_contact, () => {
+    write_file("old/menu.html", "<title>Menu</title>{Content.tea.body()}{Content.bread.body()}")
+    save_page("new/tea.html", :tea)
+    save_page("new/bread.html", :bread)
     write_file("old/staff/ann.html", "<title>Ann</title>{ann}")
     write_file("old/staff/bo.html", "<title>Bo</title>{bo}")
     write_file("new/team/index.html", "<title>Team</title>{ann}{bo}")
@@ -1233,7 +1049,7 @@ test "a dropped product goes to review, and its sister is redirected" with scena
   pot = "<p>Thrown by hand from local clay and fired twice, this pot holds six cups, pours without"
     + " dripping and keeps its heat through a long breakfast, though it should be rinsed in warm"
     + " water only and never put into a dishwasher or onto an open flame</p>"
-  with_kept_pages(() => {
+  with_sites(:home_and_contact, () => {
     write_file("old/red.html", "<title>Red pot</title>{pot}")
     write_file("old/blue.html", "<title>Blue pot</title>{pot}")
     write_file("new/blue-pot/index.html", "<title>Blue pot</title>{pot}")
@@ -1244,26 +1060,25 @@ test "a dropped product goes to review, and its sister is redirected" with scena
 }
 
 test "different old pages at /a%2Fb and /a/b share one row in review" with scenarios {
-  with_kept_pages(() => {
-    for path in ["old/a%2Fb.html", "new/tea.html"] { save_short(path, :tea) }
-    for path in ["old/a/b.html", "new/bread.html"] { save_short(path, :bread) }
+  with_sites(:home_and_contact, () => {
+    save_moved("a%2Fb.html", "tea.html", :tea)
+    save_moved("a/b.html", "bread.html", :bread)
     expect run_command("old new out") == counts(redirected: 0, still_there: 2, to_review: 1)
     expect addresses_found("two pages").size == 1
   })
 }
 
 test "an old /index.php goes by its own row, even if the new copy lacks /" with scenarios {
-  scenarios.run(main, autostart: false, () => {
-    for side in ["old", "new"] { save_short("{side}/contact.html", :contact) }
-    for path in ["old/index.php", "new/en/index.html"] { save_short(path, :home) }
+  with_sites(:contact, () => {
+    save_moved("index.php", "en/index.html", :home)
     expect run_command("old new out") == counts(redirected: 1, still_there: 2)
     expect nginx_target("/index.php") == "/en/" and cell("/", "status") == "still exists"
   })
 }
 
 test "%2F in a saved query is a plain slash" with scenarios {
-  with_kept_pages(() => {
-    for path in ["old/go.php?to=a%2Fb", "new/tea.html"] { save_short(path, :tea) }
+  with_sites(:home_and_contact, () => {
+    save_moved("go.php?to=a%2Fb", "tea.html", :tea)
     list = "address,visits\n/go.php?to=a/b,1\n/go.php?to=a%2Fb,2\n/go.php?to=a%2fb&gclid=7,4\n"
     write_file("list.csv", list)
     expect run_with_list() == counts(redirected: 1, still_there: 2, visits: "7 of 7")
@@ -1272,18 +1087,18 @@ test "%2F in a saved query is a plain slash" with scenarios {
 }
 
 test "a moved path takes a second line if the new copy has a query there" with scenarios {
-  with_kept_pages(() => {
-    for path in ["old/s.php", "new/tea.html"] { save_short(path, :tea) }
-    save_short("new/s.php?id=1", :bread)
+  with_sites(:home_and_contact, () => {
+    save_moved("s.php", "tea.html", :tea)
+    save_page("new/s.php?id=1", :bread)
     expect run_command("old new out") == counts(redirected: 1, still_there: 2, lines: 2)
   })
 }
 
 test "a sheet may be saved with semicolons, and with its columns moved" with scenarios {
-  with_kept_pages(() => {
-    save_short("old/jobs.html", :jobs)
-    for path in ["old/green.html", "new/tea.html"] { save_short(path, :tea) }
-    save_short("new/bread.html", :bread)
+  with_sites(:home_and_contact, () => {
+    save_page("old/jobs.html", :jobs)
+    save_moved("green.html", "tea.html", :tea)
+    save_page("new/bread.html", :bread)
     rows = "asked, by phone;Accept;/bread.html;/jobs.html\r\n;NONE;/tea.html;/green.html\r\n"
     write_file("out/review.csv", "note;decision;best match;old address\r\n{rows}")
     expect run_command("old new out") == counts(redirected: 1, still_there: 2, declined: 1)
@@ -1294,7 +1109,7 @@ test "a sheet may be saved with semicolons, and with its columns moved" with sce
 
 test "the output folder can't be inside a site" with scenarios {
   out = each("old/out", "new/out")
-  with_kept_pages(() => {
+  with_sites(:home_and_contact, () => {
     expect run_command("old new {out}") == refusal("{out} is inside one of the sites")
     expect read_file("{out}/review.csv") is none
   })
@@ -1308,7 +1123,7 @@ test "a refusal quotes a row's address as it was typed, if that has an encoded s
     ("https://tea.example/a/b/index.html?c%2Fd", "/a/b/?c/d"),
   )
 
-  with_kept_pages(() => {
+  with_sites(:home_and_contact, () => {
     decide("{typed},,none,\n")
     problem = "{named} isn't an old page, so delete its row, or give it in a file with --list"
     expect run_command("old new out") == refusal("out/review.csv: {problem}")
