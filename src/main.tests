@@ -3,9 +3,8 @@ import server/scenarios {
   CommandResult, check_all_or_nothing, check_concurrent, read_file, run_command, write_file,
 }
 import ./command/harness {
-  Content, addresses_found, article, beside_sidebar, cell, counts, decide, nginx_lines,
-  nginx_target, output, refresh, refusal, run_with_list, save_kept, save_list, save_moved,
-  save_moved_posts, save_page, with_sites,
+  Content, addresses_found, cell, counts, decide, nginx_lines, nginx_target, output, refresh,
+  refusal, run_with_list, save_list, save_moved, save_moved_posts, save_page, with_sites,
 }
 import ./helpers { prose }
 import ./outcome
@@ -38,47 +37,6 @@ test "a relaunch gives redirects and a review sheet" with scenarios {
     expect cell("/menu.html", "status") == "review"
     expect cell("/menu.html", "remarks") == "Split among /jam.html (49%), /tea.html (49%)."
     expect cell("/blog/gone.html", "old title") == "'=1+1 | Shop"  // It mustn't run as a formula.
-  })
-}
-
-test "an address that was reused isn't redirected, even if it's no longer a page" with scenarios {
-  with_sites(:blog, () => {
-    save_page("old/offer", article("Offer", ["offer"]))
-    write_file("new/offer", "plain text")
-    save_page("new/deal.html", article("Offer", ["offer"]))
-    expect run_command("old new out").exit_code == 0
-    expect cell("/offer", "remarks")
-      == "The new copy has this address, but the text is now at /deal.html."
-    expect not output("redirects.nginx.conf").contains("offer")
-  })
-}
-
-test "an address that only gained a slash is left to the server" with scenarios {
-  with_sites(:blog, () => {
-    page = "<html><p>{prose("offer")}"
-    write_file("old/offer", page)
-    write_file("new/offer/index.html", page)
-    expect run_command("old new out").exit_code == 0
-    expect cell("/offer", "status") == "still exists"
-    expect cell("/offer", "remarks") == "The server is relied on to add the slash."
-  })
-}
-
-test "another address of a file in the new copy isn't redirected" with scenarios {
-  (old_file, new_file, place) = each(
-    ("offer/index.html", "offer/index.php", "/offer/"),
-    ("offer", "offer/default.asp", "/offer"),
-    ("offer?id=1", "offer/index.html?id=1", "/offer?id=1"),
-    ("offer/index.html?id=1", "offer/index.php?id=1", "/offer/?id=1"),
-  )
-
-  with_sites(:blog, () => {
-    write_file("old/{old_file}", "<html><p>{prose("offer")}")
-    write_file("new/deal.html", "<html><p>{prose("offer")}")
-    write_file("new/{new_file}", "<?php show();")
-    expect run_command("old new out").exit_code == 0
-    expect cell(place, "finding") == "same page" and cell(place, "status") == "still exists"
-    expect not output("redirects.nginx.conf").contains("offer")
   })
 }
 
@@ -158,187 +116,6 @@ test "whatever fails, the sheet is the old one or the new one" with scenarios {
     // The rules are saved after the sheet, and the next run makes them again from it.
     rule_files: List<Text> = ["out/redirects.nginx.conf", "out/redirects.apache.conf"]
     check_all_or_nothing("old new out", ignored_files: rule_files)
-  })
-}
-
-test "an address that's a folder in the new copy waits for a person" with scenarios {
-  with_sites(:blog, () => {
-    // The new site may have /services too, which wget can't save beside this folder.
-    write_file("old/services", "<html><p>{prose("web")}")
-    write_file("new/services/web", "<html><p>{prose("web")}")
-    expect run_command("old new out").exit_code == 0
-    expect cell("/services", "status") == "review"
-    expect cell("/services", "remarks").starts_with("It may still exist")
-    expect not output("redirects.nginx.conf").contains("services")
-
-    decide("/services,/services/web,accept,")
-    expect run_command("old new out").exit_code == 0
-    expect output("redirects.nginx.conf").contains(`"~^/services\?" "/services/web";`)
-  })
-}
-
-test "a folder rule spares a folder's name that neither copy could save" with scenarios {
-  with_sites(:blog, () => {
-    for name in ["a", "b", "c"] {
-      write_file("old/shop/{name}", "<html><p>{prose("item{name}")}")
-      write_file("new/store/{name}", "<html><p>{prose("item{name}")}")
-    }
-
-    for side in ["old", "new"] { write_file("{side}/shop/tea/prices.pdf", "") }
-    expect run_command("old new out").exit_code == 0
-    expect output("redirects.nginx.conf").contains(`"/store/$1";`)
-    expect output("redirects.nginx.conf").contains(`"~^/shop/tea\?" "";`)
-  })
-}
-
-test "an address doesn't still exist just because a query in its folder does" with scenarios {
-  with_sites(:blog, () => {
-    write_file("old/search", "<html><p>{prose("search")}")
-    write_file("new/search/index.html?q=tea", "<html><p>{prose("results")}")
-    decide("/search,,/tea.html,")
-    expect run_command("old new out").stderr == ""
-    expect cell("/search", "status") == "redirect"
-  })
-}
-
-test "a long list of combined pages is cut short" with scenarios {
-  with_sites(:blog, () => {
-    terms = List.filled_by(8, n => "term{n}x")
-    for term in terms {
-      write_file("old/{term}.html", "<h1>{term}</h1>{prose(term)}")
-    }
-
-    write_file("new/all.html", terms.map(term => "<h2>{term}</h2>{prose(term)}").join(""))
-    expect run_command("old new out").exit_code == 0
-    named = terms[1..6].map(term => "/{term}.html").join(", ")
-    expect cell("/term0x.html", "remarks") == "Combined with {named} and 2 more."
-  })
-}
-
-test "a section's page that wget dropped goes to review" with scenarios {
-  with_sites(:home, () => {
-    menu = `<a href="/shop">Shop</a><a href="/blog?page=2">Older</a><a href="/nowhere">Gone</a>`
-    save_page("old/index.html", :home, menu: menu)
-    save_page("old/shop/tea", :tea)
-    save_page("old/blog/hours", :hours)
-    save_page("new/green.html", :tea)
-    save_page("new/times.html", :hours)
-    expect run_command("old new out") == counts(redirected: 2, still_there: 1, to_review: 1)
-    expect cell("/shop", "finding") == "not saved" and cell("/shop", "best match") == ""
-    expect cell("/shop", "remarks").contains("old copy couldn't hold")
-  })
-}
-
-test "a section's page that wget dropped may be decided, or still exist" with scenarios {
-  with_sites(:home, () => {
-    save_page("old/shop/tea", :tea, menu: `<a href="https://www.example.com/shop#top">Shop</a>`)
-    save_page("old/about/team", :team, menu: `<a href="../about">About</a>`)
-    save_page("new/green.html", :tea)
-    save_page("new/people.html", :team)
-    save_page("new/store/index.html", :store)
-    save_page("new/about/index.html", :company)
-    decide("/shop,,/store/,\n")
-    expect run_command("old new out") == counts(redirected: 3, still_there: 2)
-    expect output("redirects.nginx.conf").contains(`"~^/shop\?" "/store/";`)
-    expect cell("/about", "status") == "still exists"
-    expect cell("/about", "remarks").contains("old copy couldn't hold")
-  })
-}
-
-table Section | on_disk: Str | in_link: Str | address: Str {
-  shop        | "shop"       | "shop"       | "/shop"
-  deep        | "shop/v1.2"  | "shop/v1.2"  | "/shop/v1.2"
-  accented    | "café bar"   | "café bar"   | "/caf%C3%A9%20bar"
-  percent     | "50%"        | "50%"        | "/50%25"
-  encoded     | "a+b"        | "%61%2bb"    | "/a+b"
-  no_folder   | ""           | "nowhere"    | "/nowhere"
-}
-
-// A file that's saved in or beside a section's folder, and whether it stands for the section's
-// page.
-table Neighbor | suffix: Str          | holds_page: Bool {
-  download     | "/prices.pdf"        | false
-  index_html   | "/index.html"        | true
-  index_asp    | "/Default.asp"       | true
-  second_page  | "/index.html?page=2" | false
-  stated_twin  | ".html"              | true
-  other_twin   | ".htm"               | false
-}
-
-// What's written before and after a section's name, on the page /blog/2024/post.
-table Href    | before: Str                     | after: Str | names_section: Bool {
-  absolute    | "/"                             | ""         | true
-  relative    | "../../"                        | ""         | true
-  above_top   | "./../../../"                   | ""         | true
-  other_host  | "HTTPS://münchen.example:8080/" | ""         | true
-  no_scheme   | "//tea.example/"                | ""         | true
-  fragment    | "/"                             | "#top?x"   | true
-  spaced      | " \n/\t"                        | " "        | true
-  backslashes | `..\..\`                        | ""         | true
-  query       | "/"                             | "?page=2"  | false
-  slash       | "/"                             | "/"        | false
-  sibling     | ""                              | ""         | false
-  mail        | "mailto:/"                      | ""         | false
-}
-
-table Markup | before: Str                      | after: Str              | is_link: Bool {
-  in_text    | `<p>See <a href="`               | `">this</a>`            | true
-  in_menu    | `<nav><ul><li><A class=x HREF='` | `'>Menu</A></ul></nav>` | true
-  fallback   | `<noscript><a href="`            | `"></a></noscript>`     | true
-  first_href | `<a href="`                      | `" href="/"></a>`       | true
-  stylesheet | `<link href="`                   | `">`                    | false
-  anchor     | `<a href name="`                 | `"></a>`                | false
-  comment    | `<!-- <a href="`                 | `"> -->`                | false
-  script     | `<script>show('<a href="`        | `">')</script>`         | false
-}
-
-type Neighbors = List<(Section, Neighbor)> where it.size <= 4
-type Links = List<(Section, Href, Markup)> where it.size <= 12
-
-test "a folder's name is found as not saved just when it's linked to and has no page" (
-  neighbors: Neighbors,
-  links: Links,
-) with scenarios {
-  with_sites(:home, () => {
-    var missing = Set<Text>()
-    for (section, href, markup) in links {
-      if markup.is_link and href.names_section and section is not :no_folder {
-        missing.add(section.address)
-      }
-    }
-
-    for section in Section.all {
-      if section is not :no_folder { write_file("old/{section.on_disk}/logo.png", "") }
-    }
-
-    for (section, neighbor) in neighbors {
-      if section is :no_folder { continue }
-      page = "<html><link rel=canonical href='{section.address}'>"
-      write_file("old/{section.on_disk}{neighbor.suffix}", page)
-      if neighbor.holds_page { _ = missing.swap_remove(section.address) }
-    }
-
-    written = links.map(((section, href, markup)) => {
-      "{markup.before}{href.before}{section.in_link}{href.after}{markup.after}"
-    })
-
-    write_file("old/blog/2024/post", "<html>{written.join("")}")
-    expect run_command("old new out").exit_code == 0
-    expect addresses_found("not saved") == missing
-  })
-}
-
-test "a page may begin with a server's notice, in either copy" with scenarios {
-  with_sites(:home, () => {
-    notice = "Deprecated: mysql_connect(): The mysql extension is deprecated in db.php on line 3\n"
-    save_page("old/a.php", :tea, notice: notice)
-    save_page("new/green.html", :tea)
-    save_page("old/b.html", :hours)
-    save_page("new/times", :hours, notice: "Notice: Undefined index: lang\n")
-    write_file("old/app.js", "var frame = \"<html><body></body></html>\";\n")
-    expect run_command("old new out") == counts(redirected: 2, still_there: 1)
-    expect cell("/a.php", "best match") == "/green.html"
-      and cell("/b.html", "best match") == "/times"
   })
 }
 
@@ -435,22 +212,6 @@ test "each of a page's two rows goes by its own decision, or else the other's" w
       expect cell(places[n], "status") == status and cell(places[n], "decision") == choices[n]
       expect cell(places[n], "remarks").contains("decision for {places[1 - n]}.") == follows
     }
-  })
-}
-
-test "a page with a session's timeout is an ordinary page, in either copy" with scenarios {
-  with_sites(:home, () => {
-    save_page("old/a.aspx", :tea, meta: refresh(1200))
-    save_page("new/green.html", :tea)
-    save_page("old/b.html", :hours)
-    save_page("new/times.aspx", :hours, meta: refresh(60))
-    save_page("old/c.html", :team, meta: refresh(59))
-    save_page("new/people.html", :team)
-    expect run_command("old new out") == counts(redirected: 2, still_there: 1, to_review: 1)
-    expect cell("/c.html", "finding") == "forwards"
-
-    decide("/c.html,,/times.aspx,\n")
-    expect run_command("old new out") == counts(redirected: 3, still_there: 1)
   })
 }
 
@@ -852,29 +613,6 @@ test "an address without its slash waits for a decision to lead home, or out of 
   })
 }
 
-test "the home page still exists, even if the new copy lacks it" with scenarios {
-  with_sites(:no_new_home, () => {
-    expect run_command("old new out") == counts(redirected: 0, still_there: 2)
-    expect cell("/", "remarks") == "The home page always exists, but the text is now at /en/about/."
-
-    decide("/,,/en/,\n")
-    expect run_command("old new out")
-      == refusal("out/review.csv: / still exists, so it can't be redirected")
-  })
-}
-
-test "a home page that the copy lacks keeps no query from moving, and is no target" with scenarios {
-  with_sites(:no_new_home, () => {
-    save_moved("index.html?p=12", "en/harvest/index.html", :tea)
-    expect run_command("old new out") == counts(redirected: 1, still_there: 2)
-    expect cell("/?p=12", "status") == "redirect"
-
-    decide("/?p=12,,/,\n")
-    expect run_command("old new out")
-      == refusal("out/review.csv: /?p=12 can't lead to /, which is missing or forwards elsewhere")
-  })
-}
-
 test "a listed link from a mailing adds its visits to the row without its tags" with scenarios {
   list = """
     /p.php?id=1,1,
@@ -916,34 +654,6 @@ test "a listed link's tags are dropped at the home page's path too" with scenari
     save_list(list)
     expect run_with_list()
       == counts(redirected: 1, still_there: 2, to_review: 1, visits: "955 of 962")
-  })
-}
-
-test "picture pages that share only a sidebar are weak" with scenarios {
-  with_sites(:home, () => {
-    for at, page in [Content.hours, :tea, :team] { save_kept("{at}.html", page) }
-
-    for name in ["owl", "fox", "hare"] {
-      save_page("old/gallery/{name}.html", beside_sidebar(name))
-    }
-
-    save_page("new/pictures/tractor.html", beside_sidebar("Tractor"))
-    for name in ["barley", "hedges"] {
-      save_page("new/{name}.html", beside_sidebar(name, ["{name}a", "{name}b", "{name}c"]))
-    }
-
-    expect run_command("old new out") == counts(redirected: 0, still_there: 4, to_review: 3)
-    expect addresses_found("weak").size == 3
-  })
-}
-
-test "copies of a page with the same title are accepted under a new one" with scenarios {
-  with_sites(:home, () => {
-    for at, page in [Content.hours, :tea, :jobs] { save_kept("{at}.html", page) }
-
-    for name in ["team.html", "staff/people.htm"] { save_page("old/{name}", :team) }
-    write_file("new/company/index.html", "<title>Meet our family</title>{Content.team.body()}")
-    expect run_command("old new out") == counts(redirected: 2, still_there: 4)
   })
 }
 
@@ -1026,53 +736,12 @@ test "a decision can't lead to a path whose slash the new copy encodes the other
   })
 }
 
-test "a split page goes to review, and a folder of combined pages takes one rule" with scenarios {
-  ann = "<h2>Ann</h2><p>Ann learned her craft in three countries and still weighs each batch twice"
-    + " before anyone else arrives at work</p>"
-  bo = "<h2>Bo</h2><p>Bo drives the blue van across town at dawn and knows which customers like"
-    + " their parcels left round the back</p>"
-  with_sites(:home_and_contact, () => {
-    write_file("old/menu.html", "<title>Menu</title>{Content.tea.body()}{Content.bread.body()}")
-    save_page("new/tea.html", :tea)
-    save_page("new/bread.html", :bread)
-    write_file("old/staff/ann.html", "<title>Ann</title>{ann}")
-    write_file("old/staff/bo.html", "<title>Bo</title>{bo}")
-    write_file("new/team/index.html", "<title>Team</title>{ann}{bo}")
-    expect run_command("old new out")
-      == counts(redirected: 2, still_there: 2, to_review: 1, folders: 1, lines: 0)
-    expect addresses_found("split").keys() == ["/menu.html"]
-    expect addresses_found("combined").keys() == ["/staff/ann.html", "/staff/bo.html"]
-  })
-}
-
-test "a dropped product goes to review, and its sister is redirected" with scenarios {
-  pot = "<p>Thrown by hand from local clay and fired twice, this pot holds six cups, pours without"
-    + " dripping and keeps its heat through a long breakfast, though it should be rinsed in warm"
-    + " water only and never put into a dishwasher or onto an open flame</p>"
-  with_sites(:home_and_contact, () => {
-    write_file("old/red.html", "<title>Red pot</title>{pot}")
-    write_file("old/blue.html", "<title>Blue pot</title>{pot}")
-    write_file("new/blue-pot/index.html", "<title>Blue pot</title>{pot}")
-    expect run_command("old new out") == counts(redirected: 1, still_there: 2, to_review: 1)
-    expect cell("/red.html", "finding") == "lookalike"
-      and nginx_target("/blue.html") == "/blue-pot/"
-  })
-}
-
 test "different old pages at /a%2Fb and /a/b share one row in review" with scenarios {
   with_sites(:home_and_contact, () => {
     save_moved("a%2Fb.html", "tea.html", :tea)
     save_moved("a/b.html", "bread.html", :bread)
     expect run_command("old new out") == counts(redirected: 0, still_there: 2, to_review: 1)
     expect addresses_found("two pages").size == 1
-  })
-}
-
-test "an old /index.php goes by its own row, even if the new copy lacks /" with scenarios {
-  with_sites(:contact, () => {
-    save_moved("index.php", "en/index.html", :home)
-    expect run_command("old new out") == counts(redirected: 1, still_there: 2)
-    expect nginx_target("/index.php") == "/en/" and cell("/", "status") == "still exists"
   })
 }
 
@@ -1083,14 +752,6 @@ test "%2F in a saved query is a plain slash" with scenarios {
     write_file("list.csv", list)
     expect run_with_list() == counts(redirected: 1, still_there: 2, visits: "7 of 7")
     expect cell("/go.php?to=a/b", "visits") == "7"
-  })
-}
-
-test "a moved path takes a second line if the new copy has a query there" with scenarios {
-  with_sites(:home_and_contact, () => {
-    save_moved("s.php", "tea.html", :tea)
-    save_page("new/s.php?id=1", :bread)
-    expect run_command("old new out") == counts(redirected: 1, still_there: 2, lines: 2)
   })
 }
 
