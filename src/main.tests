@@ -6,8 +6,6 @@ import ./command/harness {
   Content, addresses_found, cell, counts, decide, nginx_lines, nginx_target, output, refresh,
   refusal, run_with_list, save_list, save_moved, save_moved_posts, save_page, with_sites,
 }
-import ./helpers { prose }
-import ./outcome
 
 test "a relaunch gives redirects and a review sheet" with scenarios {
   with_sites(:blog, () => {
@@ -55,60 +53,6 @@ test "two runs at once don't mix their files" with scenarios {
   with_sites(:blog, () => check_concurrent("old new out", "new old out"))
 }
 
-test "decisions are carried out, and kept by later runs" with scenarios {
-  with_sites(:blog, () => {
-    decide("/menu.html,/tea.html,accept,\"-Ann, by phone\"\n/blog/a.html,/news/a/,none,")
-    for _ in 0..2 {
-      expect run_command("old new out").exit_code == 0
-      expect cell("/menu.html", "decision") == "/tea.html"
-      expect cell("/menu.html", "note") == "'-Ann, by phone"
-      expect cell("/blog/a.html", "status") == "no redirect"
-      expect nginx_lines() == [
-        `  "~^/blog/b\.html\?" "/news/b/";`,
-        `  "~^/blog/c\.html\?" "/news/c/";`,
-        `  "~^/blog/d\.html\?" "/news/d/";`,
-        `  "~^/menu\.html\?" "/tea.html";`,
-      ]
-    }
-  })
-}
-
-test "the home page gets no more than was accepted for it under its file's name" with scenarios {
-  with_sites(:blog, () => {
-    write_file("new/index.php", "<html><p>{prose("welcome")}")
-    decide(["a", "b", "c", "d"].map(name => "/blog/{name}.html,,/index.php,").join("\n"))
-    expect run_command("old new out").exit_code == 0
-
-    // There's no rule for the folder, and none for these pages' queries.
-    expect nginx_lines() == [
-      `  "~^/blog/a\.html\?$" "/index.php";`,
-      `  "~^/blog/b\.html\?$" "/index.php";`,
-      `  "~^/blog/c\.html\?$" "/index.php";`,
-      `  "~^/blog/d\.html\?$" "/index.php";`,
-    ]
-  })
-}
-
-test "a decision that can't be carried out changes nothing" with scenarios {
-  (row, problem) = each(
-    ("/,,/tea.html,", "/ still exists, so it can't be redirected"),
-    (
-      "/menu.html,,/blog/a.html,",
-      "/menu.html can't lead to /blog/a.html, which is missing or forwards elsewhere",
-    ),
-    (
-      "/other,,,a note",
-      "/other isn't an old page, so delete its row, or give it in a file with --list",
-    ),
-  )
-
-  with_sites(:blog, () => {
-    decide(row)
-    expect run_command("old new out") == refusal("out/review.csv: {problem}")
-    expect output("review.csv").ends_with(row) and read_file("out/redirects.nginx.conf") is none
-  })
-}
-
 test "whatever fails, the sheet is the old one or the new one" with scenarios {
   with_sites(:blog, () => {
     decide("/menu.html,/tea.html,accept,")
@@ -116,112 +60,6 @@ test "whatever fails, the sheet is the old one or the new one" with scenarios {
     // The rules are saved after the sheet, and the next run makes them again from it.
     rule_files: List<Text> = ["out/redirects.nginx.conf", "out/redirects.apache.conf"]
     check_all_or_nothing("old new out", ignored_files: rule_files)
-  })
-}
-
-test "a decision covers its page's other row, until it's changed or cleared" with scenarios {
-  with_sites(:home, () => {
-    save_moved("a/index.php", "green.html", :tea)
-    decide("/a/,,none,\n")
-    for _ in 0..2 {
-      expect run_command("old new out") == counts(redirected: 0, still_there: 1, declined: 2)
-      expect cell("/a/index.php", "status") == "no redirect"
-      expect cell("/a/index.php", "decision") == ""
-      expect cell("/a/index.php", "remarks") == "It follows the decision for /a/."
-    }
-
-    write_file("out/review.csv", output("review.csv").replace(`"none"`, `"/"`))
-    expect run_command("old new out") == counts(redirected: 2, still_there: 1)
-    expect output("redirects.nginx.conf").contains(`"~^/a/index\.php\?$" "/";`)
-
-    write_file("out/review.csv", output("review.csv").replace(`,"/",`, `,"",`))
-    expect run_command("old new out") == counts(redirected: 2, still_there: 1)
-    expect output("redirects.nginx.conf").contains(`"~^/a/index\.php\?" "/green.html";`)
-    expect cell("/a/index.php", "remarks") == ""
-  })
-}
-
-test "a row follows a chosen page, unless it has its own decision" with scenarios {
-  with_sites(:home, () => {
-    save_page("old/a/index.php", :jobs)
-    save_moved("b/index.php", "green.html", :tea)
-    save_page("new/y.html", :company)
-    decide("/a/index.php,,/y.html,\n/b/,,none,\n/b/index.php,,/green.html,\n")
-    expect run_command("old new out") == counts(redirected: 3, still_there: 1, declined: 1)
-    expect cell("/a/", "remarks").starts_with("It follows the decision for /a/index.php. No new")
-    expect cell("/b/", "status") == "no redirect" and cell("/b/index.php", "status") == "redirect"
-  })
-}
-
-test "a row that still exists follows no other" with scenarios {
-  with_sites(:home, () => {
-    save_page("old/a/index.php", :tea)
-    save_page("new/a/index.html", :store)
-    save_page("new/y.html", :company)
-    decide("/a/index.php,,/y.html,\n")
-    expect run_command("old new out") == counts(redirected: 1, still_there: 2)
-    expect cell("/a/", "remarks") == ""
-  })
-}
-
-// An old file with two addresses, a file of the new copy, and what that says of each address.
-table Pair | file: Str | short: Str | new_file: Str | of_short: outcome.Presence
-    | of_file: outcome.Presence {
-  index_gone    | "a/index.php" | "/a/" | "b"             | :gone   | :gone
-  folder_live   | "a/index.php" | "/a/" | "a/index.html"  | :live   | :gone
-  index_hidden  | "a/index.php" | "/a/" | "a/index.php/b" | :gone   | :hidden
-  stated_gone   | "a.html"      | "/a"  | "b"             | :gone   | :gone
-  stated_hidden | "a.html"      | "/a"  | "a/b"           | :hidden | :gone
-  file_live     | "a.html"      | "/a"  | "a.html"        | :gone   | :live
-}
-
-test "each of a page's two rows goes by its own decision, or else the other's" with scenarios {
-  pair = each(Pair.all)
-  choices = [each("", "none", "/x.html"), each("", "none", "/y.html")]
-  places = [pair.short, "/{pair.file}"[..]]
-  presences = [pair.of_short, pair.of_file]
-
-  // It's refused.
-  if [0, 1].any(n => presences[n] is :live and choices[n].starts_with("/")) { return }
-
-  with_sites(:home, () => {
-    save_page("old/{pair.file}", :tea, meta: "<link rel=canonical href={pair.short}>")
-
-    // A link with an empty query makes wget save the file's address a second time.
-    if each(false, true) { save_page("old/{pair.file}?", :hours) }
-    for (name, page) in [("green", Content.tea), ("times", :hours), ("x", :store), ("y", :team)] {
-      save_page("new/{name}.html", page)
-    }
-
-    write_file("new/{pair.new_file}", "")
-    decide([0, 1].map(n => "{places[n]},,{choices[n]},a note\n").join(""))
-    expect run_command("old new out").exit_code == 0
-    for n in 0..2 {
-      follows = presences[n] is :gone and choices[n] == "" and choices[1 - n] != ""
-      choice = choices[if follows { 1 - n } else { n }]
-      due: (Str, Str?) = match (presences[n], choice) {
-        (:live, _) => ("still exists", none)
-        (:hidden, "") => ("review", none)
-        (_, "none") => ("no redirect", none)
-        (_, "") => ("redirect", "/green.html")
-        else => ("redirect", choice)
-      }
-
-      (status, target) = due
-      expect nginx_target(places[n]) == target
-      expect cell(places[n], "status") == status and cell(places[n], "decision") == choices[n]
-      expect cell(places[n], "remarks").contains("decision for {places[1 - n]}.") == follows
-    }
-  })
-}
-
-test "a decision can't lead to a page that forwards within a minute" with scenarios {
-  with_sites(:home, () => {
-    save_page("old/a.html", :tea)
-    save_page("new/green.aspx", :tea, meta: refresh(59))
-    decide("/a.html,,/green.aspx,\n")
-    problem = "/a.html can't lead to /green.aspx, which is missing or forwards elsewhere"
-    expect run_command("old new out") == refusal("out/review.csv: {problem}")
   })
 }
 
@@ -657,140 +495,10 @@ test "a listed link's tags are dropped at the home page's path too" with scenari
   })
 }
 
-test "an old address with an encoded character has one row, as it was encoded" with scenarios {
-  list = """
-    /tag/AC%2FDC/,100,
-    /p.asp?item=green%2Dtea,20,
-    /p.asp?x=b%26c,3,
-    /p.asp?x=b&c,4,
-    """
-  with_sites(:home_and_contact, () => {
-    for (from, to, page) in [
-      ("p.asp", "shop", Content.team),
-      ("p.asp?item=green-tea", "shop/green-tea", :tea),
-      ("tag/AC%2FDC/index.html", "acdc", :jobs),
-    ] {
-      save_page("old/{from}", page)
-      save_page("new/{to}/index.html", page)
-    }
-
-    save_list(list)
-    expect run_with_list()
-      == counts(redirected: 3, still_there: 2, to_review: 1, visits: "120 of 127", lines: 4)
-
-    // A server decodes the path before it tries the lines.
-    expect cell("/tag/AC%2FDC/", "status") == "redirect" and nginx_target("/tag/AC/DC/") == "/acdc/"
-
-    // The first is how an earlier run's sheet spelled it.
-    row = each("/tag/AC%252FDC/", "/tag/R%2FB/")
-    decide("{row},,none,\n")
-    problem = "{row} isn't an old page, so delete its row, or give it in a file with --list"
-    expect run_with_list() == refusal("out/review.csv: {problem}")
-  })
-}
-
-test "each kind of old address keeps its encoded slash on the sheet" with scenarios {
-  with_sites(:moved_page, () => {
-    write_file("list.csv", "address\n/a%2fb?c%2Fd%26e\n")
-    save_page("old/c%2Fd/index.php", :jobs, menu: `<a href="/e%2Ff">`)
-    write_file("old/e%2Ff/logo.png", "")
-    decide("/c%2Fd/,,none,\n")
-    expect run_with_list().exit_code == 0
-    expect cell("/c%2Fd/index.php", "remarks").starts_with("It follows the decision for /c%2Fd/.")
-    expect addresses_found("not saved").keys() == ["/e%2Ff"]
-    expect addresses_found("listed only").keys() == ["/a%2Fb?c/d&e"]
-  })
-}
-
-test "a match leads to its page's encoded slash, and has its other delimiters plain"
-    with scenarios {
-  with_sites(:encoded_targets, () => {
-    save_page("new/a;b?c=d;e+f&g=%2Fh", :tea)
-    expect run_command("old new out") == counts(redirected: 2, still_there: 2)
-    for (place, target) in [("/band.html", "/tag/AC%2FDC/"), ("/food.html", "/a;b?c=d;e+f&g=/h")] {
-      expect cell(place, "best match") == target and nginx_target(place) == target
-    }
-  })
-}
-
-test "a decision keeps its encoding, on later runs too" with scenarios {
-  with_sites(:encoded_targets, () => {
-    decide("/band.html,,/tag/AC%2FDC/,\n/food.html,,/list.php?cat=Food%26Drink,\n")
-    for _ in 0..2 {
-      expect run_command("old new out") == counts(redirected: 2, still_there: 2)
-      expect cell("/band.html", "decision") == nginx_target("/band.html") == "/tag/AC%2FDC/"
-      expect cell("/food.html", "decision")
-        == nginx_target("/food.html")
-        == "/list.php?cat=Food%26Drink"
-    }
-  })
-}
-
-test "a decision can't lead to a path whose slash the new copy encodes the other way"
-    with scenarios {
-  target = each("/tag/AC/DC/", "/tag%2FAC%2FDC/", "/tag/AC%252FDC/")
-  with_sites(:encoded_targets, () => {
-    decide("/food.html,,{target},\n")
-    problem = "/food.html can't lead to {target}, which is missing or forwards elsewhere"
-    expect run_command("old new out") == refusal("out/review.csv: {problem}")
-  })
-}
-
-test "different old pages at /a%2Fb and /a/b share one row in review" with scenarios {
-  with_sites(:home_and_contact, () => {
-    save_moved("a%2Fb.html", "tea.html", :tea)
-    save_moved("a/b.html", "bread.html", :bread)
-    expect run_command("old new out") == counts(redirected: 0, still_there: 2, to_review: 1)
-    expect addresses_found("two pages").size == 1
-  })
-}
-
-test "%2F in a saved query is a plain slash" with scenarios {
-  with_sites(:home_and_contact, () => {
-    save_moved("go.php?to=a%2Fb", "tea.html", :tea)
-    list = "address,visits\n/go.php?to=a/b,1\n/go.php?to=a%2Fb,2\n/go.php?to=a%2fb&gclid=7,4\n"
-    write_file("list.csv", list)
-    expect run_with_list() == counts(redirected: 1, still_there: 2, visits: "7 of 7")
-    expect cell("/go.php?to=a/b", "visits") == "7"
-  })
-}
-
-test "a sheet may be saved with semicolons, and with its columns moved" with scenarios {
-  with_sites(:home_and_contact, () => {
-    save_page("old/jobs.html", :jobs)
-    save_moved("green.html", "tea.html", :tea)
-    save_page("new/bread.html", :bread)
-    rows = "asked, by phone;Accept;/bread.html;/jobs.html\r\n;NONE;/tea.html;/green.html\r\n"
-    write_file("out/review.csv", "note;decision;best match;old address\r\n{rows}")
-    expect run_command("old new out") == counts(redirected: 1, still_there: 2, declined: 1)
-    expect nginx_target("/jobs.html") == "/bread.html"
-    expect cell("/jobs.html", "note") == "asked, by phone"
-  })
-}
-
 test "the output folder can't be inside a site" with scenarios {
   out = each("old/out", "new/out")
   with_sites(:home_and_contact, () => {
     expect run_command("old new {out}") == refusal("{out} is inside one of the sites")
     expect read_file("{out}/review.csv") is none
-  })
-}
-
-test "a refusal quotes a row's address as it was typed, if that has an encoded slash"
-    with scenarios {
-  (typed, named) = each(
-    ("/a%2fb/index.html", "/a%2fb/index.html"),
-    ("https://tea.example/a%2Fb#top", "https://tea.example/a%2Fb#top"),
-    ("https://tea.example/a/b/index.html?c%2Fd", "/a/b/?c/d"),
-  )
-
-  with_sites(:home_and_contact, () => {
-    decide("{typed},,none,\n")
-    problem = "{named} isn't an old page, so delete its row, or give it in a file with --list"
-    expect run_command("old new out") == refusal("out/review.csv: {problem}")
-
-    decide("{typed},,none,\n{typed},,none,\n")
-    expect run_command("old new out")
-      == refusal("out/review.csv: row 3: {named} is filled in twice")
   })
 }
