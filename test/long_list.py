@@ -1,11 +1,10 @@
 #!/usr/bin/env python3
 """Checks that $PROGRAM takes a list of 200,000 lines in its stride, whatever their shape. An
 argument sets the number of lines."""
-import os
-import resource
-import subprocess
 import sys
 from pathlib import Path
+
+from support.program import peak_megabytes, run_timed
 
 COUNT = int(sys.argv[1]) if len(sys.argv) > 1 else 200_000
 MAX_SECONDS = 60
@@ -39,11 +38,8 @@ lines += [(f"/deep/{'a/' * TRAPPED}", "/contact.html")]
 Path("list.csv").write_text("address,redirects to,visits\n" + "".join(
     f"{place},{to},{MOST_VISITS}\n" for place, to in lines))
 
-command = [os.environ["PROGRAM"], "old", "new", "out", "--list", "list.csv"]
-printed = subprocess.run(command, check=True, stdout=subprocess.PIPE, text=True).stdout
-usage = resource.getrusage(resource.RUSAGE_CHILDREN)
-seconds = usage.ru_utime + usage.ru_stime
-print(f"{printed}{seconds:.1f} seconds, {usage.ru_maxrss // 1024} MB")
+printed, seconds = run_timed("old", "new", "out", "--list", "list.csv")
+print(f"{printed}{seconds:.1f} seconds, {peak_megabytes()} MB")
 
 redirected = 2 * SIZE + FILES // 2 + 1
 assert printed.startswith(f"{len(lines) + 2:,} old addresses\n  redirected:   {redirected} ")
@@ -55,10 +51,7 @@ PAIRS = COUNT // 2
 Path("pairs.csv").write_text("address,redirects to\n" + "".join(
     f"/post-{n}/,/contact.html\n/post-{n},\n" if n % 2 else
     f"/news/{n % 97}/{n}/,/contact.html\n/news/{n % 97}/{n},\n" for n in range(PAIRS)))
-command = [os.environ["PROGRAM"], "old", "new", "out-pairs", "--list", "pairs.csv"]
-printed = subprocess.run(command, check=True, stdout=subprocess.PIPE, text=True).stdout
-usage = resource.getrusage(resource.RUSAGE_CHILDREN)
-seconds = usage.ru_utime + usage.ru_stime - seconds
+printed, seconds = run_timed("old", "new", "out-pairs", "--list", "pairs.csv")
 print(f"{printed}{seconds:.1f} seconds")
 
 assert f"redirected:   {2 * PAIRS} (1 folder rule, {PAIRS // 2:,} single addresses)" in printed

@@ -1,11 +1,10 @@
 #!/usr/bin/env python3
 """Checks that one very long page doesn't make $PROGRAM much slower than the same text does on
 pages of their own. An argument sets the number of pages."""
-import os
-import resource
-import subprocess
 import sys
-from pathlib import Path
+
+from support.program import run_timed
+from support.sites import save_files
 
 COUNT = int(sys.argv[1]) if len(sys.argv) > 1 else 4000
 MAX_SLOWDOWN = 4
@@ -22,25 +21,10 @@ def pages(folder):
 ONE_PAGE = {"all.html": "<title>Glossary</title>" + "".join(SECTIONS)}
 
 
-def save(top, files):
-    for name, html in files.items():
-        path = Path(top, name)
-        path.parent.mkdir(parents=True, exist_ok=True)
-        path.write_text(html)
-
-
-def used_seconds():
-    """Counts the processor's time, which a busy machine changes little."""
-    usage = resource.getrusage(resource.RUSAGE_CHILDREN)
-    return usage.ru_utime + usage.ru_stime
-
-
 def seconds(old, new, redirected):
-    start = used_seconds()
-    command = [os.environ["PROGRAM"], old, new, f"{old}-to-{new}"]
-    printed = subprocess.run(command, check=True, stdout=subprocess.PIPE, text=True).stdout
+    printed, taken = run_timed(old, new, f"{old}-to-{new}")
     assert f"redirected:   {redirected} " in printed, (old, new, printed)
-    return used_seconds() - start
+    return taken
 
 
 def check(old, new, redirected):
@@ -49,10 +33,10 @@ def check(old, new, redirected):
     assert slowdown <= MAX_SLOWDOWN
 
 
-save("pages", pages("terms"))
-save("moved", pages("glossary"))
-save("moved-with-print", pages("glossary") | ONE_PAGE)
-save("one-page", ONE_PAGE)
+save_files("pages", pages("terms"))
+save_files("moved", pages("glossary"))
+save_files("moved-with-print", pages("glossary") | ONE_PAGE)
+save_files("one-page", ONE_PAGE)
 usual = seconds("pages", "moved", COUNT)
 check("pages", "moved-with-print", COUNT)
 check("pages", "one-page", COUNT)

@@ -2,104 +2,22 @@
 """Builds relaunches whose right answers are known, runs $PROGRAM on them, and then follows the
 files that it wrote as nginx and Apache would. An argument sets the size of the last relaunch."""
 import csv
-import os
 import random
 import re
-import subprocess
 import sys
 from collections import Counter
-from dataclasses import dataclass, field
 from itertools import product
 from pathlib import Path
-from urllib.parse import quote, unquote_to_bytes
+
+from support.model import expected, listed_outcome, slashes_added
+from support.program import fill_in, run
+from support.servers import kinds_of_line, nginx, servers_for
+from support.sites import (HOME, Relaunch, address_of, article, crowded_relaunch, is_home, link_to,
+                           links_to, live_links, save)
 
 FOLDERS = ["", "blog/", "blog/2024/", "Blog/", "news/", "docs/v1.2/", "café/", "team/", "a b/"]
 ENDINGS = [".html", "/index.html", ".php", ""]
-PLAIN = "/,;+=&@:!()"
-HOME = re.compile(r"/(index\.(html?|php)|default\.aspx?)?", re.IGNORECASE)
 ODD_NAMES = ["a b{}", "é{}", "50%{}", '$1"{}', "a+b;{}", "x.y{}", "[{}]", "a\\{}", "{}/index"]
-
-
-def is_home(link):
-    return bool(HOME.fullmatch(link)) or link.startswith("/?")
-
-
-def subject(link):
-    """Both servers match on the decoded path and the raw query."""
-    path, _, query = link.partition("?")
-    return unquote_to_bytes(path) + b"?" + query.encode()
-
-
-def nginx(config):
-    rules = re.findall(r'^  "~(\S+)" "(\S*)";$', config, re.MULTILINE)
-    assert len(rules) == sum(line.startswith(" ") for line in config.splitlines())
-    rules = [(re.compile(expression.encode()), target) for expression, target in rules]
-
-    def follow(link):
-        text = subject(link)
-        for expression, target in rules:
-            if found := expression.search(text):
-                return re.sub(r"\$(\d)", lambda n: found[int(n[1])].decode(), target) or None
-
-    return follow
-
-
-def apache(config):
-    lines = [line.split() for line in config.splitlines() if line.startswith("Rewrite")][1:]
-    guard, *pairs = zip(lines[::2], lines[1::2])
-    assert guard[1][3] == f"[S={len(pairs)}]"
-    assert all(condition[1] == "%{REQUEST_URI}?%{QUERY_STRING}" for condition, _ in pairs)
-    rules = [(re.compile(expression.encode()), target, flags)
-             for (_, _, expression), (_, _, target, flags) in pairs]
-
-    def follow(link):
-        text = subject(link)
-        for at, (expression, target, flags) in enumerate(rules):
-            if found := expression.search(text):
-                if target == "-":
-                    assert flags == f"[S={len(rules) - at - 1}]"
-                    return None
-                assert flags == "[R=301,NE,QSD,L]"
-                return re.sub(r"\\(.)|%(\d)", lambda n: n[1] or found[int(n[2])].decode(), target)
-
-    return follow
-
-
-def link_to(name):
-    path, mark, query = name.partition("?")
-    return quote("/" + path, safe=PLAIN).replace("%252F", "%2F") + mark + \
-        quote(query.replace("%2F", "/"), safe=PLAIN)
-
-
-def address_of(name):
-    return re.sub(r"/index\.html($|\?)", r"/\1", link_to(name))
-
-
-def links_to(name):
-    """The ways in which a visitor may ask for a file."""
-    return {link_to(name), address_of(name)}
-
-
-def live_links(new):
-    """A server adds a folder's slash itself, so /a still exists if /a/ does."""
-    links = {link for name in new for link in links_to(name)}
-    return links | {re.sub(r"(?<=.)/($|\?)", r"\1", link, count=1) for link in links}
-
-
-@dataclass
-class Relaunch:
-    """Each site maps a file's name to its title and sections. A section is a heading and words."""
-    old: dict = field(default_factory=dict)
-    new: dict = field(default_factory=dict)
-    matches: dict = field(default_factory=dict)  # The new file that has an old file's text.
-    decisions: dict = field(default_factory=dict)  # "accept", "none" or a new file, for an old one.
-    unknown: list = field(default_factory=list)  # Links to try that neither site may have.
-
-
-def article(rng):
-    words = [f"w{rng.randrange(5000)}" for _ in range(rng.randint(80, 600))]
-    title = " ".join(words[:3])
-    return title, [(title, words[3:])]
 
 
 def edited(rng, page):
@@ -165,40 +83,6 @@ def relaunch(rng, size):
     return site
 
 
-def crowded_relaunch(rng):
-    """Returns two sites that draw on the same few addresses, and have no text in common. So the
-    reviewer's decisions are the whole plan, and its rules and exceptions overlap in many ways."""
-    folders = ["", "a/", "a/b/", "A/", "c/"]
-    names = ["u", "v", "w", "x", "y", "z", "X", "x/y", "x-y", "x y"]
-    endings = [".html", "/index.html", ".php"]
-    queries = ["?id=1", "?id=10", "?id=1&p=2", "?q=a b", "?q=a%20b", "?q=50%"]
-    site = Relaunch(old={"index.html": article(rng)}, new={"index.html": article(rng)})
-    for _ in range(rng.randint(2, 6)):
-        folder, ending, new_ending = rng.choice(folders), rng.choice(endings), rng.choice(endings)
-        # A folder with new pages gets no rule, so most pages have to move out of these.
-        new_folder = rng.choice(["", "new/", "new/"]) + rng.choice(folders)
-        one_page = rng.choice([None, None, None, "index.html", "all.html", "all.php?id=1"])
-        for name in rng.sample(names, rng.randint(3, len(names))):
-            source, target = folder + name + ending, one_page or new_folder + name + new_ending
-            site.old[source], site.new[target] = article(rng), article(rng)
-            site.decisions[source] = target
-            for query in rng.sample(queries, rng.choice([0, 0, 0, 2])):
-                copies = [[site.old], [site.old, site.new], [site.new]]
-                for pages in rng.choices(copies, [4, 2, 1])[0]:
-                    pages[source + query] = article(rng)
-
-    live = live_links(site.new)
-    for name in site.old:
-        if address_of(name) in live:
-            site.decisions.pop(name, None)
-        elif name not in site.decisions or rng.random() < 0.2:
-            other_page = rng.choice(sorted(site.new))
-            site.decisions[name] = rng.choice(["", "", "none", "none", "index.html", other_page])
-    site.unknown = [link_to(folder + name + ending + query) for folder in folders for name in names
-                    for ending in endings for query in ["", *queries]]
-    return site
-
-
 def moved_to_top(rng, ending, new_ending):
     """Returns a site that lost its /en/, where some unknown names would become the home page's."""
     site = Relaunch(old={"index.html": article(rng)}, new={"index.html": article(rng)})
@@ -209,54 +93,6 @@ def moved_to_top(rng, ending, new_ending):
     site.unknown = [f"/en/{name}{ending}{query}" for query in ["", "?id=7"]
                     for name in ["index", "Index", "default", "DEFAULT"]]
     return site
-
-
-def save(top, pages):
-    for name, (title, sections) in pages.items():
-        html = f"<html><title>{title} | Shop</title>"
-        for heading, words in sections:
-            html += f"<h1>{heading}</h1>"
-            html += "".join(f"<p>{' '.join(words[at:at + 40])}" for at in range(0, len(words), 40))
-        path = Path(top, name)
-        path.parent.mkdir(parents=True, exist_ok=True)
-        path.write_text(html + "<footer>Open every day from nine to five</footer>")
-
-
-def run(top, *options):
-    """Runs the program, and returns the sheet's rows by their address."""
-    command = [os.environ["PROGRAM"], f"{top}/old", f"{top}/new", f"{top}/out", *options]
-    subprocess.run(command, check=True, stdout=subprocess.DEVNULL)
-    with open(f"{top}/out/review.csv", encoding="utf-8-sig", newline="") as sheet:
-        return {row["old address"]: row for row in csv.DictReader(sheet)}
-
-
-def fill_in(top, rows, decisions):
-    for name, choice in decisions.items():
-        is_word = choice in ("", "accept", "none")
-        rows[address_of(name)]["decision"] = choice if is_word else link_to(choice)
-    with open(f"{top}/out/review.csv", "w", encoding="utf-8", newline="") as sheet:
-        writer = csv.DictWriter(sheet, rows["/"].keys())
-        writer.writeheader()
-        writer.writerows(rows.values())
-
-
-def expected(site, decisions, live):
-    """Returns each old file's status in the sheet, and the address that it should lead to."""
-    def outcome(name):
-        choice = decisions.get(name) or "accept"
-        if address_of(name) in live:
-            return "still exists", None
-        if choice == "none":
-            return "no redirect", None
-        target = site.matches.get(name) if choice == "accept" else choice
-        return ("redirect", address_of(target)) if target else ("review", None)
-
-    return {name: outcome(name) for name in site.old}
-
-
-def servers_for(top):
-    return [server(Path(f"{top}/out/redirects.{server.__name__}.conf").read_text())
-            for server in [nginx, apache]]
 
 
 def check_output(top, site, rows, decisions):
@@ -304,16 +140,6 @@ def check_output(top, site, rows, decisions):
         assert first == second and not HOME.fullmatch(first or ""), (top, link, first, second)
 
 
-def kinds_of_line(top):
-    """Counts the kinds of line in a run's output, to show that the drawn sites reach them all."""
-    config = Path(f"{top}/out/redirects.nginx.conf").read_text()
-    reach = {"?": "path", ".": "queries"}
-    return Counter(
-        ("folder" if "(?<!" in expression else reach.get(expression[-1], "exact"),
-         "renamed" if "$1" in target else {"": "stay", "/": "home"}.get(target, "page"))
-        for expression, target in re.findall(r'^  "~(\S+)" "(\S*)";$', config, re.MULTILINE))
-
-
 def check(top, site):
     save(f"{top}/old", site.old)
     save(f"{top}/new", site.new)
@@ -324,38 +150,6 @@ def check(top, site):
     check_output(top, site, rows, site.decisions)
     assert run(top) == rows, (top, "another run changed the sheet")
     return kinds_of_line(top)
-
-
-def listed_outcome(place, pages, site, redirects, seen=()):
-    """Returns an address's status and target by the ticket's words, and the rule that gave them."""
-    if place in pages:
-        return *pages[place], "page"
-    if place in live_links(site.new):
-        return "still exists", None, "exists"
-    decision = site.decisions.get(place[1:])
-    if decision:
-        return ("no redirect", None, "own") if decision == "none" else \
-            ("redirect", address_of(decision), "own")
-    if any(link_to(name).startswith(place + "/") for name in site.new):
-        return "review", None, "may exist"
-    if place not in redirects:
-        return "review", None, "listed only"
-    if place in seen:
-        return "review", None, "loop"
-    status, target, rule = listed_outcome(redirects[place], pages, site, redirects, (*seen, place))
-    if status == "still exists":
-        target = redirects[place]
-        if target not in map(address_of, site.new):
-            return "review", None, "lacks its slash"
-    if target and is_home(target):
-        return "review", None, "home"
-    return "redirect" if target else status, target, "loop" if rule == "loop" else "shared"
-
-
-def slashes_added(listed, rows):
-    """The earlier redirects of the addresses that the list says nothing else about."""
-    return {place: place + "/" for place in listed
-            if "?" not in place and not place.endswith("/") and place + "/" in rows}
 
 
 def check_list(top, rng):

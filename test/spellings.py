@@ -9,8 +9,9 @@ from itertools import product
 from pathlib import Path
 from urllib.parse import quote, unquote
 
-from servers import (Relaunch, address_of, fill_in, is_home, kinds_of_line, live_links, run, save,
-                     servers_for)
+from support.program import fill_in, run
+from support.servers import kinds_of_line, servers_for
+from support.sites import Relaunch, address_of, is_home, live_links, save
 
 FILES = ["index.html", "p.php", "shop/a.php", "shop/b.php", "about/index.html"]
 QUERIES = ["id=1", "id=10", "id=1&p=2", "id=1&utm_id=7", "id=1&utm_id=7&gclid=8",
