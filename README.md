@@ -140,8 +140,8 @@ The sheet:
 - Reading the list, finding the files with the same bytes (by their SHA-256), the visits, the order of the rows, and the best match that a listed address shows. Generated lists are compared with a plain model and followed through both servers' files, and one of 200,000 lines is timed.
 - The scores and the other figures, and which finding a page gets. Generated families of near twins check that none is sent to another's page, generated blogs that a dropped post isn't sent to a listing of its opening, and generated sections that a sidebar alone is no match, even where several pages have no other text.
 - That a redirected address with no query still goes to its page when a visitor adds one, such as ?utm_source=mail, and which parameters are tags.
-- That encoding a query's punctuation changes neither its row nor where it goes, and that a decision's `/ & + = ;` are read and written as typed. test/spellings.py asks both servers' files for generated rows with tags and in many encodings, and follows generated decisions.
+- That encoding a query's punctuation changes neither its row nor where it goes, and that a decision's `/ & + = ;` are read and written as typed. test/tags_and_encodings.py asks both servers' files for generated rows with tags and in many encodings, and follows generated decisions.
 - That an address's two spellings share a line, and what becomes of the other shorter spellings and their queries, such as those that only a folder rule knows. Generated sites are tried at every spelling.
 - That the list is short, and that one very long page doesn't slow the run much.
 - Writing the sheet and reading it back, on generated decisions and notes, and that decisions survive a later run or a crash.
-- Writing the rules out for each server. test/servers.py follows both files with its own imitation of each server, on generated sites that have moved folders, combined pages, queries, a new home page and a reviewer's decisions. The files haven't been run in a real nginx or Apache, so try them on a staging site first.
+- Writing the rules out for each server. test/relaunches.py follows both files with its own imitation of each server, on generated sites that have moved folders, combined pages, queries, a new home page and a reviewer's decisions. The files haven't been run in a real nginx or Apache, so try them on a staging site first.

@@ -16,7 +16,7 @@ fn sample() -> Rules {
   Rules.carry_out(plan, [renaming("/blog/", "/", "/news/", "")])
 }
 
-// test/spellings.py checks what the expression for tags matches.
+// test/tags_and_encodings.py checks what the expression for tags matches.
 fn without_comments(config: Str) -> List<Text> {
   lines = config.lines().filter(line => not line.starts_with("#") and line != "")
   lines.map(line => line.replace(added_tags, "(TAGS)"))

@@ -18,7 +18,7 @@ def expected(site, decisions, live):
 
 def listed_outcome(place, pages, site, redirects, seen=()):
     """Returns an address's status and target, and the rule that gave them, as README.md says under
-    "Addresses that a crawl can't see". `pages` has the old pages' outcomes, which no list changes."""
+    "Addresses that a crawl can't see". `pages` has the old pages' outcomes."""
     if place in pages:
         return *pages[place], "page"
     if place in live_links(site.new):

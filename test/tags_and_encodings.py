@@ -1,5 +1,5 @@
 #!/usr/bin/env python3
-"""Asks both servers' files for each row's address in the other ways that a visitor may spell it."""
+"""Asks both servers' files for each row's address with tags added, and in other encodings."""
 import csv
 import random
 import re
@@ -121,13 +121,13 @@ def encodings(rng, link):
     text = unquote(query)
     marks = [at for at, c in enumerate(text) if not c.isalnum()]
 
-    def spelled(chosen):
+    def encoded(chosen):
         return path + mark + "".join(
             rng.choice(["%{:02X}", "%{:02x}"]).format(ord(c)) if at in chosen or c in "# %" else c
             for at, c in enumerate(text))
 
     choices = [marks, [], *([at] for at in marks), rng.sample(marks, len(marks) // 2)]
-    return [spelled(chosen) for chosen in choices]
+    return [encoded(chosen) for chosen in choices]
 
 
 def check_encodings(top, site, wanted, rng):
@@ -153,7 +153,7 @@ def check_encodings(top, site, wanted, rng):
 
 
 def typed(rng, name):
-    """Spells a new file's address with any of the delimiters encoded that its name can't show."""
+    """Writes a new file's address with any of the delimiters encoded that its name can't show."""
     def either(found):
         return rng.choice([found[0], quote(found[0], safe="")])
 
