@@ -20,14 +20,14 @@ These are the ones that neither SPEC.md nor README.md gives.
 - /a/ and /a/index.html are one address. Addresses are case-sensitive, and both sites are taken to be on one host.
 - A folder's index.htm, index.php, default.asp or default.aspx also has the folder's address, unless another file has it. In the new copy, that address still exists even if the file isn't a page or has a query.
 - /a still exists if the new copy has /a/, since servers add the slash. So does /a?x if it has /a/?x.
-- If a.html gives /a as its canonical address, on whatever host, it has both, and redirects lead to /a.
-- A `?` in a file's name begins a query. Such a page is redirected only for that query, and for it with tags added. The files `a` and `a?` have one address, and the sheet shows one of them. If one has a second address, it's that one.
+- If a.html gives /a as its canonical address, it has both, unless another file has /a. Redirects then lead to /a.
+- Addresses come from the copies' file names, the old pages' links and any list. A `?` in a file's name begins a query. Such a page is redirected only for that query, and for it with tags added. The files `a` and `a?` have one address, and the sheet shows one of them. If one has a second address, it's that one.
 - A row with no query is also redirected when a visitor adds one, which is dropped. It isn't if it leads to the home page. If the new copy has that path with some query, it only is for a query made of tags.
 - An index file at the top with no query, such as /index.php, counts as the home page, and so does / with a query.
 - If the new copy lacks /, no decision or earlier redirect can lead there. An old /index.php or /?p=12 still goes by its own row.
 
 ### Encoded slashes
-- In a saved name, `%2F` has to be in capitals, as wget writes it. It's an encoded slash in the path, and a plain one in the query.
+- In a saved name, `%2F` has to be in capitals, as wget writes it. In the query, it's a plain slash.
 - The sheet shows an old path's slash as the old copy has it, or else encoded if the list ever has it so. It shows an old address's other `/ & + = ;` plain.
 - An old /a%2Fb still exists if the new copy has /a/b, and the other way round, since a redirect would catch both.
 
@@ -49,7 +49,7 @@ These are the ones that neither SPEC.md nor README.md gives.
 - A page that can't be parsed gets a warning, and the run goes on.
 - Text in `nav`, `select`, `noscript`, `svg`, `iframe`, `template`, scripts and styles is ignored.
 - In either copy, a page forwards if it has a meta refresh to an address with a delay under 60 seconds, and no redirect leads to it. With a longer one, such as a session's timeout, it's an ordinary page.
-- No redirect is suggested to a page whose canonical link names another page with the same title, other than /. The link has to be a path from / or a whole URL, and has to give the address that the sheet would suggest for that page.
+- No redirect is suggested to a page whose canonical link names another page with the same title, other than /. The link only counts if it's a path from / or a whole URL, and gives the very address that the sheet would suggest for that page.
 - A page that was split into more than about 50 is found to be weak, and not split. Both go to review.
 - Of old pages that match the same text and score within 10, one goes to review if another shares more phrases with the new page, or matches its title or headings better. So a print version that differs a little may go to review. Exact copies are all accepted.
 - Pages with the same text weigh as one page. For its phrases to count as on no other page, they also need exactly the same title, or none.
@@ -60,7 +60,7 @@ These are the ones that neither SPEC.md nor README.md gives.
 
 ### The list
 - It's separated by commas, and each line has as many cells as the header. Spaces around a cell are ignored, and a line of empty cells is blank. One of its three columns can't be there twice.
-- An address that begins with // is a path. A `redirects to` that does is refused, since it names a host. So is a `%` without two hex digits, in either.
+- Slashes aren't merged, so //a and /a//b have their own rows. An address that begins with // is a path. A `redirects to` that does is refused, since it names a host. So is a `%` without two hex digits, in either.
 - If an address's lines encode its `redirects to` in several ways, the first counts.
 - Visits belong to the address that's listed. They aren't added to its next address, or to its page's other row.
 - A listed address that still exists, or may, or was decided, still shows its finding and best match. A chain that reaches one that may still exist is in review until that one is decided.

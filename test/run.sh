@@ -16,6 +16,7 @@ expect_text() {
   grep -qF -- "$2" "$1" || { echo "expected '$2' in $1, but got: $(cat "$1")"; exit 1; }
 }
 
+# README.md's example.
 expect_exit 0 old new out
 expect_text printed 'redirected:   6 (2 folder rules, 1 single address)'
 expect_text out/review.csv '"/menu.html","review","split"'
@@ -28,8 +29,11 @@ expect_text out/redirects.nginx.conf '"~^/blog/christmas\.html\?" "";'
 cp -R out first
 expect_exit 0 old new out
 diff -r first out
-sed 's|(46%)\.",""|(46%).","/bread/"|' first/review.csv > out/review.csv
+sed -e 's|(46%)\.",""|(46%).","/bread/"|' -e '/christmas/s|it\.",""|it.","none"|' \
+  first/review.csv > out/review.csv
 expect_exit 0 old new out
+expect_text printed 'redirected:   7 (2 folder rules, 2 single addresses)'
+expect_text printed 'declined:     1'
 expect_text out/redirects.nginx.conf '"~^/menu\.html\?" "/bread/";'
 
 # README.md's example of a list.

@@ -178,7 +178,7 @@ def check_targets(top, rng):
     Path(top, "out/review.csv").write_text("old address,best match,decision,note\n" + "".join(
         f"{place},{link},{rng.choice([link, 'accept'])},\n" for place, link in decisions.items()))
 
-    # An earlier redirect leads to a page as the list spells it, or to where that was decided to.
+    # An earlier redirect leads to a page as the list encodes it, or to where that was decided to.
     earlier = {f"/go{n}": typed(rng, rng.choice(names)) for n in range(4)}
     earlier |= {"/via-go": "/go0", "/via-team": "/team/a/"}
     Path(top, "list.csv").write_text("address,redirects to\n" + "".join(
