@@ -101,7 +101,6 @@ pub fn Address.untagged(self) -> List<Address> {
   while next is some(shorter) {
     decreases @query.size - found.size
     invariant found.size + (next.map(base => base.query.size + 1) else 0) <= @query.size
-    invariant if next is some(base) { base.path == @path and base.query.size < @query.size }
     invariant (found.get(0) else next) == @without_tag()
     invariant every at, base in found { (found.get(at + 1) else next) == base.without_tag() }
 
