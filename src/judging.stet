@@ -149,7 +149,11 @@ fn contested_addresses(old_pages: [Page], verdicts: [Verdict]) -> Set<Address> {
   contested
 }
 
-fn Verdict.hold_back(edit self) { @finding = :two_pages }
+fn Verdict.hold_back(edit self) {
+  claim identical(self, Verdict { ..old self, finding: :two_pages })
+
+  @finding = :two_pages
+}
 
 // An old page, and how well it matches a given new one.
 data Suitor { link: Link, page: Size, candidate: Candidate }
